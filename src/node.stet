@@ -1,0 +1,130 @@
+// One block of a tree: sorted keys, each with a value. Above level 0, each value points to a node
+// one level down, and its key is that node's first.
+//
+//   4 bytes     the size of the body
+//   the body    the level, and then each key (front coded) and its value
+//   8 bytes     for each pointer in the body, its address
+//
+// The digest covers only the body. So it depends on what the tree holds, and not on where its
+// blocks lie, and is the same in every volume. A damaged address is caught when it's followed.
+import cursor
+import leb128
+import sha256
+import ./front_coding
+import ./store { Digest, Pointer }
+
+pub type Value = numbers(Size, Size) | block(Pointer)
+
+const numbers_tag: u8 = 0
+const block_tag: u8 = 1
+
+// Key `i` is `key_bytes[bounds[i]..bounds[i + 1]]`, so a node takes three allocations in all.
+pub type Node {
+  pub readonly level: u8,
+  key_bytes: List<u8> = [],
+  bounds: List<Size> = [0],
+  pub readonly values: List<Value> = [],
+}
+
+pub fn Node.new(level: u8) -> Node { Node { level } }
+
+pub fn Node.size(self) -> Size { @values.size }
+
+pub fn Node.key(self, index: Int) -> [u8] { @key_bytes[@bounds[index]..@bounds[index + 1]] }
+
+// Returns the pointer in a node above level 0.
+pub fn Node.child(self, index: Int) -> Pointer {
+  :block(pointer) = @values[index] else panic("`decode` allows only pointers above level 0")
+  pointer
+}
+
+// Adds a key that comes after all the others.
+pub fn Node.push(edit self, key: [u8], value: Value) {
+  @key_bytes.extend(key)
+  @bounds.push(@key_bytes.size)
+  @values.push(value)
+}
+
+pub fn Node.clear(edit self) {
+  @key_bytes.clear()
+  @bounds.truncate(1)
+  @values.clear()
+}
+
+// Returns the position of the last key that isn't after `key`.
+pub fn Node.floor(self, key: [u8]) -> Int? {
+  var low = 0, high = @size()
+  while low < high {
+    middle = (low + high) / 2
+    if key.less(@key(middle)) { high = middle } else { low = middle + 1 }
+  }
+
+  if low > 0 { low - 1 } else { none }
+}
+
+// Returns the node's block and its digest.
+pub fn Node.encode(self) -> (List<u8>, Digest) {
+  var block: List<u8> = [0, 0, 0, 0, @level]
+  for index, value in @values {
+    front_coding.put(
+      edit block,
+      @key(index),
+      previous: if index > 0 { @key(index - 1) } else { [] },
+    )
+    match value {
+      :numbers(first, second) => {
+        block.push(numbers_tag)
+        leb128.put(edit block, u64(first))
+        leb128.put(edit block, u64(second))
+      }
+      :block(pointer) => {
+        block.push(block_tag)
+        leb128.put(edit block, u64(pointer.size))
+        block.extend(pointer.digest)
+      }
+    }
+  }
+
+  block.store_le32(0, u32(block.size - 4))
+  digest = sha256.sha256(block[4..])
+  for value in @values {
+    if value is :block(pointer) { block.put_le64(u64(pointer.address)) }
+  }
+
+  (block, digest)
+}
+
+// Returns none unless the block is a node with this digest.
+pub fn decode(block: [u8], digest: Digest) -> Node? {
+  body_end = 4 + Int(try block.le32(0))
+  body = try block.slice(4, body_end)
+  if sha256.sha256(body) != digest { return none }
+  parse(body, block[body_end..]) catch cursor.Error { .. } { none }
+}
+
+fn parse(body: [u8], address_bytes: [u8]) -> Node? {
+  var input = cursor.new(body), addresses = cursor.new(address_bytes)
+  var node = Node.new(input.u8()), key = List<u8>()
+  while not input.is_at_end() {
+    front_coding.read(edit input, edit key)
+    tag = input.u8()
+    if tag == numbers_tag and node.level == 0 {
+      node.push(key, :numbers(input.varint_size(), input.varint_size()))
+    } else if tag == block_tag {
+      size = input.varint_size()
+      digest = read_digest(edit input)
+      node.push(key, :block(Pointer { address: try Size.of(addresses.le64()), size, digest }))
+    } else {
+      return none
+    }
+  }
+
+  if node.size() == 0 or not addresses.is_at_end() { return none }
+  node
+}
+
+pub fn read_digest(edit input: cursor.Cursor) -> Digest {
+  var digest = [u8(0); 32]
+  digest.copy_from(input.bytes(32))
+  digest
+}
