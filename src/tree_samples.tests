@@ -1,0 +1,58 @@
+// Trees for tests, each with a plain array that says what it should hold.
+import io
+import ./node { Value }
+import ./store { Pointer, Store }
+import ./tree { FanoutBits, Forest, Item, Update }
+
+pub const key_count = 48
+
+pub type KeyNumber = Int where 0 <= it < key_count
+
+// Sets a run of keys to one number, or removes them.
+pub data Edit { first: KeyNumber, last: KeyNumber, number: u8? }
+
+pub data Sample { root: Pointer = tree.empty, numbers: [u8?; key_count] = [none; key_count] }
+
+// Its nodes have two entries on average, so a few dozen keys make a tall tree.
+pub fn tall_forest(bits: FanoutBits = 1) -> Forest {
+  Forest.new(Store.new(io.open_to_write("trees", durable: false), 0), bits)
+}
+
+pub fn key_of(number: Int) -> List<u8> { copy u32(number).be_bytes()[..] }
+
+pub fn value_of(number: u8?) -> Value? { Value.numbers(try number, 0) }
+
+pub fn Sample.after(self, edit forest: Forest, edits: [Edit]) -> Sample {
+  var numbers = @numbers, is_edited = [false; key_count]
+  for change in edits {
+    for at in change.first..=max(change.first, change.last) {
+      numbers[at] = change.number
+      is_edited[at] = true
+    }
+  }
+
+  var updates = List<Update>()
+  for at, number in numbers {
+    if is_edited[at] {
+      updates.push(Update { key: key_of(at), value: value_of(number) })
+    }
+  }
+
+  Sample { root: forest.update(@root, updates), numbers }
+}
+
+pub fn Sample.items(self) -> List<Item> {
+  var items = List<Item>()
+  for at, number in @numbers {
+    if value_of(number) is some(value) { items.push(Item { key: key_of(at), value }) }
+  }
+
+  items
+}
+
+pub fn large_tree(edit forest: Forest, size: Size) -> Pointer {
+  forest.update(tree.empty, List.filled_by(size, at => Update {
+    key: key_of(at),
+    value: value_of(0),
+  }))
+}
