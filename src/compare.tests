@@ -1,0 +1,93 @@
+import io
+import system { FakeDisk }
+import ./store { Digest, Store }
+import ./tree { Update }
+import ./tree_samples { Edit, Sample, key_count, key_of, large_tree, tall_forest, value_of }
+
+with Fs, Disk, FileInfo, FileControl = FakeDisk.new()
+
+data Difference { key: List<u8>, before: Value?, after: Value? }
+
+fn listed(edit forest: Forest, before: Pointer, after: Pointer) -> List<Difference> {
+  var found = List<Difference>()
+  _ = differences(edit forest, before, after, (key, was, now) => {
+    found.push(Difference { key, before: was, after: now })
+  })
+
+  found
+}
+
+// Returns the same trees, with no node read yet.
+fn reopened(edit forest: Forest) -> Forest {
+  forest.store.sync()
+  Forest.new(Store.new(io.open("trees"), forest.store.end()))
+}
+
+fn blocks_of(edit forest: Forest, root: Pointer) -> Set<Digest> {
+  var digests = Set<Digest>()
+  if root.size > 0 { digests.add(root.digest) }
+  node = forest.node(root)
+  if node.level > 0 {
+    for index in 0..node.size() { digests.add_all(blocks_of(edit forest, node.child(index))) }
+  }
+
+  digests
+}
+
+fn expect_exact(edit forest: Forest, before: Sample, after: Sample) {
+  var expected = List<Difference>()
+  for at in 0..key_count {
+    (was, now) = (before.numbers[at], after.numbers[at])
+    if was != now {
+      expected.push(Difference { key: key_of(at), before: value_of(was), after: value_of(now) })
+    }
+  }
+
+  var fresh = reopened(edit forest)
+  expect listed(edit fresh, before.root, after.root) == expected
+
+  // It reads the blocks that only one tree has, and the roots unless they're equal.
+  (ours, theirs) = (blocks_of(edit forest, before.root), blocks_of(edit forest, after.root))
+  var needed = ours.union(theirs).difference(ours.intersection(theirs))
+  for root in [before.root, after.root] {
+    if root.size > 0 and not expected.is_empty() { needed.add(root.digest) }
+  }
+
+  expect fresh.nodes_read == needed.size
+}
+
+test "it finds every difference, and reads no shared block" (
+  first: List<Edit>,
+  second: List<Edit>,
+) {
+  var forest = tall_forest()
+  before = Sample {}.after(edit forest, first)
+  after = before.after(edit forest, second)
+  expect_exact(edit forest, before, after)
+  expect_exact(edit forest, after, before)
+}
+
+test "the same holds when any short run of a full tree is changed or removed" {
+  var forest = tall_forest()
+  full = Sample {}.after(edit forest, [Edit { first: 0, last: key_count - 1, number: 1 }])
+  for first in 0..key_count - 3 {
+    for edited in [
+      Edit { first, last: first, number: 2 },
+      Edit { first, last: first + 3, number: none },
+    ] {
+      changed = full.after(edit forest, [edited])
+      expect_exact(edit forest, full, changed)
+      expect_exact(edit forest, changed, full)
+    }
+  }
+}
+
+test "one change among 20,000 keys takes two paths down" {
+  var forest = tall_forest(5)
+  before = large_tree(edit forest, 20_000)
+  after = forest.update(before, [Update { key: key_of(777), value: value_of(9) }])
+  var fresh = reopened(edit forest)
+  expect listed(edit fresh, before, after)
+    == [Difference { key: key_of(777), before: value_of(0), after: value_of(9) }]
+  expect fresh.nodes_read == 2 * (Int(forest.node(before).level) + 1)
+}
