@@ -1,0 +1,139 @@
+// A simulated volume: one file that holds a working tree and its snapshots.
+//
+// A change appends its blocks, and then commits by writing the head. Until then nothing refers to
+// them, so a change happens whole or not at all, and a reader needs no lock.
+import codec
+import io
+import ./head as heads { Head, copy_spacing, first_block }
+import ./store { Damaged, Digest, Pointer, Store }
+import ./tree { Forest, Update }
+import ./words { quote }
+
+pub type Refusal = not_a_volume | empty_name | no_snapshot(Text) | name_taken(Text) | unsaved_work
+
+Refusal is Shown {
+  fn text(self) -> Text {
+    match self {
+      :not_a_volume => "this isn't a volume"
+      :empty_name => "a snapshot's name can't be empty"
+      :no_snapshot(name) => "there's no snapshot named {quote(name)}"
+      :name_taken(name) => "a different snapshot is already named {quote(name)}"
+      :unsaved_work => "the working tree is in no snapshot: take one, or pass --discard"
+    }
+  }
+}
+
+pub data Snapshot { name: Text, root: Pointer }
+
+// `source_copy` is the copy of the head that was read, which is 0 or 1.
+pub type Volume { pub forest: Forest, pub readonly head: Head, source_copy: Size }
+
+pub fn create(path: Path) {
+  var page = Head {}.encode()
+  page.grow_to(copy_spacing, 0)
+  io.save_new(path, page + page)
+}
+
+// Opens a volume to read it.
+pub fn open(path: Path) -> Volume { load(io.open(path)) }
+
+// Runs `work` on the volume, in turn with other writers, and commits unless it fails.
+pub fn change<E>(path: Path, work: fn(edit Volume) fails E) {
+  file = io.open_to_write(path, create: false)
+  file.lock()
+  var volume = load(file)
+  size_before = volume.forest.store.file.size()
+  {
+    work(edit volume)
+    volume.forest.store.sync()
+  } catch e {
+    // Nothing refers to the new blocks, so if they can't be cut off they only waste space.
+    volume.cut_to(size_before) catch _ {}
+    fail e
+  }
+
+  volume.commit()
+}
+
+fn load(take file: io.File) -> Volume {
+  var pages = List.filled(first_block, u8(0))
+  _ = file.read_at(0, edit pages)
+  copies = [pages[..copy_spacing], pages[copy_spacing..]]
+  if not copies.any(page => page.starts_with(heads.magic)) { fail Refusal.not_a_volume }
+
+  var newest: (Head, Size)? = none
+  for index, page in copies {
+    head = heads.decode(page) else continue
+    if newest is some((other, _)) and other.generation >= head.generation { continue }
+    newest = (head, index)
+  }
+
+  (head, source_copy) = newest else fail Damaged { problem: "neither copy of its head can be read" }
+  if file.size() < head.end { fail Damaged { problem: "it has been cut short" } }
+  Volume { forest: Forest.new(Store.new(file, head.end)), head, source_copy }
+}
+
+fn Volume.cut_to(self, size: Size) {
+  if @forest.store.file.size() > size { @forest.store.file.resize(size) }
+}
+
+// The copy that was read may be the only sound one, so it's written last.
+fn Volume.commit(self) {
+  record = Head { ..@head, generation: @head.generation + 1, end: @forest.store.end() }.encode()
+  for index in [1 - @source_copy, @source_copy] {
+    @forest.store.file.write_at(index * copy_spacing, record)
+    @forest.store.file.sync()
+  }
+}
+
+pub fn Volume.set_working(edit self, root: Pointer) { @head.working = root }
+
+// Records that the serial numbers below `next_serial` may be in use.
+pub fn Volume.use_serials(edit self, next_serial: Size) {
+  @head.next_serial = max(@head.next_serial, next_serial)
+}
+
+// Returns the root of a snapshot, or of the working tree if `name` is none.
+pub fn Volume.root(edit self, name: Str?) -> Pointer {
+  wanted = name else return @head.working
+  @find_snapshot(wanted) else fail Refusal.no_snapshot(wanted)
+}
+
+fn Volume.find_snapshot(edit self, name: Str) -> Pointer? {
+  :block(root) = try @forest.get(@head.snapshots, name) else fail bad_catalog()
+  root
+}
+
+// Returns them in order of their names.
+pub fn Volume.snapshots(edit self) -> List<Snapshot> {
+  @forest.scan(@head.snapshots, [], [0xff]).map(item => {
+    :block(root) = item.value else fail bad_catalog()
+    Snapshot { name: item.key.utf8() else fail bad_catalog(), root }
+  })
+}
+
+fn bad_catalog() -> Damaged { Damaged { problem: "its list of snapshots can't be read" } }
+
+// Fails unless a snapshot with this digest may have the name. A name never changes its meaning.
+pub fn Volume.check_name(edit self, name: Str, digest: Digest) {
+  if name.is_empty() { fail Refusal.empty_name }
+  if @find_snapshot(name) is some(root) and root.digest != digest { fail Refusal.name_taken(name) }
+}
+
+pub fn Volume.add_snapshot(edit self, name: Str, root: Pointer) {
+  @check_name(name, root.digest)
+  @head.snapshots =
+    @forest.update(@head.snapshots, [Update { key: name.bytes, value: :block(root) }])
+}
+
+// Makes the working tree the same as a snapshot.
+pub fn Volume.restore(edit self, name: Str, may_discard: Bool) {
+  root = @root(name)
+  working = @head.working.digest
+  is_saved = working == tree.empty.digest or @snapshots().any(each => each.root.digest == working)
+  if not (is_saved or may_discard) { fail Refusal.unsaved_work }
+  @set_working(root)
+}
+
+// Returns enough of a digest for a person to tell snapshots apart.
+pub fn short_id(digest: Digest) -> Text { codec.hex(digest[..8]) }

@@ -1,0 +1,72 @@
+import system { FakeDisk }
+
+with Fs, Disk, FileInfo, FileControl = FakeDisk.new()
+
+fn set_number(edit volume: Volume, number: Size) {
+  update = Update { key: "n".bytes, value: :numbers(number, 0) }
+  volume.set_working(volume.forest.update(volume.head.working, [update]))
+}
+
+fn number_in(snapshot: Str?) -> Int? {
+  var volume = open("v")
+  root = volume.root(snapshot)
+  :numbers(number, _) = try volume.forest.get(root, "n") else return none
+  number
+}
+
+// The snapshot "one" holds 1, and the working tree holds 2.
+fn create_sample() {
+  create("v")
+  change("v", (edit volume) => {
+    set_number(edit volume, 1)
+    volume.add_snapshot("one", volume.head.working)
+    set_number(edit volume, 2)
+  })
+}
+
+test "a snapshot keeps what it had, and its name can't be given to anything else" {
+  create_sample()
+  expect change(
+    "v",
+    (edit volume) => volume.add_snapshot("one", volume.head.working),
+  ) fails Refusal.name_taken(_)
+  expect number_in("one") == 1 and number_in(none) == 2
+  expect number_in("two") fails Refusal.no_snapshot(_)
+}
+
+test "restoring drops work that's in no snapshot only when it's told to" {
+  create_sample()
+  expect change("v", (edit volume) => volume.restore("one", false)) fails Refusal.unsaved_work
+  expect number_in(none) == 2
+  change("v", (edit volume) => volume.restore("one", true))
+  expect number_in(none) == 1
+}
+
+test "a change that fails leaves the file as it was, even after writing blocks" {
+  create_sample()
+  before = io.read("v")
+  expect change("v", (edit volume) => {
+    _ = volume.forest.store.append(List.filled(1 << 19, u8(1)))
+    volume.add_snapshot("", tree.empty)
+  }) fails Refusal.empty_name
+
+  expect io.read("v") == before
+}
+
+test "either copy of the head is enough" {
+  create_sample()
+  io.open_to_write("v").write_at(each(0, copy_spacing) + each(0, 20), "?")
+  expect number_in(none) == 2
+}
+
+test "other files, and damaged volumes, are reported" {
+  io.save("text", "hello")
+  expect open("text") fails Refusal.not_a_volume
+
+  create_sample()
+  file = io.open_to_write("v")
+  file.resize(file.size() - 1)
+  expect open("v") fails Damaged { problem: "it has been cut short" }
+  for at in [20, copy_spacing + 20] { file.write_at(at, "?") }
+  expect open("v") fails Damaged { problem: "neither copy of its head can be read" }
+}
