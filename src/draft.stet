@@ -1,0 +1,158 @@
+// A tree of files that's being changed. The changes collect in memory, and `finish` merges them
+// into the tree in one pass, so that each node is rewritten at most once.
+import ./layout { Id, Record, Slot }
+import ./node { Value }
+import ./operation { Operation }
+import ./store { Pointer }
+import ./tree { Forest, Update }
+import ./words { quote }
+
+pub table Reason | message: Str {
+  bad_path       | "a path is names joined by slashes, and a name can't be empty, . or .., or hold a NUL"
+  missing        | "there's no such file or folder"
+  exists         | "that name is taken"
+  not_folder     | "part of that path isn't a folder"
+  is_folder      | "it's a folder"
+  not_empty      | "the folder isn't empty"
+  into_itself    | "a folder can't move into itself"
+  id_in_use      | "its id is already in use"
+}
+
+pub data Refusal { path: Text, reason: Reason }
+
+Refusal is Shown {
+  fn text(self) -> Text { "{quote(@path)}: {@reason.message}" }
+}
+
+// - `next_serial`: it's above that of every object that the draft has created.
+// - `trail`: the folders above the latest path, so that the next can skip those lookups.
+pub type Draft {
+  base: Pointer,
+  pub readonly next_serial: Size = 0,
+  pending: Map<List<u8>, Value?> = Map(),
+  trail: List<(Text, Id)> = [],
+}
+
+pub fn Draft.new(base: Pointer) -> Draft { Draft { base } }
+
+// Returns the root of the changed tree.
+pub fn Draft.finish(take self, edit forest: Forest) -> Pointer {
+  var updates = List<Update>()
+  for key, value in take @pending { updates.push(Update { key, value }) }
+  updates.sort_by(update => update.key[..])
+  forest.update(@base, updates)
+}
+
+pub fn Draft.apply(edit self, edit forest: Forest, operation: Operation) {
+  match operation {
+    :create(path, id) => {
+      slot = @free_slot(edit forest, path)
+      if id == layout.root or @record(edit forest, id).name_count > 0 {
+        fail Refusal { path, reason: :id_in_use }
+      }
+
+      @next_serial = max(@next_serial, id.serial() + 1)
+      @attach(edit forest, id, slot)
+    }
+    :move(from, to) => {
+      (id, source) = @find(edit forest, from)
+      target = @free_slot(edit forest, to)
+      if to.strip_prefix(from) is some(rest) and rest.starts_with("/") {
+        fail Refusal { path: from, reason: :into_itself }
+      }
+
+      @detach(edit forest, id, source)
+      @attach(edit forest, id, target)
+    }
+    :link(existing, added) => {
+      id = @find_file(edit forest, existing)
+      @attach(edit forest, id, @free_slot(edit forest, added))
+    }
+    :remove(path) => {
+      (id, slot) = @find(edit forest, path)
+      if id.kind() == :folder and @record(edit forest, id).size > 0 {
+        fail Refusal { path, reason: :not_empty }
+      }
+
+      @detach(edit forest, id, slot)
+    }
+  }
+}
+
+// Returns the id of a file or a symbolic link.
+pub fn Draft.find_file(edit self, edit forest: Forest, path: Str) -> Id {
+  (id, _) = @find(edit forest, path)
+  if id.kind() == :folder { fail Refusal { path, reason: :is_folder } }
+  id
+}
+
+fn Draft.find(edit self, edit forest: Forest, path: Str) -> (Id, Slot) {
+  slot = @slot(edit forest, path)
+  id = @entry(edit forest, slot.folder, slot.name) else fail Refusal { path, reason: :missing }
+  (id, slot)
+}
+
+fn Draft.free_slot(edit self, edit forest: Forest, path: Str) -> Slot {
+  slot = @slot(edit forest, path)
+  if @entry(edit forest, slot.folder, slot.name) is not none {
+    fail Refusal { path, reason: :exists }
+  }
+
+  slot
+}
+
+// Follows a path as far as its last name. It leaves only the folders above that name in `trail`, so
+// the trail never holds a folder that's about to move or be removed.
+fn Draft.slot(edit self, edit forest: Forest, path: Str) -> Slot {
+  names = path.split('/').list()
+  if names.any(name => name is "" | "." | ".." or name.has(0)) {
+    fail Refusal { path, reason: :bad_path }
+  }
+
+  depth = names.size - 1
+  var known = 0
+  while known < min(depth, @trail.size) and @trail[known].0 == names[known] { known += 1 }
+  @trail.truncate(known)
+
+  var folder = if @trail.last() is some((_, id)) { id } else { layout.root }
+  for name in names[known..depth] {
+    folder = @entry(edit forest, folder, name) else fail Refusal { path, reason: :missing }
+    if folder.kind() != :folder { fail Refusal { path, reason: :not_folder } }
+    @trail.push((name, folder))
+  }
+
+  Slot { folder, name: names[depth] }
+}
+
+fn Draft.attach(edit self, edit forest: Forest, id: Id, slot: Slot) {
+  @pending.put(layout.entry_key(slot.folder, slot.name), :numbers(id.number, 0))
+  @pending.put(layout.name_key(id, slot), :numbers(0, 0))
+  @edit_record(edit forest, id, (edit record) => record.name_count += 1)
+  @edit_record(edit forest, slot.folder, (edit record) => record.size += 1)
+}
+
+fn Draft.detach(edit self, edit forest: Forest, id: Id, slot: Slot) {
+  @pending.put(layout.entry_key(slot.folder, slot.name), none)
+  @pending.put(layout.name_key(id, slot), none)
+  @edit_record(edit forest, id, (edit record) => record.name_count -= 1)
+  @edit_record(edit forest, slot.folder, (edit record) => record.size -= 1)
+}
+
+fn Draft.entry(self, edit forest: Forest, folder: Id, name: Str) -> Id? {
+  layout.as_id(try @get(edit forest, layout.entry_key(folder, name)))
+}
+
+fn Draft.record(self, edit forest: Forest, id: Id) -> Record {
+  layout.as_record(@get(edit forest, layout.record_key(id)))
+}
+
+fn Draft.edit_record(edit self, edit forest: Forest, id: Id, change: fn(edit Record)) {
+  key = layout.record_key(id)
+  var record = layout.as_record(@get(edit forest, key))
+  change(edit record)
+  @pending.put(key, record.value())
+}
+
+fn Draft.get(self, edit forest: Forest, key: [u8]) -> Value? {
+  if @pending.get(key) is some(value) { value } else { forest.get(@base, key) }
+}

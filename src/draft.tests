@@ -1,0 +1,58 @@
+import random
+import system { FakeDisk }
+import ./layout { Kind }
+import ./listing
+import ./model { Model, seen_in }
+import ./tree
+import ./tree_samples { tall_forest }
+
+with Fs, Disk, FileInfo, FileControl = FakeDisk.new()
+
+fn id(serial: Size, kind: Kind) -> Id { Id.of(serial, kind) else panic("it's small") }
+
+fn is_accepted(edit draft: Draft, edit forest: Forest, operation: Operation) -> Bool {
+  draft.apply(edit forest, operation) catch Refusal(_) { return false }
+  true
+}
+
+test "drafts agree with a plain model, and removing everything leaves the empty tree" (seed: u64) {
+  var rng = random.new(seed), forest = tall_forest(2), model = Model {}, root = tree.empty
+  for round in 0..4 {
+    var draft = Draft.new(root)
+    for step in 1..=30 {
+      operation = model.random_operation(edit rng, round * 30 + step)
+      expect is_accepted(edit draft, edit forest, operation) == model.apply(operation)
+    }
+
+    root = draft.finish(edit forest)
+    expect seen_in(edit forest, root) == model.seen()
+  }
+
+  var draft = Draft.new(root)
+  for entry in reverse listing.entries(edit forest, root) {
+    draft.apply(edit forest, :remove(entry.path))
+  }
+
+  expect draft.finish(edit forest) == tree.empty
+}
+
+// Applies an operation to a tree that holds the folder d and the file d/f.
+fn refusal_of(operation: Operation) -> Reason? {
+  var forest = tall_forest(), draft = Draft.new(tree.empty)
+  draft.apply(edit forest, :create("d", id(1, :folder)))
+  draft.apply(edit forest, :create("d/f", id(2, :file)))
+  draft.apply(edit forest, operation) catch Refusal(refusal) { return refusal.reason }
+  none
+}
+
+test "each refusal says why" {
+  expect refusal_of(:remove("d/g")) == :missing
+  expect refusal_of(:remove("d")) == :not_empty
+  expect refusal_of(:move("d/f", "d")) == :exists
+  expect refusal_of(:move("d", "d/e")) == :into_itself
+  expect refusal_of(:move("d", "de")) is none
+  expect refusal_of(:link("d", "e")) == :is_folder
+  expect refusal_of(:link("d/f", "d/f/g")) == :not_folder
+  expect refusal_of(:create("g", each(id(2, :file), layout.root))) == :id_in_use
+  expect refusal_of(:move("d/f", each("", "/g", "d/", "d//g", ".", "d/../g", "g\0"))) == :bad_path
+}

@@ -1,0 +1,96 @@
+// A slow, plain file system to compare the real one with, and random operations for both.
+import random { Rng }
+import ./layout { Id, Kind }
+import ./listing
+import ./operation { Operation }
+import ./store { Pointer }
+import ./tree { Forest }
+
+// `names` maps each whole path to a position in `objects`.
+pub data Model { names: Map<Text, Size> = Map(), objects: List<Object> = [] }
+
+pub data Object { kind: Kind }
+
+// All that a user can see of one name. `links` has every path of the same file.
+pub data Seen { path: Text, kind: Kind, links: List<Text> }
+
+fn is_below(path: Str, folder: Str) -> Bool { path.starts_with("{folder}/") }
+
+pub fn Model.kind_at(self, path: Str) -> Kind? { @objects[try @names.get(path)].kind }
+
+fn Model.can_add(self, path: Str) -> Bool {
+  (folder, name) = path.cut_last('/')
+  not @names.has(path) and (name is none or @kind_at(folder) == :folder)
+}
+
+// Returns false, and changes nothing, if the operation isn't possible.
+pub fn Model.apply(edit self, operation: Operation) -> Bool {
+  match operation {
+    :create(path, id) => {
+      if not @can_add(path) { return false }
+      @names[path] = @objects.size
+      @objects.push(Object { kind: id.kind() })
+    }
+    :move(from, to) => {
+      if not @names.has(from) or not @can_add(to) or is_below(to, from) { return false }
+      @names = Map.of_pairs(@names.map((path, object) => {
+        is_moved = path == from or is_below(path, from)
+        (if is_moved { to + path[from.size..] } else { copy path }, object)
+      }))
+    }
+    :link(existing, added) => {
+      if @kind_at(existing) is none | some(:folder) or not @can_add(added) { return false }
+      @names[added] = @names[existing]
+    }
+    :remove(path) => {
+      if not @names.has(path) or @names.any((other, _) => is_below(other, path)) { return false }
+      _ = @names.swap_remove(path)
+    }
+  }
+
+  true
+}
+
+pub fn Model.seen(self) -> List<Seen> {
+  paths = @names.keys().sorted()
+  paths.map(path => Seen {
+    path,
+    kind: @objects[@names[path]].kind,
+    links: paths.filter(other => @names[other] == @names[path]),
+  })
+}
+
+// Returns the same for a real tree.
+pub fn seen_in(edit forest: Forest, root: Pointer) -> List<Seen> {
+  entries = listing.entries(edit forest, root).sorted_by(entry => entry.path[..])
+  entries.map(entry => {
+    links = entries.filter(other => other.id == entry.id).map(other => other.path)
+    expect entry.record.name_count == links.size
+    Seen { path: entry.path, kind: entry.id.kind(), links }
+  })
+}
+
+// Returns an operation that's often possible. There are few names, so that they're often reused.
+pub fn Model.random_operation(self, edit rng: Rng, serial: Size) -> Operation {
+  existing = @random_path(edit rng)
+  added = @random_place(edit rng)
+  match rng.below(10) {
+    0..=2 => {
+      kind = [Kind.folder, :folder, :file, :file, :symlink][rng.below(5)]
+      :create(added, Id.of(serial, kind) else panic("tests use small serial numbers"))
+    }
+    3..=7 => :move(existing, added)
+    8 => :link(existing, added)
+    else => :remove(existing)
+  }
+}
+
+fn Model.random_path(self, edit rng: Rng) -> Text {
+  paths = @names.keys()
+  if paths.is_empty() or rng.below(20) == 0 { "a/missing" } else { paths[rng.below(paths.size)] }
+}
+
+fn Model.random_place(self, edit rng: Rng) -> Text {
+  name = ["a", "ab", "b", ".carry-1"][rng.below(4)]
+  if rng.below(4) == 0 { name } else { "{@random_path(edit rng)}/{name}" }
+}
