@@ -1,6 +1,7 @@
 // A tree of files that's being changed. The changes collect in memory, and `finish` merges them
 // into the tree in one pass, so that each node is rewritten at most once.
-import ./layout { Id, Record, Slot }
+import ./contents { Contents }
+import ./layout { Id, Record, Slot, block_size }
 import ./node { Value }
 import ./operation { Operation }
 import ./store { Pointer }
@@ -15,6 +16,7 @@ pub table Reason | message: Str {
   is_folder      | "it's a folder"
   not_empty      | "the folder isn't empty"
   into_itself    | "a folder can't move into itself"
+  too_large      | "a file can't be larger than 2^56 bytes"
   id_in_use      | "its id is already in use"
 }
 
@@ -25,19 +27,21 @@ Refusal is Shown {
 }
 
 // - `next_serial`: it's above that of every object that the draft has created.
+// - `pending`: the changed keys, apart from those of blocks, which are in `contents`.
 // - `trail`: the folders above the latest path, so that the next can skip those lookups.
 pub type Draft {
   base: Pointer,
   pub readonly next_serial: Size = 0,
   pending: Map<List<u8>, Value?> = Map(),
+  contents: Contents,
   trail: List<(Text, Id)> = [],
 }
 
-pub fn Draft.new(base: Pointer) -> Draft { Draft { base } }
+pub fn Draft.new(base: Pointer) -> Draft { Draft { base, contents: Contents.new(base) } }
 
 // Returns the root of the changed tree.
 pub fn Draft.finish(take self, edit forest: Forest) -> Pointer {
-  var updates = List<Update>()
+  var updates = @contents.finish(edit forest)
   for key, value in take @pending { updates.push(Update { key, value }) }
   updates.sort_by(update => update.key[..])
   forest.update(@base, updates)
@@ -70,13 +74,43 @@ pub fn Draft.apply(edit self, edit forest: Forest, operation: Operation) {
     }
     :remove(path) => {
       (id, slot) = @find(edit forest, path)
-      if id.kind() == :folder and @record(edit forest, id).size > 0 {
-        fail Refusal { path, reason: :not_empty }
-      }
-
+      record = @record(edit forest, id)
+      if id.kind() == :folder and record.size > 0 { fail Refusal { path, reason: :not_empty } }
+      if record.name_count == 1 { @resize(edit forest, id, 0) }
       @detach(edit forest, id, slot)
     }
+    :write(path, offset, bytes) => {
+      id = @make_room(edit forest, path, offset, bytes.size)
+      @contents.write(edit forest, id, offset, bytes)
+    }
+    :zero(path, offset, count) => {
+      id = @make_room(edit forest, path, offset, count)
+      @contents.zero(edit forest, id, offset, offset + count)
+    }
+    :resize(path, size) => @resize(edit forest, @find_file(edit forest, path), size)
   }
+}
+
+// Grows a file to hold `count` bytes at `offset`, and returns its id.
+fn Draft.make_room(edit self, edit forest: Forest, path: Str, offset: Size, count: Size) -> Id {
+  id = @find_file(edit forest, path)
+  end = Size.of(offset + count) else fail Refusal { path, reason: :too_large }
+  if count > 0 {
+    @edit_record(edit forest, id, (edit record) => record.size = max(record.size, end))
+  }
+
+  id
+}
+
+fn Draft.resize(edit self, edit forest: Forest, id: Id, size: Size) {
+  size_before = @record(edit forest, id).size
+
+  // Going on to the block's end lets the last block be dropped without being read.
+  if size < size_before {
+    @contents.zero(edit forest, id, size, size_before.round_up(block_size))
+  }
+
+  @edit_record(edit forest, id, (edit record) => record.size = size)
 }
 
 // Returns the id of a file or a symbolic link.

@@ -52,7 +52,35 @@ test "each refusal says why" {
   expect refusal_of(:move("d", "d/e")) == :into_itself
   expect refusal_of(:move("d", "de")) is none
   expect refusal_of(:link("d", "e")) == :is_folder
+  expect refusal_of(:resize("d", 1)) == :is_folder
+  expect refusal_of(:write("d/f", 1 << 56, [1])) == :too_large
   expect refusal_of(:link("d/f", "d/f/g")) == :not_folder
   expect refusal_of(:create("g", each(id(2, :file), layout.root))) == :id_in_use
   expect refusal_of(:move("d/f", each("", "/g", "d/", "d//g", ".", "d/../g", "g\0"))) == :bad_path
+}
+
+fn applied(edit forest: Forest, base: Pointer, operations: [Operation]) -> Pointer {
+  var draft = Draft.new(base)
+  for operation in operations { draft.apply(edit forest, operation) }
+  draft.finish(edit forest)
+}
+
+test "the largest file can be written, zeroed and removed" {
+  var forest = tall_forest()
+  largest: Size = 1 << 56
+  written =
+    applied(edit forest, tree.empty, [:create("f", id(1, :file)), :write("f", largest - 1, [1])])
+  expect listing.record(edit forest, written, id(1, :file)).size == largest
+
+  hollow = applied(edit forest, tree.empty, [:create("f", id(1, :file)), :resize("f", largest)])
+  expect applied(edit forest, written, [:zero("f", 0, largest)]).digest == hollow.digest
+  expect applied(edit forest, written, [:remove("f")]) == tree.empty
+}
+
+test "many writes to a block store it once, and writing the same bytes again stores no block" {
+  var forest = tall_forest(5)
+  writes = List.filled_by(block_size, at => Operation.write("f", at, [7]))
+  root = applied(edit forest, tree.empty, [Operation.create("f", id(1, :file))] + writes)
+  _ = applied(edit forest, root, writes)
+  expect forest.store.end() < block_size + 500
 }

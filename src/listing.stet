@@ -1,5 +1,5 @@
 // Reads what a finished tree of files holds.
-import ./layout { Id, Record }
+import ./layout { Id, Record, block_size }
 import ./store { Pointer }
 import ./tree { Forest }
 
@@ -31,4 +31,32 @@ fn children(edit forest: Forest, root: Pointer, folder: Id, path_prefix: Str) ->
 
 pub fn record(edit forest: Forest, root: Pointer, id: Id) -> Record {
   layout.as_record(forest.get(root, layout.record_key(id)))
+}
+
+// Passes the bytes of a file or a symbolic link to `add`, in order.
+pub fn read<E>(edit forest: Forest, root: Pointer, id: Id, add: fn([u8]) fails E) {
+  size = record(edit forest, root, id).size
+  blocks =
+    forest.scan(root, layout.block_key(id, 0), layout.block_key(id, size.ceil_div(block_size)))
+  var done = 0
+  for item in blocks {
+    (_, :block(index)) = layout.parse_key(item.key) else fail layout.bad_layout()
+    bytes = block_bytes(forest, layout.as_block(item.value))
+    add_zeros(index * block_size - done, add)
+    add(bytes)
+    done = index * block_size + bytes.size
+  }
+
+  add_zeros(size - done, add)
+}
+
+// Returns a block as it's stored, without the zeros at its end.
+pub fn block_bytes(forest: Forest, block: Pointer?) -> List<u8> {
+  forest.store.read(block else return [])
+}
+
+const zeros = [u8(0); block_size]
+
+fn add_zeros<E>(count: Int, add: fn([u8]) fails E) {
+  for done in 0..count by block_size { add(zeros[..min(count - done, block_size)]) }
 }

@@ -9,10 +9,10 @@ import ./tree { Forest }
 // `names` maps each whole path to a position in `objects`.
 pub data Model { names: Map<Text, Size> = Map(), objects: List<Object> = [] }
 
-pub data Object { kind: Kind }
+pub data Object { kind: Kind, bytes: List<u8> = [] }
 
 // All that a user can see of one name. `links` has every path of the same file.
-pub data Seen { path: Text, kind: Kind, links: List<Text> }
+pub data Seen { path: Text, kind: Kind, links: List<Text>, bytes: List<u8> }
 
 fn is_below(path: Str, folder: Str) -> Bool { path.starts_with("{folder}/") }
 
@@ -46,6 +46,21 @@ pub fn Model.apply(edit self, operation: Operation) -> Bool {
       if not @names.has(path) or @names.any((other, _) => is_below(other, path)) { return false }
       _ = @names.swap_remove(path)
     }
+    :write(path, offset, bytes) => {
+      if @kind_at(path) is none | some(:folder) { return false }
+      edit file = @objects[@names[path]].bytes
+      if bytes.size > 0 {
+        file.grow_to(offset + bytes.size, 0)
+        file[offset..offset + bytes.size].copy_from(bytes)
+      }
+    }
+    :zero(path, offset, count) => return @apply(:write(path, offset, List.filled(count, u8(0))))
+    :resize(path, size) => {
+      if @kind_at(path) is none | some(:folder) { return false }
+      edit file = @objects[@names[path]].bytes
+      file.truncate(size)
+      file.grow_to(size, 0)
+    }
   }
 
   true
@@ -57,6 +72,7 @@ pub fn Model.seen(self) -> List<Seen> {
     path,
     kind: @objects[@names[path]].kind,
     links: paths.filter(other => @names[other] == @names[path]),
+    bytes: @objects[@names[path]].bytes,
   })
 }
 
@@ -66,7 +82,12 @@ pub fn seen_in(edit forest: Forest, root: Pointer) -> List<Seen> {
   entries.map(entry => {
     links = entries.filter(other => other.id == entry.id).map(other => other.path)
     expect entry.record.name_count == links.size
-    Seen { path: entry.path, kind: entry.id.kind(), links }
+    var bytes = List<u8>()
+    if entry.id.kind() != :folder {
+      listing.read(edit forest, root, entry.id, piece => bytes.extend(piece))
+    }
+
+    Seen { path: entry.path, kind: entry.id.kind(), links, bytes }
   })
 }
 
@@ -74,15 +95,30 @@ pub fn seen_in(edit forest: Forest, root: Pointer) -> List<Seen> {
 pub fn Model.random_operation(self, edit rng: Rng, serial: Size) -> Operation {
   existing = @random_path(edit rng)
   added = @random_place(edit rng)
-  match rng.below(10) {
+  match rng.below(15) {
     0..=2 => {
       kind = [Kind.folder, :folder, :file, :file, :symlink][rng.below(5)]
       :create(added, Id.of(serial, kind) else panic("tests use small serial numbers"))
     }
     3..=7 => :move(existing, added)
     8 => :link(existing, added)
-    else => :remove(existing)
+    9 => :remove(existing)
+    10..=12 => {
+      pattern: [u8] = [u8(rng.below(3)), 0, u8(rng.below(256))]
+      :write(
+        existing,
+        random_size(edit rng),
+        pattern.repeat(4200).first_items(random_size(edit rng)),
+      )
+    }
+    13 => :zero(existing, random_size(edit rng), random_size(edit rng))
+    else => :resize(existing, random_size(edit rng))
   }
+}
+
+// Most are at or near the edge of a block.
+fn random_size(edit rng: Rng) -> Size {
+  rng.below(3) * 4096 + [0, 0, 1, 4095, rng.below(40), rng.below(4096)][rng.below(6)]
 }
 
 fn Model.random_path(self, edit rng: Rng) -> Text {

@@ -7,3 +7,6 @@ pub type Operation =
   | move(from: Text, to: Text)
   | link(existing: Text, added: Text)  // a hard link
   | remove(path: Text)                 // one name of a file, or an empty folder
+  | write(path: Text, offset: Size, bytes: List<u8>)
+  | zero(path: Text, offset: Size, count: Size)  // the same as writing that many zeros
+  | resize(path: Text, size: Size)
