@@ -1,7 +1,7 @@
 // A tree of files that's being changed. The changes collect in memory, and `finish` merges them
 // into the tree in one pass, so that each node is rewritten at most once.
 import ./contents { Contents }
-import ./layout { Id, Record, Slot, block_size }
+import ./layout { Id, Kind, Record, Slot, block_size }
 import ./node { Value }
 import ./operation { Operation }
 import ./store { Pointer }
@@ -26,18 +26,29 @@ Refusal is Shown {
   fn text(self) -> Text { "{quote(@path)}: {@reason.message}" }
 }
 
-// - `next_serial`: it's above that of every object that the draft has created.
+pub data OutOfIds {}
+
+OutOfIds is Shown {
+  fn text(self) -> Text { "the volume has no ids left for new files" }
+}
+
+// - `next_serial`: no object in the volume or the draft has this serial number, or a higher one.
 // - `pending`: the changed keys, apart from those of blocks, which are in `contents`.
 // - `trail`: the folders above the latest path, so that the next can skip those lookups.
 pub type Draft {
   base: Pointer,
-  pub readonly next_serial: Size = 0,
+  pub readonly next_serial: Size,
   pending: Map<List<u8>, Value?> = Map(),
   contents: Contents,
   trail: List<(Text, Id)> = [],
 }
 
-pub fn Draft.new(base: Pointer) -> Draft { Draft { base, contents: Contents.new(base) } }
+pub fn Draft.new(base: Pointer, next_serial: Size = 1) -> Draft {
+  Draft { base, next_serial, contents: Contents.new(base) }
+}
+
+// Returns the id for the next object to be created.
+pub fn Draft.new_id(self, kind: Kind) -> Id { Id.of(@next_serial, kind) else fail OutOfIds {} }
 
 // Returns the root of the changed tree.
 pub fn Draft.finish(take self, edit forest: Forest) -> Pointer {

@@ -1,6 +1,5 @@
 import random
 import system { FakeDisk }
-import ./layout { Kind }
 import ./listing
 import ./model { Model, seen_in }
 import ./tree

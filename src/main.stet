@@ -2,25 +2,44 @@
 import cli
 import io
 import system
+import ./editing
+import ./listing
 import ./volume as volumes
 import ./words { quote }
 
 // Keeps simulated volumes in step by carrying only the changes between their snapshots.
 type Command =
-  | init(volume: cli.File)                          // create an empty volume
-  | snapshot(volume: cli.File, name: Text)          // freeze the working tree
-  | snapshots(volume: cli.File)                     // list the snapshots and their digests
+  | init(volume: cli.File)  // create an empty volume
+  | change(volume: cli.File, script: cli.FileOrDash?)  // run a script of file operations
+  | put(volume: cli.File, path: Text, file: cli.FileOrDash?)  // copy a real file's bytes in
+  | list(volume: cli.File, View)  // list every name, with its id, kind and size
+  | cat(volume: cli.File, path: Text, View)  // print a file, or a symbolic link's target
+  | snapshot(volume: cli.File, name: Text)  // freeze the working tree
+  | snapshots(volume: cli.File)  // list the snapshots and their digests
   | restore(volume: cli.File, name: Text, Restore)  // make the working tree match a snapshot
+
+data View {
+  snapshot: Text?,  // look at this snapshot, and not the working tree
+}
 
 data Restore {
   discard: Bool,  // go ahead even if the working tree is in no snapshot
 }
 
-Command is cli.Cli
+Command is cli.Cli { change as "edit" }
+View is cli.Cli { snapshot as "-s --snapshot NAME" }
 
 fn run(command: Command) {
   match command {
     :init(file) => volumes.create(file.path())
+    :change(file, script) => volumes.change(file.path(), (edit volume) => {
+      editing.run_script(edit volume, io.reader_or_stdin(script?.path()))
+    })
+    :put(file, path, source) => volumes.change(file.path(), (edit volume) => {
+      editing.put(edit volume, path, io.reader_or_stdin(source?.path()))
+    })
+    :list(file, view) => print_names(file.path(), view)
+    :cat(file, path, view) => print_contents(file.path(), path, view)
     :snapshot(file, name) => volumes.change(file.path(), (edit volume) => {
       volume.add_snapshot(name, volume.head.working)
     })
@@ -30,8 +49,26 @@ fn run(command: Command) {
   }
 }
 
-fn print_snapshots(path: Path) {
-  var volume = volumes.open(path)
+fn print_names(file: Path, view: View) {
+  var volume = volumes.open(file)
+  root = volume.root(view.snapshot)
+  io.with_stdout(
+    add => for entry in listing.entries(edit volume.forest, root) {
+      add("#{entry.id.serial()} {entry.id.kind().name} {entry.record.size} {quote(entry.path)}\n")
+    }
+  )
+}
+
+fn print_contents(file: Path, path: Str, view: View) {
+  var volume = volumes.open(file)
+  root = volume.root(view.snapshot)
+  var files = volume.draft(root)
+  id = files.find_file(edit volume.forest, path)
+  io.with_stdout(add => listing.read(edit volume.forest, root, id, add))
+}
+
+fn print_snapshots(file: Path) {
+  var volume = volumes.open(file)
   io.with_stdout(
     add => for snapshot in volume.snapshots() {
       add("{volumes.short_id(snapshot.root.digest)} {quote(snapshot.name)}\n")

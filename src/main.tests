@@ -1,5 +1,5 @@
 // These tests run the real main on a simulated machine.
-import server/scenarios { CommandResult, run_command }
+import server/scenarios { CommandResult, run_command, write_file }
 
 fn with_tool(scene: fn()) { scenarios.run(main, autostart: false, scene) }
 
@@ -24,5 +24,56 @@ test "volumes and snapshots" with scenarios {
     expect run_command("init v") == refusal(`"v": it already exists`, 2)
     expect run_command("snapshot w x") == refusal(`"w": no such file or folder`, 2)
     expect carry("--help").contains("usage")
+  })
+}
+
+const monday = """
+  mkdir docs
+  create docs/plan "one\\ntwo\\n"
+  create "to do" milk  # a comment
+  link docs/plan plan
+  symlink latest docs/plan
+  """
+
+// Creates the volume `home`, with the snapshot `monday`.
+fn create_home() {
+  _ = carry("init home")
+  _ = carry("edit home", monday)
+  _ = carry("snapshot home monday")
+}
+
+test "files are edited, listed and printed" with scenarios {
+  with_tool(() => {
+    create_home()
+    write_file("real", "1")
+    _ = carry("put home plan real")
+    _ = carry("put home docs/new", "from a pipe")
+    expect carry("list home") == """
+      #1 folder 2 docs
+      #5 file 11 docs/new
+      #2 file 1 docs/plan
+      #4 symlink 9 latest
+      #2 file 1 plan
+      #3 file 4 "to do"
+
+      """
+    expect carry("cat home docs/plan") == "1" and carry("cat home latest") == "docs/plan"
+    expect carry("cat home docs/plan --snapshot monday") == "one\ntwo\n"
+    expect run_command("cat home docs") == refusal("docs: it's a folder")
+    expect run_command("put home a/b real") == refusal("a/b: there's no such file or folder")
+  })
+}
+
+test "a script with a bad line changes nothing" with scenarios {
+  with_tool(() => {
+    create_home()
+    before = carry("list home")
+    expect run_command("edit home", "mkdir new\nremove docs")
+      == refusal("line 2: docs: the folder isn't empty")
+    expect run_command("edit home", "mkdir new\n\nmkdir \"x")
+      == refusal("line 3: a quote isn't closed")
+    expect run_command("edit home", "resize plan x")
+      == refusal("line 1: expected a number from 0 to 2^56")
+    expect carry("list home") == before
   })
 }

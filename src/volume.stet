@@ -4,6 +4,7 @@
 // them, so a change happens whole or not at all, and a reader needs no lock.
 import codec
 import io
+import ./draft { Draft }
 import ./head as heads { Head, copy_spacing, first_block }
 import ./store { Damaged, Digest, Pointer, Store }
 import ./tree { Forest, Update }
@@ -88,9 +89,12 @@ fn Volume.commit(self) {
 
 pub fn Volume.set_working(edit self, root: Pointer) { @head.working = root }
 
-// Records that the serial numbers below `next_serial` may be in use.
-pub fn Volume.use_serials(edit self, next_serial: Size) {
-  @head.next_serial = max(@head.next_serial, next_serial)
+pub fn Volume.draft(self, base: Pointer) -> Draft { Draft.new(base, @head.next_serial) }
+
+// Stores a draft's changes, and returns its root.
+pub fn Volume.keep(edit self, take draft: Draft) -> Pointer {
+  @head.next_serial = max(@head.next_serial, draft.next_serial)
+  draft.finish(edit @forest)
 }
 
 // Returns the root of a snapshot, or of the working tree if `name` is none.
