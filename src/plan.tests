@@ -1,0 +1,165 @@
+import random { Rng }
+import ./layout { Kind, root }
+
+// A tree's names, each with the object that it's for.
+data World { names: Map<Slot, Id> = Map() }
+
+fn object(serial: Size, kind: Kind) -> Id { Id.of(serial, kind) else panic("it's small") }
+
+fn World.slots_of(self, id: Id) -> List<Slot> { @names.keys().filter(slot => @names[slot] == id) }
+
+// Whether the folder can be reached from the top without passing through `avoided`.
+fn World.reaches(self, folder: Id, avoided: Id) -> Bool {
+  var at = folder
+  for _ in 0..=@names.size {
+    if at == root { return true }
+    if at == avoided or at.kind() != :folder { return false }
+    [slot] = @slots_of(at) else return false
+    at = slot.folder
+  }
+
+  false
+}
+
+fn World.can_put(self, id: Id, slot: Slot) -> Bool {
+  not @names.has(slot) and @reaches(slot.folder, id)
+}
+
+fn World.is_empty_folder(self, id: Id) -> Bool { not @names.any((slot, _) => slot.folder == id) }
+
+fn World.resolve(self, path: Str) -> Slot {
+  (above, name) = path.cut_last('/')
+  Slot { folder: if name is none { root } else { @names[@resolve(above)] }, name: name else above }
+}
+
+fn World.put(edit self, id: Id, slot: Slot) {
+  expect @can_put(id, slot)
+  @names[slot] = id
+}
+
+fn World.apply(edit self, operation: Operation) {
+  match operation {
+    :create(path, id) => {
+      expect @slots_of(id).is_empty()
+      @put(id, @resolve(path))
+    }
+    :link(existing, added) => @put(@names[@resolve(existing)], @resolve(added))
+    :move(from, to) => {
+      source = @resolve(from)
+      @put(@names[source], @resolve(to))
+      _ = @names.swap_remove(source)
+    }
+    :remove(path) => {
+      slot = @resolve(path)
+      expect @is_empty_folder(@names[slot])
+      _ = @names.swap_remove(slot)
+    }
+    else => panic("a plan changes only names")
+  }
+}
+
+// Whether no folder, and no file with one name, can go straight to where `goal` has it.
+fn World.is_stuck(self, goal: World) -> Bool {
+  not goal.names.any((slot, id) => @slots_of(id).size <= 1 and @can_put(id, slot))
+    and not @names.any((_, id) => goal.slots_of(id).is_empty() and @is_empty_folder(id))
+}
+
+fn plan_between(before: World, after: World) -> Plan {
+  var places = Places {}, changes = Map<Id, NameChange>()
+  for slot, id in before.names {
+    places.slots[id] = slot
+    if after.names.get(slot) != id {
+      changes.get_or_insert(id, NameChange { id }).removed.push(slot)
+    }
+  }
+
+  for slot, id in after.names {
+    if before.names.get(slot) != id {
+      changes.get_or_insert(id, NameChange { id }).added.push(slot)
+    }
+  }
+
+  reserved = Set.of((before.names.keys() + after.names.keys()).map(slot => slot.name))
+  Plan.new(changes.values(), places, reserved)
+}
+
+// Checks each operation of a plan and its result, and returns how many temporary names it used.
+fn replayed(before: World, after: World) -> Int {
+  var plan = plan_between(before, after), world = copy before, parked = 0
+  while plan.next() is some(operation) {
+    if plan.parked_count > parked { expect world.is_stuck(after) }
+    parked = plan.parked_count
+    world.apply(operation)
+  }
+
+  expect world == after
+  parked
+}
+
+// Returns every tree that some of these objects can make, with two names to choose from.
+fn all_worlds(ids: [Id]) -> List<World> {
+  var worlds: List<World> = [World {}]
+  for id in ids {
+    for world in copy worlds {
+      for folder in [root] + ids {
+        for name in ["a", "b"] {
+          var larger = copy world
+          if larger.names.put(Slot { folder, name }, id) is none { worlds.push(larger) }
+        }
+      }
+    }
+  }
+
+  worlds.filter(world => world.names.all((slot, id) => world.reaches(slot.folder, id)))
+}
+
+test "any tree of three objects can be turned into any other" {
+  worlds = all_worlds([object(1, :folder), object(2, :folder), object(3, each(Kind.folder, :file))])
+  for before in worlds {
+    for after in worlds { _ = replayed(before, after) }
+  }
+}
+
+fn random_world(edit rng: Rng) -> World {
+  var ids = List.filled_by(9, at => object(at + 1, :folder))
+  for at in 0..6 { ids.push(object(10 + at / 3, :file)) }  // Two files, with up to three names.
+  rng.shuffle(edit ids)
+
+  var world = World {}, folders: List<Id> = [root]
+  for id in ids {
+    slot = Slot {
+      folder: folders[rng.below(folders.size)],
+      name: ["a", "b", ".carry-1"][rng.below(3)],
+    }
+
+    if world.names.has(slot) { continue }
+    world.names[slot] = id
+    if id.kind() == :folder { folders.push(id) }
+  }
+
+  world
+}
+
+test "so can larger trees, with hard links and names that look temporary" (seed: u64) {
+  var rng = random.new(seed)
+  for _ in 0..10 { _ = replayed(random_world(edit rng), random_world(edit rng)) }
+}
+
+// Returns a folder in which file i has the name `names[i]`.
+fn flat(names: [Int]) -> World {
+  World {
+    names: Map.of_pairs(
+      List.filled_by(
+        names.size,
+        at => (Slot { folder: root, name: "{names[at]}" }, object(at + 1, :file)),
+      )
+    ),
+  }
+}
+
+test "a circle takes one temporary name, and a chain takes none" {
+  expect replayed(flat([0, 1]), flat([1, 0])) == 1
+  expect replayed(flat([0, 1, 2, 3, 4]), flat([1, 2, 3, 4, 0])) == 1
+  expect replayed(flat([0, 1, 2, 3, 4]), flat([1, 0, 3, 4, 2])) == 2
+  expect replayed(flat([0, 1, 2, 3, 4]), flat([1, 2, 3, 4, 5])) == 0
+}
