@@ -23,10 +23,20 @@ fn children(edit forest: Forest, root: Pointer, folder: Id, path_prefix: Str) ->
   low = layout.prefix(folder, layout.entry_tag)
   high = layout.prefix(folder, layout.entry_tag + 1)
   forest.scan(root, low, high).map(item => {
-    (_, :entry(name)) = layout.parse_key(item.key) else fail layout.bad_layout()
     id = layout.as_id(item.value)
-    Entry { path: "{path_prefix}{name}", id, record: record(edit forest, root, id) }
+    Entry { path: "{path_prefix}{entry_name(item.key)}", id, record: record(edit forest, root, id) }
   })
+}
+
+// Returns the names at the top of the tree that begin with `prefix`.
+pub fn top_names(edit forest: Forest, root: Pointer, prefix: Str) -> List<Text> {
+  low = layout.entry_key(layout.root, prefix)
+  forest.scan(root, low, low + [0xff]).map(item => entry_name(item.key))
+}
+
+fn entry_name(key: [u8]) -> Text {
+  (_, :entry(name)) = layout.parse_key(key) else fail layout.bad_layout()
+  name
 }
 
 pub fn record(edit forest: Forest, root: Pointer, id: Id) -> Record {

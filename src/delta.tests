@@ -1,0 +1,120 @@
+import random { Rng }
+import system { FakeDisk }
+import ./draft { Draft }
+import ./model { Model, seen_in }
+import ./script
+import ./tree
+import ./tree_samples { tall_forest }
+
+with Fs, Disk, FileInfo, FileControl = FakeDisk.new()
+
+data Version { root: Pointer = tree.empty, model: Model = Model {}, next_serial: Size = 1 }
+
+fn Version.after_random_edits(self, edit forest: Forest, edit rng: Rng, count: Int) -> Version {
+  var model = copy @model, draft = Draft.new(@root, @next_serial)
+  for _ in 0..count {
+    operation = model.random_operation(edit rng, draft.next_serial)
+    if model.apply(operation) { draft.apply(edit forest, operation) }
+  }
+
+  next_serial = draft.next_serial
+  Version { root: draft.finish(edit forest), model, next_serial }
+}
+
+fn operations(edit forest: Forest, before: Pointer, after: Pointer) -> List<Operation> {
+  var found = List<Operation>()
+  _ = each_operation(edit forest, before, after, operation => found.push(operation))
+  found
+}
+
+// Replays the operations on the plain model, and on the real tree.
+fn expect_replays(edit forest: Forest, before: Version, after: Version) {
+  var model = copy before.model, draft = Draft.new(before.root)
+  for operation in operations(edit forest, before.root, after.root) {
+    expect model.apply(operation)
+    draft.apply(edit forest, operation)
+  }
+
+  root = draft.finish(edit forest)
+  expect model.seen() == after.model.seen() and seen_in(edit forest, root) == model.seen()
+  expect root.digest == after.root.digest
+}
+
+test "the operations reproduce any version from any other" (seed: u64) {
+  var rng = random.new(seed), forest = tall_forest(2)
+  first = Version {}.after_random_edits(edit forest, edit rng, 80)
+  second = first.after_random_edits(edit forest, edit rng, 60)
+
+  // This one gives the same serial numbers to different objects.
+  sibling = first.after_random_edits(edit forest, edit rng, 60)
+  for (before, after) in [
+    (Version {}, first),
+    (first, second),
+    (second, first),
+    (second, sibling),
+  ] {
+    expect_replays(edit forest, before, after)
+  }
+}
+
+test "moving, linking and removing send no contents" (seed: u64) {
+  var rng = random.new(seed), forest = tall_forest(2)
+  first = Version {}.after_random_edits(edit forest, edit rng, 80)
+  var model = copy first.model, draft = Draft.new(first.root)
+  for _ in 0..60 {
+    operation = model.random_operation(edit rng, 0)
+    if is_about_names(operation) and model.apply(operation) { draft.apply(edit forest, operation) }
+  }
+
+  expect operations(edit forest, first.root, draft.finish(edit forest)).all(is_about_names)
+}
+
+fn is_about_names(operation: Operation) -> Bool {
+  operation is :move(_, _) | :link(_, _) | :remove(_)
+}
+
+fn run_lines(edit forest: Forest, base: Pointer, first_serial: Size, lines: Str) -> Pointer {
+  var draft = Draft.new(base, first_serial)
+  for line in lines.split(';') {
+    for operation in script.parse_line(line, kind => draft.new_id(kind)) {
+      draft.apply(edit forest, operation)
+    }
+  }
+
+  draft.finish(edit forest)
+}
+
+// Returns what's sent for some edits. All three have their lines joined by semicolons.
+fn sent(setup: Str, edits: Str) -> Text {
+  var forest = tall_forest()
+  before = run_lines(edit forest, tree.empty, 1, setup)
+  after = run_lines(edit forest, before, 100, edits)
+  operations(edit forest, before, after).map(script.line_for).join("; ")
+}
+
+test "swapped and nested renames" {
+  expect sent("create a 1; create b 2", "move a t; move b a; move t b")
+    == "move a .carry-1; move b a; move .carry-1 b"
+  expect sent("create a 1; create b 2; mkdir .carry-1", "move a t; move b a; move t b")
+    == "move a .carry-2; move b a; move .carry-2 b"
+  expect sent("mkdir a; mkdir a/b; create a/b/f 1", "move a/b b; move a b/a")
+    == "move a/b b; move a b/a"
+  expect sent("mkdir a; mkdir a/b", "move a/b t; move a t/b; move t a")
+    == "move a .carry-1; move .carry-1/b a; move .carry-1 a/b"
+  expect sent("mkdir a; create a/f 1", "move a/f t; remove a; move t a")
+    == "move a .carry-1; move .carry-1/f a; remove .carry-1"
+  expect sent("create a 1", "mkdir t; move a t/a; move t a")
+    == "move a .carry-1; mkdir a; move .carry-1 a/a"
+  expect sent("create a 1; create b 2", "remove a; move b a") == "remove a; move b a"
+}
+
+test "links and changed ranges" {
+  expect sent("create a text", "link a b; link a c; remove a") == "move a b; link b c"
+  expect sent("create a text", "create t 1; remove t; write a 0 text") == ""
+  expect sent("create a 0123456789abcdef", "write a 0 0x23456789abcdey; move a b")
+    == "move a b; write b 1 x; write b 15 y"
+  expect sent("create a text; write a 9000 more", "resize a 2") == "resize a 2"
+  expect sent("create a text", "zero a 1 2; resize a 99999999999")
+    == "zero a 1 2; resize a 99999999999"
+  expect sent("create a text", "symlink s a") == "symlink s; write s 0 a"
+}
