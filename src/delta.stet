@@ -122,7 +122,7 @@ fn emit_contents<E>(
         if bytes.all(byte => byte == 0) {
           :zero(path, start, bytes.size)
         } else {
-          :write(path, start, bytes)
+          :write(path, start, copy bytes)
         }
       )
       size_so_far = max(size_so_far, offset + range.end)

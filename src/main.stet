@@ -4,6 +4,10 @@ import io
 import system
 import ./editing
 import ./listing
+import ./script
+import ./sending
+import ./store { short_id }
+import ./stream
 import ./volume as volumes
 import ./words { quote }
 
@@ -17,6 +21,8 @@ type Command =
   | snapshot(volume: cli.File, name: Text)  // freeze the working tree
   | snapshots(volume: cli.File)  // list the snapshots and their digests
   | restore(volume: cli.File, name: Text, Restore)  // make the working tree match a snapshot
+  | send(volume: cli.File, snapshot: Text, stream: cli.FileOrDash, Send)  // write a stream
+  | show(stream: cli.FileOrDash)  // print a stream's operations
 
 data View {
   snapshot: Text?,  // look at this snapshot, and not the working tree
@@ -26,14 +32,25 @@ data Restore {
   discard: Bool,  // go ahead even if the working tree is in no snapshot
 }
 
+data Send {
+  from: Text?,  // the snapshot that the other side has; without it, everything is sent
+}
+
 Command is cli.Cli { change as "edit" }
+Send is cli.Cli { from as "--from NAME" }
 View is cli.Cli { snapshot as "-s --snapshot NAME" }
+
+data OutputIsVolume {}
+
+OutputIsVolume is Shown {
+  fn text(self) -> Text { "the stream would overwrite the volume" }
+}
 
 fn run(command: Command) {
   match command {
     :init(file) => volumes.create(file.path())
-    :change(file, script) => volumes.change(file.path(), (edit volume) => {
-      editing.run_script(edit volume, io.reader_or_stdin(script?.path()))
+    :change(file, source) => volumes.change(file.path(), (edit volume) => {
+      editing.run_script(edit volume, io.reader_or_stdin(source?.path()))
     })
     :put(file, path, source) => volumes.change(file.path(), (edit volume) => {
       editing.put(edit volume, path, io.reader_or_stdin(source?.path()))
@@ -45,7 +62,9 @@ fn run(command: Command) {
     })
     :snapshots(file) => print_snapshots(file.path())
     :restore(file, name, options) =>
-      volumes.change(file.path(), (edit volume) => { volume.restore(name, options.discard) })
+      volumes.change(file.path(), (edit volume) => volume.restore(name, options.discard))
+    :send(file, name, out, options) => send(file.path(), options.from, name, out.path())
+    :show(source) => print_stream(source.path())
   }
 }
 
@@ -71,9 +90,24 @@ fn print_snapshots(file: Path) {
   var volume = volumes.open(file)
   io.with_stdout(
     add => for snapshot in volume.snapshots() {
-      add("{volumes.short_id(snapshot.root.digest)} {quote(snapshot.name)}\n")
+      add("{short_id(snapshot.root.digest)} {quote(snapshot.name)}\n")
     }
   )
+}
+
+fn send(file: Path, start_name: Str?, end_name: Str, out: Path?) {
+  if out is some(path) and io.is_same_file(path, file) { fail OutputIsVolume {} }
+
+  var volume = volumes.open(file)
+  io.print_error("{sending.send(edit volume, start_name, end_name, out)}")
+}
+
+fn print_stream(source: Path?) {
+  var reader = stream.Reader.new(io.reader_or_stdin(source))
+  io.with_stdout(add => {
+    add("# from {reader.header.start_label()} to {reader.header.end_label()}\n")
+    reader.each_operation(operation => add("{script.line_for(operation)}\n"))
+  })
 }
 
 fn main() -> u8 {

@@ -77,3 +77,42 @@ test "a script with a bad line changes nothing" with scenarios {
     expect carry("list home") == before
   })
 }
+
+const tuesday = """
+  move "to do" swapped
+  move docs/plan "to do"
+  move swapped docs/plan
+  write plan 4 TWO
+  remove latest
+  """
+
+fn add_tuesday() {
+  _ = carry("edit home", tuesday)
+  _ = carry("snapshot home tuesday")
+}
+
+test "a stream is sent and shown" with scenarios {
+  with_tool(() => {
+    create_home()
+    add_tuesday()
+    expect run_command("send home tuesday stick --from monday").stderr == """
+      operations: 5, temporary names: 1
+      bytes: 203, of which contents: 3
+      tree blocks read: 9, shared subtrees skipped: 0
+
+      """
+    expect carry("show stick") == """
+      # from monday (6fd4c560085ad932) to tuesday (4026d7e756a6ec4b)
+      remove latest
+      move docs/plan .carry-1
+      move "to do" docs/plan
+      move .carry-1 "to do"
+      write plan 4 TWO
+
+      """
+    expect run_command("send home friday stick") == refusal("there's no snapshot named friday")
+    expect run_command("send home monday ./home")
+      == refusal("the stream would overwrite the volume")
+    expect run_command("show home") == refusal("this isn't a stream")
+  })
+}

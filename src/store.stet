@@ -1,5 +1,6 @@
 // The blocks of a volume. They're only ever appended to its file, so a block that a snapshot uses
 // is never written again.
+import codec
 import io
 import sha256
 
@@ -7,6 +8,9 @@ import sha256
 const batch_size = 1 << 18
 
 pub type Digest = [u8; 32]
+
+// Returns enough of a digest for a person to tell snapshots apart.
+pub fn short_id(digest: Digest) -> Text { codec.hex(digest[..8]) }
 
 // Where a block is, and the hash that vouches for it. Two blocks with one digest are the same
 // block, wherever they are.

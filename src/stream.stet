@@ -15,7 +15,8 @@ import ./front_coding
 import ./layout { Id }
 import ./node
 import ./operation { Operation }
-import ./store { Digest }
+import ./store { Digest, short_id }
+import ./words { quote }
 
 const magic = "carryst1"
 
@@ -24,6 +25,14 @@ const frame_size = 1 << 16
 
 // `start_name` is empty if the stream starts from nothing.
 pub data Header { start_name: Text, start: Digest, end_name: Text, end: Digest }
+
+pub fn Header.start_label(self) -> Text {
+  if @start_name.is_empty() { "an empty tree" } else { label(@start_name, @start) }
+}
+
+pub fn Header.end_label(self) -> Text { label(@end_name, @end) }
+
+fn label(name: Str, digest: Digest) -> Text { "{quote(name)} ({short_id(digest)})" }
 
 pub table BadStream | message: Str {
   not_a_stream      | "this isn't a stream"

@@ -2,7 +2,6 @@
 //
 // A change appends its blocks, and then commits by writing the head. Until then nothing refers to
 // them, so a change happens whole or not at all, and a reader needs no lock.
-import codec
 import io
 import ./draft { Draft }
 import ./head as heads { Head, copy_spacing, first_block }
@@ -138,6 +137,3 @@ pub fn Volume.restore(edit self, name: Str, may_discard: Bool) {
   if not (is_saved or may_discard) { fail Refusal.unsaved_work }
   @set_working(root)
 }
-
-// Returns enough of a digest for a person to tell snapshots apart.
-pub fn short_id(digest: Digest) -> Text { codec.hex(digest[..8]) }
