@@ -4,6 +4,7 @@ import io
 import system
 import ./editing
 import ./listing
+import ./receiving
 import ./script
 import ./sending
 import ./store { short_id }
@@ -23,6 +24,7 @@ type Command =
   | restore(volume: cli.File, name: Text, Restore)  // make the working tree match a snapshot
   | send(volume: cli.File, snapshot: Text, stream: cli.FileOrDash, Send)  // write a stream
   | show(stream: cli.FileOrDash)  // print a stream's operations
+  | receive(volume: cli.File, stream: cli.FileOrDash, Receive)  // replay a stream
 
 data View {
   snapshot: Text?,  // look at this snapshot, and not the working tree
@@ -36,8 +38,14 @@ data Send {
   from: Text?,  // the snapshot that the other side has; without it, everything is sent
 }
 
+data Receive {
+  onto: Text?,  // replay it on this snapshot, and leave the working tree alone
+  name: Text?,  // what to call the new snapshot, in place of the sender's name for it
+}
+
 Command is cli.Cli { change as "edit" }
 Send is cli.Cli { from as "--from NAME" }
+Receive is cli.Cli { onto as "--onto NAME", name as "--as NAME" }
 View is cli.Cli { snapshot as "-s --snapshot NAME" }
 
 data OutputIsVolume {}
@@ -65,6 +73,13 @@ fn run(command: Command) {
       volumes.change(file.path(), (edit volume) => volume.restore(name, options.discard))
     :send(file, name, out, options) => send(file.path(), options.from, name, out.path())
     :show(source) => print_stream(source.path())
+    :receive(file, source, options) => {
+      var reader = stream.Reader.new(io.reader_or_stdin(source.path()))
+      volumes.change(
+        file.path(),
+        (edit volume) => receiving.receive(edit volume, edit reader, options.onto, options.name),
+      )
+    }
   }
 }
 

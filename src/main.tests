@@ -1,7 +1,18 @@
 // These tests run the real main on a simulated machine.
-import server/scenarios { CommandResult, run_command, write_file }
+import server/scenarios {
+  CommandResult, check_all_or_nothing, check_concurrent, read_file_bytes, run_command, write_file,
+}
+import ./operation { Operation }
+import ./stream { Header, Writer }
 
-fn with_tool(scene: fn()) { scenarios.run(main, autostart: false, scene) }
+fn with_tool(scene: fn()) {
+  scenarios.run(
+    main,
+    autostart: false,
+    files: [("script", "move docs papers\nwrite plan 0 ONE")],
+    scene,
+  )
+}
 
 // Runs a command that has to succeed, and returns what it prints.
 fn carry(arguments: Str, input: [u8] = []) -> Text {
@@ -114,5 +125,149 @@ test "a stream is sent and shown" with scenarios {
     expect run_command("send home monday ./home")
       == refusal("the stream would overwrite the volume")
     expect run_command("show home") == refusal("this isn't a stream")
+  })
+}
+
+// Leaves `home` at tuesday and `away` at monday, with the stream between them in `stick`.
+fn prepare_journey() {
+  create_home()
+  add_tuesday()
+  _ = carry("send home monday everything")
+  _ = carry("send home tuesday stick --from monday")
+  _ = carry("init away")
+  _ = carry("receive away everything")
+}
+
+fn stick() -> List<u8> {
+  read_file_bytes("stick") else panic("the journey has been prepared")
+}
+
+test "changes are carried there and back" with scenarios {
+  with_tool(() => {
+    prepare_journey()
+    expect carry("list away") == carry("list home -s monday")
+    _ = carry("receive away -", stick())
+    expect carry("list away") == carry("list home")
+    expect carry("cat away \"to do\"") == "one\nTWO\n" and carry("cat away docs/plan") == "milk"
+    expect carry("cat away plan -s monday") == "one\ntwo\n"
+
+    _ = carry("edit away", "create reply thanks\nmove docs papers")
+    _ = carry("snapshot away wednesday")
+    _ = carry("send away wednesday stick --from tuesday")
+    _ = carry("receive home stick")
+    expect carry("snapshots home") == carry("snapshots away")
+    expect carry("list home") == carry("list away") and carry("cat home reply") == "thanks"
+  })
+}
+
+// Expects a refusal that leaves every byte of `away` alone, and returns its message.
+fn refused_away(arguments: Str) -> Text {
+  before = read_file_bytes("away")
+  result = run_command(arguments)
+  expect result.exit_code == 1 and read_file_bytes("away") == before
+  result.stderr
+}
+
+test "a stream offered to the wrong start is refused before anything changes" with scenarios {
+  with_tool(() => {
+    prepare_journey()
+    expect refused_away("receive away everything --as again")
+      == "carry: the stream was offered to monday (6fd4c560085ad932), which is where it ends\n"
+
+    // The stream doesn't touch what any of these changes.
+    _ = carry(
+      "edit away",
+      each("write latest 0 D", "mkdir extra", "link plan second", "resize latest 10"),
+    )
+    _ = carry("snapshot away edited")
+    for arguments in ["receive away stick", "receive away stick --onto edited"] {
+      expect refused_away(arguments)
+        .starts_with("carry: the stream starts from monday (6fd4c560085ad932), but")
+    }
+
+    expect refused_away("receive away everything").contains("starts from an empty tree")
+  })
+}
+
+test "--onto and --as keep local work and local names" with scenarios {
+  with_tool(() => {
+    prepare_journey()
+    _ = carry("edit away", "create mine local")
+    _ = carry("snapshot away tuesday")
+    expect refused_away("receive away stick --onto monday")
+      == "carry: a different snapshot is already named tuesday\n"
+
+    _ = carry("receive away stick --onto monday --as theirs")
+    expect carry("cat away mine") == "local"
+    _ = carry("restore away theirs")
+    expect carry("list away") == carry("list home")
+  })
+}
+
+// Returns a stream with the header of `stick`, sound checksums, and these operations.
+fn forged(operations: [Operation]) -> List<u8> {
+  var header = Header { start_name: "monday", start: [0; 32], end_name: "tuesday", end: [0; 32] }
+  header.start.copy_from(stick()[23..55])
+  header.end.copy_from(stick()[63..95])
+
+  var writer = Writer.new(header), out = List<u8>()
+  for operation in operations { writer.put(operation, bytes => out.extend(bytes)) }
+  writer.finish(bytes => out.extend(bytes))
+  out
+}
+
+test "a stream that's damaged, impossible or wrong changes nothing" with scenarios {
+  with_tool(() => {
+    prepare_journey()
+    large = Operation.write("plan", 0, List.filled(300_000, u8(1)))
+    write_file("bad", forged([large]))
+    expect refused_away("receive away bad")
+      == "carry: replaying the stream didn't give tuesday (4026d7e756a6ec4b)\n"
+
+    write_file("bad", forged([large, :remove("docs")]))
+    expect refused_away("receive away bad")
+      == "carry: the stream asks for something impossible: docs: the folder isn't empty\n"
+
+    write_file("bad", stick()[..stick().size - 1])
+    expect refused_away("receive away bad") == "carry: the stream is cut short or damaged\n"
+  })
+}
+
+// The commands that change `away`, and one that reads it.
+table OnAway | arguments: Str {
+  receive    | "receive away stick"
+  script     | "edit away script"
+  put        | "put away plan script"
+  snapshot   | "snapshot away another"
+  restore    | "restore away monday"
+  list       | "list away"
+}
+
+const away_state: List<Text> = ["list away", "snapshots away", "cat away plan"]
+
+test "a kill, a power cut or a failing disk leaves the old state or the new one" with scenarios {
+  set_time_limit(120s)
+  command = each(OnAway.receive, :script, :snapshot)
+  with_tool(() => {
+    prepare_journey()
+    check_all_or_nothing(command.arguments, reads: away_state)
+  })
+}
+
+test "so does one while a volume is created or a stream is sent" with scenarios {
+  set_time_limit(120s)
+  (command, read) = each(("init new", "snapshots new"), ("send home monday stick", "show stick"))
+  with_tool(() => {
+    prepare_journey()
+    check_all_or_nothing(command, reads: [read])
+  })
+}
+
+test "two commands at once act as if one ran after the other" (first: OnAway, second: OnAway)
+    with scenarios {
+  set_time_limit(120s)
+  with_tool(() => {
+    prepare_journey()
+    check_concurrent(first.arguments, second.arguments, reads: away_state)
   })
 }

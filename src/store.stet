@@ -23,8 +23,14 @@ Damaged is Shown {
   fn text(self) -> Text { "the volume is damaged: {@problem}" }
 }
 
-// `unwritten` holds the appended bytes that belong at `written`.
-pub type Store { pub readonly file: io.File, written: Size, unwritten: List<u8> = [] }
+// `unwritten` holds the appended bytes that belong at `written`. `first_write` is where this store
+// began to write, if it has.
+pub type Store {
+  pub readonly file: io.File,
+  written: Size,
+  unwritten: List<u8> = [],
+  first_write: Size? = none,
+}
 
 // Returns a store whose next block will go at `end`.
 pub fn Store.new(take file: io.File, end: Size) -> Store { Store { file, written: end } }
@@ -66,7 +72,19 @@ pub fn Store.sync(edit self) {
   @file.sync()
 }
 
+// Cuts off all that was appended. The store is then of no more use.
+pub fn Store.discard(self) {
+  if @first_write is some(start) { @file.resize(start) }
+}
+
 fn Store.flush(edit self) {
+  if @first_write is none {
+    // An earlier run may have left blocks that it didn't commit. If their sync had failed, writing
+    // over them wouldn't reach the disk.
+    if @file.size() > @written { @file.resize(@written) }
+    @first_write = @written
+  }
+
   @file.write_at(@written, @unwritten)
   @written = @end()
   @unwritten.clear()

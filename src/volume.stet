@@ -42,13 +42,12 @@ pub fn change<E>(path: Path, work: fn(edit Volume) fails E) {
   file = io.open_to_write(path, create: false)
   file.lock()
   var volume = load(file)
-  size_before = volume.forest.store.file.size()
   {
     work(edit volume)
     volume.forest.store.sync()
   } catch e {
-    // Nothing refers to the new blocks, so if they can't be cut off they only waste space.
-    volume.cut_to(size_before) catch _ {}
+    // Nothing refers to the new blocks, so if they can't be cut off the next change does it.
+    volume.forest.store.discard() catch _ {}
     fail e
   }
 
@@ -71,10 +70,6 @@ fn load(take file: io.File) -> Volume {
   (head, source_copy) = newest else fail Damaged { problem: "neither copy of its head can be read" }
   if file.size() < head.end { fail Damaged { problem: "it has been cut short" } }
   Volume { forest: Forest.new(Store.new(file, head.end)), head, source_copy }
-}
-
-fn Volume.cut_to(self, size: Size) {
-  if @forest.store.file.size() > size { @forest.store.file.resize(size) }
 }
 
 // The copy that was read may be the only sound one, so it's written last.

@@ -1,0 +1,47 @@
+// Replays a stream, and keeps the result as a snapshot.
+import ./draft { Refusal }
+import ./store { Pointer, short_id }
+import ./stream { Header, Reader }
+import ./volume { Volume }
+
+pub type NotReplayed = wrong_start(Header, Pointer) | impossible(Refusal) | wrong_end(Header)
+
+NotReplayed is Shown {
+  fn text(self) -> Text {
+    match self {
+      :wrong_start(header, offered) if offered.digest == header.end =>
+        "the stream was offered to {header.end_label()}, which is where it ends"
+      :wrong_start(header, offered) => "the stream starts from {header.start_label()}, but was offered to {short_id(offered.digest)}"
+      :impossible(refusal) => "the stream asks for something impossible: {refusal}"
+      :wrong_end(header) => "replaying the stream didn't give {header.end_label()}"
+    }
+  }
+}
+
+// The stream is offered to the snapshot `onto`. If that's none, it's offered to the working tree,
+// which then follows it. The new snapshot is called `name`, or else what the sender called it.
+pub fn receive(edit volume: Volume, edit reader: Reader, onto: Str?, name: Str?) {
+  snapshot_name: Text = name else reader.header.end_name
+  volume.check_name(snapshot_name, reader.header.end)
+  start = volume.root(onto)
+  end = replay(edit volume, start, edit reader)
+  volume.add_snapshot(snapshot_name, end)
+  if onto is none { volume.set_working(end) }
+}
+
+// Returns the root of the tree that the stream leads to.
+fn replay(edit volume: Volume, start: Pointer, edit reader: Reader) -> Pointer {
+  header = copy reader.header
+  if start.digest != header.start { fail NotReplayed.wrong_start(header, start) }
+
+  var draft = volume.draft(start)
+  reader.each_operation(
+    operation => draft.apply(edit volume.forest, operation)
+  ) catch Refusal(refusal) {
+    fail NotReplayed.impossible(refusal)
+  }
+
+  end = volume.keep(draft)
+  if end.digest != header.end { fail NotReplayed.wrong_end(header) }
+  end
+}
