@@ -1,7 +1,37 @@
 #!/bin/sh
-# Tries the built program, $PROGRAM, in an empty folder.
+# Carries changes between two volumes with the built program, $PROGRAM, in an empty folder.
 set -eu
 
-"$PROGRAM" init volume
-"$PROGRAM" snapshot volume start
-"$PROGRAM" snapshots volume | grep -q ' start$'
+carry() { "$PROGRAM" "$@"; }
+
+carry init home
+carry init away
+head -c 3000000 /dev/urandom > photo
+printf 'mkdir a\nmkdir a/b\n' | carry edit home
+carry put home a/b/photo photo
+carry snapshot home monday
+carry send home monday - | carry receive away -
+carry cat away a/b/photo | cmp - photo
+
+# The folders trade places, and five bytes of the photo change.
+printf 'move a/b t\nmove a t/b\nmove t a\n' | carry edit home
+printf 'hello' | dd of=photo bs=1 seek=1000000 conv=notrunc 2> /dev/null
+carry put home a/photo < photo
+carry snapshot home tuesday
+carry send home tuesday stick --from monday
+test "$(wc -c < stick)" -lt 200
+carry receive away stick
+carry cat away a/photo | cmp - photo
+test "$(carry snapshots home)" = "$(carry snapshots away)"
+
+# The volume has moved on, so the same stream is now refused.
+cp away before
+code=0
+carry receive away stick || code=$?
+test "$code" = 1
+cmp away before
+
+# Writers that start together take turns, and none of their changes is lost.
+for n in 1 2 3 4 5 6 7 8; do echo "create parallel$n $n" | carry edit home & done
+wait
+test "$(carry list home | grep -c parallel)" = 8
