@@ -1,4 +1,5 @@
 // Replays a stream, and keeps the result as a snapshot.
+import io
 import ./draft { Refusal }
 import ./store { Pointer, short_id }
 import ./stream { Header, Reader }
@@ -21,6 +22,33 @@ NotReplayed is Shown {
 // The stream is offered to the snapshot `onto`. If that's none, it's offered to the working tree,
 // which then follows it. The new snapshot is called `name`, or else what the sender called it.
 pub fn receive(edit volume: Volume, edit reader: Reader, onto: Str?, name: Str?) {
+  // Only a tree with the digest that the sender promised is kept.
+  claim before Volume.add_snapshot(_, _, root) { root.digest == (old reader.header).end }
+  claim if succeeds and onto is none { volume.head.working.digest == (old reader.header).end }
+
+  // Nothing is written unless what the stream was offered to has the digest that it starts from.
+  claim before io.File.write_at(_, _, _) {
+    any Volume.root(_, asked) returned root {
+      asked == onto and root.digest == (old reader.header).start
+    }
+  }
+
+  claim before io.File.resize(_, _) {
+    any Volume.root(_, asked) returned root {
+      asked == onto and root.digest == (old reader.header).start
+    }
+  }
+
+  claim if succeeds {
+    any Volume.root(_, asked) returned root {
+      asked == onto and root.digest == (old reader.header).start
+    }
+  }
+
+  // Work in the working tree is replaced only if it's just what the stream starts from.
+  claim volume.head.working == old volume.head.working
+    or (onto is none and (old volume.head.working).digest == (old reader.header).start)
+
   snapshot_name: Text = name else reader.header.end_name
   volume.check_name(snapshot_name, reader.header.end)
   start = volume.root(onto)

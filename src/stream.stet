@@ -156,6 +156,8 @@ type Frames { input: io.Reader, checksum: u32 = 0 }
 
 // Returns the next payload. A false size can't take more memory than the input has bytes.
 fn Frames.next(edit self) -> List<u8> {
+  claim never panics
+
   if @input.fill(8) < 8 { fail BadStream.cut_short }
   end = 8 + (Size.of(@input.buffered().load_le64(0)) else fail BadStream.damaged)
   if @input.fill(end + 4) < end + 4 { fail BadStream.cut_short }
@@ -169,6 +171,8 @@ fn Frames.next(edit self) -> List<u8> {
 }
 
 fn parse_header(payload: [u8]) -> Header {
+  claim never panics
+
   var input = cursor.new(payload)
   header = Header {
     start_name: text(input.length_prefixed()),
@@ -182,6 +186,8 @@ fn parse_header(payload: [u8]) -> Header {
 }
 
 fn parse_operation(edit input: cursor.Cursor, edit last_path: List<u8>) -> Operation {
+  claim never panics
+
   tag = Tag.all.get(input.u8()) else fail BadStream.damaged
   path = read_path(edit input, edit last_path)
   match tag {

@@ -39,6 +39,9 @@ pub fn open(path: Path) -> Volume { load(io.open(path)) }
 
 // Runs `work` on the volume, in turn with other writers, and commits unless it fails.
 pub fn change<E>(path: Path, work: fn(edit Volume) fails E) {
+  // The head is written only once the blocks that it refers to are on the disk.
+  claim before Volume.commit(_) { Store.sync returned _ and io.File.sync returned _ } except [work]
+
   file = io.open_to_write(path, create: false)
   file.lock()
   var volume = load(file)
