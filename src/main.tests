@@ -271,3 +271,20 @@ test "two commands at once act as if one ran after the other" (first: OnAway, se
     check_concurrent(first.arguments, second.arguments, reads: away_state)
   })
 }
+
+test "damage to a volume is reported, and never sent" (position: u16, flip: u8) with scenarios {
+  with_tool(() => {
+    prepare_journey()
+    sound = stick()
+    var volume = read_file_bytes("home") else panic("the journey has been prepared")
+    volume[8192 + Int(position) % (volume.size - 8192)] ^= flip
+    write_file("home", volume)
+
+    result = run_command("send home tuesday stick --from monday")
+    expect stick() == sound
+    if result.exit_code != 0 {
+      expect result.exit_code == 1
+        and result.stderr.starts_with("carry: the volume is damaged: the block at")
+    }
+  })
+}
