@@ -9,7 +9,7 @@ import ./tree { Forest, Update }
 import ./words { quote }
 
 pub table Reason | message: Str {
-  bad_path       | "a path is names joined by slashes, and a name can't be empty, . or .., or hold a NUL"
+  bad_path       | "a name in a path can't be empty, . or .., or hold a NUL"
   missing        | "there's no such file or folder"
   exists         | "that name is taken"
   not_folder     | "part of that path isn't a folder"

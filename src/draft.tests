@@ -83,3 +83,29 @@ test "many writes to a block store it once, and writing the same bytes again sto
   _ = applied(edit forest, root, writes)
   expect forest.store.end() < block_size + 500
 }
+
+// A stream can hold any numbers at all.
+test "any offsets and sizes are applied or refused" (
+  steps: List<(u8, Size, Size)>,
+  other: Operation,
+) {
+  var forest = tall_forest(), draft = Draft.new(tree.empty), size = 0
+  draft.apply(edit forest, :create("f", id(1, :file)))
+  for (choice, first, second) in steps {
+    (operation, size_after) = match choice % 3 {
+      0 => (Operation.write("f", first, [1, 2]), max(size, first + 2))
+      1 => (
+        Operation.zero("f", first, second),
+        if second == 0 { size } else { max(size, first + second) },
+      )
+      else => (Operation.resize("f", first), Int(first))
+    }
+
+    expect is_accepted(edit draft, edit forest, operation) == (size_after <= 1 << 56)
+    if size_after <= 1 << 56 { size = size_after }
+  }
+
+  expect draft.record(edit forest, id(1, :file)).size == size
+  _ = is_accepted(edit draft, edit forest, other)
+  _ = draft.finish(edit forest)
+}

@@ -12,7 +12,10 @@ NotReplayed is Shown {
     match self {
       :wrong_start(header, offered) if offered.digest == header.end =>
         "the stream was offered to {header.end_label()}, which is where it ends"
-      :wrong_start(header, offered) => "the stream starts from {header.start_label()}, but was offered to {short_id(offered.digest)}"
+      :wrong_start(header, offered) => {
+        offered_id = short_id(offered.digest)
+        "the stream starts from {header.start_label()}, but was offered to {offered_id}"
+      }
       :impossible(refusal) => "the stream asks for something impossible: {refusal}"
       :wrong_end(header) => "replaying the stream didn't give {header.end_label()}"
     }

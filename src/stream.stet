@@ -2,7 +2,7 @@
 //
 //   "carryst1", and then frames:
 //     8 bytes    the size of the payload
-//     payload    the header in the first frame, whole operations in the others, and none in the last
+//     payload    first the header, then whole operations, and in the last frame nothing
 //     4 bytes    the CRC-32C of the sizes and payloads so far
 //
 // An operation is a tag and its fields. Numbers are varints, and each path is front coded against
@@ -123,6 +123,8 @@ fn Writer.hand_over<E>(edit self, add: fn([u8]) fails E) {
 pub type Reader { pub readonly header: Header, frames: Frames }
 
 pub fn Reader.new(take input: io.Reader) -> Reader {
+  claim never panics
+
   _ = input.fill(magic.size)
   if not input.buffered().starts_with(magic) { fail BadStream.not_a_stream }
   input.skip(magic.size)
