@@ -17,3 +17,22 @@
    unless I ask.
 6. Sending and receiving take work that grows with my change, and not with my volume.
 7. A temporary name is used only when the moves are stuck in a circle, and none is left behind.
+
+## Other rules
+- A path is UTF-8 names joined by slashes, with no slash at either end. A name can't be `.` or `..`,
+  or hold a NUL. Files have no owners, modes or times.
+- `move`, `link` and the creations never replace a name, and `remove` takes only an empty folder.
+- A file can have 2^56 bytes, and its zeros take no space. A folder's size is its number of entries.
+- A symbolic link's target is its contents, so `write`, `put` and `link` treat it as a file.
+- Contents are compared within one file, at the same offsets. So a copy, or a file that was removed
+  and created again, is sent in full, and an insertion sends what follows it. `put` keeps the file.
+- Changed bytes with fewer than 8 equal ones between them travel as one range.
+- A temporary name is `.carry-N` at the top of the volume, and never one that either snapshot has
+  there. Each breaks a real circle, but the stream doesn't always use the fewest possible.
+- A stream that's received twice is refused the second time, since the working tree has moved on.
+- A stream without `--from` starts from an empty tree.
+- Using a snapshot's name again is refused, unless it's for the same tree. Snapshots are listed by name.
+- `restore` needs `--discard` if the working tree isn't empty and is in no snapshot.
+- Snapshots can't be deleted, and a volume's file never shrinks.
+- Commands that change a volume wait for each other, and those that read it wait for nobody.
+- Checksums and digests catch accidents. A stream isn't signed, and a volume is trusted not to be forged.
