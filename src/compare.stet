@@ -17,7 +17,8 @@ pub fn differences<E>(
 ) -> Int {
   if before.digest == after.digest { return 1 }
 
-  var left = Walk.new(forest.node(before), before), right = Walk.new(forest.node(after), after)
+  var left = Walk.new(forest.node(before), before)
+  var right = Walk.new(forest.node(after), after)
   var skipped = 0
   while not (left.is_done() and right.is_done()) {
     if left.is_behind(right) {
@@ -48,18 +49,18 @@ fn is_same(first: Value, second: Value) -> Bool {
   if first is :block(a) and second is :block(b) { a.digest == b.digest } else { first == second }
 }
 
-data Position { node: Frozen<Node>, index: Size = 0 }
+data Position { node: Node, index: Size = 0 }
 
 // The path down to a tree's next entry, which is an item at level 0 and a subtree above that.
 type Walk { path: List<Position> }
 
 // The walk starts at an entry for the root itself, which may be a subtree of the other tree.
-fn Walk.new(root: Frozen<Node>, pointer: Pointer) -> Walk {
+fn Walk.new(root: Node, pointer: Pointer) -> Walk {
   if root.size() == 0 { return Walk { path: [] } }
 
   var above = Node.new(root.level + 1)
   above.push(root.key(0), :block(pointer))
-  Walk { path: [Position { node: Frozen.of(above) }] }
+  Walk { path: [Position { node: above }] }
 }
 
 fn Walk.is_done(self) -> Bool { @path.is_empty() }

@@ -20,7 +20,7 @@ fn listed(edit forest: Forest, before: Pointer, after: Pointer) -> List<Differen
 // Returns the same trees, with no node read yet.
 fn reopened(edit forest: Forest) -> Forest {
   forest.store.sync()
-  Forest.new(Store.new(io.open("trees"), forest.store.end()))
+  Forest.new(Store.new(io.open("trees"), forest.store.end()), forest.scale)
 }
 
 fn blocks_of(edit forest: Forest, root: Pointer) -> Set<Digest> {
@@ -53,7 +53,7 @@ fn expect_exact(edit forest: Forest, before: Sample, after: Sample) {
     if root.size > 0 and not expected.is_empty() { needed.add(root.digest) }
   }
 
-  expect fresh.nodes_read == needed.size
+  expect fresh.nodes_read() == needed.size
 }
 
 test "it finds every difference, and reads no shared block" (
@@ -89,5 +89,5 @@ test "one change among 20,000 keys takes two paths down" {
   var fresh = reopened(edit forest)
   expect listed(edit fresh, before, after)
     == [Difference { key: key_of(777), before: value_of(0), after: value_of(9) }]
-  expect fresh.nodes_read == 2 * (Int(forest.node(before).level) + 1)
+  expect fresh.nodes_read() == 2 * (Int(forest.node(before).level) + 1)
 }

@@ -10,6 +10,7 @@
 import cursor
 import leb128
 import sha256
+import ./digests
 import ./front_coding
 import ./store { Digest, Pointer }
 
@@ -62,6 +63,11 @@ pub fn Node.floor(self, key: [u8]) -> Int? {
   if low > 0 { low - 1 } else { none }
 }
 
+pub fn Node.get(self, key: [u8]) -> Value? {
+  index = try @floor(key)
+  if @key(index) == key { @values[index] } else { none }
+}
+
 // Returns the node's block and its digest.
 pub fn Node.encode(self) -> (List<u8>, Digest) {
   var block: List<u8> = [0, 0, 0, 0, @level]
@@ -94,12 +100,21 @@ pub fn Node.encode(self) -> (List<u8>, Digest) {
   (block, digest)
 }
 
-// Returns none unless the block is a node with this digest.
-pub fn decode(block: [u8], digest: Digest) -> Node? {
-  body_end = 4 + Int(try block.le32(0))
-  body = try block.slice(4, body_end)
-  if sha256.sha256(body) != digest { return none }
-  parse(body, block[body_end..]) catch cursor.Error { .. } { none }
+// Returns the nodes that the blocks hold, or none for each that isn't a node with the right digest.
+pub fn decode_each(take blocks: List<List<u8>>, expected: [Digest]) -> List<Node?> {
+  found = digests.of_each(blocks.map(block => body_of(block) else []))
+  List.filled_by(blocks.size, at => if found[at] == expected[at] {
+    decode(blocks[at])
+  } else {
+    none
+  })
+}
+
+fn body_of(block: [u8]) -> [u8]? { block.slice(4, 4 + Int(try block.le32(0))) }
+
+fn decode(block: [u8]) -> Node? {
+  body = try body_of(block)
+  parse(body, block[4 + body.size..]) catch cursor.Error { .. } { none }
 }
 
 fn parse(body: [u8], address_bytes: [u8]) -> Node? {

@@ -5,11 +5,13 @@ fn sample(address: Size) -> Node {
   node
 }
 
+fn checked(block: [u8], digest: Digest) -> Node? { decode_each([copy block], [digest])[0] }
+
 test "a node reads back" (first: (List<u8>, Value), rest: List<(List<u8>, Value)>) {
   var node = Node.new(0)
   for (key, value) in [first] + rest { node.push(key, value) }
   (block, digest) = node.encode()
-  expect decode(block, digest) == node
+  expect checked(block, digest) == node
 }
 
 test "the digest doesn't depend on addresses" {
@@ -21,10 +23,10 @@ test "damage to any byte but an address is noticed" {
   for at in 0..block.size - 8 {
     var damaged = copy block
     damaged[at] ^= 1
-    expect decode(damaged, digest) is none
+    expect checked(damaged, digest) is none
   }
 
-  for size in 0..block.size { expect decode(block[..size], digest) is none }
+  for size in 0..block.size { expect checked(block[..size], digest) is none }
 }
 
 test "floor finds the last key that isn't after the given one" {

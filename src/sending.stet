@@ -48,5 +48,5 @@ pub fn send(edit volume: Volume, start_name: Str?, end_name: Str, out: Path?) ->
     report.subtrees_skipped = summary.subtrees_skipped
   })
 
-  Report { ..report, stream_bytes: writer.size, blocks_read: volume.forest.nodes_read }
+  Report { ..report, stream_bytes: writer.size, blocks_read: volume.forest.nodes_read() }
 }

@@ -7,8 +7,10 @@
 import io
 import sha256
 import xxh
-import ./node as nodes { Node, Value }
-import ./store as stores { Digest, Pointer, Store }
+import ./jobs
+import ./node { Node, Value }
+import ./reading { Cache, NodeId, Reader }
+import ./store { Pointer, Store }
 
 // A node has 2^5 entries on average. This is part of the format, since it decides the digests.
 const fanout_bits = 5
@@ -23,41 +25,73 @@ pub data Item { key: List<u8>, value: Value }
 // Sets a key's value, or removes the key if `value` is none.
 pub data Update { key: List<u8>, value: Value? }
 
-// All the trees in one store. `nodes_read` counts the nodes that were fetched from it.
-pub type Forest {
-  pub store: Store,
-  pub readonly nodes_read: Int = 0,
-  fanout_bits: FanoutBits,
-  cache: Map<Digest, Frozen<Node>> = Map(),
+// How the work on a tree is cut up. Tests use small numbers, so that a few keys make a tall tree
+// and many jobs.
+// - `bits`: a node has 2^bits entries on average.
+// - `job_size`: the most items that one job takes. A job with far fewer isn't worth another core.
+pub data Scale { bits: FanoutBits = fanout_bits, job_size: JobSize = 256 }
+
+pub type JobSize = Int where 1 <= it <= 1 << 20
+
+// All the trees in one store, and every node that has been read from it.
+pub type Forest { pub store: Store, pub readonly scale: Scale, cache: Cache = Cache.new() }
+
+pub fn Forest.new(take store: Store, scale: Scale = Scale {}) -> Forest { Forest { store, scale } }
+
+pub fn Forest.nodes_read(self) -> Int { @cache.blocks_read() }
+
+// Cuts the items into jobs, and joins what `work` returns for each. The jobs run on all cores.
+pub fn Forest.map<T: Any, R: Copy + Owned, E: Copy>(
+  edit self,
+  items: [T],
+  work: concurrent fn(edit Reader, [T]) -> List<R> fails E,
+) -> List<R> {
+  var results = List<R>()
+  for (part, nodes) in take jobs.map(jobs.cut(items, @scale.job_size), job => {
+    var reader = Reader.new(@store, @cache)
+    part = work(edit reader, job)
+    (part, reader.finish())
+  }) {
+    results.append(part)
+    @cache.add_all(nodes)
+  }
+
+  results
 }
 
-// Tests pass a smaller `bits`, to get tall trees from a few keys.
-pub fn Forest.new(take store: Store, bits: FanoutBits = fanout_bits) -> Forest {
-  Forest { store, fanout_bits: bits }
+// Returns a copy of a node.
+pub fn Forest.node(edit self, pointer: Pointer) -> Node {
+  id = @load(pointer)
+  @cache.node(id)
 }
 
-// Returns a node, and keeps it for later calls.
-pub fn Forest.node(edit self, pointer: Pointer) -> Frozen<Node> {
-  if pointer.size == 0 { return Frozen.of(Node.new(0)) }
-  if @cache.get(pointer.digest) is some(cached) { return cached }
+fn Forest.load(edit self, pointer: Pointer) -> NodeId {
+  if @cache.find(pointer) is some(id) { return id }
 
-  block = @store.read_unchecked(pointer)
-  node = Frozen.of(nodes.decode(block, pointer.digest) else fail stores.bad_block(pointer))
-  @nodes_read += 1
-  @cache[pointer.digest] = node
-  node
+  var reader = Reader.new(@store, @cache)
+  id = reader.fetch([pointer])[0]
+  @cache.add_all(reader.finish())
+  id
 }
 
 pub fn Forest.get(edit self, root: Pointer, key: [u8]) -> Value? {
-  var node = @node(root)
+  var pointer = root
   loop {
-    index = try node.floor(key)
-    if node.level == 0 {
-      return if node.key(index) == key { node.values[index] } else { none }
-    }
-
-    node = @node(node.child(index))
+    id = @load(pointer)
+    node = @cache.node(id)
+    if node.level == 0 { return node.get(key) }
+    pointer = node.child(try node.floor(key))
   }
+}
+
+// Returns the value of each item's key. It's quickest if the keys are nearly in order.
+pub fn Forest.get_each<T: Any>(
+  edit self,
+  root: Pointer,
+  items: [T],
+  key_of: concurrent fn(T) -> List<u8>,
+) -> List<Value?> {
+  @map(items, (edit reader, job) => reader.get_each(root, job.map(key_of)))
 }
 
 // Returns the items from `low` up to but not including `high`, or just the first `limit` of them.
@@ -81,12 +115,14 @@ fn Forest.scan_into(
   high: [u8],
   limit: Int,
 ) {
-  node = @node(at)
-  for index in (node.floor(low) else 0)..node.size() {
+  id = @load(at)
+  for index in (@cache.node(id).floor(low) else 0)..@cache.node(id).size() {
+    node = @cache.node(id)
     key = node.key(index)
     if items.size >= limit or not key.less(high) { break }
     if node.level > 0 {
-      @scan_into(edit items, node.child(index), low, high, limit)
+      child = node.child(index)
+      @scan_into(edit items, child, low, high, limit)
     } else if not key.less(low) {
       items.push(Item { key, value: node.values[index] })
     }
@@ -102,7 +138,7 @@ pub fn Forest.update(edit self, root: Pointer, updates: [Update]) -> Pointer {
   builder.finish(edit self)
 }
 
-fn Forest.rank(self, key: [u8]) -> Int { xxh.xxh64(key).trailing_zeros() / @fanout_bits }
+fn Forest.rank(self, key: [u8]) -> Int { xxh.xxh64(key).trailing_zeros() / @scale.bits }
 
 fn Forest.write(edit self, node: Node) -> Pointer {
   (block, digest) = node.encode()

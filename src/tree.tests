@@ -16,6 +16,8 @@ test "every version of a tree goes on agreeing with a plain array" (
   }
 
   for version in versions {
+    expect forest.get_each(version.root, List.filled_by(key_count, at => at), key_of)
+      == version.numbers.map(value_of)
     for at, number in version.numbers {
       expect forest.get(version.root, key_of(at)) == value_of(number)
     }
@@ -60,6 +62,6 @@ test "changing one value reads and writes just the path to it" {
   root = large_tree(edit forest, 20_000)
   size_before = forest.store.end()
   _ = forest.update(root, [Update { key: key_of(12_345), value: value_of(1) }])
-  expect forest.nodes_read == Int(forest.node(root).level) + 1
+  expect forest.nodes_read() == Int(forest.node(root).level) + 1
   expect forest.store.end() - size_before < size_before / 20
 }

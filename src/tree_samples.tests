@@ -2,7 +2,7 @@
 import io
 import ./node { Value }
 import ./store { Pointer, Store }
-import ./tree { FanoutBits, Forest, Item, Update }
+import ./tree { FanoutBits, Forest, Item, Scale, Update }
 
 pub const key_count = 48
 
@@ -15,7 +15,7 @@ pub data Sample { root: Pointer = tree.empty, numbers: [u8?; key_count] = [none;
 
 // Its nodes have two entries on average, so a few dozen keys make a tall tree.
 pub fn tall_forest(bits: FanoutBits = 1) -> Forest {
-  Forest.new(Store.new(io.open_to_write("trees", durable: false), 0), bits)
+  Forest.new(Store.new(io.open_to_write("trees", durable: false), 0), Scale { bits, job_size: 3 })
 }
 
 pub fn key_of(number: Int) -> List<u8> { copy u32(number).be_bytes()[..] }

@@ -1,0 +1,32 @@
+// Spreads work over the cores. Work that makes only one job starts no threads.
+import cores
+
+// A job with less than this share of the most that it may take isn't worth waking another core for.
+const smallest_share = 32
+
+// Cuts the items into runs of at most `limit`, so that each core has about as many to do.
+pub fn cut<T: Any>(items: [T], limit: Int) -> List<[T]> {
+  require limit > 0
+
+  if items.size <= 1 {
+    return if items.is_empty() { [] } else { [items] }
+  }
+
+  count = items.size.ceil_div(limit).round_up(cores.count())
+  size = max(items.size.ceil_div(count), limit.ceil_div(smallest_share))
+  List.filled_by(items.size.ceil_div(size), number => items[number * size..].first_items(size))
+}
+
+// Returns each job's result, in order.
+pub fn map<T: Any, R: Copy + Owned, E: Copy>(
+  jobs: [T],
+  work: concurrent fn(T) -> R fails E,
+) -> List<R> {
+  if jobs.size <= 1 { jobs.map(work) } else { cores.map(jobs, work) }
+}
+
+test "the runs have every item, and none is too long" (items: List<u8>, limit: u8) {
+  runs = cut(items, Int(limit) + 1)
+  expect runs.flat_map(run => copy run) == items
+  expect runs.all(run => 0 < run.size <= Int(limit) + 1)
+}

@@ -1,0 +1,92 @@
+// Reads nodes for one job, while other jobs do the same on other cores. They all share the nodes
+// that had been read when they began, and each keeps those that it reads for itself.
+import ./node as nodes { Node, Value }
+import ./store as stores { Digest, Pointer, Store }
+import ./tree
+
+// A node's position in a Cache. A Reader numbers its own nodes after the shared ones.
+pub type NodeId = Size
+
+pub type Cache { nodes: List<Node> = [], ids: Map<Digest, NodeId> = Map() }
+
+// Returns a cache that has just the empty tree's node, which is in no block.
+pub fn Cache.new() -> Cache {
+  Cache { nodes: [Node.new(0)], ids: Map.of_pairs([(tree.empty.digest, NodeId(0))]) }
+}
+
+pub fn Cache.blocks_read(self) -> Int { @nodes.size - 1 }
+
+pub fn Cache.find(self, pointer: Pointer) -> NodeId? { @ids.get(pointer.digest) }
+
+pub fn Cache.node(self, id: NodeId) -> read Node { @nodes[id] }
+
+// Adds the nodes that a Reader has read, unless another has read them too.
+pub fn Cache.add_all(edit self, take other: Cache) {
+  var position = 0
+  for node in take other.nodes {
+    id = @ids.get_or_insert(other.ids.key_at(position), @nodes.size)
+    if id == @nodes.size { @nodes.push(node) }
+    position += 1
+  }
+}
+
+pub type Reader { pub readonly store: read Store, shared: read Cache, own: Cache = Cache {} }
+
+pub fn Reader.new(store: Store, shared: Cache) -> Reader { Reader { store, shared } }
+
+// Returns the nodes that it has read.
+pub fn Reader.finish(take self) -> Cache { take @own }
+
+pub fn Reader.node(self, id: NodeId) -> read Node {
+  if id < @shared.nodes.size { @shared.nodes[id] } else { @own.nodes[id - @shared.nodes.size] }
+}
+
+// Reads and checks the nodes that it doesn't have yet. After a failure it's of no more use.
+pub fn Reader.fetch(edit self, pointers: [Pointer]) -> List<NodeId> {
+  var ids = List<NodeId>(), missing = List<Pointer>()
+  for pointer in pointers {
+    ids.push(@shared.find(pointer) else {
+      next: NodeId = @shared.nodes.size + @own.ids.size
+      id: NodeId = @own.ids.get_or_insert(pointer.digest, next)
+      if id == next { missing.push(pointer) }
+      id
+    })
+  }
+
+  blocks = missing.map(pointer => @store.read_unchecked(pointer))
+  var position = 0
+  for node in take nodes.decode_each(blocks, missing.map(pointer => pointer.digest)) {
+    @own.nodes.push(node else fail stores.bad_block(missing[position]))
+    position += 1
+  }
+
+  ids
+}
+
+// Returns the node at this level that each key is in, or would go in. All the keys go down a level
+// at a time, so that the nodes can be hashed together. It's quickest if they're in order.
+pub fn Reader.nodes_for(edit self, root: Pointer, keys: [[u8]], level: u8 = 0) -> List<NodeId> {
+  top = @fetch([root])[0]
+  var ids = List.filled(keys.size, top), children = List<Pointer>()
+  for _ in level..@node(top).level {
+    children.clear()
+    var latest = (-1, 0)
+    for at, key in keys {
+      parent = @node(ids[at])
+      index = parent.floor(key) else 0
+      if (Int(ids[at]), index) != latest { children.push(parent.child(index)) }
+      latest = (ids[at], index)
+      ids[at] = children.size - 1
+    }
+
+    fetched = @fetch(children)
+    for edit id in ids { id = fetched[id] }
+  }
+
+  ids
+}
+
+pub fn Reader.get_each(edit self, root: Pointer, keys: [List<u8>]) -> List<Value?> {
+  leaves = @nodes_for(root, keys.map(key => key[..]))
+  List.filled_by(keys.size, at => @node(leaves[at]).get(keys[at]))
+}
