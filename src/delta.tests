@@ -12,11 +12,13 @@ data Version { root: Pointer = tree.empty, model: Model = Model {}, next_serial:
 
 fn Version.after_random_edits(self, edit forest: Forest, edit rng: Rng, count: Int) -> Version {
   var model = copy @model, draft = Draft.new(@root, @next_serial)
-  for _ in 0..count {
-    operation = model.random_operation(edit rng, draft.next_serial)
-    if model.apply(operation) { draft.apply(edit forest, operation) }
+  var edits = List<Operation>()
+  for step in 0..count {
+    operation = model.random_operation(edit rng, @next_serial + step)
+    if model.apply(operation) { edits.push(operation) }
   }
 
+  for batch in edits.chunks(1 + rng.below(count)) { draft.apply(edit forest, batch) }
   next_serial = draft.next_serial
   Version { root: draft.finish(edit forest), model, next_serial }
 }
@@ -30,10 +32,9 @@ fn operations(edit forest: Forest, before: Pointer, after: Pointer) -> List<Oper
 // Replays the operations on the plain model, and on the real tree.
 fn expect_replays(edit forest: Forest, before: Version, after: Version) {
   var model = copy before.model, draft = Draft.new(before.root)
-  for operation in operations(edit forest, before.root, after.root) {
-    expect model.apply(operation)
-    draft.apply(edit forest, operation)
-  }
+  sent_operations = operations(edit forest, before.root, after.root)
+  for operation in sent_operations { expect model.apply(operation) }
+  draft.apply(edit forest, sent_operations)
 
   root = draft.finish(edit forest)
   expect model.seen() == after.model.seen() and seen_in(edit forest, root) == model.seen()
@@ -63,7 +64,9 @@ test "moving, linking and removing send no contents" (seed: u64) {
   var model = copy first.model, draft = Draft.new(first.root)
   for _ in 0..60 {
     operation = model.random_operation(edit rng, 0)
-    if is_about_names(operation) and model.apply(operation) { draft.apply(edit forest, operation) }
+    if is_about_names(operation) and model.apply(operation) {
+      draft.apply(edit forest, [operation])
+    }
   }
 
   expect operations(edit forest, first.root, draft.finish(edit forest)).all(is_about_names)
@@ -76,9 +79,7 @@ fn is_about_names(operation: Operation) -> Bool {
 fn run_lines(edit forest: Forest, base: Pointer, first_serial: Size, lines: Str) -> Pointer {
   var draft = Draft.new(base, first_serial)
   for line in lines.split(';') {
-    for operation in script.parse_line(line, kind => draft.new_id(kind)) {
-      draft.apply(edit forest, operation)
-    }
+    draft.apply(edit forest, script.parse_line(line, kind => draft.new_id(kind)))
   }
 
   draft.finish(edit forest)

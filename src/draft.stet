@@ -1,10 +1,14 @@
 // A tree of files that's being changed. The changes collect in memory, and `finish` merges them
 // into the tree in one pass, so that each node is rewritten at most once.
+part look_ahead
+
+import io
 import ./contents { Contents }
-import ./layout { Id, Kind, Record, Slot, block_size }
+import ./entries { Entries }
+import ./layout { Id, Kind, Record, block_size }
 import ./node { Value }
 import ./operation { Operation }
-import ./store { Pointer }
+import ./store { Damaged, Pointer }
 import ./tree { Forest, Update }
 import ./words { quote }
 
@@ -32,19 +36,31 @@ OutOfIds is Shown {
   fn text(self) -> Text { "the volume has no ids left for new files" }
 }
 
+// An object's Record in the draft's base, and in the draft.
+data Object { stored: Record, now: Record }
+
+// The folders above the latest path, so that the next can skip those lookups. `path` has their
+// names, each followed by a slash, and `folders` has each one's id and where its slash ends.
+data Trail { path: List<u8> = [], folders: List<(Id, Size)> = [] }
+
+// An entry's position in `Draft.entries`.
+type Slot = Size
+
 // - `next_serial`: no object in the volume or the draft has this serial number, or a higher one.
-// - `pending`: the changed keys, apart from those of blocks, which are in `contents`.
-// - `trail`: the folders above the latest path, so that the next can skip those lookups.
+// - `applied`: how many operations have been applied.
+// - `objects`: every object that has been looked at or changed.
 pub type Draft {
   base: Pointer,
   pub readonly next_serial: Size,
-  pending: Map<List<u8>, Value?> = Map(),
+  pub readonly applied: Int = 0,
+  objects: Map<Id, Object> = Map(),
+  entries: Entries,
   contents: Contents,
-  trail: List<(Text, Id)> = [],
+  trail: Trail = Trail {},
 }
 
 pub fn Draft.new(base: Pointer, next_serial: Size = 1) -> Draft {
-  Draft { base, next_serial, contents: Contents.new(base) }
+  Draft { base, next_serial, entries: Entries.new(), contents: Contents.new(base) }
 }
 
 // Returns the id for the next object to be created.
@@ -53,12 +69,44 @@ pub fn Draft.new_id(self, kind: Kind) -> Id { Id.of(@next_serial, kind) else fai
 // Returns the root of the changed tree.
 pub fn Draft.finish(take self, edit forest: Forest) -> Pointer {
   var updates = @contents.finish(edit forest)
-  for key, value in take @pending { updates.push(Update { key, value }) }
+  for id, object in @objects {
+    if object.now != object.stored {
+      updates.push(Update { key: layout.record_key(id), value: object.now.value() })
+    }
+  }
+
+  for slot, entry in @entries.items {
+    if entry.now == entry.stored { continue }
+    name = @entries.name(slot)
+    updates.push(Update {
+      key: layout.entry_key(entry.folder, name),
+      value: entry.now.map(id => :numbers(id.number, 0)),
+    })
+
+    if entry.stored is some(id) {
+      updates.push(Update { key: layout.name_key(id, entry.folder, name), value: none })
+    }
+
+    if entry.now is some(id) {
+      updates.push(Update { key: layout.name_key(id, entry.folder, name), value: :numbers(0, 0) })
+    }
+  }
+
   updates.sort_by(update => update.key[..])
   forest.update(@base, updates)
 }
 
-pub fn Draft.apply(edit self, edit forest: Forest, operation: Operation) {
+// Applies the operations in order, up to the first that's refused. Many at once are much quicker
+// than one at a time.
+pub fn Draft.apply(edit self, edit forest: Forest, operations: [Operation]) {
+  @look_ahead(edit forest, operations)
+  for operation in operations {
+    @apply_one(edit forest, operation)
+    @applied += 1
+  }
+}
+
+fn Draft.apply_one(edit self, edit forest: Forest, operation: Operation) {
   match operation {
     :create(path, id) => {
       slot = @free_slot(edit forest, path)
@@ -133,71 +181,76 @@ pub fn Draft.find_file(edit self, edit forest: Forest, path: Str) -> Id {
 
 fn Draft.find(edit self, edit forest: Forest, path: Str) -> (Id, Slot) {
   slot = @slot(edit forest, path)
-  id = @entry(edit forest, slot.folder, slot.name) else fail Refusal { path, reason: :missing }
+  id = @entries.id_at(edit forest, @base, slot) else fail Refusal { path, reason: :missing }
   (id, slot)
 }
 
 fn Draft.free_slot(edit self, edit forest: Forest, path: Str) -> Slot {
   slot = @slot(edit forest, path)
-  if @entry(edit forest, slot.folder, slot.name) is not none {
-    fail Refusal { path, reason: :exists }
-  }
-
+  if @entries.id_at(edit forest, @base, slot) is not none { fail Refusal { path, reason: :exists } }
   slot
 }
 
 // Follows a path as far as its last name. It leaves only the folders above that name in `trail`, so
 // the trail never holds a folder that's about to move or be removed.
 fn Draft.slot(edit self, edit forest: Forest, path: Str) -> Slot {
-  names = path.split('/').list()
-  if names.any(name => name is "" | "." | ".." or name.has(0)) {
-    fail Refusal { path, reason: :bad_path }
+  var (folder, done) = @trail.back_up_to(path)
+  if path.bytes[done..].has(0) { fail Refusal { path, reason: :bad_path } }
+  loop {
+    (name, rest) = path.bytes[done..].cut('/')
+    if is_reserved(name) { fail Refusal { path, reason: :bad_path } }
+    slot = @entries.position(folder, name)
+    below = rest else return slot
+    found = @entries.id_at(edit forest, @base, slot)
+    if found is some(id) and id.kind() == :folder {
+      folder = id
+    } else if below.split('/').any(is_reserved) {
+      fail Refusal { path, reason: :bad_path }
+    } else {
+      fail Refusal { path, reason: if found is none { :missing } else { :not_folder } }
+    }
+
+    @trail.path.extend(path.bytes[done..=done + name.size])
+    done += name.size + 1
+    @trail.folders.push((folder, done))
   }
+}
 
-  depth = names.size - 1
-  var known = 0
-  while known < min(depth, @trail.size) and @trail[known].0 == names[known] { known += 1 }
-  @trail.truncate(known)
+fn is_reserved(name: [u8]) -> Bool { name.size <= 2 and name.all(byte => byte == '.') }
 
-  var folder = if @trail.last() is some((_, id)) { id } else { layout.root }
-  for name in names[known..depth] {
-    folder = @entry(edit forest, folder, name) else fail Refusal { path, reason: :missing }
-    if folder.kind() != :folder { fail Refusal { path, reason: :not_folder } }
-    @trail.push((name, folder))
-  }
-
-  Slot { folder, name: names[depth] }
+// Drops the folders that `path` isn't in. Returns the last that's left, and where its slash ends.
+fn Trail.back_up_to(edit self, path: [u8]) -> (Id, Size) {
+  shared = @path.common_prefix(path).size
+  while @folders.last() is some((_, end)) and end > shared { _ = @folders.pop() }
+  (folder, end) = @folders.last() else (layout.root, Size(0))
+  @path.truncate(end)
+  (folder, end)
 }
 
 fn Draft.attach(edit self, edit forest: Forest, id: Id, slot: Slot) {
-  @pending.put(layout.entry_key(slot.folder, slot.name), :numbers(id.number, 0))
-  @pending.put(layout.name_key(id, slot), :numbers(0, 0))
+  @entries.set(slot, id)
   @edit_record(edit forest, id, (edit record) => record.name_count += 1)
-  @edit_record(edit forest, slot.folder, (edit record) => record.size += 1)
+  @edit_record(edit forest, @entries.items[slot].folder, (edit record) => record.size += 1)
 }
 
 fn Draft.detach(edit self, edit forest: Forest, id: Id, slot: Slot) {
-  @pending.put(layout.entry_key(slot.folder, slot.name), none)
-  @pending.put(layout.name_key(id, slot), none)
+  @entries.set(slot, none)
   @edit_record(edit forest, id, (edit record) => record.name_count -= 1)
-  @edit_record(edit forest, slot.folder, (edit record) => record.size -= 1)
+  @edit_record(edit forest, @entries.items[slot].folder, (edit record) => record.size -= 1)
 }
 
-fn Draft.entry(self, edit forest: Forest, folder: Id, name: Str) -> Id? {
-  layout.as_id(try @get(edit forest, layout.entry_key(folder, name)))
-}
-
-fn Draft.record(self, edit forest: Forest, id: Id) -> Record {
-  layout.as_record(@get(edit forest, layout.record_key(id)))
-}
+fn Draft.record(edit self, edit forest: Forest, id: Id) -> Record { @object(edit forest, id).now }
 
 fn Draft.edit_record(edit self, edit forest: Forest, id: Id, change: fn(edit Record)) {
-  key = layout.record_key(id)
-  var record = layout.as_record(@get(edit forest, key))
-  change(edit record)
-  @pending.put(key, record.value())
+  change(edit @object(edit forest, id).now)
 }
 
-fn Draft.get(self, edit forest: Forest, key: [u8]) -> Value? {
-  if @pending.get(key) is some(value) { value } else { forest.get(@base, key) }
+fn Draft.object(edit self, edit forest: Forest, id: Id) -> edit Object fails Damaged | io.Error {
+  base = @base
+  @objects.get_or_insert_by(id, () => Object.of(forest.get(base, layout.record_key(id))))
+}
+
+fn Object.of(value: Value?) -> Object {
+  stored = layout.as_record(value)
+  Object { stored, now: stored }
 }

@@ -10,7 +10,7 @@ with Fs, Disk, FileInfo, FileControl = FakeDisk.new()
 fn id(serial: Size, kind: Kind) -> Id { Id.of(serial, kind) else panic("it's small") }
 
 fn is_accepted(edit draft: Draft, edit forest: Forest, operation: Operation) -> Bool {
-  draft.apply(edit forest, operation) catch Refusal(_) { return false }
+  draft.apply(edit forest, [operation]) catch Refusal(_) { return false }
   true
 }
 
@@ -29,7 +29,7 @@ test "drafts agree with a plain model, and removing everything leaves the empty 
 
   var draft = Draft.new(root)
   for entry in reverse listing.entries(edit forest, root) {
-    draft.apply(edit forest, :remove(entry.path))
+    draft.apply(edit forest, [:remove(entry.path)])
   }
 
   expect draft.finish(edit forest) == tree.empty
@@ -38,9 +38,9 @@ test "drafts agree with a plain model, and removing everything leaves the empty 
 // Applies an operation to a tree that holds the folder d and the file d/f.
 fn refusal_of(operation: Operation) -> Reason? {
   var forest = tall_forest(), draft = Draft.new(tree.empty)
-  draft.apply(edit forest, :create("d", id(1, :folder)))
-  draft.apply(edit forest, :create("d/f", id(2, :file)))
-  draft.apply(edit forest, operation) catch Refusal(refusal) { return refusal.reason }
+  draft.apply(edit forest, [:create("d", id(1, :folder))])
+  draft.apply(edit forest, [:create("d/f", id(2, :file))])
+  draft.apply(edit forest, [operation]) catch Refusal(refusal) { return refusal.reason }
   none
 }
 
@@ -56,11 +56,12 @@ test "each refusal says why" {
   expect refusal_of(:link("d/f", "d/f/g")) == :not_folder
   expect refusal_of(:create("g", each(id(2, :file), layout.root))) == :id_in_use
   expect refusal_of(:move("d/f", each("", "/g", "d/", "d//g", ".", "d/../g", "g\0"))) == :bad_path
+  expect refusal_of(:remove(each("e/../g", "d/f/", "e/g\0"))) == :bad_path
 }
 
 fn applied(edit forest: Forest, base: Pointer, operations: [Operation]) -> Pointer {
   var draft = Draft.new(base)
-  for operation in operations { draft.apply(edit forest, operation) }
+  draft.apply(edit forest, operations)
   draft.finish(edit forest)
 }
 
@@ -90,7 +91,7 @@ test "any offsets and sizes are applied or refused" (
   other: Operation,
 ) {
   var forest = tall_forest(), draft = Draft.new(tree.empty), size = 0
-  draft.apply(edit forest, :create("f", id(1, :file)))
+  draft.apply(edit forest, [:create("f", id(1, :file))])
   for (choice, first, second) in steps {
     (operation, size_after) = match choice % 3 {
       0 => (Operation.write("f", first, [1, 2]), max(size, first + 2))

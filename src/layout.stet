@@ -54,14 +54,14 @@ pub fn prefix(id: Id, tag: u8, room: Size = 0) -> List<u8> {
 
 pub fn record_key(id: Id) -> List<u8> { prefix(id, record_tag) }
 
-pub fn name_key(id: Id, slot: Slot) -> List<u8> {
-  var key = prefix(id, name_tag, room: 8 + slot.name.size)
-  key.put_be64(u64(slot.folder.number))
-  key.extend(slot.name)
+pub fn name_key(id: Id, folder: Id, name: [u8]) -> List<u8> {
+  var key = prefix(id, name_tag, room: 8 + name.size)
+  key.put_be64(u64(folder.number))
+  key.extend(name)
   key
 }
 
-pub fn entry_key(folder: Id, name: Str) -> List<u8> {
+pub fn entry_key(folder: Id, name: [u8]) -> List<u8> {
   var key = prefix(folder, entry_tag, room: name.size)
   key.extend(name)
   key
@@ -121,7 +121,7 @@ pub fn bad_layout() -> Damaged {
 
 test "keys read back" (id: Id, slot: Slot, index: Size) {
   expect parse_key(record_key(id)) == (id, :record)
-  expect parse_key(name_key(id, slot)) == (id, :name(slot))
+  expect parse_key(name_key(id, slot.folder, slot.name)) == (id, :name(slot))
   expect parse_key(entry_key(id, slot.name)) == (id, :entry(slot.name))
   expect parse_key(block_key(id, index)) == (id, :block(index))
 }

@@ -58,7 +58,8 @@ fn run(command: Command) {
   match command {
     :init(file) => volumes.create(file.path())
     :change(file, source) => volumes.change(file.path(), (edit volume) => {
-      editing.run_script(edit volume, io.reader_or_stdin(source?.path()))
+      is_typed = source?.path() is none and Terminal.is_terminal(:input)
+      editing.run_script(edit volume, io.reader_or_stdin(source?.path()), is_typed)
     })
     :put(file, path, source) => volumes.change(file.path(), (edit volume) => {
       editing.put(edit volume, path, io.reader_or_stdin(source?.path()))

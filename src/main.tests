@@ -89,6 +89,19 @@ test "a script with a bad line changes nothing" with scenarios {
   })
 }
 
+test "the first bad line of a long script is the one that's reported" with scenarios {
+  set_time_limit(120s)
+  with_tool(() => {
+    create_home()
+    start = "\n".repeat(each(4095, 4200)) + "create new text\n"
+    line = start.count("\n") + 1
+    expect run_command("edit home", "{start}mkdir new\n{"\n".repeat(300)}copy a b")
+      == refusal("line {line}: new: that name is taken")
+    expect run_command("edit home", "{start}move a\n{"\n".repeat(300)}mkdir new\n\"")
+      == refusal("line {line}: that's the wrong number of words for this operation")
+  })
+}
+
 const tuesday = """
   move "to do" swapped
   move docs/plan "to do"

@@ -10,3 +10,16 @@ pub type Operation =
   | write(path: Text, offset: Size, bytes: List<u8>)
   | zero(path: Text, offset: Size, count: Size)  // the same as writing that many zeros
   | resize(path: Text, size: Size)
+
+// Operations are applied in batches, which end at about this many operations or bytes.
+pub const batch_operations = 4096
+pub const batch_bytes = 4 << 20
+
+// Returns how many bytes of paths and contents it holds.
+pub fn Operation.size(self) -> Int {
+  match self {
+    :create(path, _) | :remove(path) | :zero(path, _, _) | :resize(path, _) => path.size
+    :move(first, second) | :link(first, second) => first.size + second.size
+    :write(path, _, bytes) => path.size + bytes.size
+  }
+}

@@ -66,8 +66,8 @@ fn replay(edit volume: Volume, start: Pointer, edit reader: Reader) -> Pointer {
   if start.digest != header.start { fail NotReplayed.wrong_start(header, start) }
 
   var draft = volume.draft(start)
-  reader.each_operation(
-    operation => draft.apply(edit volume.forest, operation)
+  reader.each_batch(
+    operations => draft.apply(edit volume.forest, operations)
   ) catch Refusal(refusal) {
     fail NotReplayed.impossible(refusal)
   }

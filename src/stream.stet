@@ -14,7 +14,7 @@ import leb128
 import ./front_coding
 import ./layout { Id }
 import ./node
-import ./operation { Operation }
+import ./operation { Operation, batch_bytes, batch_operations }
 import ./store { Digest, short_id }
 import ./words { quote }
 
@@ -135,7 +135,7 @@ pub fn Reader.new(take input: io.Reader) -> Reader {
 }
 
 // Fails unless the whole stream is sound, and nothing follows it.
-pub fn Reader.each_operation<E>(edit self, visit: fn(Operation) fails E) {
+pub fn Reader.each_operation<E>(edit self, visit: fn(take Operation) fails E) {
   var last_path = List<u8>()
   loop {
     payload = @frames.next()
@@ -152,6 +152,24 @@ pub fn Reader.each_operation<E>(edit self, visit: fn(Operation) fails E) {
   }
 
   if @frames.input.fill(1) > 0 { fail BadStream.damaged }
+}
+
+// Passes the operations on in batches. Those that come before any damage are passed on first.
+pub fn Reader.each_batch<E>(edit self, visit: fn([Operation]) fails E) {
+  var batch = List<Operation>(), bytes = 0
+  @each_operation((take operation) => {
+    bytes += operation.size()
+    batch.push(operation)
+    if batch.size >= batch_operations or bytes >= batch_bytes {
+      bytes = 0
+      visit(batch.take())
+    }
+  }) catch e {
+    visit(batch)
+    fail e
+  }
+
+  visit(batch)
 }
 
 type Frames { input: io.Reader, checksum: u32 = 0 }
