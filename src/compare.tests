@@ -1,7 +1,7 @@
 import io
 import system { FakeDisk }
 import ./store { Digest, Store }
-import ./tree { Update }
+import ./updating { Update }
 import ./tree_samples { Edit, Sample, key_count, key_of, large_tree, tall_forest, value_of }
 
 with Fs, Disk, FileInfo, FileControl = FakeDisk.new()
@@ -20,7 +20,7 @@ fn listed(edit forest: Forest, before: Pointer, after: Pointer) -> List<Differen
 // Returns the same trees, with no node read yet.
 fn reopened(edit forest: Forest) -> Forest {
   forest.store.sync()
-  Forest.new(Store.new(io.open("trees"), forest.store.end()), forest.scale)
+  Forest.new(Store.new(io.open("trees"), forest.store.end), forest.scale)
 }
 
 fn blocks_of(edit forest: Forest, root: Pointer) -> Set<Digest> {
@@ -85,7 +85,7 @@ test "the same holds when any short run of a full tree is changed or removed" {
 test "one change among 20,000 keys takes two paths down" {
   var forest = tall_forest(5)
   before = large_tree(edit forest, 20_000)
-  after = forest.update(before, [Update { key: key_of(777), value: value_of(9) }])
+  after = updating.update(edit forest, before, [Update { key: key_of(777), value: value_of(9) }])
   var fresh = reopened(edit forest)
   expect listed(edit fresh, before, after)
     == [Difference { key: key_of(777), before: value_of(0), after: value_of(9) }]

@@ -4,7 +4,8 @@ import sorted { SortedMap }
 import ./layout { Id, block_size }
 import ./node { Value }
 import ./store { Pointer }
-import ./tree { Forest, Update }
+import ./tree { Forest }
+import ./updating { Update }
 
 // The block that's being changed. It's stored only when another is needed, so that many small
 // writes to it take one block's space. `stored` is what it was before.

@@ -9,7 +9,8 @@ import ./layout { Id, Kind, Record, block_size }
 import ./node { Value }
 import ./operation { Operation }
 import ./store { Damaged, Pointer }
-import ./tree { Forest, Update }
+import ./tree { Forest }
+import ./updating { Update }
 import ./words { quote }
 
 pub table Reason | message: Str {
@@ -93,7 +94,7 @@ pub fn Draft.finish(take self, edit forest: Forest) -> Pointer {
   }
 
   updates.sort_by(update => update.key[..])
-  forest.update(@base, updates)
+  updating.update(edit forest, @base, updates)
 }
 
 // Applies the operations in order, up to the first that's refused. Many at once are much quicker

@@ -82,7 +82,7 @@ test "many writes to a block store it once, and writing the same bytes again sto
   writes = List.filled_by(block_size, at => Operation.write("f", at, [7]))
   root = applied(edit forest, tree.empty, [Operation.create("f", id(1, :file))] + writes)
   _ = applied(edit forest, root, writes)
-  expect forest.store.end() < block_size + 500
+  expect forest.store.end < block_size + 500
 }
 
 // A stream can hold any numbers at all.

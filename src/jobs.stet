@@ -25,6 +25,18 @@ pub fn map<T: Any, R: Copy + Owned, E: Copy>(
   if jobs.size <= 1 { jobs.map(work) } else { cores.map(jobs, work) }
 }
 
+// Passes each job's result to `add`, in order, while later jobs are still running.
+pub fn fold<T: Any, S: Owned, R: Copy + Owned, E: Copy>(
+  jobs: [T],
+  take total: S,
+  work: concurrent fn(T) -> R fails E,
+  add: concurrent fn(edit S, take R) fails E,
+) -> S {
+  if jobs.size > 1 { return cores.fold(jobs, :in_order, total, work, add) }
+  for job in jobs { add(edit total, work(job)) }
+  total
+}
+
 test "the runs have every item, and none is too long" (items: List<u8>, limit: u8) {
   runs = cut(items, Int(limit) + 1)
   expect runs.flat_map(run => copy run) == items

@@ -9,12 +9,13 @@
 // blocks lie, and is the same in every volume. A damaged address is caught when it's followed.
 import cursor
 import leb128
-import sha256
 import ./digests
 import ./front_coding
 import ./store { Digest, Pointer }
 
 pub type Value = numbers(Size, Size) | block(Pointer)
+
+pub data Item { key: List<u8>, value: Value }
 
 const numbers_tag: u8 = 0
 const block_tag: u8 = 1
@@ -39,6 +40,11 @@ pub fn Node.child(self, index: Int) -> Pointer {
   pointer
 }
 
+// The empty tree's node has no keys, and gives an empty one.
+pub fn Node.first_key(self) -> [u8] {
+  if @size() == 0 { [] } else { @key(0) }
+}
+
 // Adds a key that comes after all the others.
 pub fn Node.push(edit self, key: [u8], value: Value) {
   @key_bytes.extend(key)
@@ -46,10 +52,12 @@ pub fn Node.push(edit self, key: [u8], value: Value) {
   @values.push(value)
 }
 
-pub fn Node.clear(edit self) {
-  @key_bytes.clear()
-  @bounds.truncate(1)
-  @values.clear()
+// Where a key is in a node, or where it would go.
+pub data Place { index: Int, is_found: Bool = false }
+
+pub fn Node.seek(self, key: [u8]) -> Place {
+  index = @floor(key) else return Place { index: 0 }
+  if @key(index) == key { Place { index, is_found: true } } else { Place { index: index + 1 } }
 }
 
 // Returns the position of the last key that isn't after `key`.
@@ -68,36 +76,80 @@ pub fn Node.get(self, key: [u8]) -> Value? {
   if @key(index) == key { @values[index] } else { none }
 }
 
-// Returns the node's block and its digest.
-pub fn Node.encode(self) -> (List<u8>, Digest) {
-  var block: List<u8> = [0, 0, 0, 0, @level]
-  for index, value in @values {
-    front_coding.put(
-      edit block,
-      @key(index),
-      previous: if index > 0 { @key(index - 1) } else { [] },
-    )
-    match value {
-      :numbers(first, second) => {
-        block.push(numbers_tag)
-        leb128.put(edit block, u64(first))
-        leb128.put(edit block, u64(second))
-      }
-      :block(pointer) => {
-        block.push(block_tag)
-        leb128.put(edit block, u64(pointer.size))
-        block.extend(pointer.digest)
-      }
+// Writes a series of nodes of one level. `blocks` has those that are closed, and then the start of
+// the open one, whose `addresses` are added when it's closed.
+pub type Writer {
+  level: u8,
+  blocks: List<u8> = [],
+  closed: List<Written> = [],
+  open: Written? = none,
+  addresses: List<u8> = [],
+  last_key: List<u8> = [],
+}
+
+// A node's first key, and where it is in a Writer's blocks.
+data Written { key: List<u8>, start: Size, body_end: Size = 0, end: Size = 0 }
+
+pub fn Writer.new(level: u8) -> Writer { Writer { level } }
+
+// Adds a key to the open node, or else opens one.
+pub fn Writer.push(edit self, key: [u8], value: Value) {
+  if @open is none {
+    @open = Written { key, start: @blocks.size }
+    @blocks.extend([0, 0, 0, 0, @level])
+    @last_key.clear()
+  }
+
+  front_coding.put(edit @blocks, key, @last_key)
+  @last_key.clear()
+  @last_key.extend(key)
+  match value {
+    :numbers(first, second) => {
+      @blocks.push(numbers_tag)
+      leb128.put(edit @blocks, u64(first))
+      leb128.put(edit @blocks, u64(second))
+    }
+    :block(pointer) => {
+      @blocks.push(block_tag)
+      leb128.put(edit @blocks, u64(pointer.size))
+      @blocks.extend(pointer.digest)
+      @addresses.put_le64(u64(pointer.address))
     }
   }
+}
 
-  block.store_le32(0, u32(block.size - 4))
-  digest = sha256.sha256(block[4..])
-  for value in @values {
-    if value is :block(pointer) { block.put_le64(u64(pointer.address)) }
+// Adds another node's entries from `start` up to `end`.
+pub fn Writer.copy_entries(edit self, source: Node, start: Int, end: Int) {
+  for index in start..end { @push(source.key(index), source.values[index]) }
+}
+
+// Ends the open node, if there is one.
+pub fn Writer.close(edit self) {
+  var written = @open.take() else return
+  written.body_end = @blocks.size
+  @blocks.store_le32(written.start, u32(written.body_end - written.start - 4))
+  @blocks.extend(@addresses)
+  @addresses.clear()
+  written.end = @blocks.size
+  @closed.push(written)
+}
+
+// Returns the blocks, and an item for each node, whose address counts from the blocks' start.
+pub fn Writer.finish(take self) -> (List<u8>, List<Item>) {
+  @close()
+  found = digests.of_each(@closed.map(each => @blocks[each.start + 4..each.body_end]))
+  var items = List<Item>()
+  for each in take @closed {
+    pointer = Pointer {
+      address: each.start,
+      size: each.end - each.start,
+      digest: found[items.size],
+    }
+
+    items.push(Item { key: take each.key, value: :block(pointer) })
   }
 
-  (block, digest)
+  (take @blocks, items)
 }
 
 // Returns the nodes that the blocks hold, or none for each that isn't a node with the right digest.

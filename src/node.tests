@@ -5,6 +5,14 @@ fn sample(address: Size) -> Node {
   node
 }
 
+fn Node.encode(self) -> (List<u8>, Digest) {
+  var writer = Writer.new(@level)
+  writer.copy_entries(self, 0, @size())
+  (block, items) = writer.finish()
+  :block(pointer) = items[0].value else panic("a writer gives pointers")
+  (block, pointer.digest)
+}
+
 fn checked(block: [u8], digest: Digest) -> Node? { decode_each([copy block], [digest])[0] }
 
 test "a node reads back" (first: (List<u8>, Value), rest: List<(List<u8>, Value)>) {

@@ -86,6 +86,17 @@ pub fn Reader.nodes_for(edit self, root: Pointer, keys: [[u8]], level: u8 = 0) -
   ids
 }
 
+// Returns the node at this level that has the last key before `key`, or else the level's first.
+pub fn Reader.node_before(edit self, root: Pointer, key: [u8], level: u8) -> NodeId {
+  var id = @fetch([root])[0]
+  while @node(id).level > level {
+    child = @node(id).child(max(@node(id).seek(key).index - 1, 0))
+    id = @fetch([child])[0]
+  }
+
+  id
+}
+
 pub fn Reader.get_each(edit self, root: Pointer, keys: [List<u8>]) -> List<Value?> {
   leaves = @nodes_for(root, keys.map(key => key[..]))
   List.filled_by(keys.size, at => @node(leaves[at]).get(keys[at]))

@@ -3,11 +3,10 @@
 import codec
 import io
 import sha256
+import ./digests
+import ./jobs
 
-// Appended blocks are written out in batches of about this many bytes.
-const batch_size = 1 << 18
-
-pub type Digest = [u8; 32]
+pub type Digest = digests.Digest
 
 // Returns enough of a digest for a person to tell snapshots apart.
 pub fn short_id(digest: Digest) -> Text { codec.hex(digest[..8]) }
@@ -23,35 +22,44 @@ Damaged is Shown {
   fn text(self) -> Text { "the volume is damaged: {@problem}" }
 }
 
-// `unwritten` holds the appended bytes that belong at `written`. `first_write` is where this store
-// began to write, if it has.
-pub type Store {
-  pub readonly file: io.File,
-  written: Size,
-  unwritten: List<u8> = [],
-  first_write: Size? = none,
+// `end` is where the next block will go. `first_write` is where this store began to write, if it
+// has.
+pub type Store { pub readonly file: io.File, pub readonly end: Size, first_write: Size? = none }
+
+pub fn Store.new(take file: io.File, end: Size) -> Store { Store { file, end } }
+
+// Runs the jobs on all cores, and appends the bytes that each returns, in order. Returns where each
+// job's bytes went, with its other result. They aren't durable until `sync`.
+pub fn Store.append_each<T: Any, R: Copy + Owned, E: Copy>(
+  edit self,
+  all_jobs: [T],
+  work: concurrent fn(Store, T) -> (List<u8>, R) fails E,
+) -> List<(Size, R)> {
+  @begin_writing()
+  (end, results) = jobs.fold(
+    all_jobs,
+    (@end, List<(Size, R)>()),
+    job => work(self, job),
+    (edit total, take done) => {
+      @file.write_at(total.0, done.0)
+      address = total.0
+      total.0 += done.0.size
+      total.1.push((address, take done.1))
+    },
+  )
+
+  @end = end
+  results
 }
 
-// Returns a store whose next block will go at `end`.
-pub fn Store.new(take file: io.File, end: Size) -> Store { Store { file, written: end } }
-
-pub fn Store.end(self) -> Size { @written + @unwritten.size }
-
-// Adds a block, and returns its address. It isn't durable until `sync`.
+// Adds a block, and returns its address.
 pub fn Store.append(edit self, block: [u8]) -> Size {
-  address = @end()
-  @unwritten.extend(block)
-  if @unwritten.size >= batch_size { @flush() }
-  address
+  @append_each([block], (_, bytes) => (copy bytes, ()))[0].0
 }
 
 // Returns a block's bytes, for the caller to check against the pointer's digest.
 pub fn Store.read_unchecked(self, pointer: Pointer) -> List<u8> {
-  if pointer.address + pointer.size > @end() { fail bad_block(pointer) }
-  if pointer.address >= @written {
-    start = pointer.address - @written
-    return copy @unwritten[start..start + pointer.size]
-  }
+  if pointer.address + pointer.size > @end { fail bad_block(pointer) }
 
   var block = List.filled(pointer.size, u8(0))
   if @file.read_at(pointer.address, edit block) < block.size { fail bad_block(pointer) }
@@ -68,7 +76,7 @@ pub fn Store.read(self, pointer: Pointer) -> List<u8> {
 }
 
 pub fn Store.sync(edit self) {
-  @flush()
+  @begin_writing()
   @file.sync()
 }
 
@@ -77,17 +85,13 @@ pub fn Store.discard(self) {
   if @first_write is some(start) { @file.resize(start) }
 }
 
-fn Store.flush(edit self) {
-  if @first_write is none {
-    // An earlier run may have left blocks that it didn't commit. If their sync had failed, writing
-    // over them wouldn't reach the disk.
-    if @file.size() > @written { @file.resize(@written) }
-    @first_write = @written
-  }
+fn Store.begin_writing(edit self) {
+  if @first_write is not none { return }
 
-  @file.write_at(@written, @unwritten)
-  @written = @end()
-  @unwritten.clear()
+  // An earlier run may have left blocks that it didn't commit. If their sync had failed, writing
+  // over them wouldn't reach the disk.
+  if @file.size() > @end { @file.resize(@end) }
+  @first_write = @end
 }
 
 pub fn bad_block(pointer: Pointer) -> Damaged {

@@ -1,7 +1,9 @@
 import system { FakeDisk }
+import ./plain_tree { plain_digest }
 import ./tree_samples {
   Edit, KeyNumber, Sample, key_count, key_of, large_tree, tall_forest, value_of,
 }
+import ./updating { Update }
 
 with Fs, Disk, FileInfo, FileControl = FakeDisk.new()
 
@@ -28,10 +30,6 @@ test "every version of a tree goes on agreeing with a plain array" (
   }
 }
 
-fn built_at_once(edit forest: Forest, sample: Sample) -> Pointer {
-  forest.update(empty, sample.items().map(item => Update { key: item.key, value: item.value }))
-}
-
 test "the digest depends on the contents, and not on how they came about" (
   batches: List<List<Edit>>,
 ) {
@@ -39,7 +37,7 @@ test "the digest depends on the contents, and not on how they came about" (
   for batch in batches {
     earlier = sample
     sample = sample.after(edit forest, batch)
-    expect sample.root.digest == built_at_once(edit forest, sample).digest
+    expect sample.root.digest == plain_digest(sample.items(), 1)
     expect (sample.root.digest == earlier.root.digest) == (sample.numbers == earlier.numbers)
   }
 }
@@ -50,7 +48,7 @@ test "removing any run of keys, and putting it back, gives the right digests" {
   for first in 0..key_count {
     for last in first..key_count {
       cut = full.after(edit forest, [Edit { first, last, number: none }])
-      expect cut.root.digest == built_at_once(edit forest, cut).digest
+      expect cut.root.digest == plain_digest(cut.items(), 1)
       expect cut.after(edit forest, [Edit { first, last, number: 1 }]).root.digest
         == full.root.digest
     }
@@ -60,8 +58,8 @@ test "removing any run of keys, and putting it back, gives the right digests" {
 test "changing one value reads and writes just the path to it" {
   var forest = tall_forest(fanout_bits)
   root = large_tree(edit forest, 20_000)
-  size_before = forest.store.end()
-  _ = forest.update(root, [Update { key: key_of(12_345), value: value_of(1) }])
+  size_before = forest.store.end
+  _ = updating.update(edit forest, root, [Update { key: key_of(12_345), value: value_of(1) }])
   expect forest.nodes_read() == Int(forest.node(root).level) + 1
-  expect forest.store.end() - size_before < size_before / 20
+  expect forest.store.end - size_before < size_before / 20
 }

@@ -1,8 +1,9 @@
 // Trees for tests, each with a plain array that says what it should hold.
 import io
-import ./node { Value }
+import ./node { Item, Value }
 import ./store { Pointer, Store }
-import ./tree { FanoutBits, Forest, Item, Scale, Update }
+import ./tree { FanoutBits, Forest, Scale }
+import ./updating { Update }
 
 pub const key_count = 48
 
@@ -15,7 +16,11 @@ pub data Sample { root: Pointer = tree.empty, numbers: [u8?; key_count] = [none;
 
 // Its nodes have two entries on average, so a few dozen keys make a tall tree.
 pub fn tall_forest(bits: FanoutBits = 1) -> Forest {
-  Forest.new(Store.new(io.open_to_write("trees", durable: false), 0), Scale { bits, job_size: 3 })
+  Forest.new(Store.new(io.open_to_write("trees", durable: false), 0), Scale {
+    bits,
+    job_size: 3,
+    jobs_at_once: 4,
+  })
 }
 
 pub fn key_of(number: Int) -> List<u8> { copy u32(number).be_bytes()[..] }
@@ -38,7 +43,7 @@ pub fn Sample.after(self, edit forest: Forest, edits: [Edit]) -> Sample {
     }
   }
 
-  Sample { root: forest.update(@root, updates), numbers }
+  Sample { root: updating.update(edit forest, @root, updates), numbers }
 }
 
 pub fn Sample.items(self) -> List<Item> {
@@ -51,7 +56,7 @@ pub fn Sample.items(self) -> List<Item> {
 }
 
 pub fn large_tree(edit forest: Forest, size: Size) -> Pointer {
-  forest.update(tree.empty, List.filled_by(size, at => Update {
+  updating.update(edit forest, tree.empty, List.filled_by(size, at => Update {
     key: key_of(at),
     value: value_of(0),
   }))

@@ -6,7 +6,8 @@ import io
 import ./draft { Draft }
 import ./head as heads { Head, copy_spacing, first_block }
 import ./store { Damaged, Digest, Pointer, Store }
-import ./tree { Forest, Update }
+import ./tree { Forest }
+import ./updating { Update }
 import ./words { quote }
 
 pub type Refusal = not_a_volume | empty_name | no_snapshot(Text) | name_taken(Text) | unsaved_work
@@ -77,7 +78,7 @@ fn load(take file: io.File) -> Volume {
 
 // The copy that was read may be the only sound one, so it's written last.
 fn Volume.commit(self) {
-  record = Head { ..@head, generation: @head.generation + 1, end: @forest.store.end() }.encode()
+  record = Head { ..@head, generation: @head.generation + 1, end: @forest.store.end }.encode()
   for index in [1 - @source_copy, @source_copy] {
     @forest.store.file.write_at(index * copy_spacing, record)
     @forest.store.file.sync()
@@ -123,8 +124,9 @@ pub fn Volume.check_name(edit self, name: Str, digest: Digest) {
 
 pub fn Volume.add_snapshot(edit self, name: Str, root: Pointer) {
   @check_name(name, root.digest)
-  @head.snapshots =
-    @forest.update(@head.snapshots, [Update { key: name.bytes, value: :block(root) }])
+  @head.snapshots = updating.update(edit @forest, @head.snapshots, [
+    Update { key: name.bytes, value: :block(root) },
+  ])
 }
 
 // Makes the working tree the same as a snapshot.

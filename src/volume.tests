@@ -4,7 +4,7 @@ with Fs, Disk, FileInfo, FileControl = FakeDisk.new()
 
 fn set_number(edit volume: Volume, number: Size) {
   update = Update { key: "n".bytes, value: :numbers(number, 0) }
-  volume.set_working(volume.forest.update(volume.head.working, [update]))
+  volume.set_working(updating.update(edit volume.forest, volume.head.working, [update]))
 }
 
 fn number_in(snapshot: Str?) -> Int? {
