@@ -1,56 +1,80 @@
-// The changes that a draft has made to files' bytes, a block at a time.
-import sha256
+// The changes that a draft makes to files' bytes. A batch of operations leaves a list of patches,
+// and then all cores read, patch, hash and store the blocks. So many small writes to one block in a
+// batch take one block's space.
 import sorted { SortedMap }
-import ./layout { Id, block_size }
-import ./node { Value }
+import ./digests
+import ./jobs
+import ./layout { Id, block_size, zeros }
+import ./reading { Reader }
 import ./store { Pointer }
 import ./tree { Forest }
-import ./updating { Update }
 
-// The block that's being changed. It's stored only when another is needed, so that many small
-// writes to it take one block's space. `stored` is what it was before.
-data OpenBlock { id: Id, index: Size, bytes: List<u8>, stored: Pointer? }
+// A file's id number, and a block's index in the file.
+pub type BlockKey = (Size, Size)
 
-// `changed` has the blocks that differ from those in `base`, by id number and index.
-pub type Contents {
-  base: Pointer,
-  changed: SortedMap<(Size, Size), Pointer?> = SortedMap.new(),
-  open: OpenBlock? = none,
-}
+// New bytes for part of one block.
+data Patch { key: BlockKey, start: Size, bytes: [u8] }
 
-pub fn Contents.new(base: Pointer) -> Contents { Contents { base } }
+// `reach` has each file's lowest and highest patched block.
+pub type Patches { items: List<Patch> = [], reach: Map<Id, (Size, Size)> = Map() }
 
-pub fn Contents.write(edit self, edit forest: Forest, id: Id, offset: Size, bytes: [u8]) {
+pub fn Patches.new() -> Patches { Patches {} }
+
+pub fn Patches.write(edit self, id: Id, offset: Size, bytes: [u8]) {
+  from bytes
+
+  if bytes.is_empty() { return }
+
+  (first, last) = (offset / block_size, (offset + bytes.size - 1) / block_size)
+  edit reach = @reach.get_or_insert(id, (first, last))
+  reach = (min(reach.0, first), max(reach.1, last))
+
   var done = 0
-  while done < bytes.size {
-    at = offset + done
-    start = at % block_size
-    piece = bytes[done..min(bytes.size, done + block_size - start)]
-    var block = @take_block(edit forest, id, at / block_size, is_replaced: piece.size == block_size)
-    if block.bytes.size < start + piece.size { block.bytes.grow_to(start + piece.size, 0) }
-    block.bytes[start..start + piece.size].copy_from(piece)
-    @open = block
+  for index in first..=last {
+    start = (offset + done) % block_size
+    piece = bytes[done..].first_items(block_size - start)
+    @items.push(Patch { key: (id.number, index), start, bytes: piece })
     done += piece.size
   }
 }
 
+// `changed` has the blocks that differ from those in `base`.
+pub type Contents {
+  base: Pointer,
+  pub readonly changed: SortedMap<BlockKey, Pointer?> = SortedMap.new(),
+}
+
+pub fn Contents.new(base: Pointer) -> Contents { Contents { base } }
+
 // Sets the bytes from `start` up to `end` to zero. It visits only the blocks that are stored, so a
 // vast hole costs nothing.
-pub fn Contents.zero(edit self, edit forest: Forest, id: Id, start: Size, end: Size) {
+pub fn Contents.zero(
+  edit self,
+  edit forest: Forest,
+  edit patches: Patches,
+  id: Id,
+  start: Size,
+  end: Size,
+) {
   require start <= end
 
   whole_start = min(start.round_up(block_size), end)
   whole_end = max(end - end % block_size, whole_start)
-  @write(edit forest, id, start, List.filled(whole_start - start, u8(0)))
-  @drop_blocks(edit forest, id, whole_start / block_size, whole_end / block_size)
-  @write(edit forest, id, whole_end, List.filled(end - whole_end, u8(0)))
+  (first, after) = (whole_start / block_size, whole_end / block_size)
+  if first < after {
+    // An earlier patch mustn't land on a block after it has been dropped.
+    if patches.reach.get(id) is some((low, high)) and low < after and first <= high {
+      @store(edit forest, edit patches)
+    }
+
+    @drop_blocks(edit forest, id, first, after)
+  }
+
+  patches.write(id, start, zeros[..whole_start - start])
+  patches.write(id, whole_end, zeros[..end - whole_end])
 }
 
 fn Contents.drop_blocks(edit self, edit forest: Forest, id: Id, first: Size, end: Size) {
-  if first == end { return }
-
-  @close(edit forest)
-
   // `remove_range` would take time for the whole map, on every call.
   in_range = @changed.iter().at_least((id.number, first)).less_than((id.number, end))
   for key in in_range.map((key, _) => key) { _ = @changed.remove(key) }
@@ -60,51 +84,86 @@ fn Contents.drop_blocks(edit self, edit forest: Forest, id: Id, first: Size, end
   }
 }
 
-// Returns a block to change and put back in `open`. One that `is_replaced` needn't be read.
-fn Contents.take_block(
-  edit self,
-  edit forest: Forest,
-  id: Id,
-  index: Size,
-  is_replaced: Bool,
-) -> OpenBlock {
-  if @open is some(block) and (block.id != id or block.index != index) { @close(edit forest) }
-  if @open.take() is some(block) { return block }
+// Makes the patches, and leaves none.
+pub fn Contents.store(edit self, edit forest: Forest, edit patches: Patches) {
+  if patches.items.is_empty() { return }
 
-  stored = if @changed.get((id.number, index)) is some(pointer) {
-    pointer
-  } else {
-    layout.as_block(forest.get(@base, layout.block_key(id, index)))
+  // The sorts are stable, so each block's patches stay in order.
+  if not patches.items.is_sorted_by(patch => patch.key) {
+    patches.items.sort_by_int(patch => patch.key.1)
+    patches.items.sort_by_int(patch => patch.key.0)
   }
 
-  bytes: List<u8> = if stored is some(pointer) and not is_replaced {
-    forest.store.read(pointer)
-  } else {
-    []
+  by_block = patches.items.chunks_by(patch => patch.key)
+  for (address, blocks) in forest.append_each(
+    jobs.cut(by_block, forest.scale.blocks_per_job),
+    (edit reader, job) => @patch_blocks(edit reader, job),
+  ) {
+    for (key, block) in blocks {
+      _ = @changed.put(key, block.map(pointer => pointer.moved_by(address)))
+    }
   }
 
-  OpenBlock { id, index, bytes, stored }
+  patches = Patches {}
 }
 
-fn Contents.close(edit self, edit forest: Forest) {
-  block = @open.take() else return
-  key = (block.id.number, block.index)
-  last_nonzero = block.bytes.find_last_where(byte => byte != 0) else {
-    if block.stored is not none { _ = @changed.put(key, none) }
-    return
+// Returns the bytes to store, and each block that has changed, with its address in those bytes.
+fn Contents.patch_blocks(
+  self,
+  edit reader: Reader,
+  by_block: [[Patch]],
+) -> (List<u8>, List<(BlockKey, Pointer?)>) {
+  stored = @find_blocks(edit reader, by_block.map(patches => patches[0].key))
+
+  // A block that's all replaced needn't be read.
+  before = reader.store.read_each(List.filled_by(by_block.size, at => {
+    if by_block[at].any(patch => patch.bytes.size == block_size) { none } else { stored[at] }
+  }))
+
+  var bytes = List<u8>(), bounds: List<Size> = [0]
+  bytes.reserve(by_block.size * block_size)
+  for at, patches in by_block {
+    add_patched(edit bytes, before.block(at), patches)
+    bounds.push(bytes.size)
   }
 
-  bytes = block.bytes[..last_nonzero + 1]
-  digest = sha256.sha256(bytes)
-  if block.stored?.digest == digest { return }
-  _ = @changed.put(key, Pointer { address: forest.store.append(bytes), size: bytes.size, digest })
+  var changed = List<(BlockKey, Pointer?)>(), kept: Size = 0
+  found = digests.of_each(List.filled_by(by_block.size, at => bytes[bounds[at]..bounds[at + 1]]))
+  for at, digest in found {
+    (key, size) = (by_block[at][0].key, bounds[at + 1] - bounds[at])
+    if size == 0 {
+      if stored[at] is not none { changed.push((key, none)) }
+    } else if stored[at]?.digest != digest {
+      if kept < bounds[at] { bytes.copy_items(bounds[at], kept, size) }
+      changed.push((key, Pointer { address: kept, size, digest }))
+      kept += size
+    }
+  }
+
+  bytes.truncate(kept)
+  (bytes, changed)
 }
 
-// Returns the updates that the tree needs.
-pub fn Contents.finish(edit self, edit forest: Forest) -> List<Update> {
-  @close(edit forest)
-  @changed.iter().map(((number, index), pointer) => Update {
-    key: layout.block_key(Id { number }, index),
-    value: pointer.map(block => Value.block(block)),
+fn Contents.find_blocks(self, edit reader: Reader, keys: [BlockKey]) -> List<Pointer?> {
+  in_base =
+    reader.get_each(@base, keys.map(((number, index)) => layout.block_key(Id { number }, index)))
+
+  List.filled_by(keys.size, at => {
+    if @changed.get(keys[at]) is some(block) { block } else { layout.as_block(in_base[at]) }
   })
+}
+
+// Adds a block to `out` with its patches made, and without the zeros at its end.
+fn add_patched(edit out: List<u8>, block: [u8], patches: [Patch]) {
+  start = out.size
+  out.extend(block)
+  for patch in patches {
+    at = start + patch.start
+    out.grow_to(at, 0)
+    overlap = min(patch.bytes.size, out.size - at)
+    out[at..at + overlap].copy_from(patch.bytes[..overlap])
+    out.extend(patch.bytes[overlap..])
+  }
+
+  out.truncate(start + (out[start..].find_last_where(byte => byte != 0) else -1) + 1)
 }

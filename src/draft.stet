@@ -3,14 +3,14 @@
 part look_ahead
 
 import io
-import ./contents { Contents }
+import ./contents { Contents, Patches }
 import ./entries { Entries }
 import ./layout { Id, Kind, Record, block_size }
 import ./node { Value }
 import ./operation { Operation }
 import ./store { Damaged, Pointer }
 import ./tree { Forest }
-import ./updating { Update }
+import ./updating { Updater }
 import ./words { quote }
 
 pub table Reason | message: Str {
@@ -69,45 +69,73 @@ pub fn Draft.new_id(self, kind: Kind) -> Id { Id.of(@next_serial, kind) else fai
 
 // Returns the root of the changed tree.
 pub fn Draft.finish(take self, edit forest: Forest) -> Pointer {
-  var updates = @contents.finish(edit forest)
-  for id, object in @objects {
+  var ids = @objects.keys()
+  ids.sort_by_int(id => id.number)
+  (names, entries) = @changed_names()
+  var blocks = @contents.changed.pairs(), block = blocks.next(), next_name = 0, next_entry = 0
+
+  // Each object's keys are together, and in this order.
+  var updater = Updater.new(@base), key = List<u8>()
+  for id in ids {
+    object = @objects[id]
     if object.now != object.stored {
-      updates.push(Update { key: layout.record_key(id), value: object.now.value() })
+      layout.set_record_key(edit key, id)
+      updater.add(edit forest, key, object.now.value())
+    }
+
+    while names.get(next_name) is some((owner, slot)) and owner == id {
+      entry = @entries.items[slot]
+      layout.set_name_key(edit key, id, entry.folder, @entries.name(slot))
+      updater.add(edit forest, key, if entry.now == id { :numbers(0, 0) } else { none })
+      next_name += 1
+    }
+
+    while entries.get(next_entry) is some(slot) and @entries.items[slot].folder == id {
+      layout.set_entry_key(edit key, id, @entries.name(slot))
+      updater.add(edit forest, key, @entries.items[slot].now.map(now => :numbers(now.number, 0)))
+      next_entry += 1
+    }
+
+    while block is some(((number, index), pointer)) and number == id.number {
+      layout.set_block_key(edit key, id, index)
+      updater.add(edit forest, key, pointer.map(found => Value.block(found)))
+      block = blocks.next()
     }
   }
 
-  for slot, entry in @entries.items {
-    if entry.now == entry.stored { continue }
-    name = @entries.name(slot)
-    updates.push(Update {
-      key: layout.entry_key(entry.folder, name),
-      value: entry.now.map(id => :numbers(id.number, 0)),
-    })
-
-    if entry.stored is some(id) {
-      updates.push(Update { key: layout.name_key(id, entry.folder, name), value: none })
-    }
-
-    if entry.now is some(id) {
-      updates.push(Update { key: layout.name_key(id, entry.folder, name), value: :numbers(0, 0) })
-    }
-  }
-
-  updates.sort_by(update => update.key[..])
-  updating.update(edit forest, @base, updates)
+  updater.finish(edit forest)
 }
 
-// Applies the operations in order, up to the first that's refused. Many at once are much quicker
-// than one at a time.
+// Returns each name that an object has gained or lost, and each entry that has changed. Both are
+// in the order of their keys.
+fn Draft.changed_names(self) -> (List<(Id, Slot)>, List<Slot>) {
+  entries = @entries.changed()
+  var names = List<(Id, Slot)>()
+  for slot in entries {
+    if @entries.items[slot].stored is some(id) { names.push((id, slot)) }
+    if @entries.items[slot].now is some(id) { names.push((id, slot)) }
+  }
+
+  names.sort_by_int(((id, _)) => id.number)
+  (names, entries)
+}
+
+// Applies the operations in order. Many at once are much quicker than one at a time. If one is
+// refused, those before it may be only partly done, so the draft mustn't be kept.
 pub fn Draft.apply(edit self, edit forest: Forest, operations: [Operation]) {
   @look_ahead(edit forest, operations)
+  var patches = Patches.new()
   for operation in operations {
-    @apply_one(edit forest, operation)
+    @apply_one(edit forest, edit patches, operation)
     @applied += 1
   }
+
+  @contents.store(edit forest, edit patches)
 }
 
-fn Draft.apply_one(edit self, edit forest: Forest, operation: Operation) {
+fn Draft.apply_one(edit self, edit forest: Forest, edit patches: Patches, operation: Operation) {
+  from operation
+
   match operation {
     :create(path, id) => {
       slot = @free_slot(edit forest, path)
@@ -136,18 +164,18 @@ fn Draft.apply_one(edit self, edit forest: Forest, operation: Operation) {
       (id, slot) = @find(edit forest, path)
       record = @record(edit forest, id)
       if id.kind() == :folder and record.size > 0 { fail Refusal { path, reason: :not_empty } }
-      if record.name_count == 1 { @resize(edit forest, id, 0) }
+      if record.name_count == 1 { @resize(edit forest, edit patches, id, 0) }
       @detach(edit forest, id, slot)
     }
     :write(path, offset, bytes) => {
       id = @make_room(edit forest, path, offset, bytes.size)
-      @contents.write(edit forest, id, offset, bytes)
+      patches.write(id, offset, bytes)
     }
     :zero(path, offset, count) => {
       id = @make_room(edit forest, path, offset, count)
-      @contents.zero(edit forest, id, offset, offset + count)
+      @contents.zero(edit forest, edit patches, id, offset, offset + count)
     }
-    :resize(path, size) => @resize(edit forest, @find_file(edit forest, path), size)
+    :resize(path, size) => @resize(edit forest, edit patches, @find_file(edit forest, path), size)
   }
 }
 
@@ -162,12 +190,12 @@ fn Draft.make_room(edit self, edit forest: Forest, path: Str, offset: Size, coun
   id
 }
 
-fn Draft.resize(edit self, edit forest: Forest, id: Id, size: Size) {
+fn Draft.resize(edit self, edit forest: Forest, edit patches: Patches, id: Id, size: Size) {
   size_before = @record(edit forest, id).size
 
   // Going on to the block's end lets the last block be dropped without being read.
   if size < size_before {
-    @contents.zero(edit forest, id, size, size_before.round_up(block_size))
+    @contents.zero(edit forest, edit patches, id, size, size_before.round_up(block_size))
   }
 
   @edit_record(edit forest, id, (edit record) => record.size = size)

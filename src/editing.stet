@@ -126,11 +126,14 @@ pub fn put(edit volume: Volume, path: Str, take input: io.Reader) {
     draft.apply(edit volume.forest, [:create(path, draft.new_id(:file))])
   }
 
+  // A batch ends at the end of a block, so that no block is stored twice.
   var size: Size = 0
-  while input.next() is some(bytes) {
-    offset = size
-    size += bytes.size
-    draft.apply(edit volume.forest, [:write(path, offset, bytes)])
+  while input.fill(batch_bytes) > 0 {
+    bytes = input.buffered().first_items(batch_bytes)
+    count = bytes.size
+    draft.apply(edit volume.forest, [:write(path, size, bytes)])
+    size += count
+    input.skip(count)
   }
 
   draft.apply(edit volume.forest, [:resize(path, size)])

@@ -73,6 +73,25 @@ pub fn Entries.load(edit self, edit forest: Forest, base: Pointer, take position
   for at, position in positions { @learn(position, values[at]) }
 }
 
+// Returns the positions of the entries that differ from the base's, by folder and then by name.
+pub fn Entries.changed(self) -> List<Size> {
+  var positions = List<Size>()
+  for position, entry in @items {
+    if entry.now != entry.stored { positions.push(position) }
+  }
+
+  positions.sort_by_int(position => @items[position].folder.number)
+  var start = 0
+  for end in 1..=positions.size {
+    if end == positions.size or @items[positions[end]].folder != @items[positions[start]].folder {
+      positions[start..end].sort_with((first, second) => @name(first).less(@name(second)))
+      start = end
+    }
+  }
+
+  positions
+}
+
 fn Entries.key(self, position: Int) -> List<u8> {
   layout.entry_key(@items[position].folder, @name(position))
 }

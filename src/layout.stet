@@ -13,6 +13,7 @@ import ./node { Value }
 import ./store { Damaged, Pointer }
 
 pub const block_size = 4096
+pub const zeros = [u8(0); block_size]
 
 // A symbolic link's contents are its target.
 pub type Kind = folder | file | symlink
@@ -43,34 +44,48 @@ pub const entry_tag: u8 = 2
 const record_tag: u8 = 0
 const block_tag: u8 = 3
 
-// Returns what the object's keys with this tag begin with.
-pub fn prefix(id: Id, tag: u8, room: Size = 0) -> List<u8> {
-  var key = List<u8>()
+// Makes `key` what the object's keys with this tag begin with.
+fn set_prefix(edit key: List<u8>, id: Id, tag: u8, room: Size = 0) {
+  key.clear()
   key.reserve(9 + room)
   key.put_be64(u64(id.number))
   key.push(tag)
+}
+
+pub fn set_record_key(edit key: List<u8>, id: Id) { set_prefix(edit key, id, record_tag) }
+
+pub fn set_name_key(edit key: List<u8>, id: Id, folder: Id, name: [u8]) {
+  set_prefix(edit key, id, name_tag, room: 8 + name.size)
+  key.put_be64(u64(folder.number))
+  key.extend(name)
+}
+
+pub fn set_entry_key(edit key: List<u8>, folder: Id, name: [u8]) {
+  set_prefix(edit key, folder, entry_tag, room: name.size)
+  key.extend(name)
+}
+
+pub fn set_block_key(edit key: List<u8>, id: Id, index: Size) {
+  set_prefix(edit key, id, block_tag, room: 8)
+  key.put_be64(u64(index))
+}
+
+fn new_key(set: fn(edit List<u8>)) -> List<u8> {
+  var key = List<u8>()
+  set(edit key)
   key
 }
+
+pub fn prefix(id: Id, tag: u8) -> List<u8> { new_key((edit key) => set_prefix(edit key, id, tag)) }
 
 pub fn record_key(id: Id) -> List<u8> { prefix(id, record_tag) }
 
-pub fn name_key(id: Id, folder: Id, name: [u8]) -> List<u8> {
-  var key = prefix(id, name_tag, room: 8 + name.size)
-  key.put_be64(u64(folder.number))
-  key.extend(name)
-  key
-}
-
 pub fn entry_key(folder: Id, name: [u8]) -> List<u8> {
-  var key = prefix(folder, entry_tag, room: name.size)
-  key.extend(name)
-  key
+  new_key((edit key) => set_entry_key(edit key, folder, name))
 }
 
 pub fn block_key(id: Id, index: Size) -> List<u8> {
-  var key = prefix(id, block_tag, room: 8)
-  key.put_be64(u64(index))
-  key
+  new_key((edit key) => set_block_key(edit key, id, index))
 }
 
 pub fn parse_key(key: [u8]) -> (Id, Part) { try_parse_key(key) else fail bad_layout() }
@@ -121,7 +136,8 @@ pub fn bad_layout() -> Damaged {
 
 test "keys read back" (id: Id, slot: Slot, index: Size) {
   expect parse_key(record_key(id)) == (id, :record)
-  expect parse_key(name_key(id, slot.folder, slot.name)) == (id, :name(slot))
+  name_key = new_key((edit key) => set_name_key(edit key, id, slot.folder, slot.name))
+  expect parse_key(name_key) == (id, :name(slot))
   expect parse_key(entry_key(id, slot.name)) == (id, :entry(slot.name))
   expect parse_key(block_key(id, index)) == (id, :block(index))
 }

@@ -1,5 +1,5 @@
 // Reads what a finished tree of files holds.
-import ./layout { Id, Record, block_size }
+import ./layout { Id, Record, block_size, zeros }
 import ./store { Pointer }
 import ./tree { Forest }
 
@@ -49,12 +49,14 @@ pub fn read<E>(edit forest: Forest, root: Pointer, id: Id, add: fn([u8]) fails E
   blocks =
     forest.scan(root, layout.block_key(id, 0), layout.block_key(id, size.ceil_div(block_size)))
   var done = 0
-  for item in blocks {
-    (_, :block(index)) = layout.parse_key(item.key) else fail layout.bad_layout()
-    bytes = block_bytes(forest, layout.as_block(item.value))
-    add_zeros(index * block_size - done, add)
-    add(bytes)
-    done = index * block_size + bytes.size
+  for items in blocks.chunks(forest.scale.blocks_per_job) {
+    stored = forest.store.read_each(items.map(item => layout.as_block(item.value)))
+    for at, item in items {
+      (_, :block(index)) = layout.parse_key(item.key) else fail layout.bad_layout()
+      add_zeros(index * block_size - done, add)
+      add(stored.block(at))
+      done = index * block_size + stored.block(at).size
+    }
   }
 
   add_zeros(size - done, add)
@@ -62,10 +64,8 @@ pub fn read<E>(edit forest: Forest, root: Pointer, id: Id, add: fn([u8]) fails E
 
 // Returns a block as it's stored, without the zeros at its end.
 pub fn block_bytes(forest: Forest, block: Pointer?) -> List<u8> {
-  forest.store.read(block else return [])
+  forest.store.read_each([block]).block(0)
 }
-
-const zeros = [u8(0); block_size]
 
 fn add_zeros<E>(count: Int, add: fn([u8]) fails E) {
   for done in 0..count by block_size { add(zeros[..min(count - done, block_size)]) }

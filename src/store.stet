@@ -15,6 +15,10 @@ pub fn short_id(digest: Digest) -> Text { codec.hex(digest[..8]) }
 // block, wherever they are.
 pub data Pointer { address: Size, size: Size, digest: Digest }
 
+pub fn Pointer.moved_by(self, distance: Size) -> Pointer {
+  Pointer { ..self, address: @address + distance }
+}
+
 // The volume's bytes aren't the ones that were written.
 pub data Damaged { problem: Text }
 
@@ -52,11 +56,6 @@ pub fn Store.append_each<T: Any, R: Copy + Owned, E: Copy>(
   results
 }
 
-// Adds a block, and returns its address.
-pub fn Store.append(edit self, block: [u8]) -> Size {
-  @append_each([block], (_, bytes) => (copy bytes, ()))[0].0
-}
-
 // Returns a block's bytes, for the caller to check against the pointer's digest.
 pub fn Store.read_unchecked(self, pointer: Pointer) -> List<u8> {
   if pointer.address + pointer.size > @end { fail bad_block(pointer) }
@@ -66,14 +65,55 @@ pub fn Store.read_unchecked(self, pointer: Pointer) -> List<u8> {
   block
 }
 
-// Returns a block whose digest is the hash of all its bytes.
-pub fn Store.read(self, pointer: Pointer) -> List<u8> {
-  claim if succeeds { sha256.sha256(result) == pointer.digest }
+// Blocks that were read together. Block `i` is `bytes[bounds[i]..bounds[i + 1]]`.
+pub type Blocks { bytes: List<u8>, bounds: List<Size> }
 
-  block = @read_unchecked(pointer)
-  if sha256.sha256(block) != pointer.digest { fail bad_block(pointer) }
-  block
+pub fn Blocks.block(self, index: Int) -> [u8] { @bytes[@bounds[index]..@bounds[index + 1]] }
+
+// Returns blocks whose digests are the hashes of all their bytes, and an empty one for each none.
+// Blocks that lie one after another take one read.
+pub fn Store.read_each(self, pointers: [Pointer?]) -> Blocks {
+  tested claim if succeeds {
+    every at in 0..pointers.size {
+      if pointers[at] is some(pointer) { sha256.sha256(result.block(at)) == pointer.digest }
+    }
+  }
+
+  var bounds: List<Size> = [0], total: Size = 0, reads = List<Read>()
+  for block in pointers {
+    if block is some(pointer) {
+      if pointer.address + pointer.size > @end { fail bad_block(pointer) }
+      if edit reads.last() is some(last) and last.address + last.size == pointer.address {
+        last.size += pointer.size
+      } else {
+        reads.push(Read { address: pointer.address, start: total, size: pointer.size })
+      }
+
+      total += pointer.size
+    }
+
+    bounds.push(total)
+  }
+
+  // A read that comes up short leaves zeros, which no block ends with.
+  var bytes = List.filled(total, u8(0))
+  for each in reads {
+    _ = @file.read_at(each.address, edit bytes[each.start..][..each.size])
+  }
+
+  blocks = Blocks { bytes, bounds }
+  present = List.filled_by(pointers.size, at => at).filter(at => pointers[at] is not none)
+  for position, digest in digests.of_each(present.map(at => blocks.block(at))) {
+    if pointers[present[position]] is some(pointer) and pointer.digest != digest {
+      fail bad_block(pointer)
+    }
+  }
+
+  blocks
 }
+
+// A stretch of the file, and where it goes among the bytes that are being read.
+data Read { address: Size, start: Size, size: Size }
 
 pub fn Store.sync(edit self) {
   @begin_writing()

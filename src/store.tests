@@ -3,8 +3,11 @@ import system { FakeDisk }
 with Fs, Disk, FileInfo, FileControl = FakeDisk.new()
 
 fn Store.add(edit self, block: [u8]) -> Pointer {
-  Pointer { address: @append(block), size: block.size, digest: sha256.sha256(block) }
+  (address, _) = @append_each([block], (_, bytes) => (copy bytes, ()))[0]
+  Pointer { address, size: block.size, digest: sha256.sha256(block) }
 }
+
+fn Store.read(self, pointer: Pointer) -> List<u8> { @read_each([pointer]).block(0) }
 
 test "blocks read back, before and after a sync" {
   var store = Store.new(io.open_to_write("volume"), 100)
@@ -15,6 +18,20 @@ test "blocks read back, before and after a sync" {
   store.sync()
   reopened = Store.new(io.open("volume"), store.end)
   expect pointers.map(pointer => reopened.read(pointer)) == blocks
+}
+
+test "any blocks can be read together, in any order" (blocks: List<List<u8>>, choices: List<u8>) {
+  var store = Store.new(io.open_to_write("volume"), 0)
+  placed = store.append_each(blocks, (_, block) => (copy block, sha256.sha256(block)))
+  wanted = List.filled_by(blocks.size, at => at) + choices.map(at => Int(at) % (blocks.size + 1))
+  found = store.read_each(wanted.map(at => {
+    (address, digest) = try placed.get(at)
+    Pointer { address, size: blocks[at].size, digest }
+  }))
+
+  for position, at in wanted {
+    expect found.block(position) == if at < blocks.size { blocks[at][..] } else { [] }
+  }
 }
 
 test "a block that has changed, or lies past the end, is reported" {

@@ -22,10 +22,12 @@ pub const empty = Pointer { address: 0, size: 0, digest: sha256.sha256([]) }
 // and many jobs.
 // - `bits`: a node has 2^bits entries on average.
 // - `job_size`: about how many keys one job takes.
+// - `blocks_per_job`: the same, for blocks of contents.
 // - `jobs_at_once`: how many jobs are prepared before they're run, which bounds their memory.
 pub data Scale {
   bits: FanoutBits = fanout_bits,
   job_size: JobSize = 256,
+  blocks_per_job: JobSize = 64,
   jobs_at_once: JobSize = 64,
 }
 

@@ -19,6 +19,7 @@ pub fn tall_forest(bits: FanoutBits = 1) -> Forest {
   Forest.new(Store.new(io.open_to_write("trees", durable: false), 0), Scale {
     bits,
     job_size: 3,
+    blocks_per_job: 2,
     jobs_at_once: 4,
   })
 }

@@ -81,7 +81,7 @@ fn Updater.rewrite_waiting(edit self, edit forest: Forest) {
   ) {
     for each in take updates {
       value = if each.value is some(:block(pointer)) {
-        some(Value.block(Pointer { ..pointer, address: address + pointer.address }))
+        some(Value.block(pointer.moved_by(address)))
       } else {
         none
       }

@@ -46,7 +46,7 @@ test "a change that fails leaves the file as it was, even after writing blocks" 
   create_sample()
   before = io.read("v")
   expect change("v", (edit volume) => {
-    _ = volume.forest.store.append(List.filled(1 << 19, u8(1)))
+    _ = volume.forest.store.append_each([1 << 19], (_, size) => (List.filled(size, u8(1)), ()))
     volume.add_snapshot("", tree.empty)
   }) fails Refusal.empty_name
 
