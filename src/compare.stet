@@ -1,5 +1,5 @@
 // Finds the differences between two trees without reading the blocks that they share.
-import ./node { Node, Value }
+import ./node { Item, Node, Value }
 import ./store { Pointer }
 import ./tree { Forest }
 
@@ -49,7 +49,7 @@ fn is_same(first: Value, second: Value) -> Bool {
   if first is :block(a) and second is :block(b) { a.digest == b.digest } else { first == second }
 }
 
-data Position { node: Node, index: Size = 0 }
+data Position { level: u8, items: List<Item>, index: Size = 0 }
 
 // The path down to a tree's next entry, which is an item at level 0 and a subtree above that.
 type Walk { path: List<Position> }
@@ -58,20 +58,19 @@ type Walk { path: List<Position> }
 fn Walk.new(root: Node, pointer: Pointer) -> Walk {
   if root.size() == 0 { return Walk { path: [] } }
 
-  var above = Node.new(root.level + 1)
-  above.push(root.key(0), :block(pointer))
-  Walk { path: [Position { node: above }] }
+  entry = Item { key: root.first_key(), value: :block(pointer) }
+  Walk { path: [Position { level: root.level + 1, items: [entry] }] }
 }
 
 fn Walk.is_done(self) -> Bool { @path.is_empty() }
 
 fn Walk.position(self) -> read Position { @path[@path.size - 1] }
 
-fn Walk.level(self) -> u8 { @position().node.level }
+fn Walk.level(self) -> u8 { @position().level }
 
-fn Walk.key(self) -> [u8] { @position().node.key(@position().index) }
+fn Walk.key(self) -> [u8] { @position().items[@position().index].key }
 
-fn Walk.value(self) -> Value { @position().node.values[@position().index] }
+fn Walk.value(self) -> Value { @position().items[@position().index].value }
 
 fn Walk.is_behind(self, other: Walk) -> Bool {
   not @is_done() and (other.is_done() or @key().less(other.key()))
@@ -81,15 +80,17 @@ fn Walk.is_behind(self, other: Walk) -> Bool {
 fn Walk.step_in(edit self, edit forest: Forest) {
   if @level() == 0 { return @step_over() }
 
-  child = forest.node(@position().node.child(@position().index))
-  @path.push(Position { node: child })
+  :block(pointer) = @value() else panic("there are only pointers above level 0")
+  child = forest.node(pointer)
+  items = List.filled_by(child.size(), at => Item { key: child.key(at), value: child.value(at) })
+  @path.push(Position { level: child.level, items })
 }
 
 fn Walk.step_over(edit self) {
   while not @is_done() {
     edit position = @path[@path.size - 1]
     position.index += 1
-    if position.index < position.node.size() { return }
+    if position.index < position.items.size { return }
     _ = @path.pop()
   }
 }

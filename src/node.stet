@@ -20,60 +20,168 @@ pub data Item { key: List<u8>, value: Value }
 const numbers_tag: u8 = 0
 const block_tag: u8 = 1
 
-// Key `i` is `key_bytes[bounds[i]..bounds[i + 1]]`, so a node takes three allocations in all.
-pub type Node {
-  pub readonly level: u8,
-  key_bytes: List<u8> = [],
-  bounds: List<Size> = [0],
-  pub readonly values: List<Value> = [],
+const address_size = 8
+
+// A node is searched and copied in its block, without decoding its keys.
+// - `starts`: where each entry begins in the body, and then where the body ends.
+// - `leads`: for each entry, enough to pass over most without looking at the block.
+pub type Node { pub readonly level: u8, block: List<u8>, starts: List<u32>, leads: List<Lead> }
+
+// From the highest bits down: how far the bytes that a key shares with the one before fall short of
+// `long_prefix`, the first byte that it doesn't share, and whether its value is a pointer.
+type Lead = u16
+
+const long_prefix = 127
+
+fn lead_of(shared: Size, first_new_byte: u8) -> Lead {
+  (u16(max(long_prefix - shared, 0)) << 9) | (u16(first_new_byte) << 1)
 }
 
-pub fn Node.new(level: u8) -> Node { Node { level } }
+// Returns the empty tree's node.
+pub fn Node.empty() -> Node {
+  Node { level: 0, block: [0, 0, 0, 0, 0], starts: [1], leads: [] }
+}
 
-pub fn Node.size(self) -> Size { @values.size }
+pub fn Node.size(self) -> Size { @leads.size }
 
-pub fn Node.key(self, index: Int) -> [u8] { @key_bytes[@bounds[index]..@bounds[index + 1]] }
+pub fn Node.block_size(self) -> Size { @block.size }
 
-// Returns the pointer in a node above level 0.
-pub fn Node.child(self, index: Int) -> Pointer {
-  :block(pointer) = @values[index] else panic("`decode` allows only pointers above level 0")
-  pointer
+// Returns the bytes of the entries from `start` up to `end`.
+fn Node.entry_bytes(self, start: Int, end: Int) -> [u8] {
+  @block[4 + Int(@starts[start])..4 + Int(@starts[end])]
+}
+
+// Returns the addresses that go with those entries.
+fn Node.address_bytes(self, start: Int, end: Int) -> [u8] {
+  first = 4 + Int(@starts[@size()]) + address_size * @pointers_among(0, start)
+  @block[first..first + address_size * @pointers_among(start, end)]
+}
+
+fn Node.pointers_among(self, start: Int, end: Int) -> Int {
+  if @level > 0 { end - start } else { @leads[start..end].count(lead => lead & 1 == 1) }
+}
+
+// An entry's key is `shared` bytes of the key before, and then `suffix`. `rest` holds its value.
+data Entry { shared: Size, suffix: [u8], rest: [u8] }
+
+inline fn Node.entry(self, index: Int) -> Entry {
+  bytes = @block[4 + Int(@starts[index])..]
+  var at = 0
+  shared = checked_number(bytes, edit at)
+  size = checked_number(bytes, edit at)
+  Entry { shared, suffix: bytes[at..at + size], rest: bytes[at + size..] }
+}
+
+inline fn checked_number(bytes: [u8], edit at: Int) -> Size {
+  read_number(bytes, edit at) else panic("`decode` has checked every entry")
+}
+
+inline fn read_number(bytes: [u8], edit at: Int) -> Size? {
+  first = try bytes.get(at)
+  if first >= 0x80 { return Size.of(try leb128.read(bytes, edit at)) }
+  at += 1
+  first
 }
 
 // The empty tree's node has no keys, and gives an empty one.
 pub fn Node.first_key(self) -> [u8] {
-  if @size() == 0 { [] } else { @key(0) }
+  if @size() == 0 { [] } else { @entry(0).suffix }
 }
 
-// Adds a key that comes after all the others.
-pub fn Node.push(edit self, key: [u8], value: Value) {
-  @key_bytes.extend(key)
-  @bounds.push(@key_bytes.size)
-  @values.push(value)
+pub fn Node.key(self, index: Int) -> List<u8> {
+  var key = List<u8>()
+  @load_key(index, edit key)
+  key
+}
+
+// Makes `key` this entry's, working back through the entries that it shares bytes with.
+pub fn Node.load_key(self, index: Int, edit key: List<u8>) {
+  last = @entry(index)
+  key.clear()
+  key.grow_to(last.shared, 0)
+  key.extend(last.suffix)
+
+  var missing = last.shared, at = index
+  while missing > 0 {
+    at -= 1
+    least_lead = lead_of(missing - 1, 0)
+    while @leads[at] < least_lead { at -= 1 }
+    earlier = @entry(at)
+    if earlier.shared < missing {
+      key[earlier.shared..missing].copy_from(earlier.suffix[..missing - earlier.shared])
+      missing = earlier.shared
+    }
+  }
+}
+
+// Does the same more quickly, for a `key` that's the previous entry's.
+pub fn Node.advance_key(self, index: Int, edit key: List<u8>) {
+  entry = @entry(index)
+  key.truncate(entry.shared)
+  key.extend(entry.suffix)
+}
+
+pub fn Node.value(self, index: Int) -> Value {
+  bytes = @entry(index).rest
+  var at = 1
+  first = checked_number(bytes, edit at)
+  if bytes[0] == numbers_tag { return :numbers(first, checked_number(bytes, edit at)) }
+
+  var digest = [u8(0); 32]
+  digest.copy_from(bytes[at..at + 32])
+  address = Size(@address_bytes(index, index + 1).load_le64(0))
+  :block(Pointer { address, size: first, digest })
+}
+
+// Returns the pointer in a node above level 0.
+pub fn Node.child(self, index: Int) -> Pointer {
+  :block(pointer) = @value(index) else panic("`decode` allows only pointers above level 0")
+  pointer
 }
 
 // Where a key is in a node, or where it would go.
 pub data Place { index: Int, is_found: Bool = false }
 
 pub fn Node.seek(self, key: [u8]) -> Place {
-  index = @floor(key) else return Place { index: 0 }
-  if @key(index) == key { Place { index, is_found: true } } else { Place { index: index + 1 } }
+  // `matched` is how many bytes `key` shares with the last key that was passed. An entry that
+  // shares more with that one, or as many and then has a lower byte, is also before `key`.
+  var matched: Size = 0, index = 0
+  loop {
+    least_lead = if matched < min(key.size, long_prefix) {
+      lead_of(matched, key[matched])
+    } else {
+      0
+    }
+
+    index += @leads[index..].find_where(lead => lead >= least_lead)
+      else return Place { index: @size() }
+    entry = @entry(index)
+    if entry.shared < matched { return Place { index } }
+    if entry.shared == matched {
+      common = entry.suffix.common_prefix(key[matched..]).size
+      matched += common
+      if matched == key.size {
+        return Place { index, is_found: common == entry.suffix.size }
+      }
+
+      if common < entry.suffix.size and entry.suffix[common] > key[matched] {
+        return Place { index }
+      }
+    }
+
+    index += 1
+  }
 }
 
 // Returns the position of the last key that isn't after `key`.
 pub fn Node.floor(self, key: [u8]) -> Int? {
-  var low = 0, high = @size()
-  while low < high {
-    middle = (low + high) / 2
-    if key.less(@key(middle)) { high = middle } else { low = middle + 1 }
-  }
-
-  if low > 0 { low - 1 } else { none }
+  Place { index, is_found } = @seek(key)
+  if is_found { index } else if index > 0 { index - 1 } else { none }
 }
 
 pub fn Node.get(self, key: [u8]) -> Value? {
-  index = try @floor(key)
-  if @key(index) == key { @values[index] } else { none }
+  Place { index, is_found } = @seek(key)
+  if is_found { @value(index) } else { none }
 }
 
 // Writes a series of nodes of one level. `blocks` has those that are closed, and then the start of
@@ -85,12 +193,18 @@ pub type Writer {
   open: Written? = none,
   addresses: List<u8> = [],
   last_key: List<u8> = [],
+  spare_key: List<u8> = [],
 }
 
 // A node's first key, and where it is in a Writer's blocks.
 data Written { key: List<u8>, start: Size, body_end: Size = 0, end: Size = 0 }
 
-pub fn Writer.new(level: u8) -> Writer { Writer { level } }
+// `room` is a guess at how many bytes the blocks will take.
+pub fn Writer.new(level: u8, room: Int = 0) -> Writer {
+  var writer = Writer { level }
+  writer.blocks.reserve(room)
+  writer
+}
 
 // Adds a key to the open node, or else opens one.
 pub fn Writer.push(edit self, key: [u8], value: Value) {
@@ -120,7 +234,17 @@ pub fn Writer.push(edit self, key: [u8], value: Value) {
 
 // Adds another node's entries from `start` up to `end`.
 pub fn Writer.copy_entries(edit self, source: Node, start: Int, end: Int) {
-  for index in start..end { @push(source.key(index), source.values[index]) }
+  require start < end
+
+  var key = @spare_key.take()
+  source.load_key(start, edit key)
+  @push(key, source.value(start))
+  @spare_key = key
+
+  // The rest follow the same keys as they did, so their bytes are the same.
+  @blocks.extend(source.entry_bytes(start + 1, end))
+  @addresses.extend(source.address_bytes(start + 1, end))
+  source.load_key(end - 1, edit @last_key)
 }
 
 // Ends the open node, if there is one.
@@ -155,39 +279,59 @@ pub fn Writer.finish(take self) -> (List<u8>, List<Item>) {
 // Returns the nodes that the blocks hold, or none for each that isn't a node with the right digest.
 pub fn decode_each(take blocks: List<List<u8>>, expected: [Digest]) -> List<Node?> {
   found = digests.of_each(blocks.map(block => body_of(block) else []))
-  List.filled_by(blocks.size, at => if found[at] == expected[at] {
-    decode(blocks[at])
-  } else {
-    none
-  })
+  var nodes = List<Node?>(), starts = List<u32>(), leads = List<Lead>()
+  for block in take blocks {
+    starts.clear()
+    leads.clear()
+    is_sound = found[nodes.size] == expected[nodes.size]
+    if is_sound and index_entries(block, edit starts, edit leads) is some(level) {
+      nodes.push(Node { level, block, starts: copy starts[..], leads: copy leads[..] })
+    } else {
+      nodes.push(none)
+    }
+  }
+
+  nodes
 }
 
 fn body_of(block: [u8]) -> [u8]? { block.slice(4, 4 + Int(try block.le32(0))) }
 
-fn decode(block: [u8]) -> Node? {
+// Checks every entry of a block, and adds its start and its lead. Returns the block's level.
+fn index_entries(block: [u8], edit starts: List<u32>, edit leads: List<Lead>) -> u8? {
   body = try body_of(block)
-  parse(body, block[4 + body.size..]) catch cursor.Error { .. } { none }
-}
+  level = try body.first()
+  var at = 1, key_size = 0, pointer_count = 0
+  while at < body.size {
+    starts.push(u32(at))
+    shared = try read_number(body, edit at)
+    suffix_size = try read_number(body, edit at)
+    if shared > key_size { return none }
+    key_size = shared + suffix_size
 
-fn parse(body: [u8], address_bytes: [u8]) -> Node? {
-  var input = cursor.new(body), addresses = cursor.new(address_bytes)
-  var node = Node.new(input.u8()), key = List<u8>()
-  while not input.is_at_end() {
-    front_coding.read(edit input, edit key)
-    tag = input.u8()
-    if tag == numbers_tag and node.level == 0 {
-      node.push(key, :numbers(input.varint_size(), input.varint_size()))
+    tag = try body.get(at + suffix_size)
+    lead = lead_of(shared, if suffix_size > 0 { body[at] } else { 0 })
+    at += suffix_size + 1
+    _ = try read_number(body, edit at)
+    if tag == numbers_tag and level == 0 {
+      _ = try read_number(body, edit at)
+      leads.push(lead)
     } else if tag == block_tag {
-      size = input.varint_size()
-      digest = read_digest(edit input)
-      node.push(key, :block(Pointer { address: try Size.of(addresses.le64()), size, digest }))
+      at += 32
+      pointer_count += 1
+      leads.push(lead | 1)
     } else {
       return none
     }
   }
 
-  if node.size() == 0 or not addresses.is_at_end() { return none }
-  node
+  addresses = block[4 + body.size..]
+  if at != body.size or leads.is_empty() or addresses.size != address_size * pointer_count {
+    return none
+  }
+
+  for start in 0..addresses.size by address_size { _ = try Size.of(addresses.load_le64(start)) }
+  starts.push(u32(at))
+  level
 }
 
 pub fn read_digest(edit input: cursor.Cursor) -> Digest {

@@ -1,6 +1,6 @@
 // Reads nodes for one job, while other jobs do the same on other cores. They all share the nodes
 // that had been read when they began, and each keeps those that it reads for itself.
-import ./node as nodes { Node, Value }
+import ./node as nodes { Item, Node, Value }
 import ./store as stores { Digest, Pointer, Store }
 import ./tree
 
@@ -11,7 +11,7 @@ pub type Cache { nodes: List<Node> = [], ids: Map<Digest, NodeId> = Map() }
 
 // Returns a cache that has just the empty tree's node, which is in no block.
 pub fn Cache.new() -> Cache {
-  Cache { nodes: [Node.new(0)], ids: Map.of_pairs([(tree.empty.digest, NodeId(0))]) }
+  Cache { nodes: [Node.empty()], ids: Map.of_pairs([(tree.empty.digest, NodeId(0))]) }
 }
 
 pub fn Cache.blocks_read(self) -> Int { @nodes.size - 1 }
@@ -63,10 +63,14 @@ pub fn Reader.fetch(edit self, pointers: [Pointer]) -> List<NodeId> {
   ids
 }
 
+pub fn Reader.load(edit self, pointer: Pointer) -> NodeId {
+  @shared.find(pointer) else @fetch([pointer])[0]
+}
+
 // Returns the node at this level that each key is in, or would go in. All the keys go down a level
 // at a time, so that the nodes can be hashed together. It's quickest if they're in order.
 pub fn Reader.nodes_for(edit self, root: Pointer, keys: [[u8]], level: u8 = 0) -> List<NodeId> {
-  top = @fetch([root])[0]
+  top = @load(root)
   var ids = List.filled(keys.size, top), children = List<Pointer>()
   for _ in level..@node(top).level {
     children.clear()
@@ -88,10 +92,10 @@ pub fn Reader.nodes_for(edit self, root: Pointer, keys: [[u8]], level: u8 = 0) -
 
 // Returns the node at this level that has the last key before `key`, or else the level's first.
 pub fn Reader.node_before(edit self, root: Pointer, key: [u8], level: u8) -> NodeId {
-  var id = @fetch([root])[0]
+  var id = @load(root)
   while @node(id).level > level {
     child = @node(id).child(max(@node(id).seek(key).index - 1, 0))
-    id = @fetch([child])[0]
+    id = @load(child)
   }
 
   id
@@ -100,4 +104,29 @@ pub fn Reader.node_before(edit self, root: Pointer, key: [u8], level: u8) -> Nod
 pub fn Reader.get_each(edit self, root: Pointer, keys: [List<u8>]) -> List<Value?> {
   leaves = @nodes_for(root, keys.map(key => key[..]))
   List.filled_by(keys.size, at => @node(leaves[at]).get(keys[at]))
+}
+
+// Adds the items from `low` up to but not including `high`, until there are `limit` in all.
+pub fn Reader.scan(
+  edit self,
+  edit items: List<Item>,
+  root: Pointer,
+  low: [u8],
+  high: [u8],
+  limit: Int,
+) {
+  id = @load(root)
+  (first, end) = (@node(id).seek(low), @node(id).seek(high).index)
+  if @node(id).level == 0 {
+    for index in first.index..end {
+      if items.size >= limit { return }
+      items.push(Item { key: @node(id).key(index), value: @node(id).value(index) })
+    }
+  } else {
+    for index in max(first.index - Int(not first.is_found), 0)..end {
+      if items.size >= limit { return }
+      child = @node(id).child(index)
+      @scan(edit items, child, low, high, limit)
+    }
+  }
 }

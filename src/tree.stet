@@ -122,31 +122,10 @@ pub fn Forest.scan(
   high: [u8],
   limit: Int = Int.max_value(),
 ) -> List<Item> {
-  var items = List<Item>()
-  @scan_into(edit items, root, low, high, limit)
+  var items = List<Item>(), reader = Reader.new(@store, @cache)
+  reader.scan(edit items, root, low, high, limit)
+  @cache.add_all(reader.finish())
   items
-}
-
-fn Forest.scan_into(
-  edit self,
-  edit items: List<Item>,
-  at: Pointer,
-  low: [u8],
-  high: [u8],
-  limit: Int,
-) {
-  id = @load(at)
-  for index in (@cache.node(id).floor(low) else 0)..@cache.node(id).size() {
-    node = @cache.node(id)
-    key = node.key(index)
-    if items.size >= limit or not key.less(high) { break }
-    if node.level > 0 {
-      child = node.child(index)
-      @scan_into(edit items, child, low, high, limit)
-    } else if not key.less(low) {
-      items.push(Item { key, value: node.values[index] })
-    }
-  }
 }
 
 // Returns the lowest node that covers all that this one does.

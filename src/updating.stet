@@ -147,7 +147,8 @@ fn Run.rewrite(
   bits: FanoutBits,
 ) -> (List<u8>, List<Update>) {
   touched = @touched_nodes(edit reader, root, level)
-  var writer = Writer.new(level), above = List<Update>(), next = 0
+  room = touched.sum(each => reader.node(each.id).block_size()) + 64 * @values.size
+  var writer = Writer.new(level, room), above = List<Update>(), next = 0
   for position, Touched { id, update_count } in touched {
     old_node = reader.node(id)
     var done = if position == 0 and not @is_first { old_node.seek(@key(0)).index } else { 0 }
