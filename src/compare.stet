@@ -1,96 +1,200 @@
 // Finds the differences between two trees without reading the blocks that they share.
-import ./node { Item, Node, Value }
+//
+// It works a level at a time, from the roots down. The entries that differ at one level are the
+// nodes to open at the next, so no block below the roots is read if both trees have it.
+import ./jobs
+import ./node { Node, Value }
+import ./reading { NodeId, Reader }
 import ./store { Pointer }
 import ./tree { Forest }
 
-// Calls `visit` with each key that differs, in order, and its values in the two trees. Returns how
-// many shared subtrees it skipped.
-//
-// The two walks advance together. The one whose next key is lower can't be at anything that the
-// other tree has, so it goes deeper. If the keys tie, equal digests are skipped, and otherwise the
-// taller subtree is opened. So no block below the roots is read if both trees have it.
-pub fn differences<E>(
+// A node that only one of the trees has, and its first key.
+data Subtree { key: List<u8>, pointer: Pointer }
+
+// The nodes to open at one level of the earlier tree, and of the later one.
+data Unshared { before: List<Subtree> = [], after: List<Subtree> = [] }
+
+// Calls `note` with each key that differs, and its values in the two trees. The keys are shared out
+// among copies of `blank`, which are returned in order, along with how many shared subtrees were
+// skipped.
+pub fn differences<R: Copy + Owned, E: Copy>(
   edit forest: Forest,
   before: Pointer,
   after: Pointer,
-  visit: fn([u8], Value?, Value?) fails E,
-) -> Int {
-  if before.digest == after.digest { return 1 }
+  blank: R,
+  note: concurrent fn(edit R, [u8], Value?, Value?) fails E,
+) -> (List<R>, Int) {
+  if before.digest == after.digest { return ([], 1) }
 
-  var left = Walk.new(forest.node(before), before)
-  var right = Walk.new(forest.node(after), after)
-  var skipped = 0
+  (root_before, root_after) = (forest.node(before), forest.node(after))
+  var open = Unshared {}, skipped = 0, level = max(root_before.level, root_after.level)
+  loop {
+    // The shorter tree joins in at its root's level, and may be a subtree of the other.
+    if root_before.level == level {
+      skipped += join(edit open.before, edit open.after, root_before, before)
+    }
+
+    if root_after.level == level {
+      skipped += join(edit open.after, edit open.before, root_after, after)
+    }
+
+    if level == 0 { break }
+
+    parts = compare_level(edit forest, open, Unshared {}, Unshared.note)
+    open = Unshared {}
+    for (part, equal_count) in take parts {
+      open.before.append(part.before)
+      open.after.append(part.after)
+      skipped += equal_count
+    }
+
+    level -= 1
+  }
+
+  var notes = List<R>()
+  for (part, _) in take compare_level(edit forest, open, blank, note) { notes.push(part) }
+  (notes, skipped)
+}
+
+// Adds a tree's root to its side, unless the other side has it too. Returns 1 if it's skipped.
+fn join(edit ours: List<Subtree>, edit theirs: List<Subtree>, root: Node, pointer: Pointer) -> Int {
+  if theirs.find_where(other => other.pointer.digest == pointer.digest) is some(at) {
+    theirs.remove(at)
+    return 1
+  }
+
+  if root.size() > 0 { ours.push(Subtree { key: root.first_key(), pointer }) }
+  0
+}
+
+fn Unshared.note(edit self, key: [u8], was: Value?, now: Value?) {
+  if was is some(:block(pointer)) { @before.push(Subtree { key, pointer }) }
+  if now is some(:block(pointer)) { @after.push(Subtree { key, pointer }) }
+}
+
+// The keys from `low` up to but not including `high`. Either end may be open.
+data KeyRange { low: [u8]?, high: [u8]? }
+
+// Compares the nodes' entries on all cores. Returns each job's notes, and how many were equal.
+fn compare_level<R: Copy + Owned, E: Copy>(
+  edit forest: Forest,
+  open: Unshared,
+  blank: R,
+  note: concurrent fn(edit R, [u8], Value?, Value?) fails E,
+) -> List<(R, Int)> {
+  longer: [Subtree] = if open.before.size > open.after.size { open.before } else { open.after }
+  runs = jobs.cut(longer, forest.scale.job_size.ceil_div(2))
+  ranges = List.filled_by(runs.size, at => KeyRange {
+    low: if at > 0 { runs[at][0].key[..] } else { none },
+    high: if at + 1 < runs.size { runs[at + 1][0].key[..] } else { none },
+  })
+
+  forest.run_each(ranges, (edit reader, range) => {
+    (before, after) = (range.pointers_in(open.before), range.pointers_in(open.after))
+    ids = reader.fetch(before + after)
+    var notes = copy blank
+    equal_count = merge(
+      Walk.new(reader, ids[..before.size], range),
+      Walk.new(reader, ids[before.size..], range),
+      (key, was, now) => note(edit notes, key, was, now),
+    )
+
+    (notes, equal_count)
+  })
+}
+
+// Returns the nodes that may have keys in the range.
+fn KeyRange.pointers_in(self, nodes: [Subtree]) -> List<Pointer> {
+  start = if @low is some(low) { nodes.partition_point(node => not low.less(node.key)) } else { 0 }
+  end = if @high is some(high) {
+    nodes.partition_point(node => node.key.less(high))
+  } else {
+    nodes.size
+  }
+
+  nodes[max(start - 1, 0)..end].map(node => node.pointer)
+}
+
+// Calls `visit` with each key that differs, and returns how many don't.
+fn merge<E>(take left: Walk, take right: Walk, visit: fn([u8], Value?, Value?) fails E) -> Int {
+  var equal_count = 0
   while not (left.is_done() and right.is_done()) {
     if left.is_behind(right) {
-      if left.level() == 0 { visit(left.key(), left.value(), none) }
-      left.step_in(edit forest)
+      visit(left.key, left.value(), none)
+      left.skip(1)
     } else if right.is_behind(left) {
-      if right.level() == 0 { visit(right.key(), none, right.value()) }
-      right.step_in(edit forest)
-    } else if left.level() > right.level() {
-      left.step_in(edit forest)
-    } else if right.level() > left.level() {
-      right.step_in(edit forest)
-    } else if is_same(left.value(), right.value()) {
-      if left.level() > 0 { skipped += 1 }
-      left.step_over()
-      right.step_over()
+      visit(right.key, none, right.value())
+      right.skip(1)
     } else {
-      if left.level() == 0 { visit(left.key(), left.value(), right.value()) }
-      left.step_in(edit forest)
-      right.step_in(edit forest)
+      (was, now) = (left.value(), right.value())
+      if is_same(was, now) { equal_count += 1 } else { visit(left.key, was, now) }
+
+      // After the same key, the same bytes mean the same entries.
+      count = left.node().equal_entries(left.index + 1, left.end, right.node(), right.index + 1)
+      equal_count += count
+      left.skip(1 + count)
+      right.skip(1 + count)
     }
   }
 
-  skipped
+  equal_count
 }
 
 fn is_same(first: Value, second: Value) -> Bool {
   if first is :block(a) and second is :block(b) { a.digest == b.digest } else { first == second }
 }
 
-data Position { level: u8, items: List<Item>, index: Size = 0 }
-
-// The path down to a tree's next entry, which is an item at level 0 and a subtree above that.
-type Walk { path: List<Position> }
-
-// The walk starts at an entry for the root itself, which may be a subtree of the other tree.
-fn Walk.new(root: Node, pointer: Pointer) -> Walk {
-  if root.size() == 0 { return Walk { path: [] } }
-
-  entry = Item { key: root.first_key(), value: :block(pointer) }
-  Walk { path: [Position { level: root.level + 1, items: [entry] }] }
+// Goes through the entries of some nodes that are in a range. It's at entry `index` of the node
+// at `position`, whose entries in the range stop at `end`, and `key` is that entry's.
+type Walk {
+  nodes: List<read Node>,
+  range: KeyRange,
+  position: Size = 0,
+  index: Int = 0,
+  end: Int = 0,
+  key: List<u8> = [],
 }
 
-fn Walk.is_done(self) -> Bool { @path.is_empty() }
+fn Walk.new(reader: Reader, ids: [NodeId], range: KeyRange) -> Walk {
+  var walk = Walk { nodes: ids.map(id => reader.node(id)), range }
+  walk.enter_node()
+  walk
+}
 
-fn Walk.position(self) -> read Position { @path[@path.size - 1] }
+fn Walk.is_done(self) -> Bool { @position == @nodes.size }
 
-fn Walk.level(self) -> u8 { @position().level }
+fn Walk.node(self) -> read Node { @nodes[@position] }
 
-fn Walk.key(self) -> [u8] { @position().items[@position().index].key }
-
-fn Walk.value(self) -> Value { @position().items[@position().index].value }
+fn Walk.value(self) -> Value { @node().value(@index) }
 
 fn Walk.is_behind(self, other: Walk) -> Bool {
-  not @is_done() and (other.is_done() or @key().less(other.key()))
+  not @is_done() and (other.is_done() or @key.less(other.key))
 }
 
-// Opens the next entry if it's a subtree, and passes it if it's an item.
-fn Walk.step_in(edit self, edit forest: Forest) {
-  if @level() == 0 { return @step_over() }
-
-  :block(pointer) = @value() else panic("there are only pointers above level 0")
-  child = forest.node(pointer)
-  items = List.filled_by(child.size(), at => Item { key: child.key(at), value: child.value(at) })
-  @path.push(Position { level: child.level, items })
+fn Walk.skip(edit self, count: Int) {
+  @index += count
+  if @index == @end {
+    @position += 1
+    @enter_node()
+  } else if count == 1 {
+    @nodes[@position].advance_key(@index, edit @key)
+  } else {
+    @nodes[@position].load_key(@index, edit @key)
+  }
 }
 
-fn Walk.step_over(edit self) {
+// Goes to the first entry in the range, in this node or a later one.
+fn Walk.enter_node(edit self) {
   while not @is_done() {
-    edit position = @path[@path.size - 1]
-    position.index += 1
-    if position.index < position.items.size { return }
-    _ = @path.pop()
+    node = @nodes[@position]
+    @index = if @position == 0 and @range.low is some(low) { node.seek(low).index } else { 0 }
+    @end = if @position + 1 == @nodes.size and @range.high is some(high) {
+      node.seek(high).index
+    } else {
+      node.size()
+    }
+
+    if @index < @end { return node.load_key(@index, edit @key) }
+    @position += 1
   }
 }

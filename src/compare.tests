@@ -1,5 +1,6 @@
 import io
 import system { FakeDisk }
+import ./plain_compare
 import ./store { Digest, Store }
 import ./updating { Update }
 import ./tree_samples { Edit, Sample, key_count, key_of, large_tree, tall_forest, value_of }
@@ -8,13 +9,23 @@ with Fs, Disk, FileInfo, FileControl = FakeDisk.new()
 
 data Difference { key: List<u8>, before: Value?, after: Value? }
 
+// It also checks that the plain comparison finds and skips as much.
 fn listed(edit forest: Forest, before: Pointer, after: Pointer) -> List<Difference> {
-  var found = List<Difference>()
-  _ = differences(edit forest, before, after, (key, was, now) => {
-    found.push(Difference { key, before: was, after: now })
+  (parts, skipped) = differences(
+    edit forest,
+    before,
+    after,
+    List<Difference>(),
+    (edit part, key, was, now) => part.push(Difference { key, before: was, after: now }),
+  )
+
+  var plain = List<Difference>()
+  expect skipped == plain_compare.differences(edit forest, before, after, (key, was, now) => {
+    plain.push(Difference { key, before: was, after: now })
   })
 
-  found
+  expect parts.flatten() == plain
+  plain
 }
 
 // Returns the same trees, with no node read yet.

@@ -28,9 +28,17 @@ pub fn each_operation<E>(
   emit: fn(Operation) fails E,
 ) -> Summary {
   var changes = Changes {}
-  subtrees_skipped = compare.differences(edit forest, before, after, (key, was, now) => {
-    changes.note(key, was, now)
-  })
+  (parts, subtrees_skipped) = compare.differences(
+    edit forest,
+    before,
+    after,
+    List<(List<u8>, Value?, Value?)>(),
+    (edit part, key, was, now) => part.push((key, was, now)),
+  )
+
+  for part in take parts {
+    for (key, was, now) in part { changes.note(key, was, now) }
+  }
 
   var plan = plan_names(edit forest, before, after, take changes.names)
   while plan.next() is some(operation) { emit(operation) }

@@ -139,6 +139,13 @@ pub fn Node.child(self, index: Int) -> Pointer {
   pointer
 }
 
+// Counts the entries from `start`, up to `end`, that have the same bytes as those in the other
+// node.
+pub fn Node.equal_entries(self, start: Int, end: Int, other: Node, other_start: Int) -> Int {
+  same = @entry_bytes(start, end).common_prefix(other.entry_bytes(other_start, other.size())).size
+  @starts[start + 1..end + 1].partition_point(next => next - @starts[start] <= same)
+}
+
 // Where a key is in a node, or where it would go.
 pub data Place { index: Int, is_found: Bool = false }
 

@@ -40,22 +40,34 @@ pub fn Forest.new(take store: Store, scale: Scale = Scale {}) -> Forest { Forest
 
 pub fn Forest.nodes_read(self) -> Int { @cache.blocks_read() }
 
-// Cuts the items into jobs, and joins what `work` returns for each. The jobs run on all cores.
+// Runs the jobs on all cores, and returns their results in order.
+pub fn Forest.run_each<T: Any, R: Copy + Owned, E: Copy>(
+  edit self,
+  all_jobs: [T],
+  work: concurrent fn(edit Reader, T) -> R fails E,
+) -> List<R> {
+  var results = List<R>()
+  for (result, nodes) in take jobs.map(all_jobs, job => {
+    var reader = Reader.new(@store, @cache)
+    result = work(edit reader, job)
+    (result, reader.finish())
+  }) {
+    results.push(result)
+    @cache.add_all(nodes)
+  }
+
+  results
+}
+
+// Cuts the items into jobs, and joins what `work` returns for each.
 pub fn Forest.map<T: Any, R: Copy + Owned, E: Copy>(
   edit self,
   items: [T],
   work: concurrent fn(edit Reader, [T]) -> List<R> fails E,
 ) -> List<R> {
   var results = List<R>()
-  for (part, nodes) in take jobs.map(jobs.cut(items, @scale.job_size), job => {
-    var reader = Reader.new(@store, @cache)
-    part = work(edit reader, job)
-    (part, reader.finish())
-  }) {
-    results.append(part)
-    @cache.add_all(nodes)
-  }
-
+  results.reserve(items.size)
+  for part in take @run_each(jobs.cut(items, @scale.job_size), work) { results.append(part) }
   results
 }
 
