@@ -2,24 +2,34 @@
 // first all the names, and then the contents, under their final paths.
 import ./changed_ranges
 import ./compare
-import ./layout { Id, block_size }
+import ./jobs
+import ./layout { Id, block_size, zeros }
 import ./listing
 import ./node { Value }
 import ./operation { Operation }
 import ./places { Places }
 import ./plan { NameChange, Plan, temporary_prefix }
+import ./reading { Reader }
 import ./store { Pointer }
 import ./tree { Forest }
 
 pub data Summary { subtrees_skipped: Int, temporary_names: Int }
 
-// `sizes` has the file's size before and after, or none if that hasn't changed.
-data FileChange { id: Id, sizes: (Size, Size)? = none, blocks: List<BlockChange> = [] }
+type BlockLength = Int where 0 <= it <= block_size
 
-data BlockChange { index: Size, before: Pointer?, after: Pointer? }
+// What one key says about a file's contents. A block's lengths are 0 in a tree that lacks it.
+type Note =
+  | deleted
+  | size(before: Size, after: Size)
+  | block(index: Size, before: BlockLength, after: BlockLength)
 
-// `deleted` is the latest object that the later tree doesn't have.
-data Changes { names: List<NameChange> = [], files: List<FileChange> = [], deleted: Id? = none }
+// The differences in one range of keys.
+data Changes { names: List<NameChange> = [], contents: List<(Id, Note)> = [] }
+
+// Part of what has to be sent for a file. Of a block, only the first `length` bytes matter.
+data Piece { id: Id, part: Part }
+
+type Part = block(index: Size, length: BlockLength, is_before: Bool, is_after: Bool) | resize(Size)
 
 pub fn each_operation<E>(
   edit forest: Forest,
@@ -27,60 +37,95 @@ pub fn each_operation<E>(
   after: Pointer,
   emit: fn(Operation) fails E,
 ) -> Summary {
-  var changes = Changes {}
-  (parts, subtrees_skipped) = compare.differences(
-    edit forest,
-    before,
-    after,
-    List<(List<u8>, Value?, Value?)>(),
-    (edit part, key, was, now) => part.push((key, was, now)),
-  )
-
+  (parts, subtrees_skipped) =
+    compare.differences(edit forest, before, after, Changes {}, Changes.note)
+  var names = List<NameChange>(), pieces = Pieces {}
+  names.reserve_exact(parts.sum(part => part.names.size))
+  pieces.items.reserve_exact(parts.sum(part => part.contents.size))
   for part in take parts {
-    for (key, was, now) in part { changes.note(key, was, now) }
+    for (id, note) in part.contents { pieces.add(id, note) }
+    names.append(part.names)
   }
 
-  var plan = plan_names(edit forest, before, after, take changes.names)
+  pieces.end_file()
+
+  var plan = plan_names(edit forest, before, after, names)
   while plan.next() is some(operation) { emit(operation) }
 
-  var places = Places {}
-  for file in changes.files {
-    places.load(edit forest, after, file.id)
-    (size_before, size) = file.sizes else {
-      same_size = listing.record(edit forest, after, file.id).size
-      (same_size, same_size)
+  temporary_names = plan.parked_count
+  var places = plan.into_places()
+  scale = forest.scale
+  for batch in pieces.items.chunks(scale.blocks_per_job * scale.jobs_at_once) {
+    places.load(edit forest, after, batch.map(piece => piece.id))
+    for operations in forest.run_each(
+      jobs.cut(batch, scale.blocks_per_job),
+      (edit reader, job) => operations_for(edit reader, before, after, places, job),
+    ) {
+      for operation in operations { emit(operation) }
     }
-
-    emit_contents(forest, places.path_of(file.id), file.blocks, size_before, size, emit)
   }
 
-  Summary { subtrees_skipped, temporary_names: plan.parked_count }
+  Summary { subtrees_skipped, temporary_names }
 }
 
-// Keys arrive in order, so each object's are together, and its Record is the first.
 fn Changes.note(edit self, key: [u8], was: Value?, now: Value?) {
   (id, about) = layout.parse_key(key)
-  match about {
+  match take about {
     :record => {
       (size_before, size) = (layout.as_record(was).size, layout.as_record(now).size)
       if now is none {
-        @deleted = id
+        @contents.push((id, :deleted))
       } else if id.kind() != :folder and size != size_before {
-        @files.push(FileChange { id, sizes: (size_before, size) })
+        @contents.push((id, :size(size_before, size)))
       }
     }
-    :name(slot) => {
-      if @names.last()?.id != id { @names.push(NameChange { id }) }
-      edit change = @names[@names.size - 1]
-      if now is none { change.removed.push(slot) } else { change.added.push(slot) }
-    }
+    :name(slot) => @names.push(NameChange { id, slot, is_added: now is not none })
     :entry(_) => {}  // It repeats what the entry's own name says.
-    :block(index) => if @deleted != id {
-      if @files.last()?.id != id { @files.push(FileChange { id }) }
-      block = BlockChange { index, before: layout.as_block(was), after: layout.as_block(now) }
-      @files[@files.size - 1].blocks.push(block)
+    :block(index) => @contents.push((id, :block(index, length_of(was), length_of(now))))
+  }
+}
+
+fn length_of(block: Value?) -> BlockLength { layout.as_block(block)?.size else 0 }
+
+// Turns notes into pieces. Each file's notes are together, and the one about its Record is first.
+// - `size`: the latest file's new size if that has changed, and 0 if it has been deleted.
+// - `needs_resize`: whether its pieces so far leave it with the wrong size.
+type Pieces {
+  items: List<Piece> = [],
+  file: Id = layout.root,
+  size: Size? = none,
+  has_grown: Bool = false,
+  needs_resize: Bool = false,
+}
+
+fn Pieces.add(edit self, id: Id, note: Note) {
+  if id != @file {
+    @end_file()
+    @file = id
+  }
+
+  match note {
+    :deleted => @size = 0
+    :size(before, after) => (@size, @has_grown, @needs_resize) = (after, after > before, true)
+    :block(index, before, after) => {
+      var length = max(before, after)
+      if @size is some(size) {
+        // What lies past the new size is left for the resize to drop.
+        if index * block_size >= size { return }
+        length = min(length, size - index * block_size)
+
+        // If a file has grown and its last byte isn't zero, writing that byte gives it its size.
+        if @has_grown and index * block_size + after == size { @needs_resize = false }
+      }
+
+      @items.push(Piece { id, part: :block(index, length, before > 0, after > 0) })
     }
   }
+}
+
+fn Pieces.end_file(edit self) {
+  if @needs_resize and @size is some(size) { @items.push(Piece { id: @file, part: :resize(size) }) }
+  (@size, @has_grown, @needs_resize) = (none, false, false)
 }
 
 fn plan_names(
@@ -89,12 +134,9 @@ fn plan_names(
   after: Pointer,
   take changes: List<NameChange>,
 ) -> Plan {
-  var places = Places {}
-  for change in changes {
-    places.load(edit forest, before, change.id)
-    for slot in change.removed { places.load(edit forest, before, slot.folder) }
-    for slot in change.added { places.load(edit forest, before, slot.folder) }
-  }
+  var places = Places.new(), ids = List<Id>()
+  for change in changes { ids.extend([change.id, change.slot.folder]) }
+  places.load(edit forest, before, ids)
 
   var reserved_names = Set<Text>()
   if not changes.is_empty() {
@@ -106,42 +148,67 @@ fn plan_names(
   Plan.new(changes, places, reserved_names)
 }
 
-fn emit_contents<E>(
-  forest: Forest,
-  path: Str,
-  blocks: [BlockChange],
-  size_before: Size,
-  size: Size,
-  emit: fn(Operation) fails E,
-) {
-  var size_so_far = size_before
-  for block in blocks {
-    offset = block.index * block_size
-    if offset >= size { break }
+fn operations_for(
+  edit reader: Reader,
+  before: Pointer,
+  after: Pointer,
+  places: Places,
+  pieces: [Piece],
+) -> List<Operation> {
+  // The comparison has read the leaves of all these blocks.
+  var keys_before = List<List<u8>>(), keys_after = List<List<u8>>()
+  for piece in pieces {
+    :block(index, _, is_before, is_after) = piece.part else continue
+    if is_before { keys_before.push(layout.block_key(piece.id, index)) }
+    if is_after { keys_after.push(layout.block_key(piece.id, index)) }
+  }
 
-    // What lies past the new size is left for the resize to drop.
-    length = min(block_size, size - offset)
-    was = padded(listing.block_bytes(forest, block.before), length)
-    now = padded(listing.block_bytes(forest, block.after), length)
-    for range in changed_ranges.between(was, now) {
-      bytes = now[range.start..range.end]
-      start = offset + range.start
-      emit(
-        if bytes.all(byte => byte == 0) {
-          :zero(path, start, bytes.size)
-        } else {
-          :write(path, start, copy bytes)
-        }
-      )
-      size_so_far = max(size_so_far, offset + range.end)
+  values = reader.get_each(before, keys_before) + reader.get_each(after, keys_after)
+  blocks = reader.store.read_each(values.map(value => layout.as_block(value)))
+
+  var operations = List<Operation>(), next_before = 0, next_after = keys_before.size
+  var path = "", padded_was = List<u8>(), padded_now = List<u8>()
+  for at, piece in pieces {
+    if at == 0 or piece.id != pieces[at - 1].id { path = places.path_of(piece.id) }
+    match piece.part {
+      :resize(size) => operations.push(:resize(path, size))
+      :block(index, length, is_before, is_after) => {
+        was: [u8] = if is_before { blocks.block(next_before) } else { zeros }
+        now: [u8] = if is_after { blocks.block(next_after) } else { zeros }
+        next_before += Int(is_before)
+        next_after += Int(is_after)
+        if was.size < length { pad(edit padded_was, was, length) }
+        if now.size < length { pad(edit padded_now, now, length) }
+        add_writes(
+          edit operations,
+          path,
+          index * block_size,
+          if was.size < length { padded_was[..] } else { was[..length] },
+          if now.size < length { padded_now[..] } else { now[..length] },
+        )
+      }
     }
   }
 
-  if size_so_far != size { emit(:resize(path, size)) }
+  operations
 }
 
-fn padded(take bytes: List<u8>, size: Size) -> List<u8> {
-  bytes.truncate(size)
-  bytes.grow_to(size, 0)
-  bytes
+fn pad(edit padded: List<u8>, bytes: [u8], length: Size) {
+  padded.clear()
+  padded.extend(bytes)
+  padded.grow_to(length, 0)
+}
+
+fn add_writes(edit operations: List<Operation>, path: Str, offset: Size, was: [u8], now: [u8]) {
+  for range in changed_ranges.between(was, now) {
+    bytes = now[range.start..range.end]
+    start = offset + range.start
+    operations.push(
+      if bytes.all(byte => byte == 0) {
+        :zero(path, start, bytes.size)
+      } else {
+        :write(path, start, copy bytes)
+      }
+    )
+  }
 }

@@ -2,6 +2,7 @@ import random { Rng }
 import system { FakeDisk }
 import ./draft { Draft }
 import ./model { Model, seen_in }
+import ./plain_delta
 import ./script
 import ./tree
 import ./tree_samples { tall_forest }
@@ -26,6 +27,8 @@ fn Version.after_random_edits(self, edit forest: Forest, edit rng: Rng, count: I
 fn operations(edit forest: Forest, before: Pointer, after: Pointer) -> List<Operation> {
   var found = List<Operation>()
   _ = each_operation(edit forest, before, after, operation => found.push(operation))
+  expect found.filter(each => each is :write(_, _, _) | :zero(_, _, _) | :resize(_, _))
+    == plain_delta.content_operations(edit forest, before, after)
   found
 }
 

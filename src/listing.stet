@@ -62,11 +62,6 @@ pub fn read<E>(edit forest: Forest, root: Pointer, id: Id, add: fn([u8]) fails E
   add_zeros(size - done, add)
 }
 
-// Returns a block as it's stored, without the zeros at its end.
-pub fn block_bytes(forest: Forest, block: Pointer?) -> List<u8> {
-  forest.store.read_each([block]).block(0)
-}
-
 fn add_zeros<E>(count: Int, add: fn([u8]) fails E) {
   for done in 0..count by block_size { add(zeros[..min(count - done, block_size)]) }
 }

@@ -1,36 +1,97 @@
 // Where objects are, so that a path can be worked out by going up from any of them.
 import ./layout { Id, Slot }
+import ./reading { Reader }
 import ./store { Pointer }
 import ./tree { Forest }
 
-// `slots` has one name of each object, and of every folder above it.
-pub data Places { slots: Map<Id, Slot> = Map() }
+// `above` is the position of the slot's folder in `Places.places`, so going up takes no lookups.
+data Place { slot: Slot, above: Int }
 
-// Adds an object and the folders above it, if the tree has that object.
-pub fn Places.load(edit self, edit forest: Forest, root: Pointer, id: Id) {
-  var next = id
-  while not @has(next) {
-    low = layout.prefix(next, layout.name_tag)
-    high = layout.prefix(next, layout.name_tag + 1)
-    [item] = forest.scan(root, low, high, limit: 1) else return
-    (_, :name(slot)) = layout.parse_key(item.key) else fail layout.bad_layout()
-    @slots[next] = slot
-    next = slot.folder
+const root_position = 0
+
+// It has one name of each object, and of every folder above it.
+pub type Places { places: Map<Id, Place> }
+
+pub fn Places.new() -> Places {
+  top = Place { slot: Slot { folder: layout.root, name: "" }, above: root_position }
+  Places { places: Map.of_pairs([(layout.root, top)]) }
+}
+
+// Puts each object at its first name in the tree, if it has one, and adds any folders above that
+// are lacking. All the objects go up a folder at a time, so that all cores can read the tree.
+pub fn Places.load(edit self, edit forest: Forest, root: Pointer, take ids: List<Id>) {
+  if root.size == 0 { return }
+
+  var loaded = List<Int>()
+  ids.retain(id => id != layout.root)
+  while not ids.is_empty() {
+    ids.sort_by_int(id => id.number)
+    ids.dedup()
+    var folders = List<Id>()
+    for (id, slot) in take forest.map(
+      ids,
+      (edit reader, job) => first_names(edit reader, root, job),
+    ) {
+      folders.push(slot.folder)
+      loaded.push(@set(id, Place { slot, above: root_position }))
+    }
+
+    folders.retain(id => not @has(id))
+    ids = folders
+  }
+
+  for position in loaded {
+    above = @places.position(@places.value_at(position).slot.folder) else fail layout.bad_layout()
+    @places.value_at(position).above = above
   }
 }
 
-pub fn Places.has(self, id: Id) -> Bool { id == layout.root or @slots.has(id) }
+fn first_names(edit reader: Reader, root: Pointer, ids: [Id]) -> List<(Id, Slot)> {
+  reader.first_keys(root, ids.map(id => layout.prefix(id, layout.name_tag))).map(key => {
+    (id, :name(slot)) = layout.parse_key(key) else fail layout.bad_layout()
+    (id, slot)
+  })
+}
 
-pub fn Places.path_of(self, id: Id) -> Text { @path_to(@slots[id]) }
+// Puts an object in a folder that's here already.
+pub fn Places.put(edit self, id: Id, take slot: Slot) {
+  above = @position(slot.folder)
+  _ = @set(id, Place { slot, above })
+}
 
-pub fn Places.path_to(self, slot: Slot) -> Text {
-  var names: List<Str> = [slot.name], folder = slot.folder
-  while folder != layout.root {
-    above = @slots[folder]
-    names.push(above.name)
-    folder = above.folder
+fn Places.set(edit self, id: Id, take place: Place) -> Int {
+  position = @places.position_or_insert(id, Place { slot: Slot { folder: id, name: "" }, above: 0 })
+  @places.value_at(position) = place
+  position
+}
+
+fn Places.position(self, id: Id) -> Int { @places.position(id) else panic("it has been loaded") }
+
+pub fn Places.has(self, id: Id) -> Bool { @places.has(id) }
+
+pub fn Places.slot_of(self, id: Id) -> read Slot { @places[id].slot }
+
+pub fn Places.path_of(self, id: Id) -> Text { @path(@places[id].above, @places[id].slot.name) }
+
+pub fn Places.path_to(self, slot: Slot) -> Text { @path(@position(slot.folder), slot.name) }
+
+// It goes up once to measure the path, and again to fill it in from the end.
+fn Places.path(self, folder: Int, name: Str) -> Text {
+  var end = 0, at = folder
+  while at != root_position {
+    end += @places.value_at(at).slot.name.size + 1
+    at = @places.value_at(at).above
   }
 
-  names.reverse()
-  names.join("/")
+  var path = List.filled(end + name.size, u8('/'))
+  path[end..].copy_from(name)
+  at = folder
+  while at != root_position {
+    place = @places.value_at(at)
+    end -= place.slot.name.size + 1
+    path[end..][..place.slot.name.size].copy_from(place.slot.name)
+    at = place.above
+  }
+
+  path.into_text() else panic("its names are text")
 }

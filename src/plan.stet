@@ -14,8 +14,8 @@ import ./places { Places }
 
 pub const temporary_prefix = ".carry-"
 
-// The names that an object has in only one of the two snapshots.
-pub data NameChange { id: Id, removed: List<Slot> = [], added: List<Slot> = [] }
+// A name that an object has in only one of the two snapshots.
+pub data NameChange { id: Id, slot: Slot, is_added: Bool }
 
 type StepId = index of Plan.steps
 
@@ -52,26 +52,43 @@ pub type Plan {
   last_temporary: Int = 0,
 }
 
-// `places` has to locate, in the starting snapshot, each object and folder that the changes mention
-// and that exists there. No temporary name will be one of the `reserved_names`.
+// Each object's changes have to be together. `places` has to locate, in the starting snapshot, each
+// object and folder that they mention and that exists there. No temporary name will be one of the
+// `reserved_names`.
 pub fn Plan.new(
   take changes: List<NameChange>,
   take places: Places,
   take reserved_names: Set<Text>,
 ) -> Plan {
   var plan = Plan { places, reserved_names }
+  plan.steps.reserve_exact(changes.size)
+
+  // An object's first step has its first old name and its first new one, and so on.
+  var first_step = 0, removed = 0, added = 0
   for change in take changes {
-    for at in 0..max(change.removed.size, change.added.size) {
-      plan.add(Step { id: change.id, from: change.removed.get(at), to: change.added.get(at) })
+    if plan.steps.last()?.id != change.id { (first_step, removed, added) = (plan.steps.size, 0, 0) }
+    at = first_step + if change.is_added { added } else { removed }
+    if at == plan.steps.size {
+      plan.steps.push(Step { id: change.id, from: none, to: none })
+    }
+
+    if change.is_added {
+      plan.steps[at].to = take change.slot
+      added += 1
+    } else {
+      plan.steps[at].from = take change.slot
+      removed += 1
     }
   }
 
+  for at in 0..plan.steps.size { plan.enlist(StepId.at(plan.steps, at)) }
   plan
 }
 
-fn Plan.add(edit self, take step: Step) {
-  @steps.push(step)
-  added = StepId.at(@steps, @steps.size - 1)
+// Returns the places of all that the plan dealt with. Once it has run, a folder's is its last.
+pub fn Plan.into_places(take self) -> Places { take @places }
+
+fn Plan.enlist(edit self, added: StepId) {
   @queue.push_back(added)
   @suspects.push(added)
   if @steps[added].id.kind() == :folder { @folder_steps[@steps[added].id] = added }
@@ -114,7 +131,7 @@ fn Plan.blockers(edit self, step: StepId) -> List<StepId> {
       between.push(other)
     }
 
-    above = @places.slots[above].folder
+    above = @places.slot_of(above).folder
   }
 
   if between.is_empty() { panic("the later snapshot has a folder inside itself") }
@@ -158,8 +175,9 @@ fn Plan.run(edit self, step: StepId) -> Operation {
   if @steps[step].from is not none { return @move(step, to) }
   if @places.has(id) { return :link(@places.path_of(id), @places.path_to(to)) }
 
-  @places.slots[id] = to
-  :create(@places.path_of(id), id)
+  path = @places.path_to(to)
+  @places.put(id, to)
+  :create(path, id)
 }
 
 fn Plan.park(edit self, step: StepId) -> Operation {
@@ -182,8 +200,7 @@ fn Plan.temporary_name(edit self) -> Text {
 fn Plan.move(edit self, step: StepId, to: Slot) -> Operation {
   from = @vacate(step)
   operation = Operation.move(@places.path_to(from), @places.path_to(to))
-  edit place = @places.slots[@steps[step].id]
-  if place == from { place = to }
+  if @places.slot_of(@steps[step].id) == from { @places.put(@steps[step].id, to) }
   operation
 }
 

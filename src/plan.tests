@@ -65,22 +65,22 @@ fn World.is_stuck(self, goal: World) -> Bool {
 }
 
 fn plan_between(before: World, after: World) -> Plan {
-  var places = Places {}, changes = Map<Id, NameChange>()
-  for slot, id in before.names {
-    places.slots[id] = slot
-    if after.names.get(slot) != id {
-      changes.get_or_insert(id, NameChange { id }).removed.push(slot)
+  var places = Places.new(), changes = List<NameChange>()
+  for _ in 0..before.names.size {
+    for slot, id in before.names {
+      if places.has(slot.folder) and not places.has(id) { places.put(id, slot) }
     }
   }
 
-  for slot, id in after.names {
-    if before.names.get(slot) != id {
-      changes.get_or_insert(id, NameChange { id }).added.push(slot)
+  for (ours, theirs, is_added) in [(before, after, false), (after, before, true)] {
+    for slot, id in ours.names {
+      if theirs.names.get(slot) != id { changes.push(NameChange { id, slot, is_added }) }
     }
   }
 
+  changes.sort_by(change => change.id.number)
   reserved = Set.of((before.names.keys() + after.names.keys()).map(slot => slot.name))
-  Plan.new(changes.values(), places, reserved)
+  Plan.new(changes, places, reserved)
 }
 
 // Checks each operation of a plan and its result, and returns how many temporary names it used.

@@ -106,6 +106,26 @@ pub fn Reader.get_each(edit self, root: Pointer, keys: [List<u8>]) -> List<Value
   List.filled_by(keys.size, at => @node(leaves[at]).get(keys[at]))
 }
 
+// Returns the first key that begins with each prefix, for those that have one. No prefix may end
+// with the byte 255.
+pub fn Reader.first_keys(edit self, root: Pointer, prefixes: [List<u8>]) -> List<List<u8>> {
+  var keys = List<List<u8>>()
+  for at, id in @nodes_for(root, prefixes.map(prefix => prefix[..])) {
+    index = @node(id).seek(prefixes[at]).index
+    if index < @node(id).size() {
+      key = @node(id).key(index)
+      if key.starts_with(prefixes[at]) { keys.push(key) }
+    } else {
+      var next_prefix = copy prefixes[at], items = List<Item>()
+      next_prefix[next_prefix.size - 1] += 1
+      @scan(edit items, root, prefixes[at], next_prefix, limit: 1)
+      for item in take items { keys.push(take item.key) }
+    }
+  }
+
+  keys
+}
+
 // Adds the items from `low` up to but not including `high`, until there are `limit` in all.
 pub fn Reader.scan(
   edit self,
