@@ -12,24 +12,23 @@ pub table Mistake | message: Str {
 
 // Returns what a line says to do. If it creates something, `new_id` gives the id for that kind.
 pub fn parse_line<E>(line: [u8], new_id: fn(Kind) -> Id fails E) -> List<Operation> {
-  all_words = words.split(line)
-  first = all_words.first() else return []
-  verb = first.utf8() else fail Mistake.unknown_verb
-  match (verb, all_words[1..]) {
-    ("mkdir", [path]) => [:create(text(path), new_id(:folder))]
-    ("create", [path]) => [:create(text(path), new_id(:file))]
-    ("create", [path, bytes]) => [:create(text(path), new_id(:file)), :write(text(path), 0, bytes)]
-    ("symlink", [path]) => [:create(text(path), new_id(:symlink))]
-    ("symlink", [path, target]) => [
-      :create(text(path), new_id(:symlink)),
-      :write(text(path), 0, target),
-    ]
-    ("move", [from, to]) => [:move(text(from), text(to))]
-    ("link", [existing, added]) => [:link(text(existing), text(added))]
-    ("remove", [path]) => [:remove(text(path))]
-    ("write", [path, offset, bytes]) => [:write(text(path), number(offset), bytes)]
-    ("zero", [path, offset, count]) => [:zero(text(path), number(offset), number(count))]
-    ("resize", [path, size]) => [:resize(text(path), number(size))]
+  var args = words.split(line)
+  if args.is_empty() { return [] }
+
+  verb = args.remove(0).into_text() else fail Mistake.unknown_verb
+  match (verb[..], args.size) {
+    ("mkdir", 1) => [:create(text(args[0]), new_id(:folder))]
+    ("create" | "symlink", 1 | 2) => {
+      path = text(args[0])
+      create = Operation.create(path, new_id(if verb == "create" { :file } else { :symlink }))
+      if args.size == 1 { [create] } else { [create, :write(path, 0, args[1].take())] }
+    }
+    ("move", 2) => [:move(text(args[0]), text(args[1]))]
+    ("link", 2) => [:link(text(args[0]), text(args[1]))]
+    ("remove", 1) => [:remove(text(args[0]))]
+    ("write", 3) => [:write(text(args[0]), number(args[1]), args[2].take())]
+    ("zero", 3) => [:zero(text(args[0]), number(args[1]), number(args[2]))]
+    ("resize", 2) => [:resize(text(args[0]), number(args[1]))]
     (
       "mkdir" | "create" | "symlink" | "move" | "link" | "remove" | "write" | "zero" | "resize",
       _,

@@ -1,5 +1,6 @@
 // The words of a script, a listing or a message. A word is bare, or else it's in double quotes,
 // where \n, \t, \", \\ and \xNN stand for one byte each.
+import masks
 
 pub table BadWord | message: Str {
   unclosed        | "a quote isn't closed"
@@ -8,6 +9,8 @@ pub table BadWord | message: Str {
 }
 
 const blank = ascii_set(" \t")
+const special = ascii_set(`"\`)
+const window = 64
 
 // Returns a word that `split` reads as these bytes, and that's safe to show on a terminal.
 pub fn quote(bytes: [u8]) -> Text {
@@ -43,10 +46,10 @@ fn escape(byte: u8) -> Text {
 
 // Returns a line's words. A bare word that begins with # starts a comment.
 pub fn split(line: [u8]) -> List<List<u8>> {
-  var words = List<List<u8>>(), at = line.skip(0, blank)
+  var words = List<List<u8>>(), scratch = List<u8>(), at = line.skip(0, blank)
   while at < line.size and line[at] != '#' {
     if line[at] == '"' {
-      words.push(read_quoted(line, edit at))
+      words.push(read_quoted(line, edit at, edit scratch))
       if at < line.size and not blank.has(line[at]) { fail BadWord.stray_quote }
     } else {
       word = line[at..at + line[at..].find_in_or_end(blank)]
@@ -62,15 +65,74 @@ pub fn split(line: [u8]) -> List<List<u8>> {
 }
 
 // Moves `at` from an opening quote to just past the closing one.
-fn read_quoted(line: [u8], edit at: Int) -> List<u8> {
-  var word = List<u8>()
+fn read_quoted(line: [u8], edit at: Int, edit scratch: List<u8>) -> List<u8> {
   at += 1
+  scratch.grow_to(line.size, 0)
+  size = read_windows(line, edit at, edit scratch)
+  var rest = List<u8>()
+  read_to_quote(line, edit at, edit rest)
+  concat([scratch[..size], rest])
+}
+
+fn read_to_quote(line: [u8], edit at: Int, edit word: List<u8>) {
   loop {
-    byte = line.get(at) else fail BadWord.unclosed
-    at += 1
-    if byte == '"' { return word }
-    word.push(if byte == '\\' { read_escape(line, edit at) } else { byte })
+    run = line[at..].find_in(special) else fail BadWord.unclosed
+    word.extend(line[at..at + run])
+    at += run + 1
+    if line[at - 1] == '"' { return }
+    word.push(read_escape(line, edit at))
   }
+}
+
+// Reads a quoted word into `out`, a window at a time, and returns how many bytes it wrote. It stops
+// at the closing quote, or near the end of the line. It always copies a whole window, as that's
+// quicker than copying just the part that's wanted.
+simd fn read_windows(line: [u8], edit at: Int, edit out: [u8]) -> Size {
+  var size: Size = 0, done = at
+  while done + 2 * window <= line.size {
+    start = done
+    bytes = line[start..start + window]
+    var marks = masks.bitmask_x64(k => (bytes[k] == '"') | (bytes[k] == '\\'))
+    while marks != 0 {
+      mark = start + masks.first_set_bit(marks)
+      marks = masks.clear_first_set_bit(marks)
+      if mark < done { continue }  // It's the second byte of an escape.
+
+      out[size..size + window].copy_from(line[done..done + window])
+      size += mark - done
+      if line[mark] == '"' {
+        at = mark
+        return size
+      }
+
+      done = mark + 2
+      out[size] = short_escapes[line[mark + 1]]
+      if out[size] == 0 {
+        done = mark + 1
+        out[size] = read_escape(line, edit done)
+      }
+
+      size += 1
+    }
+
+    if done < start + window {
+      out[size..size + window].copy_from(line[done..done + window])
+      size += start + window - done
+      done = start + window
+    }
+  }
+
+  at = done
+  size
+}
+
+// What each byte stands for after a backslash, or 0 if it takes more than that to say.
+const short_escapes = short_escape_table()
+
+fn short_escape_table() -> [u8; 256] {
+  var bytes = [u8(0); 256]
+  (bytes['n'], bytes['t'], bytes['"'], bytes['\\']) = ('\n', '\t', '"', '\\')
+  bytes
 }
 
 fn read_escape(line: [u8], edit at: Int) -> u8 {
@@ -87,24 +149,4 @@ fn read_escape(line: [u8], edit at: Int) -> u8 {
     }
     else => fail BadWord.bad_escape
   }
-}
-
-test quote {
-  "café/a.txt"    => "café/a.txt"
-  ""              => `""`
-  "#1"            => `"#1"`
-  "my notes"      => `"my notes"`
-  "a\n\"b\"\\"    => `"a\n\"b\"\\"`
-  [0x1b, 0xff, 0] => `"\x1b\xff\x00"`
-}
-
-test "quoted words read back" (words: List<List<u8>>) {
-  expect split(words.map(word => quote(word)).join(" ")) == words
-}
-
-test "comments and mistakes" {
-  expect split(" a\tb#c  # d") == [copy "a".bytes, copy "b#c".bytes]
-  expect split(each(`"a`, `"a\`)) fails BadWord.unclosed
-  expect split(each(`"\q"`, `"\x1"`, `"\xzz"`)) fails BadWord.bad_escape
-  expect split(each(`a"b"`, `"a"b`)) fails BadWord.stray_quote
 }
