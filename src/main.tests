@@ -267,6 +267,15 @@ test "a kill, a power cut or a failing disk leaves the old state or the new one"
   })
 }
 
+test "so does one during a change that's large enough to be synced early" with scenarios {
+  set_time_limit(120s)
+  with_tool(() => {
+    create_home()
+    write_file("large", "0123456789".repeat(27_000))
+    check_all_or_nothing("put home plan large", reads: ["list home", "cat home plan"])
+  })
+}
+
 test "so does one while a volume is created or a stream is sent" with scenarios {
   set_time_limit(120s)
   (command, read) = each(("init new", "snapshots new"), ("send home monday stick", "show stick"))

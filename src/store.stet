@@ -3,8 +3,13 @@
 import codec
 import io
 import sha256
+import system { FileId }
+import tasks
 import ./digests
 import ./jobs
+
+// An early sync is worth starting once this many bytes have been appended.
+const early_sync_bytes = 1 << 18
 
 pub type Digest = digests.Digest
 
@@ -26,11 +31,36 @@ Damaged is Shown {
   fn text(self) -> Text { "the volume is damaged: {@problem}" }
 }
 
-// `end` is where the next block will go. `first_write` is where this store began to write, if it
-// has.
-pub type Store { pub readonly file: io.File, pub readonly end: Size, first_write: Size? = none }
+// - `end`: where the next block will go.
+// - `first_write`: where this store began to write, if it has.
+// - `last_wake`: what `end` was when `has_grown` was last woken.
+pub type Store {
+  pub readonly file: io.File,
+  pub readonly end: Size,
+  first_write: Size? = none,
+  has_grown: tasks.Notify,
+  last_wake: Size,
+}
 
-pub fn Store.new(take file: io.File, end: Size) -> Store { Store { file, end } }
+pub fn Store.new(take file: io.File, end: Size) -> Store {
+  Store { file, end, has_grown: tasks.Notify.new(), last_wake: end }
+}
+
+// Gets the disk to write a store's blocks while more are being made, so that `Store.sync` has
+// little left to wait for.
+pub type EarlySync { file: FileId, has_grown: tasks.Notify }
+
+pub fn Store.early_sync(self) -> EarlySync {
+  EarlySync { file: @file.handle.id(), has_grown: @has_grown }
+}
+
+// Runs until it's canceled, but never leaves a sync under way. If one fails, so does every later
+// write and sync of the file, so it's those that report it.
+pub fn EarlySync.run(self) {
+  while @has_grown.wait() is :woke {
+    _ = tasks.uncanceled(forever, () => Disk.sync_yielding(@file, false))
+  }
+}
 
 // Runs the jobs on all cores, and appends the bytes that each returns, in order. Returns where each
 // job's bytes went, with its other result. They aren't durable until `sync`.
@@ -53,6 +83,12 @@ pub fn Store.append_each<T: Any, R: Copy + Owned, E: Copy>(
   )
 
   @end = end
+  if @end - @last_wake >= early_sync_bytes {
+    @last_wake = @end
+    @has_grown.wake_all()
+    _ = tasks.sleep(0s)
+  }
+
   results
 }
 
@@ -116,6 +152,8 @@ pub fn Store.read_each(self, pointers: [Pointer?]) -> Blocks {
 data Read { address: Size, start: Size, size: Size }
 
 pub fn Store.sync(edit self) {
+  claim if succeeds { io.File.sync returned _ }
+
   @begin_writing()
   @file.sync()
 }

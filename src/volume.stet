@@ -3,6 +3,7 @@
 // A change appends its blocks, and then commits by writing the head. Until then nothing refers to
 // them, so a change happens whole or not at all, and a reader needs no lock.
 import io
+import tasks
 import ./draft { Draft }
 import ./head as heads { Head, copy_spacing, first_block }
 import ./store { Damaged, Digest, Pointer, Store }
@@ -47,7 +48,8 @@ pub fn change<E>(path: Path, work: fn(edit Volume) fails E) {
   file.lock()
   var volume = load(file)
   {
-    work(edit volume)
+    early_sync = volume.forest.store.early_sync()
+    tasks.cancel_when(() => work(edit volume), () => early_sync.run())
     volume.forest.store.sync()
   } catch e {
     // Nothing refers to the new blocks, so if they can't be cut off the next change does it.
