@@ -26,16 +26,16 @@ pub fn differences<R: Copy + Owned, E: Copy>(
 ) -> (List<R>, Int) {
   if before.digest == after.digest { return ([], 1) }
 
-  (root_before, root_after) = (forest.node(before), forest.node(after))
+  (root_before, root_after) = (Root.of(edit forest, before), Root.of(edit forest, after))
   var open = Unshared {}, skipped = 0, level = max(root_before.level, root_after.level)
   loop {
     // The shorter tree joins in at its root's level, and may be a subtree of the other.
     if root_before.level == level {
-      skipped += join(edit open.before, edit open.after, root_before, before)
+      skipped += join(edit open.before, edit open.after, root_before.subtree)
     }
 
     if root_after.level == level {
-      skipped += join(edit open.after, edit open.before, root_after, after)
+      skipped += join(edit open.after, edit open.before, root_after.subtree)
     }
 
     if level == 0 { break }
@@ -56,14 +56,22 @@ pub fn differences<R: Copy + Owned, E: Copy>(
   (notes, skipped)
 }
 
+data Root { level: u8, subtree: Subtree }
+
+fn Root.of(edit forest: Forest, pointer: Pointer) -> Root {
+  id = forest.load(pointer)
+  node = forest.node(id)
+  Root { level: node.level, subtree: Subtree { key: node.first_key(), pointer } }
+}
+
 // Adds a tree's root to its side, unless the other side has it too. Returns 1 if it's skipped.
-fn join(edit ours: List<Subtree>, edit theirs: List<Subtree>, root: Node, pointer: Pointer) -> Int {
-  if theirs.find_where(other => other.pointer.digest == pointer.digest) is some(at) {
+fn join(edit ours: List<Subtree>, edit theirs: List<Subtree>, root: Subtree) -> Int {
+  if theirs.find_where(other => other.pointer.digest == root.pointer.digest) is some(at) {
     theirs.remove(at)
     return 1
   }
 
-  if root.size() > 0 { ours.push(Subtree { key: root.first_key(), pointer }) }
+  if root.pointer.size > 0 { ours.push(root) }
   0
 }
 
@@ -147,7 +155,7 @@ fn is_same(first: Value, second: Value) -> Bool {
 // Goes through the entries of some nodes that are in a range. It's at entry `index` of the node
 // at `position`, whose entries in the range stop at `end`, and `key` is that entry's.
 type Walk {
-  nodes: List<read Node>,
+  nodes: List<Node>,
   range: KeyRange,
   position: Size = 0,
   index: Int = 0,
@@ -163,7 +171,7 @@ fn Walk.new(reader: Reader, ids: [NodeId], range: KeyRange) -> Walk {
 
 fn Walk.is_done(self) -> Bool { @position == @nodes.size }
 
-fn Walk.node(self) -> read Node { @nodes[@position] }
+fn Walk.node(self) -> Node { @nodes[@position] }
 
 fn Walk.value(self) -> Value { @node().value(@index) }
 

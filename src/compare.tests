@@ -3,7 +3,9 @@ import system { FakeDisk }
 import ./plain_compare
 import ./store { Digest, Store }
 import ./updating { Update }
-import ./tree_samples { Edit, Sample, key_count, key_of, large_tree, tall_forest, value_of }
+import ./tree_samples {
+  Edit, Sample, items_of, key_count, key_of, large_tree, tall_forest, value_of,
+}
 
 with Fs, Disk, FileInfo, FileControl = FakeDisk.new()
 
@@ -37,9 +39,9 @@ fn reopened(edit forest: Forest) -> Forest {
 fn blocks_of(edit forest: Forest, root: Pointer) -> Set<Digest> {
   var digests = Set<Digest>()
   if root.size > 0 { digests.add(root.digest) }
-  node = forest.node(root)
-  if node.level > 0 {
-    for index in 0..node.size() { digests.add_all(blocks_of(edit forest, node.child(index))) }
+  (level, items) = items_of(edit forest, root)
+  for item in items {
+    if level > 0 and item.value is :block(child) { digests.add_all(blocks_of(edit forest, child)) }
   }
 
   digests
@@ -100,5 +102,5 @@ test "one change among 20,000 keys takes two paths down" {
   var fresh = reopened(edit forest)
   expect listed(edit fresh, before, after)
     == [Difference { key: key_of(777), before: value_of(0), after: value_of(9) }]
-  expect fresh.nodes_read() == 2 * (Int(forest.node(before).level) + 1)
+  expect fresh.nodes_read() == 2 * (Int(forest.level_of(before)) + 1)
 }

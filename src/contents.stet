@@ -116,14 +116,20 @@ fn Contents.patch_blocks(
   stored = @find_blocks(edit reader, by_block.map(patches => patches[0].key))
 
   // A block that's all replaced needn't be read.
-  before = reader.store.read_each(List.filled_by(by_block.size, at => {
+  needed = List.filled_by(by_block.size, at => {
     if by_block[at].any(patch => patch.bytes.size == block_size) { none } else { stored[at] }
-  }))
+  })
 
-  var bytes = List<u8>(), bounds: List<Size> = [0]
+  before = reader.store.read_each(needed.filter_map(block => block))
+  var bytes = List<u8>(), bounds: List<Size> = [0], next_before = 0
   bytes.reserve(by_block.size * block_size)
   for at, patches in by_block {
-    add_patched(edit bytes, before.block(at), patches)
+    add_patched(
+      edit bytes,
+      if needed[at] is none { [] } else { before.block(next_before) },
+      patches,
+    )
+    next_before += Int(needed[at] is not none)
     bounds.push(bytes.size)
   }
 

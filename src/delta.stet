@@ -164,7 +164,9 @@ fn operations_for(
   }
 
   values = reader.get_each(before, keys_before) + reader.get_each(after, keys_after)
-  blocks = reader.store.read_each(values.map(value => layout.as_block(value)))
+  blocks = reader.store.read_each(
+    values.map(value => layout.as_block(value) else fail layout.bad_layout())
+  )
 
   var operations = List<Operation>(), next_before = 0, next_after = keys_before.size
   var path = "", padded_was = List<u8>(), padded_now = List<u8>()

@@ -68,18 +68,24 @@ pub fn Entries.set(edit self, position: Int, id: Id?) {
 pub fn Entries.load(edit self, edit forest: Forest, base: Pointer, take positions: List<Size>) {
   positions.sort_by_int(position => position)
   positions.dedup()
-  positions.sort_by_int(position => @items[position].folder.number)
+  @sort(edit positions)
   values = forest.get_each(base, positions, position => @key(position))
   for at, position in positions { @learn(position, values[at]) }
 }
 
-// Returns the positions of the entries that differ from the base's, by folder and then by name.
+// Returns the positions of the entries that differ from the base's, in the order of their keys.
 pub fn Entries.changed(self) -> List<Size> {
   var positions = List<Size>()
   for position, entry in @items {
     if entry.now != entry.stored { positions.push(position) }
   }
 
+  @sort(edit positions)
+  positions
+}
+
+// Puts entries in the order of their keys.
+fn Entries.sort(self, edit positions: [Size]) {
   positions.sort_by_int(position => @items[position].folder.number)
   var start = 0
   for end in 1..=positions.size {
@@ -88,8 +94,6 @@ pub fn Entries.changed(self) -> List<Size> {
       start = end
     }
   }
-
-  positions
 }
 
 fn Entries.key(self, position: Int) -> List<u8> {

@@ -1,10 +1,13 @@
 // Spreads work over the cores. Work that makes only one job starts no threads.
 import cores
 
-// A job with less than this share of the most that it may take isn't worth waking another core for.
-const smallest_share = 32
+// A job with less than this share of the most that it may take isn't worth another's overhead.
+const smallest_share = 10
 
-// Cuts the items into runs of at most `limit`, so that each core has about as many to do.
+// Equal runs can be very unequal work, so it takes several to keep a core busy to the end.
+const runs_per_core = 3
+
+// Cuts the items into runs of at most `limit`.
 pub fn cut<T: Any>(items: [T], limit: Int) -> List<[T]> {
   require limit > 0
 
@@ -12,7 +15,7 @@ pub fn cut<T: Any>(items: [T], limit: Int) -> List<[T]> {
     return if items.is_empty() { [] } else { [items] }
   }
 
-  count = items.size.ceil_div(limit).round_up(cores.count())
+  count = max(items.size.ceil_div(limit), runs_per_core * cores.count())
   size = max(items.size.ceil_div(count), limit.ceil_div(smallest_share))
   List.filled_by(items.size.ceil_div(size), number => items[number * size..].first_items(size))
 }

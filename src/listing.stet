@@ -50,7 +50,7 @@ pub fn read<E>(edit forest: Forest, root: Pointer, id: Id, add: fn([u8]) fails E
     forest.scan(root, layout.block_key(id, 0), layout.block_key(id, size.ceil_div(block_size)))
   var done = 0
   for items in blocks.chunks(forest.scale.blocks_per_job) {
-    stored = forest.store.read_each(items.map(item => layout.as_block(item.value)))
+    stored = forest.store.read_each(items.filter_map(item => layout.as_block(item.value)))
     for at, item in items {
       (_, :block(index)) = layout.parse_key(item.key) else fail layout.bad_layout()
       add_zeros(index * block_size - done, add)

@@ -9,9 +9,10 @@
 // blocks lie, and is the same in every volume. A damaged address is caught when it's followed.
 import cursor
 import leb128
+import masks
 import ./digests
 import ./front_coding
-import ./store { Digest, Pointer }
+import ./store { Blocks, Digest, Pointer }
 
 pub type Value = numbers(Size, Size) | block(Pointer)
 
@@ -24,25 +25,23 @@ const address_size = 8
 
 // A node is searched and copied in its block, without decoding its keys.
 // - `starts`: where each entry begins in the body, and then where the body ends.
-// - `leads`: for each entry, enough to pass over most without looking at the block.
-pub type Node { pub readonly level: u8, block: List<u8>, starts: List<u32>, leads: List<Lead> }
+// - `leads`: for each entry, enough to pass over most without looking at the block. They're
+//   followed by `last_lead`, and by enough others to fill a vector.
+pub type Node { pub readonly level: u8, block: [u8], starts: [u32], leads: [Lead] }
 
 // From the highest bits down: how far the bytes that a key shares with the one before fall short of
 // `long_prefix`, the first byte that it doesn't share, and whether its value is a pointer.
 type Lead = u16
 
 const long_prefix = 127
+const last_lead: Lead = 0xffff
+const leads_at_once = 32
 
 fn lead_of(shared: Size, first_new_byte: u8) -> Lead {
   (u16(max(long_prefix - shared, 0)) << 9) | (u16(first_new_byte) << 1)
 }
 
-// Returns the empty tree's node.
-pub fn Node.empty() -> Node {
-  Node { level: 0, block: [0, 0, 0, 0, 0], starts: [1], leads: [] }
-}
-
-pub fn Node.size(self) -> Size { @leads.size }
+pub fn Node.size(self) -> Int { @starts.size - 1 }
 
 pub fn Node.block_size(self) -> Size { @block.size }
 
@@ -73,7 +72,7 @@ inline fn Node.entry(self, index: Int) -> Entry {
 }
 
 inline fn checked_number(bytes: [u8], edit at: Int) -> Size {
-  read_number(bytes, edit at) else panic("`decode` has checked every entry")
+  read_number(bytes, edit at) else panic("`Shelf.of` has checked every entry")
 }
 
 inline fn read_number(bytes: [u8], edit at: Int) -> Size? {
@@ -135,7 +134,7 @@ pub fn Node.value(self, index: Int) -> Value {
 
 // Returns the pointer in a node above level 0.
 pub fn Node.child(self, index: Int) -> Pointer {
-  :block(pointer) = @value(index) else panic("`decode` allows only pointers above level 0")
+  :block(pointer) = @value(index) else panic("`Shelf.of` allows only pointers above level 0")
   pointer
 }
 
@@ -149,19 +148,19 @@ pub fn Node.equal_entries(self, start: Int, end: Int, other: Node, other_start: 
 // Where a key is in a node, or where it would go.
 pub data Place { index: Int, is_found: Bool = false }
 
-pub fn Node.seek(self, key: [u8]) -> Place {
+pub simd fn Node.seek(self, key: [u8]) -> Place {
   // `matched` is how many bytes `key` shares with the last key that was passed. An entry that
-  // shares more with that one, or as many and then has a lower byte, is also before `key`.
+  // shares more with that one, or as many and then has a lower byte, is also before `key`. One that
+  // shares fewer, or as many and then has a higher byte, is after it.
   var matched: Size = 0, index = 0
   loop {
-    least_lead = if matched < min(key.size, long_prefix) {
-      lead_of(matched, key[matched])
-    } else {
-      0
+    if matched < min(key.size, long_prefix) {
+      lead = lead_of(matched, key[matched])
+      index += first_at_least(@leads[index..], lead)
+      if @leads[index] > (lead | 1) { return Place { index } }
     }
 
-    index += @leads[index..].find_where(lead => lead >= least_lead)
-      else return Place { index: @size() }
+    if index == @size() { return Place { index } }
     entry = @entry(index)
     if entry.shared < matched { return Place { index } }
     if entry.shared == matched {
@@ -177,6 +176,16 @@ pub fn Node.seek(self, key: [u8]) -> Place {
     }
 
     index += 1
+  }
+}
+
+inline fn first_at_least(leads: [Lead], least: Lead) -> Int {
+  var start = 0
+  loop {
+    row = leads[start..start + leads_at_once]
+    found = masks.bitmask_x32(k => row[k] >= least)
+    if found != 0 { return start + found.trailing_zeros() }
+    start += leads_at_once
   }
 }
 
@@ -283,28 +292,47 @@ pub fn Writer.finish(take self) -> (List<u8>, List<Item>) {
   (take @blocks, items)
 }
 
-// Returns the nodes that the blocks hold, or none for each that isn't a node with the right digest.
-pub fn decode_each(take blocks: List<List<u8>>, expected: [Digest]) -> List<Node?> {
-  found = digests.of_each(blocks.map(block => body_of(block) else []))
-  var nodes = List<Node?>(), starts = List<u32>(), leads = List<Lead>()
-  for block in take blocks {
-    starts.clear()
-    leads.clear()
-    is_sound = found[nodes.size] == expected[nodes.size]
-    if is_sound and index_entries(block, edit starts, edit leads) is some(level) {
-      nodes.push(Node { level, block, starts: copy starts[..], leads: copy leads[..] })
-    } else {
-      nodes.push(none)
-    }
+// Nodes that were read together, in a few allocations. Node `i` has the starts and the leads from
+// `firsts[i]` up to `firsts[i + 1]`.
+pub type Shelf { blocks: Blocks, firsts: List<Size>, starts: List<u32>, leads: List<Lead> }
+
+// Returns a shelf with just the empty tree's node, which isn't stored anywhere.
+pub fn Shelf.with_empty_node() -> Shelf {
+  leads = List.filled(leads_at_once, last_lead)
+  Shelf { blocks: Blocks.of([[0, 0, 0, 0, 0]]), firsts: [0, 1], starts: [1], leads }
+}
+
+// Fails unless each block is a node that has its pointer's digest.
+pub fn Shelf.of(take blocks: Blocks, pointers: [Pointer]) -> Shelf {
+  found = digests.of_each(List.filled_by(pointers.size, at => body_of(blocks.block(at)) else []))
+  var firsts: List<Size> = [0], starts = List<u32>(), leads = List<Lead>()
+  likely_count = pointers.sum(pointer => pointer.size) / 24 + leads_at_once
+  starts.reserve_exact(likely_count)
+  leads.reserve_exact(likely_count)
+  for at, pointer in pointers {
+    if found[at] != pointer.digest { fail store.bad_block(pointer) }
+    _ = index_entries(blocks.block(at), edit starts, edit leads) else fail store.bad_block(pointer)
+    firsts.push(starts.size)
   }
 
-  nodes
+  leads.grow_by(leads_at_once, last_lead)
+  Shelf { blocks, firsts, starts, leads }
+}
+
+pub inline fn Shelf.node(self, index: Int) -> Node {
+  (block, first) = (@blocks.block(index), @firsts[index])
+  Node {
+    level: block[4],
+    block,
+    starts: @starts[first..@firsts[index + 1]],
+    leads: @leads[first..],
+  }
 }
 
 fn body_of(block: [u8]) -> [u8]? { block.slice(4, 4 + Int(try block.le32(0))) }
 
-// Checks every entry of a block, and adds its start and its lead. Returns the block's level.
-fn index_entries(block: [u8], edit starts: List<u32>, edit leads: List<Lead>) -> u8? {
+// Checks every entry of a block, and adds its start and its lead. Returns none if one is unsound.
+fn index_entries(block: [u8], edit starts: List<u32>, edit leads: List<Lead>) -> ()? {
   body = try body_of(block)
   level = try body.first()
   var at = 1, key_size = 0, pointer_count = 0
@@ -332,13 +360,14 @@ fn index_entries(block: [u8], edit starts: List<u32>, edit leads: List<Lead>) ->
   }
 
   addresses = block[4 + body.size..]
-  if at != body.size or leads.is_empty() or addresses.size != address_size * pointer_count {
+  if at != body.size or body.size == 1 or addresses.size != address_size * pointer_count {
     return none
   }
 
   for start in 0..addresses.size by address_size { _ = try Size.of(addresses.load_le64(start)) }
   starts.push(u32(at))
-  level
+  leads.push(last_lead)
+  ()
 }
 
 pub fn read_digest(edit input: cursor.Cursor) -> Digest {

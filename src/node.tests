@@ -12,9 +12,12 @@ fn only_block(take writer: Writer) -> (List<u8>, Digest) {
   (block, pointer.digest)
 }
 
-fn checked(block: [u8], digest: Digest) -> Node? { decode_each([copy block], [digest])[0] }
+fn checked(block: [u8], digest: Digest) -> Shelf? {
+  pointer = Pointer { address: 0, size: block.size, digest }
+  Shelf.of(Blocks.of([block]), [pointer]) catch store.Damaged(_) { return none }
+}
 
-fn node_of(items: [Item]) -> Node {
+fn shelf_of(items: [Item]) -> Shelf {
   (block, digest) = encoded(items)
   checked(block, digest) else panic("what was written can be read")
 }
@@ -29,7 +32,8 @@ fn sample(address: Size) -> List<Item> {
 test "a node is written as the format says, and reads back" (first: Item, rest: List<Item>) {
   items = [first] + rest
   expect encoded(items) == plain_block(0, items)
-  node = node_of(items)
+  shelf = shelf_of(items)
+  node = shelf.node(0)
   expect List.filled_by(node.size(), at => Item { key: node.key(at), value: node.value(at) })
     == items
 }
@@ -52,12 +56,14 @@ test "damage to any byte but an address is noticed" {
 test "nonsense under a sound digest is read or refused" (at: u8, byte: u8) {
   var (block, _) = encoded(sample(10))
   block[4 + Int(at) % (block.size - 4)] = byte
-  node = checked(block, digests.of_each([block[4..block.size - 8]])[0]) else return
+  shelf = checked(block, digests.of_each([block[4..block.size - 8]])[0]) else return
+  node = shelf.node(0)
   for position in 0..node.size() { _ = (node.seek(node.key(position)), node.value(position)) }
 }
 
 test "floor finds the last key that isn't after the given one" {
-  node = node_of(sample(10))
+  shelf = shelf_of(sample(10))
+  node = shelf.node(0)
   expect node.floor("a") is none
   expect node.floor("apple") == 0 and node.floor("applf") == 0
   expect node.floor("apply") == 1 and node.floor("z") == 1
@@ -83,7 +89,8 @@ test "seeking and copying agree with a plain list" (
   items.dedup_by(item => item.key[..])
   if items.is_empty() { return }
 
-  node = node_of(items)
+  shelf = shelf_of(items)
+  node = shelf.node(0)
   for key in others.map(crowded_key) + items.map(item => item.key) {
     place = Place {
       index: items.count(item => item.key < key),

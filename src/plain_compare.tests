@@ -1,7 +1,8 @@
 // The plain way to compare two trees, an entry at a time, which the real one has to agree with.
-import ./node { Item, Node, Value }
+import ./node { Item, Value }
 import ./store { Pointer }
 import ./tree { Forest }
+import ./tree_samples { items_of }
 
 // Calls `visit` with each key that differs, in order, and its values in the two trees. Returns how
 // many shared subtrees it skipped.
@@ -17,8 +18,8 @@ pub fn differences<E>(
 ) -> Int {
   if before.digest == after.digest { return 1 }
 
-  var left = Walk.new(forest.node(before), before)
-  var right = Walk.new(forest.node(after), after)
+  var left = Walk.new(edit forest, before)
+  var right = Walk.new(edit forest, after)
   var skipped = 0
   while not (left.is_done() and right.is_done()) {
     if left.is_behind(right) {
@@ -55,11 +56,12 @@ data Position { level: u8, items: List<Item>, index: Size = 0 }
 type Walk { path: List<Position> }
 
 // The walk starts at an entry for the root itself, which may be a subtree of the other tree.
-fn Walk.new(root: Node, pointer: Pointer) -> Walk {
-  if root.size() == 0 { return Walk { path: [] } }
+fn Walk.new(edit forest: Forest, root: Pointer) -> Walk {
+  (level, items) = items_of(edit forest, root)
+  if items.is_empty() { return Walk { path: [] } }
 
-  entry = Item { key: root.first_key(), value: :block(pointer) }
-  Walk { path: [Position { level: root.level + 1, items: [entry] }] }
+  entry = Item { key: items[0].key, value: :block(root) }
+  Walk { path: [Position { level: level + 1, items: [entry] }] }
 }
 
 fn Walk.is_done(self) -> Bool { @path.is_empty() }
@@ -81,9 +83,8 @@ fn Walk.step_in(edit self, edit forest: Forest) {
   if @level() == 0 { return @step_over() }
 
   :block(pointer) = @value() else panic("there are only pointers above level 0")
-  child = forest.node(pointer)
-  items = List.filled_by(child.size(), at => Item { key: child.key(at), value: child.value(at) })
-  @path.push(Position { level: child.level, items })
+  (level, items) = items_of(edit forest, pointer)
+  @path.push(Position { level, items })
 }
 
 fn Walk.step_over(edit self) {

@@ -85,8 +85,8 @@ fn emit_contents<E>(
 
     // What lies past the new size is left for the resize to drop.
     length = min(block_size, size - offset)
-    was = padded(forest.store.read_each([block.before]).block(0), length)
-    now = padded(forest.store.read_each([block.after]).block(0), length)
+    was = padded(block_bytes(forest, block.before), length)
+    now = padded(block_bytes(forest, block.after), length)
     for range in changed_ranges.between(was, now) {
       bytes = now[range.start..range.end]
       start = offset + range.start
@@ -102,6 +102,10 @@ fn emit_contents<E>(
   }
 
   if size_so_far != size { emit(:resize(path, size)) }
+}
+
+fn block_bytes(forest: Forest, block: Pointer?) -> List<u8> {
+  forest.store.read_each([block else return []]).block(0)
 }
 
 fn padded(take bytes: List<u8>, size: Size) -> List<u8> {

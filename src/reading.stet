@@ -1,34 +1,34 @@
 // Reads nodes for one job, while other jobs do the same on other cores. They all share the nodes
 // that had been read when they began, and each keeps those that it reads for itself.
-import ./node as nodes { Item, Node, Value }
-import ./store as stores { Digest, Pointer, Store }
+import ./node { Item, Node, Shelf, Value }
+import ./store { Digest, Pointer, Store }
 import ./tree
 
-// A node's position in a Cache. A Reader numbers its own nodes after the shared ones.
-pub type NodeId = Size
+// Where a node is in a Cache. A Reader numbers its own shelves after the shared ones.
+pub data NodeId { shelf: Size, index: Size }
 
-pub type Cache { nodes: List<Node> = [], ids: Map<Digest, NodeId> = Map() }
+pub type Cache { shelves: List<Shelf> = [], ids: Map<Digest, NodeId> = Map() }
 
-// Returns a cache that has just the empty tree's node, which is in no block.
+// Returns a cache that has just the empty tree's node.
 pub fn Cache.new() -> Cache {
-  Cache { nodes: [Node.empty()], ids: Map.of_pairs([(tree.empty.digest, NodeId(0))]) }
+  ids = Map.of_pairs([(tree.empty.digest, NodeId { shelf: 0, index: 0 })])
+  Cache { shelves: [Shelf.with_empty_node()], ids }
 }
 
-pub fn Cache.blocks_read(self) -> Int { @nodes.size - 1 }
+pub fn Cache.blocks_read(self) -> Int { @ids.size - 1 }
 
 pub fn Cache.find(self, pointer: Pointer) -> NodeId? { @ids.get(pointer.digest) }
 
-pub fn Cache.node(self, id: NodeId) -> read Node { @nodes[id] }
+pub inline fn Cache.node(self, id: NodeId) -> Node { @shelves[id.shelf].node(id.index) }
 
-// Adds the nodes that a Reader has read, unless another has read them too.
-pub fn Cache.add_all(edit self, take other: Cache) {
-  var position = 0
-  for node in take other.nodes {
-    id = @ids.get_or_insert(other.ids.key_at(position), @nodes.size)
-    if id == @nodes.size { @nodes.push(node) }
-    position += 1
-  }
+// Adds the nodes that a Reader has read.
+pub fn Cache.add_all(edit self, take fetched: Cache) {
+  first = @shelves.size
+  for digest, id in fetched.ids { _ = @ids.get_or_insert(digest, id.after(first)) }
+  @shelves.append(take fetched.shelves)
 }
+
+fn NodeId.after(self, shelves: Size) -> NodeId { NodeId { ..self, shelf: shelves + @shelf } }
 
 pub type Reader { pub readonly store: read Store, shared: read Cache, own: Cache = Cache {} }
 
@@ -37,27 +37,23 @@ pub fn Reader.new(store: Store, shared: Cache) -> Reader { Reader { store, share
 // Returns the nodes that it has read.
 pub fn Reader.finish(take self) -> Cache { take @own }
 
-pub fn Reader.node(self, id: NodeId) -> read Node {
-  if id < @shared.nodes.size { @shared.nodes[id] } else { @own.nodes[id - @shared.nodes.size] }
+pub inline fn Reader.node(self, id: NodeId) -> Node {
+  own = id.shelf - @shared.shelves.size
+  if own < 0 { @shared.node(id) } else { @own.shelves[own].node(id.index) }
 }
 
 // Reads and checks the nodes that it doesn't have yet. After a failure it's of no more use.
 pub fn Reader.fetch(edit self, pointers: [Pointer]) -> List<NodeId> {
-  var ids = List<NodeId>(), missing = List<Pointer>()
-  for pointer in pointers {
-    ids.push(@shared.find(pointer) else {
-      next: NodeId = @shared.nodes.size + @own.ids.size
-      id: NodeId = @own.ids.get_or_insert(pointer.digest, next)
-      if id == next { missing.push(pointer) }
-      id
-    })
-  }
+  var missing = List<Pointer>()
+  ids = pointers.map(pointer => @shared.find(pointer) else {
+    next = NodeId { shelf: @own.shelves.size, index: missing.size }
+    id: NodeId = @own.ids.get_or_insert(pointer.digest, next)
+    if id == next { missing.push(pointer) }
+    id.after(@shared.shelves.size)
+  })
 
-  blocks = missing.map(pointer => @store.read_unchecked(pointer))
-  var position = 0
-  for node in take nodes.decode_each(blocks, missing.map(pointer => pointer.digest)) {
-    @own.nodes.push(node else fail stores.bad_block(missing[position]))
-    position += 1
+  if not missing.is_empty() {
+    @own.shelves.push(Shelf.of(@store.read_unchecked(missing), missing))
   }
 
   ids
@@ -67,27 +63,53 @@ pub fn Reader.load(edit self, pointer: Pointer) -> NodeId {
   @shared.find(pointer) else @fetch([pointer])[0]
 }
 
-// Returns the node at this level that each key is in, or would go in. All the keys go down a level
-// at a time, so that the nodes can be hashed together. It's quickest if they're in order.
+// Returns the node at this level that each key is in, or would go in. The keys have to be in order.
+// They all go down a level at a time, so that the nodes can be hashed together.
 pub fn Reader.nodes_for(edit self, root: Pointer, keys: [[u8]], level: u8 = 0) -> List<NodeId> {
-  top = @load(root)
-  var ids = List.filled(keys.size, top), children = List<Pointer>()
-  for _ in level..@node(top).level {
-    children.clear()
-    var latest = (-1, 0)
-    for at, key in keys {
-      parent = @node(ids[at])
-      index = parent.floor(key) else 0
-      if (Int(ids[at]), index) != latest { children.push(parent.child(index)) }
-      latest = (ids[at], index)
-      ids[at] = children.size - 1
+  require every at in 1..keys.size { not keys[at].less(keys[at - 1]) }
+
+  if keys.is_empty() { return [] }
+
+  // Node `i` has the keys from `bounds[i]` up to `bounds[i + 1]`.
+  var ids: List<NodeId> = [@load(root)], bounds: List<Int> = [0, keys.size]
+  var choices = List.filled(keys.size, 0)
+  for _ in level..@node(ids[0]).level {
+    var children = List<Pointer>(), child_bounds = List<Int>()
+    for position, id in ids {
+      (parent, start, end) = (@node(id), bounds[position], bounds[position + 1])
+      choose_children(parent, keys[start..end], edit choices[start..end])
+      for at in start..end {
+        if at > start and choices[at] == choices[at - 1] { continue }
+        children.push(parent.child(choices[at]))
+        child_bounds.push(at)
+      }
     }
 
-    fetched = @fetch(children)
-    for edit id in ids { id = fetched[id] }
+    child_bounds.push(keys.size)
+    (ids, bounds) = (@fetch(children), child_bounds)
   }
 
-  ids
+  var homes = List<NodeId>()
+  for position, id in ids { homes.grow_to(bounds[position + 1], id) }
+  homes
+}
+
+// Finds the child that each key is under. Keys between two that have the same one aren't sought.
+fn choose_children(parent: Node, keys: [[u8]], edit choices: [Int]) {
+  last = keys.size - 1
+  choices[0] = parent.floor(keys[0]) else 0
+  if last > 0 { choices[last] = parent.floor(keys[last]) else 0 }
+  choose_between(parent, keys, edit choices)
+}
+
+fn choose_between(parent: Node, keys: [[u8]], edit choices: [Int]) {
+  if keys.size <= 2 { return }
+  if choices[0] == choices[keys.size - 1] { return choices.fill(choices[0]) }
+
+  middle = keys.size / 2
+  choices[middle] = parent.floor(keys[middle]) else 0
+  choose_between(parent, keys[..=middle], edit choices[..=middle])
+  choose_between(parent, keys[middle..], edit choices[middle..])
 }
 
 // Returns the node at this level that has the last key before `key`, or else the level's first.
@@ -101,13 +123,14 @@ pub fn Reader.node_before(edit self, root: Pointer, key: [u8], level: u8) -> Nod
   id
 }
 
+// The keys have to be in order.
 pub fn Reader.get_each(edit self, root: Pointer, keys: [List<u8>]) -> List<Value?> {
   leaves = @nodes_for(root, keys.map(key => key[..]))
   List.filled_by(keys.size, at => @node(leaves[at]).get(keys[at]))
 }
 
-// Returns the first key that begins with each prefix, for those that have one. No prefix may end
-// with the byte 255.
+// Returns the first key that begins with each prefix, for those that have one. They have to be in
+// order, and none may end with the byte 255.
 pub fn Reader.first_keys(edit self, root: Pointer, prefixes: [List<u8>]) -> List<List<u8>> {
   var keys = List<List<u8>>()
   for at, id in @nodes_for(root, prefixes.map(prefix => prefix[..])) {

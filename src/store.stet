@@ -92,64 +92,61 @@ pub fn Store.append_each<T: Any, R: Copy + Owned, E: Copy>(
   results
 }
 
-// Returns a block's bytes, for the caller to check against the pointer's digest.
-pub fn Store.read_unchecked(self, pointer: Pointer) -> List<u8> {
-  if pointer.address + pointer.size > @end { fail bad_block(pointer) }
-
-  var block = List.filled(pointer.size, u8(0))
-  if @file.read_at(pointer.address, edit block) < block.size { fail bad_block(pointer) }
-  block
-}
-
 // Blocks that were read together. Block `i` is `bytes[bounds[i]..bounds[i + 1]]`.
 pub type Blocks { bytes: List<u8>, bounds: List<Size> }
 
 pub fn Blocks.block(self, index: Int) -> [u8] { @bytes[@bounds[index]..@bounds[index + 1]] }
 
-// Returns blocks whose digests are the hashes of all their bytes, and an empty one for each none.
-// Blocks that lie one after another take one read.
-pub fn Store.read_each(self, pointers: [Pointer?]) -> Blocks {
+pub fn Blocks.of(blocks: [[u8]]) -> Blocks {
+  var joined = Blocks { bytes: [], bounds: [0] }
+  for block in blocks {
+    joined.bytes.extend(block)
+    joined.bounds.push(joined.bytes.size)
+  }
+
+  joined
+}
+
+// Returns blocks whose digests are the hashes of all their bytes.
+pub fn Store.read_each(self, pointers: [Pointer]) -> Blocks {
   tested claim if succeeds {
-    every at in 0..pointers.size {
-      if pointers[at] is some(pointer) { sha256.sha256(result.block(at)) == pointer.digest }
-    }
+    every at in 0..pointers.size { sha256.sha256(result.block(at)) == pointers[at].digest }
   }
 
-  var bounds: List<Size> = [0], total: Size = 0, reads = List<Read>()
-  for block in pointers {
-    if block is some(pointer) {
-      if pointer.address + pointer.size > @end { fail bad_block(pointer) }
-      if edit reads.last() is some(last) and last.address + last.size == pointer.address {
-        last.size += pointer.size
-      } else {
-        reads.push(Read { address: pointer.address, start: total, size: pointer.size })
-      }
-
-      total += pointer.size
-    }
-
-    bounds.push(total)
-  }
-
-  // A read that comes up short leaves zeros, which no block ends with.
-  var bytes = List.filled(total, u8(0))
-  for each in reads {
-    _ = @file.read_at(each.address, edit bytes[each.start..][..each.size])
-  }
-
-  blocks = Blocks { bytes, bounds }
-  present = List.filled_by(pointers.size, at => at).filter(at => pointers[at] is not none)
-  for position, digest in digests.of_each(present.map(at => blocks.block(at))) {
-    if pointers[present[position]] is some(pointer) and pointer.digest != digest {
-      fail bad_block(pointer)
-    }
+  blocks = @read_unchecked(pointers)
+  found = digests.of_each(List.filled_by(pointers.size, at => blocks.block(at)))
+  for at, pointer in pointers {
+    if found[at] != pointer.digest { fail bad_block(pointer) }
   }
 
   blocks
 }
 
-// A stretch of the file, and where it goes among the bytes that are being read.
-data Read { address: Size, start: Size, size: Size }
+// Returns blocks for the caller to check against the pointers' digests. Those that lie one after
+// another take one read.
+pub fn Store.read_unchecked(self, pointers: [Pointer]) -> Blocks {
+  var bounds: List<Size> = [0], total: Size = 0
+  for pointer in pointers {
+    if pointer.address + pointer.size > @end { fail bad_block(pointer) }
+    total += pointer.size
+    bounds.push(total)
+  }
+
+  var bytes = List.filled(total, u8(0)), first = 0
+  for at, pointer in pointers {
+    if pointers.get(at + 1)?.address == pointer.address + pointer.size { continue }
+
+    (start, end) = (bounds[first], bounds[at + 1])
+    reached = start + @file.read_at(pointers[first].address, edit bytes[start..end])
+    if reached < end {
+      fail bad_block(pointers[bounds.partition_point(bound => bound <= reached) - 1])
+    }
+
+    first = at + 1
+  }
+
+  Blocks { bytes, bounds }
+}
 
 pub fn Store.sync(edit self) {
   claim if succeeds { io.File.sync returned _ }

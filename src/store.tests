@@ -23,15 +23,16 @@ test "blocks read back, before and after a sync" {
 test "any blocks can be read together, in any order" (blocks: List<List<u8>>, choices: List<u8>) {
   var store = Store.new(io.open_to_write("volume"), 0)
   placed = store.append_each(blocks, (_, block) => (copy block, sha256.sha256(block)))
-  wanted = List.filled_by(blocks.size, at => at) + choices.map(at => Int(at) % (blocks.size + 1))
-  found = store.read_each(wanted.map(at => {
-    (address, digest) = try placed.get(at)
-    Pointer { address, size: blocks[at].size, digest }
+  if blocks.is_empty() { return }
+
+  wanted = List.filled_by(blocks.size, at => at) + choices.map(at => Int(at) % blocks.size)
+  found = store.read_each(wanted.map(at => Pointer {
+    address: placed[at].0,
+    size: blocks[at].size,
+    digest: placed[at].1,
   }))
 
-  for position, at in wanted {
-    expect found.block(position) == if at < blocks.size { blocks[at][..] } else { [] }
-  }
+  for position, at in wanted { expect found.block(position) == blocks[at] }
 }
 
 test "a block that has changed, or lies past the end, is reported" {

@@ -91,20 +91,17 @@ pub fn Forest.append_each<T: Any, R: Copy + Owned, E: Copy>(
   results
 }
 
-// Returns a copy of a node.
-pub fn Forest.node(edit self, pointer: Pointer) -> Node {
-  id = @load(pointer)
-  @cache.node(id)
-}
-
-fn Forest.load(edit self, pointer: Pointer) -> NodeId {
+// Reads a node, unless it has been read already.
+pub fn Forest.load(edit self, pointer: Pointer) -> NodeId {
   if @cache.find(pointer) is some(id) { return id }
 
   var reader = Reader.new(@store, @cache)
-  id = reader.fetch([pointer])[0]
+  id = reader.load(pointer)
   @cache.add_all(reader.finish())
   id
 }
+
+pub fn Forest.node(self, id: NodeId) -> Node { @cache.node(id) }
 
 pub fn Forest.get(edit self, root: Pointer, key: [u8]) -> Value? {
   var pointer = root
@@ -116,7 +113,7 @@ pub fn Forest.get(edit self, root: Pointer, key: [u8]) -> Value? {
   }
 }
 
-// Returns the value of each item's key. It's quickest if the keys are nearly in order.
+// Returns the value of each item's key. The keys have to be in order.
 pub fn Forest.get_each<T: Any>(
   edit self,
   root: Pointer,

@@ -60,6 +60,6 @@ test "changing one value reads and writes just the path to it" {
   root = large_tree(edit forest, 20_000)
   size_before = forest.store.end
   _ = updating.update(edit forest, root, [Update { key: key_of(12_345), value: value_of(1) }])
-  expect forest.nodes_read() == Int(forest.node(root).level) + 1
+  expect forest.nodes_read() == Int(forest.level_of(root)) + 1
   expect forest.store.end - size_before < size_before / 20
 }

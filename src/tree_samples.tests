@@ -62,3 +62,10 @@ pub fn large_tree(edit forest: Forest, size: Size) -> Pointer {
     value: value_of(0),
   }))
 }
+
+// Returns a node's level and what it holds.
+pub fn items_of(edit forest: Forest, pointer: Pointer) -> (u8, List<Item>) {
+  id = forest.load(pointer)
+  node = forest.node(id)
+  (node.level, List.filled_by(node.size(), at => Item { key: node.key(at), value: node.value(at) }))
+}
