@@ -5,9 +5,11 @@ part look_ahead
 import io
 import ./contents { Contents, Patches }
 import ./entries { Entries }
+import ./jobs
 import ./layout { Id, Kind, Record, block_size }
 import ./node { Value }
 import ./operation { Operation }
+import ./reading { Reader }
 import ./store { Damaged, Pointer }
 import ./tree { Forest }
 import ./updating { Updater }
@@ -42,7 +44,7 @@ data Object { stored: Record, now: Record }
 
 // The folders above the latest path, so that the next can skip those lookups. `path` has their
 // names, each followed by a slash, and `folders` has each one's id and where its slash ends.
-data Trail { path: List<u8> = [], folders: List<(Id, Size)> = [] }
+data LatestPath { path: List<u8> = [], folders: List<(Id, Size)> = [] }
 
 // An entry's position in `Draft.entries`.
 type Slot = Size
@@ -57,7 +59,7 @@ pub type Draft {
   objects: Map<Id, Object> = Map(),
   entries: Entries,
   contents: Contents,
-  trail: Trail = Trail {},
+  latest: LatestPath = LatestPath {},
 }
 
 pub fn Draft.new(base: Pointer, next_serial: Size = 1) -> Draft {
@@ -123,22 +125,31 @@ fn Draft.changed_names(self) -> (List<(Id, Slot)>, List<Slot>) {
 // Applies the operations in order. Many at once are much quicker than one at a time. If one is
 // refused, those before it may be only partly done, so the draft mustn't be kept.
 pub fn Draft.apply(edit self, edit forest: Forest, operations: [Operation]) {
-  @look_ahead(edit forest, operations)
+  trails = @look_ahead(edit forest, operations)
   var patches = Patches.new()
-  for operation in operations {
-    @apply_one(edit forest, edit patches, operation)
+  for at, operation in operations {
+    (first, second) = trails.ends.get(at) else (none, none)
+    hints = (trails.slot_at(@entries, first), trails.slot_at(@entries, second))
+    @apply_one(edit forest, edit patches, operation, hints)
     @applied += 1
   }
 
   @contents.store(edit forest, edit patches)
 }
 
-fn Draft.apply_one(edit self, edit forest: Forest, edit patches: Patches, operation: Operation) {
+// `hints` has the entries that its paths lead to, where that's known.
+fn Draft.apply_one(
+  edit self,
+  edit forest: Forest,
+  edit patches: Patches,
+  operation: Operation,
+  hints: (Slot?, Slot?),
+) {
   from operation
 
   match operation {
     :create(path, id) => {
-      slot = @free_slot(edit forest, path)
+      slot = @free_slot(edit forest, path, hints.0)
       if id == layout.root or @record(edit forest, id).name_count > 0 {
         fail Refusal { path, reason: :id_in_use }
       }
@@ -147,8 +158,8 @@ fn Draft.apply_one(edit self, edit forest: Forest, edit patches: Patches, operat
       @attach(edit forest, id, slot)
     }
     :move(from, to) => {
-      (id, source) = @find(edit forest, from)
-      target = @free_slot(edit forest, to)
+      (id, source) = @find(edit forest, from, hints.0)
+      target = @free_slot(edit forest, to, hints.1)
       if to.strip_prefix(from) is some(rest) and rest.starts_with("/") {
         fail Refusal { path: from, reason: :into_itself }
       }
@@ -157,37 +168,37 @@ fn Draft.apply_one(edit self, edit forest: Forest, edit patches: Patches, operat
       @attach(edit forest, id, target)
     }
     :link(existing, added) => {
-      id = @find_file(edit forest, existing)
-      @attach(edit forest, id, @free_slot(edit forest, added))
+      id = @find_file(edit forest, existing, hints.0)
+      @attach(edit forest, id, @free_slot(edit forest, added, hints.1))
     }
     :remove(path) => {
-      (id, slot) = @find(edit forest, path)
+      (id, slot) = @find(edit forest, path, hints.0)
       record = @record(edit forest, id)
       if id.kind() == :folder and record.size > 0 { fail Refusal { path, reason: :not_empty } }
       if record.name_count == 1 { @resize(edit forest, edit patches, id, 0) }
       @detach(edit forest, id, slot)
     }
     :write(path, offset, bytes) => {
-      id = @make_room(edit forest, path, offset, bytes.size)
+      id = @find_file(edit forest, path, hints.0)
+      @make_room(edit forest, id, path, offset, bytes.size)
       patches.write(id, offset, bytes)
     }
     :zero(path, offset, count) => {
-      id = @make_room(edit forest, path, offset, count)
+      id = @find_file(edit forest, path, hints.0)
+      @make_room(edit forest, id, path, offset, count)
       @contents.zero(edit forest, edit patches, id, offset, offset + count)
     }
-    :resize(path, size) => @resize(edit forest, edit patches, @find_file(edit forest, path), size)
+    :resize(path, size) =>
+      @resize(edit forest, edit patches, @find_file(edit forest, path, hints.0), size)
   }
 }
 
-// Grows a file to hold `count` bytes at `offset`, and returns its id.
-fn Draft.make_room(edit self, edit forest: Forest, path: Str, offset: Size, count: Size) -> Id {
-  id = @find_file(edit forest, path)
+// Grows a file to hold `count` bytes at `offset`.
+fn Draft.make_room(edit self, edit forest: Forest, id: Id, path: Str, offset: Size, count: Size) {
   end = Size.of(offset + count) else fail Refusal { path, reason: :too_large }
   if count > 0 {
     @edit_record(edit forest, id, (edit record) => record.size = max(record.size, end))
   }
-
-  id
 }
 
 fn Draft.resize(edit self, edit forest: Forest, edit patches: Patches, id: Id, size: Size) {
@@ -202,53 +213,62 @@ fn Draft.resize(edit self, edit forest: Forest, edit patches: Patches, id: Id, s
 }
 
 // Returns the id of a file or a symbolic link.
-pub fn Draft.find_file(edit self, edit forest: Forest, path: Str) -> Id {
-  (id, _) = @find(edit forest, path)
+pub fn Draft.find_file(edit self, edit forest: Forest, path: Str, hint: Size? = none) -> Id {
+  (id, _) = @find(edit forest, path, hint)
   if id.kind() == :folder { fail Refusal { path, reason: :is_folder } }
   id
 }
 
-fn Draft.find(edit self, edit forest: Forest, path: Str) -> (Id, Slot) {
-  slot = @slot(edit forest, path)
-  id = @entries.id_at(edit forest, @base, slot) else fail Refusal { path, reason: :missing }
-  (id, slot)
+fn Draft.find(edit self, edit forest: Forest, path: Str, hint: Slot?) -> (Id, Slot) {
+  if hint is some(slot) and @entries.items[slot].now is some(id) { return (id, slot) }
+
+  slot = @follow(edit forest, path)
+  (@entries.items[slot].now else fail Refusal { path, reason: :missing }, slot)
 }
 
-fn Draft.free_slot(edit self, edit forest: Forest, path: Str) -> Slot {
-  slot = @slot(edit forest, path)
-  if @entries.id_at(edit forest, @base, slot) is not none { fail Refusal { path, reason: :exists } }
+fn Draft.free_slot(edit self, edit forest: Forest, path: Str, hint: Slot?) -> Slot {
+  slot = hint else @follow(edit forest, path)
+
+  // A hint's folders exist, so their names are sound, but its own name hasn't been checked.
+  if not is_sound(@entries.name(slot)) { fail Refusal { path, reason: :bad_path } }
+  if @entries.items[slot].now is not none { fail Refusal { path, reason: :exists } }
   slot
 }
 
-// Follows a path as far as its last name. It leaves only the folders above that name in `trail`, so
-// the trail never holds a folder that's about to move or be removed.
-fn Draft.slot(edit self, edit forest: Forest, path: Str) -> Slot {
-  var (folder, done) = @trail.back_up_to(path)
-  if path.bytes[done..].has(0) { fail Refusal { path, reason: :bad_path } }
+// Returns the entry for a path's last name.
+fn Draft.follow(edit self, edit forest: Forest, path: Str) -> Slot {
+  base = @base
+  var (folder, done) = @latest.back_up_to(path)
   loop {
     (name, rest) = path.bytes[done..].cut('/')
-    if is_reserved(name) { fail Refusal { path, reason: :bad_path } }
-    slot = @entries.position(folder, name)
+    if not is_sound(name) { fail Refusal { path, reason: :bad_path } }
+    slot = @entries.find_or_add(folder, name, () => {
+      if base.size == 0 { return none }
+      layout.as_id(try forest.get(base, layout.entry_key(folder, name)))
+    })
+
     below = rest else return slot
-    found = @entries.id_at(edit forest, @base, slot)
+    found = @entries.items[slot].now
     if found is some(id) and id.kind() == :folder {
       folder = id
-    } else if below.split('/').any(is_reserved) {
+    } else if not below.split('/').all(is_sound) {
       fail Refusal { path, reason: :bad_path }
     } else {
       fail Refusal { path, reason: if found is none { :missing } else { :not_folder } }
     }
 
-    @trail.path.extend(path.bytes[done..=done + name.size])
+    @latest.path.extend(path.bytes[done..=done + name.size])
     done += name.size + 1
-    @trail.folders.push((folder, done))
+    @latest.folders.push((folder, done))
   }
 }
 
-fn is_reserved(name: [u8]) -> Bool { name.size <= 2 and name.all(byte => byte == '.') }
+fn is_sound(name: [u8]) -> Bool {
+  not (name.has(0) or (name.size <= 2 and name.all(byte => byte == '.')))
+}
 
 // Drops the folders that `path` isn't in. Returns the last that's left, and where its slash ends.
-fn Trail.back_up_to(edit self, path: [u8]) -> (Id, Size) {
+fn LatestPath.back_up_to(edit self, path: [u8]) -> (Id, Size) {
   shared = @path.common_prefix(path).size
   while @folders.last() is some((_, end)) and end > shared { _ = @folders.pop() }
   (folder, end) = @folders.last() else (layout.root, Size(0))
@@ -263,6 +283,7 @@ fn Draft.attach(edit self, edit forest: Forest, id: Id, slot: Slot) {
 }
 
 fn Draft.detach(edit self, edit forest: Forest, id: Id, slot: Slot) {
+  if id.kind() == :folder { _ = @latest.back_up_to([]) }
   @entries.set(slot, none)
   @edit_record(edit forest, id, (edit record) => record.name_count -= 1)
   @edit_record(edit forest, @entries.items[slot].folder, (edit record) => record.size -= 1)
@@ -276,7 +297,9 @@ fn Draft.edit_record(edit self, edit forest: Forest, id: Id, change: fn(edit Rec
 
 fn Draft.object(edit self, edit forest: Forest, id: Id) -> edit Object fails Damaged | io.Error {
   base = @base
-  @objects.get_or_insert_by(id, () => Object.of(forest.get(base, layout.record_key(id))))
+  @objects.get_or_insert_by(id, () => {
+    Object.of(if base.size == 0 { none } else { forest.get(base, layout.record_key(id)) })
+  })
 }
 
 fn Object.of(value: Value?) -> Object {

@@ -35,13 +35,38 @@ test "drafts agree with a plain model, and removing everything leaves the empty 
   expect draft.finish(edit forest) == tree.empty
 }
 
-// Applies an operation to a tree that holds the folder d and the file d/f.
+// Applies an operation to a tree that holds the folder d and the file d/f. It has to end the same
+// way by itself as in a batch, whose paths are followed ahead.
 fn refusal_of(operation: Operation) -> Reason? {
-  var forest = tall_forest(), draft = Draft.new(tree.empty)
-  draft.apply(edit forest, [:create("d", id(1, :folder))])
-  draft.apply(edit forest, [:create("d/f", id(2, :file))])
-  draft.apply(edit forest, [operation]) catch Refusal(refusal) { return refusal.reason }
+  var forest = tall_forest()
+  base =
+    applied(edit forest, tree.empty, [:create("d", id(1, :folder)), :create("d/f", id(2, :file))])
+  reason = refusal_in(edit forest, base, [operation])
+  expect refusal_in(edit forest, base, [:resize("d/f", 0), operation]) == reason
+  reason
+}
+
+fn refusal_in(edit forest: Forest, base: Pointer, operations: [Operation]) -> Reason? {
+  var draft = Draft.new(base)
+  draft.apply(edit forest, operations) catch Refusal(refusal) { return refusal.reason }
   none
+}
+
+test "a batch is refused at the same operation as a plain model's" (seed: u64) {
+  var rng = random.new(seed), forest = tall_forest(2), model = Model {}
+  var steps = List<Operation>(), root = tree.empty
+  for serial in 1..=120 {
+    operation = model.random_operation(edit rng, serial)
+    if model.apply(operation) {
+      steps.push(operation)
+    } else if serial > 60 and rng.below(4) == 0 {
+      var draft = Draft.new(root)
+      expect draft.apply(edit forest, steps + [operation]) fails Refusal { .. }
+      expect draft.applied == steps.size
+    }
+
+    if serial == 60 { root = applied(edit forest, root, steps.take()) }
+  }
 }
 
 test "each refusal says why" {

@@ -2,24 +2,19 @@
 // looks up each of its names here, so a lookup builds no key and a name takes no allocation.
 import xxh
 import ./layout { Id }
-import ./node { Value }
-import ./store { Pointer }
-import ./tree { Forest }
 
 // A name in a folder. `stored` is what has that name in the draft's base, and `now` is what has it
-// in the draft. Neither means anything until `is_known`.
-pub data Entry { folder: Id, stored: Id? = none, now: Id? = none, is_known: Bool = false }
+// in the draft. The name's bytes are in `Entries.names`.
+pub data Entry { folder: Id, stored: Id?, now: Id?, name_start: Size, name_end: Size }
 
 // A bucket is 0, or has an entry's position plus 1 in its low bits, below part of the entry's hash.
 const position_bits = 40
 const position_mask: u64 = (1 << position_bits) - 1
 
-// - `names`: entry `i` has the name `names[bounds[i]..bounds[i + 1]]`.
-// - `salt`: keeps a stream from choosing names that collide.
+// `salt` keeps a stream from choosing names that collide.
 pub type Entries {
   pub readonly items: List<Entry> = [],
   names: List<u8> = [],
-  bounds: List<Size> = [0],
   buckets: List<u64> = List.filled(64, 0),
   salt: u64,
 }
@@ -27,51 +22,58 @@ pub type Entries {
 pub fn Entries.new() -> Entries { Entries { salt: u64(Random.below(Int.max_value())) } }
 
 pub fn Entries.name(self, position: Int) -> [u8] {
-  @names[@bounds[position]..@bounds[position + 1]]
+  @names[@items[position].name_start..@items[position].name_end]
 }
 
-// Returns an entry's position in `items`. If it isn't there, it's added, and isn't known yet.
-pub fn Entries.position(edit self, folder: Id, name: [u8]) -> Size {
+// Returns an entry's position in `items`.
+pub fn Entries.find(self, folder: Id, name: [u8]) -> Size? {
+  position_in(@buckets[@bucket_for(@hash(folder, name), folder, name)])
+}
+
+// Adds an entry as the base has it, unless it's here already. Returns its position.
+pub fn Entries.learn(edit self, folder: Id, name: [u8], stored: Id?) -> Size {
+  @find_or_add(folder, name, () => stored)
+}
+
+// The same, but it asks what the base has only if it needs to.
+pub fn Entries.find_or_add<E>(
+  edit self,
+  folder: Id,
+  name: [u8],
+  look_up: fn() -> Id? fails E,
+) -> Size {
   hash = @hash(folder, name)
+  at = @bucket_for(hash, folder, name)
+  if position_in(@buckets[at]) is some(position) { return position }
+
+  stored = look_up()
+  (position, name_start) = (@items.size, @names.size)
+  @buckets[at] = bucket(hash, position)
+  @names.extend(name)
+  @items.push(Entry { folder, stored, now: stored, name_start, name_end: @names.size })
+  if 2 * @items.size > @buckets.size { @grow() }
+  position
+}
+
+// Returns the bucket that has this entry, or else the empty one where it would go.
+fn Entries.bucket_for(self, hash: u64, folder: Id, name: [u8]) -> Int {
   var at = @first_bucket(hash)
-  while @buckets[at] != 0 {
-    if (@buckets[at] ^ hash) >> position_bits == 0 {
-      position = Size((@buckets[at] & position_mask) - 1)
-      if @items[position].folder == folder and @name(position) == name { return position }
+  while position_in(@buckets[at]) is some(position) {
+    if (@buckets[at] ^ hash) >> position_bits == 0
+        and @items[position].folder == folder
+        and @name(position) == name {
+      break
     }
 
     at = (at + 1) & (@buckets.size - 1)
   }
 
-  position = @items.size
-  @buckets[at] = bucket(hash, position)
-  @items.push(Entry { folder })
-  @names.extend(name)
-  @bounds.push(@names.size)
-  if 2 * @items.size > @buckets.size { @grow() }
-  position
+  at
 }
 
-// Returns what has this name now. It reads the base if it has to.
-pub fn Entries.id_at(edit self, edit forest: Forest, base: Pointer, position: Int) -> Id? {
-  if not @items[position].is_known { @learn(position, forest.get(base, @key(position))) }
-  @items[position].now
-}
+fn position_in(contents: u64) -> Size? { Size.of(Int(contents & position_mask) - 1) }
 
-pub fn Entries.set(edit self, position: Int, id: Id?) {
-  require @items[position].is_known
-
-  @items[position].now = id
-}
-
-// Reads these entries from the base, on all cores. None of them may be known yet.
-pub fn Entries.load(edit self, edit forest: Forest, base: Pointer, take positions: List<Size>) {
-  positions.sort_by_int(position => position)
-  positions.dedup()
-  @sort(edit positions)
-  values = forest.get_each(base, positions, position => @key(position))
-  for at, position in positions { @learn(position, values[at]) }
-}
+pub fn Entries.set(edit self, position: Int, id: Id?) { @items[position].now = id }
 
 // Returns the positions of the entries that differ from the base's, in the order of their keys.
 pub fn Entries.changed(self) -> List<Size> {
@@ -80,12 +82,6 @@ pub fn Entries.changed(self) -> List<Size> {
     if entry.now != entry.stored { positions.push(position) }
   }
 
-  @sort(edit positions)
-  positions
-}
-
-// Puts entries in the order of their keys.
-fn Entries.sort(self, edit positions: [Size]) {
   positions.sort_by_int(position => @items[position].folder.number)
   var start = 0
   for end in 1..=positions.size {
@@ -94,15 +90,8 @@ fn Entries.sort(self, edit positions: [Size]) {
       start = end
     }
   }
-}
 
-fn Entries.key(self, position: Int) -> List<u8> {
-  layout.entry_key(@items[position].folder, @name(position))
-}
-
-fn Entries.learn(edit self, position: Int, value: Value?) {
-  stored = value.map(found => layout.as_id(found))
-  @items[position] = Entry { folder: @items[position].folder, stored, now: stored, is_known: true }
+  positions
 }
 
 fn Entries.hash(self, folder: Id, name: [u8]) -> u64 { xxh.xxh64(name, @salt ^ u64(folder.number)) }
@@ -126,9 +115,10 @@ test "it gives the positions that a Map does" (slots: List<(u8, List<u8>)>) {
   for round in 0..40 {
     for (number, name) in slots {
       folder = number +% u8(round % 20)
-      position = entries.position(Id { number: folder }, name)
+      position = entries.learn(Id { number: folder }, name, none)
       expect position == plain.position_or_insert((folder, name), ())
       expect entries.name(position) == name
+        and entries.find(Id { number: folder }, name) == position
     }
   }
 }

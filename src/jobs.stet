@@ -11,12 +11,23 @@ const runs_per_core = 3
 pub fn cut<T: Any>(items: [T], limit: Int) -> List<[T]> {
   require limit > 0
 
-  if items.size <= 1 {
-    return if items.is_empty() { [] } else { [items] }
-  }
+  smallest = limit.ceil_div(smallest_share)
+  if items.size <= smallest { return runs_of(items, limit) }
+  runs_of(items, items.size.ceil_div(runs_per_core * cores.count()).clamp(smallest, limit))
+}
 
-  count = max(items.size.ceil_div(limit), runs_per_core * cores.count())
-  size = max(items.size.ceil_div(count), limit.ceil_div(smallest_share))
+// Cuts the items into one run for each core, for work that's partly done again in every job.
+// `limit` only says how few items aren't worth a job.
+pub fn cut_for_each_core<T: Any>(items: [T], limit: Int) -> List<[T]> {
+  require limit > 0
+
+  if items.size <= limit / smallest_share { return runs_of(items, limit) }
+  runs_of(items, items.size.ceil_div(cores.count()))
+}
+
+fn runs_of<T: Any>(items: [T], size: Int) -> List<[T]> {
+  require size > 0
+
   List.filled_by(items.size.ceil_div(size), number => items[number * size..].first_items(size))
 }
 

@@ -113,14 +113,17 @@ pub fn Forest.get(edit self, root: Pointer, key: [u8]) -> Value? {
   }
 }
 
-// Returns the value of each item's key. The keys have to be in order.
-pub fn Forest.get_each<T: Any>(
-  edit self,
-  root: Pointer,
-  items: [T],
-  key_of: concurrent fn(T) -> List<u8>,
-) -> List<Value?> {
-  @map(items, (edit reader, job) => reader.get_each(root, job.map(key_of)))
+// Reads the levels above the leaves, from the top down, while each has at most this many nodes.
+pub fn Forest.load_upper_levels(edit self, root: Pointer, most_nodes: Int) {
+  var pointers: List<Pointer> = [root]
+  for _ in 1..@level_of(root) {
+    parents = pointers.map(pointer => @load(pointer))
+    if parents.sum(id => @node(id).size()) > most_nodes { return }
+
+    pointers = parents.flat_map(id => List.filled_by(@node(id).size(), at => @node(id).child(at)))
+    missing = pointers.filter(pointer => @cache.find(pointer) is none)
+    _ = @map(missing, (edit reader, job) => reader.fetch(job))
+  }
 }
 
 // Returns the items from `low` up to but not including `high`, or just the first `limit` of them.

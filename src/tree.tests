@@ -18,7 +18,8 @@ test "every version of a tree goes on agreeing with a plain array" (
   }
 
   for version in versions {
-    expect forest.get_each(version.root, List.filled_by(key_count, at => at), key_of)
+    keys = List.filled_by(key_count, key_of)
+    expect forest.map(keys, (edit reader, job) => reader.get_each(version.root, job))
       == version.numbers.map(value_of)
     for at, number in version.numbers {
       expect forest.get(version.root, key_of(at)) == value_of(number)
