@@ -15,94 +15,104 @@ BadLine is Shown {
   fn text(self) -> Text { "line {@line_number}: {@problem}" }
 }
 
-// Lines of a script that haven't been run yet. `done` counts those before them.
-type Lines { bytes: List<u8> = [], spans: List<Span> = [], done: Int = 0 }
-
-data Span { line_number: Int, start: Size, end: Size }
-
-// The operations of some lines, each with its line's number, up to any line that can't be read.
+// The operations of some lines, up to any line that can't be read. Its line numbers count from the
+// first of those lines, and there's one for each operation.
 data Parsed {
   operations: List<Operation> = [],
   line_numbers: List<Int> = [],
-  mistake: BadLine? = none,
+  line_count: Int = 0,
+  problem: Text? = none,
 }
 
-const lines_per_job = 128
+const byte_order_mark: [u8; 3] = [0xef, 0xbb, 0xbf]
+const bytes_per_job = 1 << 17
 
 // If the script `is_typed`, each line is run at once, so that a mistake is reported at once.
 pub fn run_script(edit volume: Volume, take input: io.Reader, is_typed: Bool) {
-  var draft = volume.draft(volume.head.working), lines = Lines {}
-  input.each_line(line => {
-    lines.add(line)
-    if is_typed or lines.is_full() { run(edit draft, edit volume.forest, lines.parse()) }
-  }) catch e {
+  var draft = volume.draft(volume.head.working), lines_done = 0, is_last = false
+  while not is_last {
+    wanted = input.buffered().size
+      + if is_typed { 1 } else { max(batch_bytes, input.buffered().size) }
+    var failure: io.Error? = none
+    is_last = (input.fill(wanted) < wanted) catch io.Error(error) {
+      failure = error
+      false
+    }
+
     // A bad line is reported before a failure to read the ones after it.
-    run(edit draft, edit volume.forest, lines.parse())
-    fail e
+    bytes = input.buffered()
+    end = if is_last { bytes.size } else { (bytes.find_last('\n') else -1) + 1 }
+    start = if lines_done == 0 and bytes[..end].starts_with(byte_order_mark) { 3 } else { 0 }
+    lines_done += run(edit draft, edit volume.forest, parse_all(bytes[start..end]), lines_done)
+    if failure is some(error) { fail error }
+    input.skip(end)
   }
 
-  run(edit draft, edit volume.forest, lines.parse())
   root = volume.keep(draft)
   volume.set_working(root)
 }
 
-fn Lines.add(edit self, line: [u8]) {
-  start = @bytes.size
-  @bytes.extend(line)
-  @spans.push(Span { line_number: @done + @spans.size + 1, start, end: @bytes.size })
-}
-
-fn Lines.is_full(self) -> Bool {
-  @spans.size >= batch_operations or @bytes.size >= batch_bytes
-}
-
-// Parses the lines on all cores, and drops them.
-fn Lines.parse(edit self) -> Parsed {
-  var all = Parsed {}
-  for part in take jobs.map(jobs.cut(@spans, lines_per_job), spans => parse(@bytes, spans)) {
-    if all.mistake is not none { break }
-    all.operations.append(part.operations)
-    all.line_numbers.append(part.line_numbers)
-    all.mistake = part.mistake
+// Parses whole lines, on all cores.
+fn parse_all(bytes: [u8]) -> Parsed {
+  var pieces = List<[u8]>(), start = 0, reached = 0
+  for run in jobs.cut(bytes, bytes_per_job) {
+    reached += run.size
+    if reached <= start { continue }
+    end = min(reached + bytes[reached - 1..].find_or_end('\n'), bytes.size)
+    pieces.push(bytes[start..end])
+    start = end
   }
 
-  @done += @spans.size
-  @bytes.clear()
-  @spans.clear()
+  var all = Parsed {}
+  for part in take jobs.map(pieces, parse) {
+    all.operations.append(part.operations)
+    for number in part.line_numbers { all.line_numbers.push(all.line_count + number) }
+    all.line_count += part.line_count
+    all.problem = part.problem
+    if all.problem is not none { break }
+  }
+
   all
 }
 
 // What a line creates gets its serial number later, since that depends on the lines before.
-fn parse(bytes: [u8], spans: [Span]) -> Parsed {
+fn parse(bytes: [u8]) -> Parsed {
   var parsed = Parsed {}
-  for Span { line_number, start, end } in spans {
-    operations = script.parse_line(bytes[start..end], kind => Id { number: Int(kind) }) catch e {
-      problem = match e {
+  for line in bytes.lines() {
+    parsed.line_count += 1
+    operations = script.parse_line(line, kind => Id { number: Int(kind) }) catch e {
+      parsed.problem = match e {
         BadWord(word) => word.message
         Mistake(mistake) => mistake.message
       }
 
-      parsed.mistake = BadLine { line_number, problem }
       return parsed
     }
 
-    parsed.line_numbers.grow_by(operations.size, line_number)
+    parsed.line_numbers.grow_by(operations.size, parsed.line_count)
     parsed.operations.append(operations)
   }
 
   parsed
 }
 
-fn run(edit draft: Draft, edit forest: Forest, take parsed: Parsed) {
+// Returns the number of lines.
+fn run(edit draft: Draft, edit forest: Forest, take parsed: Parsed, lines_done: Int) -> Int {
   numbered = give_serials(edit parsed.operations, draft.next_serial)
   applied_before = draft.applied
-  draft.apply(edit forest, parsed.operations[..numbered]) catch Refusal(refusal) {
-    line_number = parsed.line_numbers[draft.applied - applied_before]
-    fail BadLine { line_number, problem: "{refusal}" }
+  for batch in parsed.operations[..numbered].chunks(batch_operations) {
+    draft.apply(edit forest, batch) catch Refusal(refusal) {
+      line_number = lines_done + parsed.line_numbers[draft.applied - applied_before]
+      fail BadLine { line_number, problem: "{refusal}" }
+    }
   }
 
   if numbered < parsed.operations.size { fail OutOfIds {} }
-  if parsed.mistake is some(mistake) { fail mistake }
+  if parsed.problem is some(problem) {
+    fail BadLine { line_number: lines_done + parsed.line_count, problem }
+  }
+
+  parsed.line_count
 }
 
 // Numbers what the operations create. Returns how many of them come before the ids run out.

@@ -89,15 +89,23 @@ test "a script with a bad line changes nothing" with scenarios {
   })
 }
 
+test "a script may have a byte order mark, CR LF, or no end to its last line" with scenarios {
+  with_tool(() => {
+    _ = carry("init v")
+    _ = carry("edit v", concat([[0xef, 0xbb, 0xbf], "create a 1\r\n\r\ncreate b 2\r"]))
+    expect carry("list v") == "#1 file 1 a\n#2 file 2 b\n"
+  })
+}
+
 test "the first bad line of a long script is the one that's reported" with scenarios {
   set_time_limit(120s)
   with_tool(() => {
     create_home()
-    start = "\n".repeat(each(4095, 4200)) + "create new text\n"
+    start = "resize plan 1\n".repeat(each(1000, 4200)) + "create new text\n"
     line = start.count("\n") + 1
-    expect run_command("edit home", "{start}mkdir new\n{"\n".repeat(300)}copy a b")
+    expect run_command("edit home", "{start}mkdir new\n{"\n".repeat(20_000)}copy a b")
       == refusal("line {line}: new: that name is taken")
-    expect run_command("edit home", "{start}move a\n{"\n".repeat(300)}mkdir new\n\"")
+    expect run_command("edit home", "{start}move a\n{"\n".repeat(20_000)}mkdir new\n\"")
       == refusal("line {line}: that's the wrong number of words for this operation")
   })
 }

@@ -35,3 +35,10 @@ cmp away before
 for n in 1 2 3 4 5 6 7 8; do echo "create parallel$n $n" | carry edit home & done
 wait
 test "$(carry list home | grep -c parallel)" = 8
+
+# A line may be longer than a batch, and lines are counted across batches.
+{ printf 'create long '; head -c 9000000 /dev/zero | tr '\0' x; printf '\n\nremove long\n'; } > long
+carry edit home long
+cat long long long | carry edit home
+echo 'remove long' >> long
+carry edit home long 2>&1 | grep -q "line 4: long: there's no such file"
