@@ -15,12 +15,12 @@ import ./tree { Forest }
 
 pub data Summary { subtrees_skipped: Int, temporary_names: Int }
 
-type BlockLength = Int where 0 <= it <= block_size
+type BlockLength = u16
 
 // What one key says about a file's contents. A block's lengths are 0 in a tree that lacks it.
 type Note =
   | deleted
-  | size(before: Size, after: Size)
+  | size(after: Size, has_grown: Bool)
   | block(index: Size, before: BlockLength, after: BlockLength)
 
 // The differences in one range of keys.
@@ -39,12 +39,11 @@ pub fn each_operation<E>(
 ) -> Summary {
   (parts, subtrees_skipped) =
     compare.differences(edit forest, before, after, Changes {}, Changes.note)
-  var names = List<NameChange>(), pieces = Pieces {}
-  names.reserve_exact(parts.sum(part => part.names.size))
+  var names = List<List<NameChange>>(), pieces = Pieces {}
   pieces.items.reserve_exact(parts.sum(part => part.contents.size))
   for part in take parts {
     for (id, note) in part.contents { pieces.add(id, note) }
-    names.append(part.names)
+    if not part.names.is_empty() { names.push(take part.names) }
   }
 
   pieces.end_file()
@@ -76,7 +75,7 @@ fn Changes.note(edit self, key: [u8], was: Value?, now: Value?) {
       if now is none {
         @contents.push((id, :deleted))
       } else if id.kind() != :folder and size != size_before {
-        @contents.push((id, :size(size_before, size)))
+        @contents.push((id, :size(size, size > size_before)))
       }
     }
     :name(slot) => @names.push(NameChange { id, slot, is_added: now is not none })
@@ -85,10 +84,11 @@ fn Changes.note(edit self, key: [u8], was: Value?, now: Value?) {
   }
 }
 
-fn length_of(block: Value?) -> BlockLength { layout.as_block(block)?.size else 0 }
+fn length_of(block: Value?) -> BlockLength { u16(layout.as_block(block)?.size else 0) }
 
 // Turns notes into pieces. Each file's notes are together, and the one about its Record is first.
 // - `size`: the latest file's new size if that has changed, and 0 if it has been deleted.
+// - `has_grown`: whether that's larger than it was.
 // - `needs_resize`: whether its pieces so far leave it with the wrong size.
 type Pieces {
   items: List<Piece> = [],
@@ -106,13 +106,13 @@ fn Pieces.add(edit self, id: Id, note: Note) {
 
   match note {
     :deleted => @size = 0
-    :size(before, after) => (@size, @has_grown, @needs_resize) = (after, after > before, true)
+    :size(after, has_grown) => (@size, @has_grown, @needs_resize) = (after, has_grown, true)
     :block(index, before, after) => {
       var length = max(before, after)
       if @size is some(size) {
         // What lies past the new size is left for the resize to drop.
         if index * block_size >= size { return }
-        length = min(length, size - index * block_size)
+        length = u16(min(Int(length), size - index * block_size))
 
         // If a file has grown and its last byte isn't zero, writing that byte gives it its size.
         if @has_grown and index * block_size + after == size { @needs_resize = false }
@@ -132,11 +132,16 @@ fn plan_names(
   edit forest: Forest,
   before: Pointer,
   after: Pointer,
-  take changes: List<NameChange>,
+  take changes: List<List<NameChange>>,
 ) -> Plan {
   var places = Places.new(), ids = List<Id>()
-  for change in changes { ids.extend([change.id, change.slot.folder]) }
-  places.load(edit forest, before, ids)
+  if before.size > 0 {
+    for part in changes {
+      for change in part { ids.extend([change.id, change.slot.folder]) }
+    }
+
+    places.load(edit forest, before, ids)
+  }
 
   var reserved_names = Set<Text>()
   if not changes.is_empty() {

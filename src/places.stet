@@ -20,8 +20,6 @@ pub fn Places.new() -> Places {
 // Puts each object at its first name in the tree, if it has one, and adds any folders above that
 // are lacking. All the objects go up a folder at a time, so that all cores can read the tree.
 pub fn Places.load(edit self, edit forest: Forest, root: Pointer, take ids: List<Id>) {
-  if root.size == 0 { return }
-
   var loaded = List<Int>()
   ids.retain(id => id != layout.root)
   while not ids.is_empty() {

@@ -21,16 +21,7 @@ type StepId = index of Plan.steps
 
 // A step with both slots is a move. With just `from` it's a removal, and with just `to` it's a
 // link, or a creation if the object has no name yet.
-// - `waiters`: the steps to try again when this one runs or is parked.
-// - `search`: the latest search for a circle that passed it.
-type Step {
-  id: Id,
-  from: Slot?,
-  to: Slot?,
-  state: State = :queued,
-  waiters: List<StepId> = [],
-  search: Int = 0,
-}
+type Step { id: Id, from: Slot?, to: Slot?, state: State = :queued }
 
 type State = queued | waiting | done
 
@@ -38,6 +29,8 @@ type State = queued | waiting | done
 // - `holders`: for each old name that's still in use, the step that gives it up.
 // - `leavers`: for each folder, the steps that take something out of it.
 // - `folder_steps`: each folder's own step.
+// - `waiters`: the steps to try again when a step runs or is parked.
+// - `searches`: the latest search for a circle that passed a step.
 // - `suspects`: where to look for a circle, starting from the last.
 pub type Plan {
   pub readonly parked_count: Int = 0,
@@ -47,37 +40,44 @@ pub type Plan {
   holders: Map<Slot, StepId> = Map(),
   leavers: Map<Id, List<StepId>> = Map(),
   folder_steps: Map<Id, StepId> = Map(),
+  waiters: Map<StepId, List<StepId>> = Map(),
+  searches: Map<StepId, Int> = Map(),
   suspects: List<StepId> = [],
   reserved_names: Set<Text>,
   last_temporary: Int = 0,
 }
 
-// Each object's changes have to be together. `places` has to locate, in the starting snapshot, each
-// object and folder that they mention and that exists there. No temporary name will be one of the
-// `reserved_names`.
+// The changes come in parts, with each object's one after another. `places` has to locate, in the
+// starting snapshot, each object and folder that they mention and that exists there. No temporary
+// name will be one of the `reserved_names`.
 pub fn Plan.new(
-  take changes: List<NameChange>,
+  take changes: List<List<NameChange>>,
   take places: Places,
   take reserved_names: Set<Text>,
 ) -> Plan {
   var plan = Plan { places, reserved_names }
-  plan.steps.reserve_exact(changes.size)
+  plan.steps.reserve_exact(changes.sum(part => part.size))
 
   // An object's first step has its first old name and its first new one, and so on.
-  var first_step = 0, removed = 0, added = 0
-  for change in take changes {
-    if plan.steps.last()?.id != change.id { (first_step, removed, added) = (plan.steps.size, 0, 0) }
-    at = first_step + if change.is_added { added } else { removed }
-    if at == plan.steps.size {
-      plan.steps.push(Step { id: change.id, from: none, to: none })
-    }
+  var next_from = 0, next_to = 0
+  for part in take changes {
+    for change in take part {
+      if plan.steps.last()?.id != change.id {
+        (next_from, next_to) = (plan.steps.size, plan.steps.size)
+      }
 
-    if change.is_added {
-      plan.steps[at].to = take change.slot
-      added += 1
-    } else {
-      plan.steps[at].from = take change.slot
-      removed += 1
+      at = if change.is_added { next_to } else { next_from }
+      if at == plan.steps.size {
+        plan.steps.push(Step { id: change.id, from: none, to: none })
+      }
+
+      if change.is_added {
+        plan.steps[at].to = take change.slot
+        next_to += 1
+      } else {
+        plan.steps[at].from = take change.slot
+        next_from += 1
+      }
     }
   }
 
@@ -105,7 +105,7 @@ pub fn Plan.next(edit self) -> Operation? {
     if blockers.is_empty() { return @run(step) }
 
     @steps[step].state = :waiting
-    for blocker in blockers { @steps[blocker].waiters.push(step) }
+    for blocker in blockers { @waiters.get_or_insert(blocker, []).push(step) }
   }
 
   while @suspects.pop() is some(suspect) {
@@ -154,8 +154,7 @@ fn Plan.next_leaver(edit self, folder: Id) -> StepId? {
 fn Plan.holder_in_circle(edit self, start: StepId) -> StepId {
   search = @parked_count + 1
   var step = start
-  while @steps[step].search != search {
-    @steps[step].search = search
+  while @searches.put(step, search) != search {
     @suspects.push(step)
     step = @blockers(step)[0]
   }
@@ -212,7 +211,7 @@ fn Plan.vacate(edit self, step: StepId) -> Slot {
 }
 
 fn Plan.wake_waiters(edit self, step: StepId) {
-  for waiter in replace(edit @steps[step].waiters, []) {
+  for waiter in @waiters.swap_remove(step) else [] {
     if @steps[waiter].state == :waiting {
       @steps[waiter].state = :queued
       @queue.push_back(waiter)

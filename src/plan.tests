@@ -80,7 +80,7 @@ fn plan_between(before: World, after: World) -> Plan {
 
   changes.sort_by(change => change.id.number)
   reserved = Set.of((before.names.keys() + after.names.keys()).map(slot => slot.name))
-  Plan.new(changes, places, reserved)
+  Plan.new([changes], places, reserved)
 }
 
 // Checks each operation of a plan and its result, and returns how many temporary names it used.
