@@ -38,6 +38,14 @@ pub fn Patches.write(edit self, id: Id, offset: Size, bytes: [u8]) {
   }
 }
 
+// Whether any block of the file from `first` up to `end` has a patch.
+fn Patches.has_any(self, id: Id, first: Size, end: Size) -> Bool {
+  (low, high) = @reach.get(id) else return false
+  low < end
+    and first <= high
+    and @items.any(patch => patch.key.0 == id.number and first <= patch.key.1 < end)
+}
+
 // `changed` has the blocks that differ from those in `base`.
 pub type Contents {
   base: Pointer,
@@ -63,10 +71,7 @@ pub fn Contents.zero(
   (first, after) = (whole_start / block_size, whole_end / block_size)
   if first < after {
     // An earlier patch mustn't land on a block after it has been dropped.
-    if patches.reach.get(id) is some((low, high)) and low < after and first <= high {
-      @store(edit forest, edit patches)
-    }
-
+    if patches.has_any(id, first, after) { @store(edit forest, edit patches) }
     @drop_blocks(edit forest, id, first, after)
   }
 

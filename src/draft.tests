@@ -110,6 +110,17 @@ test "many writes to a block store it once, and writing the same bytes again sto
   expect forest.store.end < block_size + 500
 }
 
+test "a block that's dropped in a batch loses the writes before, and keeps those after" {
+  var forest = tall_forest()
+  base =
+    applied(edit forest, tree.empty, [:create("f", id(1, :file)), :write("f", 4096, "old".bytes)])
+  (before, after) =
+    (Operation.write("f", 4100, "lost".bytes), Operation.write("f", 4097, "new".bytes))
+  dropped = applied(edit forest, base, [before, :resize("f", 0), after])
+  expect dropped.digest
+    == applied(edit forest, tree.empty, [:create("f", id(1, :file)), after]).digest
+}
+
 // A stream can hold any numbers at all.
 test "any offsets and sizes are applied or refused" (
   steps: List<(u8, Size, Size)>,

@@ -26,6 +26,7 @@ data Parsed {
 
 const byte_order_mark: [u8; 3] = [0xef, 0xbb, 0xbf]
 const bytes_per_job = 1 << 17
+const sample_size = 1 << 15
 
 // If the script `is_typed`, each line is run at once, so that a mistake is reported at once.
 pub fn run_script(edit volume: Volume, take input: io.Reader, is_typed: Bool) {
@@ -42,8 +43,14 @@ pub fn run_script(edit volume: Volume, take input: io.Reader, is_typed: Bool) {
     // A bad line is reported before a failure to read the ones after it.
     bytes = input.buffered()
     end = if is_last { bytes.size } else { (bytes.find_last('\n') else -1) + 1 }
-    start = if lines_done == 0 and bytes[..end].starts_with(byte_order_mark) { 3 } else { 0 }
-    lines_done += run(edit draft, edit volume.forest, parse_all(bytes[start..end]), lines_done)
+    var rest = bytes[..end]
+    if lines_done == 0 { rest = rest.strip_prefix(byte_order_mark) else rest }
+    while not rest.is_empty() {
+      lines = next_batch(rest)
+      lines_done += run(edit draft, edit volume.forest, parse_all(lines), lines_done)
+      rest = rest[lines.size..]
+    }
+
     if failure is some(error) { fail error }
     input.skip(end)
   }
@@ -52,13 +59,24 @@ pub fn run_script(edit volume: Volume, take input: io.Reader, is_typed: Bool) {
   volume.set_working(root)
 }
 
+// Returns the first lines. If they're short there may be far too many to hold as operations, so it
+// judges from a sample how many bytes make a batch.
+fn next_batch(bytes: [u8]) -> [u8] {
+  sample = bytes.first_items(sample_size)
+  size = sample_size * batch_operations / max(sample.count(byte => byte == '\n'), 1)
+  if size >= bytes.size { bytes } else { bytes[..line_end(bytes, size)] }
+}
+
+// Returns where the line that has this byte ends.
+fn line_end(bytes: [u8], at: Int) -> Int { min(at + bytes[at..].find_or_end('\n') + 1, bytes.size) }
+
 // Parses whole lines, on all cores.
 fn parse_all(bytes: [u8]) -> Parsed {
   var pieces = List<[u8]>(), start = 0, reached = 0
   for run in jobs.cut(bytes, bytes_per_job) {
     reached += run.size
     if reached <= start { continue }
-    end = min(reached + bytes[reached - 1..].find_or_end('\n'), bytes.size)
+    end = line_end(bytes, reached - 1)
     pieces.push(bytes[start..end])
     start = end
   }
