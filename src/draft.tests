@@ -2,7 +2,8 @@ import random
 import system { FakeDisk }
 import ./listing
 import ./model { Model, seen_in }
-import ./tree
+import ./store { Digest, Store }
+import ./tree { Scale }
 import ./tree_samples { tall_forest }
 
 with Fs, Disk, FileInfo, FileControl = FakeDisk.new()
@@ -119,6 +120,29 @@ test "a block that's dropped in a batch loses the writes before, and keeps those
   dropped = applied(edit forest, base, [before, :resize("f", 0), after])
   expect dropped.digest
     == applied(edit forest, tree.empty, [:create("f", id(1, :file)), after]).digest
+}
+
+// Returns the new root's digest, or none if the operations run into damage.
+fn after_damage(end: Size, base: Pointer, batches: [[Operation]]) -> Digest? {
+  var forest = Forest.new(Store.new(io.open_to_write("trees"), end), Scale { bits: 1, job_size: 3 })
+  var draft = Draft.new(base)
+  {
+    for batch in batches { draft.apply(edit forest, batch) }
+    some(draft.finish(edit forest).digest)
+  } catch Damaged(_) {
+    none
+  }
+}
+
+test "damage that only looking ahead would meet stops no change" (position: u16) {
+  var forest = tall_forest()
+  files = List.filled_by(30, at => Operation.create("f{at}", id(at + 1, :file)))
+  base = applied(edit forest, tree.empty, files)
+  end = forest.store.end
+  Fs.files["trees"][Int(position) % end] ^= 1
+
+  moves = [Operation.move("f1", "g"), :move("g", "f1")].repeat(10) + [:remove("f2")]
+  expect after_damage(end, base, [moves[..]]) == after_damage(end, base, moves.chunks(1).list())
 }
 
 // A stream can hold any numbers at all.

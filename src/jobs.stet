@@ -52,6 +52,8 @@ pub fn fold<T: Any, S: Owned, R: Copy + Owned, E: Copy>(
 }
 
 test "the runs have every item, and none is too long" (items: List<u8>, limit: u8) {
+  expect cut_for_each_core(items, Int(limit) + 1).flat_map(run => copy run) == items
+
   runs = cut(items, Int(limit) + 1)
   expect runs.flat_map(run => copy run) == items
   expect runs.all(run => 0 < run.size <= Int(limit) + 1)

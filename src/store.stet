@@ -109,6 +109,15 @@ pub fn Blocks.of(blocks: [[u8]]) -> Blocks {
 
 // Returns blocks whose digests are the hashes of all their bytes.
 pub fn Store.read_each(self, pointers: [Pointer]) -> Blocks {
+  // The check is never skipped. That `of_each` gives SHA-256 is only tested.
+  claim if succeeds {
+    any digests.of_each(hashed) returned found {
+      every at in 0..pointers.size {
+        hashed[at] == result.block(at) and found[at] == pointers[at].digest
+      }
+    }
+  }
+
   tested claim if succeeds {
     every at in 0..pointers.size { sha256.sha256(result.block(at)) == pointers[at].digest }
   }

@@ -148,8 +148,9 @@ fn Run.rewrite(
 ) -> (List<u8>, List<Update>) {
   touched = @touched_nodes(edit reader, root, level)
   room = touched.sum(each => reader.node(each.id).block_size()) + 64 * @values.size
-  var writer = Writer.new(level, room), above = List<Update>(), next = 0
+  var writer = Writer.new(level, room), removals = List<Update>(), next = 0
   for position, Touched { id, update_count } in touched {
+    // Of its entries, those from `done` up to `end` are in this run's range and still to be copied.
     old_node = reader.node(id)
     var done = if position == 0 and not @is_first { old_node.seek(@key(0)).index } else { 0 }
     end = if position == touched.size - 1 and @end is some(key) {
@@ -159,9 +160,10 @@ fn Run.rewrite(
     }
 
     if done == 0 and end > 0 {
-      above.push(Update { key: old_node.first_key(), value: none })
+      removals.push(Update { key: old_node.first_key(), value: none })
     }
 
+    // Each pass copies the entries before an update, and the last pass copies those that are left.
     for index in next..=next + update_count {
       is_update = index < next + update_count
       place = if is_update and done < end {
@@ -187,9 +189,9 @@ fn Run.rewrite(
 
   (blocks, written) = writer.finish()
   var updates = written.map(item => Update { key: item.key, value: item.value })
-  updates.append(above)
+  updates.append(removals)
 
-  // The sort is stable, so a key that's both removed and set is set.
+  // The sort is stable and the first of equal keys stays, so one that's also removed is set.
   updates.sort_by(each => each.key[..])
   updates.dedup_by(each => each.key[..])
   (blocks, updates)
