@@ -33,6 +33,8 @@
 - A stream without `--from` starts from an empty tree.
 - Using a snapshot's name again is refused, unless it's for the same tree. Snapshots are listed by name.
 - `restore` needs `--discard` if the working tree isn't empty and is in no snapshot.
+- A script or a stream is read about 4 MB ahead, so a mistake that comes down a slow pipe is reported
+  only once that much has come, or the pipe has ended. A line typed at a terminal is run at once.
 - Snapshots can't be deleted, and a volume's file never shrinks.
 - Commands that change a volume wait for each other, and those that read it wait for nobody.
 - Checksums and digests catch accidents. A stream isn't signed, and a volume is trusted not to be forged.

@@ -73,13 +73,30 @@ A script has one operation on each line: `mkdir PATH`, `create PATH [TEXT]`, `sy
 - A snapshot is a copy-on-write tree (src/tree.stet), keyed by files' ids and not their paths
   (src/layout.stet). Its shape depends only on its keys, so the same snapshot has the same SHA-256
   digest on every machine. A stream names the digests of its start and its end.
-- src/compare.stet walks two trees together, and opens only blocks that one of them lacks.
+- src/compare.stet goes down two trees a level at a time, and opens only blocks that one of them lacks.
 - src/plan.stet orders the moves. When those that are left wait for each other in a circle, it parks
   one under a temporary name.
+- Operations are applied in batches. Following their paths (src/look_ahead.stet), patching blocks
+  (src/contents.stet) and rewriting the tree (src/updating.stet) are each cut into jobs for all cores,
+  and a job hashes its blocks side by side (src/digests.stet).
 
-On a volume of a million files, swapping two folders of 1,000 and changing a byte reads 32 of its
-130,000 tree blocks and makes a 162-byte stream, in about 10 ms. Sending or receiving the whole
-volume takes 3 s and up to 1 GB of memory, and a 1 GB file takes 2.5 s and 70 MB.
+## How fast it is
+
+These times are for a volume of 200,000 files and 1 GB, on four cores with AVX-512, with the volume
+in the system's cache. A day's changes are scattered over the whole volume.
+
+| | `edit` | `send` | `receive` | Peak memory |
+|-|-|-|-|-|
+| The whole volume | 2.5 s, and 0.4 s to `put` 200 MB | 2.1 s | 2.4 s | 120 MB |
+| A day of 1,000 changes | 46 ms | 40 ms | 44 ms | 26 MB |
+| A day of 30,000 changes | 0.55 s | 0.28 s | 0.42 s | 103 MB |
+
+A tiny command takes 3 to 6 ms. `STET_CORES` limits the number of cores. To time a build:
+
+```sh
+python3 bench/make_load.py tmp/load
+python3 bench/time_load.py tmp/carry tmp/load tmp/work
+```
 
 ## How sure it is
 
@@ -93,13 +110,17 @@ Proved:
 
 Checked on every call, with a proof that the check isn't skipped:
 - `receive` keeps a result only if it has the digest that the sender promised.
-- The function that reads a block of contents returns it only if it matches its digest.
+- The function that reads blocks of contents returns them only if hashing them gave their digests.
+  That the vector code for this computes SHA-256 is only tested.
 
 Only tested:
 - A replay gives the same names, links and bytes as a plain model, on random histories. The order of
   moves is also tried between all pairs of small trees, with temporary names only when it's stuck.
 - Moving, linking and removing send no contents.
 - Equal trees have equal digests, and different ones don't. Damaged tree blocks are reported.
+- The fast code agrees with plain versions of the tree's format, the comparison, the changed ranges
+  and the reading of quoted words. On 20 days of a small load, every stream, report and digest is the
+  one that the program gave before it was tuned.
 - The comparison reads no shared block below the two roots, and a small change to 200,000 files
   stays small to send and to store.
 - A refused or damaged stream leaves the volume's file as it was. A kill, a power cut or a failing
