@@ -77,8 +77,8 @@ A script has one operation on each line: `mkdir PATH`, `create PATH [TEXT]`, `sy
 - src/plan.stet orders the moves. When those that are left wait for each other in a circle, it parks
   one under a temporary name.
 - Operations are applied in batches. Following their paths (src/look_ahead.stet), patching blocks
-  (src/contents.stet) and rewriting the tree (src/updating.stet) are each cut into jobs for all cores,
-  and a job hashes its blocks side by side (src/digests.stet).
+  (src/contents.stet) and rewriting the tree (src/updating.stet) are each cut into jobs for all
+  cores. A job hashes its blocks side by side, where that's quicker (src/digests.stet).
 
 ## How fast it is
 

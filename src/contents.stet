@@ -139,7 +139,10 @@ fn Contents.patch_blocks(
   }
 
   var changed = List<(BlockKey, Pointer?)>(), kept: Size = 0
-  found = digests.of_each(List.filled_by(by_block.size, at => bytes[bounds[at]..bounds[at + 1]]))
+  found = digests.of_each(
+    List.filled_by(by_block.size, at => bytes[bounds[at]..bounds[at + 1]]),
+    reader.store.method(),
+  )
   for at, digest in found {
     (key, size) = (by_block[at][0].key, bounds[at + 1] - bounds[at])
     if size == 0 {

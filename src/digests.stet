@@ -1,8 +1,6 @@
 // SHA-256 of many blocks at once. With AVX-512 it hashes 16 side by side, one in each lane of a
 // vector, which is twice as fast as the processor's SHA instructions are on one block at a time.
-import chip { Chip }
 import sha256
-import cpu/simd512
 
 pub type Digest = [u8; 32]
 
@@ -17,13 +15,37 @@ type Row = [u32; lane_count]
 
 type Chunk = [u8; chunk_size]
 
+// Both give the same digests. Without AVX-512, the lanes can be several times slower.
+pub type Method = singly | in_lanes
+
 // Returns the digest of each block.
-pub fn of_each(blocks: [[u8]]) -> List<Digest> {
-  if blocks.size >= fewest_busy_lanes and Chip.vector_width() is :bytes64 {
+pub fn of_each(blocks: [[u8]], method: Method) -> List<Digest> {
+  if method == :in_lanes and blocks.size >= fewest_busy_lanes {
     side_by_side(blocks)
   } else {
     one_by_one(blocks)
   }
+}
+
+// Times both methods on this processor, which takes about 0.1 ms. The wide instructions start
+// slowly, so the lanes get several tries.
+pub fn quickest_method() -> Method {
+  var bytes = List.filled(1024, u8(0)), singly = forever, in_lanes = forever
+  for tries in 1..=6 {
+    singly = min(singly, time_taken(edit bytes, :singly))
+    in_lanes = min(in_lanes, time_taken(edit bytes, :in_lanes))
+    if tries > 1 and in_lanes <= singly { return :in_lanes }
+  }
+
+  :singly
+}
+
+// It keeps part of each digest in `bytes`, so that the work can't be left out.
+fn time_taken(edit bytes: List<u8>, method: Method) -> Duration {
+  start = Clock.monotonic()
+  found = of_each(List.filled_by(lane_count, lane => bytes[lane..]), method)
+  for lane, digest in found { bytes[lane] = digest[0] }
+  Clock.monotonic() - start
 }
 
 fn one_by_one(blocks: [[u8]]) -> List<Digest> { blocks.map(block => sha256.sha256(block)) }
@@ -54,8 +76,6 @@ fn chunk_count(block: [u8]) -> Int { (block.size + 9).ceil_div(chunk_size) }
 
 // Each lane takes the last of the `waiting` blocks whenever it's free.
 simd fn hash_in_lanes(blocks: [[u8]], edit waiting: List<Int>, edit digests: [Digest]) {
-  simd512.enable()
-
   var state = [[u32(0); lane_count]; 8], chunks = [[u8(0); chunk_size]; lane_count]
 
   // For each lane: its block or -1, how far it has read, and where the block's padding ends.
@@ -194,7 +214,7 @@ test "blocks of every size up to three chunks, and one far longer" {
   var blocks = List.filled_by(3 * chunk_size, size => bytes[size..2 * size])
   blocks.push(bytes)
   expect side_by_side(blocks) == one_by_one(blocks)
-  expect of_each(blocks) == one_by_one(blocks)
+  expect of_each(blocks, each(Method.all)) == one_by_one(blocks)
 }
 
 test "any blocks" (pieces: List<List<u8>>, copies: u8) {

@@ -48,6 +48,7 @@ pub fn read<E>(edit forest: Forest, root: Pointer, id: Id, add: fn([u8]) fails E
   size = record(edit forest, root, id).size
   blocks =
     forest.scan(root, layout.block_key(id, 0), layout.block_key(id, size.ceil_div(block_size)))
+  forest.store.prepare_for(blocks.size.ceil_div(forest.scale.blocks_per_job))
   var done = 0
   for items in blocks.chunks(forest.scale.blocks_per_job) {
     stored = forest.store.read_each(items.filter_map(item => layout.as_block(item.value)))

@@ -275,9 +275,9 @@ pub fn Writer.close(edit self) {
 }
 
 // Returns the blocks, and an item for each node, whose address counts from the blocks' start.
-pub fn Writer.finish(take self) -> (List<u8>, List<Item>) {
+pub fn Writer.finish(take self, method: digests.Method) -> (List<u8>, List<Item>) {
   @close()
-  found = digests.of_each(@closed.map(each => @blocks[each.start + 4..each.body_end]))
+  found = digests.of_each(@closed.map(each => @blocks[each.start + 4..each.body_end]), method)
   var items = List<Item>()
   for each in take @closed {
     pointer = Pointer {
@@ -303,8 +303,9 @@ pub fn Shelf.with_empty_node() -> Shelf {
 }
 
 // Fails unless each block is a node that has its pointer's digest.
-pub fn Shelf.of(take blocks: Blocks, pointers: [Pointer]) -> Shelf {
-  found = digests.of_each(List.filled_by(pointers.size, at => body_of(blocks.block(at)) else []))
+pub fn Shelf.of(take blocks: Blocks, pointers: [Pointer], method: digests.Method) -> Shelf {
+  found =
+    digests.of_each(List.filled_by(pointers.size, at => body_of(blocks.block(at)) else []), method)
   var firsts: List<Size> = [0], starts = List<u32>(), leads = List<Lead>()
   likely_count = pointers.sum(pointer => pointer.size) / 24 + leads_at_once
   starts.reserve_exact(likely_count)

@@ -7,14 +7,14 @@ fn encoded(items: [Item]) -> (List<u8>, Digest) {
 }
 
 fn only_block(take writer: Writer) -> (List<u8>, Digest) {
-  (block, written) = writer.finish()
+  (block, written) = writer.finish(:singly)
   [Item { value: :block(pointer), .. }] = written else panic("it has one node")
   (block, pointer.digest)
 }
 
 fn checked(block: [u8], digest: Digest) -> Shelf? {
   pointer = Pointer { address: 0, size: block.size, digest }
-  Shelf.of(Blocks.of([block]), [pointer]) catch store.Damaged(_) { return none }
+  Shelf.of(Blocks.of([block]), [pointer], :singly) catch store.Damaged(_) { return none }
 }
 
 fn shelf_of(items: [Item]) -> Shelf {
@@ -56,7 +56,7 @@ test "damage to any byte but an address is noticed" {
 test "nonsense under a sound digest is read or refused" (at: u8, byte: u8) {
   var (block, _) = encoded(sample(10))
   block[4 + Int(at) % (block.size - 4)] = byte
-  shelf = checked(block, digests.of_each([block[4..block.size - 8]])[0]) else return
+  shelf = checked(block, digests.of_each([block[4..block.size - 8]], :singly)[0]) else return
   node = shelf.node(0)
   for position in 0..node.size() { _ = (node.seek(node.key(position)), node.value(position)) }
 }

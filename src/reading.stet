@@ -53,7 +53,7 @@ pub fn Reader.fetch(edit self, pointers: [Pointer]) -> List<NodeId> {
   })
 
   if not missing.is_empty() {
-    @own.shelves.push(Shelf.of(@store.read_unchecked(missing), missing))
+    @own.shelves.push(Shelf.of(@store.read_unchecked(missing), missing, @store.method()))
   }
 
   ids

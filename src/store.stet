@@ -32,11 +32,13 @@ Damaged is Shown {
 }
 
 // - `end`: where the next block will go.
+// - `hashing`: the quicker way to hash blocks, once there has been enough work to find that out.
 // - `first_write`: where this store began to write, if it has.
 // - `last_wake`: what `end` was when `has_grown` was last woken.
 pub type Store {
   pub readonly file: io.File,
   pub readonly end: Size,
+  hashing: digests.Method? = none,
   first_write: Size? = none,
   has_grown: tasks.Notify,
   last_wake: Size,
@@ -44,6 +46,13 @@ pub type Store {
 
 pub fn Store.new(take file: io.File, end: Size) -> Store {
   Store { file, end, has_grown: tasks.Notify.new(), last_wake: end }
+}
+
+pub fn Store.method(self) -> digests.Method { @hashing else :singly }
+
+// Says that this many jobs are about to read or write blocks.
+pub fn Store.prepare_for(edit self, job_count: Int) {
+  if job_count > 1 and @hashing is none { @hashing = digests.quickest_method() }
 }
 
 // Gets the disk to write a store's blocks while more are being made, so that `Store.sync` has
@@ -69,6 +78,7 @@ pub fn Store.append_each<T: Any, R: Copy + Owned, E: Copy>(
   all_jobs: [T],
   work: concurrent fn(Store, T) -> (List<u8>, R) fails E,
 ) -> List<(Size, R)> {
+  @prepare_for(all_jobs.size)
   @begin_writing()
   (end, results) = jobs.fold(
     all_jobs,
@@ -111,7 +121,7 @@ pub fn Blocks.of(blocks: [[u8]]) -> Blocks {
 pub fn Store.read_each(self, pointers: [Pointer]) -> Blocks {
   // The check is never skipped. That `of_each` gives SHA-256 is only tested.
   claim if succeeds {
-    any digests.of_each(hashed) returned found {
+    any digests.of_each(hashed, _) returned found {
       every at in 0..pointers.size {
         hashed[at] == result.block(at) and found[at] == pointers[at].digest
       }
@@ -123,7 +133,7 @@ pub fn Store.read_each(self, pointers: [Pointer]) -> Blocks {
   }
 
   blocks = @read_unchecked(pointers)
-  found = digests.of_each(List.filled_by(pointers.size, at => blocks.block(at)))
+  found = digests.of_each(List.filled_by(pointers.size, at => blocks.block(at)), @method())
   for at, pointer in pointers {
     if found[at] != pointer.digest { fail bad_block(pointer) }
   }

@@ -46,6 +46,7 @@ pub fn Forest.run_each<T: Any, R: Copy + Owned, E: Copy>(
   all_jobs: [T],
   work: concurrent fn(edit Reader, T) -> R fails E,
 ) -> List<R> {
+  @store.prepare_for(all_jobs.size)
   var results = List<R>()
   for (result, nodes) in take jobs.map(all_jobs, job => {
     var reader = Reader.new(@store, @cache)

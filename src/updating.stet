@@ -187,7 +187,7 @@ fn Run.rewrite(
     next += update_count
   }
 
-  (blocks, written) = writer.finish()
+  (blocks, written) = writer.finish(reader.store.method())
   var updates = written.map(item => Update { key: item.key, value: item.value })
   updates.append(removals)
 
