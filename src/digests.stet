@@ -1,19 +1,12 @@
 // SHA-256 of many blocks at once. With AVX-512 it hashes 16 side by side, one in each lane of a
 // vector, which is twice as fast as the processor's SHA instructions are on one block at a time.
 import sha256
+import ./lanes { Chunk, chunk_size, compress, lane_count }
 
 pub type Digest = [u8; 32]
 
-const lane_count = 16
-const chunk_size = 64
-
 // A step takes as long however many lanes are busy, and with fewer than this it doesn't pay.
 const fewest_busy_lanes = 8
-
-// One number for each lane.
-type Row = [u32; lane_count]
-
-type Chunk = [u8; chunk_size]
 
 // Both give the same digests. Without AVX-512, the lanes can be several times slower.
 pub type Method = singly | in_lanes
@@ -120,93 +113,8 @@ inline fn load_chunk(edit chunk: Chunk, block: [u8], at: Int) {
   if rest + 9 <= chunk_size { chunk.store_be64(chunk_size - 8, u64(block.size) * 8) }
 }
 
-// The compression function of FIPS 180-4, section 6.2.2, in every lane. In place of moving its
-// eight variables along in each round, it moves their names.
-inline fn compress(edit state: [Row; 8], chunks: [Chunk; lane_count]) {
-  var schedule = [[u32(0); lane_count]; 16]
-  for lane in 0..lane_count {
-    for word in 0..16 { schedule[lane][word] = chunks[lane].load_be32(4 * word) }
-  }
-
-  // Four shuffles transpose it, from a row for each lane to a row for each word.
-  schedule = shuffled(shuffled(shuffled(shuffled(schedule))))
-
-  var rows = copy state
-  for round in 0..64 {
-    if round >= 16 {
-      for lane in 0..lane_count {
-        schedule[round % 16][lane] = schedule[round % 16][lane]
-          +% small_sigma(schedule[(round + 1) % 16][lane], 7, 18, 3)
-          +% schedule[(round + 9) % 16][lane]
-          +% small_sigma(schedule[(round + 14) % 16][lane], 17, 19, 10)
-      }
-    }
-
-    for lane in 0..lane_count {
-      a = rows[(64 - round) % 8][lane]
-      b = rows[(65 - round) % 8][lane]
-      c = rows[(66 - round) % 8][lane]
-      d = rows[(67 - round) % 8][lane]
-      e = rows[(68 - round) % 8][lane]
-      f = rows[(69 - round) % 8][lane]
-      g = rows[(70 - round) % 8][lane]
-      h = rows[(71 - round) % 8][lane]
-      choice = (e & f) ^ (~e & g)
-      majority = (a & b) ^ (a & c) ^ (b & c)
-      sum = h
-        +% round_constants[round]
-        +% schedule[round % 16][lane]
-        +% choice
-        +% sigma(e, 6, 11, 25)
-      rows[(67 - round) % 8][lane] = d +% sum
-      rows[(71 - round) % 8][lane] = sum +% sigma(a, 2, 13, 22) +% majority
-    }
-  }
-
-  for word in 0..8 {
-    for lane in 0..lane_count { state[word][lane] = state[word][lane] +% rows[word][lane] }
-  }
-}
-
-type Shift = Int where 0 <= it < 32
-
-inline fn sigma(word: u32, first: Shift, second: Shift, third: Shift) -> u32 {
-  word.rotate_right(first) ^ word.rotate_right(second) ^ word.rotate_right(third)
-}
-
-inline fn small_sigma(word: u32, first: Shift, second: Shift, shift: Shift) -> u32 {
-  word.rotate_right(first) ^ word.rotate_right(second) ^ (word >> shift)
-}
-
-// Interleaves the first half of the numbers with the second, as in shuffling cards.
-inline fn shuffled(rows: [Row; 16]) -> [Row; 16] {
-  var out = [[u32(0); lane_count]; 16]
-  for row in 0..16 {
-    for lane in 0..lane_count {
-      out[row][lane] = if lane % 2 == 0 {
-        rows[row / 2][row % 2 * 8 + lane / 2]
-      } else {
-        rows[row / 2 + 8][row % 2 * 8 + lane / 2]
-      }
-    }
-  }
-
-  out
-}
-
 const initial_state: [u32; 8] = [
   0x6a09e667, 0xbb67ae85, 0x3c6ef372, 0xa54ff53a, 0x510e527f, 0x9b05688c, 0x1f83d9ab, 0x5be0cd19,
-]
-
-const round_constants: [u32; 64] = [
-  0x428a2f98, 0x71374491, 0xb5c0fbcf, 0xe9b5dba5, 0x3956c25b, 0x59f111f1, 0x923f82a4, 0xab1c5ed5,
-  0xd807aa98, 0x12835b01, 0x243185be, 0x550c7dc3, 0x72be5d74, 0x80deb1fe, 0x9bdc06a7, 0xc19bf174,
-  0xe49b69c1, 0xefbe4786, 0x0fc19dc6, 0x240ca1cc, 0x2de92c6f, 0x4a7484aa, 0x5cb0a9dc, 0x76f988da,
-  0x983e5152, 0xa831c66d, 0xb00327c8, 0xbf597fc7, 0xc6e00bf3, 0xd5a79147, 0x06ca6351, 0x14292967,
-  0x27b70a85, 0x2e1b2138, 0x4d2c6dfc, 0x53380d13, 0x650a7354, 0x766a0abb, 0x81c2c92e, 0x92722c85,
-  0xa2bfe8a1, 0xa81a664b, 0xc24b8b70, 0xc76c51a3, 0xd192e819, 0xd6990624, 0xf40e3585, 0x106aa070,
-  0x19a4c116, 0x1e376c08, 0x2748774c, 0x34b0bcb5, 0x391c0cb3, 0x4ed8aa4a, 0x5b9cca4f, 0x682e6ff3,
-  0x748f82ee, 0x78a5636f, 0x84c87814, 0x8cc70208, 0x90befffa, 0xa4506ceb, 0xbef9a3f7, 0xc67178f2,
 ]
 
 test "blocks of every size up to three chunks, and one far longer" {
