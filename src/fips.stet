@@ -30,12 +30,19 @@ pub spec fn hash_after(blocks: [u8], count: Int) -> [u32; 8] {
 // Its step 4.
 pub spec fn compressed(hash: [u32; 8], block: [u8]) -> [u32; 8] {
   opaque
+
   require block.size == 64
 
   v = variables(hash, block, 64)
   [
-    v[0] +% hash[0], v[1] +% hash[1], v[2] +% hash[2], v[3] +% hash[3],
-    v[4] +% hash[4], v[5] +% hash[5], v[6] +% hash[6], v[7] +% hash[7],
+    v[0] +% hash[0],
+    v[1] +% hash[1],
+    v[2] +% hash[2],
+    v[3] +% hash[3],
+    v[4] +% hash[4],
+    v[5] +% hash[5],
+    v[6] +% hash[6],
+    v[7] +% hash[7],
   ]
 }
 
@@ -62,7 +69,12 @@ pub spec fn schedule(block: [u8], t: Int) -> u32 {
   require block.size == 64, t >= 0
 
   if t < 16 { return block.load_be32(4 * t) }
-  next_word(schedule(block, t - 2), schedule(block, t - 7), schedule(block, t - 15), schedule(block, t - 16))
+  next_word(
+    schedule(block, t - 2),
+    schedule(block, t - 7),
+    schedule(block, t - 15),
+    schedule(block, t - 16),
+  )
 }
 
 pub spec fn next_word(back2: u32, back7: u32, back15: u32, back16: u32) -> u32 {

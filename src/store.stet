@@ -2,7 +2,6 @@
 // is never written again.
 import codec
 import io
-import sha256
 import system { FileId }
 import tasks
 import ./digests
@@ -104,6 +103,11 @@ pub fn Store.append_each<T: Any, R: Copy + Owned, E: Copy>(
 
 // Blocks that were read together. Block `i` is `bytes[bounds[i]..bounds[i + 1]]`.
 pub type Blocks { bytes: List<u8>, bounds: List<Size> }
+  claim @bounds.size > 0
+  claim every at in 0..@bounds.size { @bounds[at] <= @bytes.size }
+  claim every at in 1..@bounds.size { @bounds[at - 1] <= @bounds[at] }
+
+pub fn Blocks.count(self) -> Int { @bounds.size - 1 }
 
 pub fn Blocks.block(self, index: Int) -> [u8] { @bytes[@bounds[index]..@bounds[index + 1]] }
 
@@ -119,17 +123,9 @@ pub fn Blocks.of(blocks: [[u8]]) -> Blocks {
 
 // Returns blocks whose digests are the hashes of all their bytes.
 pub fn Store.read_each(self, pointers: [Pointer]) -> Blocks {
-  // The check is never skipped. That `of_each` gives SHA-256 is only tested.
   claim if succeeds {
-    any digests.of_each(hashed, _) returned found {
-      every at in 0..pointers.size {
-        hashed[at] == result.block(at) and found[at] == pointers[at].digest
-      }
-    }
-  }
-
-  tested claim if succeeds {
-    every at in 0..pointers.size { sha256.sha256(result.block(at)) == pointers[at].digest }
+    result.count() == pointers.size
+      and every at in 0..pointers.size { digests.is_sha256(pointers[at].digest, result.block(at)) }
   }
 
   blocks = @read_unchecked(pointers)
@@ -144,6 +140,8 @@ pub fn Store.read_each(self, pointers: [Pointer]) -> Blocks {
 // Returns blocks for the caller to check against the pointers' digests. Those that lie one after
 // another take one read.
 pub fn Store.read_unchecked(self, pointers: [Pointer]) -> Blocks {
+  claim if succeeds { result.count() == pointers.size }
+
   var bounds: List<Size> = [0], total: Size = 0
   for pointer in pointers {
     if pointer.address + pointer.size > @end { fail bad_block(pointer) }

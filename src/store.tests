@@ -1,3 +1,4 @@
+import sha256
 import system { FakeDisk }
 
 with Fs, Disk, FileInfo, FileControl = FakeDisk.new()
