@@ -56,7 +56,7 @@ fn time_taken(edit bytes: List<u8>, method: Method) -> Duration {
 
 fn one_by_one(blocks: [[u8]]) -> List<Digest> { blocks.map(block => of_one(block)) }
 
-fn of_one(block: [u8]) -> Digest {
+pub fn of_one(block: [u8]) -> Digest {
   claim is_sha256(result, block)
 
   sha256.sha256(block)

@@ -4,6 +4,7 @@ import io
 import system
 import ./editing
 import ./listing
+import ./node
 import ./receiving
 import ./script
 import ./sending
@@ -11,6 +12,9 @@ import ./store { short_id }
 import ./stream
 import ./volume as volumes
 import ./words { quote }
+
+// Blocks are read only by the two functions that are proved to check their digests.
+claim never uses store.Store.read_unchecked except [store.Store.read_each, node.Shelf.read]
 
 // Keeps simulated volumes in step by carrying only the changes between their snapshots.
 type Command =

@@ -12,7 +12,7 @@ import leb128
 import masks
 import ./digests
 import ./front_coding
-import ./store { Blocks, Digest, Pointer }
+import ./store { Blocks, Digest, Pointer, Store }
 
 pub type Value = numbers(Size, Size) | block(Pointer)
 
@@ -42,6 +42,15 @@ fn lead_of(shared: Size, first_new_byte: u8) -> Lead {
 }
 
 pub fn Node.size(self) -> Int { @starts.size - 1 }
+
+// Whether this is the SHA-256 of its body.
+pub spec fn Node.has_digest(self, digest: Digest) -> Bool { is_digest_of(digest, @block) }
+
+spec fn is_digest_of(digest: Digest, block: [u8]) -> Bool {
+  block.le32(0) is some(size)
+    and 4 + size <= block.size
+    and digests.is_sha256(digest, block[4..4 + size])
+}
 
 pub fn Node.block_size(self) -> Size { @block.size }
 
@@ -296,14 +305,36 @@ pub fn Writer.finish(take self, method: digests.Method) -> (List<u8>, List<Item>
 // `firsts[i]` up to `firsts[i + 1]`.
 pub type Shelf { blocks: Blocks, firsts: List<Size>, starts: List<u32>, leads: List<Lead> }
 
+// Whether the node at this index has the digest.
+pub spec fn Shelf.holds(self, index: Int, digest: Digest) -> Bool {
+  opaque
+
+  0 <= index < @blocks.count() and is_digest_of(digest, @blocks.block(index))
+}
+
 // Returns a shelf with just the empty tree's node, which isn't stored anywhere.
 pub fn Shelf.with_empty_node() -> Shelf {
+  claim result.holds(0, digests.of_one([]))
+
   leads = List.filled(leads_at_once, last_lead)
   Shelf { blocks: Blocks.of([[0, 0, 0, 0, 0]]), firsts: [0, 1], starts: [1], leads }
 }
 
 // Fails unless each block is a node that has its pointer's digest.
-pub fn Shelf.of(take blocks: Blocks, pointers: [Pointer], method: digests.Method) -> Shelf {
+pub fn Shelf.read(source: Store, pointers: [Pointer]) -> Shelf {
+  claim if succeeds {
+    every at in 0..pointers.size { result.holds(at, pointers[at].digest) }
+  }
+
+  Shelf.of(source.read_unchecked(pointers), pointers, source.method())
+}
+
+fn Shelf.of(take blocks: Blocks, pointers: [Pointer], method: digests.Method) -> Shelf {
+  proved require blocks.count() == pointers.size
+  claim if succeeds {
+    every at in 0..pointers.size { result.holds(at, pointers[at].digest) }
+  }
+
   found =
     digests.of_each(List.filled_by(pointers.size, at => body_of(blocks.block(at)) else []), method)
   var firsts: List<Size> = [0], starts = List<u32>(), leads = List<Lead>()
@@ -311,6 +342,8 @@ pub fn Shelf.of(take blocks: Blocks, pointers: [Pointer], method: digests.Method
   starts.reserve_exact(likely_count)
   leads.reserve_exact(likely_count)
   for at, pointer in pointers {
+    invariant every i in 0..at { is_digest_of(pointers[i].digest, blocks.block(i)) }
+
     if found[at] != pointer.digest { fail store.bad_block(pointer) }
     _ = index_entries(blocks.block(at), edit starts, edit leads) else fail store.bad_block(pointer)
     firsts.push(starts.size)
@@ -321,6 +354,10 @@ pub fn Shelf.of(take blocks: Blocks, pointers: [Pointer], method: digests.Method
 }
 
 pub inline fn Shelf.node(self, index: Int) -> Node {
+  claim every digest: Digest {
+    if @holds(index, digest) { result.has_digest(digest) }
+  }
+
   (block, first) = (@blocks.block(index), @firsts[index])
   Node {
     level: block[4],
@@ -334,6 +371,8 @@ fn body_of(block: [u8]) -> [u8]? { block.slice(4, 4 + Int(try block.le32(0))) }
 
 // Checks every entry of a block, and adds its start and its lead. Returns none if one is unsound.
 fn index_entries(block: [u8], edit starts: List<u32>, edit leads: List<Lead>) -> ()? {
+  claim if result is not none { body_of(block) is not none }
+
   body = try body_of(block)
   level = try body.first()
   var at = 1, key_size = 0, pointer_count = 0

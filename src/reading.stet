@@ -1,17 +1,25 @@
 // Reads nodes for one job, while other jobs do the same on other cores. They all share the nodes
 // that had been read when they began, and each keeps those that it reads for itself.
+import ./digests
 import ./node { Item, Node, Shelf, Value }
 import ./store { Digest, Pointer, Store }
-import ./tree
 
 // Where a node is in a Cache. A Reader numbers its own shelves after the shared ones.
 pub data NodeId { shelf: Size, index: Size }
 
 pub type Cache { shelves: List<Shelf> = [], ids: Map<Digest, NodeId> = Map() }
+  // A digest leads only to a node that has it.
+  claim every digest, id in @ids { holds(@shelves, id, digest) }
+
+spec fn holds(shelves: [Shelf], id: NodeId, digest: Digest) -> Bool {
+  id.shelf < shelves.size and shelves[id.shelf].holds(id.index, digest)
+}
+
+pub spec fn Cache.holds(self, id: NodeId, digest: Digest) -> Bool { holds(@shelves, id, digest) }
 
 // Returns a cache that has just the empty tree's node.
 pub fn Cache.new() -> Cache {
-  ids = Map.of_pairs([(tree.empty.digest, NodeId { shelf: 0, index: 0 })])
+  ids = Map.of_pairs([(digests.of_one([]), NodeId { shelf: 0, index: 0 })])
   Cache { shelves: [Shelf.with_empty_node()], ids }
 }
 
@@ -19,13 +27,34 @@ pub fn Cache.blocks_read(self) -> Int { @ids.size - 1 }
 
 pub fn Cache.find(self, pointer: Pointer) -> NodeId? { @ids.get(pointer.digest) }
 
-pub inline fn Cache.node(self, id: NodeId) -> Node { @shelves[id.shelf].node(id.index) }
+pub inline fn Cache.node(self, id: NodeId) -> Node {
+  claim every digest: Digest {
+    if @holds(id, digest) { result.has_digest(digest) }
+  }
+
+  @shelves[id.shelf].node(id.index)
+}
 
 // Adds the nodes that a Reader has read.
 pub fn Cache.add_all(edit self, take fetched: Cache) {
+  claim @shelves == old @shelves + fetched.shelves
+
   first = @shelves.size
-  for digest, id in fetched.ids { _ = @ids.get_or_insert(digest, id.after(first)) }
   @shelves.append(take fetched.shelves)
+  for digest, id in fetched.ids { _ = @ids.get_or_insert(digest, id.after(first)) }
+}
+
+fn Cache.read_shelf(edit self, store: Store, pointers: [Pointer]) {
+  claim (old @shelves).is_prefix_of(@shelves)
+  claim if succeeds {
+    every at in 0..pointers.size {
+      @holds(NodeId { shelf: old @shelves.size, index: at }, pointers[at].digest)
+    }
+  }
+
+  shelf = @shelves.size
+  @shelves.push(Shelf.read(store, pointers))
+  for index, pointer in pointers { @ids[pointer.digest] = NodeId { shelf, index } }
 }
 
 fn NodeId.after(self, shelves: Size) -> NodeId { NodeId { ..self, shelf: shelves + @shelf } }
@@ -37,30 +66,56 @@ pub fn Reader.new(store: Store, shared: Cache) -> Reader { Reader { store, share
 // Returns the nodes that it has read.
 pub fn Reader.finish(take self) -> Cache { take @own }
 
+pub spec fn Reader.holds(self, id: NodeId, digest: Digest) -> Bool {
+  holds(@shared.shelves + @own.shelves, id, digest)
+}
+
 pub inline fn Reader.node(self, id: NodeId) -> Node {
+  claim every digest: Digest {
+    if @holds(id, digest) { result.has_digest(digest) }
+  }
+
   own = id.shelf - @shared.shelves.size
   if own < 0 { @shared.node(id) } else { @own.shelves[own].node(id.index) }
 }
 
-// Reads and checks the nodes that it doesn't have yet. After a failure it's of no more use.
-pub fn Reader.fetch(edit self, pointers: [Pointer]) -> List<NodeId> {
-  var missing = List<Pointer>()
-  ids = pointers.map(pointer => @shared.find(pointer) else {
-    next = NodeId { shelf: @own.shelves.size, index: missing.size }
-    id: NodeId = @own.ids.get_or_insert(pointer.digest, next)
-    if id == next { missing.push(pointer) }
-    id.after(@shared.shelves.size)
-  })
+fn Reader.find(self, pointer: Pointer) -> NodeId? {
+  claim if result is some(id) { @holds(id, pointer.digest) }
 
-  if not missing.is_empty() {
-    @own.shelves.push(Shelf.of(@store.read_unchecked(missing), missing, @store.method()))
+  @shared.find(pointer) else (try @own.find(pointer)).after(@shared.shelves.size)
+}
+
+// Reads and checks the nodes that it doesn't have yet.
+pub fn Reader.fetch(edit self, pointers: [Pointer]) -> List<NodeId> {
+  claim if succeeds {
+    result.size == pointers.size
+      and every at in 0..pointers.size { @holds(result[at], pointers[at].digest) }
   }
 
+  shelf = @shared.shelves.size + @own.shelves.size
+  var missing = Map<Digest, Pointer>(), ids = List<NodeId>()
+  for at, pointer in pointers {
+    invariant every digest, wanted in missing { wanted.digest == digest }
+    invariant ids.size == at
+    invariant every i in 0..at {
+      @holds(ids[i], pointers[i].digest)
+        or (ids[i].shelf == shelf
+          and ids[i].index < missing.size
+          and missing.entry_list()[ids[i].index].key == pointers[i].digest)
+    }
+
+    ids.push(@find(pointer)
+      else NodeId { shelf, index: missing.position_or_insert(pointer.digest, pointer) })
+  }
+
+  if not missing.is_empty() { @own.read_shelf(@store, missing.values()) }
   ids
 }
 
 pub fn Reader.load(edit self, pointer: Pointer) -> NodeId {
-  @shared.find(pointer) else @fetch([pointer])[0]
+  claim if succeeds { @holds(result, pointer.digest) }
+
+  @find(pointer) else @fetch([pointer])[0]
 }
 
 // Returns the node at this level that each key is in, or would go in. The keys have to be in order.

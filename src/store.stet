@@ -112,6 +112,9 @@ pub fn Blocks.count(self) -> Int { @bounds.size - 1 }
 pub fn Blocks.block(self, index: Int) -> [u8] { @bytes[@bounds[index]..@bounds[index + 1]] }
 
 pub fn Blocks.of(blocks: [[u8]]) -> Blocks {
+  claim result.count() == blocks.size
+  claim every at in 0..blocks.size { result.block(at) == blocks[at] }
+
   var joined = Blocks { bytes: [], bounds: [0] }
   for block in blocks {
     joined.bytes.extend(block)

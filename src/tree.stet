@@ -94,6 +94,8 @@ pub fn Forest.append_each<T: Any, R: Copy + Owned, E: Copy>(
 
 // Reads a node, unless it has been read already.
 pub fn Forest.load(edit self, pointer: Pointer) -> NodeId {
+  claim if succeeds { @cache.holds(result, pointer.digest) }
+
   if @cache.find(pointer) is some(id) { return id }
 
   var reader = Reader.new(@store, @cache)

@@ -64,3 +64,17 @@ test "changing one value reads and writes just the path to it" {
   expect forest.nodes_read() == Int(forest.level_of(root)) + 1
   expect forest.store.end - size_before < size_before / 20
 }
+
+test "a node that fails its check is never kept, and doesn't spoil those that pass" {
+  var forest = tall_forest()
+  root = large_tree(edit forest, 10)
+  cache = Cache.new()
+  var wrong = root, reader = Reader.new(forest.store, cache)
+  wrong.digest[each(0, 31)] ^= 1
+  for _ in 0..2 {
+    expect reader.fetch([root, wrong]) fails store.Damaged { .. }
+  }
+
+  ids = reader.fetch([root, root])
+  expect ids[0] == ids[1] and reader.node(ids[0]).first_key() == key_of(0)
+}
