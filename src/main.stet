@@ -16,6 +16,31 @@ import ./words { quote }
 // Blocks are read only by the two functions that are proved to check their digests.
 claim never uses store.Store.read_unchecked except [store.Store.read_each, node.Shelf.read]
 
+// A volume's file is changed only by appending to it, cutting that off again, or writing its head.
+claim never uses files except [
+  files.read,
+  io.open_to_write,
+  io.File.lock,
+  io.File.sync,
+  store.EarlySync.run,
+  store.Store.write,
+  store.Store.cut_back,
+  volumes.Volume.commit,
+  volumes.create,
+  io.save_or_print,
+]
+
+claim never uses store.Store.new except [volumes.load]
+claim never uses volumes.Volume.commit except [volumes.change]
+
+// The working tree is replaced only by editing it, or by the two functions that claim when they do.
+claim never uses volumes.Volume.set_working except [
+  editing.run_script,
+  editing.put,
+  receiving.receive,
+  volumes.Volume.restore,
+]
+
 // Keeps simulated volumes in step by carrying only the changes between their snapshots.
 type Command =
   | init(volume: cli.File)  // create an empty volume
@@ -59,6 +84,10 @@ OutputIsVolume is Shown {
 }
 
 fn run(command: Command) {
+  claim before volumes.Volume.restore(_, _, may_discard) {
+    command is :restore(_, _, options) and may_discard == options.discard
+  }
+
   match command {
     :init(file) => volumes.create(file.path())
     :change(file, source) => volumes.change(file.path(), (edit volume) => {

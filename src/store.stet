@@ -30,21 +30,26 @@ Damaged is Shown {
   fn text(self) -> Text { "the volume is damaged: {@problem}" }
 }
 
+// - `start`: where the blocks ended when the store was opened. Nothing before that is ever changed.
 // - `end`: where the next block will go.
 // - `hashing`: the quicker way to hash blocks, once there has been enough work to find that out.
-// - `first_write`: where this store began to write, if it has.
 // - `last_wake`: what `end` was when `has_grown` was last woken.
 pub type Store {
   pub readonly file: io.File,
+  pub readonly start: Size,
   pub readonly end: Size,
   hashing: digests.Method? = none,
-  first_write: Size? = none,
+  is_writing: Bool = false,
   has_grown: tasks.Notify,
   last_wake: Size,
 }
+  claim @start <= @end
+  claim every method { @start == old @start and @end >= old @end }
 
 pub fn Store.new(take file: io.File, end: Size) -> Store {
-  Store { file, end, has_grown: tasks.Notify.new(), last_wake: end }
+  claim result.start == end
+
+  Store { file, start: end, end, has_grown: tasks.Notify.new(), last_wake: end }
 }
 
 pub fn Store.method(self) -> digests.Method { @hashing else :singly }
@@ -79,19 +84,18 @@ pub fn Store.append_each<T: Any, R: Copy + Owned, E: Copy>(
 ) -> List<(Size, R)> {
   @prepare_for(all_jobs.size)
   @begin_writing()
-  (end, results) = jobs.fold(
+  (size, results) = jobs.fold(
     all_jobs,
-    (@end, List<(Size, R)>()),
+    (Size(0), List<(Size, R)>()),
     job => work(self, job),
     (edit total, take done) => {
-      @file.write_at(total.0, done.0)
-      address = total.0
+      address = @write(total.0, done.0)
       total.0 += done.0.size
       total.1.push((address, take done.1))
     },
   )
 
-  @end = end
+  @end += size
   if @end - @last_wake >= early_sync_bytes {
     @last_wake = @end
     @has_grown.wake_all()
@@ -99,6 +103,14 @@ pub fn Store.append_each<T: Any, R: Copy + Owned, E: Copy>(
   }
 
   results
+}
+
+// Writes the bytes this far past the end, and returns their address.
+fn Store.write(self, distance: Size, bytes: [u8]) -> Size {
+  claim before io.File.write_at(_, address, _) { address >= @end }
+
+  @file.write_at(@end + distance, bytes)
+  @end + distance
 }
 
 // Blocks that were read together. Block `i` is `bytes[bounds[i]..bounds[i + 1]]`.
@@ -177,16 +189,22 @@ pub fn Store.sync(edit self) {
 
 // Cuts off all that was appended. The store is then of no more use.
 pub fn Store.discard(self) {
-  if @first_write is some(start) { @file.resize(start) }
+  if @is_writing { @cut_back() }
 }
 
 fn Store.begin_writing(edit self) {
-  if @first_write is not none { return }
+  if @is_writing { return }
 
   // An earlier run may have left blocks that it didn't commit. If their sync had failed, writing
   // over them wouldn't reach the disk.
-  if @file.size() > @end { @file.resize(@end) }
-  @first_write = @end
+  if @file.size() > @start { @cut_back() }
+  @is_writing = true
+}
+
+fn Store.cut_back(self) {
+  claim before io.File.resize(_, size) { size == @start }
+
+  @file.resize(@start)
 }
 
 pub fn bad_block(pointer: Pointer) -> Damaged {

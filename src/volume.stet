@@ -4,8 +4,10 @@
 // them, so a change happens whole or not at all, and a reader needs no lock.
 import io
 import tasks
+import ./compare
 import ./draft { Draft }
 import ./head as heads { Head, copy_spacing, first_block }
+import ./node { Value }
 import ./store { Damaged, Digest, Pointer, Store }
 import ./tree { Forest }
 import ./updating { Update }
@@ -29,6 +31,9 @@ pub data Snapshot { name: Text, root: Pointer }
 
 // `source_copy` is the copy of the head that was read, which is 0 or 1.
 pub type Volume { pub forest: Forest, pub readonly head: Head, source_copy: Size }
+  claim @source_copy <= 1
+  claim every method except [add_snapshot] { @head.snapshots == old @head.snapshots }
+  claim every method except [set_working, restore] { @head.working == old @head.working }
 
 pub fn create(path: Path) {
   var page = Head {}.encode()
@@ -44,12 +49,26 @@ pub fn change<E>(path: Path, work: fn(edit Volume) fails E) {
   // The head is written only once the blocks that it refers to are on the disk.
   claim before Volume.commit(_) { Store.sync returned _ and io.File.sync returned _ } except [work]
 
+  // Whatever the work was, every name that the volume had has been seen to keep its tree.
+  claim before Volume.commit(changed) {
+    any load(_) returned found {
+      any keeps_snapshots(_, was, now) returned true {
+        was == found.head.snapshots and now == changed.head.snapshots
+      }
+    }
+  }
+
   file = io.open_to_write(path, create: false)
   file.lock()
   var volume = load(file)
+  snapshots = volume.head.snapshots
   {
     early_sync = volume.forest.store.early_sync()
     tasks.cancel_when(() => work(edit volume), () => early_sync.run())
+    if not keeps_snapshots(edit volume.forest, snapshots, volume.head.snapshots) {
+      panic("no change may replace or drop a snapshot")
+    }
+
     volume.forest.store.sync()
   } catch e {
     // Nothing refers to the new blocks, so if they can't be cut off the next change does it.
@@ -60,7 +79,19 @@ pub fn change<E>(path: Path, work: fn(edit Volume) fails E) {
   volume.commit()
 }
 
+// Whether one list of snapshots differs from an earlier one only by new names.
+fn keeps_snapshots(edit forest: Forest, before: Pointer, after: Pointer) -> Bool {
+  (verdicts, _) = compare.differences(edit forest, before, after, true, note_loss)
+  verdicts.all(is_kept => is_kept)
+}
+
+fn note_loss(edit is_kept: Bool, _name: [u8], was: Value?, _now: Value?) {
+  if was is not none { is_kept = false }
+}
+
 fn load(take file: io.File) -> Volume {
+  claim if succeeds { result.forest.store.start == result.head.end }
+
   var pages = List.filled(first_block, u8(0))
   _ = file.read_at(0, edit pages)
   copies = [pages[..copy_spacing], pages[copy_spacing..]]
@@ -80,6 +111,8 @@ fn load(take file: io.File) -> Volume {
 
 // The copy that was read may be the only sound one, so it's written last.
 fn Volume.commit(self) {
+  claim before io.File.write_at(_, at, bytes) { at + bytes.size <= first_block }
+
   record = Head { ..@head, generation: @head.generation + 1, end: @forest.store.end }.encode()
   for index in [1 - @source_copy, @source_copy] {
     @forest.store.file.write_at(index * copy_spacing, record)
@@ -118,21 +151,49 @@ pub fn Volume.snapshots(edit self) -> List<Snapshot> {
 
 fn bad_catalog() -> Damaged { Damaged { problem: "its list of snapshots can't be read" } }
 
+// Whether the name was looked up, and was found to be unused or to have this digest.
+spec fn is_free_for(name: Str, digest: Digest) -> Bool {
+  any Volume.find_snapshot(_, asked) returned found {
+    asked == name and (found is none or found?.digest == digest)
+  }
+}
+
 // Fails unless a snapshot with this digest may have the name. A name never changes its meaning.
 pub fn Volume.check_name(edit self, name: Str, digest: Digest) {
+  claim if succeeds { is_free_for(name, digest) }
+
   if name.is_empty() { fail Refusal.empty_name }
   if @find_snapshot(name) is some(root) and root.digest != digest { fail Refusal.name_taken(name) }
 }
 
 pub fn Volume.add_snapshot(edit self, name: Str, root: Pointer) {
+  // A name that has another tree is refused, and a refusal leaves the list as it was.
+  claim if succeeds { is_free_for(name, root.digest) } else { @head == old @head }
+
   @check_name(name, root.digest)
   @head.snapshots = updating.update(edit @forest, @head.snapshots, [
     Update { key: name.bytes, value: :block(root) },
   ])
 }
 
+spec fn is_listed(digest: Digest) -> Bool {
+  any Volume.snapshots(_) returned snapshots { snapshots.any(each => each.root.digest == digest) }
+}
+
 // Makes the working tree the same as a snapshot.
 pub fn Volume.restore(edit self, name: Str, may_discard: Bool) {
+  spec work = old @head.working.digest
+
+  // The working tree is replaced only if it's empty, or a snapshot has it, or that was asked for.
+  claim @head == old @head or may_discard or work == tree.empty.digest or is_listed(work)
+
+  claim if succeeds {
+    any Volume.find_snapshot(_, asked) returned root { asked == name and root == @head.working }
+  }
+
+  // Work that a snapshot has is never the reason for a refusal.
+  claim if fails Refusal.unsaved_work { not (may_discard or is_listed(work)) }
+
   root = @root(name)
   working = @head.working.digest
   is_saved = working == tree.empty.digest or @snapshots().any(each => each.root.digest == working)

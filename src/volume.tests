@@ -42,6 +42,66 @@ test "restoring drops work that's in no snapshot only when it's told to" {
   expect number_in(none) == 1
 }
 
+type Name = a | ab | b
+type Step = set(Bool) | snapshot(Name) | restore(Name, may_discard: Bool)
+
+fn take_step(step: Step) {
+  change("v", (edit volume) => match step {
+    :set(flag) => set_number(edit volume, Size(Int(flag)))
+    :snapshot(name) => volume.add_snapshot(name.name, volume.head.working)
+    :restore(name, may_discard) => volume.restore(name.name, may_discard)
+  })
+}
+
+test "snapshots and the working tree agree with a plain map" (steps: List<Step>) {
+  create("v")
+  var working: Int? = none, saved = Map<Name, Int?>()
+  for step in steps.first_items(20) {
+    is_allowed = match step {
+      :set(_) => true
+      :snapshot(name) => not saved.has(name) or saved[name] == working
+      :restore(name, may_discard) =>
+        saved.has(name) and (may_discard or working is none or saved.values().has(working))
+    }
+
+    if not is_allowed {
+      expect take_step(step) fails Refusal(_)
+    } else {
+      take_step(step)
+      match step {
+        :set(flag) => working = Int(flag)
+        :snapshot(name) => saved[name] = working
+        :restore(name, _) => working = saved[name]
+      }
+    }
+
+    expect number_in(none) == working
+    for name, number in saved { expect number_in(name.name) == number }
+  }
+}
+
+test "a long list of snapshots may gain names, but not lose or change one" {
+  create_sample()
+  change("v", (edit volume) => {
+    for number in 0..150 { volume.add_snapshot("{number}", volume.head.working) }
+    before = volume.head.snapshots
+    expect volume.forest.level_of(before) > 0 and volume.snapshots().size == 151
+    cases: List<(Text, Value?, Bool)> = [
+      ("new", :block(tree.empty), true),
+      ("77", :block(volume.head.working), true),
+      ("77", :block(tree.empty), false),
+      ("77", none, false),
+    ]
+
+    for (name, value, is_kept) in cases {
+      after = updating.update(edit volume.forest, before, [Update { key: name.bytes, value }])
+      expect keeps_snapshots(edit volume.forest, before, after) == is_kept
+    }
+
+    expect not keeps_snapshots(edit volume.forest, before, tree.empty)
+  })
+}
+
 test "a change that fails leaves the file as it was, even after writing blocks" {
   create_sample()
   before = io.read("v")
