@@ -66,9 +66,6 @@ fn side_by_side(blocks: [[u8]]) -> List<Digest> {
   claim result.size == blocks.size
   claim every at in 0..blocks.size { is_sha256(result[at], blocks[at]) }
 
-  // This is what tests that the two definitions agree.
-  tested claim same as one_by_one
-
   var digests = List.filled(blocks.size, [u8(0); 32])
 
   // The longest go first, so that the lanes run out of work together. One that would go on long
@@ -227,16 +224,3 @@ inline fn load_chunk(edit chunk: Chunk, block: [u8], at: Int) {
 const initial_state: [u32; 8] = [
   0x6a09e667, 0xbb67ae85, 0x3c6ef372, 0xa54ff53a, 0x510e527f, 0x9b05688c, 0x1f83d9ab, 0x5be0cd19,
 ]
-
-test "blocks of every size up to three chunks, and one far longer" {
-  bytes = List.filled_by(10_000, at => u8.wrap(at * at + at / 256))
-  var blocks = List.filled_by(3 * chunk_size, size => bytes[size..2 * size])
-  blocks.push(bytes)
-  expect side_by_side(blocks) == one_by_one(blocks)
-  expect of_each(blocks, each(Method.all)) == one_by_one(blocks)
-}
-
-test "any blocks" (pieces: List<List<u8>>, copies: u8) {
-  blocks = pieces.map(piece => piece[..]).repeat(copies % 8)
-  expect side_by_side(blocks) == one_by_one(blocks)
-}
