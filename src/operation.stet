@@ -15,6 +15,18 @@ pub type Operation =
 pub const batch_operations = 4096
 pub const batch_bytes = 4 << 20
 
+pub spec fn Operation.is_about_contents(self) -> Bool {
+  self is :write(_, _, _) | :zero(_, _, _) | :resize(_, _)
+}
+
+pub spec fn Operation.takes(self, path: Str) -> Bool {
+  self is :create(name, _) | :move(_, name) | :link(_, name) and name == path
+}
+
+pub spec fn Operation.gives_up(self, path: Str) -> Bool {
+  self is :move(name, _) | :remove(name) and name == path
+}
+
 // Returns how many bytes of paths and contents it holds.
 pub fn Operation.size(self) -> Int {
   match self {

@@ -69,6 +69,35 @@ pub fn Places.has(self, id: Id) -> Bool { @places.has(id) }
 
 pub fn Places.slot_of(self, id: Id) -> read Slot { @places[id].slot }
 
+// Whether `way` goes from `start` up to `end`, with each in the folder that follows it.
+pub spec fn Places.is_way_up(self, way: [Id], start: Id, end: Id) -> Bool {
+  way.first() == start
+    and way.last() == end
+    and every at in 1..way.size { @places.get(way[at - 1])?.slot.folder == way[at] }
+}
+
+// Whether `inner` leads up to the top without passing `outer`.
+pub spec fn Places.is_outside(self, inner: Id, outer: Id) -> Bool {
+  any way: Way {
+    @is_way_up(way.ids, inner, layout.root) and not way.ids.has(outer)
+  }
+}
+
+// Whether `inner` leads up to `outer`, and passes `middle` first.
+pub spec fn Places.is_between(self, middle: Id, inner: Id, outer: Id) -> Bool {
+  middle != outer and any way: Way { @is_way_up(way.ids, inner, outer) and way.ids.has(middle) }
+}
+
+pub spec data Way { ids: List<Id> }
+
+pub proof fn Places.follow(self, way: Way, start: Id, end: Id) {
+  require @is_way_up(way.ids, start, end)
+  claim every id in way.ids { id == end or @is_between(id, start, end) }
+  claim every id: Id {
+    if end == layout.root and not way.ids.has(id) { @is_outside(start, id) }
+  }
+}
+
 pub fn Places.path_of(self, id: Id) -> Text { @path(@places[id].above, @places[id].slot.name) }
 
 pub fn Places.path_to(self, slot: Slot) -> Text { @path(@position(slot.folder), slot.name) }

@@ -8,9 +8,11 @@
 // Every circle has a step that waits for a name. That's because a wait to create or enter a folder
 // is for one that ends up nearer the top, and a removal is waited for only by a step that wants its
 // name, or by the removal of the folder above. Parking frees that name for good, so a plan ends.
+part pairing
+
 import ./layout { Id, Slot }
 import ./operation { Operation }
-import ./places { Places }
+import ./places { Places, Way }
 
 pub const temporary_prefix = ".carry-"
 
@@ -26,11 +28,10 @@ type Step { id: Id, from: Slot?, to: Slot?, state: State = :queued }
 type State = queued | waiting | done
 
 // - `places`: where everything is, after the operations so far.
-// - `holders`: for each old name that's still in use, the step that gives it up.
+// - `holders`: for each old or temporary name that's in use, the step that gives it up.
 // - `leavers`: for each folder, the steps that take something out of it.
 // - `folder_steps`: each folder's own step.
 // - `waiters`: the steps to try again when a step runs or is parked.
-// - `searches`: the latest search for a circle that passed a step.
 // - `suspects`: where to look for a circle, starting from the last.
 pub type Plan {
   pub readonly parked_count: Int = 0,
@@ -41,10 +42,68 @@ pub type Plan {
   leavers: Map<Id, List<StepId>> = Map(),
   folder_steps: Map<Id, StepId> = Map(),
   waiters: Map<StepId, List<StepId>> = Map(),
-  searches: Map<StepId, Int> = Map(),
   suspects: List<StepId> = [],
   reserved_names: Set<Text>,
   last_temporary: Int = 0,
+}
+  // A step is done only once it has given up its old or temporary name, and taken its new one.
+  claim every step in @steps {
+    if step.state == :done { step.from is none and step.to is none }
+  }
+  claim every at, step in @steps { step.state == :done or is_among(at, @suspects) }
+  claim every at, step in @steps {
+    if step.from is some(slot) { is_recorded(@holders, @leavers, slot, at) }
+  }
+  claim every slot, step in @holders { @steps.get(Int(step))?.from == slot }
+  claim every id, step in @folder_steps { @steps.get(Int(step))?.id == id }
+
+spec fn is_among(at: Int, ids: [StepId]) -> Bool {
+  any id in ids { Int(id) == at }
+}
+
+spec fn is_recorded(
+  holders: Map<Slot, StepId>,
+  leavers: Map<Id, List<StepId>>,
+  slot: Slot,
+  at: Int,
+) -> Bool {
+  holders.get(slot) is some(holder)
+    and Int(holder) == at
+    and leavers.get(slot.folder) is some(inside)
+    and inside.has(holder)
+}
+
+// Whether a step can run now. A removal leaves nothing that was to come out of its folder. A new
+// name isn't one that's still to be given up, and is in a folder that exists. No folder goes inside
+// itself.
+spec fn is_possible(step: Step, steps: [Step], places: Places) -> Bool {
+  to = step.to else return every other in steps { other.from?.folder != step.id }
+  places.has(to.folder)
+    and (every other in steps { other.from != to })
+    and (step.id.kind() != :folder or step.from is none or places.is_outside(to.folder, step.id))
+}
+
+// Whether a step is held up, in one of the four ways, by another that's still to run.
+spec fn waits_for(step: Step, other: Step, places: Places) -> Bool {
+  to = step.to else return other.from?.folder == step.id
+  other.from == to
+    or (other.id == to.folder and other.to is not none and not places.has(to.folder))
+    or (other.state != :done
+      and step.from is not none
+      and places.is_between(other.id, to.folder, step.id))
+}
+
+spec fn Plan.is_held_up(self, step: StepId, by: StepId) -> Bool {
+  @steps.get(Int(step)) is some(first)
+    and @steps.get(Int(by)) is some(second)
+    and second.state != :done
+    and waits_for(first, second, @places)
+}
+
+spec fn Plan.is_circle(self, ids: [StepId]) -> Bool {
+  ids.size > 0
+    and (every at in 1..ids.size { @is_held_up(ids[at - 1], ids[at]) })
+    and @is_held_up(ids[ids.size - 1], ids[0])
 }
 
 // The changes come in parts, with each object's one after another. `places` has to locate, in the
@@ -55,61 +114,90 @@ pub fn Plan.new(
   take places: Places,
   take reserved_names: Set<Text>,
 ) -> Plan {
-  var plan = Plan { places, reserved_names }
-  plan.steps.reserve_exact(changes.sum(part => part.size))
+  claim every part in changes {
+    every change in part { has_step_for(result.steps, change) }
+  }
 
-  // An object's first step has its first old name and its first new one, and so on.
-  var next_from = 0, next_to = 0
-  for part in take changes {
-    for change in take part {
-      if plan.steps.last()?.id != change.id {
-        (next_from, next_to) = (plan.steps.size, plan.steps.size)
-      }
-
-      at = if change.is_added { next_to } else { next_from }
-      if at == plan.steps.size {
-        plan.steps.push(Step { id: change.id, from: none, to: none })
-      }
-
-      if change.is_added {
-        plan.steps[at].to = take change.slot
-        next_to += 1
-      } else {
-        plan.steps[at].from = take change.slot
-        next_from += 1
-      }
+  var plan = Plan { steps: steps_for(changes), places, reserved_names }
+  for step: StepId, _ in plan.steps {
+    plan.queue.push_back(step)
+    plan.suspects.push(step)
+    id = plan.steps[step].id
+    if id.kind() == :folder { plan.folder_steps[id] = step }
+    if plan.steps[step].from is some(slot) {
+      record(edit plan.holders, edit plan.leavers, slot, step)
     }
   }
 
-  for at in 0..plan.steps.size { plan.enlist(StepId.at(plan.steps, at)) }
   plan
+}
+
+// Notes that a step's object has this name.
+fn record(
+  edit holders: Map<Slot, StepId>,
+  edit leavers: Map<Id, List<StepId>>,
+  slot: Slot,
+  step: StepId,
+) {
+  claim is_recorded(holders, leavers, slot, Int(step))
+  claim every other, holder in holders {
+    (other == slot and holder == step) or (old holders).get(other) == holder
+  }
+
+  claim every other, holder in old holders {
+    if is_recorded(old holders, old leavers, other, Int(holder)) {
+      is_recorded(holders, leavers, other, Int(holder))
+    }
+  }
+
+  if holders.put(slot, step) is not none { panic("two objects have the same name") }
+  leavers.get_or_insert(slot.folder, []).push(step)
 }
 
 // Returns the places of all that the plan dealt with. Once it has run, a folder's is its last.
 pub fn Plan.into_places(take self) -> Places { take @places }
 
-fn Plan.enlist(edit self, added: StepId) {
-  @queue.push_back(added)
-  @suspects.push(added)
-  if @steps[added].id.kind() == :folder { @folder_steps[@steps[added].id] = added }
-  if @steps[added].from is some(slot) {
-    @holders[slot] = added
-    @leavers.get_or_insert(slot.folder, []).push(added)
-  }
-}
-
 // Returns the next operation, or none once every name is in place.
 pub fn Plan.next(edit self) -> Operation? {
+  claim if result is some(operation) { not operation.is_about_contents() }
+  claim never uses Plan.park except [Plan.break_circle]
+
+  // A name that was to be taken, or given up, is still waiting unless this operation does that.
+  claim @steps.size == old @steps.size
+  claim every at, step in old @steps {
+    if step.to is some(slot) and @steps[at].to != slot {
+      result is some(operation) and operation.takes((old @places).path_to(slot))
+    }
+  }
+
+  claim every at, step in old @steps {
+    if step.from is some(slot) and @steps[at].from != slot {
+      result is some(operation) and operation.gives_up((old @places).path_to(slot))
+    }
+  }
+
+  // It doesn't end while any name is still to be taken or given up, so no temporary one is left.
+  claim if result is none {
+    every step in @steps { step.from is none and step.to is none }
+  }
+
   while @queue.pop_front() is some(step) {
+    invariant has_same_names(@steps, old @steps) and identical(@places, old @places)
+
     blockers = @blockers(step)
     if blockers.is_empty() { return @run(step) }
 
-    @steps[step].state = :waiting
+    if @steps[step].state == :queued { @steps[step].state = :waiting }
     for blocker in blockers { @waiters.get_or_insert(blocker, []).push(step) }
   }
 
-  while @suspects.pop() is some(suspect) {
-    if @steps[suspect].state != :done { return @park(@holder_in_circle(suspect)) }
+  while @suspects.last() is some(suspect) {
+    if @steps[suspect].state != :done {
+      circle = @find_circle(suspect)
+      return @break_circle(circle)
+    }
+
+    _ = @suspects.pop()
   }
 
   none
@@ -117,78 +205,163 @@ pub fn Plan.next(edit self) -> Operation? {
 
 // Returns nothing if the step can run. Otherwise it can't until one of these runs or is parked.
 fn Plan.blockers(edit self, step: StepId) -> List<StepId> {
+  claim identical(self, Plan { ..old self, leavers: @leavers })
+  claim Int(step) < @steps.size
+  claim if result.is_empty() { is_possible(@steps[step], @steps, @places) }
+  claim every blocker in result { @is_held_up(step, blocker) }
+
   id = @steps[step].id
   to = @steps[step].to else return if @next_leaver(id) is some(leaver) { [leaver] } else { [] }
-  if not @places.has(to.folder) { return [@folder_steps[to.folder]] }
+  if not @places.has(to.folder) {
+    creator = @folder_steps[to.folder]
+    if @steps[creator].to is none { panic("the later snapshot has a name in no folder") }
+    return [creator]
+  }
+
   if @holders.get(to) is some(holder) { return [holder] }
   if id.kind() != :folder or @steps[step].from is none { return [] }
+  @movers_between(to.folder, id)
+}
 
-  // If the target is inside this folder, any folder between the two could take it out.
-  var between = List<StepId>(), above = to.folder
-  while above != id {
+// If `inner` is inside `outer`, returns the steps of the folders that could take it out.
+fn Plan.movers_between(self, inner: Id, outer: Id) -> List<StepId> {
+  claim if result.is_empty() { @places.is_outside(inner, outer) }
+  claim every mover in result {
+    @steps.get(Int(mover)) is some(step)
+      and step.state != :done
+      and @places.is_between(step.id, inner, outer)
+  }
+
+  var between = List<StepId>(), above = inner
+  spec var way: List<Id> = [inner]
+  while above != outer {
+    invariant @places.is_way_up(way, inner, above)
+      and every at in 0..way.size - 1 { way[at] != outer }
+    invariant every mover in between {
+      @steps.get(Int(mover)) is some(step)
+        and step.state != :done
+        and way.has(step.id)
+        and step.id != outer
+    }
+
+    proof @places.follow(Way { ids: way }, inner, above)
     if above == layout.root { return [] }
     if @folder_steps.get(above) is some(other) and @steps[other].state != :done {
       between.push(other)
     }
 
     above = @places.slot_of(above).folder
+    spec way = way + [above]
   }
 
+  proof @places.follow(Way { ids: way }, inner, outer)
   if between.is_empty() { panic("the later snapshot has a folder inside itself") }
   between
 }
 
 // Returns a step whose object is still in this folder.
 fn Plan.next_leaver(edit self, folder: Id) -> StepId? {
-  edit leavers = try @leavers.get(folder)
-  while leavers.last() is some(leaver) {
+  claim identical(self, Plan { ..old self, leavers: @leavers })
+  claim if result is some(leaver) {
+    @steps.get(Int(leaver)) is some(step) and step.from?.folder == folder
+  } else {
+    every step in @steps { step.from?.folder != folder }
+  }
+
+  while @leavers.get(folder)?.last() is some(leaver) {
     if @steps[leaver].from?.folder == folder { return leaver }
-    _ = leavers.pop()
+    _ = @leavers[folder].pop()
   }
 
   none
 }
 
-// Follows the waits from `start` into a circle, and returns a step there whose name another wants.
-// The steps on the way become suspects, so the next search doesn't walk the same way again.
-fn Plan.holder_in_circle(edit self, start: StepId) -> StepId {
-  search = @parked_count + 1
-  var step = start
-  while @searches.put(step, search) != search {
-    @suspects.push(step)
+// Follows the waits from `start` into a circle. The steps on the way become suspects, so the next
+// search doesn't walk the same way again.
+fn Plan.find_circle(edit self, start: StepId) -> List<StepId> {
+  claim @is_circle(result)
+  claim identical(self, Plan { ..old self, leavers: @leavers, suspects: @suspects })
+
+  var path: List<StepId> = [start], positions = Map<StepId, Size>(), step = start
+  loop {
+    invariant identical(self, Plan { ..old self, leavers: @leavers, suspects: @suspects })
+    invariant path.last() == step
+    invariant every at in 1..path.size { @is_held_up(path[at - 1], path[at]) }
+    invariant every passed, position in positions { path.get(position) == passed }
+
+    positions[step] = path.size - 1
     step = @blockers(step)[0]
+    if positions.get(step) is some(position) { return copy path[position..] }
+    path.push(step)
+    @suspects.push(step)
+  }
+}
+
+// Parks the first step of the circle whose name the one before it wants.
+fn Plan.break_circle(edit self, circle: [StepId]) -> Operation {
+  proved require @is_circle(circle)
+  claim before Plan.park(_, parked) { circle.has(parked) }
+  claim result is :move(_, _)
+
+  for at, step in circle {
+    next = circle[(at + 1) % circle.size]
+    if @steps[step].to is some(wanted) and @steps[next].from == wanted { return @park(next) }
   }
 
-  loop {
-    blocker = @blockers(step)[0]
-    if @steps[step].to is some(wanted) and @holders.get(wanted) == blocker { return blocker }
-    step = blocker
-  }
+  panic("every circle has a step that waits for a name")
+}
+
+spec fn has_same_names(steps: [Step], others: [Step]) -> Bool {
+  steps.size == others.size
+    and every at, step in steps { step.from == others[at].from and step.to == others[at].to }
 }
 
 fn Plan.run(edit self, step: StepId) -> Operation {
+  proved require Int(step) < @steps.size and is_possible(@steps[step], @steps, @places)
+  claim not result.is_about_contents()
+  claim if (old self).steps[step].to is some(slot) { result.takes((old @places).path_to(slot)) }
+  claim if (old self).steps[step].from is some(slot) {
+    result.gives_up((old @places).path_to(slot))
+  }
+
+  claim has_same_names(@steps, (old @steps).with_item_at(Int(step), Step {
+    ..(old self).steps[step],
+    from: none,
+    to: none,
+  }))
+
   id = @steps[step].id
+  operation = match @steps[step].to.take() {
+    none => Operation.remove(@places.path_to(@vacate(step)))
+    some(to) if @steps[step].from is not none => @move(step, to)
+    some(to) if @places.has(id) => :link(@places.path_of(id), @places.path_to(to))
+    some(to) => {
+      path = @places.path_to(to)
+      @places.put(id, to)
+      :create(path, id)
+    }
+  }
+
   @steps[step].state = :done
   @wake_waiters(step)
-  to = @steps[step].to.take() else return :remove(@places.path_to(@vacate(step)))
-  if @steps[step].from is not none { return @move(step, to) }
-  if @places.has(id) { return :link(@places.path_of(id), @places.path_to(to)) }
-
-  path = @places.path_to(to)
-  @places.put(id, to)
-  :create(path, id)
+  operation
 }
 
 fn Plan.park(edit self, step: StepId) -> Operation {
+  claim result is :move(_, _)
+
   @parked_count += 1
   @wake_waiters(step)
   slot = Slot { folder: layout.root, name: @temporary_name() }
   operation = @move(step, slot)
+  record(edit @holders, edit @leavers, slot, step)
   @steps[step].from = slot
   operation
 }
 
 fn Plan.temporary_name(edit self) -> Text {
+  claim not @reserved_names.has(result)
+
   loop {
     @last_temporary += 1
     name = "{temporary_prefix}{@last_temporary}"
@@ -197,20 +370,37 @@ fn Plan.temporary_name(edit self) -> Text {
 }
 
 fn Plan.move(edit self, step: StepId, to: Slot) -> Operation {
+  claim result is :move(_, _)
+  claim has_vacated(old @steps, @steps, step)
+  claim result.takes((old @places).path_to(to))
+  claim if (old self).steps[step].from is some(slot) {
+    result.gives_up((old @places).path_to(slot))
+  }
+
   from = @vacate(step)
   operation = Operation.move(@places.path_to(from), @places.path_to(to))
   if @places.slot_of(@steps[step].id) == from { @places.put(@steps[step].id, to) }
   operation
 }
 
+spec fn has_vacated(before: [Step], after: [Step], step: StepId) -> Bool {
+  before.get(Int(step)) is some(was)
+    and was.from is not none
+    and after == before.with_item_at(Int(step), Step { ..was, from: none })
+}
+
 // Takes the step's object out of its slot, and returns that.
 fn Plan.vacate(edit self, step: StepId) -> Slot {
+  claim has_vacated(old @steps, @steps, step)
+
   from = @steps[step].from.take() else panic("only a move or a removal has a name to give up")
   _ = @holders.swap_remove(from)
   from
 }
 
 fn Plan.wake_waiters(edit self, step: StepId) {
+  claim has_same_names(@steps, old @steps)
+
   for waiter in @waiters.swap_remove(step) else [] {
     if @steps[waiter].state == :waiting {
       @steps[waiter].state = :queued
