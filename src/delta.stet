@@ -39,22 +39,14 @@ pub fn each_operation<E>(
 ) -> Summary {
   (parts, subtrees_skipped) =
     compare.differences(edit forest, before, after, Changes {}, Changes.note)
-  var names = List<List<NameChange>>(), pieces = Pieces {}
-  pieces.items.reserve_exact(parts.sum(part => part.contents.size))
-  for part in take parts {
-    for (id, note) in part.contents { pieces.add(id, note) }
-    if not part.names.is_empty() { names.push(take part.names) }
-  }
-
-  pieces.end_file()
-
+  (names, pieces) = sort_out(parts)
   var plan = plan_names(edit forest, before, after, names)
   while plan.next() is some(operation) { emit(operation) }
 
   temporary_names = plan.parked_count
   var places = plan.into_places()
   scale = forest.scale
-  for batch in pieces.items.chunks(scale.blocks_per_job * scale.jobs_at_once) {
+  for batch in pieces.chunks(scale.blocks_per_job * scale.jobs_at_once) {
     places.load(edit forest, after, batch.map(piece => piece.id))
     for operations in forest.run_each(
       jobs.cut(batch, scale.blocks_per_job),
@@ -67,7 +59,77 @@ pub fn each_operation<E>(
   Summary { subtrees_skipped, temporary_names }
 }
 
+// Returns the changes to names, and the pieces of contents to send.
+fn sort_out(take parts: List<Changes>) -> (List<List<NameChange>>, List<Piece>) {
+  // A piece is sent only for a block, or a size, that the comparison noted.
+  claim every id: Id {
+    every index: Size? {
+      if has_piece(result.1, id, index) {
+        any part in parts { has_note(part.contents, id, index) }
+      }
+    }
+  }
+
+  var names = List<List<NameChange>>(), pieces = Pieces {}
+  pieces.items.reserve_exact(parts.sum(part => part.contents.size))
+  for done, part in take parts {
+    invariant every id: Id {
+      every index: Size? {
+        if pieces.sends(id, index) {
+          any earlier in (old parts)[..done] { has_note(earlier.contents, id, index) }
+        }
+      }
+    }
+
+    pieces.add_all(part.contents)
+    if not part.names.is_empty() { names.push(take part.names) }
+  }
+
+  pieces.end_file()
+  (names, take pieces.items)
+}
+
+// In these, `index` is a block's, or none for the file's size.
+spec fn has_piece(pieces: [Piece], id: Id, index: Size?) -> Bool {
+  any piece in pieces {
+    piece.id == id and if piece.part is :block(own, _, _, _) { index == own } else { index is none }
+  }
+}
+
+spec fn has_note(notes: [(Id, Note)], id: Id, index: Size?) -> Bool {
+  any (owner, note) in notes { owner == id and note.is_about(index) }
+}
+
+spec fn Note.is_about(self, index: Size?) -> Bool {
+  match self {
+    :deleted => false
+    :size(_, _) => index is none
+    :block(own, _, _) => index == own
+  }
+}
+
 fn Changes.note(edit self, key: [u8], was: Value?, now: Value?) {
+  // A key about a name says nothing about contents, and nor does a Record that keeps its size.
+  claim if succeeds {
+    @contents == old @contents or match layout.parse_key(key).1 {
+      :name(_) | :entry(_) => false
+      :record => now is none or layout.as_record(was).size != layout.as_record(now).size
+      :block(_) => true
+    }
+  }
+
+  claim if succeeds and @contents != old @contents {
+    @contents.last() is some((id, note))
+      and @contents == old @contents + [(id, note)]
+      and id == layout.parse_key(key).0
+      and (note is :block(_, _, _)) == (layout.parse_key(key).1 is :block(_))
+  }
+
+  // No name that was gained or lost is left out.
+  claim if succeeds and layout.parse_key(key) is (id, :name(slot)) {
+    @names == old @names + [NameChange { id, slot, is_added: now is not none }]
+  }
+
   (id, about) = layout.parse_key(key)
   match take about {
     :record => {
@@ -98,7 +160,30 @@ type Pieces {
   needs_resize: Bool = false,
 }
 
+// Whether it will send this block of a file, or the file's size if `index` is none.
+spec fn Pieces.sends(self, id: Id, index: Size?) -> Bool {
+  has_piece(@items, id, index) or (index is none and @needs_resize and @file == id)
+}
+
+fn Pieces.add_all(edit self, notes: [(Id, Note)]) {
+  claim every id: Id {
+    every index: Size? {
+      if @sends(id, index) { (old self).sends(id, index) or has_note(notes, id, index) }
+    }
+  }
+
+  for (id, note) in notes { @add(id, note) }
+}
+
 fn Pieces.add(edit self, id: Id, note: Note) {
+  claim every other: Id {
+    every index: Size? {
+      if @sends(other, index) {
+        (old self).sends(other, index) or (other == id and note.is_about(index))
+      }
+    }
+  }
+
   if id != @file {
     @end_file()
     @file = id
@@ -124,6 +209,13 @@ fn Pieces.add(edit self, id: Id, note: Note) {
 }
 
 fn Pieces.end_file(edit self) {
+  claim not @needs_resize
+  claim every id: Id {
+    every index: Size? {
+      if @sends(id, index) { (old self).sends(id, index) }
+    }
+  }
+
   if @needs_resize and @size is some(size) { @items.push(Piece { id: @file, part: :resize(size) }) }
   (@size, @has_grown, @needs_resize) = (none, false, false)
 }
@@ -160,6 +252,17 @@ fn operations_for(
   places: Places,
   pieces: [Piece],
 ) -> List<Operation> {
+  // Bytes are sent only for a file that has a piece which is a block.
+  claim if succeeds {
+    every operation in result {
+      if operation is :write(path, _, _) {
+        any piece in pieces {
+          piece.part is :block(_, _, _, _) and path == places.path_of(piece.id)
+        }
+      }
+    }
+  }
+
   // The comparison has read the leaves of all these blocks.
   var keys_before = List<List<u8>>(), keys_after = List<List<u8>>()
   for piece in pieces {
@@ -176,6 +279,15 @@ fn operations_for(
   var operations = List<Operation>(), next_before = 0, next_after = keys_before.size
   var path = "", padded_was = List<u8>(), padded_now = List<u8>()
   for at, piece in pieces {
+    invariant at == 0 or path == places.path_of(pieces[at - 1].id)
+    invariant every operation in operations {
+      if operation is :write(written, _, _) {
+        any earlier in pieces[..at] {
+          earlier.part is :block(_, _, _, _) and written == places.path_of(earlier.id)
+        }
+      }
+    }
+
     if at == 0 or piece.id != pieces[at - 1].id { path = places.path_of(piece.id) }
     match piece.part {
       :resize(size) => operations.push(:resize(path, size))
@@ -206,8 +318,53 @@ fn pad(edit padded: List<u8>, bytes: [u8], length: Size) {
   padded.grow_to(length, 0)
 }
 
+// Whether an operation gives the file at `path` this byte.
+spec fn sets_byte(operation: Operation, path: Str, at: Int, byte: u8) -> Bool {
+  match operation {
+    :write(name, start, bytes) => name == path and bytes.get(at - start) == byte
+    :zero(name, start, count) => name == path and start <= at < start + count and byte == 0
+    else => false
+  }
+}
+
+// Whether all that it does is to put bytes of `now` in their places, and the first has changed.
+spec fn is_true_to(operation: Operation, path: Str, offset: Size, was: [u8], now: [u8]) -> Bool {
+  match operation {
+    :write(name, start, bytes) => name == path
+      and offset <= start
+      and start - offset + bytes.size <= now.size
+      and bytes == now[start - offset..start - offset + bytes.size]
+      and was.get(start - offset) != now.get(start - offset)
+    :zero(name, start, count) => name == path
+      and every at in start..start + count { now.get(at - offset) == 0 }
+    else => false
+  }
+}
+
 fn add_writes(edit operations: List<Operation>, path: Str, offset: Size, was: [u8], now: [u8]) {
-  for range in changed_ranges.between(was, now) {
+  spec first = old operations.size
+  claim (old operations).is_prefix_of(operations)
+  claim every at in first..operations.size { is_true_to(operations[at], path, offset, was, now) }
+
+  // Every byte that differs is sent.
+  claim every at in 0..now.size {
+    was.get(at) == now[at]
+      or any i in first..operations.size { sets_byte(operations[i], path, offset + at, now[at]) }
+  }
+
+  ranges = changed_ranges.between(was, now)
+  for done, range in ranges {
+    invariant (old operations).is_prefix_of(operations) and operations.size == first + done
+    invariant every at in first..operations.size {
+      is_true_to(operations[at], path, offset, was, now)
+    }
+
+    invariant every i in 0..done {
+      every at in ranges[i].start..ranges[i].end {
+        sets_byte(operations[first + i], path, offset + at, now[at])
+      }
+    }
+
     bytes = now[range.start..range.end]
     start = offset + range.start
     operations.push(

@@ -75,6 +75,17 @@ test "moving, linking and removing send no contents" (seed: u64) {
   expect operations(edit forest, first.root, draft.finish(edit forest)).all(is_about_names)
 }
 
+test "among other edits, a file whose bytes are the same sends none, wherever it went" (seed: u64) {
+  var rng = random.new(seed), forest = tall_forest(2)
+  first = Version {}.after_random_edits(edit forest, edit rng, 80)
+  second = first.after_random_edits(edit forest, edit rng, 40)
+  for operation in operations(edit forest, first.root, second.root) {
+    :write(path, _, _) | :zero(path, _, _) | :resize(path, _) = operation else continue
+    object = second.model.names[path]
+    expect first.model.objects.get(object) != second.model.objects[object]
+  }
+}
+
 fn is_about_names(operation: Operation) -> Bool {
   operation is :move(_, _) | :link(_, _) | :remove(_)
 }

@@ -147,6 +147,11 @@ fn Draft.apply_one(
 ) {
   from operation
 
+  // Moving and linking touch no file's blocks.
+  claim if operation is :move(_, _) | :link(_, _) {
+    identical(@contents, old @contents) and identical(patches, old patches)
+  }
+
   match operation {
     :create(path, id) => {
       slot = @free_slot(edit forest, path, hints.0)
