@@ -1,7 +1,6 @@
 // Replays a stream, and keeps the result as a snapshot.
-import io
 import ./draft { Refusal }
-import ./store { Pointer, short_id }
+import ./store { Digest, Pointer, short_id }
 import ./stream { Header, Reader }
 import ./volume { Volume }
 
@@ -30,23 +29,13 @@ pub fn receive(edit volume: Volume, edit reader: Reader, onto: Str?, name: Str?)
   claim if succeeds and onto is none { volume.head.working.digest == (old reader.header).end }
 
   // Nothing is written unless what the stream was offered to has the digest that it starts from.
-  claim before io.File.write_at(_, _, _) {
-    any Volume.root(_, asked) returned root {
-      asked == onto and root.digest == (old reader.header).start
-    }
+  claim never uses files except [files.read, replay, Volume.add_snapshot]
+  claim before replay(_, base, _) {
+    base.digest == (old reader.header).start and was_offered(onto, base.digest)
   }
 
-  claim before io.File.resize(_, _) {
-    any Volume.root(_, asked) returned root {
-      asked == onto and root.digest == (old reader.header).start
-    }
-  }
-
-  claim if succeeds {
-    any Volume.root(_, asked) returned root {
-      asked == onto and root.digest == (old reader.header).start
-    }
-  }
+  claim before Volume.add_snapshot(_, _, _) { was_offered(onto, (old reader.header).start) }
+  claim if succeeds { was_offered(onto, (old reader.header).start) }
 
   // Work in the working tree is replaced only if it's just what the stream starts from.
   claim volume.head.working == old volume.head.working
@@ -55,16 +44,24 @@ pub fn receive(edit volume: Volume, edit reader: Reader, onto: Str?, name: Str?)
   snapshot_name: Text = name else reader.header.end_name
   volume.check_name(snapshot_name, reader.header.end)
   start = volume.root(onto)
+  if start.digest != reader.header.start { fail NotReplayed.wrong_start(reader.header, start) }
+
   end = replay(edit volume, start, edit reader)
   volume.add_snapshot(snapshot_name, end)
   if onto is none { volume.set_working(end) }
 }
 
+// Whether the tree that `onto` names was found to have this digest.
+spec fn was_offered(onto: Str?, digest: Digest) -> Bool {
+  any Volume.root(_, asked) returned root { asked == onto and root.digest == digest }
+}
+
 // Returns the root of the tree that the stream leads to.
 fn replay(edit volume: Volume, start: Pointer, edit reader: Reader) -> Pointer {
-  header = copy reader.header
-  if start.digest != header.start { fail NotReplayed.wrong_start(header, start) }
+  claim if succeeds { result.digest == (old reader.header).end }
+  claim volume.head.working == old volume.head.working
 
+  header = copy reader.header
   var draft = volume.draft(start)
   reader.each_batch(
     operations => draft.apply(edit volume.forest, operations)
