@@ -9,6 +9,8 @@ import ./reading { Reader }
 import ./store { Pointer }
 import ./tree { Forest }
 
+must only panic explicitly
+
 // A file's id number, and a block's index in the file.
 pub type BlockKey = (Size, Size)
 
@@ -118,6 +120,8 @@ fn Contents.patch_blocks(
   edit reader: Reader,
   by_block: [[Patch]],
 ) -> (List<u8>, List<(BlockKey, Pointer?)>) {
+  require every patches in by_block { patches.size > 0 }
+
   stored = @find_blocks(edit reader, by_block.map(patches => patches[0].key))
 
   // A block that's all replaced needn't be read.
@@ -129,6 +133,9 @@ fn Contents.patch_blocks(
   var bytes = List<u8>(), bounds: List<Size> = [0], next_before = 0
   bytes.reserve(by_block.size * block_size)
   for at, patches in by_block {
+    invariant bounds.size == at + 1 and bounds[at] == bytes.size
+    invariant every i in 0..at { bounds[i] <= bounds[i + 1] <= bytes.size }
+
     add_patched(
       edit bytes,
       if needed[at] is none { [] } else { before.block(next_before) },
@@ -144,6 +151,8 @@ fn Contents.patch_blocks(
     reader.store.method(),
   )
   for at, digest in found {
+    invariant kept <= bounds[at]
+
     (key, size) = (by_block[at][0].key, bounds[at + 1] - bounds[at])
     if size == 0 {
       if stored[at] is not none { changed.push((key, none)) }
@@ -159,6 +168,8 @@ fn Contents.patch_blocks(
 }
 
 fn Contents.find_blocks(self, edit reader: Reader, keys: [BlockKey]) -> List<Pointer?> {
+  claim if succeeds { result.size == keys.size }
+
   in_base =
     reader.get_each(@base, keys.map(((number, index)) => layout.block_key(Id { number }, index)))
 
@@ -169,6 +180,8 @@ fn Contents.find_blocks(self, edit reader: Reader, keys: [BlockKey]) -> List<Poi
 
 // Adds a block to `out` with its patches made, and without the zeros at its end.
 fn add_patched(edit out: List<u8>, block: [u8], patches: [Patch]) {
+  claim out.size >= old out.size
+
   start = out.size
   out.extend(block)
   for patch in patches {

@@ -15,6 +15,8 @@ import ./tree { Forest }
 import ./updating { Updater }
 import ./words { quote }
 
+must only panic explicitly
+
 pub table Reason | message: Str {
   bad_path       | "a name in a path can't be empty, . or .., or hold a NUL"
   missing        | "there's no such file or folder"
@@ -44,7 +46,7 @@ data Object { stored: Record, now: Record }
 
 // The folders above the latest path, so that the next can skip those lookups. `path` has their
 // names, each followed by a slash, and `folders` has each one's id and where its slash ends.
-data LatestPath { path: List<u8> = [], folders: List<(Id, Size)> = [] }
+type LatestPath { path: List<u8> = [], folders: List<(Id, Size)> = [] }
 
 // An entry's position in `Draft.entries`.
 type Slot = Size
@@ -60,6 +62,13 @@ pub type Draft {
   entries: Entries,
   contents: Contents,
   latest: LatestPath = LatestPath {},
+}
+  claim every method except [object] { @entries.items.size >= old @entries.items.size }
+
+spec fn Draft.has(self, slot: Slot?) -> Bool { is_below(slot, @entries.items.size) }
+
+fn is_below(position: Size?, count: Int) -> Bool {
+  if position is some(number) { number < count } else { true }
 }
 
 pub fn Draft.new(base: Pointer, next_serial: Size = 1) -> Draft {
@@ -111,6 +120,9 @@ pub fn Draft.finish(take self, edit forest: Forest) -> Pointer {
 // Returns each name that an object has gained or lost, and each entry that has changed. Both are
 // in the order of their keys.
 fn Draft.changed_names(self) -> (List<(Id, Slot)>, List<Slot>) {
+  claim every (_, slot) in result.0 { @has(slot) }
+  claim every slot in result.1 { @has(slot) }
+
   entries = @entries.changed()
   var names = List<(Id, Slot)>()
   for slot in entries {
@@ -128,6 +140,8 @@ pub fn Draft.apply(edit self, edit forest: Forest, operations: [Operation]) {
   trails = @look_ahead(edit forest, operations)
   var patches = Patches.new()
   for at, operation in operations {
+    invariant trails.fits(@entries.items.size) and @entries.items.size >= old @entries.items.size
+
     (first, second) = trails.ends.get(at) else (none, none)
     hints = (trails.slot_at(@entries, first), trails.slot_at(@entries, second))
     @apply_one(edit forest, edit patches, operation, hints)
@@ -146,6 +160,7 @@ fn Draft.apply_one(
   hints: (Slot?, Slot?),
 ) {
   from operation
+  proved require @has(hints.0) and @has(hints.1)
 
   // Moving and linking touch no file's blocks.
   claim if operation is :move(_, _) | :link(_, _) {
@@ -219,12 +234,17 @@ fn Draft.resize(edit self, edit forest: Forest, edit patches: Patches, id: Id, s
 
 // Returns the id of a file or a symbolic link.
 pub fn Draft.find_file(edit self, edit forest: Forest, path: Str, hint: Size? = none) -> Id {
+  proved require @has(hint)
+
   (id, _) = @find(edit forest, path, hint)
   if id.kind() == :folder { fail Refusal { path, reason: :is_folder } }
   id
 }
 
 fn Draft.find(edit self, edit forest: Forest, path: Str, hint: Slot?) -> (Id, Slot) {
+  proved require @has(hint)
+  claim if succeeds { @has(result.1) }
+
   if hint is some(slot) and @entries.items[slot].now is some(id) { return (id, slot) }
 
   slot = @follow(edit forest, path)
@@ -232,6 +252,9 @@ fn Draft.find(edit self, edit forest: Forest, path: Str, hint: Slot?) -> (Id, Sl
 }
 
 fn Draft.free_slot(edit self, edit forest: Forest, path: Str, hint: Slot?) -> Slot {
+  proved require @has(hint)
+  claim if succeeds { @has(result) }
+
   slot = hint else @follow(edit forest, path)
 
   // A hint's folders exist, so their names are sound, but its own name hasn't been checked.
@@ -242,6 +265,8 @@ fn Draft.free_slot(edit self, edit forest: Forest, path: Str, hint: Slot?) -> Sl
 
 // Returns the entry for a path's last name.
 fn Draft.follow(edit self, edit forest: Forest, path: Str) -> Slot {
+  claim if succeeds { @has(result) }
+
   base = @base
   var (folder, done) = @latest.back_up_to(path)
   loop {
@@ -274,6 +299,8 @@ fn is_sound(name: [u8]) -> Bool {
 
 // Drops the folders that `path` isn't in. Returns the last that's left, and where its slash ends.
 fn LatestPath.back_up_to(edit self, path: [u8]) -> (Id, Size) {
+  claim result.1 <= path.size
+
   shared = @path.common_prefix(path).size
   while @folders.last() is some((_, end)) and end > shared { _ = @folders.pop() }
   (folder, end) = @folders.last() else (layout.root, Size(0))
@@ -282,21 +309,45 @@ fn LatestPath.back_up_to(edit self, path: [u8]) -> (Id, Size) {
 }
 
 fn Draft.attach(edit self, edit forest: Forest, id: Id, slot: Slot) {
+  proved require @has(slot)
+
   @entries.set(slot, id)
-  @edit_record(edit forest, id, (edit record) => record.name_count += 1)
-  @edit_record(edit forest, @entries.items[slot].folder, (edit record) => record.size += 1)
+  @edit_record(
+    edit forest,
+    id,
+    (edit record) => record.name_count = recounted(record.name_count, 1),
+  )
+  folder = @entries.items[slot].folder
+  @edit_record(edit forest, folder, (edit record) => record.size = recounted(record.size, 1))
 }
 
 fn Draft.detach(edit self, edit forest: Forest, id: Id, slot: Slot) {
+  proved require @has(slot)
+
   if id.kind() == :folder { _ = @latest.back_up_to([]) }
   @entries.set(slot, none)
-  @edit_record(edit forest, id, (edit record) => record.name_count -= 1)
-  @edit_record(edit forest, @entries.items[slot].folder, (edit record) => record.size -= 1)
+  @edit_record(
+    edit forest,
+    id,
+    (edit record) => record.name_count = recounted(record.name_count, -1),
+  )
+  folder = @entries.items[slot].folder
+  @edit_record(edit forest, folder, (edit record) => record.size = recounted(record.size, -1))
+}
+
+// A count comes from the volume, where it may disagree with the names.
+fn recounted(count: Size, change: i8) -> Size {
+  Size.of(count + change) else fail layout.bad_layout()
 }
 
 fn Draft.record(edit self, edit forest: Forest, id: Id) -> Record { @object(edit forest, id).now }
 
-fn Draft.edit_record(edit self, edit forest: Forest, id: Id, change: fn(edit Record)) {
+fn Draft.edit_record(
+  edit self,
+  edit forest: Forest,
+  id: Id,
+  change: fn(edit Record) fails Damaged,
+) {
   change(edit @object(edit forest, id).now)
 }
 

@@ -170,3 +170,60 @@ test "any offsets and sizes are applied or refused" (
   _ = is_accepted(edit draft, edit forest, other)
   _ = draft.finish(edit forest)
 }
+
+// Its paths may be unsound, its ids may be taken or were once, and its numbers may be at the limit.
+fn hostile_operation(edit rng: random.Rng, paths: [Text]) -> Operation {
+  var words = List<Text>(), numbers = List<Size>()
+  for _ in 0..2 {
+    start = if rng.below(4) == 0 { "" } else { rng.choice(paths) else "" }
+    words.push(start + ["", "", "", "", "/a", "/b", "a", "/", "/.", "//a", "\0"][rng.below(11)])
+    numbers.push(
+      [0, 1, 4095, 4096, 1 << 32, (1 << 56) - 4097, (1 << 56) - 1, 1 << 56][rng.below(8)]
+    )
+  }
+
+  match rng.below(9) {
+    0 => :create(words[0], Id { number: numbers[0] })
+    1 => :create(words[0], Id { number: rng.below(40) })
+    2 | 3 => :move(words[0], words[1])
+    4 => :link(words[0], words[1])
+    5 => :remove(words[0])
+    6 => :write(words[0], numbers[0], List.filled([0, 1, 5000][rng.below(3)], u8(rng.below(2))))
+    7 => :zero(words[0], numbers[0], numbers[1])
+    else => :resize(words[0], numbers[0])
+  }
+}
+
+test "hostile operations end the same way in a batch as singly, and leave a sound tree" (
+  seed: u64,
+) {
+  var rng = random.new(seed), forest = tall_forest(2), root = tree.empty
+  for _ in 0..4 {
+    paths = listing.entries(edit forest, root).map(entry => entry.path) + ["a", "a", "b"]
+    var draft = Draft.new(root), accepted = List<Operation>()
+    for _ in 0..60 {
+      operation = hostile_operation(edit rng, paths)
+      if is_accepted(edit draft, edit forest, operation) {
+        accepted.push(operation)
+      } else if rng.below(10) == 0 {
+        expect refusal_in(edit forest, root, accepted + [operation]) is not none
+      }
+    }
+
+    in_a_batch = applied(edit forest, root, accepted)
+    root = draft.finish(edit forest)
+    expect in_a_batch.digest == root.digest
+  }
+
+  removals =
+    listing.entries(edit forest, root).reversed().map(entry => Operation.remove(entry.path))
+  expect applied(edit forest, root, removals) == tree.empty
+}
+
+test "a name that its Record doesn't count is reported as damage" {
+  var forest = tall_forest()
+  base = applied(edit forest, tree.empty, [:create("f", id(1, :file))])
+  key = layout.record_key(each(layout.root, id(1, :file)))
+  unsound = updating.update(edit forest, base, [updating.Update { key, value: none }])
+  expect applied(edit forest, unsound, [:remove("f")]) fails Damaged { .. }
+}

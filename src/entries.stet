@@ -3,6 +3,8 @@
 import xxh
 import ./layout { Id }
 
+must only panic explicitly
+
 // A name in a folder. `stored` is what has that name in the draft's base, and `now` is what has it
 // in the draft. The name's bytes are in `Entries.names`.
 pub data Entry { folder: Id, stored: Id?, now: Id?, name_start: Size, name_end: Size }
@@ -18,20 +20,30 @@ pub type Entries {
   buckets: List<u64> = List.filled(64, 0),
   salt: u64,
 }
+  claim @buckets.size > 0
+  claim every entry in @items { entry.name_start <= entry.name_end <= @names.size }
+  claim every contents in @buckets { contents & position_mask <= @items.size }
+  claim every method { @items.size >= old @items.size }
 
 pub fn Entries.new() -> Entries { Entries { salt: u64(Random.below(Int.max_value())) } }
 
 pub fn Entries.name(self, position: Int) -> [u8] {
+  require 0 <= position < @items.size
+
   @names[@items[position].name_start..@items[position].name_end]
 }
 
 // Returns an entry's position in `items`.
 pub fn Entries.find(self, folder: Id, name: [u8]) -> Size? {
+  claim if result is some(position) { position < @items.size }
+
   position_in(@buckets[@bucket_for(@hash(folder, name), folder, name)])
 }
 
 // Adds an entry as the base has it, unless it's here already. Returns its position.
 pub fn Entries.learn(edit self, folder: Id, name: [u8], stored: Id?) -> Size {
+  claim result < @items.size
+
   @find_or_add(folder, name, () => stored)
 }
 
@@ -42,6 +54,8 @@ pub fn Entries.find_or_add<E>(
   name: [u8],
   look_up: fn() -> Id? fails E,
 ) -> Size {
+  claim if succeeds { result < @items.size }
+
   hash = @hash(folder, name)
   at = @bucket_for(hash, folder, name)
   if position_in(@buckets[at]) is some(position) { return position }
@@ -57,6 +71,8 @@ pub fn Entries.find_or_add<E>(
 
 // Returns the bucket that has this entry, or else the empty one where it would go.
 fn Entries.bucket_for(self, hash: u64, folder: Id, name: [u8]) -> Int {
+  claim 0 <= result < @buckets.size
+
   var at = @first_bucket(hash)
   while position_in(@buckets[at]) is some(position) {
     if (@buckets[at] ^ hash) >> position_bits == 0
@@ -73,10 +89,16 @@ fn Entries.bucket_for(self, hash: u64, folder: Id, name: [u8]) -> Int {
 
 fn position_in(contents: u64) -> Size? { Size.of(Int(contents & position_mask) - 1) }
 
-pub fn Entries.set(edit self, position: Int, id: Id?) { @items[position].now = id }
+pub fn Entries.set(edit self, position: Int, id: Id?) {
+  require 0 <= position < @items.size
+
+  @items[position].now = id
+}
 
 // Returns the positions of the entries that differ from the base's, in the order of their keys.
 pub fn Entries.changed(self) -> List<Size> {
+  claim every position in result { position < @items.size }
+
   var positions = List<Size>()
   for position, entry in @items {
     if entry.now != entry.stored { positions.push(position) }
@@ -85,6 +107,9 @@ pub fn Entries.changed(self) -> List<Size> {
   positions.sort_by_int(position => @items[position].folder.number)
   var start = 0
   for end in 1..=positions.size {
+    invariant 0 <= start < end
+    invariant every position in positions { position < @items.size }
+
     if end == positions.size or @items[positions[end]].folder != @items[positions[start]].folder {
       positions[start..end].sort_with((first, second) => @name(first).less(@name(second)))
       start = end

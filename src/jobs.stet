@@ -10,6 +10,7 @@ const runs_per_core = 3
 // Cuts the items into runs of at most `limit`.
 pub fn cut<T: Any>(items: [T], limit: Int) -> List<[T]> {
   require limit > 0
+  claim are_runs_of(result, items)
 
   smallest = limit.ceil_div(smallest_share)
   if items.size <= smallest { return runs_of(items, limit) }
@@ -20,13 +21,23 @@ pub fn cut<T: Any>(items: [T], limit: Int) -> List<[T]> {
 // `limit` only says how few items aren't worth a job.
 pub fn cut_for_each_core<T: Any>(items: [T], limit: Int) -> List<[T]> {
   require limit > 0
+  claim are_runs_of(result, items)
 
   if items.size <= limit / smallest_share { return runs_of(items, limit) }
   runs_of(items, items.size.ceil_div(cores.count()))
 }
 
+pub spec fn are_runs_of<T: Exact>(runs: [[T]], items: [T]) -> Bool {
+  every run in runs {
+    every item in run {
+      any other in items { identical(item, other) }
+    }
+  }
+}
+
 fn runs_of<T: Any>(items: [T], size: Int) -> List<[T]> {
   require size > 0
+  claim are_runs_of(result, items)
 
   List.filled_by(items.size.ceil_div(size), number => items[number * size..].first_items(size))
 }

@@ -11,7 +11,14 @@ type Trails { steps: List<Step> = [], ends: List<(Size?, Size?)> = [] }
 data Step { slot: Slot, above: Size? }
 
 // One path of an operation. If it `changes_folder`, the operation needs that folder's Record.
-data Route { path: [u8], operation: Size, is_second: Bool = false, changes_folder: Bool }
+// `created` is the object that it creates.
+data Route {
+  path: [u8],
+  operation: Size,
+  is_second: Bool = false,
+  changes_folder: Bool,
+  created: Id? = none,
+}
 
 // One name, which is the bytes from `start` up to `end` of the routes from `first` up to `after`.
 // `slot` is its entry, if the draft knew that already, and `found` is what has the name.
@@ -29,7 +36,33 @@ data Probe {
 // What one job found. `ends` has each route's last probe.
 data Scouted { probes: List<Probe>, ends: List<Size?>, objects: List<(Id, Object)> }
 
+// These say that every position is in range, in a draft that has `slot_count` entries.
+spec fn Trails.fits(self, slot_count: Int) -> Bool {
+  (every step in @steps { step.slot < slot_count and is_below(step.above, @steps.size) })
+    and every ends in @ends {
+      is_below(ends.0, @steps.size) and is_below(ends.1, @steps.size)
+    }
+}
+
+fn Probe.fits(self, routes: [Route], slot_count: Int) -> Bool {
+  @first < @after <= routes.size
+    and @start <= @end <= routes[@first].path.size
+    and is_below(@slot, slot_count)
+}
+
+fn Scouted.fits(self, routes: [Route], slot_count: Int) -> Bool {
+  @probes.all(probe => probe.fits(routes, slot_count) and is_below(probe.above, @probes.size))
+    and @ends.size == routes.size
+    and @ends.all(end => is_below(end, @probes.size))
+}
+
+spec fn are_routes_of(routes: [Route], operation_count: Int) -> Bool {
+  every route in routes { route.operation < operation_count }
+}
+
 fn Draft.look_ahead(edit self, edit forest: Forest, operations: [Operation]) -> Trails {
+  claim if succeeds { result.fits(@entries.items.size) }
+
   if operations.size <= 1 or @base.size == 0 { return Trails {} }
 
   // If the operations do need a damaged block, applying them reports it.
@@ -37,40 +70,67 @@ fn Draft.look_ahead(edit self, edit forest: Forest, operations: [Operation]) -> 
 }
 
 fn Draft.follow_paths(edit self, edit forest: Forest, operations: [Operation]) -> Trails {
+  claim if succeeds { result.fits(@entries.items.size) }
+
   // In order, the jobs' routes have few folders in common. But they'd all read the same upper
   // nodes.
   routes = routes_of(operations).sorted_by(route => route.path)
   forest.load_upper_levels(@base, most_nodes: routes.size)
   runs = jobs.cut_for_each_core(routes, forest.scale.job_size)
-  found = forest.run_each(runs, (edit reader, run) => @scout(edit reader, operations, run))
+  prove every run in runs { are_routes_of(run, operations.size) }
+  found = forest.run_each(runs, (edit reader, run) => @scout(edit reader, run))
 
   var trails = Trails { ends: List.filled(operations.size, (none, none)) }
-  trails.steps.reserve_exact(found.sum(scouted => scouted.probes.size))
+  trails.steps.reserve(routes.size)
   for job, scouted in found {
-    first_step = trails.steps.size
-    for probe in scouted.probes {
-      slot = probe.slot else @entries.learn(probe.folder, probe.name(runs[job]), probe.found)
-      trails.steps.push(Step { slot, above: probe.above.map(above => first_step + above) })
+    invariant trails.fits(@entries.items.size) and trails.ends.size == operations.size
+    invariant @entries.items.size >= old @entries.items.size
+
+    // `scout` is proved to return what fits, but a proof can't follow that from another core.
+    if not scouted.fits(runs[job], @entries.items.size) {
+      panic("jobs' results come back in order")
     }
 
-    for at, route in runs[job] {
-      edit ends = trails.ends[route.operation]
-      step: Size? = scouted.ends[at].map(end => first_step + end)
-      if route.is_second { ends.1 = step } else { ends.0 = step }
-    }
-
+    trails.add(edit @entries, scouted, runs[job])
     for (id, object) in scouted.objects { @objects[id] = object }
   }
 
   trails
 }
 
+fn Trails.add(edit self, edit entries: Entries, scouted: Scouted, routes: [Route]) {
+  proved require @fits(entries.items.size) and scouted.fits(routes, entries.items.size)
+  proved require are_routes_of(routes, @ends.size)
+  claim @fits(entries.items.size) and @ends.size == old @ends.size
+  claim entries.items.size >= old entries.items.size
+
+  first_step = @steps.size
+  for done, probe in scouted.probes {
+    invariant entries.items.size >= old entries.items.size and @steps.size == first_step + done
+    invariant every step in @steps {
+      step.slot < entries.items.size and is_below(step.above, first_step + scouted.probes.size)
+    }
+
+    slot = probe.slot else entries.learn(probe.folder, probe.name(routes), probe.found)
+    @steps.push(Step { slot, above: probe.above.map(above => first_step + above) })
+  }
+
+  for at, route in routes {
+    edit ends = @ends[route.operation]
+    step: Size? = scouted.ends[at].map(end => first_step + end)
+    if route.is_second { ends.1 = step } else { ends.0 = step }
+  }
+}
+
 fn routes_of(operations: [Operation]) -> List<Route> {
+  claim are_routes_of(result, operations.size)
+
   var routes = List<Route>()
   for at, operation in operations {
     match operation {
-      :create(path, _) | :remove(path) =>
-        routes.push(Route { path, operation: at, changes_folder: true })
+      :create(path, id) =>
+        routes.push(Route { path, operation: at, changes_folder: true, created: id })
+      :remove(path) => routes.push(Route { path, operation: at, changes_folder: true })
       :move(first, second) | :link(first, second) => {
         routes.push(Route { path: first, operation: at, changes_folder: operation is :move(_, _) })
         routes.push(Route { path: second, operation: at, is_second: true, changes_folder: true })
@@ -85,26 +145,42 @@ fn routes_of(operations: [Operation]) -> List<Route> {
 
 fn Probe.name(self, routes: [Route]) -> [u8] {
   from routes
+  require @first < routes.size, @start <= @end <= routes[@first].path.size
 
   routes[@first].path[@start..@end]
 }
 
 // Follows the routes together, a name at a time, and then reads the Records that they lead to.
-fn Draft.scout(self, edit reader: Reader, operations: [Operation], routes: [Route]) -> Scouted {
+fn Draft.scout(self, edit reader: Reader, routes: [Route]) -> Scouted {
+  claim if succeeds { result.fits(routes, @entries.items.size) }
+
   var probes = List<Probe>(), ends = List<Size?>.filled(routes.size, none), ids = List<Id>()
   add_probes(edit probes, routes, layout.root, none, 0, routes.size, 0)
   var done = 0
   while done < probes.size {
+    invariant every probe in probes {
+      probe.fits(routes, @entries.items.size) and is_below(probe.above, probes.size)
+    }
+
+    invariant ends.size == routes.size and every end in ends { is_below(end, probes.size) }
+
     round_end = probes.size
     @resolve(edit reader, routes, edit probes[done..])
     for position in done..round_end {
+      invariant round_end <= probes.size
+      invariant every probe in probes {
+        probe.fits(routes, @entries.items.size) and is_below(probe.above, probes.size)
+      }
+
+      invariant ends.size == routes.size and every end in ends { is_below(end, probes.size) }
+
       probe = probes[position]
       for at in probe.first..probe.after {
         if routes[at].path.size > probe.end { continue }
         ends[at] = position
         if probe.found is some(id) { ids.push(id) }
         if routes[at].changes_folder { ids.push(probe.folder) }
-        if operations[routes[at].operation] is :create(_, id) { ids.push(id) }
+        if routes[at].created is some(id) { ids.push(id) }
       }
 
       if probe.found is some(id) and id.kind() == :folder {
@@ -136,6 +212,12 @@ fn add_probes(
   after: Size,
   start: Size,
 ) {
+  require after <= routes.size
+  claim (old probes).is_prefix_of(probes)
+  claim every at in old probes.size..probes.size {
+    probes[at].fits(routes, 0) and probes[at].above == above
+  }
+
   var at = first
   while at < after {
     rest = routes[at].path.slice(start, routes[at].path.size) else {
@@ -158,6 +240,11 @@ fn has_name_at(path: [u8], start: Size, name: [u8]) -> Bool {
 
 // Finds what has each probe's name, in the draft or else in its base.
 fn Draft.resolve(self, edit reader: Reader, routes: [Route], edit probes: [Probe]) {
+  proved require every probe in probes { probe.fits(routes, @entries.items.size) }
+  claim every at, probe in probes {
+    probe.fits(routes, @entries.items.size) and probe.above == (old probes)[at].above
+  }
+
   var unknown = List<(List<u8>, Size)>()
   for position in 0..probes.size {
     edit probe = probes[position]
@@ -170,16 +257,22 @@ fn Draft.resolve(self, edit reader: Reader, routes: [Route], edit probes: [Probe
     }
   }
 
+  prove every (_, position) in unknown { position < probes.size }
   unknown.sort_by(((key, _)) => key[..])
+  positions = unknown.map(((_, position)) => position)
+  prove every position in positions { position < probes.size }
   var keys = List<List<u8>>()
-  for edit each in unknown { keys.push(each.0.take()) }
+  for (key, _) in take unknown { keys.push(key) }
   for at, value in reader.get_each(@base, keys) {
-    probes[unknown[at].1].found = value.map(found => layout.as_id(found))
+    probes[positions[at]].found = value.map(found => layout.as_id(found))
   }
 }
 
 // Returns the entry that a path's last step led to, if each folder on the way still has its name.
 fn Trails.slot_at(self, entries: Entries, end: Size?) -> Slot? {
+  proved require @fits(entries.items.size) and is_below(end, @steps.size)
+  claim is_below(result, entries.items.size)
+
   var step = @steps[try end]
   slot = step.slot
   while step.above is some(above) {

@@ -180,6 +180,8 @@ pub fn Reader.node_before(edit self, root: Pointer, key: [u8], level: u8) -> Nod
 
 // The keys have to be in order.
 pub fn Reader.get_each(edit self, root: Pointer, keys: [List<u8>]) -> List<Value?> {
+  claim if succeeds { result.size == keys.size }
+
   leaves = @nodes_for(root, keys.map(key => key[..]))
   List.filled_by(keys.size, at => @node(leaves[at]).get(keys[at]))
 }

@@ -46,13 +46,17 @@ pub fn Forest.run_each<T: Any, R: Copy + Owned, E: Copy>(
   all_jobs: [T],
   work: concurrent fn(edit Reader, T) -> R fails E,
 ) -> List<R> {
+  claim if succeeds { result.size == all_jobs.size }
+
   @store.prepare_for(all_jobs.size)
-  var results = List<R>()
-  for (result, nodes) in take jobs.map(all_jobs, job => {
+  done = jobs.map(all_jobs, job => {
     var reader = Reader.new(@store, @cache)
     result = work(edit reader, job)
     (result, reader.finish())
-  }) {
+  })
+
+  var results = List<R>()
+  for (result, nodes) in take done {
     results.push(result)
     @cache.add_all(nodes)
   }
