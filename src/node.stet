@@ -7,14 +7,24 @@
 //
 // The digest covers only the body. So it depends on what the tree holds, and not on where its
 // blocks lie, and is the same in every volume. A damaged address is caught when it's followed.
+part proofs/node
+
 import cursor
 import leb128
 import masks
 import ./digests
+import ./format
 import ./front_coding
 import ./store { Blocks, Digest, Pointer, Store }
 
 pub type Value = numbers(Size, Size) | block(Pointer)
+
+pub spec fn Value.hashed(self) -> format.Value {
+  match self {
+    :numbers(first, second) => :numbers(first, second)
+    :block(pointer) => :block(pointer.size, pointer.digest)
+  }
+}
 
 pub data Item { key: List<u8>, value: Value }
 
@@ -27,7 +37,18 @@ const address_size = 8
 // - `starts`: where each entry begins in the body, and then where the body ends.
 // - `leads`: for each entry, enough to pass over most without looking at the block. They're
 //   followed by `last_lead`, and by enough others to fill a vector.
-pub type Node { pub readonly level: u8, block: [u8], starts: [u32], leads: [Lead] }
+pub type Node { pub readonly level: u8, body: [u8], addresses: [u8], starts: [u32], leads: [Lead] }
+  claim @starts.size + leads_at_once - 1 <= @leads.size
+  claim is_indexed(@body, @starts, @leads[..@starts.size])
+  claim has_addresses(@addresses, @level, @leads[..@starts.size - 1])
+  claim @level == (@body.first() else 0)
+
+// What its hashed bytes say that it holds.
+pub spec fn Node.items(self) -> [format.Item] {
+  claim result.size == @starts.size - 1
+
+  items_of(@body)
+}
 
 // From the highest bits down: how far the bytes that a key shares with the one before fall short of
 // `long_prefix`, the first byte that it doesn't share, and whether its value is a pointer.
@@ -38,34 +59,42 @@ const last_lead: Lead = 0xffff
 const leads_at_once = 32
 
 fn lead_of(shared: Size, first_new_byte: u8) -> Lead {
+  claim result == plain_lead(shared, first_new_byte)
+
   (u16(max(long_prefix - shared, 0)) << 9) | (u16(first_new_byte) << 1)
 }
 
 pub fn Node.size(self) -> Int { @starts.size - 1 }
 
 // Whether this is the SHA-256 of its body.
-pub spec fn Node.has_digest(self, digest: Digest) -> Bool { is_digest_of(digest, @block) }
+pub spec fn Node.has_digest(self, digest: Digest) -> Bool { digests.is_sha256(digest, @body) }
 
 spec fn is_digest_of(digest: Digest, block: [u8]) -> Bool {
-  block.le32(0) is some(size)
-    and 4 + size <= block.size
-    and digests.is_sha256(digest, block[4..4 + size])
+  has_body(block) and digests.is_sha256(digest, body_in(block))
 }
 
-pub fn Node.block_size(self) -> Size { @block.size }
+pub fn Node.block_size(self) -> Int { 4 + @body.size + @addresses.size }
 
 // Returns the bytes of the entries from `start` up to `end`.
 fn Node.entry_bytes(self, start: Int, end: Int) -> [u8] {
-  @block[4 + Int(@starts[start])..4 + Int(@starts[end])]
+  require 0 <= start <= end <= @size()
+
+  proof starts_rise(@body, @starts, @leads[..@starts.size], start, end)
+  @body[@starts[start]..@starts[end]]
 }
 
 // Returns the addresses that go with those entries.
 fn Node.address_bytes(self, start: Int, end: Int) -> [u8] {
-  first = 4 + Int(@starts[@size()]) + address_size * @pointers_among(0, start)
-  @block[first..first + address_size * @pointers_among(start, end)]
+  require 0 <= start <= end <= @size()
+
+  first = address_size * @pointers_among(0, start)
+  @addresses[first..first + address_size * @pointers_among(start, end)]
 }
 
 fn Node.pointers_among(self, start: Int, end: Int) -> Int {
+  require 0 <= start <= end <= @size()
+  claim result == pointer_count(@leads[start..end])
+
   if @level > 0 { end - start } else { @leads[start..end].count(lead => lead & 1 == 1) }
 }
 
@@ -73,7 +102,16 @@ fn Node.pointers_among(self, start: Int, end: Int) -> Int {
 data Entry { shared: Size, suffix: [u8], rest: [u8] }
 
 inline fn Node.entry(self, index: Int) -> Entry {
-  bytes = @block[4 + Int(@starts[index])..]
+  proved require 0 <= index < @size()
+  spec previous = key_before(@items(), index)
+  claim result.shared <= previous.size
+  claim @items()[index].key == previous[..result.shared] + result.suffix
+  claim format.tagged(result.rest)?.value == @items()[index].value
+  claim @leads[index] == lead_for(result.shared, result.suffix, @items()[index].value)
+
+  proof @show_entry(index)
+  bytes = @body[@starts[index]..]
+  proof unfold format.entry(bytes)
   var at = 0
   shared = checked_number(bytes, edit at)
   size = checked_number(bytes, edit at)
@@ -81,10 +119,19 @@ inline fn Node.entry(self, index: Int) -> Entry {
 }
 
 inline fn checked_number(bytes: [u8], edit at: Int) -> Size {
+  proved require 0 <= at <= bytes.size
+  claim format.number(bytes[old at..]) == format.Number { value: result, size: at - old at }
+
   read_number(bytes, edit at) else panic("`Shelf.of` has checked every entry")
 }
 
 inline fn read_number(bytes: [u8], edit at: Int) -> Size? {
+  proved require 0 <= at <= bytes.size
+  claim if result is some(value) {
+    format.number(bytes[old at..]) == format.Number { value, size: at - old at }
+  }
+
+  proof unfold format.number(bytes[at..])
   first = try bytes.get(at)
   if first >= 0x80 { return Size.of(try leb128.read(bytes, edit at)) }
   at += 1
@@ -93,10 +140,15 @@ inline fn read_number(bytes: [u8], edit at: Int) -> Size? {
 
 // The empty tree's node has no keys, and gives an empty one.
 pub fn Node.first_key(self) -> [u8] {
+  claim result == (@items().first()?.key else [])
+
   if @size() == 0 { [] } else { @entry(0).suffix }
 }
 
 pub fn Node.key(self, index: Int) -> List<u8> {
+  require 0 <= index < @size()
+  claim result == @items()[index].key
+
   var key = List<u8>()
   @load_key(index, edit key)
   key
@@ -104,6 +156,10 @@ pub fn Node.key(self, index: Int) -> List<u8> {
 
 // Makes `key` this entry's, working back through the entries that it shares bytes with.
 pub fn Node.load_key(self, index: Int, edit key: List<u8>) {
+  require 0 <= index < @size()
+  spec wanted = @items()[index].key
+  claim key == wanted
+
   last = @entry(index)
   key.clear()
   key.grow_to(last.shared, 0)
@@ -111,9 +167,19 @@ pub fn Node.load_key(self, index: Int, edit key: List<u8>) {
 
   var missing = last.shared, at = index
   while missing > 0 {
+    invariant 0 <= at <= index and missing <= key.size and key.size == wanted.size
+    invariant key[missing..] == wanted[missing..]
+    invariant wanted[..missing].is_prefix_of(key_before(@items(), at))
+
     at -= 1
     least_lead = lead_of(missing - 1, 0)
-    while @leads[at] < least_lead { at -= 1 }
+    while @leads[at] < least_lead {
+      invariant 0 <= at < index and wanted[..missing].is_prefix_of(@items()[at].key)
+
+      proof @show_entry(at)
+      at -= 1
+    }
+
     earlier = @entry(at)
     if earlier.shared < missing {
       key[earlier.shared..missing].copy_from(earlier.suffix[..missing - earlier.shared])
@@ -124,13 +190,20 @@ pub fn Node.load_key(self, index: Int, edit key: List<u8>) {
 
 // Does the same more quickly, for a `key` that's the previous entry's.
 pub fn Node.advance_key(self, index: Int, edit key: List<u8>) {
+  require 0 < index < @size()
+  claim if old key == @items()[index - 1].key { key == @items()[index].key }
+
   entry = @entry(index)
   key.truncate(entry.shared)
   key.extend(entry.suffix)
 }
 
 pub fn Node.value(self, index: Int) -> Value {
+  require 0 <= index < @size()
+  claim result.hashed() == @items()[index].value
+
   bytes = @entry(index).rest
+  proof unfold format.tagged(bytes)
   var at = 1
   first = checked_number(bytes, edit at)
   if bytes[0] == numbers_tag { return :numbers(first, checked_number(bytes, edit at)) }
@@ -143,6 +216,8 @@ pub fn Node.value(self, index: Int) -> Value {
 
 // Returns the pointer in a node above level 0.
 pub fn Node.child(self, index: Int) -> Pointer {
+  require 0 <= index < @size()
+
   :block(pointer) = @value(index) else panic("`Shelf.of` allows only pointers above level 0")
   pointer
 }
@@ -150,19 +225,27 @@ pub fn Node.child(self, index: Int) -> Pointer {
 // Counts the entries from `start`, up to `end`, that have the same bytes as those in the other
 // node.
 pub fn Node.equal_entries(self, start: Int, end: Int, other: Node, other_start: Int) -> Int {
+  require 0 <= start <= end <= @size(), 0 <= other_start <= other.size()
+
   same = @entry_bytes(start, end).common_prefix(other.entry_bytes(other_start, other.size())).size
-  @starts[start + 1..end + 1].partition_point(next => next - @starts[start] <= same)
+  last_byte = Int(@starts[start]) + same
+  @starts[start + 1..end + 1].partition_point(next => next <= last_byte)
 }
 
 // Where a key is in a node, or where it would go.
 pub data Place { index: Int, is_found: Bool = false }
 
 pub simd fn Node.seek(self, key: [u8]) -> Place {
+  claim 0 <= result.index and result.index + Int(result.is_found) <= @size()
+
   // `matched` is how many bytes `key` shares with the last key that was passed. An entry that
   // shares more with that one, or as many and then has a lower byte, is also before `key`. One that
   // shares fewer, or as many and then has a higher byte, is after it.
   var matched: Size = 0, index = 0
   loop {
+    invariant 0 <= index <= @size() and matched <= key.size
+
+    proof @show_ends()
     if matched < min(key.size, long_prefix) {
       lead = lead_of(matched, key[matched])
       index += first_at_least(@leads[index..], lead)
@@ -189,8 +272,13 @@ pub simd fn Node.seek(self, key: [u8]) -> Place {
 }
 
 inline fn first_at_least(leads: [Lead], least: Lead) -> Int {
+  claim 0 <= result < leads.size and leads[result] >= least
+  claim every at in 0..result { leads[at] < least }
+
   var start = 0
   loop {
+    invariant start >= 0 and every at in 0..start { at < leads.size and leads[at] < least }
+
     row = leads[start..start + leads_at_once]
     found = masks.bitmask_x32(k => row[k] >= least)
     if found != 0 { return start + found.trailing_zeros() }
@@ -304,6 +392,10 @@ pub fn Writer.finish(take self, method: digests.Method) -> (List<u8>, List<Item>
 // Nodes that were read together, in a few allocations. Node `i` has the starts and the leads from
 // `firsts[i]` up to `firsts[i + 1]`.
 pub type Shelf { blocks: Blocks, firsts: List<Size>, starts: List<u32>, leads: List<Lead> }
+  claim @firsts.size == @blocks.count() + 1 and @leads.size == @starts.size + leads_at_once
+  claim every at in 0..@blocks.count() {
+    is_shelved(@blocks.block(at), @starts, @leads, @firsts[at], @firsts[at + 1])
+  }
 
 // Whether the node at this index has the digest.
 pub spec fn Shelf.holds(self, index: Int, digest: Digest) -> Bool {
@@ -316,8 +408,10 @@ pub spec fn Shelf.holds(self, index: Int, digest: Digest) -> Bool {
 pub fn Shelf.with_empty_node() -> Shelf {
   claim result.holds(0, digests.of_one([]))
 
-  leads = List.filled(leads_at_once, last_lead)
-  Shelf { blocks: Blocks.of([[0, 0, 0, 0, 0]]), firsts: [0, 1], starts: [1], leads }
+  leads = List.filled(1 + leads_at_once, last_lead)
+  blocks = Blocks.of([[0, 0, 0, 0]])
+  proof empty_is_sound(blocks.block(0))
+  Shelf { blocks, firsts: [0, 1], starts: [0], leads }
 }
 
 // Fails unless each block is a node that has its pointer's digest.
@@ -342,6 +436,11 @@ fn Shelf.of(take blocks: Blocks, pointers: [Pointer], method: digests.Method) ->
   starts.reserve_exact(likely_count)
   leads.reserve_exact(likely_count)
   for at, pointer in pointers {
+    invariant firsts.size == at + 1 and firsts[at] == starts.size and leads.size == starts.size
+    invariant every i in 0..at {
+      is_shelved(blocks.block(i), starts, leads, firsts[i], firsts[i + 1])
+    }
+
     invariant every i in 0..at { is_digest_of(pointers[i].digest, blocks.block(i)) }
 
     if found[at] != pointer.digest { fail store.bad_block(pointer) }
@@ -359,9 +458,12 @@ pub inline fn Shelf.node(self, index: Int) -> Node {
   }
 
   (block, first) = (@blocks.block(index), @firsts[index])
+  proof show_node(block, @starts[first..@firsts[index + 1]], @leads[first..@firsts[index + 1]])
+  body = block[4..4 + Int(block.load_le32(0))]
   Node {
-    level: block[4],
-    block,
+    level: body.first() else 0,
+    body,
+    addresses: block[4 + body.size..],
     starts: @starts[first..@firsts[index + 1]],
     leads: @leads[first..],
   }
@@ -371,43 +473,95 @@ fn body_of(block: [u8]) -> [u8]? { block.slice(4, 4 + Int(try block.le32(0))) }
 
 // Checks every entry of a block, and adds its start and its lead. Returns none if one is unsound.
 fn index_entries(block: [u8], edit starts: List<u32>, edit leads: List<Lead>) -> ()? {
-  claim if result is not none { body_of(block) is not none }
+  proved require starts.size == leads.size
+  spec first = old starts.size
+  claim if result is not none {
+    has_body(block)
+      and starts.size == leads.size
+      and (old starts).is_prefix_of(starts)
+      and (old leads).is_prefix_of(leads)
+      and is_sound(block, starts[first..], leads[first..])
+  }
 
   body = try body_of(block)
   level = try body.first()
-  var at = 1, key_size = 0, pointer_count = 0
+  var at = 1, key_size: Size = 0, pointers = 0
+  spec var items = List<format.Item>()
+  starts.push(1)
   while at < body.size {
-    starts.push(u32(at))
-    shared = try read_number(body, edit at)
-    suffix_size = try read_number(body, edit at)
-    if shared > key_size { return none }
-    key_size = shared + suffix_size
+    invariant (old starts).is_prefix_of(starts) and (old leads).is_prefix_of(leads)
+    invariant leads.size == first + items.size and starts.size == leads.size + 1
+    invariant starts[first] == 1 and starts[starts.size - 1] == at and 1 <= at <= body.size
+    invariant key_size == key_before(items, items.size).size and key_size <= at
+    invariant has_entries(body, starts[first..], leads[first..], items)
+    invariant pointers == pointer_count(leads[first..]) and (level == 0 or pointers == items.size)
 
-    tag = try body.get(at + suffix_size)
-    lead = lead_of(shared, if suffix_size > 0 { body[at] } else { 0 })
-    at += suffix_size + 1
-    _ = try read_number(body, edit at)
-    if tag == numbers_tag and level == 0 {
-      _ = try read_number(body, edit at)
-      leads.push(lead)
-    } else if tag == block_tag {
-      at += 32
-      pointer_count += 1
-      leads.push(lead | 1)
-    } else {
-      return none
-    }
+    checked = try check_entry(body[at..], key_size, level)
+    spec item = item_at(body, at, key_before(items, items.size))
+    proof one_more_entry(
+      body,
+      starts[first..],
+      leads[first..],
+      items,
+      at + checked.size,
+      checked.lead,
+      item,
+    )
+    spec items = items + [item]
+    (at, key_size) = (at + checked.size, checked.key_size)
+    pointers += Int(checked.lead & 1)
+    starts.push(u32(at))
+    leads.push(checked.lead)
   }
 
   addresses = block[4 + body.size..]
-  if at != body.size or body.size == 1 or addresses.size != address_size * pointer_count {
+  if body.size == 1 or addresses.size != address_size * pointers { return none }
+  for number in 0..pointers {
+    invariant every earlier in 0..number { addresses.load_le64(8 * earlier) <= 1 << 56 }
+
+    _ = try Size.of(addresses.load_le64(address_size * number))
+  }
+
+  proof prove_sound(block, starts[first..], leads[first..], items)
+  leads.push(last_lead)
+  ()
+}
+
+data Checked { size: Size, key_size: Size, lead: Lead }
+
+// Checks the entry that the bytes begin with, which follows a key of `key_size` bytes.
+inline fn check_entry(bytes: [u8], key_size: Size, level: u8) -> Checked? {
+  proved require key_size + bytes.size <= 1 << 32
+  claim if result is some(checked) {
+    format.entry(bytes) is some(entry)
+      and entry.shared <= key_size
+      and checked.size == entry.size
+      and checked.key_size == entry.shared + entry.suffix.size
+      and checked.lead == lead_for(entry.shared, entry.suffix, entry.value)
+      and (level == 0 or checked.lead % 2 == 1)
+  }
+
+  proof unfold format.entry(bytes)
+  var at = 0
+  shared = try read_number(bytes, edit at)
+  suffix_size = try read_number(bytes, edit at)
+  if shared > key_size { return none }
+
+  tag = try bytes.get(at + suffix_size)
+  var lead = lead_of(shared, if suffix_size > 0 { bytes[at] } else { 0 })
+  proof unfold format.tagged(bytes[at + suffix_size..])
+  at += suffix_size + 1
+  _ = try read_number(bytes, edit at)
+  if tag == numbers_tag and level == 0 {
+    _ = try read_number(bytes, edit at)
+  } else if tag == block_tag and at + 32 <= bytes.size {
+    at += 32
+    lead += 1
+  } else {
     return none
   }
 
-  for start in 0..addresses.size by address_size { _ = try Size.of(addresses.load_le64(start)) }
-  starts.push(u32(at))
-  leads.push(last_lead)
-  ()
+  Checked { size: Size(at), key_size: shared + suffix_size, lead }
 }
 
 pub fn read_digest(edit input: cursor.Cursor) -> Digest {

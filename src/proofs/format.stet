@@ -1,0 +1,117 @@
+// Why entries can be cut apart and joined, and why what's written is read back.
+part of format
+
+// What's read from the start of some bytes doesn't depend on those that follow it.
+proof fn end_is_local(bytes: [u8], others: [u8], from: Int) {
+  require 0 <= from, leb128.end(bytes, from) > 0
+  require bytes[..leb128.end(bytes, from)].is_prefix_of(others)
+  decreases 10 - from
+  claim leb128.end(bytes, from) > from and leb128.end(others, from) == leb128.end(bytes, from)
+
+  if bytes[from] >= 128 { end_is_local(bytes, others, from + 1) }
+}
+
+proof fn value_is_local(bytes: [u8], others: [u8], size: Int) {
+  require 0 <= size <= bytes.size, bytes[..size].is_prefix_of(others)
+  claim leb128.value(others, size) == leb128.value(bytes, size)
+
+  if size > 0 { value_is_local(bytes, others, size - 1) }
+}
+
+proof fn number_is_local(bytes: [u8], others: [u8]) {
+  require number(bytes) is some(found) and bytes[..found.size].is_prefix_of(others)
+  claim number(others) == number(bytes)
+
+  unfold number(bytes)
+  end_is_local(bytes, others, 0)
+  value_is_local(bytes, others, leb128.end(bytes, 0))
+}
+
+proof fn tagged_is_local(bytes: [u8], others: [u8]) {
+  require tagged(bytes) is some(found) and bytes[..found.size].is_prefix_of(others)
+  claim tagged(others) == tagged(bytes)
+
+  unfold tagged(bytes)
+  unfold tagged(others)
+  number_is_local(bytes[1..], others[1..])
+  if number(bytes[1..]) is some(first) and bytes[0] == 0 {
+    number_is_local(bytes[1 + first.size..], others[1 + first.size..])
+  }
+}
+
+pub proof fn entry_is_local(bytes: [u8], others: [u8]) {
+  require entry(bytes) is some(found) and bytes[..found.size].is_prefix_of(others)
+  claim entry(others) == entry(bytes)
+
+  unfold entry(bytes)
+  unfold entry(others)
+  number_is_local(bytes, others)
+  if number(bytes) is some(shared) and number(bytes[shared.size..]) is some(length) {
+    number_is_local(bytes[shared.size..], others[shared.size..])
+    end = shared.size + length.size + length.value
+    tagged_is_local(bytes[end..], others[end..])
+  }
+}
+
+// Entries can be read in two parts.
+pub proof fn items_of_both(front: [u8], back: [u8], previous: [u8], ours: [Item], theirs: [Item]) {
+  require items(front, previous) == some(ours),
+    items(back, last_key(ours, previous)) == some(theirs)
+  decreases front.size
+  claim items(front + back, previous) == some(ours + theirs)
+
+  if front.size > 0 and entry(front) is some(first) {
+    entry_is_local(front, front + back)
+    prove (front + back)[first.size..] == front[first.size..] + back
+    items_of_both(front[first.size..], back, ours[0].key, ours[1..], theirs)
+  }
+}
+
+// Whatever is written in the shortest way is read back.
+pub spec fn value_bytes(value: Value) -> [u8] {
+  match value {
+    :numbers(first, second) => [0] + number_bytes(first) + number_bytes(second)
+    :block(size, digest) => [1] + number_bytes(size) + digest
+  }
+}
+
+pub spec fn number_bytes(value: Int) -> [u8] { leb128.encoding(max(value, 0)) }
+
+pub spec fn is_small(value: Value) -> Bool {
+  match value {
+    :numbers(first, second) => 0 <= first <= 1 << 56 and 0 <= second <= 1 << 56
+    :block(size, digest) => 0 <= size <= 1 << 56 and digest.size == 32
+  }
+}
+
+proof fn number_reads_back(bytes: [u8], value: Int) {
+  require 0 <= value <= 1 << 56, number_bytes(value).is_prefix_of(bytes)
+  claim number(bytes) == Number { value, size: number_bytes(value).size }
+
+  leb128.reads_back(bytes, u64(value))
+}
+
+proof fn value_reads_back(value: Value) {
+  require is_small(value)
+  claim tagged(value_bytes(value)) == Tagged { value, size: value_bytes(value).size }
+
+  bytes = value_bytes(value)
+  unfold tagged(bytes)
+  if value is :block(size, _) { number_reads_back(bytes[1..], size) }
+  if value is :numbers(first, second) {
+    number_reads_back(bytes[1..], first)
+    number_reads_back(bytes[1 + number_bytes(first).size..], second)
+  }
+}
+
+pub proof fn entry_reads_back(bytes: [u8], shared: Int, suffix: [u8], value: Value) {
+  require 0 <= shared <= 1 << 56, suffix.size <= 1 << 56, is_small(value)
+  require bytes == number_bytes(shared) + number_bytes(suffix.size) + suffix + value_bytes(value)
+  claim entry(bytes) == Entry { shared, suffix, value, size: bytes.size }
+
+  unfold entry(bytes)
+  number_reads_back(bytes, shared)
+  number_reads_back(bytes[number_bytes(shared).size..], suffix.size)
+  prove bytes[bytes.size - value_bytes(value).size..] == value_bytes(value)
+  value_reads_back(value)
+}

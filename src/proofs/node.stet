@@ -1,0 +1,229 @@
+// What a node's starts and leads say about its body, and why that's what format.stet reads there.
+part of node
+
+spec fn has_body(block: [u8]) -> Bool { block.le32(0) is some(size) and 4 + size <= block.size }
+
+spec fn body_in(block: [u8]) -> [u8] {
+  require has_body(block)
+
+  block[4..4 + Int(block.load_le32(0))]
+}
+
+spec fn items_of(body: [u8]) -> [format.Item] {
+  opaque
+
+  format.items_in(body) else []
+}
+
+spec fn key_before(items: [format.Item], index: Int) -> [u8] {
+  if 0 < index <= items.size { items[index - 1].key } else { [] }
+}
+
+spec fn plain_lead(shared: Int, first_new_byte: u8) -> Int {
+  512 * max(long_prefix - shared, 0) + 2 * first_new_byte
+}
+
+spec fn lead_for(shared: Int, suffix: [u8], value: format.Value) -> Int {
+  plain_lead(shared, suffix.first() else 0) + Int(value is :block(_, _))
+}
+
+spec fn pointer_count(leads: [Lead]) -> Int { leads.count(lead => lead & 1 == 1) }
+
+spec fn has_addresses(addresses: [u8], level: u8, leads: [Lead]) -> Bool {
+  addresses.size == 8 * pointer_count(leads)
+    and (level == 0 or pointer_count(leads) == leads.size)
+    and every number in 0..addresses.size / 8 { addresses.load_le64(8 * number) <= 1 << 56 }
+}
+
+// Whether the body has this item from `start` up to `end`, after the key `previous`.
+spec fn is_entry(
+  body: [u8],
+  start: Int,
+  end: Int,
+  lead: Lead,
+  previous: [u8],
+  item: format.Item,
+) -> Bool {
+  opaque
+
+  0 <= start < end <= body.size
+    and format.entry(body[start..]) is some(entry)
+    and entry.size == end - start
+    and entry.shared <= previous.size
+    and item == format.Item { key: previous[..entry.shared] + entry.suffix, value: entry.value }
+    and lead == lead_for(entry.shared, entry.suffix, entry.value)
+}
+
+spec fn item_at(body: [u8], start: Int, previous: [u8]) -> format.Item {
+  require 0 <= start <= body.size
+
+  entry = format.entry(body[start..]) else return format.Item { key: [], value: :numbers(0, 0) }
+  format.Item {
+    key: previous[..min(entry.shared, previous.size)] + entry.suffix,
+    value: entry.value,
+  }
+}
+
+spec fn has_entries(body: [u8], starts: [u32], leads: [Lead], items: [format.Item]) -> Bool {
+  opaque
+
+  starts.size == items.size + 1 and leads.size == items.size and every at in 0..items.size {
+    is_entry(body, starts[at], starts[at + 1], leads[at], key_before(items, at), items[at])
+  }
+}
+
+spec fn is_indexed(body: [u8], starts: [u32], leads: [Lead]) -> Bool {
+  starts.size == items_of(body).size + 1
+    and leads.size == starts.size
+    and starts[0] == min(1, body.size)
+    and starts[starts.size - 1] == body.size
+    and leads[leads.size - 1] == last_lead
+    and has_entries(body, starts, leads[..leads.size - 1], items_of(body))
+}
+
+spec fn is_sound(block: [u8], starts: [u32], leads: [Lead]) -> Bool {
+  opaque
+
+  has_body(block)
+    and is_indexed(body_in(block), starts, leads)
+    and has_addresses(
+      block[4 + body_in(block).size..],
+      body_in(block).first() else 0,
+      leads[..leads.size - 1],
+    )
+}
+
+spec fn is_shelved(block: [u8], starts: [u32], leads: [Lead], first: Int, end: Int) -> Bool {
+  0 <= first <= end <= min(starts.size, leads.size)
+    and is_sound(block, starts[first..end], leads[first..end])
+}
+
+proof fn show_node(block: [u8], starts: [u32], leads: [Lead]) {
+  require is_sound(block, starts, leads)
+  claim has_body(block)
+    and is_indexed(body_in(block), starts, leads)
+    and has_addresses(
+      block[4 + body_in(block).size..],
+      body_in(block).first() else 0,
+      leads[..leads.size - 1],
+    )
+}
+
+proof fn empty_is_sound(block: [u8]) {
+  require block == [0, 0, 0, 0]
+  claim is_sound(block, [0], [last_lead])
+
+  prove has_body(block) and body_in(block) == []
+  prove items_of([]) == []
+  prove has_entries([], [0], [], [])
+}
+
+proof fn one_more_entry(
+  body: [u8],
+  starts: [u32],
+  leads: [Lead],
+  items: [format.Item],
+  end: Int,
+  lead: Lead,
+  item: format.Item,
+) {
+  require has_entries(body, starts, leads, items), starts.size > 0, 0 <= end < 1 << 32
+  require is_entry(body, starts[starts.size - 1], end, lead, key_before(items, items.size), item)
+  claim has_entries(body, starts + [u32(end)], leads + [lead], items + [item])
+
+  unfold has_entries(body, starts, leads, items)
+  unfold has_entries(body, starts + [u32(end)], leads + [lead], items + [item])
+  prove every at in 0..=items.size { key_before(items + [item], at) == key_before(items, at) }
+}
+
+// The bytes of any run of entries say just what those entries hold.
+proof fn entries_between(
+  body: [u8],
+  starts: [u32],
+  leads: [Lead],
+  items: [format.Item],
+  start: Int,
+  end: Int,
+) {
+  require has_entries(body, starts, leads, items),
+    0 <= start <= end <= items.size,
+    items.size < starts.size
+  require starts[items.size] <= body.size
+  decreases end - start
+  claim starts[start] <= starts[end] <= body.size
+    and format.items(body[starts[start]..starts[end]], key_before(items, start))
+      == some(items[start..end])
+
+  unfold has_entries(body, starts, leads, items)
+  if end < items.size {
+    unfold is_entry(
+      body,
+      starts[end],
+      starts[end + 1],
+      leads[end],
+      key_before(items, end),
+      items[end],
+    )
+  }
+
+  if start < end {
+    entries_between(body, starts, leads, items, start + 1, end)
+    unfold is_entry(
+      body,
+      starts[start],
+      starts[start + 1],
+      leads[start],
+      key_before(items, start),
+      items[start],
+    )
+    run = body[starts[start]..starts[end]]
+    format.entry_is_local(body[starts[start]..], run)
+    prove run[starts[start + 1] - starts[start]..] == body[starts[start + 1]..starts[end]]
+    prove items[start..end] == [items[start]] + items[start + 1..end]
+    unfold format.items(run, key_before(items, start))
+  }
+}
+
+proof fn starts_rise(body: [u8], starts: [u32], leads: [Lead], start: Int, end: Int) {
+  require is_indexed(body, starts, leads), 0 <= start <= end < starts.size
+  claim starts[start] <= starts[end] <= body.size
+
+  entries_between(body, starts, leads[..leads.size - 1], items_of(body), start, end)
+}
+
+proof fn prove_sound(block: [u8], starts: [u32], leads: [Lead], items: [format.Item]) {
+  require has_body(block), has_entries(body_in(block), starts, leads, items)
+  require starts.size == items.size + 1, leads.size == items.size
+  require body_in(block).size > 0, starts[0] == 1, starts[items.size] == body_in(block).size
+  require has_addresses(block[4 + body_in(block).size..], body_in(block)[0], leads)
+  claim is_sound(block, starts, leads + [last_lead])
+
+  entries_between(body_in(block), starts, leads, items, 0, items.size)
+  prove items_of(body_in(block)) == items
+  prove (leads + [last_lead])[..leads.size] == leads
+}
+
+proof fn Node.show_ends(self) { claim @leads[@starts.size - 1] == last_lead }
+
+proof fn Node.show_entry(self, index: Int) {
+  require 0 <= index < @items().size
+
+  spec previous = key_before(@items(), index)
+  claim @starts[index] < @starts[index + 1] <= @body.size
+    and format.entry(@body[@starts[index]..]) is some(entry)
+    and entry.size == @starts[index + 1] - @starts[index]
+    and entry.shared <= previous.size
+    and @items()[index]
+      == format.Item { key: previous[..entry.shared] + entry.suffix, value: entry.value }
+    and @leads[index] == lead_for(entry.shared, entry.suffix, entry.value)
+
+  unfold has_entries(@body, @starts, @leads[..@starts.size][..@starts.size - 1], @items())
+  unfold is_entry(
+    @body,
+    @starts[index],
+    @starts[index + 1],
+    @leads[index],
+    previous,
+    @items()[index],
+  )
+}
