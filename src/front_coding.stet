@@ -6,6 +6,10 @@ import leb128
 must not panic
 
 pub fn put(edit out: List<u8>, item: [u8], previous: [u8]) {
+  spec length = item.common_prefix(previous).size
+  claim out
+    == old out + leb128.encoding(length) + leb128.encoding(item.size - length) + item[length..]
+
   shared = item.common_prefix(previous).size
   leb128.put(edit out, u64(shared))
   cursor.put_length_prefixed(edit out, item[shared..])

@@ -28,6 +28,13 @@ pub spec fn Value.hashed(self) -> format.Value {
 
 pub data Item { key: List<u8>, value: Value }
 
+// A node's body has to fit in 4 GB, which only names of many megabytes could exceed.
+pub data TooLarge {}
+
+TooLarge is Shown {
+  fn text(self) -> Text { "the names are too long to store" }
+}
+
 const numbers_tag: u8 = 0
 const block_tag: u8 = 1
 
@@ -78,8 +85,9 @@ pub fn Node.block_size(self) -> Int { 4 + @body.size + @addresses.size }
 // Returns the bytes of the entries from `start` up to `end`.
 fn Node.entry_bytes(self, start: Int, end: Int) -> [u8] {
   require 0 <= start <= end <= @size()
+  claim format.items(result, key_before(@items(), start)) == some(@items()[start..end])
 
-  proof starts_rise(@body, @starts, @leads[..@starts.size], start, end)
+  proof entries_between(@body, @starts, @leads[..@starts.size][..@size()], @items(), start, end)
   @body[@starts[start]..@starts[end]]
 }
 
@@ -298,7 +306,7 @@ pub fn Node.get(self, key: [u8]) -> Value? {
 }
 
 // Writes a series of nodes of one level. `blocks` has those that are closed, and then the start of
-// the open one, whose `addresses` are added when it's closed.
+// the open one, whose `addresses` are added when it's closed. `given` has each one's items.
 pub type Writer {
   level: u8,
   blocks: List<u8> = [],
@@ -307,10 +315,42 @@ pub type Writer {
   addresses: List<u8> = [],
   last_key: List<u8> = [],
   spare_key: List<u8> = [],
+  pub readonly given: ProofOnly<List<List<format.Item>>> = proof_only([]),
+}
+  claim @given.size == @closed.size + Int(@open is not none)
+  claim every at, written in @closed {
+    written.end <= (@open?.start else @blocks.size) and written.holds(@blocks, @given[at])
+  }
+  claim if @open is some(written) {
+    written.start + 5 <= @blocks.size
+      and format.items(@blocks[written.start + 5..], []) == some(@given[@closed.size])
+      and @last_key == format.last_key(@given[@closed.size], [])
+  }
+
+// What it will have been given, once it has these items too.
+pub spec fn Writer.given_with(self, items: [format.Item]) -> [List<format.Item>] {
+  if @open is none {
+    @given + [items]
+  } else {
+    @given[..@closed.size] + [@given[@closed.size] + items]
+  }
 }
 
 // A node's first key, and where it is in a Writer's blocks.
 data Written { key: List<u8>, start: Size, body_end: Size = 0, end: Size = 0 }
+
+spec fn Written.holds(self, blocks: [u8], items: [format.Item]) -> Bool {
+  @start + 4 <= @body_end <= @end <= blocks.size
+    and is_node(blocks[@start..@end], @body_end - @start - 4, items)
+}
+
+spec fn is_node(block: [u8], body_size: Int, items: [format.Item]) -> Bool {
+  opaque
+
+  has_body(block)
+    and body_in(block).size == body_size
+    and format.items_in(body_in(block)) == some(items)
+}
 
 // `room` is a guess at how many bytes the blocks will take.
 pub fn Writer.new(level: u8, room: Int = 0) -> Writer {
@@ -321,33 +361,57 @@ pub fn Writer.new(level: u8, room: Int = 0) -> Writer {
 
 // Adds a key to the open node, or else opens one.
 pub fn Writer.push(edit self, key: [u8], value: Value) {
+  claim @open is not none
+    and @given == (old self).given_with([format.Item { key, value: value.hashed() }])
+
   if @open is none {
     @open = Written { key, start: @blocks.size }
     @blocks.extend([0, 0, 0, 0, @level])
     @last_key.clear()
+    @given = proof_only(@given + [[]])
   }
 
-  front_coding.put(edit @blocks, key, @last_key)
+  spec item = format.Item { key, value: value.hashed() }
+  spec before = @blocks
+  put_entry(edit @blocks, key, @last_key, value)
+  proof is_extended(before, @blocks, (@open?.start else 0) + 5, @given[@closed.size], [item])
+  @given = proof_only(@given[..@closed.size] + [@given[@closed.size] + [item]])
   @last_key.clear()
   @last_key.extend(key)
+  if value is :block(pointer) { @addresses.put_le64(u64(pointer.address)) }
+}
+
+inline fn put_entry(edit out: List<u8>, key: [u8], previous: [u8], value: Value) {
+  claim (old out).is_prefix_of(out)
+  claim format.items(out[old out.size..], previous)
+    == some([format.Item { key, value: value.hashed() }])
+
+  front_coding.put(edit out, key, previous)
+  spec with_key = out
   match value {
     :numbers(first, second) => {
-      @blocks.push(numbers_tag)
-      leb128.put(edit @blocks, u64(first))
-      leb128.put(edit @blocks, u64(second))
+      out.push(numbers_tag)
+      leb128.put(edit out, u64(first))
+      leb128.put(edit out, u64(second))
     }
     :block(pointer) => {
-      @blocks.push(block_tag)
-      leb128.put(edit @blocks, u64(pointer.size))
-      @blocks.extend(pointer.digest)
-      @addresses.put_le64(u64(pointer.address))
+      out.push(block_tag)
+      leb128.put(edit out, u64(pointer.size))
+      out.extend(pointer.digest)
     }
   }
+
+  prove out == with_key + format.value_bytes(value.hashed())
+  spec shared = key.common_prefix(previous).size
+  proof format.entry_reads_back(out[old out.size..], shared, key[shared..], value.hashed())
+  prove previous[..shared] + key[shared..] == key
+  proof unfold format.items(out[old out.size..], previous) 2
 }
 
 // Adds another node's entries from `start` up to `end`.
 pub fn Writer.copy_entries(edit self, source: Node, start: Int, end: Int) {
-  require start < end
+  require 0 <= start < end <= source.size()
+  claim @given == (old self).given_with(source.items()[start..end])
 
   var key = @spare_key.take()
   source.load_key(start, edit key)
@@ -355,38 +419,62 @@ pub fn Writer.copy_entries(edit self, source: Node, start: Int, end: Int) {
   @spare_key = key
 
   // The rest follow the same keys as they did, so their bytes are the same.
+  spec before = @blocks
+  spec rest = source.items()[start + 1..end]
   @blocks.extend(source.entry_bytes(start + 1, end))
+  proof is_extended(before, @blocks, (@open?.start else 0) + 5, @given[@closed.size], rest)
+  prove source.items()[start..end] == [source.items()[start]] + rest
+  @given = proof_only(@given[..@closed.size] + [@given[@closed.size] + rest])
   @addresses.extend(source.address_bytes(start + 1, end))
   source.load_key(end - 1, edit @last_key)
 }
 
 // Ends the open node, if there is one.
 pub fn Writer.close(edit self) {
+  claim @given == old @given and (fails or @open is none)
+
+  start = @open?.start else return
+  body_size = u32.of(@blocks.size - start - 4) else fail TooLarge {}
   var written = @open.take() else return
   written.body_end = @blocks.size
-  @blocks.store_le32(written.start, u32(written.body_end - written.start - 4))
+  spec entries = @blocks[start + 5..]
+  @blocks.store_le32(start, body_size)
   @blocks.extend(@addresses)
   @addresses.clear()
   written.end = @blocks.size
+  proof is_closed(@blocks[start..], body_size, entries, @given[@closed.size])
   @closed.push(written)
 }
 
 // Returns the blocks, and an item for each node, whose address counts from the blocks' start.
 pub fn Writer.finish(take self, method: digests.Method) -> (List<u8>, List<Item>) {
+  // Each digest is the SHA-256 of the node's body, which says just what that node was given.
+  claim if succeeds {
+    result.1.size == @given.size
+      and every at, item in result.1 { leads_to(item.value, result.0, @given[at]) }
+  }
+
   @close()
   found = digests.of_each(@closed.map(each => @blocks[each.start + 4..each.body_end]), method)
   var items = List<Item>()
-  for each in take @closed {
-    pointer = Pointer {
-      address: each.start,
-      size: each.end - each.start,
-      digest: found[items.size],
-    }
+  for at, each in @closed {
+    invariant items.size == at and every i in 0..at { leads_to(items[i].value, @blocks, @given[i]) }
 
-    items.push(Item { key: take each.key, value: :block(pointer) })
+    pointer = Pointer { address: each.start, size: each.end - each.start, digest: found[at] }
+    proof is_hashed(pointer, @blocks, each.body_end, @given[at])
+    items.push(Item { key: each.key, value: :block(pointer) })
   }
 
   (take @blocks, items)
+}
+
+spec fn leads_to(value: Value, blocks: [u8], items: [format.Item]) -> Bool {
+  opaque
+
+  :block(pointer) = value else return false
+  if pointer.address + pointer.size > blocks.size { return false }
+  block = blocks[pointer.address..pointer.address + pointer.size]
+  is_digest_of(pointer.digest, block) and format.items_in(body_in(block)) == some(items)
 }
 
 // Nodes that were read together, in a few allocations. Node `i` has the starts and the leads from

@@ -184,13 +184,6 @@ proof fn entries_between(
   }
 }
 
-proof fn starts_rise(body: [u8], starts: [u32], leads: [Lead], start: Int, end: Int) {
-  require is_indexed(body, starts, leads), 0 <= start <= end < starts.size
-  claim starts[start] <= starts[end] <= body.size
-
-  entries_between(body, starts, leads[..leads.size - 1], items_of(body), start, end)
-}
-
 proof fn prove_sound(block: [u8], starts: [u32], leads: [Lead], items: [format.Item]) {
   require has_body(block), has_entries(body_in(block), starts, leads, items)
   require starts.size == items.size + 1, leads.size == items.size
@@ -226,4 +219,41 @@ proof fn Node.show_entry(self, index: Int) {
     previous,
     @items()[index],
   )
+}
+
+proof fn is_extended(
+  before: [u8],
+  after: [u8],
+  start: Int,
+  items: [format.Item],
+  added: [format.Item],
+) {
+  require 0 <= start <= before.size, before.is_prefix_of(after)
+  require format.items(before[start..], []) == some(items)
+  require format.items(after[before.size..], format.last_key(items, [])) == some(added)
+  claim format.items(after[start..], []) == some(items + added)
+
+  format.items_of_both(before[start..], after[before.size..], [], items, added)
+  prove after[start..] == before[start..] + after[before.size..]
+}
+
+proof fn is_closed(block: [u8], body_size: u32, entries: [u8], items: [format.Item]) {
+  require block.le32(0) == body_size, body_size == entries.size + 1, 4 + body_size <= block.size
+  require block[5..4 + body_size] == entries, format.items(entries, []) == some(items)
+  claim is_node(block, body_size, items)
+
+  prove body_in(block)[1..] == entries
+}
+
+proof fn is_hashed(pointer: Pointer, blocks: [u8], body_end: Int, items: [format.Item]) {
+  spec start = pointer.address
+
+  require start + 4 <= body_end <= start + pointer.size <= blocks.size
+  require is_node(blocks[start..start + pointer.size], body_end - start - 4, items)
+  require digests.is_sha256(pointer.digest, blocks[start + 4..body_end])
+
+  claim leads_to(:block(pointer), blocks, items)
+
+  unfold is_node(blocks[start..start + pointer.size], body_end - start - 4, items)
+  prove body_in(blocks[start..start + pointer.size]) == blocks[start + 4..body_end]
 }
