@@ -121,6 +121,11 @@ fn Contents.patch_blocks(
   by_block: [[Patch]],
 ) -> (List<u8>, List<(BlockKey, Pointer?)>) {
   require every patches in by_block { patches.size > 0 }
+  claim if succeeds {
+    every (_, block) in result.1 {
+      if block is some(pointer) { is_in(result.0, pointer) }
+    }
+  }
 
   stored = @find_blocks(edit reader, by_block.map(patches => patches[0].key))
 
@@ -150,14 +155,20 @@ fn Contents.patch_blocks(
     List.filled_by(by_block.size, at => bytes[bounds[at]..bounds[at + 1]]),
     reader.store.method(),
   )
+  spec patched = bytes
   for at, digest in found {
-    invariant kept <= bounds[at]
+    invariant kept <= bounds[at] and bytes.size == patched.size
+    invariant bytes[bounds[at]..] == patched[bounds[at]..]
+    invariant every (_, block) in changed {
+      if block is some(pointer) { is_in(bytes[..kept], pointer) }
+    }
 
     (key, size) = (by_block[at][0].key, bounds[at + 1] - bounds[at])
     if size == 0 {
       if stored[at] is not none { changed.push((key, none)) }
     } else if stored[at]?.digest != digest {
       if kept < bounds[at] { bytes.copy_items(bounds[at], kept, size) }
+      prove bytes[kept..kept + size] == patched[bounds[at]..bounds[at + 1]]
       changed.push((key, Pointer { address: kept, size, digest }))
       kept += size
     }
@@ -165,6 +176,12 @@ fn Contents.patch_blocks(
 
   bytes.truncate(kept)
   (bytes, changed)
+}
+
+// Whether the bytes at a pointer's place have its digest.
+spec fn is_in(bytes: [u8], pointer: Pointer) -> Bool {
+  pointer.address + pointer.size <= bytes.size
+    and digests.is_sha256(pointer.digest, bytes[pointer.address..pointer.address + pointer.size])
 }
 
 fn Contents.find_blocks(self, edit reader: Reader, keys: [BlockKey]) -> List<Pointer?> {

@@ -61,6 +61,17 @@ test "the operations reproduce any version from any other" (seed: u64) {
   }
 }
 
+test "any edit that a user could see changes the digest" (seed: u64) {
+  var rng = random.new(seed), forest = tall_forest(2)
+  var version = Version {}.after_random_edits(edit forest, edit rng, 40)
+  var seen = Map.of_pairs([(version.root.digest, version.model.seen())])
+  for _ in 0..30 {
+    version = version.after_random_edits(edit forest, edit rng, 1)
+    files = version.model.seen()
+    expect seen.get_or_insert(version.root.digest, files) == files
+  }
+}
+
 test "moving, linking and removing send no contents" (seed: u64) {
   var rng = random.new(seed), forest = tall_forest(2)
   first = Version {}.after_random_edits(edit forest, edit rng, 80)

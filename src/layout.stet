@@ -46,26 +46,46 @@ const block_tag: u8 = 3
 
 // Makes `key` what the object's keys with this tag begin with.
 fn set_prefix(edit key: List<u8>, id: Id, tag: u8, room: Size = 0) {
+  claim key.size == 9 and key.be64(0) == u64(id.number) and key[8] == tag
+
   key.clear()
   key.reserve(9 + room)
   key.put_be64(u64(id.number))
   key.push(tag)
 }
 
-pub fn set_record_key(edit key: List<u8>, id: Id) { set_prefix(edit key, id, record_tag) }
+// Each key reads back as what it was made for, so different facts never share a key.
+pub fn set_record_key(edit key: List<u8>, id: Id) {
+  claim parse_key(key) == (id, :record)
+
+  set_prefix(edit key, id, record_tag)
+}
 
 pub fn set_name_key(edit key: List<u8>, id: Id, folder: Id, name: [u8]) {
+  claim if name.utf8() is not none {
+    parse_key(key) is (owner, :name(slot))
+      and owner == id
+      and slot.folder == folder
+      and slot.name.bytes == name
+  }
+
   set_prefix(edit key, id, name_tag, room: 8 + name.size)
   key.put_be64(u64(folder.number))
   key.extend(name)
 }
 
 pub fn set_entry_key(edit key: List<u8>, folder: Id, name: [u8]) {
+  claim if name.utf8() is not none {
+    parse_key(key) is (owner, :entry(found)) and owner == folder and found.bytes == name
+  }
+
   set_prefix(edit key, folder, entry_tag, room: name.size)
   key.extend(name)
 }
 
 pub fn set_block_key(edit key: List<u8>, id: Id, index: Size) {
+  claim parse_key(key) == (id, :block(index))
+
   set_prefix(edit key, id, block_tag, room: 8)
   key.put_be64(u64(index))
 }
@@ -111,6 +131,8 @@ fn try_parse_key(key: [u8]) -> (Id, Part)? {
 fn read_id(bytes: [u8]) -> Id? { Id { number: try Size.of(try bytes.be64(0)) } }
 
 pub fn Record.value(self) -> Value? {
+  claim as_record(result) == self
+
   if self == Record {} { none } else { :numbers(@name_count, @size) }
 }
 

@@ -115,3 +115,25 @@ pub proof fn entry_reads_back(bytes: [u8], shared: Int, suffix: [u8], value: Val
   prove bytes[bytes.size - value_bytes(value).size..] == value_bytes(value)
   value_reads_back(value)
 }
+
+proof fn same_entries_mean_same_facts(
+  ours: Hashed,
+  theirs: Hashed,
+  entries: [Item],
+  is_leaf: Bool,
+  height: Int,
+) {
+  require not has_collision(ours, theirs)
+  decreases (height, 0, entries.size)
+  claim if facts_below(ours, entries, is_leaf, height) is some(sent)
+      and facts_below(theirs, entries, is_leaf, height) is some(received) {
+    sent == received
+  }
+
+  if entries.first() is some(first) {
+    same_entries_mean_same_facts(ours, theirs, entries[1..], is_leaf, height)
+    if height > 0 and first.value is :block(_, digest) {
+      same_digest_means_same_tree(ours, theirs, digest, height - 1)
+    }
+  }
+}
