@@ -17,6 +17,8 @@ import ./format
 import ./front_coding
 import ./store { Blocks, Digest, Pointer, Store }
 
+must only panic explicitly
+
 pub type Value = numbers(Size, Size) | block(Pointer)
 
 pub spec fn Value.hashed(self) -> format.Value {
@@ -101,6 +103,7 @@ fn Node.address_bytes(self, start: Int, end: Int) -> [u8] {
 
 fn Node.pointers_among(self, start: Int, end: Int) -> Int {
   require 0 <= start <= end <= @size()
+  claim 0 <= result <= end
   claim result == pointer_count(@leads[start..end])
 
   if @level > 0 { end - start } else { @leads[start..end].count(lead => lead & 1 == 1) }
@@ -112,7 +115,7 @@ data Entry { shared: Size, suffix: [u8], rest: [u8] }
 inline fn Node.entry(self, index: Int) -> Entry {
   proved require 0 <= index < @size()
   spec previous = key_before(@items(), index)
-  claim result.shared <= previous.size
+  claim result.shared <= previous.size and result.shared == @shared_at(index)
   claim @items()[index].key == previous[..result.shared] + result.suffix
   claim format.tagged(result.rest)?.value == @items()[index].value
   claim @leads[index] == lead_for(result.shared, result.suffix, @items()[index].value)
@@ -243,8 +246,35 @@ pub fn Node.equal_entries(self, start: Int, end: Int, other: Node, other_start: 
 // Where a key is in a node, or where it would go.
 pub data Place { index: Int, is_found: Bool = false }
 
+// Whether its keys rise, and each is written as sharing all that it can with the one before.
+pub spec fn Node.is_in_order(self) -> Bool {
+  opaque
+
+  every at in 1..@items().size {
+    parts_at(@items()[at - 1].key, @items()[at].key, @shared_at(at))
+  }
+}
+
 pub simd fn Node.seek(self, key: [u8]) -> Place {
   claim 0 <= result.index and result.index + Int(result.is_found) <= @size()
+  claim every item in @items()[..result.index] { item.key.less(key) }
+  claim if result.is_found { @items()[result.index].key == key }
+  claim if @is_in_order() {
+    every item in @items()[result.index + Int(result.is_found)..] { key.less(item.key) }
+  }
+
+  place = @find_place(key)
+  proof if @is_in_order() { @keys_rise(place.index) }
+  place
+}
+
+inline fn Node.find_place(self, key: [u8]) -> Place {
+  claim 0 <= result.index and result.index + Int(result.is_found) <= @size()
+  claim every at in 0..result.index { @items()[at].key.less(key) }
+  claim if result.is_found { @items()[result.index].key == key }
+  claim if @is_in_order() and not result.is_found and result.index < @size() {
+    key.less(@items()[result.index].key)
+  }
 
   // `matched` is how many bytes `key` shares with the last key that was passed. An entry that
   // shares more with that one, or as many and then has a lower byte, is also before `key`. One that
@@ -252,20 +282,28 @@ pub simd fn Node.seek(self, key: [u8]) -> Place {
   var matched: Size = 0, index = 0
   loop {
     invariant 0 <= index <= @size() and matched <= key.size
+    invariant @has_passed(index, key, matched)
 
     proof @show_ends()
     if matched < min(key.size, long_prefix) {
       lead = lead_of(matched, key[matched])
-      index += first_at_least(@leads[index..], lead)
+      prove @leads[index..][@size() - index] >= lead
+      skipped = first_at_least(@leads[index..], lead)
+      proof @low_leads_pass(index, index + skipped, key, matched)
+      index += skipped
+      proof if index < @size() { @compare_entry(index, key, matched) }
       if @leads[index] > (lead | 1) { return Place { index } }
     }
 
     if index == @size() { return Place { index } }
+    proof @compare_entry(index, key, matched)
     entry = @entry(index)
     if entry.shared < matched { return Place { index } }
     if entry.shared == matched {
       common = entry.suffix.common_prefix(key[matched..]).size
       matched += common
+      prove @items()[index].key[..matched] == key[..matched]
+      proof less_past(key, @items()[index].key, matched)
       if matched == key.size {
         return Place { index, is_found: common == entry.suffix.size }
       }
@@ -275,11 +313,13 @@ pub simd fn Node.seek(self, key: [u8]) -> Place {
       }
     }
 
+    proof @passes(index, key, matched)
     index += 1
   }
 }
 
 inline fn first_at_least(leads: [Lead], least: Lead) -> Int {
+  proved require any stop in 0..=leads.size - leads_at_once { leads[stop] >= least }
   claim 0 <= result < leads.size and leads[result] >= least
   claim every at in 0..result { leads[at] < least }
 
@@ -296,11 +336,18 @@ inline fn first_at_least(leads: [Lead], least: Lead) -> Int {
 
 // Returns the position of the last key that isn't after `key`.
 pub fn Node.floor(self, key: [u8]) -> Int? {
+  claim if result is some(index) { 0 <= index < @size() }
+
   Place { index, is_found } = @seek(key)
   if is_found { index } else if index > 0 { index - 1 } else { none }
 }
 
 pub fn Node.get(self, key: [u8]) -> Value? {
+  claim if result is some(value) { @items().has(format.Item { key, value: value.hashed() }) }
+  claim if result is none and @is_in_order() {
+    every item in @items() { item.key != key }
+  }
+
   Place { index, is_found } = @seek(key)
   if is_found { @value(index) } else { none }
 }
@@ -485,6 +532,8 @@ pub type Shelf { blocks: Blocks, firsts: List<Size>, starts: List<u32>, leads: L
     is_shelved(@blocks.block(at), @starts, @leads, @firsts[at], @firsts[at + 1])
   }
 
+pub fn Shelf.count(self) -> Int { @firsts.size - 1 }
+
 // Whether the node at this index has the digest.
 pub spec fn Shelf.holds(self, index: Int, digest: Digest) -> Bool {
   opaque
@@ -520,7 +569,7 @@ fn Shelf.of(take blocks: Blocks, pointers: [Pointer], method: digests.Method) ->
   found =
     digests.of_each(List.filled_by(pointers.size, at => body_of(blocks.block(at)) else []), method)
   var firsts: List<Size> = [0], starts = List<u32>(), leads = List<Lead>()
-  likely_count = pointers.sum(pointer => pointer.size) / 24 + leads_at_once
+  likely_count = blocks.byte_count() / 24 + leads_at_once
   starts.reserve_exact(likely_count)
   leads.reserve_exact(likely_count)
   for at, pointer in pointers {
@@ -541,6 +590,7 @@ fn Shelf.of(take blocks: Blocks, pointers: [Pointer], method: digests.Method) ->
 }
 
 pub inline fn Shelf.node(self, index: Int) -> Node {
+  require 0 <= index < @count()
   claim every digest: Digest {
     if @holds(index, digest) { result.has_digest(digest) }
   }

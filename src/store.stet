@@ -121,6 +121,8 @@ pub type Blocks { bytes: List<u8>, bounds: List<Size> }
 
 pub fn Blocks.count(self) -> Int { @bounds.size - 1 }
 
+pub fn Blocks.byte_count(self) -> Size { @bytes.size }
+
 pub fn Blocks.block(self, index: Int) -> [u8] { @bytes[@bounds[index]..@bounds[index + 1]] }
 
 pub fn Blocks.of(blocks: [[u8]]) -> Blocks {

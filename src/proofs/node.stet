@@ -257,3 +257,79 @@ proof fn is_hashed(pointer: Pointer, blocks: [u8], body_end: Int, items: [format
   unfold is_node(blocks[start..start + pointer.size], body_end - start - 4, items)
   prove body_in(blocks[start..start + pointer.size]) == blocks[start + 4..body_end]
 }
+
+spec fn Node.shared_at(self, index: Int) -> Int {
+  opaque
+
+  start = @starts.get(index) else return 0
+  if start > @body.size { 0 } else { format.entry(@body[start..])?.shared else 0 }
+}
+
+// Whether `low` is before `high`, and they share just this many bytes.
+spec fn parts_at(low: [u8], high: [u8], shared: Int) -> Bool {
+  0 <= shared <= low.size
+    and shared < high.size
+    and low[..shared] == high[..shared]
+    and (shared == low.size or low[shared] < high[shared])
+}
+
+// Whether the first `count` keys are before `key`, and the last shares `matched` bytes with it.
+spec fn Node.has_passed(self, count: Int, key: [u8], matched: Int) -> Bool {
+  0 <= count <= @items().size
+    and (every at in 0..count { @items()[at].key.less(key) })
+    and if count == 0 { matched == 0 } else { parts_at(@items()[count - 1].key, key, matched) }
+}
+
+proof fn Node.passes(self, index: Int, key: [u8], matched: Int) {
+  require 0 <= index < @items().size, parts_at(@items()[index].key, key, matched)
+  require every at in 0..index { @items()[at].key.less(key) }
+  claim @has_passed(index + 1, key, matched)
+
+  less_past(@items()[index].key, key, matched)
+}
+
+// What an entry's lead, and how much it shares, say about its key.
+proof fn Node.compare_entry(self, index: Int, key: [u8], matched: Int) {
+  require 0 <= index < @items().size, 0 <= matched <= key.size, @has_passed(index, key, matched)
+
+  spec own = @items()[index].key
+  spec shared = @shared_at(index)
+  claim if shared > matched { parts_at(own, key, matched) }
+  claim if shared < matched and @is_in_order() { key.less(own) }
+  claim if matched < min(key.size, long_prefix) {
+    lead = plain_lead(matched, key[matched])
+    (@leads[index] >= lead or parts_at(own, key, matched))
+      and (@leads[index] <= lead + 1 or not @is_in_order() or key.less(own))
+  }
+
+  @show_entry(index)
+  unfold @shared_at(index)
+  unfold @is_in_order()
+  if shared <= matched { less_past(key, own, shared) }
+}
+
+proof fn Node.low_leads_pass(self, start: Int, end: Int, key: [u8], matched: Int) {
+  require 0 <= start <= end <= @items().size, 0 <= matched < min(key.size, long_prefix)
+  require @has_passed(start, key, matched)
+  require every at in start..end { @leads[at] < plain_lead(matched, key[matched]) }
+  decreases end - start
+  claim @has_passed(end, key, matched)
+
+  if start < end {
+    @compare_entry(start, key, matched)
+    @passes(start, key, matched)
+    @low_leads_pass(start + 1, end, key, matched)
+  }
+}
+
+proof fn Node.keys_rise(self, index: Int) {
+  require @is_in_order(), index >= 0
+  decreases @items().size - index
+  claim every at in index + 1..@items().size { @items()[index].key.less(@items()[at].key) }
+
+  if index + 1 < @items().size {
+    unfold @is_in_order()
+    less_past(@items()[index].key, @items()[index + 1].key, @shared_at(index + 1))
+    @keys_rise(index + 1)
+  }
+}
