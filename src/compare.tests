@@ -9,21 +9,21 @@ import ./tree_samples {
 
 with Fs, Disk, FileInfo, FileControl = FakeDisk.new()
 
-data Difference { key: List<u8>, before: Value?, after: Value? }
+data Found { key: List<u8>, before: Value?, after: Value? }
 
 // It also checks that the plain comparison finds and skips as much.
-fn listed(edit forest: Forest, before: Pointer, after: Pointer) -> List<Difference> {
+fn listed(edit forest: Forest, before: Pointer, after: Pointer) -> List<Found> {
   (parts, skipped) = differences(
     edit forest,
     before,
     after,
-    List<Difference>(),
-    (edit part, key, was, now) => part.push(Difference { key, before: was, after: now }),
+    List<Found>(),
+    (edit part, key, was, now) => part.push(Found { key, before: was, after: now }),
   )
 
-  var plain = List<Difference>()
+  var plain = List<Found>()
   expect skipped == plain_compare.differences(edit forest, before, after, (key, was, now) => {
-    plain.push(Difference { key, before: was, after: now })
+    plain.push(Found { key, before: was, after: now })
   })
 
   expect parts.flatten() == plain
@@ -48,11 +48,11 @@ fn blocks_of(edit forest: Forest, root: Pointer) -> Set<Digest> {
 }
 
 fn expect_exact(edit forest: Forest, before: Sample, after: Sample) {
-  var expected = List<Difference>()
+  var expected = List<Found>()
   for at in 0..key_count {
     (was, now) = (before.numbers[at], after.numbers[at])
     if was != now {
-      expected.push(Difference { key: key_of(at), before: value_of(was), after: value_of(now) })
+      expected.push(Found { key: key_of(at), before: value_of(was), after: value_of(now) })
     }
   }
 
@@ -101,6 +101,6 @@ test "one change among 20,000 keys takes two paths down" {
   after = updating.update(edit forest, before, [Update { key: key_of(777), value: value_of(9) }])
   var fresh = reopened(edit forest)
   expect listed(edit fresh, before, after)
-    == [Difference { key: key_of(777), before: value_of(0), after: value_of(9) }]
+    == [Found { key: key_of(777), before: value_of(0), after: value_of(9) }]
   expect fresh.nodes_read() == 2 * (Int(forest.level_of(before)) + 1)
 }

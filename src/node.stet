@@ -233,14 +233,27 @@ pub fn Node.child(self, index: Int) -> Pointer {
   pointer
 }
 
-// Counts the entries from `start`, up to `end`, that have the same bytes as those in the other
-// node.
-pub fn Node.equal_entries(self, start: Int, end: Int, other: Node, other_start: Int) -> Int {
-  require 0 <= start <= end <= @size(), 0 <= other_start <= other.size()
+// Counts the entries from `start`, up to `end`, that have the same bytes as the other node's from
+// `other_start`, up to `other_end`.
+pub fn Node.equal_entries(
+  self,
+  start: Int,
+  end: Int,
+  other: Node,
+  other_start: Int,
+  other_end: Int,
+) -> Int {
+  require 0 < start <= end <= @size(), 0 < other_start <= other_end <= other.size()
+  claim 0 <= result <= end - start and result <= other_end - other_start
+  claim if @items()[start - 1].key == other.items()[other_start - 1].key {
+    @items()[start..start + result] == other.items()[other_start..other_start + result]
+  }
 
-  same = @entry_bytes(start, end).common_prefix(other.entry_bytes(other_start, other.size())).size
+  same = @entry_bytes(start, end).common_prefix(other.entry_bytes(other_start, other_end)).size
   last_byte = Int(@starts[start]) + same
-  @starts[start + 1..end + 1].partition_point(next => next <= last_byte)
+  count = @starts[start + 1..end + 1].partition_point(next => next <= last_byte)
+  proof @same_bytes_mean_same_items(start, count, other, other_start, other_end, same)
+  count
 }
 
 // Where a key is in a node, or where it would go.

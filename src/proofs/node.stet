@@ -333,3 +333,48 @@ proof fn Node.keys_rise(self, index: Int) {
     @keys_rise(index + 1)
   }
 }
+
+proof fn Node.starts_rise(self, start: Int, end: Int) {
+  require 0 <= start <= end <= @items().size
+  claim @starts[start] <= @starts[end] <= @body.size
+
+  entries_between(@body, @starts, @leads[..@starts.size][..@items().size], @items(), start, end)
+}
+
+proof fn Node.same_bytes_mean_same_items(
+  self,
+  start: Int,
+  count: Int,
+  other: Node,
+  other_start: Int,
+  other_end: Int,
+  same: Int,
+) {
+  require 0 < start, 0 <= count, start + count <= @items().size, same >= 0
+  require 0 < other_start <= other_end <= other.items().size
+  require @starts[start + count] <= @starts[start] + same <= @body.size
+  require other.starts[other_start] + same <= other.starts[other_end] <= other.body.size
+  require @body[@starts[start]..@starts[start] + same]
+    == other.body[other.starts[other_start]..other.starts[other_start] + same]
+  decreases count
+  claim count <= other_end - other_start
+    and if @items()[start - 1].key == other.items()[other_start - 1].key {
+      @items()[start..start + count] == other.items()[other_start..other_start + count]
+    }
+
+  if count > 0 {
+    @show_entry(start)
+    @starts_rise(start + 1, start + count)
+    other.show_entry(other_start)
+    format.entry_is_local(@body[@starts[start]..], other.body[other.starts[other_start]..])
+    size = @starts[start + 1] - @starts[start]
+    @same_bytes_mean_same_items(
+      start + 1,
+      count - 1,
+      other,
+      other_start + 1,
+      other_end,
+      same - size,
+    )
+  }
+}
