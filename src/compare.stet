@@ -26,6 +26,11 @@ pub fn differences<R: Copy + Owned, E: Copy>(
   blank: R,
   note: concurrent fn(edit R, [u8], Value?, Value?) fails E,
 ) -> (List<R>, Int) {
+  // Equal trees aren't read at all. Otherwise it reads the roots, and what `compare_level` asks
+  // for.
+  claim never uses files except [Root.of, compare_level]
+  claim if before.digest == after.digest { Root.of never called and compare_level never called }
+
   if before.digest == after.digest { return ([], 1) }
 
   (root_before, root_after) = (Root.of(edit forest, before), Root.of(edit forest, after))
@@ -78,8 +83,16 @@ fn join(edit ours: List<Subtree>, edit theirs: List<Subtree>, root: Subtree) -> 
 }
 
 fn Unshared.note(edit self, key: [u8], was: Value?, now: Value?) {
+  // The nodes to open are just those that the entry points to.
+  claim @before == old @before + subtrees_at(key, was)
+    and @after == old @after + subtrees_at(key, now)
+
   if was is some(:block(pointer)) { @before.push(Subtree { key, pointer }) }
   if now is some(:block(pointer)) { @after.push(Subtree { key, pointer }) }
+}
+
+spec fn subtrees_at(key: [u8], value: Value?) -> [Subtree] {
+  if value is some(:block(pointer)) { [Subtree { key, pointer }] } else { [] }
 }
 
 // The keys from `low` up to but not including `high`. Either end may be open.
@@ -120,6 +133,25 @@ fn compare_level<R: Copy + Owned, E: Copy>(
 
 // Returns the nodes that may have keys in the range.
 fn KeyRange.pointers_in(self, nodes: [Subtree]) -> List<Pointer> {
+  claim every pointer in result {
+    any node in nodes { node.pointer == pointer }
+  }
+
+  // Each key in the range is in the last node that doesn't begin after it, which isn't left out.
+  claim if every later in 0..nodes.size {
+    every at in 0..later { nodes[at].key.less(nodes[later].key) }
+  } {
+    every at, node in nodes {
+      every key: List<u8> {
+        if @has(key)
+            and not key.less(node.key)
+            and (at + 1 == nodes.size or key.less(nodes[at + 1].key)) {
+          result.has(node.pointer)
+        }
+      }
+    }
+  }
+
   start = if @low is some(low) { nodes.partition_point(node => not low.less(node.key)) } else { 0 }
   end = if @high is some(high) {
     nodes.partition_point(node => node.key.less(high))

@@ -1,9 +1,11 @@
+import io
 import random { Rng }
 import system { FakeDisk }
 import ./draft { Draft }
 import ./model { Model, seen_in }
 import ./plain_delta
 import ./script
+import ./store { Store }
 import ./tree
 import ./tree_samples { tall_forest }
 
@@ -143,4 +145,60 @@ test "links and changed ranges" {
   expect sent("create a text", "zero a 1 2; resize a 99999999999")
     == "zero a 1 2; resize a 99999999999"
   expect sent("create a text", "symlink s a") == "symlink s; write s 0 a"
+}
+
+// The nodes that sending some edits reads, and what receiving them reads and writes.
+data Work { sender_nodes: Int, receiver_nodes: Int, bytes_stored: Int }
+
+fn work_for(edit forest: Forest, before: Pointer, edits: Str) -> Work {
+  after = run_lines(edit forest, before, 100_000, edits)
+  var found = List<Operation>(), sender = reopened(forest), draft = Draft.new(before)
+  _ = each_operation(edit sender, before, after, operation => found.push(operation))
+
+  forest = reopened(forest)
+  draft.apply(edit forest, found)
+  expect draft.finish(edit forest).digest == after.digest
+  Work {
+    sender_nodes: sender.nodes_read(),
+    receiver_nodes: forest.nodes_read(),
+    bytes_stored: forest.store.end - forest.store.start,
+  }
+}
+
+fn reopened(forest: Forest) -> Forest {
+  Forest.new(Store.new(io.open_to_write("trees", durable: false), forest.store.end))
+}
+
+// The folder `big` has this many files, the file `long` as many blocks, and `linked` as many names.
+fn volume_of(edit forest: Forest, count: Int) -> Pointer {
+  var lines = "mkdir big; mkdir other; create long; create linked text"
+  for at in 0..count {
+    lines.add("; create big/{at} text; write long {at * block_size} x; link linked other/{at}")
+  }
+
+  run_lines(edit forest, tree.empty, 1, lines)
+}
+
+test "a small change takes little work to send and to receive, whatever is around it" {
+  set_time_limit(120s)
+  var forest = Forest.new(Store.new(io.open_to_write("trees", durable: false), 0))
+  root = volume_of(edit forest, 10_000)
+  expect forest.store.end > 1_500_000
+  for edits in [
+    "move big other/big",
+    "move big t; move other big; move t other",
+    "move big/5 t; move big/6 big/5; move t big/6",
+    "create big/new text",
+    "remove big/77",
+    "move long big/long",
+    "write long 20000000 y",
+    "resize long 40950000",
+    "zero long 8192 8192",
+    "link linked big/linked",
+    "remove other/500",
+    "write linked 0 T",
+  ] {
+    work = work_for(edit forest, root, edits)
+    expect work.sender_nodes <= 30 and work.receiver_nodes <= 16 and work.bytes_stored <= 20_000
+  }
 }

@@ -92,10 +92,18 @@ pub fn Reader.fetch(edit self, pointers: [Pointer]) -> List<NodeId> {
       and every at in 0..pointers.size { @holds(result[at], pointers[at].digest) }
   }
 
+  // It reads only what it was asked for and doesn't have.
+  claim before Cache.read_shelf(_, _, wanted) {
+    every pointer in wanted { pointers.has(pointer) and (old self).find(pointer) is none }
+  }
+
   shelf = @shared.shelves.size + @own.shelves.size
   var missing = Map<Digest, Pointer>(), ids = List<NodeId>()
   for at, pointer in pointers {
-    invariant every digest, wanted in missing { wanted.digest == digest }
+    invariant every digest, wanted in missing {
+      wanted.digest == digest and pointers.has(wanted) and @find(wanted) is none
+    }
+
     invariant ids.size == at
     invariant every i in 0..at {
       @holds(ids[i], pointers[i].digest)

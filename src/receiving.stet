@@ -1,5 +1,7 @@
 // Replays a stream, and keeps the result as a snapshot.
+import ./contents { Contents }
 import ./draft { Refusal }
+import ./reading
 import ./store { Digest, Pointer, short_id }
 import ./stream { Header, Reader }
 import ./volume { Volume }
@@ -40,6 +42,9 @@ pub fn receive(edit volume: Volume, edit reader: Reader, onto: Str?, name: Str?)
   // Work in the working tree is replaced only if it's just what the stream starts from.
   claim volume.head.working == old volume.head.working
     or (onto is none and (old volume.head.working).digest == (old reader.header).start)
+
+  // The only range of keys that it goes through is that of the blocks which it drops.
+  claim never uses reading.Reader.scan except [Contents.drop_blocks]
 
   snapshot_name: Text = name else reader.header.end_name
   volume.check_name(snapshot_name, reader.header.end)

@@ -1,6 +1,8 @@
 // Writes the stream that leads from one snapshot to another.
 import io
 import ./delta
+import ./listing
+import ./reading { Reader }
 import ./stream { Header, Writer }
 import ./tree
 import ./volume { Volume }
@@ -26,6 +28,10 @@ Report is Shown {
 
 // With no `start_name`, the stream starts from an empty tree. With no `out`, it's printed.
 pub fn send(edit volume: Volume, start_name: Str?, end_name: Str, out: Path?) -> Report {
+  // It never goes through a range of keys, but for the names that look temporary, and for a key
+  // that's first in the next node.
+  claim never uses Reader.scan except [listing.top_names, Reader.first_keys]
+
   start = if start_name is none { tree.empty } else { volume.root(start_name) }
   end = volume.root(end_name)
   var writer = Writer.new(Header {

@@ -122,12 +122,20 @@ pub fn Forest.get(edit self, root: Pointer, key: [u8]) -> Value? {
 
 // Reads the levels above the leaves, from the top down, while each has at most this many nodes.
 pub fn Forest.load_upper_levels(edit self, root: Pointer, most_nodes: Int) {
+  claim before Forest.map<Pointer>(_, wanted, _) { wanted.size <= max(most_nodes, 0) }
+
   var pointers: List<Pointer> = [root]
   for _ in 1..@level_of(root) {
     parents = pointers.map(pointer => @load(pointer))
-    if parents.sum(id => @node(id).size()) > most_nodes { return }
+    pointers.clear()
+    for id in parents {
+      invariant pointers.size <= max(most_nodes, 0)
 
-    pointers = parents.flat_map(id => List.filled_by(@node(id).size(), at => @node(id).child(at)))
+      parent = @node(id)
+      if pointers.size + parent.size() > most_nodes { return }
+      pointers.append(List.filled_by(parent.size(), at => parent.child(at)))
+    }
+
     missing = pointers.filter(pointer => @cache.find(pointer) is none)
     _ = @map(missing, (edit reader, job) => reader.fetch(job))
   }
