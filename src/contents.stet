@@ -135,9 +135,11 @@ fn Contents.patch_blocks(
   })
 
   before = reader.store.read_each(needed.filter_map(block => block))
+  prove before.count() == needed.count(block => block is not none)
   var bytes = List<u8>(), bounds: List<Size> = [0], next_before = 0
   bytes.reserve(by_block.size * block_size)
   for at, patches in by_block {
+    invariant next_before == needed[..at].count(block => block is not none)
     invariant bounds.size == at + 1 and bounds[at] == bytes.size
     invariant every i in 0..at { bounds[i] <= bounds[i + 1] <= bytes.size }
 

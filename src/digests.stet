@@ -6,6 +6,8 @@ import sha256
 import ./fips
 import ./lanes { Chunk, Row, chunk_size, compress, lane_count, lane_of }
 
+must only panic explicitly
+
 pub type Digest = [u8; 32]
 
 // A step takes as long however many lanes are busy, and with fewer than this it doesn't pay.
@@ -48,6 +50,8 @@ pub fn quickest_method() -> Method {
 
 // It keeps part of each digest in `bytes`, so that the work can't be left out.
 fn time_taken(edit bytes: List<u8>, method: Method) -> Duration {
+  require bytes.size >= 16
+
   start = Clock.monotonic()
   found = of_each(List.filled_by(lane_count, lane => bytes[lane..]), method)
   for lane, digest in found { bytes[lane] = digest[0] }
@@ -73,10 +77,11 @@ fn side_by_side(blocks: [[u8]]) -> List<Digest> {
   var waiting = List.filled_by(blocks.size, index => Size(index))
   prove every at in 0..blocks.size { waiting[at] == at and waiting.has(at) }
   waiting.sort_by_int(index => chunk_count(blocks[index]))
-  var chunks_left = blocks.sum(chunk_count)
+  var chunks_left: i128 = 0
+  for block in blocks { chunks_left += chunk_count(block) }
   while waiting.last() is some(longest)
       and chunk_count(blocks[longest]) * fewest_busy_lanes > chunks_left {
-    invariant digests.size == blocks.size
+    invariant digests.size == blocks.size and every index in waiting { index < blocks.size }
     invariant every at in 0..blocks.size { is_sha256(digests[at], blocks[at]) or waiting.has(at) }
 
     digests[longest] = of_one(blocks[longest])
@@ -107,7 +112,7 @@ spec fn is_loaded(hash: [u32; 8], chunk: Chunk, block: [u8], done: Int) -> Bool 
 
 // Each lane takes the last of the `waiting` blocks whenever it's free.
 simd fn hash_in_lanes(blocks: [[u8]], edit waiting: List<Size>, edit digests: [Digest]) {
-  proved require digests.size == blocks.size
+  proved require digests.size == blocks.size and every index in waiting { index < blocks.size }
   proved require every at in 0..blocks.size {
     is_sha256(digests[at], blocks[at]) or waiting.has(at)
   }
@@ -133,12 +138,15 @@ simd fn hash_in_lanes(blocks: [[u8]], edit waiting: List<Size>, edit digests: [D
       }
     }
 
+    invariant every index in waiting { index < blocks.size }
+
     var is_any_busy = false
     for lane in 0..lane_count {
       invariant every at in 0..blocks.size {
         is_sha256(digests[at], blocks[at]) or waiting.has(at) or current.has(at)
       }
 
+      invariant every index in waiting { index < blocks.size }
       invariant is_any_busy or lane == 0 or waiting.is_empty()
       invariant every k in 0..lane_count {
         if current[k] < 0 {

@@ -6,6 +6,8 @@ import ./node
 import ./store { Pointer }
 import ./tree
 
+must only panic explicitly
+
 pub const magic = "carryvl1"
 pub const copy_spacing = 4096
 pub const first_block = 2 * copy_spacing

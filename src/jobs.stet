@@ -1,6 +1,8 @@
 // Spreads work over the cores. Work that makes only one job starts no threads.
 import cores
 
+must only panic explicitly
+
 // A job with less than this share of the most that it may take isn't worth another's overhead.
 const smallest_share = 10
 

@@ -1,6 +1,8 @@
 // SHA-256's compression function on 16 chunks side by side, one in each lane of a vector.
 import ./fips
 
+must only panic explicitly
+
 pub const lane_count = 16
 pub const chunk_size = 64
 

@@ -12,6 +12,8 @@
 import ./node { Value }
 import ./store { Damaged, Pointer }
 
+must only panic explicitly
+
 pub const block_size = 4096
 pub const zeros = [u8(0); block_size]
 

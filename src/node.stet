@@ -82,7 +82,7 @@ spec fn is_digest_of(digest: Digest, block: [u8]) -> Bool {
   has_body(block) and digests.is_sha256(digest, body_in(block))
 }
 
-pub fn Node.block_size(self) -> Int { 4 + @body.size + @addresses.size }
+pub fn Node.block_size(self) -> Size { 4 + @body.size + @addresses.size }
 
 // Returns the bytes of the entries from `start` up to `end`.
 fn Node.entry_bytes(self, start: Int, end: Int) -> [u8] {
@@ -225,12 +225,10 @@ pub fn Node.value(self, index: Int) -> Value {
   :block(Pointer { address, size: first, digest })
 }
 
-// Returns the pointer in a node above level 0.
+// Returns the pointer in a node above level 0. Only a forged tree has anything else there.
 pub fn Node.child(self, index: Int) -> Pointer {
-  require 0 <= index < @size()
-
-  :block(pointer) = @value(index) else panic("`Shelf.of` allows only pointers above level 0")
-  pointer
+  if 0 <= index < @size() and @value(index) is :block(pointer) { return pointer }
+  panic("a node above the leaves points to one that's a level down")
 }
 
 // Counts the entries from `start`, up to `end`, that have the same bytes as the other node's from
@@ -550,6 +548,8 @@ pub fn Shelf.count(self) -> Int { @firsts.size - 1 }
 // Whether the node at this index has the digest.
 pub spec fn Shelf.holds(self, index: Int, digest: Digest) -> Bool {
   opaque
+
+  claim if result { 0 <= index < @count() }
 
   0 <= index < @blocks.count() and is_digest_of(digest, @blocks.block(index))
 }

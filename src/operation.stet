@@ -1,6 +1,8 @@
 // What can be done to a volume's files. Scripts and streams are both series of these.
 import ./layout { Id }
 
+must only panic explicitly
+
 // A path is names joined by slashes, from the volume's top. Nothing ever replaces an existing name.
 pub type Operation =
   | create(path: Text, id: Id)  // an empty file, folder or symbolic link

@@ -2,7 +2,9 @@
 // that had been read when they began, and each keeps those that it reads for itself.
 import ./digests
 import ./node { Item, Node, Shelf, Value }
-import ./store { Digest, Pointer, Store }
+import ./store { Digest, Pointer, Store, plus }
+
+must only panic explicitly
 
 // Where a node is in a Cache. A Reader numbers its own shelves after the shared ones.
 pub data NodeId { shelf: Size, index: Size }
@@ -32,7 +34,12 @@ pub inline fn Cache.node(self, id: NodeId) -> Node {
     if @holds(id, digest) { result.has_digest(digest) }
   }
 
-  @shelves[id.shelf].node(id.index)
+  node_in(@shelves, id.shelf, id.index)
+}
+
+inline fn node_in(shelves: [Shelf], shelf: Int, index: Size) -> Node {
+  if shelves.get(shelf) is some(found) and index < found.count() { return found.node(index) }
+  panic("a NodeId is used with the Reader or the Forest that gave it")
 }
 
 // Adds the nodes that a Reader has read.
@@ -57,7 +64,7 @@ fn Cache.read_shelf(edit self, store: Store, pointers: [Pointer]) {
   for index, pointer in pointers { @ids[pointer.digest] = NodeId { shelf, index } }
 }
 
-fn NodeId.after(self, shelves: Size) -> NodeId { NodeId { ..self, shelf: shelves + @shelf } }
+fn NodeId.after(self, shelves: Size) -> NodeId { NodeId { ..self, shelf: plus(shelves, @shelf) } }
 
 pub type Reader { pub readonly store: read Store, shared: read Cache, own: Cache = Cache {} }
 
@@ -76,7 +83,7 @@ pub inline fn Reader.node(self, id: NodeId) -> Node {
   }
 
   own = id.shelf - @shared.shelves.size
-  if own < 0 { @shared.node(id) } else { @own.shelves[own].node(id.index) }
+  if own < 0 { @shared.node(id) } else { node_in(@own.shelves, own, id.index) }
 }
 
 fn Reader.find(self, pointer: Pointer) -> NodeId? {
@@ -129,19 +136,36 @@ pub fn Reader.load(edit self, pointer: Pointer) -> NodeId {
 // Returns the node at this level that each key is in, or would go in. The keys have to be in order.
 // They all go down a level at a time, so that the nodes can be hashed together.
 pub fn Reader.nodes_for(edit self, root: Pointer, keys: [[u8]], level: u8 = 0) -> List<NodeId> {
-  require every at in 1..keys.size { not keys[at].less(keys[at - 1]) }
+  claim if succeeds { result.size == keys.size }
 
+  if any at in 1..keys.size { keys[at].less(keys[at - 1]) } { panic("the keys are in order") }
   if keys.is_empty() { return [] }
 
   // Node `i` has the keys from `bounds[i]` up to `bounds[i + 1]`.
   var ids: List<NodeId> = [@load(root)], bounds: List<Int> = [0, keys.size]
   var choices = List.filled(keys.size, 0)
   for _ in level..@node(ids[0]).level {
+    invariant choices.size == keys.size and are_bounds(bounds, ids.size, keys.size)
+
     var children = List<Pointer>(), child_bounds = List<Int>()
     for position, id in ids {
+      invariant choices.size == keys.size and children.size == child_bounds.size
+      invariant if position == 0 {
+        child_bounds.is_empty()
+      } else {
+        are_bounds(child_bounds + [bounds[position]], children.size, bounds[position])
+      }
+
       (parent, start, end) = (@node(id), bounds[position], bounds[position + 1])
       choose_children(parent, keys[start..end], edit choices[start..end])
       for at in start..end {
+        invariant children.size == child_bounds.size
+        invariant if at == 0 {
+          child_bounds.is_empty()
+        } else {
+          are_bounds(child_bounds + [at], children.size, at)
+        }
+
         if at > start and choices[at] == choices[at - 1] { continue }
         children.push(parent.child(choices[at]))
         child_bounds.push(at)
@@ -153,12 +177,28 @@ pub fn Reader.nodes_for(edit self, root: Pointer, keys: [[u8]], level: u8 = 0) -
   }
 
   var homes = List<NodeId>()
-  for position, id in ids { homes.grow_to(bounds[position + 1], id) }
+  for position, id in ids {
+    invariant homes.size == bounds[position]
+
+    homes.grow_to(bounds[position + 1], id)
+  }
+
   homes
+}
+
+// Whether these cut `size` keys into `count` runs, of which none is empty.
+spec fn are_bounds(bounds: [Int], count: Int, size: Int) -> Bool {
+  bounds.size == count + 1
+    and count > 0
+    and bounds[0] == 0
+    and bounds[count] == size
+    and every at in 0..count { 0 <= bounds[at] < bounds[at + 1] <= size }
 }
 
 // Finds the child that each key is under. Keys between two that have the same one aren't sought.
 fn choose_children(parent: Node, keys: [[u8]], edit choices: [Int]) {
+  require keys.size > 0, choices.size == keys.size
+
   last = keys.size - 1
   choices[0] = parent.floor(keys[0]) else 0
   if last > 0 { choices[last] = parent.floor(keys[last]) else 0 }
@@ -166,6 +206,8 @@ fn choose_children(parent: Node, keys: [[u8]], edit choices: [Int]) {
 }
 
 fn choose_between(parent: Node, keys: [[u8]], edit choices: [Int]) {
+  require choices.size == keys.size
+
   if keys.size <= 2 { return }
   if choices[0] == choices[keys.size - 1] { return choices.fill(choices[0]) }
 
@@ -195,8 +237,10 @@ pub fn Reader.get_each(edit self, root: Pointer, keys: [List<u8>]) -> List<Value
 }
 
 // Returns the first key that begins with each prefix, for those that have one. They have to be in
-// order, and none may end with the byte 255.
+// order.
 pub fn Reader.first_keys(edit self, root: Pointer, prefixes: [List<u8>]) -> List<List<u8>> {
+  require every prefix in prefixes { prefix.size > 0 and prefix[prefix.size - 1] < 255 }
+
   var keys = List<List<u8>>()
   for at, id in @nodes_for(root, prefixes.map(prefix => prefix[..])) {
     index = @node(id).seek(prefixes[at]).index

@@ -6,6 +6,8 @@ import ./store { Digest, Pointer, short_id }
 import ./stream { Header, Reader }
 import ./volume { Volume }
 
+must only panic explicitly
+
 pub type NotReplayed = wrong_start(Header, Pointer) | impossible(Refusal) | wrong_end(Header)
 
 NotReplayed is Shown {

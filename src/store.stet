@@ -7,6 +7,8 @@ import tasks
 import ./digests
 import ./jobs
 
+must only panic explicitly
+
 // An early sync is worth starting once this many bytes have been appended.
 const early_sync_bytes = 1 << 18
 
@@ -15,12 +17,17 @@ pub type Digest = digests.Digest
 // Returns enough of a digest for a person to tell snapshots apart.
 pub fn short_id(digest: Digest) -> Text { codec.hex(digest[..8]) }
 
+// Adds two counts of what's really in a file or in memory.
+pub inline fn plus(first: Size, second: Size) -> Size {
+  Size.of(first + second) else panic("no file holds 2^56 bytes")
+}
+
 // Where a block is, and the hash that vouches for it. Two blocks with one digest are the same
 // block, wherever they are.
 pub data Pointer { address: Size, size: Size, digest: Digest }
 
 pub fn Pointer.moved_by(self, distance: Size) -> Pointer {
-  Pointer { ..self, address: @address + distance }
+  Pointer { ..self, address: plus(@address, distance) }
 }
 
 // The volume's bytes aren't the ones that were written.
@@ -90,12 +97,12 @@ pub fn Store.append_each<T: Any, R: Copy + Owned, E: Copy>(
     job => work(self, job),
     (edit total, take done) => {
       address = @write(total.0, done.0)
-      total.0 += done.0.size
+      total.0 = plus(total.0, done.0.size)
       total.1.push((address, take done.1))
     },
   )
 
-  @end += size
+  @end = plus(@end, size)
   if @end - @last_wake >= early_sync_bytes {
     @last_wake = @end
     @has_grown.wake_all()
@@ -109,8 +116,9 @@ pub fn Store.append_each<T: Any, R: Copy + Owned, E: Copy>(
 fn Store.write(self, distance: Size, bytes: [u8]) -> Size {
   claim before io.File.write_at(_, address, _) { address >= @end }
 
-  @file.write_at(@end + distance, bytes)
-  @end + distance
+  place = plus(@end, distance)
+  @file.write_at(place, bytes)
+  place
 }
 
 // Blocks that were read together. Block `i` is `bytes[bounds[i]..bounds[i + 1]]`.
@@ -123,7 +131,11 @@ pub fn Blocks.count(self) -> Int { @bounds.size - 1 }
 
 pub fn Blocks.byte_count(self) -> Size { @bytes.size }
 
-pub fn Blocks.block(self, index: Int) -> [u8] { @bytes[@bounds[index]..@bounds[index + 1]] }
+pub fn Blocks.block(self, index: Int) -> [u8] {
+  require 0 <= index < @count()
+
+  @bytes[@bounds[index]..@bounds[index + 1]]
+}
 
 pub fn Blocks.of(blocks: [[u8]]) -> Blocks {
   claim result.count() == blocks.size
@@ -162,7 +174,7 @@ pub fn Store.read_unchecked(self, pointers: [Pointer]) -> Blocks {
   var bounds: List<Size> = [0], total: Size = 0
   for pointer in pointers {
     if pointer.address + pointer.size > @end { fail bad_block(pointer) }
-    total += pointer.size
+    total = plus(total, pointer.size)
     bounds.push(total)
   }
 

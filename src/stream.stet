@@ -15,8 +15,10 @@ import ./front_coding
 import ./layout { Id }
 import ./node
 import ./operation { Operation, batch_bytes, batch_operations }
-import ./store { Digest, short_id }
+import ./store { Digest, plus, short_id }
 import ./words { quote }
+
+must only panic explicitly
 
 const magic = "carryst1"
 
@@ -49,7 +51,7 @@ type Tag = create | move | link | remove | write | zero | resize
 
 // `ready` has the bytes that haven't been handed over yet, and `size` counts those that have.
 pub type Writer {
-  pub readonly size: Int = 0,
+  pub readonly size: Size = 0,
   ready: List<u8>,
   payload: List<u8> = [],
   last_path: Text = "",
@@ -115,7 +117,7 @@ fn Writer.end_frame(edit self) {
 
 fn Writer.hand_over<E>(edit self, add: fn([u8]) fails E) {
   add(@ready)
-  @size += @ready.size
+  @size = plus(@size, @ready.size)
   @ready.clear()
 }
 

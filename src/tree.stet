@@ -10,6 +10,8 @@ import ./node { Item, Node, Value }
 import ./reading { Cache, NodeId, Reader }
 import ./store { Pointer, Store }
 
+must only panic explicitly
+
 // A node has 2^5 entries on average. This is part of the format, since it decides the digests.
 const fanout_bits = 5
 

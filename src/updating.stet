@@ -6,8 +6,10 @@
 import xxh
 import ./node { Place, Value, Writer }
 import ./reading { NodeId, Reader }
-import ./store { Pointer }
+import ./store { Pointer, plus }
 import ./tree { FanoutBits, Forest }
+
+must only panic explicitly
 
 // Sets a key's value, or removes the key if `value` is none.
 pub data Update { key: List<u8>, value: Value? }
@@ -40,9 +42,7 @@ pub fn Updater.add(edit self, edit forest: Forest, key: [u8], value: Value?) {
     if @waiting.size >= scale.jobs_at_once { @rewrite_waiting(edit forest) }
   }
 
-  @open.key_bytes.extend(key)
-  @open.bounds.push(@open.key_bytes.size)
-  @open.values.push(value)
+  @open.add(key, value)
 }
 
 // Returns the new root, which is the lowest node that covers every key.
@@ -67,7 +67,7 @@ pub fn Updater.finish(take self, edit forest: Forest) -> Pointer {
     }
 
     has_lost_child = updates.any(each => each.value is none)
-    @level += 1
+    @level = @level.checked_add(1) else panic("no key has a rank above 64")
     for each in updates { @add(edit forest, each.key, each.value) }
   }
 }
@@ -104,18 +104,35 @@ type Run {
   values: List<Value?> = [],
   end: List<u8>? = none,
 }
+  claim @bounds.size == @values.size + 1
+  claim every at in 0..@values.size { @bounds[at] <= @bounds[at + 1] }
+  claim every bound in @bounds { bound <= @key_bytes.size }
 
-fn Run.key(self, index: Int) -> [u8] { @key_bytes[@bounds[index]..@bounds[index + 1]] }
+fn Run.add(edit self, key: [u8], value: Value?) {
+  @key_bytes.extend(key)
+  @bounds.push(@key_bytes.size)
+  @values.push(value)
+}
+
+fn Run.key(self, index: Int) -> [u8] {
+  require 0 <= index < @values.size
+
+  @key_bytes[@bounds[index]..@bounds[index + 1]]
+}
 
 // An old node that has to be rewritten, and how many of the run's updates are for it.
 data Touched { id: NodeId, update_count: Size }
 
 fn Run.touched_nodes(self, edit reader: Reader, root: Pointer, level: u8) -> List<Touched> {
+  claim if succeeds { result.sum(each => each.update_count) == @values.size }
+
   var keys = List.filled_by(@values.size, index => @key(index))
   if @end is some(end) { keys.push(end) }
 
   var touched = List<Touched>()
   for index, id in reader.nodes_for(root, keys, level) {
+    invariant touched.sum(each => each.update_count) == min(index, @values.size)
+
     is_update = index < @values.size
     if touched.last()?.id == id {
       touched[touched.size - 1].update_count += Int(is_update)
@@ -146,10 +163,15 @@ fn Run.rewrite(
   level: u8,
   bits: FanoutBits,
 ) -> (List<u8>, List<Update>) {
+  if @values.is_empty() { return ([], []) }
+
   touched = @touched_nodes(edit reader, root, level)
-  room = touched.sum(each => reader.node(each.id).block_size()) + 64 * @values.size
+  var room: Size = 64 * @values.size
+  for each in touched { room = plus(room, reader.node(each.id).block_size()) }
   var writer = Writer.new(level, room), removals = List<Update>(), next = 0
   for position, Touched { id, update_count } in touched {
+    invariant next == touched[..position].sum(each => each.update_count)
+
     // Of its entries, those from `done` up to `end` are in this run's range and still to be copied.
     old_node = reader.node(id)
     var done = if position == 0 and not @is_first { old_node.seek(@key(0)).index } else { 0 }

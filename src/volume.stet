@@ -13,6 +13,8 @@ import ./tree { Forest }
 import ./updating { Update }
 import ./words { quote }
 
+must only panic explicitly
+
 pub type Refusal = not_a_volume | empty_name | no_snapshot(Text) | name_taken(Text) | unsaved_work
 
 Refusal is Shown {
@@ -113,7 +115,8 @@ fn load(take file: io.File) -> Volume {
 fn Volume.commit(self) {
   claim before io.File.write_at(_, at, bytes) { at + bytes.size <= first_block }
 
-  record = Head { ..@head, generation: @head.generation + 1, end: @forest.store.end }.encode()
+  generation = Size.of(@head.generation + 1) else panic("no volume has had 2^56 changes")
+  record = Head { ..@head, generation, end: @forest.store.end }.encode()
   for index in [1 - @source_copy, @source_copy] {
     @forest.store.file.write_at(index * copy_spacing, record)
     @forest.store.file.sync()
