@@ -205,18 +205,10 @@ pub proof fn finds_just_the_changes(left: [format.Item], right: [format.Item], f
       and found.now == value_in(right, found.key)
       and found.was != found.now)
 
-  unfold plain_merge(left, right)
   is_absent_below(left, found.key)
-  is_absent_below(right, found.key)
-  if left.size > 0 {
-    is_absent_below(left[1..], found.key)
-    finds_just_the_changes(left[1..], right, found)
-  }
+  if left.size > 0 { finds_just_the_changes(left[1..], right, found) }
 
-  if right.size > 0 {
-    is_absent_below(right[1..], found.key)
-    finds_just_the_changes(left, right[1..], found)
-  }
+  if right.size > 0 { finds_just_the_changes(left, right[1..], found) }
 
   if left.size > 0 and right.size > 0 { finds_just_the_changes(left[1..], right[1..], found) }
 }
@@ -343,10 +335,6 @@ fn Walk.new(nodes: [Node], range: KeyRange) -> Walk {
       node.size()
     }
 
-    prove every index, item in node.items() {
-      if node.is_in_order() and range.has(item.key) { start <= index < end }
-    }
-
     if start < end {
       span = Span { node, start: Size(start), end: Size(end) }
       proof one_more_span(spans, span)
@@ -391,7 +379,6 @@ fn Walk.skip(edit self, count: Int) {
   proved require 0 < count <= @left_in_span()
   claim @rest() == (old self).rest()[count..]
 
-  proof unfold @rest()
   edit span = @spans[@position]
   if span.start + count == span.end {
     @position += 1
@@ -403,7 +390,5 @@ fn Walk.skip(edit self, count: Int) {
     } else {
       span.node.load_key(span.start, edit @key)
     }
-
-    prove @spans[@position + 1..] == (old @spans)[@position + 1..]
   }
 }

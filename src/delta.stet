@@ -280,13 +280,6 @@ fn operations_for(
   var path = "", padded_was = List<u8>(), padded_now = List<u8>()
   for at, piece in pieces {
     invariant at == 0 or path == places.path_of(pieces[at - 1].id)
-    invariant every operation in operations {
-      if operation is :write(written, _, _) {
-        any earlier in pieces[..at] {
-          earlier.part is :block(_, _, _, _) and written == places.path_of(earlier.id)
-        }
-      }
-    }
 
     if at == 0 or piece.id != pieces[at - 1].id { path = places.path_of(piece.id) }
     match piece.part {
@@ -355,9 +348,6 @@ fn add_writes(edit operations: List<Operation>, path: Str, offset: Size, was: [u
   ranges = changed_ranges.between(was, now)
   for done, range in ranges {
     invariant (old operations).is_prefix_of(operations) and operations.size == first + done
-    invariant every at in first..operations.size {
-      is_true_to(operations[at], path, offset, was, now)
-    }
 
     invariant every i in 0..done {
       every at in ranges[i].start..ranges[i].end {

@@ -75,15 +75,11 @@ fn side_by_side(blocks: [[u8]]) -> List<Digest> {
   // The longest go first, so that the lanes run out of work together. One that would go on long
   // after the rest had ended is hashed by itself.
   var waiting = List.filled_by(blocks.size, index => Size(index))
-  prove every at in 0..blocks.size { waiting[at] == at and waiting.has(at) }
   waiting.sort_by_int(index => chunk_count(blocks[index]))
   var chunks_left: i128 = 0
   for block in blocks { chunks_left += chunk_count(block) }
   while waiting.last() is some(longest)
       and chunk_count(blocks[longest]) * fewest_busy_lanes > chunks_left {
-    invariant digests.size == blocks.size and every index in waiting { index < blocks.size }
-    invariant every at in 0..blocks.size { is_sha256(digests[at], blocks[at]) or waiting.has(at) }
-
     digests[longest] = of_one(blocks[longest])
     chunks_left -= chunk_count(blocks[longest])
     _ = waiting.pop()
@@ -203,11 +199,7 @@ inline fn digest_in(state: [Row; 8], lane: Int) -> Digest {
   claim every word in 0..8 { result.load_be32(4 * word) == lane_of(state, lane, 0)[word] }
 
   var digest = [u8(0); 32]
-  for word in 0..8 {
-    invariant every earlier in 0..word { digest.load_be32(4 * earlier) == state[earlier][lane] }
-
-    digest.store_be32(4 * word, state[word][lane])
-  }
+  for word in 0..8 { digest.store_be32(4 * word, state[word][lane]) }
 
   digest
 }

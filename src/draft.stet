@@ -140,8 +140,6 @@ pub fn Draft.apply(edit self, edit forest: Forest, operations: [Operation]) {
   trails = @look_ahead(edit forest, operations)
   var patches = Patches.new()
   for at, operation in operations {
-    invariant trails.fits(@entries.items.size) and @entries.items.size >= old @entries.items.size
-
     (first, second) = trails.ends.get(at) else (none, none)
     hints = (trails.slot_at(@entries, first), trails.slot_at(@entries, second))
     @apply_one(edit forest, edit patches, operation, hints)

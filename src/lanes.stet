@@ -123,8 +123,6 @@ inline fn add_word(edit schedule: [Row; 16], round: Int) {
   claim has_next_word(old schedule, schedule, round, lane_count)
 
   for lane in 0..lane_count {
-    invariant has_next_word(old schedule, schedule, round, lane)
-
     schedule[round % 16][lane] = next_word(
       schedule[(round + 14) % 16][lane],
       schedule[(round + 9) % 16][lane],
@@ -178,8 +176,6 @@ inline fn run_round(edit rows: [Row; 8], round: Int, words: Row) {
     rows[(67 - round) % 8][lane] = e
     rows[(71 - round) % 8][lane] = a
   }
-
-  prove round_constants == fips.constants
 }
 
 // Returns the next `a` and `e`.

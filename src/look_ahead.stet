@@ -77,15 +77,11 @@ fn Draft.follow_paths(edit self, edit forest: Forest, operations: [Operation]) -
   routes = routes_of(operations).sorted_by(route => route.path)
   forest.load_upper_levels(@base, most_nodes: routes.size)
   runs = jobs.cut_for_each_core(routes, forest.scale.job_size)
-  prove every run in runs { are_routes_of(run, operations.size) }
   found = forest.run_each(runs, (edit reader, run) => @scout(edit reader, run))
 
   var trails = Trails { ends: List.filled(operations.size, (none, none)) }
   trails.steps.reserve(routes.size)
   for job, scouted in found {
-    invariant trails.fits(@entries.items.size) and trails.ends.size == operations.size
-    invariant @entries.items.size >= old @entries.items.size
-
     // `scout` is proved to return what fits, but a proof can't follow that from another core.
     if not scouted.fits(runs[job], @entries.items.size) {
       panic("jobs' results come back in order")
@@ -105,8 +101,7 @@ fn Trails.add(edit self, edit entries: Entries, scouted: Scouted, routes: [Route
   claim entries.items.size >= old entries.items.size
 
   first_step = @steps.size
-  for done, probe in scouted.probes {
-    invariant entries.items.size >= old entries.items.size and @steps.size == first_step + done
+  for probe in scouted.probes {
     invariant every step in @steps {
       step.slot < entries.items.size and is_below(step.above, first_step + scouted.probes.size)
     }
@@ -257,10 +252,8 @@ fn Draft.resolve(self, edit reader: Reader, routes: [Route], edit probes: [Probe
     }
   }
 
-  prove every (_, position) in unknown { position < probes.size }
   unknown.sort_by(((key, _)) => key[..])
   positions = unknown.map(((_, position)) => position)
-  prove every position in positions { position < probes.size }
   var keys = List<List<u8>>()
   for (key, _) in take unknown { keys.push(key) }
   for at, value in reader.get_each(@base, keys) {

@@ -122,7 +122,6 @@ inline fn Node.entry(self, index: Int) -> Entry {
 
   proof @show_entry(index)
   bytes = @body[@starts[index]..]
-  proof unfold format.entry(bytes)
   var at = 0
   shared = checked_number(bytes, edit at)
   size = checked_number(bytes, edit at)
@@ -142,7 +141,6 @@ inline fn read_number(bytes: [u8], edit at: Int) -> Size? {
     format.number(bytes[old at..]) == format.Number { value, size: at - old at }
   }
 
-  proof unfold format.number(bytes[at..])
   first = try bytes.get(at)
   if first >= 0x80 { return Size.of(try leb128.read(bytes, edit at)) }
   at += 1
@@ -180,6 +178,8 @@ pub fn Node.load_key(self, index: Int, edit key: List<u8>) {
   while missing > 0 {
     invariant 0 <= at <= index and missing <= key.size and key.size == wanted.size
     invariant key[missing..] == wanted[missing..]
+
+    // The bytes that are still missing begin the key before this one.
     invariant wanted[..missing].is_prefix_of(key_before(@items(), at))
 
     at -= 1
@@ -214,7 +214,6 @@ pub fn Node.value(self, index: Int) -> Value {
   claim result.hashed() == @items()[index].value
 
   bytes = @entry(index).rest
-  proof unfold format.tagged(bytes)
   var at = 1
   first = checked_number(bytes, edit at)
   if bytes[0] == numbers_tag { return :numbers(first, checked_number(bytes, edit at)) }
@@ -292,13 +291,10 @@ inline fn Node.find_place(self, key: [u8]) -> Place {
   // shares fewer, or as many and then has a higher byte, is after it.
   var matched: Size = 0, index = 0
   loop {
-    invariant 0 <= index <= @size() and matched <= key.size
     invariant @has_passed(index, key, matched)
 
-    proof @show_ends()
     if matched < min(key.size, long_prefix) {
       lead = lead_of(matched, key[matched])
-      prove @leads[index..][@size() - index] >= lead
       skipped = first_at_least(@leads[index..], lead)
       proof @low_leads_pass(index, index + skipped, key, matched)
       index += skipped
@@ -307,14 +303,12 @@ inline fn Node.find_place(self, key: [u8]) -> Place {
     }
 
     if index == @size() { return Place { index } }
-    proof @compare_entry(index, key, matched)
     entry = @entry(index)
     if entry.shared < matched { return Place { index } }
     if entry.shared == matched {
       common = entry.suffix.common_prefix(key[matched..]).size
       matched += common
       prove @items()[index].key[..matched] == key[..matched]
-      proof less_past(key, @items()[index].key, matched)
       if matched == key.size {
         return Place { index, is_found: common == entry.suffix.size }
       }
@@ -324,7 +318,6 @@ inline fn Node.find_place(self, key: [u8]) -> Place {
       }
     }
 
-    proof @passes(index, key, matched)
     index += 1
   }
 }
@@ -336,8 +329,6 @@ inline fn first_at_least(leads: [Lead], least: Lead) -> Int {
 
   var start = 0
   loop {
-    invariant start >= 0 and every at in 0..start { at < leads.size and leads[at] < least }
-
     row = leads[start..start + leads_at_once]
     found = masks.bitmask_x32(k => row[k] >= least)
     if found != 0 { return start + found.trailing_zeros() }
@@ -445,7 +436,6 @@ inline fn put_entry(edit out: List<u8>, key: [u8], previous: [u8], value: Value)
     == some([format.Item { key, value: value.hashed() }])
 
   front_coding.put(edit out, key, previous)
-  spec with_key = out
   match value {
     :numbers(first, second) => {
       out.push(numbers_tag)
@@ -459,11 +449,8 @@ inline fn put_entry(edit out: List<u8>, key: [u8], previous: [u8], value: Value)
     }
   }
 
-  prove out == with_key + format.value_bytes(value.hashed())
   spec shared = key.common_prefix(previous).size
   proof format.entry_reads_back(out[old out.size..], shared, key[shared..], value.hashed())
-  prove previous[..shared] + key[shared..] == key
-  proof unfold format.items(out[old out.size..], previous) 2
 }
 
 // Adds another node's entries from `start` up to `end`.
@@ -481,7 +468,6 @@ pub fn Writer.copy_entries(edit self, source: Node, start: Int, end: Int) {
   spec rest = source.items()[start + 1..end]
   @blocks.extend(source.entry_bytes(start + 1, end))
   proof is_extended(before, @blocks, (@open?.start else 0) + 5, @given[@closed.size], rest)
-  prove source.items()[start..end] == [source.items()[start]] + rest
   @given = proof_only(@given[..@closed.size] + [@given[@closed.size] + rest])
   @addresses.extend(source.address_bytes(start + 1, end))
   source.load_key(end - 1, edit @last_key)
@@ -495,12 +481,10 @@ pub fn Writer.close(edit self) {
   body_size = u32.of(@blocks.size - start - 4) else fail TooLarge {}
   var written = @open.take() else return
   written.body_end = @blocks.size
-  spec entries = @blocks[start + 5..]
   @blocks.store_le32(start, body_size)
   @blocks.extend(@addresses)
   @addresses.clear()
   written.end = @blocks.size
-  proof is_closed(@blocks[start..], body_size, entries, @given[@closed.size])
   @closed.push(written)
 }
 
@@ -516,10 +500,7 @@ pub fn Writer.finish(take self, method: digests.Method) -> (List<u8>, List<Item>
   found = digests.of_each(@closed.map(each => @blocks[each.start + 4..each.body_end]), method)
   var items = List<Item>()
   for at, each in @closed {
-    invariant items.size == at and every i in 0..at { leads_to(items[i].value, @blocks, @given[i]) }
-
     pointer = Pointer { address: each.start, size: each.end - each.start, digest: found[at] }
-    proof is_hashed(pointer, @blocks, each.body_end, @given[at])
     items.push(Item { key: each.key, value: :block(pointer) })
   }
 
@@ -560,7 +541,6 @@ pub fn Shelf.with_empty_node() -> Shelf {
 
   leads = List.filled(1 + leads_at_once, last_lead)
   blocks = Blocks.of([[0, 0, 0, 0]])
-  proof empty_is_sound(blocks.block(0))
   Shelf { blocks, firsts: [0, 1], starts: [0], leads }
 }
 
@@ -609,7 +589,6 @@ pub inline fn Shelf.node(self, index: Int) -> Node {
   }
 
   (block, first) = (@blocks.block(index), @firsts[index])
-  proof show_node(block, @starts[first..@firsts[index + 1]], @leads[first..@firsts[index + 1]])
   body = block[4..4 + Int(block.load_le32(0))]
   Node {
     level: body.first() else 0,
@@ -640,24 +619,15 @@ fn index_entries(block: [u8], edit starts: List<u32>, edit leads: List<Lead>) ->
   spec var items = List<format.Item>()
   starts.push(1)
   while at < body.size {
-    invariant (old starts).is_prefix_of(starts) and (old leads).is_prefix_of(leads)
-    invariant leads.size == first + items.size and starts.size == leads.size + 1
     invariant starts[first] == 1 and starts[starts.size - 1] == at and 1 <= at <= body.size
-    invariant key_size == key_before(items, items.size).size and key_size <= at
+
+    // The starts and leads so far describe the items so far.
     invariant has_entries(body, starts[first..], leads[first..], items)
+    invariant key_size == key_before(items, items.size).size and key_size <= at
     invariant pointers == pointer_count(leads[first..]) and (level == 0 or pointers == items.size)
 
     checked = try check_entry(body[at..], key_size, level)
     spec item = item_at(body, at, key_before(items, items.size))
-    proof one_more_entry(
-      body,
-      starts[first..],
-      leads[first..],
-      items,
-      at + checked.size,
-      checked.lead,
-      item,
-    )
     spec items = items + [item]
     (at, key_size) = (at + checked.size, checked.key_size)
     pointers += Int(checked.lead & 1)
@@ -667,11 +637,7 @@ fn index_entries(block: [u8], edit starts: List<u32>, edit leads: List<Lead>) ->
 
   addresses = block[4 + body.size..]
   if body.size == 1 or addresses.size != address_size * pointers { return none }
-  for number in 0..pointers {
-    invariant every earlier in 0..number { addresses.load_le64(8 * earlier) <= 1 << 56 }
-
-    _ = try Size.of(addresses.load_le64(address_size * number))
-  }
+  for number in 0..pointers { _ = try Size.of(addresses.load_le64(address_size * number)) }
 
   proof prove_sound(block, starts[first..], leads[first..], items)
   leads.push(last_lead)
@@ -700,7 +666,6 @@ inline fn check_entry(bytes: [u8], key_size: Size, level: u8) -> Checked? {
 
   tag = try bytes.get(at + suffix_size)
   var lead = lead_of(shared, if suffix_size > 0 { bytes[at] } else { 0 })
-  proof unfold format.tagged(bytes[at + suffix_size..])
   at += suffix_size + 1
   _ = try read_number(bytes, edit at)
   if tag == numbers_tag and level == 0 {

@@ -15,13 +15,7 @@ fn steps_for(take changes: List<List<NameChange>>) -> List<Step> {
 
   var pairing = Pairing {}
   pairing.steps.reserve_exact(changes.sum(part => part.size))
-  for done, part in take changes {
-    invariant every earlier in (old changes)[..done] {
-      every change in earlier { has_step_for(pairing.steps, change) }
-    }
-
-    pairing.add_all(part)
-  }
+  for part in take changes { pairing.add_all(part) }
 
   take pairing.steps
 }

@@ -88,15 +88,7 @@ pub spec fn Places.is_between(self, middle: Id, inner: Id, outer: Id) -> Bool {
   middle != outer and any way: Way { @is_way_up(way.ids, inner, outer) and way.ids.has(middle) }
 }
 
-pub spec data Way { ids: List<Id> }
-
-pub proof fn Places.follow(self, way: Way, start: Id, end: Id) {
-  require @is_way_up(way.ids, start, end)
-  claim every id in way.ids { id == end or @is_between(id, start, end) }
-  claim every id: Id {
-    if end == layout.root and not way.ids.has(id) { @is_outside(start, id) }
-  }
-}
+spec data Way { ids: List<Id> }
 
 pub fn Places.path_of(self, id: Id) -> Text { @path(@places[id].above, @places[id].slot.name) }
 

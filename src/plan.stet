@@ -12,7 +12,7 @@ part pairing
 
 import ./layout { Id, Slot }
 import ./operation { Operation }
-import ./places { Places, Way }
+import ./places { Places }
 
 pub const temporary_prefix = ".carry-"
 
@@ -244,7 +244,6 @@ fn Plan.movers_between(self, inner: Id, outer: Id) -> List<StepId> {
         and step.id != outer
     }
 
-    proof @places.follow(Way { ids: way }, inner, above)
     if above == layout.root { return [] }
     if @folder_steps.get(above) is some(other) and @steps[other].state != :done {
       between.push(other)
@@ -254,7 +253,6 @@ fn Plan.movers_between(self, inner: Id, outer: Id) -> List<StepId> {
     spec way = way + [above]
   }
 
-  proof @places.follow(Way { ids: way }, inner, outer)
   if between.is_empty() { panic("the later snapshot has a folder inside itself") }
   between
 }

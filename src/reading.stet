@@ -159,7 +159,6 @@ pub fn Reader.nodes_for(edit self, root: Pointer, keys: [[u8]], level: u8 = 0) -
       (parent, start, end) = (@node(id), bounds[position], bounds[position + 1])
       choose_children(parent, keys[start..end], edit choices[start..end])
       for at in start..end {
-        invariant children.size == child_bounds.size
         invariant if at == 0 {
           child_bounds.is_empty()
         } else {

@@ -131,8 +131,6 @@ pub fn Forest.load_upper_levels(edit self, root: Pointer, most_nodes: Int) {
     parents = pointers.map(pointer => @load(pointer))
     pointers.clear()
     for id in parents {
-      invariant pointers.size <= max(most_nodes, 0)
-
       parent = @node(id)
       if pointers.size + parent.size() > most_nodes { return }
       pointers.append(List.filled_by(parent.size(), at => parent.child(at)))

@@ -170,8 +170,6 @@ fn Run.rewrite(
   for each in touched { room = plus(room, reader.node(each.id).block_size()) }
   var writer = Writer.new(level, room), removals = List<Update>(), next = 0
   for position, Touched { id, update_count } in touched {
-    invariant next == touched[..position].sum(each => each.update_count)
-
     // Of its entries, those from `done` up to `end` are in this run's range and still to be copied.
     old_node = reader.node(id)
     var done = if position == 0 and not @is_first { old_node.seek(@key(0)).index } else { 0 }

@@ -12,10 +12,7 @@ proof fn skips_equal_items(left: [format.Item], right: [format.Item], count: Int
   require 0 <= count <= min(left.size, right.size), left[..count] == right[..count]
   claim plain_merge(left, right) == plain_merge(left[count..], right[count..])
 
-  if count > 0 {
-    unfold plain_merge(left, right)
-    skips_equal_items(left[1..], right[1..], count - 1)
-  }
+  if count > 0 { skips_equal_items(left[1..], right[1..], count - 1) }
 }
 
 proof fn one_more_span(spans: [Span], span: Span) {

@@ -22,7 +22,6 @@ proof fn number_is_local(bytes: [u8], others: [u8]) {
   require number(bytes) is some(found) and bytes[..found.size].is_prefix_of(others)
   claim number(others) == number(bytes)
 
-  unfold number(bytes)
   end_is_local(bytes, others, 0)
   value_is_local(bytes, others, leb128.end(bytes, 0))
 }
@@ -31,8 +30,6 @@ proof fn tagged_is_local(bytes: [u8], others: [u8]) {
   require tagged(bytes) is some(found) and bytes[..found.size].is_prefix_of(others)
   claim tagged(others) == tagged(bytes)
 
-  unfold tagged(bytes)
-  unfold tagged(others)
   number_is_local(bytes[1..], others[1..])
   if number(bytes[1..]) is some(first) and bytes[0] == 0 {
     number_is_local(bytes[1 + first.size..], others[1 + first.size..])
@@ -43,8 +40,6 @@ pub proof fn entry_is_local(bytes: [u8], others: [u8]) {
   require entry(bytes) is some(found) and bytes[..found.size].is_prefix_of(others)
   claim entry(others) == entry(bytes)
 
-  unfold entry(bytes)
-  unfold entry(others)
   number_is_local(bytes, others)
   if number(bytes) is some(shared) and number(bytes[shared.size..]) is some(length) {
     number_is_local(bytes[shared.size..], others[shared.size..])
@@ -62,7 +57,6 @@ pub proof fn items_of_both(front: [u8], back: [u8], previous: [u8], ours: [Item]
 
   if front.size > 0 and entry(front) is some(first) {
     entry_is_local(front, front + back)
-    prove (front + back)[first.size..] == front[first.size..] + back
     items_of_both(front[first.size..], back, ours[0].key, ours[1..], theirs)
   }
 }
@@ -84,24 +78,9 @@ pub spec fn is_small(value: Value) -> Bool {
   }
 }
 
-proof fn number_reads_back(bytes: [u8], value: Int) {
-  require 0 <= value <= 1 << 56, number_bytes(value).is_prefix_of(bytes)
-  claim number(bytes) == Number { value, size: number_bytes(value).size }
-
-  leb128.reads_back(bytes, u64(value))
-}
-
 proof fn value_reads_back(value: Value) {
   require is_small(value)
   claim tagged(value_bytes(value)) == Tagged { value, size: value_bytes(value).size }
-
-  bytes = value_bytes(value)
-  unfold tagged(bytes)
-  if value is :block(size, _) { number_reads_back(bytes[1..], size) }
-  if value is :numbers(first, second) {
-    number_reads_back(bytes[1..], first)
-    number_reads_back(bytes[1 + number_bytes(first).size..], second)
-  }
 }
 
 pub proof fn entry_reads_back(bytes: [u8], shared: Int, suffix: [u8], value: Value) {
@@ -109,10 +88,6 @@ pub proof fn entry_reads_back(bytes: [u8], shared: Int, suffix: [u8], value: Val
   require bytes == number_bytes(shared) + number_bytes(suffix.size) + suffix + value_bytes(value)
   claim entry(bytes) == Entry { shared, suffix, value, size: bytes.size }
 
-  unfold entry(bytes)
-  number_reads_back(bytes, shared)
-  number_reads_back(bytes[number_bytes(shared).size..], suffix.size)
-  prove bytes[bytes.size - value_bytes(value).size..] == value_bytes(value)
   value_reads_back(value)
 }
 
@@ -132,8 +107,5 @@ proof fn same_entries_mean_same_facts(
 
   if entries.first() is some(first) {
     same_entries_mean_same_facts(ours, theirs, entries[1..], is_leaf, height)
-    if height > 0 and first.value is :block(_, digest) {
-      same_digest_means_same_tree(ours, theirs, digest, height - 1)
-    }
   }
 }

@@ -98,44 +98,6 @@ spec fn is_shelved(block: [u8], starts: [u32], leads: [Lead], first: Int, end: I
     and is_sound(block, starts[first..end], leads[first..end])
 }
 
-proof fn show_node(block: [u8], starts: [u32], leads: [Lead]) {
-  require is_sound(block, starts, leads)
-  claim has_body(block)
-    and is_indexed(body_in(block), starts, leads)
-    and has_addresses(
-      block[4 + body_in(block).size..],
-      body_in(block).first() else 0,
-      leads[..leads.size - 1],
-    )
-}
-
-proof fn empty_is_sound(block: [u8]) {
-  require block == [0, 0, 0, 0]
-  claim is_sound(block, [0], [last_lead])
-
-  prove has_body(block) and body_in(block) == []
-  prove items_of([]) == []
-  prove has_entries([], [0], [], [])
-}
-
-proof fn one_more_entry(
-  body: [u8],
-  starts: [u32],
-  leads: [Lead],
-  items: [format.Item],
-  end: Int,
-  lead: Lead,
-  item: format.Item,
-) {
-  require has_entries(body, starts, leads, items), starts.size > 0, 0 <= end < 1 << 32
-  require is_entry(body, starts[starts.size - 1], end, lead, key_before(items, items.size), item)
-  claim has_entries(body, starts + [u32(end)], leads + [lead], items + [item])
-
-  unfold has_entries(body, starts, leads, items)
-  unfold has_entries(body, starts + [u32(end)], leads + [lead], items + [item])
-  prove every at in 0..=items.size { key_before(items + [item], at) == key_before(items, at) }
-}
-
 // The bytes of any run of entries say just what those entries hold.
 proof fn entries_between(
   body: [u8],
@@ -154,33 +116,10 @@ proof fn entries_between(
     and format.items(body[starts[start]..starts[end]], key_before(items, start))
       == some(items[start..end])
 
-  unfold has_entries(body, starts, leads, items)
-  if end < items.size {
-    unfold is_entry(
-      body,
-      starts[end],
-      starts[end + 1],
-      leads[end],
-      key_before(items, end),
-      items[end],
-    )
-  }
-
   if start < end {
     entries_between(body, starts, leads, items, start + 1, end)
-    unfold is_entry(
-      body,
-      starts[start],
-      starts[start + 1],
-      leads[start],
-      key_before(items, start),
-      items[start],
-    )
     run = body[starts[start]..starts[end]]
     format.entry_is_local(body[starts[start]..], run)
-    prove run[starts[start + 1] - starts[start]..] == body[starts[start + 1]..starts[end]]
-    prove items[start..end] == [items[start]] + items[start + 1..end]
-    unfold format.items(run, key_before(items, start))
   }
 }
 
@@ -192,11 +131,7 @@ proof fn prove_sound(block: [u8], starts: [u32], leads: [Lead], items: [format.I
   claim is_sound(block, starts, leads + [last_lead])
 
   entries_between(body_in(block), starts, leads, items, 0, items.size)
-  prove items_of(body_in(block)) == items
-  prove (leads + [last_lead])[..leads.size] == leads
 }
-
-proof fn Node.show_ends(self) { claim @leads[@starts.size - 1] == last_lead }
 
 proof fn Node.show_entry(self, index: Int) {
   require 0 <= index < @items().size
@@ -211,14 +146,6 @@ proof fn Node.show_entry(self, index: Int) {
     and @leads[index] == lead_for(entry.shared, entry.suffix, entry.value)
 
   unfold has_entries(@body, @starts, @leads[..@starts.size][..@starts.size - 1], @items())
-  unfold is_entry(
-    @body,
-    @starts[index],
-    @starts[index + 1],
-    @leads[index],
-    previous,
-    @items()[index],
-  )
 }
 
 proof fn is_extended(
@@ -234,28 +161,6 @@ proof fn is_extended(
   claim format.items(after[start..], []) == some(items + added)
 
   format.items_of_both(before[start..], after[before.size..], [], items, added)
-  prove after[start..] == before[start..] + after[before.size..]
-}
-
-proof fn is_closed(block: [u8], body_size: u32, entries: [u8], items: [format.Item]) {
-  require block.le32(0) == body_size, body_size == entries.size + 1, 4 + body_size <= block.size
-  require block[5..4 + body_size] == entries, format.items(entries, []) == some(items)
-  claim is_node(block, body_size, items)
-
-  prove body_in(block)[1..] == entries
-}
-
-proof fn is_hashed(pointer: Pointer, blocks: [u8], body_end: Int, items: [format.Item]) {
-  spec start = pointer.address
-
-  require start + 4 <= body_end <= start + pointer.size <= blocks.size
-  require is_node(blocks[start..start + pointer.size], body_end - start - 4, items)
-  require digests.is_sha256(pointer.digest, blocks[start + 4..body_end])
-
-  claim leads_to(:block(pointer), blocks, items)
-
-  unfold is_node(blocks[start..start + pointer.size], body_end - start - 4, items)
-  prove body_in(blocks[start..start + pointer.size]) == blocks[start + 4..body_end]
 }
 
 spec fn Node.shared_at(self, index: Int) -> Int {
@@ -280,14 +185,6 @@ spec fn Node.has_passed(self, count: Int, key: [u8], matched: Int) -> Bool {
     and if count == 0 { matched == 0 } else { parts_at(@items()[count - 1].key, key, matched) }
 }
 
-proof fn Node.passes(self, index: Int, key: [u8], matched: Int) {
-  require 0 <= index < @items().size, parts_at(@items()[index].key, key, matched)
-  require every at in 0..index { @items()[at].key.less(key) }
-  claim @has_passed(index + 1, key, matched)
-
-  less_past(@items()[index].key, key, matched)
-}
-
 // What an entry's lead, and how much it shares, say about its key.
 proof fn Node.compare_entry(self, index: Int, key: [u8], matched: Int) {
   require 0 <= index < @items().size, 0 <= matched <= key.size, @has_passed(index, key, matched)
@@ -303,9 +200,6 @@ proof fn Node.compare_entry(self, index: Int, key: [u8], matched: Int) {
   }
 
   @show_entry(index)
-  unfold @shared_at(index)
-  unfold @is_in_order()
-  if shared <= matched { less_past(key, own, shared) }
 }
 
 proof fn Node.low_leads_pass(self, start: Int, end: Int, key: [u8], matched: Int) {
@@ -317,7 +211,6 @@ proof fn Node.low_leads_pass(self, start: Int, end: Int, key: [u8], matched: Int
 
   if start < end {
     @compare_entry(start, key, matched)
-    @passes(start, key, matched)
     @low_leads_pass(start + 1, end, key, matched)
   }
 }
