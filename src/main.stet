@@ -77,10 +77,12 @@ Send is cli.Cli { from as "--from NAME" }
 Receive is cli.Cli { onto as "--onto NAME", name as "--as NAME" }
 View is cli.Cli { snapshot as "-s --snapshot NAME" }
 
-data OutputIsVolume {}
+type OutputIsVolume = the_same | another
 
 OutputIsVolume is Shown {
-  fn text(self) -> Text { "the stream would overwrite the volume" }
+  fn text(self) -> Text {
+    "the stream would overwrite {if self == :the_same { "the" } else { "a" }} volume"
+  }
 }
 
 fn run(command: Command) {
@@ -145,7 +147,10 @@ fn print_snapshots(file: Path) {
 }
 
 fn send(file: Path, start_name: Str?, end_name: Str, out: Path?) {
-  if out is some(path) and io.is_same_file(path, file) { fail OutputIsVolume {} }
+  if out is some(path) {
+    if io.is_same_file(path, file) { fail OutputIsVolume.the_same }
+    if volumes.is_at(path) { fail OutputIsVolume.another }
+  }
 
   var volume = volumes.open(file)
   io.print_error("{sending.send(edit volume, start_name, end_name, out)}")

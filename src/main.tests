@@ -163,6 +163,13 @@ fn stick() -> List<u8> {
   read_file_bytes("stick") else panic("the journey has been prepared")
 }
 
+test "a stream is never written over another volume" with scenarios {
+  with_tool(() => {
+    prepare_journey()
+    expect refused_away("send home tuesday away") == "carry: the stream would overwrite a volume\n"
+  })
+}
+
 test "changes are carried there and back" with scenarios {
   with_tool(() => {
     prepare_journey()

@@ -46,6 +46,23 @@ pub fn create(path: Path) {
 // Opens a volume to read it.
 pub fn open(path: Path) -> Volume { load(io.open(path)) }
 
+// Whether this is a volume's file, even a damaged one. It doesn't open a pipe or a device.
+pub fn is_at(path: Path) -> Bool {
+  io.stat(path)?.kind == :file and has_magic(head_pages(io.open(path)))
+}
+
+fn head_pages(file: io.File) -> List<u8> {
+  claim if succeeds { result.size == first_block }
+
+  var pages = List.filled(first_block, u8(0))
+  _ = file.read_at(0, edit pages)
+  pages
+}
+
+fn has_magic(pages: [u8]) -> Bool {
+  pages.chunks(copy_spacing).any(page => page.starts_with(heads.magic))
+}
+
 // Runs `work` on the volume, in turn with other writers, and commits unless it fails.
 pub fn change<E>(path: Path, work: fn(edit Volume) fails E) {
   // The head is written only once the blocks that it refers to are on the disk.
@@ -94,11 +111,10 @@ fn note_loss(edit is_kept: Bool, _name: [u8], was: Value?, _now: Value?) {
 fn load(take file: io.File) -> Volume {
   claim if succeeds { result.forest.store.start == result.head.end }
 
-  var pages = List.filled(first_block, u8(0))
-  _ = file.read_at(0, edit pages)
-  copies = [pages[..copy_spacing], pages[copy_spacing..]]
-  if not copies.any(page => page.starts_with(heads.magic)) { fail Refusal.not_a_volume }
+  pages = head_pages(file)
+  if not has_magic(pages) { fail Refusal.not_a_volume }
 
+  copies = [pages[..copy_spacing], pages[copy_spacing..]]
   var newest: (Head, Size)? = none
   for index, page in copies {
     head = heads.decode(page) else continue

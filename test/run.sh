@@ -31,6 +31,13 @@ carry receive away stick || code=$?
 test "$code" = 1
 cmp away before
 
+# A stream can go down a named pipe, which the check for a volume there mustn't open.
+mkfifo pipe
+cat pipe > piped &
+carry send home tuesday pipe --from monday
+wait
+cmp piped stick
+
 # Writers that start together take turns, and none of their changes is lost.
 for n in 1 2 3 4 5 6 7 8; do echo "create parallel$n $n" | carry edit home & done
 wait
