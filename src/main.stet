@@ -15,6 +15,7 @@ import ./words { quote }
 
 // Blocks are read only by the two functions that are proved to check their digests.
 claim never uses store.Store.read_unchecked except [store.Store.read_each, node.Shelf.read]
+claim never uses io.File.read_at except [store.Store.read_unchecked, volumes.head_pages]
 
 // A volume's file is changed only by appending to it, cutting that off again, or writing its head.
 claim never uses files except [

@@ -131,6 +131,13 @@ fn load(take file: io.File) -> Volume {
 fn Volume.commit(self) {
   claim before io.File.write_at(_, at, bytes) { at + bytes.size <= first_block }
 
+  // The next change will begin after all of this one's blocks.
+  claim before Head.encode(saved) {
+    saved.end == @forest.store.end
+      and saved.snapshots == @head.snapshots
+      and saved.working == @head.working
+  }
+
   generation = Size.of(@head.generation + 1) else panic("no volume has had 2^56 changes")
   record = Head { ..@head, generation, end: @forest.store.end }.encode()
   for index in [1 - @source_copy, @source_copy] {

@@ -2,7 +2,10 @@
 # Checks how many bytes the built program really reads, for a small change to a large volume.
 set -eu
 
-test -r /proc/self/io || { echo "the system doesn't count a process's reads" > "$SKIP_FILE"; exit 0; }
+if ! test -r /proc/self/io; then
+  echo "the system doesn't count a process's reads" > "$SKIP_FILE"
+  exit 0
+fi
 
 carry() { "$PROGRAM" "$@"; }
 
