@@ -7,6 +7,9 @@
 - **What is a stream offered to?** The receiving volume's working tree, or a snapshot named by
   `--onto`. It has to hold the same files as the starting snapshot, with the same identities. So two
   volumes that were filled separately may look alike and still refuse each other's streams.
+- **Should a name's length, or a stream's demands, be limited?** The spec gives no limit. A stream
+  repeats a long path in a few bytes, so a small hostile one can ask for gigabytes of memory. One
+  that creates a file with the highest id leaves the volume with no ids for new files.
 
 ## Rules that must always hold
 1. Replaying a stream on its starting snapshot gives me the later one's names, links and bytes exactly.
@@ -30,6 +33,8 @@
 - A temporary name is `.carry-N` at the top of the volume, and never one that either snapshot has
   there. Each breaks a real circle, but the stream doesn't always use the fewest possible.
 - A stream that's received twice is refused the second time, since the working tree has moved on.
+- `send` replaces whatever file it's told to write, unless that's a volume or it can't be read.
+- A change is refused if the names in one block of the tree would take 4 GB.
 - A stream without `--from` starts from an empty tree.
 - Using a snapshot's name again is refused, unless it's for the same tree. Snapshots are listed by name.
 - `restore` needs `--discard` if the working tree isn't empty and is in no snapshot.

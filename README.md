@@ -79,6 +79,8 @@ A script has one operation on each line: `mkdir PATH`, `create PATH [TEXT]`, `sy
 - Operations are applied in batches. Following their paths (src/look_ahead.stet), patching blocks
   (src/contents.stet) and rewriting the tree (src/updating.stet) are each cut into jobs for all
   cores. A job hashes its blocks side by side, where that's quicker (src/digests.stet).
+- src/format.stet and src/fips.stet define a node's bytes and SHA-256 for the claims, and share no
+  code with the program. The lemmas are in src/proofs/.
 
 ## How fast it is
 
@@ -100,28 +102,45 @@ python3 bench/time_load.py tmp/carry tmp/load tmp/work
 
 ## How sure it is
 
-Proved:
-- Replaying writes nothing, and is refused, unless the tree that the stream was offered to has the
-  digest that the stream starts from. `receive` replaces no working tree that has another digest.
-- The ranges found for a block cover every byte that differs, and each begins and ends with one.
-- No bytes can crash the code that reads a stream's frames, header and operations. That applying
-  those operations can't is only tested.
-- A change is committed only after the volume's file has been synced.
+The rules are numbered as in NOTES.md. The proofs cover parts of the program, and each row says
+where they stop. No rule is proved from one end of a journey to the other.
+
+| Rule | Proved | Only tested |
+|-|-|-|
+| Damage is noticed | A block of contents, or of a tree, is handed on only if its SHA-256 is its pointer's digest, even from the cache. No other code reads blocks. A new block's digest is the SHA-256 of its bytes. | That the vector code's definition of SHA-256 is std's (see below). That a new block's pointer has the address where it was written. |
+| 1. A replay is exact | A node's keys and values are read from just the bytes that were hashed, and a new node's bytes say just what it was given. So two trees with one digest hold the same keys, numbers and bytes, unless SHA-256 collides. Different names, links and blocks have different keys. The writes for a block cover every byte that differs. | Following a tree from its root to its leaves, and updating one, so that equal files have equal digests. That a sound stream is accepted: a replay is compared with a plain model, on random histories. |
+| The comparison | Comparing two sorted runs of entries reports every key that differs, with its values, and no other. Cutting a level into jobs leaves out no node or entry of a job's range. | That nodes are in order. Joining the jobs and the levels, which is compared with a plain version. |
+| The order of moves | Every change to a name gets a step, and the plan doesn't end until each has run. A step runs only if its new name is free, its folder exists, it puts no folder inside itself, and all that leaves a folder that it removes has left. | The plan's record of where each folder is, and the paths that come from it. That a plan ends. It's tried between all pairs of small trees, and on large tangles. |
+| 2. A move sends no contents | Moving or linking touches no block. A difference in names is never noted as one in contents. Bytes are sent only for a block that was noted, and each write begins with a byte that changed. The plan sends none. | Those steps together, on random histories. |
+| 3. A wrong start is refused | Replaying writes nothing, and is refused, unless the tree that the stream was offered to has the digest that the stream starts from. | That the volume's file is then just as it was. |
+| 4. All or nothing | A change is committed only after the volume's file has been synced. | A kill, a power cut or a failing disk leaves the old state or the new one, and commands that run at once take turns. A refused or damaged stream leaves the file as it was. |
+| 5. Snapshots and work are kept | A change never writes over a committed block, or cuts one off. A name that has another tree is refused. `restore` replaces the working tree only if it's empty, a listed snapshot has it, or you passed `--discard`. `receive` replaces it only if it's what the stream starts from. Only those two, `edit` and `put` replace it. | Looking up and listing snapshots. That `send` won't write its stream over a volume. |
+| 6. Work follows the change | Equal trees aren't read at all, and an entry that two compared runs share isn't reported, so isn't opened. No job reads a node that it has. Neither side goes through a range of keys, except for temporary names, a file's first name, and blocks that are dropped. | Any limit on the total. The nodes and the bytes that are read are counted, for small changes to volumes of up to 200,000 files. |
+| 7. Temporary names | One is used only for a step in a circle, in which each is held up by the next. It's none of the names that were reserved, and it has been given up when the plan ends. | That no other step could have run first. Finding the names to reserve. |
 
 Checked on every call, with a proof that the check isn't skipped:
-- `receive` keeps a result only if it has the digest that the sender promised.
-- The function that reads blocks of contents returns them only if hashing them gave their digests.
-  That the vector code for this computes SHA-256 is only tested.
+- `receive` keeps a result only if it has the digest that the sender promised (rule 1).
+- Before any change is committed, the old list of snapshots is compared with the new one. If a name
+  has gone or has another tree, the command crashes and commits nothing (rule 5).
 
-Only tested:
-- A replay gives the same names, links and bytes as a plain model, on random histories. The order of
-  moves is also tried between all pairs of small trees, with temporary names only when it's stuck.
-- Moving, linking and removing send no contents.
-- Equal trees have equal digests, and different ones don't. Damaged tree blocks are reported.
-- The fast code agrees with plain versions of the tree's format, the comparison, the changed ranges
-  and the reading of quoted words. On 20 days of a small load, every stream, report and digest is the
-  one that the program gave before it was tuned.
-- The comparison reads no shared block below the two roots, and a small change to 200,000 files
-  stays small to send and to store.
-- A refused or damaged stream leaves the volume's file as it was. A kill, a power cut or a failing
-  disk leaves the old state or the new one, and commands that run at once take turns.
+**SHA-256.** A digest is proved to follow one of two definitions of FIPS 180-4: std's, for a block
+that's hashed by itself, or the one in src/fips.stet, for the vector code. std keeps its rounds
+private, so the two can't be proved equal. They're compared on blocks of many sizes.
+
+**A hostile stream.** No bytes can crash the code that reads a stream's frames, header and
+operations. In the code that applies them, from following paths to committing, no index, sum or
+conversion can fail, apart from a counter that passes 2^63. That code can still crash at the calls
+of `panic` that it spells out, which `stet prove -v` lists. It's only tested that no stream reaches
+one. They say that:
+- keys are looked up in order, jobs' results come back in order, and a node's id is used where it
+  was given out;
+- a node's numbers were checked when it was read, and a tree's levels are sound;
+- no snapshot is lost, and no file has 2^56 bytes or changes.
+
+Nothing limits the memory or the time that a stream can ask for. The code that sends, lists and
+reads scripts is only tested not to crash.
+
+Also only tested:
+- The fast code agrees with plain versions of the tree's format and the reading of quoted words.
+- On 20 days of a small load, every stream, report and digest is the one that the program gave
+  before it was tuned.
