@@ -111,11 +111,11 @@ where they stop. No rule is proved from one end of a journey to the other.
 | 1. A replay is exact | A node's keys and values are read from just the bytes that were hashed, and a new node's bytes say just what it was given. So two trees with one digest hold the same keys, numbers and bytes, unless SHA-256 collides. Different names, links and blocks have different keys. The writes for a block cover every byte that differs. | Following a tree from its root to its leaves, and updating one, so that equal files have equal digests. That a sound stream is accepted: a replay is compared with a plain model, on random histories. |
 | The comparison | Comparing two sorted runs of entries reports every key that differs, with its values, and no other. Cutting a level into jobs leaves out no node or entry of a job's range. | That nodes are in order. Joining the jobs and the levels, which is compared with a plain version. |
 | The order of moves | Every change to a name gets a step, and the plan doesn't end until each has run. A step runs only if its new name is free, its folder exists, it puts no folder inside itself, and all that leaves a folder that it removes has left. | The plan's record of where each folder is, and the paths that come from it. That a plan ends. It's tried between all pairs of small trees, and on large tangles. |
-| 2. A move sends no contents | Moving or linking touches no block. A difference in names is never noted as one in contents. Bytes are sent only for a block that was noted, and each write begins with a byte that changed. The plan sends none. | Those steps together, on random histories. |
+| 2. A move sends no contents | Moving or linking touches no block. A difference in names is never noted as one in contents. Bytes are sent only for a file with a block that was noted, and each write begins with a byte that changed. The plan sends none. | Those steps together, on random histories. |
 | 3. A wrong start is refused | Replaying writes nothing, and is refused, unless the tree that the stream was offered to has the digest that the stream starts from. | That the volume's file is then just as it was. |
 | 4. All or nothing | A change is committed only after the volume's file has been synced. | A kill, a power cut or a failing disk leaves the old state or the new one, and commands that run at once take turns. A refused or damaged stream leaves the file as it was. |
 | 5. Snapshots and work are kept | A change never writes over a committed block, or cuts one off. A name that has another tree is refused. `restore` replaces the working tree only if it's empty, a listed snapshot has it, or you passed `--discard`. `receive` replaces it only if it's what the stream starts from. Only those two, `edit` and `put` replace it. | Looking up and listing snapshots. That `send` won't write its stream over a volume. |
-| 6. Work follows the change | Equal trees aren't read at all, and an entry that two compared runs share isn't reported, so isn't opened. No job reads a node that it has. Neither side goes through a range of keys, except for temporary names, a file's first name, and blocks that are dropped. | Any limit on the total. The nodes and the bytes that are read are counted, for small changes to volumes of up to 200,000 files. |
+| 6. Work follows the change | The comparison reads nothing of equal trees, and doesn't report a subtree that two compared runs share. No job reads a node that it has. Neither side goes through a range of keys, except for temporary names, a file's first name, and blocks that are dropped. | That it opens only what was reported. Any limit on the total. The nodes and the bytes that are read are counted, for small changes to volumes of up to 200,000 files. |
 | 7. Temporary names | One is used only for a step in a circle, in which each is held up by the next. It's none of the names that were reserved, and it has been given up when the plan ends. | That no other step could have run first. Finding the names to reserve. |
 
 Checked on every call, with a proof that the check isn't skipped:
@@ -129,9 +129,9 @@ private, so the two can't be proved equal. They're compared on blocks of many si
 
 **A hostile stream.** No bytes can crash the code that reads a stream's frames, header and
 operations. In the code that applies them, from following paths to committing, no index, sum or
-conversion can fail, apart from a counter that passes 2^63. That code can still crash at the calls
-of `panic` that it spells out, which `stet prove -v` lists. It's only tested that no stream reaches
-one. They say that:
+conversion can fail, apart from a counter that passes 2^63. That leaves out std's code, and running
+out of stack. It can also crash at the calls of `panic` that it spells out, which `stet prove -v`
+lists. It's only tested that no stream reaches one. They say that:
 - keys are looked up in order, jobs' results come back in order, and a node's id is used where it
   was given out;
 - a node's numbers were checked when it was read, and a tree's levels are sound;

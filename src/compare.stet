@@ -7,8 +7,10 @@ part proofs/compare
 import ./format
 import ./jobs
 import ./node { Node, Value }
-import ./store { Pointer }
+import ./store { Pointer, plus }
 import ./tree { Forest }
+
+must only panic explicitly
 
 // A node that only one of the trees has, and its first key.
 data Subtree { key: List<u8>, pointer: Pointer }
@@ -34,15 +36,15 @@ pub fn differences<R: Copy + Owned, E: Copy>(
   if before.digest == after.digest { return ([], 1) }
 
   (root_before, root_after) = (Root.of(edit forest, before), Root.of(edit forest, after))
-  var open = Unshared {}, skipped = 0, level = max(root_before.level, root_after.level)
+  var open = Unshared {}, skipped: Size = 0, level = max(root_before.level, root_after.level)
   loop {
     // The shorter tree joins in at its root's level, and may be a subtree of the other.
     if root_before.level == level {
-      skipped += join(edit open.before, edit open.after, root_before.subtree)
+      skipped = plus(skipped, join(edit open.before, edit open.after, root_before.subtree))
     }
 
     if root_after.level == level {
-      skipped += join(edit open.after, edit open.before, root_after.subtree)
+      skipped = plus(skipped, join(edit open.after, edit open.before, root_after.subtree))
     }
 
     if level == 0 { break }
@@ -52,7 +54,7 @@ pub fn differences<R: Copy + Owned, E: Copy>(
     for (part, equal_count) in take parts {
       open.before.append(part.before)
       open.after.append(part.after)
-      skipped += equal_count
+      skipped = plus(skipped, equal_count)
     }
 
     level -= 1
@@ -72,7 +74,7 @@ fn Root.of(edit forest: Forest, pointer: Pointer) -> Root {
 }
 
 // Adds a tree's root to its side, unless the other side has it too. Returns 1 if it's skipped.
-fn join(edit ours: List<Subtree>, edit theirs: List<Subtree>, root: Subtree) -> Int {
+fn join(edit ours: List<Subtree>, edit theirs: List<Subtree>, root: Subtree) -> Size {
   if theirs.find_where(other => other.pointer.digest == root.pointer.digest) is some(at) {
     theirs.remove(at)
     return 1
@@ -108,7 +110,7 @@ fn compare_level<R: Copy + Owned, E: Copy>(
   open: Unshared,
   blank: R,
   note: concurrent fn(edit R, [u8], Value?, Value?) fails E,
-) -> List<(R, Int)> {
+) -> List<(R, Size)> {
   longer: [Subtree] = if open.before.size > open.after.size { open.before } else { open.after }
   runs = jobs.cut(longer, forest.scale.job_size.ceil_div(2))
   ranges = List.filled_by(runs.size, at => KeyRange {
@@ -159,6 +161,7 @@ fn KeyRange.pointers_in(self, nodes: [Subtree]) -> List<Pointer> {
     nodes.size
   }
 
+  if end < start - 1 { panic("the keys are in order") }
   nodes[max(start - 1, 0)..end].map(node => node.pointer)
 }
 
@@ -214,14 +217,14 @@ pub proof fn finds_just_the_changes(left: [format.Item], right: [format.Item], f
 }
 
 // Calls `visit` with each key that differs, and returns how many don't.
-fn merge<E>(take left: Walk, take right: Walk, visit: fn([u8], Value?, Value?) fails E) -> Int {
+fn merge<E>(take left: Walk, take right: Walk, visit: fn([u8], Value?, Value?) fails E) -> Size {
   spec expected = plain_merge((old left).rest(), (old right).rest())
   claim before report(key, was, now, _) { expected.has(difference(key, was, now)) }
   claim if succeeds {
     every each in expected { was_reported(each) }
   }
 
-  var equal_count = 0
+  var equal_count: Size = 0
   spec var reported = List<Difference>()
   while not (left.is_done() and right.is_done()) {
     invariant expected == reported + plain_merge(left.rest(), right.rest())
@@ -241,7 +244,7 @@ fn merge<E>(take left: Walk, take right: Walk, visit: fn([u8], Value?, Value?) f
     } else {
       (was, now) = (left.value(), right.value())
       if is_same(was, now) {
-        equal_count += 1
+        equal_count = plus(equal_count, 1)
       } else {
         report(left.key, was, now, visit)
         spec reported = reported + [difference(left.key, was, now)]
@@ -249,7 +252,7 @@ fn merge<E>(take left: Walk, take right: Walk, visit: fn([u8], Value?, Value?) f
 
       count = left.equal_entries(right)
       proof skips_equal_items(left.rest()[1..], right.rest()[1..], count)
-      equal_count += count
+      equal_count = plus(equal_count, Size(count))
       left.skip(1 + count)
       right.skip(1 + count)
     }

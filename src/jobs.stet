@@ -31,7 +31,7 @@ pub fn cut_for_each_core<T: Any>(items: [T], limit: Int) -> List<[T]> {
 
 pub spec fn are_runs_of<T: Exact>(runs: [[T]], items: [T]) -> Bool {
   every run in runs {
-    every item in run {
+    run.size > 0 and every item in run {
       any other in items { identical(item, other) }
     }
   }

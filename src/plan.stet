@@ -347,6 +347,9 @@ fn Plan.run(edit self, step: StepId) -> Operation {
 
 fn Plan.park(edit self, step: StepId) -> Operation {
   claim result is :move(_, _)
+  claim @steps[step].from is some(temporary)
+    and result.takes((old @places).path_to(temporary))
+    and not @reserved_names.has(temporary.name)
 
   @parked_count += 1
   @wake_waiters(step)

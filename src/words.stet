@@ -14,6 +14,8 @@ const window = 64
 
 // Returns a word that `split` reads as these bytes, and that's safe to show on a terminal.
 pub fn quote(bytes: [u8]) -> Text {
+  claim never panics
+
   var inside = "", at = 0
   while at < bytes.size {
     if bytes.decode_char(at) is some((char, size)) and is_plain(char) {
