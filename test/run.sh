@@ -49,3 +49,21 @@ carry edit home long
 cat long long long | carry edit home
 echo 'remove long' >> long
 carry edit home long 2>&1 | grep -q "line 4: long: there's no such file"
+
+# A name on the command line is the bytes that were typed, just as it is in a script.
+rare=$(printf '\364\217\273\277')  # U+10FEFF, which std also uses to stand for the byte 0xff
+echo "create $rare text" | carry edit home
+carry snapshot home "$rare"
+test "$(carry cat home "$rare" -s "$rare")" = text
+cp home before
+latin1=$(printf 'caf\351')
+for arguments in "put home $latin1 photo" "cat home $(printf '\377')" "snapshot home $latin1" \
+  "list home -s $latin1" "restore home $latin1" "send home $latin1 stick" \
+  "send home monday stick --from $latin1" "receive home stick --onto $latin1" \
+  "receive home stick --onto monday --as $latin1"; do
+  code=0
+  carry $arguments 2> message || code=$?
+  test "$code" = 2
+  grep -q 'has to be UTF-8' message
+done
+cmp home before
