@@ -24,6 +24,7 @@
 ## Other rules
 - A path is UTF-8 names joined by slashes, with no slash at either end. A name can't be `.` or `..`,
   or hold a NUL. Files have no owners, modes or times.
+- A path or a snapshot's name that isn't UTF-8 is refused, on the command line as in a script.
 - `move`, `link` and the creations never replace a name, and `remove` takes only an empty folder.
 - A file can have 2^56 bytes, and its zeros take no space. A folder's size is its number of entries.
 - A symbolic link's target is its contents, so `write`, `put` and `link` treat it as a file.

@@ -46,18 +46,18 @@ claim never uses volumes.Volume.set_working except [
 type Command =
   | init(volume: cli.File)  // create an empty volume
   | change(volume: cli.File, script: cli.FileOrDash?)  // run a script of file operations
-  | put(volume: cli.File, path: Text, file: cli.FileOrDash?)  // copy a real file's bytes in
+  | put(volume: cli.File, path: Name, file: cli.FileOrDash?)  // copy a real file's bytes in
   | list(volume: cli.File, View)  // list every name, with its id, kind and size
-  | cat(volume: cli.File, path: Text, View)  // print a file, or a symbolic link's target
-  | snapshot(volume: cli.File, name: Text)  // freeze the working tree
+  | cat(volume: cli.File, path: Name, View)  // print a file, or a symbolic link's target
+  | snapshot(volume: cli.File, name: Name)  // freeze the working tree
   | snapshots(volume: cli.File)  // list the snapshots and their digests
-  | restore(volume: cli.File, name: Text, Restore)  // make the working tree match a snapshot
-  | send(volume: cli.File, snapshot: Text, stream: cli.FileOrDash, Send)  // write a stream
+  | restore(volume: cli.File, name: Name, Restore)  // make the working tree match a snapshot
+  | send(volume: cli.File, snapshot: Name, stream: cli.FileOrDash, Send)  // write a stream
   | show(stream: cli.FileOrDash)  // print a stream's operations
   | receive(volume: cli.File, stream: cli.FileOrDash, Receive)  // replay a stream
 
 data View {
-  snapshot: Text?,  // look at this snapshot, and not the working tree
+  snapshot: Name?,  // look at this snapshot, and not the working tree
 }
 
 data Restore {
@@ -65,12 +65,25 @@ data Restore {
 }
 
 data Send {
-  from: Text?,  // the snapshot that the other side has; without it, everything is sent
+  from: Name?,  // the snapshot that the other side has; without it, everything is sent
 }
 
 data Receive {
-  onto: Text?,  // replay it on this snapshot, and leave the working tree alone
-  name: Text?,  // what to call the new snapshot, in place of the sender's name for it
+  onto: Name?,  // replay it on this snapshot, and leave the working tree alone
+  name: Name?,  // what to call the new snapshot, in place of the sender's name for it
+}
+
+// A path in a volume, or a snapshot's name. A plain Text would have std's escapes in it.
+type Name { typed: Text }
+
+Name is Shown {
+  fn text(self) -> Text { @typed }
+}
+
+Name is FromText {
+  misfit = "has to be UTF-8"
+
+  fn read(text: Str) -> Name? { Name { typed: try system.raw_name_bytes(text).into_text() } }
 }
 
 Command is cli.Cli { change as "edit" }
@@ -98,31 +111,31 @@ fn run(command: Command) {
       editing.run_script(edit volume, io.reader_or_stdin(source?.path()), is_typed)
     })
     :put(file, path, source) => volumes.change(file.path(), (edit volume) => {
-      editing.put(edit volume, path, io.reader_or_stdin(source?.path()))
+      editing.put(edit volume, path.typed, io.reader_or_stdin(source?.path()))
     })
     :list(file, view) => print_names(file.path(), view)
-    :cat(file, path, view) => print_contents(file.path(), path, view)
+    :cat(file, path, view) => print_contents(file.path(), path.typed, view)
     :snapshot(file, name) => volumes.change(file.path(), (edit volume) => {
-      volume.add_snapshot(name, volume.head.working)
+      volume.add_snapshot(name.typed, volume.head.working)
     })
     :snapshots(file) => print_snapshots(file.path())
     :restore(file, name, options) =>
-      volumes.change(file.path(), (edit volume) => volume.restore(name, options.discard))
-    :send(file, name, out, options) => send(file.path(), options.from, name, out.path())
+      volumes.change(file.path(), (edit volume) => volume.restore(name.typed, options.discard))
+    :send(file, name, out, options) =>
+      send(file.path(), options.from?.typed, name.typed, out.path())
     :show(source) => print_stream(source.path())
     :receive(file, source, options) => {
       var reader = stream.Reader.new(io.reader_or_stdin(source.path()))
-      volumes.change(
-        file.path(),
-        (edit volume) => receiving.receive(edit volume, edit reader, options.onto, options.name),
-      )
+      volumes.change(file.path(), (edit volume) => {
+        receiving.receive(edit volume, edit reader, options.onto?.typed, options.name?.typed)
+      })
     }
   }
 }
 
 fn print_names(file: Path, view: View) {
   var volume = volumes.open(file)
-  root = volume.root(view.snapshot)
+  root = volume.root(view.snapshot?.typed)
   io.with_stdout(
     add => for entry in listing.entries(edit volume.forest, root) {
       add("#{entry.id.serial()} {entry.id.kind().name} {entry.record.size} {quote(entry.path)}\n")
@@ -132,7 +145,7 @@ fn print_names(file: Path, view: View) {
 
 fn print_contents(file: Path, path: Str, view: View) {
   var volume = volumes.open(file)
-  root = volume.root(view.snapshot)
+  root = volume.root(view.snapshot?.typed)
   var files = volume.draft(root)
   id = files.find_file(edit volume.forest, path)
   io.with_stdout(add => listing.read(edit volume.forest, root, id, add))
