@@ -1,11 +1,12 @@
 import io
 import random { Rng }
 import system { FakeDisk }
+import tasks
 import ./draft { Draft }
 import ./model { Model, seen_in }
 import ./plain_delta
 import ./script
-import ./store { Store }
+import ./store { Damaged, Store }
 import ./tree
 import ./tree_samples { tall_forest }
 
@@ -181,7 +182,7 @@ fn volume_of(edit forest: Forest, count: Int) -> Pointer {
 
 test "a small change takes little work to send and to receive, whatever is around it" {
   set_time_limit(120s)
-  var forest = Forest.new(Store.new(io.open_to_write("trees", durable: false), 0))
+  var forest = plain_forest()
   root = volume_of(edit forest, 10_000)
   expect forest.store.end > 1_500_000
   for edits in [
@@ -201,4 +202,36 @@ test "a small change takes little work to send and to receive, whatever is aroun
     work = work_for(edit forest, root, edits)
     expect work.sender_nodes <= 30 and work.receiver_nodes <= 16 and work.bytes_stored <= 20_000
   }
+}
+
+fn plain_forest() -> Forest {
+  Forest.new(Store.new(io.open_to_write("trees", durable: false), 0))
+}
+
+// The work is stopped, and the test fails, if it takes more than a few megabytes.
+fn in_little_memory(
+  forest: Forest,
+  work: concurrent fn(edit Forest) -> Int fails Damaged | io.Error,
+) -> Int {
+  end = forest.store.end
+  tasks.isolated(limits: tasks.Limits { memory: 6 << 20 }, () => {
+    var opened = Forest.new(Store.new(io.open("trees"), end))
+    work(edit opened)
+  })
+}
+
+fn count_operations(edit forest: Forest, before: Pointer, after: Pointer) -> Int {
+  var count = 0
+  _ = each_operation(edit forest, before, after, _ => count += 1)
+  count
+}
+
+// Returns bytes that take this many writes, since each is far from the next.
+fn scattered(count: Int) -> Text { (`\x00`.repeat(15) + "x").repeat(count) }
+
+test "a long path isn't held once for each change to its file" {
+  var forest = plain_forest()
+  root = run_lines(edit forest, tree.empty, 1, "create {"n".repeat(4000)} \"{scattered(10_000)}\"")
+  expect in_little_memory(forest, (edit opened) => count_operations(edit opened, tree.empty, root))
+    == 10_001
 }
