@@ -235,3 +235,24 @@ test "a long path isn't held once for each change to its file" {
   expect in_little_memory(forest, (edit opened) => count_operations(edit opened, tree.empty, root))
     == 10_001
 }
+
+// The path of 8 KB has few names or many, and the 2,048 writes are to few files or many.
+test "memory doesn't grow with the length of a path times what's under it" {
+  (depth, file_count) = (each(1, 8, 64), each(1, 32, 2048))
+  var lines = "mkdir d", forest = plain_forest()
+  for at in 0..file_count {
+    lines.add("; create d/{at} \"{scattered(2048 / file_count)}\"")
+  }
+
+  for _ in 0..depth {
+    lines.add("; mkdir t; move d t/{"n".repeat(8192 / depth)}; move t d")
+  }
+
+  root = run_lines(edit forest, tree.empty, 1, lines)
+  names = 1 + depth + file_count
+  expect in_little_memory(forest, (edit opened) => listing.entries(edit opened, root).size) == names
+  expect in_little_memory(forest, (edit opened) => count_operations(edit opened, root, tree.empty))
+    == names
+  expect in_little_memory(forest, (edit opened) => count_operations(edit opened, tree.empty, root))
+    == names + 2048
+}
