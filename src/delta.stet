@@ -31,6 +31,10 @@ data Piece { id: Id, part: Part }
 
 type Part = block(index: Size, length: BlockLength, is_before: Bool, is_after: Bool) | resize(Size)
 
+// An operation on a file's contents, without its path. A batch can have millions, so each gets its
+// copy of the path only as it's sent.
+type Edit = write(offset: Size, bytes: List<u8>) | zero(offset: Size, count: Size) | resize(Size)
+
 pub fn each_operation<E>(
   edit forest: Forest,
   before: Pointer,
@@ -48,11 +52,11 @@ pub fn each_operation<E>(
   scale = forest.scale
   for batch in pieces.chunks(scale.blocks_per_job * scale.jobs_at_once) {
     places.load(edit forest, after, batch.map(piece => piece.id))
-    for operations in forest.run_each(
+    for edits in take forest.run_each(
       jobs.cut(batch, scale.blocks_per_job),
-      (edit reader, job) => operations_for(edit reader, before, after, places, job),
+      (edit reader, job) => edits_for(edit reader, before, after, job),
     ) {
-      for operation in operations { emit(operation) }
+      emit_edits(edits, places, emit)
     }
   }
 
@@ -245,20 +249,40 @@ fn plan_names(
   Plan.new(changes, places, reserved_names)
 }
 
-fn operations_for(
+fn emit_edits<E>(take edits: List<(Id, Edit)>, places: Places, emit: fn(Operation) fails E) {
+  // Each edit is sent under its own file's path.
+  claim before Edit.operation(sent, name) {
+    any (id, other) in edits { other == sent and name == places.path_of(id) }
+  }
+
+  var latest: Id? = none, path = ""
+  for (id, each) in take edits {
+    invariant if latest is some(file) { path == places.path_of(file) }
+
+    if latest != id { (latest, path) = (id, places.path_of(id)) }
+    emit(each.operation(path))
+  }
+}
+
+fn Edit.operation(take self, path: Str) -> Operation {
+  match take self {
+    :write(offset, bytes) => :write(path, offset, bytes)
+    :zero(offset, count) => :zero(path, offset, count)
+    :resize(size) => :resize(path, size)
+  }
+}
+
+fn edits_for(
   edit reader: Reader,
   before: Pointer,
   after: Pointer,
-  places: Places,
   pieces: [Piece],
-) -> List<Operation> {
+) -> List<(Id, Edit)> {
   // Bytes are sent only for a file that has a piece which is a block.
   claim if succeeds {
-    every operation in result {
-      if operation is :write(path, _, _) {
-        any piece in pieces {
-          piece.part is :block(_, _, _, _) and path == places.path_of(piece.id)
-        }
+    every (id, each) in result {
+      if each is :write(_, _) {
+        any piece in pieces { piece.id == id and piece.part is :block(_, _, _, _) }
       }
     }
   }
@@ -276,14 +300,11 @@ fn operations_for(
     values.map(value => layout.as_block(value) else fail layout.bad_layout())
   )
 
-  var operations = List<Operation>(), next_before = 0, next_after = keys_before.size
-  var path = "", padded_was = List<u8>(), padded_now = List<u8>()
-  for at, piece in pieces {
-    invariant at == 0 or path == places.path_of(pieces[at - 1].id)
-
-    if at == 0 or piece.id != pieces[at - 1].id { path = places.path_of(piece.id) }
+  var edits = List<(Id, Edit)>(), next_before = 0, next_after = keys_before.size
+  var padded_was = List<u8>(), padded_now = List<u8>()
+  for piece in pieces {
     match piece.part {
-      :resize(size) => operations.push(:resize(path, size))
+      :resize(size) => edits.push((piece.id, :resize(size)))
       :block(index, length, is_before, is_after) => {
         was: [u8] = if is_before { blocks.block(next_before) } else { zeros }
         now: [u8] = if is_after { blocks.block(next_after) } else { zeros }
@@ -292,8 +313,8 @@ fn operations_for(
         if was.size < length { pad(edit padded_was, was, length) }
         if now.size < length { pad(edit padded_now, now, length) }
         add_writes(
-          edit operations,
-          path,
+          edit edits,
+          piece.id,
           index * block_size,
           if was.size < length { padded_was[..] } else { was[..length] },
           if now.size < length { padded_now[..] } else { now[..length] },
@@ -302,7 +323,7 @@ fn operations_for(
     }
   }
 
-  operations
+  edits
 }
 
 fn pad(edit padded: List<u8>, bytes: [u8], length: Size) {
@@ -311,58 +332,53 @@ fn pad(edit padded: List<u8>, bytes: [u8], length: Size) {
   padded.grow_to(length, 0)
 }
 
-// Whether an operation gives the file at `path` this byte.
-spec fn sets_byte(operation: Operation, path: Str, at: Int, byte: u8) -> Bool {
-  match operation {
-    :write(name, start, bytes) => name == path and bytes.get(at - start) == byte
-    :zero(name, start, count) => name == path and start <= at < start + count and byte == 0
-    else => false
+// Whether an edit gives its file this byte.
+spec fn Edit.sets_byte(self, at: Int, byte: u8) -> Bool {
+  match self {
+    :write(start, bytes) => bytes.get(at - start) == byte
+    :zero(start, count) => start <= at < start + count and byte == 0
+    :resize(_) => false
   }
 }
 
 // Whether all that it does is to put bytes of `now` in their places, and the first has changed.
-spec fn is_true_to(operation: Operation, path: Str, offset: Size, was: [u8], now: [u8]) -> Bool {
-  match operation {
-    :write(name, start, bytes) => name == path
-      and offset <= start
+spec fn Edit.is_true_to(self, offset: Size, was: [u8], now: [u8]) -> Bool {
+  match self {
+    :write(start, bytes) => offset <= start
       and start - offset + bytes.size <= now.size
       and bytes == now[start - offset..start - offset + bytes.size]
       and was.get(start - offset) != now.get(start - offset)
-    :zero(name, start, count) => name == path
-      and every at in start..start + count { now.get(at - offset) == 0 }
-    else => false
+    :zero(start, count) => every at in start..start + count { now.get(at - offset) == 0 }
+    :resize(_) => false
   }
 }
 
-fn add_writes(edit operations: List<Operation>, path: Str, offset: Size, was: [u8], now: [u8]) {
-  spec first = old operations.size
-  claim (old operations).is_prefix_of(operations)
-  claim every at in first..operations.size { is_true_to(operations[at], path, offset, was, now) }
+fn add_writes(edit edits: List<(Id, Edit)>, id: Id, offset: Size, was: [u8], now: [u8]) {
+  spec first = old edits.size
+  claim (old edits).is_prefix_of(edits)
+  claim every at in first..edits.size {
+    edits[at].0 == id and edits[at].1.is_true_to(offset, was, now)
+  }
 
   // Every byte that differs is sent.
   claim every at in 0..now.size {
     was.get(at) == now[at]
-      or any i in first..operations.size { sets_byte(operations[i], path, offset + at, now[at]) }
+      or any i in first..edits.size { edits[i].1.sets_byte(offset + at, now[at]) }
   }
 
   ranges = changed_ranges.between(was, now)
   for done, range in ranges {
-    invariant (old operations).is_prefix_of(operations) and operations.size == first + done
+    invariant (old edits).is_prefix_of(edits) and edits.size == first + done
 
     invariant every i in 0..done {
       every at in ranges[i].start..ranges[i].end {
-        sets_byte(operations[first + i], path, offset + at, now[at])
+        edits[first + i].1.sets_byte(offset + at, now[at])
       }
     }
 
     bytes = now[range.start..range.end]
     start = offset + range.start
-    operations.push(
-      if bytes.all(byte => byte == 0) {
-        :zero(path, start, bytes.size)
-      } else {
-        :write(path, start, copy bytes)
-      }
-    )
+    is_zeros = bytes.all(byte => byte == 0)
+    edits.push((id, if is_zeros { :zero(start, bytes.size) } else { :write(start, copy bytes) }))
   }
 }

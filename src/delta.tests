@@ -226,6 +226,12 @@ fn count_operations(edit forest: Forest, before: Pointer, after: Pointer) -> Int
   count
 }
 
+fn count_names(edit forest: Forest, root: Pointer) -> Int {
+  var count = 0
+  listing.each_entry(edit forest, root, _ => count += 1)
+  count
+}
+
 // Returns bytes that take this many writes, since each is far from the next.
 fn scattered(count: Int) -> Text { (`\x00`.repeat(15) + "x").repeat(count) }
 
@@ -250,7 +256,7 @@ test "memory doesn't grow with the length of a path times what's under it" {
 
   root = run_lines(edit forest, tree.empty, 1, lines)
   names = 1 + depth + file_count
-  expect in_little_memory(forest, (edit opened) => listing.entries(edit opened, root).size) == names
+  expect in_little_memory(forest, (edit opened) => count_names(edit opened, root)) == names
   expect in_little_memory(forest, (edit opened) => count_operations(edit opened, root, tree.empty))
     == names
   expect in_little_memory(forest, (edit opened) => count_operations(edit opened, tree.empty, root))

@@ -1,7 +1,7 @@
 import random
 import system { FakeDisk }
 import ./listing
-import ./model { Model, seen_in }
+import ./model { Model, entries_in, seen_in }
 import ./store { Digest, Store }
 import ./tree { Scale }
 import ./tree_samples { tall_forest }
@@ -29,7 +29,7 @@ test "drafts agree with a plain model, and removing everything leaves the empty 
   }
 
   var draft = Draft.new(root)
-  for entry in reverse listing.entries(edit forest, root) {
+  for entry in reverse entries_in(edit forest, root) {
     draft.apply(edit forest, [:remove(entry.path)])
   }
 
@@ -199,7 +199,7 @@ test "hostile operations end the same way in a batch as singly, and leave a soun
 ) {
   var rng = random.new(seed), forest = tall_forest(2), root = tree.empty
   for _ in 0..4 {
-    paths = listing.entries(edit forest, root).map(entry => entry.path) + ["a", "a", "b"]
+    paths = entries_in(edit forest, root).map(entry => entry.path) + ["a", "a", "b"]
     var draft = Draft.new(root), accepted = List<Operation>()
     for _ in 0..60 {
       operation = hostile_operation(edit rng, paths)
@@ -215,8 +215,7 @@ test "hostile operations end the same way in a batch as singly, and leave a soun
     expect in_a_batch.digest == root.digest
   }
 
-  removals =
-    listing.entries(edit forest, root).reversed().map(entry => Operation.remove(entry.path))
+  removals = entries_in(edit forest, root).reversed().map(entry => Operation.remove(entry.path))
   expect applied(edit forest, root, removals) == tree.empty
 }
 

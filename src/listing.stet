@@ -5,26 +5,29 @@ import ./tree { Forest }
 
 pub data Entry { path: Text, id: Id, record: Record }
 
-// Returns every name in the tree, with each folder just before what's in it.
-pub fn entries(edit forest: Forest, root: Pointer) -> List<Entry> {
-  var found = List<Entry>(), unvisited = children(edit forest, root, layout.root, "").reversed()
-  while unvisited.pop() is some(entry) {
-    if entry.id.kind() == :folder {
-      unvisited.append(children(edit forest, root, entry.id, "{entry.path}/").reversed())
+// A name that hasn't been visited yet. `start` is where it goes in its path.
+data Child { start: Size, name: Text, id: Id }
+
+// Visits every name in the tree, with each folder just before what's in it. It holds one path at a
+// time, since all of them together can be far larger than the tree.
+pub fn each_entry<E>(edit forest: Forest, root: Pointer, visit: fn(Entry) fails E) {
+  var path = "", unvisited = children(edit forest, root, layout.root, 0).reversed()
+  while unvisited.pop() is some(child) {
+    path.truncate(child.start)
+    path.add(child.name)
+    visit(Entry { path, id: child.id, record: record(edit forest, root, child.id) })
+    if child.id.kind() == :folder {
+      path.add("/")
+      unvisited.append(children(edit forest, root, child.id, path.size).reversed())
     }
-
-    found.push(entry)
   }
-
-  found
 }
 
-fn children(edit forest: Forest, root: Pointer, folder: Id, path_prefix: Str) -> List<Entry> {
+fn children(edit forest: Forest, root: Pointer, folder: Id, start: Size) -> List<Child> {
   low = layout.prefix(folder, layout.entry_tag)
   high = layout.prefix(folder, layout.entry_tag + 1)
   forest.scan(root, low, high).map(item => {
-    id = layout.as_id(item.value)
-    Entry { path: "{path_prefix}{entry_name(item.key)}", id, record: record(edit forest, root, id) }
+    Child { start, name: entry_name(item.key), id: layout.as_id(item.value) }
   })
 }
 

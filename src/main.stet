@@ -136,11 +136,9 @@ fn run(command: Command) {
 fn print_names(file: Path, view: View) {
   var volume = volumes.open(file)
   root = volume.root(view.snapshot?.typed)
-  io.with_stdout(
-    add => for entry in listing.entries(edit volume.forest, root) {
-      add("#{entry.id.serial()} {entry.id.kind().name} {entry.record.size} {quote(entry.path)}\n")
-    }
-  )
+  io.with_stdout(add => listing.each_entry(edit volume.forest, root, entry => {
+    add("#{entry.id.serial()} {entry.id.kind().name} {entry.record.size} {quote(entry.path)}\n")
+  }))
 }
 
 fn print_contents(file: Path, path: Str, view: View) {

@@ -76,9 +76,15 @@ pub fn Model.seen(self) -> List<Seen> {
   })
 }
 
-// Returns the same for a real tree.
+pub fn entries_in(edit forest: Forest, root: Pointer) -> List<listing.Entry> {
+  var entries = List<listing.Entry>()
+  listing.each_entry(edit forest, root, entry => entries.push(entry))
+  entries
+}
+
+// Returns the same as `Model.seen`, for a real tree.
 pub fn seen_in(edit forest: Forest, root: Pointer) -> List<Seen> {
-  entries = listing.entries(edit forest, root).sorted_by(entry => entry.path[..])
+  entries = entries_in(edit forest, root).sorted_by(entry => entry.path[..])
   entries.map(entry => {
     links = entries.filter(other => other.id == entry.id).map(other => other.path)
     expect entry.record.name_count == links.size
