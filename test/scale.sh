@@ -68,3 +68,21 @@ change 'print "move x t0"
   for (i = 1; i < 2000; i++) print "move t" i - 1 "/x t" i
   path = "x"
   for (i = 0; i < 2000; i++) { print "move t" i * 773 % 2000 " " path; path = path "/x" }'
+
+# Of 3,000 nested folders, the outer half move into the innermost. They have to wait while the inner
+# half are renamed from the bottom up, each after a file has made way, since only the last of those
+# takes it out of them.
+start_volumes
+change 'for (i = 0; i <= 3000; i++) print "mkdir t" i
+  for (i = 1500; i < 2999; i++) print "create t" i "/n"
+  for (i = 3000; i > 0; i--) print "move t" i " t" i - 1 "/d" i
+  print "create n"'
+change 'for (i = 1; i <= 3000; i++) print "move t" i - 1 "/d" i " t" i
+  for (i = 0; i < 1500; i++) print "move t" i " t3000/d" i
+  print "move t2998/n free"
+  for (i = 2998; i > 1500; i--) print "move t" i - 1 "/n t" i "/d" i + 1
+  print "move n t1500/d1501\nmove t3000 t2999/d3000"
+  for (i = 2999; i > 1500; i--) print "move t" i " t" i - 1 "/n"
+  print "move t1500 n"'
+check "$(reported operations)" -eq 4500
+check "$(reported 'temporary names')" -eq 0
