@@ -25,6 +25,11 @@ fn World.can_put(self, id: Id, slot: Slot) -> Bool {
   not @names.has(slot) and @reaches(slot.folder, id)
 }
 
+// Whether the name is taken, and whether its folder is missing or is inside the object.
+fn World.obstacles(self, id: Id, slot: Slot) -> (Bool, Bool, Bool) {
+  (@names.has(slot), @slots_of(slot.folder).is_empty(), not @reaches(slot.folder, id))
+}
+
 fn World.is_empty_folder(self, id: Id) -> Bool { not @names.any((slot, _) => slot.folder == id) }
 
 fn World.resolve(self, path: Str) -> Slot {
@@ -86,10 +91,20 @@ fn plan_between(before: World, after: World) -> Plan {
 // Checks each operation of a plan and its result, and returns how many temporary names it used.
 fn replayed(before: World, after: World) -> Int {
   var plan = plan_between(before, after), world = copy before, parked = 0
-  while plan.next() is some(operation) {
+  loop {
+    (steps, earlier) = (copy plan.steps, copy world)
+    operation = plan.next() else break
     if plan.parked_count > parked { expect world.is_stuck(after) }
     parked = plan.parked_count
     world.apply(operation)
+
+    // No work is wasted: a step waits in one place, and is woken only once something has made way.
+    expect plan.waiters.values().sum(waiters => waiters.size) <= steps.size
+    for at: StepId, now in plan.steps {
+      if steps[Int(at)].state != :queued and now.state == :queued and now.to is some(slot) {
+        expect world.obstacles(now.id, slot) != earlier.obstacles(now.id, slot)
+      }
+    }
   }
 
   expect world == after
@@ -120,7 +135,8 @@ test "any tree of three objects can be turned into any other" {
   }
 }
 
-fn random_world(edit rng: Rng) -> World {
+// Each name goes in one of the latest `spread` folders, so a small spread makes a deep tree.
+fn random_world(edit rng: Rng, spread: Int) -> World {
   var ids = List.filled_by(9, at => object(at + 1, :folder))
   for at in 0..6 { ids.push(object(10 + at / 3, :file)) }  // Two files, with up to three names.
   rng.shuffle(edit ids)
@@ -128,7 +144,7 @@ fn random_world(edit rng: Rng) -> World {
   var world = World {}, folders: List<Id> = [root]
   for id in ids {
     slot = Slot {
-      folder: folders[rng.below(folders.size)],
+      folder: folders[folders.size - 1 - rng.below(min(spread, folders.size))],
       name: ["a", "b", ".carry-1"][rng.below(3)],
     }
 
@@ -142,7 +158,17 @@ fn random_world(edit rng: Rng) -> World {
 
 test "so can larger trees, with hard links and names that look temporary" (seed: u64) {
   var rng = random.new(seed)
-  for _ in 0..10 { _ = replayed(random_world(edit rng), random_world(edit rng)) }
+  for _ in 0..10 {
+    _ = replayed(random_world(edit rng, 10), random_world(edit rng, 10))
+  }
+}
+
+test "so can deep trees" (seed: u64) {
+  var rng = random.new(seed)
+  for spread in [1, 2, 3] {
+    _ = replayed(random_world(edit rng, 1), random_world(edit rng, spread))
+    _ = replayed(random_world(edit rng, 2), random_world(edit rng, spread))
+  }
 }
 
 // Returns a folder in which file i has the name `names[i]`.
