@@ -90,6 +90,34 @@ pub spec fn Places.is_between(self, middle: Id, inner: Id, outer: Id) -> Bool {
 
 spec data Way { ids: List<Id> }
 
+// Returns the folder, and each that's above it, ending with the top.
+pub fn Places.way_up(self, folder: Id) -> List<Id> {
+  var way: List<Id> = [folder]
+  while way[way.size - 1] != layout.root { way.push(@slot_of(way[way.size - 1]).folder) }
+  way
+}
+
+// Finds where other folders' ways up join one way up. It remembers each folder that it passes, so
+// that many questions take no longer than the tree is large.
+pub type Forks { heights: Map<Id, Int> }
+
+pub fn Forks.new(way_up: [Id]) -> Forks {
+  Forks { heights: Map.of_pairs(List.filled_by(way_up.size, at => (way_up[at], at))) }
+}
+
+// Returns the position, in that way up, of the first folder that is this one or has it inside.
+pub fn Forks.height_of(edit self, places: Places, folder: Id) -> Int {
+  var passed = List<Id>(), at = folder
+  while not @heights.has(at) {
+    passed.push(at)
+    at = places.slot_of(at).folder
+  }
+
+  height = @heights[at]
+  for id in passed { @heights[id] = height }
+  height
+}
+
 pub fn Places.path_of(self, id: Id) -> Text { @path(@places[id].above, @places[id].slot.name) }
 
 pub fn Places.path_to(self, slot: Slot) -> Text { @path(@position(slot.folder), slot.name) }

@@ -12,7 +12,7 @@ part pairing
 
 import ./layout { Id, Slot }
 import ./operation { Operation }
-import ./places { Places }
+import ./places { Forks, Places }
 
 pub const temporary_prefix = ".carry-"
 
@@ -25,7 +25,12 @@ type StepId = index of Plan.steps
 // link, or a creation if the object has no name yet.
 type Step { id: Id, from: Slot?, to: Slot?, state: State = :queued }
 
-type State = queued | waiting | done
+// A step is `trapped` while it would put a folder inside itself. Moving any of the folders in
+// between may free it, so it isn't among one step's waiters.
+type State = queued | waiting | trapped | done
+
+// A step that holds up another.
+data Blocker { step: StepId, is_trap: Bool = false }
 
 // - `places`: where everything is, after the operations so far.
 // - `holders`: for each old or temporary name that's in use, the step that gives it up.
@@ -184,11 +189,12 @@ pub fn Plan.next(edit self) -> Operation? {
   while @queue.pop_front() is some(step) {
     invariant has_same_names(@steps, old @steps) and identical(@places, old @places)
 
-    blockers = @blockers(step)
-    if blockers.is_empty() { return @run(step) }
+    blocker = @blocker(step) else return @run(step)
+    if @steps[step].state == :queued {
+      @steps[step].state = if blocker.is_trap { :trapped } else { :waiting }
+    }
 
-    if @steps[step].state == :queued { @steps[step].state = :waiting }
-    for blocker in blockers { @waiters.get_or_insert(blocker, []).push(step) }
+    if not blocker.is_trap { @waiters.get_or_insert(blocker.step, []).push(step) }
   }
 
   while @suspects.last() is some(suspect) {
@@ -203,58 +209,62 @@ pub fn Plan.next(edit self) -> Operation? {
   none
 }
 
-// Returns nothing if the step can run. Otherwise it can't until one of these runs or is parked.
-fn Plan.blockers(edit self, step: StepId) -> List<StepId> {
+// Returns none if the step can run.
+fn Plan.blocker(edit self, step: StepId) -> Blocker? {
   claim identical(self, Plan { ..old self, leavers: @leavers })
   claim Int(step) < @steps.size
-  claim if result.is_empty() { is_possible(@steps[step], @steps, @places) }
-  claim every blocker in result { @is_held_up(step, blocker) }
+  claim if result is some(blocker) {
+    @is_held_up(step, blocker.step)
+  } else {
+    is_possible(@steps[step], @steps, @places)
+  }
 
   id = @steps[step].id
-  to = @steps[step].to else return if @next_leaver(id) is some(leaver) { [leaver] } else { [] }
+  to = @steps[step].to else return Blocker { step: try @next_leaver(id) }
   if not @places.has(to.folder) {
     creator = @folder_steps[to.folder]
     if @steps[creator].to is none { panic("the later snapshot has a name in no folder") }
-    return [creator]
+    return Blocker { step: creator }
   }
 
-  if @holders.get(to) is some(holder) { return [holder] }
-  if id.kind() != :folder or @steps[step].from is none { return [] }
-  @movers_between(to.folder, id)
+  if @holders.get(to) is some(holder) { return Blocker { step: holder } }
+  if id.kind() != :folder or @steps[step].from is none { return none }
+  Blocker { step: try @mover_between(to.folder, id), is_trap: true }
 }
 
-// If `inner` is inside `outer`, returns the steps of the folders that could take it out.
-fn Plan.movers_between(self, inner: Id, outer: Id) -> List<StepId> {
-  claim if result.is_empty() { @places.is_outside(inner, outer) }
-  claim every mover in result {
+// If `inner` is inside `outer`, returns the step of the lowest folder that could take it out.
+fn Plan.mover_between(self, inner: Id, outer: Id) -> StepId? {
+  claim if result is some(mover) {
     @steps.get(Int(mover)) is some(step)
       and step.state != :done
       and @places.is_between(step.id, inner, outer)
+  } else {
+    @places.is_outside(inner, outer)
   }
 
-  var between = List<StepId>(), above = inner
+  var lowest: StepId? = none, above = inner
   spec var way: List<Id> = [inner]
   while above != outer {
     invariant @places.is_way_up(way, inner, above)
       and every at in 0..way.size - 1 { way[at] != outer }
-    invariant every mover in between {
+    invariant if lowest is some(mover) {
       @steps.get(Int(mover)) is some(step)
         and step.state != :done
         and way.has(step.id)
         and step.id != outer
     }
 
-    if above == layout.root { return [] }
-    if @folder_steps.get(above) is some(other) and @steps[other].state != :done {
-      between.push(other)
+    if above == layout.root { return none }
+    if lowest is none and @folder_steps.get(above) is some(other) and @steps[other].state != :done {
+      lowest = other
     }
 
     above = @places.slot_of(above).folder
     spec way = way + [above]
   }
 
-  if between.is_empty() { panic("the later snapshot has a folder inside itself") }
-  between
+  if lowest is none { panic("the later snapshot has a folder inside itself") }
+  lowest
 }
 
 // Returns a step whose object is still in this folder.
@@ -288,7 +298,7 @@ fn Plan.find_circle(edit self, start: StepId) -> List<StepId> {
     invariant every passed, position in positions { path.get(position) == passed }
 
     positions[step] = path.size - 1
-    step = @blockers(step)[0]
+    step = @blocker(step)?.step else panic("a step that can run is in the queue")
     if positions.get(step) is some(position) { return copy path[position..] }
     path.push(step)
     @suspects.push(step)
@@ -328,7 +338,7 @@ fn Plan.run(edit self, step: StepId) -> Operation {
     to: none,
   }))
 
-  id = @steps[step].id
+  (id, source) = (@steps[step].id, @steps[step].from?.folder)
   operation = match @steps[step].to.take() {
     none => Operation.remove(@places.path_to(@vacate(step)))
     some(to) if @steps[step].from is not none => @move(step, to)
@@ -341,7 +351,7 @@ fn Plan.run(edit self, step: StepId) -> Operation {
   }
 
   @steps[step].state = :done
-  @wake_waiters(step)
+  @wake_waiters(step, source)
   operation
 }
 
@@ -352,11 +362,12 @@ fn Plan.park(edit self, step: StepId) -> Operation {
     and not @reserved_names.has(temporary.name)
 
   @parked_count += 1
-  @wake_waiters(step)
+  source = @steps[step].from?.folder
   slot = Slot { folder: layout.root, name: @temporary_name() }
   operation = @move(step, slot)
   record(edit @holders, edit @leavers, slot, step)
   @steps[step].from = slot
+  @wake_waiters(step, source)
   operation
 }
 
@@ -399,13 +410,33 @@ fn Plan.vacate(edit self, step: StepId) -> Slot {
   from
 }
 
-fn Plan.wake_waiters(edit self, step: StepId) {
+// The step has just run or been parked. `source` is the folder that its object has left.
+fn Plan.wake_waiters(edit self, step: StepId, source: Id?) {
   claim has_same_names(@steps, old @steps)
 
-  for waiter in @waiters.swap_remove(step) else [] {
-    if @steps[waiter].state == :waiting {
+  var woken = @waiters.swap_remove(step) else []
+  if @steps[step].id.kind() == :folder and source is some(folder) { woken.append(@freed(folder)) }
+  for waiter in woken {
+    if @steps[waiter].state is :waiting | :trapped {
       @steps[waiter].state = :queued
       @queue.push_back(waiter)
     }
   }
+}
+
+// Returns the steps that are no longer trapped, now that a folder has left `source`. Only `source`
+// and the folders above it have lost anything.
+fn Plan.freed(self, source: Id) -> List<StepId> {
+  way_up = @places.way_up(source)
+  var freed = List<StepId>(), forks = Forks.new(way_up)
+  for height, id in way_up {
+    step = @folder_steps.get(id) else continue
+    if @steps[step].state == :trapped
+        and @steps[step].to is some(to)
+        and forks.height_of(@places, to.folder) > height {
+      freed.push(step)
+    }
+  }
+
+  freed
 }
