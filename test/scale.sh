@@ -86,3 +86,9 @@ change 'for (i = 1; i <= 3000; i++) print "move t" i - 1 "/d" i " t" i
   print "move t1500 n"'
 check "$(reported operations)" -eq 4500
 check "$(reported 'temporary names')" -eq 0
+
+# A log of 100,000 blocks is zeroed from its start again and again, a block further each time.
+start_volumes
+change 'print "create log"; for (i = 0; i < 100000; i++) print "write log " i * 4096 " x"'
+change 'for (i = 1; i < 100000; i++) print "zero log 0 " i * 4096'
+check "$(reported operations)" -eq 99999
