@@ -137,6 +137,9 @@ fn Draft.changed_names(self) -> (List<(Id, Slot)>, List<Slot>) {
 // Applies the operations in order. Many at once are much quicker than one at a time. If one is
 // refused, those before it may be only partly done, so the draft mustn't be kept.
 pub fn Draft.apply(edit self, edit forest: Forest, operations: [Operation]) {
+  // No operation goes through a range of the base's keys, which a later one could ask for again.
+  claim never uses Reader.scan
+
   trails = @look_ahead(edit forest, operations)
   var patches = Patches.new()
   for at, operation in operations {
