@@ -48,15 +48,18 @@ fn Patches.has_any(self, id: Id, first: Size, end: Size) -> Bool {
     and @items.any(patch => patch.key.0 == id.number and first <= patch.key.1 < end)
 }
 
-// `changed` has the blocks that differ from those in `base`.
+// - `cleared`: the ranges in which `base`'s blocks have been dropped, from each one's first block
+//   to the index where it ends. No two of them touch.
+// - `changed`: the blocks that differ from what's left of `base`.
 pub type Contents {
   base: Pointer,
-  pub readonly changed: SortedMap<BlockKey, Pointer?> = SortedMap.new(),
+  cleared: SortedMap<BlockKey, Size> = SortedMap.new(),
+  changed: SortedMap<BlockKey, Pointer?> = SortedMap.new(),
 }
 
 pub fn Contents.new(base: Pointer) -> Contents { Contents { base } }
 
-// Sets the bytes from `start` up to `end` to zero. It visits only the blocks that are stored, so a
+// Sets the bytes from `start` up to `end` to zero. Whole blocks are dropped as one range, so a
 // vast hole costs nothing.
 pub fn Contents.zero(
   edit self,
@@ -74,21 +77,49 @@ pub fn Contents.zero(
   if first < after {
     // An earlier patch mustn't land on a block after it has been dropped.
     if patches.has_any(id, first, after) { @store(edit forest, edit patches) }
-    @drop_blocks(edit forest, id, first, after)
+    @drop_blocks(id, first, after)
   }
 
   patches.write(id, start, zeros[..whole_start - start])
   patches.write(id, whole_end, zeros[..end - whole_end])
 }
 
-fn Contents.drop_blocks(edit self, edit forest: Forest, id: Id, first: Size, end: Size) {
+fn Contents.drop_blocks(edit self, id: Id, first: Size, end: Size) {
   // `remove_range` would take time for the whole map, on every call.
   in_range = @changed.iter().at_least((id.number, first)).less_than((id.number, end))
   for key in in_range.map((key, _) => key) { _ = @changed.remove(key) }
-  for item in forest.scan(@base, layout.block_key(id, first), layout.block_key(id, end)) {
-    (_, :block(index)) = layout.parse_key(item.key) else fail layout.bad_layout()
-    _ = @changed.put((id.number, index), none)
+
+  var joined = (first, end)
+  while @last_cleared((id.number, end)) is some((start, stop)) and stop >= first {
+    _ = @cleared.remove((id.number, start))
+    joined = (min(joined.0, start), max(joined.1, stop))
   }
+
+  _ = @cleared.put((id.number, joined.0), joined.1)
+}
+
+// Returns the file's last cleared range that doesn't start after this block.
+fn Contents.last_cleared(self, key: BlockKey) -> (Size, Size)? {
+  var ranges = @cleared.iter().at_least((key.0, 0)).at_most(key).descending().pairs()
+  ((_, start), end) = try ranges.next()
+  (start, end)
+}
+
+fn Contents.is_cleared(self, key: BlockKey) -> Bool {
+  @last_cleared(key) is some((_, end)) and key.1 < end
+}
+
+// Returns every block that differs from the base's.
+pub fn Contents.finish(take self, edit forest: Forest) -> SortedMap<BlockKey, Pointer?> {
+  for ((number, first), end) in @cleared.pairs() {
+    id = Id { number }
+    for item in forest.scan(@base, layout.block_key(id, first), layout.block_key(id, end)) {
+      (_, :block(index)) = layout.parse_key(item.key) else fail layout.bad_layout()
+      _ = @changed.get_or_insert((number, index), none)
+    }
+  }
+
+  take @changed
 }
 
 // Makes the patches, and leaves none.
@@ -193,7 +224,8 @@ fn Contents.find_blocks(self, edit reader: Reader, keys: [BlockKey]) -> List<Poi
     reader.get_each(@base, keys.map(((number, index)) => layout.block_key(Id { number }, index)))
 
   List.filled_by(keys.size, at => {
-    if @changed.get(keys[at]) is some(block) { block } else { layout.as_block(in_base[at]) }
+    if @changed.get(keys[at]) is some(block) { return block }
+    if @is_cleared(keys[at]) { none } else { layout.as_block(in_base[at]) }
   })
 }
 

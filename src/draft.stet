@@ -83,7 +83,8 @@ pub fn Draft.finish(take self, edit forest: Forest) -> Pointer {
   var ids = @objects.keys()
   ids.sort_by_int(id => id.number)
   (names, entries) = @changed_names()
-  var blocks = @contents.changed.pairs(), block = blocks.next(), next_name = 0, next_entry = 0
+  changed_blocks = (take @contents).finish(edit forest)
+  var blocks = changed_blocks.pairs(), block = blocks.next(), next_name = 0, next_entry = 0
 
   // Each object's keys are together, and in this order.
   var updater = Updater.new(@base), key = List<u8>()

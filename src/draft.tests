@@ -122,6 +122,31 @@ test "a block that's dropped in a batch loses the writes before, and keeps those
     == applied(edit forest, tree.empty, [:create("f", id(1, :file)), after]).digest
 }
 
+test "ranges that are dropped may overlap, touch, and be written again" (seed: u64) {
+  var rng = random.new(seed), forest = tall_forest(2), model = Model {}, steps = List<Operation>()
+  for serial, path in ["f", "g"] {
+    steps.push(:create(path, id(serial + 1, :file)))
+    for index in 0..12 { steps.push(:write(path, index * block_size, "old".bytes)) }
+  }
+
+  for step in steps { expect model.apply(step) }
+  var draft = Draft.new(applied(edit forest, tree.empty, steps))
+  for _ in 0..12 {
+    (path, offset) = (["f", "g"][rng.below(2)], rng.below(12) * block_size)
+    step: Operation = if rng.below(3) == 0 {
+      :write(path, offset + 1, [7])
+    } else {
+      :zero(path, offset, rng.below(5) * block_size)
+    }
+
+    expect model.apply(step)
+    draft.apply(edit forest, [step])
+  }
+
+  root = draft.finish(edit forest)
+  expect seen_in(edit forest, root) == model.seen()
+}
+
 // Returns the new root's digest, or none if the operations run into damage.
 fn after_damage(end: Size, base: Pointer, batches: [[Operation]]) -> Digest? {
   var forest = Forest.new(Store.new(io.open_to_write("trees"), end), Scale { bits: 1, job_size: 3 })

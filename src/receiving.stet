@@ -46,7 +46,7 @@ pub fn receive(edit volume: Volume, edit reader: Reader, onto: Str?, name: Str?)
     or (onto is none and (old volume.head.working).digest == (old reader.header).start)
 
   // The only range of keys that it goes through is that of the blocks which it drops.
-  claim never uses reading.Reader.scan except [Contents.drop_blocks]
+  claim never uses reading.Reader.scan except [Contents.finish]
 
   snapshot_name: Text = name else reader.header.end_name
   volume.check_name(snapshot_name, reader.header.end)
