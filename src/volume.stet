@@ -65,8 +65,16 @@ fn has_magic(pages: [u8]) -> Bool {
 
 // Runs `work` on the volume, in turn with other writers, and commits unless it fails.
 pub fn change<E>(path: Path, work: fn(edit Volume) fails E) {
-  // The head is written only once the blocks that it refers to are on the disk.
+  // It builds on the head that it finds once its turn has come, and success means a commit.
+  claim before load(_) { io.File.lock returned _ } except [work]
+  claim never uses io.File.unlock
+  claim if succeeds { Volume.commit returned _ }
+
+  // The head is written only once all the blocks that it refers to are on the disk.
   claim before Volume.commit(_) { Store.sync returned _ and io.File.sync returned _ } except [work]
+  claim before Volume.commit(changed) {
+    any Store.sync(synced) returned _ { synced.end == changed.forest.store.end }
+  }
 
   // Whatever the work was, every name that the volume had has been seen to keep its tree.
   claim before Volume.commit(changed) {
@@ -130,6 +138,15 @@ fn load(take file: io.File) -> Volume {
 // The copy that was read may be the only sound one, so it's written last.
 fn Volume.commit(self) {
   claim before io.File.write_at(_, at, bytes) { at + bytes.size <= first_block }
+
+  // Each copy is on the disk before the other is touched, and before the command reports success.
+  claim before io.File.write_at(_, _, _) {
+    after io.File.write_at(_, _, _) returned _ { io.File.sync returned _ }
+  }
+
+  claim if succeeds {
+    after io.File.write_at(_, _, _) returned _ { io.File.sync returned _ }
+  }
 
   // The next change will begin after all of this one's blocks.
   claim before Head.encode(saved) {
