@@ -74,6 +74,9 @@ fn sort_out(take parts: List<Changes>) -> (List<List<NameChange>>, List<Piece>) 
     }
   }
 
+  // No change to a name is left out.
+  claim every part in parts { part.names.is_empty() or result.0.has(part.names) }
+
   var names = List<List<NameChange>>(), pieces = Pieces {}
   pieces.items.reserve_exact(parts.sum(part => part.contents.size))
   for done, part in take parts {
@@ -83,6 +86,10 @@ fn sort_out(take parts: List<Changes>) -> (List<List<NameChange>>, List<Piece>) 
           any earlier in (old parts)[..done] { has_note(earlier.contents, id, index) }
         }
       }
+    }
+
+    invariant every earlier in (old parts)[..done] {
+      earlier.names.is_empty() or names.has(earlier.names)
     }
 
     pieces.add_all(part.contents)

@@ -17,6 +17,12 @@ import ./words { quote }
 claim never uses store.Store.read_unchecked except [store.Store.read_each, node.Shelf.read]
 claim never uses io.File.read_at except [store.Store.read_unchecked, volumes.head_pages]
 
+claim never uses Disk.read_at except [
+  store.Store.read_unchecked,
+  volumes.head_pages,
+  io.Reader.fill,  // This reads a script, a stream or a file that's put.
+]
+
 // A volume's file is changed only by appending to it, cutting that off again, or writing its head.
 claim never uses files except [
   files.read,
@@ -31,6 +37,7 @@ claim never uses files except [
   io.save_or_print,
 ]
 
+claim never uses io.save_or_print except [send]
 claim never uses store.Store.new except [volumes.load]
 claim never uses volumes.Volume.commit except [volumes.change]
 
@@ -159,6 +166,13 @@ fn print_snapshots(file: Path) {
 }
 
 fn send(file: Path, start_name: Str?, end_name: Str, out: Path?) {
+  // A stream goes to a file only if that has been looked at, and isn't a volume.
+  claim before io.save_or_print(target, _) {
+    if target is some(path) {
+      any volumes.is_at(seen) returned false { identical(seen, path) }
+    }
+  }
+
   if out is some(path) {
     if io.is_same_file(path, file) { fail OutputIsVolume.the_same }
     if volumes.is_at(path) { fail OutputIsVolume.another }

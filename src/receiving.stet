@@ -32,6 +32,13 @@ pub fn receive(edit volume: Volume, edit reader: Reader, onto: Str?, name: Str?)
   claim before Volume.add_snapshot(_, _, root) { root.digest == (old reader.header).end }
   claim if succeeds and onto is none { volume.head.working.digest == (old reader.header).end }
 
+  // If it succeeds, that tree has been given the name that was asked for.
+  claim if succeeds {
+    any Volume.add_snapshot(_, given, _) returned _ {
+      given == (name else (old reader.header).end_name)
+    }
+  }
+
   // Nothing is written unless what the stream was offered to has the digest that it starts from.
   claim never uses files except [files.read, replay, Volume.add_snapshot]
   claim before replay(_, base, _) {
