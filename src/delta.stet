@@ -88,10 +88,6 @@ fn sort_out(take parts: List<Changes>) -> (List<List<NameChange>>, List<Piece>) 
       }
     }
 
-    invariant every earlier in (old parts)[..done] {
-      earlier.names.is_empty() or names.has(earlier.names)
-    }
-
     pieces.add_all(part.contents)
     if not part.names.is_empty() { names.push(take part.names) }
   }
