@@ -7,9 +7,16 @@
 - **What is a stream offered to?** The receiving volume's working tree, or a snapshot named by
   `--onto`. It has to hold the same files as the starting snapshot, with the same identities. So two
   volumes that were filled separately may look alike and still refuse each other's streams.
-- **Should a name's length, or a stream's demands, be limited?** The spec gives no limit. A stream
-  repeats a long path in a few bytes, so a small hostile one can ask for gigabytes of memory. One
-  that creates a file with the highest id leaves the volume with no ids for new files.
+- **Should a name's length be limited?** The spec gives no limit, so there's none. A stream repeats a
+  long name in a few bytes, so a hostile one of 300 KB can take 5 GB of memory before it's refused.
+  A limit, such as 255 bytes, would stop that, but would refuse names that work today.
+- **May a stream use up a volume's ids?** Today any id is accepted. A hostile stream of 127 bytes,
+  which creates and removes a file with the highest id, leaves the volume unable to create files,
+  even after `restore`. The way out is to send an earlier snapshot to a new volume. The alternative
+  is to refuse ids that are far beyond the volume's own, by a limit that you'd have to choose.
+- **Should a stream of everything be accepted by a volume that has files?** Today it starts from an
+  empty tree, so it needs an empty working tree, or `--onto` an empty snapshot. The alternative is to
+  keep it as a snapshot, and leave the working tree alone.
 
 ## Rules that must always hold
 1. Replaying a stream on its starting snapshot gives me the later one's names, links and bytes exactly.
@@ -33,9 +40,10 @@
 - Changed bytes with fewer than 8 equal ones between them travel as one range.
 - A temporary name is `.carry-N` at the top of the volume, and never one that either snapshot has
   there. Each breaks a real circle, but the stream doesn't always use the fewest possible.
-- A stream that's received twice is refused the second time, since the working tree has moved on.
+- A stream that's received twice is refused the second time, unless it changes nothing.
 - `send` replaces whatever file it's told to write, unless that's a volume or it can't be read.
 - A change is refused if the names in one block of the tree would take 4 GB.
+- Operations name whole paths, so each takes time, and room in the stream, for its path's length.
 - A stream without `--from` starts from an empty tree.
 - Using a snapshot's name again is refused, unless it's for the same tree. Snapshots are listed by name.
 - `restore` needs `--discard` if the working tree isn't empty and is in no snapshot.

@@ -107,21 +107,22 @@ where they stop. No rule is proved from one end of a journey to the other.
 
 | Rule | Proved | Only tested |
 |-|-|-|
-| Damage is noticed | A block of contents, or of a tree, is handed on only if its SHA-256 is its pointer's digest, even from the cache. No other code reads blocks. A new block's digest is the SHA-256 of its bytes. | That the vector code's definition of SHA-256 is std's (see below). That a new block's pointer has the address where it was written. |
-| 1. A replay is exact | A node's keys and values are read from just the bytes that were hashed, and a new node's bytes say just what it was given. So two trees with one digest hold the same keys, numbers and bytes, unless SHA-256 collides. Different names, links and blocks have different keys. The writes for a block cover every byte that differs. | Following a tree from its root to its leaves, and updating one, so that equal files have equal digests. That a sound stream is accepted: a replay is compared with a plain model, on random histories. |
+| Damage is noticed | A block of contents, or of a tree, is handed on only if its SHA-256 is its pointer's digest, even from the cache. No other code reads files, except for a volume's head and the input that you name. A new block's digest is the SHA-256 of its bytes. | That the vector code's definition of SHA-256 is std's (see below). That a new block's pointer has the address where it was written. |
+| 1. A replay is exact | A node's keys and values are read from just the bytes that were hashed, and a new node's bytes say just what it was given. So two trees with one digest hold the same keys, numbers and bytes, unless SHA-256 collides. Different names, links and blocks have different keys. The writes for the part of a block that's compared cover every byte that differs there. A `receive` that succeeds has added a snapshot with the name that was asked for. | Choosing the blocks to compare and how much of each, and passing their writes on to the stream. Following a tree from its root to its leaves, and updating one, so that equal files have equal digests. That a sound stream is accepted: a replay is compared with a plain model, on random histories. |
 | The comparison | Comparing two sorted runs of entries reports every key that differs, with its values, and no other. Cutting a level into jobs leaves out no node or entry of a job's range. | That nodes are in order. Joining the jobs and the levels, which is compared with a plain version. |
-| The order of moves | Every change to a name gets a step, and the plan doesn't end until each has run. A step runs only if its new name is free, its folder exists, it puts no folder inside itself, and all that leaves a folder that it removes has left. | The plan's record of where each folder is, and the paths that come from it. That a plan ends. It's tried between all pairs of small trees, and on large tangles. |
+| The order of moves | Every change to a name that the comparison noted gets a step, and the plan doesn't end until each has run. A step runs only if its new name is free, its folder exists, it puts no folder inside itself, and all that leaves a folder that it removes has left. | The plan's record of where each folder is, and the paths that come from it. That a plan ends, and wakes no step in vain. It's tried between all pairs of small trees, and on large tangles. |
 | 2. A move sends no contents | Moving or linking touches no block. A difference in names is never noted as one in contents. Bytes are sent only for a file with a block that was noted, and each write begins with a byte that changed. The plan sends none. | Those steps together, on random histories. |
 | 3. A wrong start is refused | Replaying writes nothing, and is refused, unless the tree that the stream was offered to has the digest that the stream starts from. | That the volume's file is then just as it was. |
-| 4. All or nothing | A change is committed only after the volume's file has been synced. | A kill, a power cut or a failing disk leaves the old state or the new one, and commands that run at once take turns. A refused or damaged stream leaves the file as it was. |
-| 5. Snapshots and work are kept | A change never writes over a committed block, or cuts one off. A name that has another tree is refused. `restore` replaces the working tree only if it's empty, a listed snapshot has it, or you passed `--discard`. `receive` replaces it only if it's what the stream starts from. Only those two, `edit` and `put` replace it. | Looking up and listing snapshots. That `send` won't write its stream over a volume. |
-| 6. Work follows the change | The comparison reads nothing of equal trees, and doesn't report a subtree that two compared runs share. No job reads a node that it has. Neither side goes through a range of keys, except for temporary names, a file's first name, and blocks that are dropped. | That it opens only what was reported. Any limit on the total. The nodes and the bytes that are read are counted, for small changes to volumes of up to 200,000 files. |
+| 4. All or nothing | A change takes a lock before it reads the head, and succeeds only if it has committed. It commits only after a sync that follows its last block. A sync follows each write of the head, before the next and before success. | A kill, a power cut or a failing disk leaves the old state or the new one, and commands that run at once take turns. A refused or damaged stream leaves the file as it was. |
+| 5. Snapshots and work are kept | A change never writes over a committed block, or cuts one off. A name that has another tree is refused. `restore` replaces the working tree only if it's empty, a listed snapshot has it, or you passed `--discard`. `receive` replaces it only if it's what the stream starts from. Only those two, `edit` and `put` replace it. `send` writes to a file only if its check found no volume there. | Looking up and listing snapshots. Recognizing a volume's file. |
+| 6. Work follows the change | The comparison reads nothing of equal trees, and doesn't report a subtree that two compared runs share. No job reads a node that it has. Neither side goes through a range of keys, except for temporary names, a file's first name, and blocks that are dropped. No single operation goes through one. | That it opens only what was reported. Any limit on the total. The nodes and the bytes that are read are counted, for small changes to volumes of up to 200,000 files. Sending and listing are run in little memory on long paths. |
 | 7. Temporary names | One is used only for a step in a circle, in which each is held up by the next. It's none of the names that were reserved, and it has been given up when the plan ends. | That no other step could have run first. Finding the names to reserve. |
 
 Checked on every call, with a proof that the check isn't skipped:
 - `receive` keeps a result only if it has the digest that the sender promised (rule 1).
 - Before any change is committed, the old list of snapshots is compared with the new one. If a name
-  has gone or has another tree, the command crashes and commits nothing (rule 5).
+  has gone or has another tree, the command crashes and commits nothing (rule 5). That the check
+  notices such a name is only tested.
 
 **SHA-256.** A digest is proved to follow one of two definitions of FIPS 180-4: std's, for a block
 that's hashed by itself, or the one in src/fips.stet, for the vector code. std keeps its rounds
