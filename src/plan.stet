@@ -361,6 +361,12 @@ fn Plan.park(edit self, step: StepId) -> Operation {
     and result.takes((old @places).path_to(temporary))
     and not @reserved_names.has(temporary.name)
 
+  claim (old self).steps[step].from is some(slot) and result.gives_up((old @places).path_to(slot))
+  claim @steps.size == old @steps.size
+  claim every at, other in old @steps {
+    @steps[at].to == other.to and (at == Int(step) or @steps[at].from == other.from)
+  }
+
   @parked_count += 1
   source = @steps[step].from?.folder
   slot = Slot { folder: layout.root, name: @temporary_name() }
