@@ -1,12 +1,6 @@
 # Notes
 
 ## Open questions about the spec
-- **How do files get into a simulated volume?** The spec doesn't say. A volume is one ordinary file,
-  filled by `edit` scripts and `put`. Nothing copies a real folder in or out.
-- **Which links?** Both kinds are carried: hard links, and symbolic links, which are never followed.
-- **What is a stream offered to?** The receiving volume's working tree, or a snapshot named by
-  `--onto`. It has to hold the same files as the starting snapshot, with the same identities. So two
-  volumes that were filled separately may look alike and still refuse each other's streams.
 - **Should a name's length be limited?** The spec gives no limit, so there's none. A stream repeats a
   long name in a few bytes, so a hostile one of 300 KB can take 5 GB of memory before it's refused.
   A limit, such as 255 bytes, would stop that, but would refuse names that work today.
@@ -14,9 +8,6 @@
   which creates and removes a file with the highest id, leaves the volume unable to create files,
   even after `restore`. The way out is to send an earlier snapshot to a new volume. The alternative
   is to refuse ids that are far beyond the volume's own, by a limit that you'd have to choose.
-- **Should a stream of everything be accepted by a volume that has files?** Today it starts from an
-  empty tree, so it needs an empty working tree, or `--onto` an empty snapshot. The alternative is to
-  keep it as a snapshot, and leave the working tree alone.
 
 ## Rules that must always hold
 1. Replaying a stream on its starting snapshot gives me the later one's names, links and bytes exactly.
@@ -27,8 +18,13 @@
    unless I ask.
 6. Sending and receiving take work that grows with my change, and not with my volume.
 7. A temporary name is used only when the moves are stuck in a circle, and none is left behind.
+8. `--onto-empty` never changes my working tree or a snapshot that I already have.
 
 ## Other rules
+- Files get into a volume by `edit` and `put`. Nothing copies a real folder in or out.
+- Both kinds of link are carried: hard links, and symbolic links, which are never followed.
+- A stream's start includes its files' identities. So two volumes that were filled separately may
+  look alike and still refuse each other's streams.
 - A path is UTF-8 names joined by slashes, with no slash at either end. A name can't be `.` or `..`,
   or hold a NUL. Files have no owners, modes or times.
 - A path or a snapshot's name that isn't UTF-8 is refused, on the command line as in a script.
@@ -44,7 +40,9 @@
 - `send` replaces whatever file it's told to write, unless that's a volume or it can't be read.
 - A change is refused if the names in one block of the tree would take 4 GB.
 - Operations name whole paths, so each takes time, and room in the stream, for its path's length.
-- A stream without `--from` starts from an empty tree.
+- A stream without `--from` starts from an empty tree. A tree with files refuses it, and the message
+  that says where it starts names `--onto-empty`.
+- `--onto-empty` acts as `--onto` an empty snapshot does. Giving both is a wrong command line.
 - Using a snapshot's name again is refused, unless it's for the same tree. Snapshots are listed by name.
 - `restore` needs `--discard` if the working tree isn't empty and is in no snapshot.
 - A script or a stream is read about 4 MB ahead, so a mistake that comes down a slow pipe is reported
