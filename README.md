@@ -58,10 +58,13 @@ write src/new.c 14 3
 | `restore VOLUME NAME [--discard]` | Makes the working tree match a snapshot |
 | `send VOLUME SNAPSHOT STREAM [--from NAME]` | Writes a stream, and reports its size and the blocks it read |
 | `show STREAM` | Prints a stream as a script |
-| `receive VOLUME STREAM [--onto NAME] [--as NAME]` | Replays a stream on the working tree, or on a snapshot, and keeps the result as a snapshot |
+| `receive VOLUME STREAM [--onto NAME \| --onto-empty] [--as NAME]` | Replays a stream on the working tree, a snapshot or an empty tree, and keeps the result as a snapshot |
 
 A STREAM may be `-`. The exit code is 1 for a refusal or for damage, and 2 for a wrong command line
 or a real file that can't be read or written.
+
+To start again after a mix-up, bring a stream of everything, and receive it with `--onto-empty`. That
+leaves the working tree alone. Then `restore` the new snapshot, and later streams follow as usual.
 
 A script has one operation on each line: `mkdir PATH`, `create PATH [TEXT]`, `symlink PATH [TARGET]`,
 `move FROM TO`, `link EXISTING NEW`, `remove PATH`, `write PATH OFFSET TEXT`,

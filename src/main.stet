@@ -76,8 +76,14 @@ data Send {
 }
 
 data Receive {
-  onto: Name?,  // replay it on this snapshot, and leave the working tree alone
-  name: Name?,  // what to call the new snapshot, in place of the sender's name for it
+  onto: Name?,       // replay it on this snapshot, and leave the working tree alone
+  onto_empty: Bool,  // replay it on an empty tree, and leave the working tree alone
+  name: Name?,       // what to call the new snapshot, in place of the sender's name for it
+} where onto is none or not onto_empty, "--onto and --onto-empty can't both be given"
+
+fn Receive.start(self) -> receiving.Onto {
+  if @onto_empty { return :empty_tree }
+  if @onto is some(name) { :snapshot(name.typed) } else { :working_tree }
 }
 
 // A path in a volume, or a snapshot's name. A plain Text would have std's escapes in it.
@@ -111,6 +117,15 @@ fn run(command: Command) {
     command is :restore(_, _, options) and may_discard == options.discard
   }
 
+  claim before receiving.receive(_, _, onto, _) {
+    command is :receive(_, _, options) and (onto is :empty_tree) == options.onto_empty
+  }
+
+  // Whatever else `--onto-empty` does, it never sets the working tree.
+  claim before volumes.Volume.set_working(_, _) {
+    not (command is :receive(_, _, options) and options.onto_empty)
+  }
+
   match command {
     :init(file) => volumes.create(file.path())
     :change(file, source) => volumes.change(file.path(), (edit volume) => {
@@ -134,7 +149,7 @@ fn run(command: Command) {
     :receive(file, source, options) => {
       var reader = stream.Reader.new(io.reader_or_stdin(source.path()))
       volumes.change(file.path(), (edit volume) => {
-        receiving.receive(edit volume, edit reader, options.onto?.typed, options.name?.typed)
+        receiving.receive(edit volume, edit reader, options.start(), options.name?.typed)
       })
     }
   }

@@ -232,6 +232,63 @@ test "--onto and --as keep local work and local names" with scenarios {
   })
 }
 
+test "--onto-empty starts again, and keeps local work and snapshots" with scenarios {
+  with_tool(() => {
+    prepare_journey()
+    _ = carry("edit home", "create late news")
+    _ = carry("snapshot home wednesday")
+    _ = carry("send home tuesday everything")
+    _ = carry("send home wednesday stick --from tuesday")
+    _ = carry("edit away", "create mine local")
+    local = carry("list away")
+    expect refused_away("receive away stick").contains("starts from tuesday")
+    expect refused_away("receive away everything").contains("--onto-empty")
+    expect refused_away("receive away everything --onto monday")
+      == "carry: the stream starts from an empty tree, but was offered to 6fd4c560085ad932: "
+        + "pass --onto-empty to keep it as a snapshot\n"
+
+    _ = carry("receive away everything --onto-empty")
+    expect carry("list away") == local
+    for name in ["monday", "tuesday"] {
+      expect carry("list away -s {name}") == carry("list home -s {name}")
+    }
+
+    _ = carry("restore away tuesday --discard")
+    _ = carry("receive away stick")
+    expect carry("list away") == carry("list home")
+    expect carry("snapshots away") == carry("snapshots home")
+  })
+}
+
+test "--onto-empty refuses another start, a name that's taken, and --onto" with scenarios {
+  with_tool(() => {
+    prepare_journey()
+    expect refused_away("receive away stick --onto-empty")
+      == "carry: the stream starts from "
+        + "monday (6fd4c560085ad932), but was offered to e3b0c44298fc1c14\n"
+
+    _ = carry("send home tuesday everything")
+    expect refused_away("receive away everything --onto-empty --as monday")
+      == "carry: a different snapshot is already named monday\n"
+
+    both = run_command("receive away stick --onto-empty --onto monday")
+    expect both.exit_code == 2 and both.stderr.contains("can't both be given")
+  })
+}
+
+test "--onto-empty leaves an empty working tree empty, and may be repeated" with scenarios {
+  with_tool(() => {
+    prepare_journey()
+    _ = carry("init new")
+    for options in ["", "", " --as other"] {
+      _ = carry("receive new everything --onto-empty{options}")
+    }
+
+    expect carry("list new") == "" and carry("cat new plan -s monday") == "one\ntwo\n"
+    expect carry("snapshots new") == "6fd4c560085ad932 monday\n6fd4c560085ad932 other\n"
+  })
+}
+
 // Returns a stream with the header of `stick`, sound checksums, and these operations.
 fn forged(operations: [Operation]) -> List<u8> {
   var header = Header { start_name: "monday", start: [0; 32], end_name: "tuesday", end: [0; 32] }
@@ -264,6 +321,7 @@ test "a stream that's damaged, impossible or wrong changes nothing" with scenari
 // The commands that change `away`, and one that reads it.
 table OnAway | arguments: Str {
   receive    | "receive away stick"
+  again      | "receive away everything --onto-empty --as again"
   script     | "edit away script"
   put        | "put away plan script"
   snapshot   | "snapshot away another"
@@ -275,7 +333,7 @@ const away_state: List<Text> = ["list away", "snapshots away", "cat away plan"]
 
 test "a kill, a power cut or a failing disk leaves the old state or the new one" with scenarios {
   set_time_limit(120s)
-  command = each(OnAway.receive, :script, :snapshot)
+  command = each(OnAway.receive, :again, :script, :snapshot)
   with_tool(() => {
     prepare_journey()
     check_all_or_nothing(command.arguments, reads: away_state)

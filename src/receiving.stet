@@ -4,6 +4,7 @@ import ./draft { Refusal }
 import ./reading
 import ./store { Digest, Pointer, short_id }
 import ./stream { Header, Reader }
+import ./tree
 import ./volume { Volume }
 
 must only panic explicitly
@@ -17,7 +18,9 @@ NotReplayed is Shown {
         "the stream was offered to {header.end_label()}, which is where it ends"
       :wrong_start(header, offered) => {
         offered_id = short_id(offered.digest)
-        "the stream starts from {header.start_label()}, but was offered to {offered_id}"
+        is_everything = header.start_name.is_empty() and header.start == tree.empty.digest
+        advice = if is_everything { ": pass --onto-empty to keep it as a snapshot" } else { "" }
+        "the stream starts from {header.start_label()}, but was offered to {offered_id}{advice}"
       }
       :impossible(refusal) => "the stream asks for something impossible: {refusal}"
       :wrong_end(header) => "replaying the stream didn't give {header.end_label()}"
@@ -25,12 +28,17 @@ NotReplayed is Shown {
   }
 }
 
-// The stream is offered to the snapshot `onto`. If that's none, it's offered to the working tree,
-// which then follows it. The new snapshot is called `name`, or else what the sender called it.
-pub fn receive(edit volume: Volume, edit reader: Reader, onto: Str?, name: Str?) {
+// What a stream is offered to.
+pub type Onto = working_tree | snapshot(Text) | empty_tree
+
+// The working tree follows a stream that's offered to it. The new snapshot is called `name`, or
+// else what the sender called it.
+pub fn receive(edit volume: Volume, edit reader: Reader, onto: Onto, name: Str?) {
   // Only a tree with the digest that the sender promised is kept.
   claim before Volume.add_snapshot(_, _, root) { root.digest == (old reader.header).end }
-  claim if succeeds and onto is none { volume.head.working.digest == (old reader.header).end }
+  claim if succeeds and onto is :working_tree {
+    volume.head.working.digest == (old reader.header).end
+  }
 
   // If it succeeds, that tree has been given the name that was asked for.
   claim if succeeds {
@@ -50,24 +58,37 @@ pub fn receive(edit volume: Volume, edit reader: Reader, onto: Str?, name: Str?)
 
   // Work in the working tree is replaced only if it's just what the stream starts from.
   claim volume.head.working == old volume.head.working
-    or (onto is none and (old volume.head.working).digest == (old reader.header).start)
+    or (onto is :working_tree and (old volume.head.working).digest == (old reader.header).start)
 
   // The only range of keys that it goes through is that of the blocks which it drops.
   claim never uses reading.Reader.scan except [Contents.finish]
 
   snapshot_name: Text = name else reader.header.end_name
   volume.check_name(snapshot_name, reader.header.end)
-  start = volume.root(onto)
+  start = match onto {
+    :working_tree => volume.root(none)
+    :snapshot(start_name) => volume.root(start_name)
+    :empty_tree => tree.empty
+  }
+
   if start.digest != reader.header.start { fail NotReplayed.wrong_start(reader.header, start) }
 
   end = replay(edit volume, start, edit reader)
   volume.add_snapshot(snapshot_name, end)
-  if onto is none { volume.set_working(end) }
+  if onto is :working_tree { volume.set_working(end) }
 }
 
 // Whether the tree that `onto` names was found to have this digest.
-spec fn was_offered(onto: Str?, digest: Digest) -> Bool {
-  any Volume.root(_, asked) returned root { asked == onto and root.digest == digest }
+spec fn was_offered(onto: Onto, digest: Digest) -> Bool {
+  match onto {
+    :working_tree => was_found(none, digest)
+    :snapshot(name) => was_found(name, digest)
+    :empty_tree => digest == tree.empty.digest
+  }
+}
+
+spec fn was_found(name: Str?, digest: Digest) -> Bool {
+  any Volume.root(_, asked) returned root { asked == name and root.digest == digest }
 }
 
 // Returns the root of the tree that the stream leads to.
