@@ -111,7 +111,7 @@ where they stop. No rule is proved from one end of a journey to the other.
 | Rule | Proved | Only tested |
 |-|-|-|
 | Damage is noticed | A block of contents, or of a tree, is handed on only if its SHA-256 is its pointer's digest, even from the cache. No other code reads files, except for a volume's head and the input that you name. A new block's digest is the SHA-256 of its bytes. | That the vector code's definition of SHA-256 is std's (see below). That a new block's pointer has the address where it was written. |
-| 1. A replay is exact | A node's keys and values are read from just the bytes that were hashed, and a new node's bytes say just what it was given. So two trees with one digest hold the same keys, numbers and bytes, unless SHA-256 collides. Different names, links and blocks have different keys. The writes for the part of a block that's compared cover every byte that differs there. A `receive` that succeeds has added a snapshot with the name that was asked for. | Choosing the blocks to compare and how much of each, and passing their writes on to the stream. Following a tree from its root to its leaves, and updating one, so that equal files have equal digests. That a sound stream is accepted: a replay is compared with a plain model, on random histories. |
+| 1. A replay is exact | A node's keys and values are read from just the bytes that were hashed, and a new node's bytes say just what it was given. So two trees with one digest hold the same keys, numbers and bytes, unless SHA-256 collides. Different names, links and blocks have different keys. The writes for the part of a block that's compared cover every byte that differs there. A write, a zeroing or a resize keeps its kind, offset, count, size and bytes when it becomes an operation, and gets the path that was worked out for its file. A `receive` that succeeds has added a snapshot with the name that was asked for. | Choosing the blocks to compare and how much of each, working out paths, and passing the operations on to the stream. Following a tree from its root to its leaves, and updating one, so that equal files have equal digests. That a sound stream is accepted: a replay is compared with a plain model, on random histories. |
 | The comparison | Comparing two sorted runs of entries reports every key that differs, with its values, and no other. Cutting a level into jobs leaves out no node or entry of a job's range. | That nodes are in order. Joining the jobs and the levels, which is compared with a plain version. |
 | The order of moves | Every change to a name that the comparison noted gets a step, and the plan doesn't end until each has run. A step runs only if its new name is free, its folder exists, it puts no folder inside itself, and all that leaves a folder that it removes has left. | The plan's record of where each folder is, and the paths that come from it. That a plan ends, and wakes no step in vain. It's tried between all pairs of small trees, and on large tangles. |
 | 2. A move sends no contents | Moving or linking touches no block. A difference in names is never noted as one in contents. Bytes are sent only for a file with a block that was noted, and each write begins with a byte that changed. The plan sends none. | Those steps together, on random histories. |

@@ -268,6 +268,13 @@ fn emit_edits<E>(take edits: List<(Id, Edit)>, places: Places, emit: fn(Operatio
 }
 
 fn Edit.operation(take self, path: Str) -> Operation {
+  // The operation is the edit, whole and unchanged, under this path.
+  claim match self {
+    :write(offset, bytes) => result == :write(path, offset, bytes)
+    :zero(offset, count) => result == :zero(path, offset, count)
+    :resize(size) => result == :resize(path, size)
+  }
+
   match take self {
     :write(offset, bytes) => :write(path, offset, bytes)
     :zero(offset, count) => :zero(path, offset, count)

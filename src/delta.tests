@@ -145,6 +145,7 @@ test "links and changed ranges" {
   expect sent("create a text; write a 9000 more", "resize a 2") == "resize a 2"
   expect sent("create a text", "zero a 1 2; resize a 99999999999")
     == "zero a 1 2; resize a 99999999999"
+  expect sent("", "create f; write f 5000 y") == "create f; write f 5000 y"
   expect sent("create a text", "symlink s a") == "symlink s; write s 0 a"
 }
 
