@@ -1,0 +1,81 @@
+// Journeys between volumes that have met hostile streams.
+import io
+import system { FakeDisk }
+import ./editing
+import ./layout { Id }
+import ./listing { Entry }
+import ./model { entries_in }
+import ./operation { Operation }
+import ./sending
+import ./stream { Writer }
+import ./volume as volumes
+
+with Fs, Disk, FileInfo, FileControl = FakeDisk.new()
+
+fn run_script(file: Path, script: Str) {
+  Fs.files["script"] = script.bytes
+  volumes.change(file, (edit volume) => editing.run_script(edit volume, io.reader("script"), false))
+}
+
+fn put(file: Path, path: Str) {
+  Fs.files["real"] = "text".bytes
+  volumes.change(file, (edit volume) => editing.put(edit volume, path, io.reader("real")))
+}
+
+fn take_snapshot(file: Path, name: Str) {
+  volumes.change(file, (edit volume) => volume.add_snapshot(name, volume.head.working))
+}
+
+fn receive_stick(file: Path) {
+  var reader = Reader.new(io.reader("stick"))
+  volumes.change(file, (edit volume) => receive(edit volume, edit reader, :working_tree, none))
+}
+
+fn working_entries(file: Path) -> List<Entry> {
+  var volume = volumes.open(file)
+  entries_in(edit volume.forest, volume.head.working)
+}
+
+// Calls the sender's working tree `end`, and expects the receiver's to follow it there.
+fn expect_carried(sender: Path, receiver: Path, start: Str?, end: Str) {
+  take_snapshot(sender, end)
+  var volume = volumes.open(sender)
+  _ = sending.send(edit volume, start, end, "stick")
+  receive_stick(receiver)
+  expect working_entries(receiver) == working_entries(sender)
+}
+
+fn write_stick(header: Header, operations: [Operation]) {
+  var writer = Writer.new(header), out = List<u8>()
+  for operation in operations { writer.put(operation, bytes => out.extend(bytes)) }
+  writer.finish(bytes => out.extend(bytes))
+  Fs.files["stick"] = out
+}
+
+// Writes a stream of these operations that the volume's working tree will accept.
+fn forge_stick(file: Path, end_name: Str, operations: [Operation]) {
+  io.save("scratch", io.read(file))
+  volumes.change("scratch", (edit volume) => {
+    var draft = volume.draft(volume.head.working)
+    draft.apply(edit volume.forest, operations)
+    end = volume.keep(draft).digest
+    start = volume.head.working.digest
+    write_stick(Header { start_name: "start", start, end_name, end }, operations)
+  })
+}
+
+test "a stream that creates and removes one of the last ids doesn't stop new files" {
+  volumes.create("home")
+  volumes.create("away")
+  forge_stick("home", "bad", [
+    :create("f", Id { number: (1 << 56) - each(0, 1, 2, 3001) }),
+    :remove("f"),
+  ])
+  receive_stick("home")
+
+  many = List.filled_by(1001, at => "create {at}\n").join("")
+  run_script("home", "symlink s g\ncreate g\nmkdir d\n{many}")
+  put("home", "d/p")
+  expect Set.of(working_entries("home").map(entry => entry.id.serial())).size == 1005
+  expect_carried("home", "away", none, "after")
+}
