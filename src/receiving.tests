@@ -1,5 +1,6 @@
 // Journeys between volumes that have met hostile streams.
 import io
+import random { Rng }
 import system { FakeDisk }
 import ./editing
 import ./layout { Id }
@@ -78,4 +79,56 @@ test "a stream that creates and removes one of the last ids doesn't stop new fil
   put("home", "d/p")
   expect Set.of(working_entries("home").map(entry => entry.id.serial())).size == 1005
   expect_carried("home", "away", none, "after")
+}
+
+// Creates a run of ids that's at either end of the range, at a power of two, anywhere, or beside
+// one that's in use. Some are removed again.
+fn hostile_run(edit rng: Rng, entries: [Entry], prefix: Str) -> List<Operation> {
+  used = entries.map(entry => entry.id.number)
+  starts: [Int] = [
+    1,
+    1 << 56,
+    1 << 56,
+    1 << rng.below(56),
+    rng.below(1 << 56),
+    rng.choice(used) else 1,
+  ]
+  first = starts[rng.below(starts.size)] - rng.below(20)
+  var operations = List<Operation>()
+  for number in max(first, 1)..=min(first + rng.below(20), 1 << 56) {
+    if used.has(number) { continue }
+    operations.push(:create("{prefix}-{number}", Id { number }))
+    if rng.below(3) == 0 { operations.push(:remove("{prefix}-{number}")) }
+  }
+
+  operations
+}
+
+// Expects the volume to take one of each kind, each with a number of its own, and to keep the rest.
+fn expect_takes_new_files(file: Path, folder: Str) {
+  before = working_entries(file)
+  run_script(file, "mkdir {folder}\nsymlink {folder}/s f\ncreate {folder}/f text")
+  put(file, "{folder}/p")
+  after = working_entries(file)
+  added = after.filter(entry => not before.has(entry))
+  expect added.size == 4 and after.size == before.size + 4
+  for entry in added {
+    expect after.count(other => other.id.serial() == entry.id.serial()) == 1
+  }
+}
+
+test "whatever ids two volumes receive, they take new files and carry them both ways" (seed: u64) {
+  set_time_limit(120s)
+  var rng = random.new(seed)
+  volumes.create("home")
+  volumes.create("away")
+  for day in 0..3 {
+    forge_stick("home", "bad{day}", hostile_run(edit rng, working_entries("home"), "bad{day}"))
+    receive_stick("home")
+    receive_stick("away")
+    expect_takes_new_files("home", "mine{day}")
+    expect_carried("home", "away", "bad{day}", "there{day}")
+    expect_takes_new_files("away", "theirs{day}")
+    expect_carried("away", "home", "there{day}", "back{day}")
+  }
 }
