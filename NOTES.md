@@ -4,10 +4,6 @@
 - **Should a name's length be limited?** The spec gives no limit, so there's none. A stream repeats a
   long name in a few bytes, so a hostile one of 300 KB can take 5 GB of memory before it's refused.
   A limit, such as 255 bytes, would stop that, but would refuse names that work today.
-- **May a stream use up a volume's ids?** Today any id is accepted. A hostile stream of 127 bytes,
-  which creates and removes a file with the highest id, leaves the volume unable to create files,
-  even after `restore`. The way out is to send an earlier snapshot to a new volume. The alternative
-  is to refuse ids that are far beyond the volume's own, by a limit that you'd have to choose.
 
 ## Rules that must always hold
 1. Replaying a stream on its starting snapshot gives me the later one's names, links and bytes exactly.
@@ -19,12 +15,15 @@
 6. Sending and receiving take work that grows with my change, and not with my volume.
 7. A temporary name is used only when the moves are stuck in a circle, and none is left behind.
 8. `--onto-empty` never changes my working tree or a snapshot that I already have.
+9. No stream can leave my volume unable to take new files.
 
 ## Other rules
 - Files get into a volume by `edit` and `put`. Nothing copies a real folder in or out.
 - Both kinds of link are carried: hard links, and symbolic links, which are never followed.
 - A stream's start includes its files' identities. So two volumes that were filled separately may
   look alike and still refuse each other's streams.
+- A new file's number is one more than the highest that the volume has seen. If a stream has left
+  none above that, it's a 16-digit number that nothing in the working tree has.
 - A path is UTF-8 names joined by slashes, with no slash at either end. A name can't be `.` or `..`,
   or hold a NUL. Files have no owners, modes or times.
 - A path or a snapshot's name that isn't UTF-8 is refused, on the command line as in a script.

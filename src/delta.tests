@@ -3,7 +3,9 @@ import random { Rng }
 import system { FakeDisk }
 import tasks
 import ./draft { Draft }
+import ./head { Head }
 import ./model { Model, seen_in }
+import ./numbering { Numbering }
 import ./plain_delta
 import ./script
 import ./store { Damaged, Store }
@@ -105,9 +107,11 @@ fn is_about_names(operation: Operation) -> Bool {
 }
 
 fn run_lines(edit forest: Forest, base: Pointer, first_serial: Size, lines: Str) -> Pointer {
-  var draft = Draft.new(base, first_serial)
+  var draft = Draft.new(base)
+  var numbering = Numbering.new(Head { working: base, next_serial: first_serial })
   for line in lines.split(';') {
-    draft.apply(edit forest, script.parse_line(line, kind => draft.new_id(kind)))
+    parsed = script.parse_line(line, kind => numbering.new_id(edit forest, kind))
+    draft.apply(edit forest, parsed)
   }
 
   draft.finish(edit forest)

@@ -35,12 +35,6 @@ Refusal is Shown {
   fn text(self) -> Text { "{quote(@path)}: {@reason.message}" }
 }
 
-pub data OutOfIds {}
-
-OutOfIds is Shown {
-  fn text(self) -> Text { "the volume has no ids left for new files" }
-}
-
 // An object's Record in the draft's base, and in the draft.
 data Object { stored: Record, now: Record }
 
@@ -74,9 +68,6 @@ fn is_below(position: Size?, count: Int) -> Bool {
 pub fn Draft.new(base: Pointer, next_serial: Size = 1) -> Draft {
   Draft { base, next_serial, entries: Entries.new(), contents: Contents.new(base) }
 }
-
-// Returns the id for the next object to be created.
-pub fn Draft.new_id(self, kind: Kind) -> Id { Id.of(@next_serial, kind) else fail OutOfIds {} }
 
 // Returns the root of the changed tree.
 pub fn Draft.finish(take self, edit forest: Forest) -> Pointer {

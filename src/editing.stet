@@ -1,8 +1,9 @@
 // The commands that change a volume's working tree.
 import io
-import ./draft { Draft, OutOfIds, Refusal }
+import ./draft { Draft, Refusal }
 import ./jobs
 import ./layout { Id }
+import ./numbering { Numbering }
 import ./operation { Operation, batch_bytes, batch_operations }
 import ./script { Mistake }
 import ./tree { Forest }
@@ -30,7 +31,8 @@ const sample_size = 1 << 15
 
 // If the script `is_typed`, each line is run at once, so that a mistake is reported at once.
 pub fn run_script(edit volume: Volume, take input: io.Reader, is_typed: Bool) {
-  var draft = volume.draft(volume.head.working), lines_done = 0, is_last = false
+  var draft = volume.draft(volume.head.working), numbering = Numbering.new(volume.head)
+  var lines_done = 0, is_last = false
   while not is_last {
     wanted = input.buffered().size
       + if is_typed { 1 } else { max(batch_bytes, input.buffered().size) }
@@ -47,7 +49,9 @@ pub fn run_script(edit volume: Volume, take input: io.Reader, is_typed: Bool) {
     if lines_done == 0 { rest = rest.strip_prefix(byte_order_mark) else rest }
     while not rest.is_empty() {
       lines = next_batch(rest)
-      lines_done += run(edit draft, edit volume.forest, parse_all(lines), lines_done)
+      var parsed = parse_all(lines)
+      give_ids(edit parsed.operations, edit numbering, edit volume.forest)
+      lines_done += run(edit draft, edit volume.forest, parsed, lines_done)
       rest = rest[lines.size..]
     }
 
@@ -115,17 +119,15 @@ fn parse(bytes: [u8]) -> Parsed {
 }
 
 // Returns the number of lines.
-fn run(edit draft: Draft, edit forest: Forest, take parsed: Parsed, lines_done: Int) -> Int {
-  numbered = give_serials(edit parsed.operations, draft.next_serial)
+fn run(edit draft: Draft, edit forest: Forest, parsed: Parsed, lines_done: Int) -> Int {
   applied_before = draft.applied
-  for batch in parsed.operations[..numbered].chunks(batch_operations) {
+  for batch in parsed.operations.chunks(batch_operations) {
     draft.apply(edit forest, batch) catch Refusal(refusal) {
       line_number = lines_done + parsed.line_numbers[draft.applied - applied_before]
       fail BadLine { line_number, problem: "{refusal}" }
     }
   }
 
-  if numbered < parsed.operations.size { fail OutOfIds {} }
   if parsed.problem is some(problem) {
     fail BadLine { line_number: lines_done + parsed.line_count, problem }
   }
@@ -133,17 +135,10 @@ fn run(edit draft: Draft, edit forest: Forest, take parsed: Parsed, lines_done: 
   parsed.line_count
 }
 
-// Numbers what the operations create. Returns how many of them come before the ids run out.
-fn give_serials(edit operations: [Operation], first: Size) -> Size {
-  var serial = first
-  for at in 0..operations.size {
-    if edit operations[at] is :create(_, id) {
-      id = Id.of(serial, id.kind()) else return at
-      serial += 1
-    }
+fn give_ids(edit operations: [Operation], edit numbering: Numbering, edit forest: Forest) {
+  for edit operation in operations {
+    if edit operation is :create(_, id) { id = numbering.new_id(edit forest, id.kind()) }
   }
-
-  operations.size
 }
 
 // Gives a file new contents. One that exists keeps its identity and its other names, so only the
@@ -151,7 +146,9 @@ fn give_serials(edit operations: [Operation], first: Size) -> Size {
 pub fn put(edit volume: Volume, path: Str, take input: io.Reader) {
   var draft = volume.draft(volume.head.working)
   _ = draft.find_file(edit volume.forest, path) catch Refusal { reason: :missing, .. } {
-    draft.apply(edit volume.forest, [:create(path, draft.new_id(:file))])
+    var numbering = Numbering.new(volume.head)
+    id = numbering.new_id(edit volume.forest, :file)
+    draft.apply(edit volume.forest, [:create(path, id)])
   }
 
   // A batch ends at the end of a block, so that no block is stored twice.
