@@ -318,6 +318,43 @@ test "a stream that's damaged, impossible or wrong changes nothing" with scenari
   })
 }
 
+test "a name has at most 255 bytes, and one that long is carried" with scenarios {
+  with_tool(() => {
+    (longest, too_long) = ("a".repeat(255), "é".repeat(128))
+    _ = carry("init away")
+    _ = carry("edit away", "create {longest} x\ncreate f\nwrite f 5000 y\n")
+    write_file("long", "remove f\ncreate {too_long}\n")
+    expect refused_away("edit away long")
+      == "carry: line 2: {too_long}: a name can't be longer than 255 bytes\n"
+
+    for start in ["create", "mkdir", "symlink", "move f", "link f"] {
+      write_file("long", "mkdir d\n{start} d/{longest}a")
+      expect refused_away("edit away long").contains("255")
+    }
+
+    expect refused_away("put away {longest}a script").contains("255")
+    _ = carry("snapshot away one")
+    _ = carry("send away one stick")
+    _ = carry("edit away", "move {longest} mine\n")
+    _ = carry("receive away stick --onto-empty --as two")
+    expect carry("list away") == "#2 file 5001 f\n#1 file 1 mine\n"
+  })
+}
+
+test "whole paths, links' targets and snapshots' names may be longer" with scenarios {
+  with_tool(() => {
+    name = "a".repeat(255)
+    path = "{name}/{name}"
+    _ = carry("init home")
+    _ = carry("init away")
+    _ = carry("edit home", "mkdir {name}\nsymlink {path} {name}{name}")
+    _ = carry("snapshot home {name}{name}")
+    _ = carry("send home {name}{name} stick")
+    _ = carry("receive away stick")
+    expect carry("cat away {path} -s {name}{name}") == name + name
+  })
+}
+
 // The commands that change `away`, and one that reads it.
 table OnAway | arguments: Str {
   receive    | "receive away stick"

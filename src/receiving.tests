@@ -2,6 +2,7 @@
 import io
 import random { Rng }
 import system { FakeDisk }
+import tasks
 import ./editing
 import ./layout { Id }
 import ./listing { Entry }
@@ -46,9 +47,9 @@ fn expect_carried(sender: Path, receiver: Path, start: Str?, end: Str) {
   expect working_entries(receiver) == working_entries(sender)
 }
 
-fn write_stick(header: Header, operations: [Operation]) {
+fn write_stick(header: Header, count: Int, operation_at: fn(Int) -> Operation) {
   var writer = Writer.new(header), out = List<u8>()
-  for operation in operations { writer.put(operation, bytes => out.extend(bytes)) }
+  for at in 0..count { writer.put(operation_at(at), bytes => out.extend(bytes)) }
   writer.finish(bytes => out.extend(bytes))
   Fs.files["stick"] = out
 }
@@ -61,7 +62,8 @@ fn forge_stick(file: Path, end_name: Str, operations: [Operation]) {
     draft.apply(edit volume.forest, operations)
     end = volume.keep(draft).digest
     start = volume.head.working.digest
-    write_stick(Header { start_name: "start", start, end_name, end }, operations)
+    header = Header { start_name: "start", start, end_name, end }
+    write_stick(header, operations.size, at => operations[at])
   })
 }
 
@@ -131,4 +133,23 @@ test "whatever ids two volumes receive, they take new files and carry them both 
     expect_takes_new_files("away", "theirs{day}")
     expect_carried("away", "home", "there{day}", "back{day}")
   }
+}
+
+test "a small stream of many long names is refused in little memory" {
+  volumes.create("home")
+  run_script("home", each("", "create f"))
+  volume = volumes.open("home")
+  start = volume.head.working.digest
+  prefix = "n".repeat(150_000)
+  header = Header { start_name: "start", start, end_name: "bad", end: [0; 32] }
+  write_stick(header, 1000, at => :create("{prefix}{at}", Id { number: 3 * at + 7 }))
+  expect Fs.files["stick"].size < 170_000
+
+  before = io.read("home")
+  message = tasks.isolated(limits: tasks.Limits { memory: 50 << 20 }, () => {
+    receive_stick("home") catch e { return "{e}" }
+    "accepted"
+  })
+
+  expect message.contains("255 bytes") and io.read("home") == before
 }
