@@ -132,6 +132,10 @@ pub fn Draft.apply(edit self, edit forest: Forest, operations: [Operation]) {
   // No operation goes through a range of the base's keys, which a later one could ask for again.
   claim never uses Reader.scan
 
+  claim if succeeds {
+    every operation in operations { not operation.gives_long_name() }
+  }
+
   trails = @look_ahead(edit forest, operations)
   var patches = Patches.new()
   for at, operation in operations {

@@ -20,7 +20,9 @@ pub fn Model.kind_at(self, path: Str) -> Kind? { @objects[try @names.get(path)].
 
 fn Model.can_add(self, path: Str) -> Bool {
   (folder, name) = path.cut_last('/')
-  not @names.has(path) and (name is none or @kind_at(folder) == :folder)
+  (name else path).size <= 255
+    and not @names.has(path)
+    and (name is none or @kind_at(folder) == :folder)
 }
 
 // Returns false, and changes nothing, if the operation isn't possible.
@@ -133,6 +135,11 @@ fn Model.random_path(self, edit rng: Rng) -> Text {
 }
 
 fn Model.random_place(self, edit rng: Rng) -> Text {
-  name = ["a", "ab", "b", ".carry-1"][rng.below(4)]
+  name: Text = if rng.below(16) == 0 {
+    "é".repeat(127) + ["a", "é"][rng.below(2)]  // This is the longest name, or a byte more.
+  } else {
+    ["a", "ab", "b", ".carry-1"][rng.below(4)]
+  }
+
   if rng.below(4) == 0 { name } else { "{@random_path(edit rng)}/{name}" }
 }

@@ -29,6 +29,13 @@ pub spec fn Operation.gives_up(self, path: Str) -> Bool {
   self is :move(name, _) | :remove(name) and name == path
 }
 
+// Whether it gives something a name of more than 255 bytes. The folders above may have any names.
+pub spec fn Operation.gives_long_name(self) -> Bool {
+  self is :create(path, _) | :move(_, path) | :link(_, path)
+    and path.size > 255
+    and every at in path.size - 256..path.size { path[at] != '/' }
+}
+
 // Returns how many bytes of paths and contents it holds.
 pub fn Operation.size(self) -> Int {
   match self {
