@@ -1,9 +1,7 @@
 # Notes
 
 ## Open questions about the spec
-- **Should a name's length be limited?** The spec gives no limit, so there's none. A stream repeats a
-  long name in a few bytes, so a hostile one of 300 KB can take 5 GB of memory before it's refused.
-  A limit, such as 255 bytes, would stop that, but would refuse names that work today.
+None.
 
 ## Rules that must always hold
 1. Replaying a stream on its starting snapshot gives me the later one's names, links and bytes exactly.
@@ -26,6 +24,10 @@
   none above that, it's a 16-digit number that nothing in the working tree has.
 - A path is UTF-8 names joined by slashes, with no slash at either end. A name can't be `.` or `..`,
   or hold a NUL. Files have no owners, modes or times.
+- A creation, `move`, `link` or `put` that would give a name of more than 255 bytes is refused, in a
+  script as in a stream. Whole paths, symbolic links' targets and snapshots' names have no limit.
+- A longer name in an older volume still works in any path, so a folder that has one takes new files.
+  But a `move` to another folder has to shorten it.
 - A path or a snapshot's name that isn't UTF-8 is refused, on the command line as in a script.
 - `move`, `link` and the creations never replace a name, and `remove` takes only an empty folder.
 - A file can have 2^56 bytes, and its zeros take no space. A folder's size is its number of entries.

@@ -6,6 +6,7 @@ import ./draft { Draft }
 import ./head { Head }
 import ./model { Model, seen_in }
 import ./numbering { Numbering }
+import ./old_trees { with_long_names }
 import ./plain_delta
 import ./script
 import ./store { Damaged, Store }
@@ -242,7 +243,8 @@ fn scattered(count: Int) -> Text { (`\x00`.repeat(15) + "x").repeat(count) }
 
 test "a long path isn't held once for each change to its file" {
   var forest = plain_forest()
-  root = run_lines(edit forest, tree.empty, 1, "create {"n".repeat(4000)} \"{scattered(10_000)}\"")
+  short = run_lines(edit forest, tree.empty, 1, "create n \"{scattered(10_000)}\"")
+  root = with_long_names(edit forest, short, "n", "n".repeat(4000))
   expect in_little_memory(forest, (edit opened) => count_operations(edit opened, tree.empty, root))
     == 10_001
 }
@@ -255,11 +257,10 @@ test "memory doesn't grow with the length of a path times what's under it" {
     lines.add("; create d/{at} \"{scattered(2048 / file_count)}\"")
   }
 
-  for _ in 0..depth {
-    lines.add("; mkdir t; move d t/{"n".repeat(8192 / depth)}; move t d")
-  }
+  for _ in 0..depth { lines.add("; mkdir t; move d t/n; move t d") }
 
-  root = run_lines(edit forest, tree.empty, 1, lines)
+  short = run_lines(edit forest, tree.empty, 1, lines)
+  root = with_long_names(edit forest, short, "n", "n".repeat(8192 / depth))
   names = 1 + depth + file_count
   expect in_little_memory(forest, (edit opened) => count_names(edit opened, root)) == names
   expect in_little_memory(forest, (edit opened) => count_operations(edit opened, root, tree.empty))

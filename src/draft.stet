@@ -17,8 +17,11 @@ import ./words { quote }
 
 must only panic explicitly
 
+const max_name_bytes = 255
+
 pub table Reason | message: Str {
   bad_path       | "a name in a path can't be empty, . or .., or hold a NUL"
+  long_name      | "a name can't be longer than 255 bytes"
   missing        | "there's no such file or folder"
   exists         | "that name is taken"
   not_folder     | "part of that path isn't a folder"
@@ -164,6 +167,7 @@ fn Draft.apply_one(
     identical(@contents, old @contents) and identical(patches, old patches)
   }
 
+  check_new_name(operation)
   match operation {
     :create(path, id) => {
       slot = @free_slot(edit forest, path, hints.0)
@@ -208,6 +212,19 @@ fn Draft.apply_one(
     :resize(path, size) =>
       @resize(edit forest, edit patches, @find_file(edit forest, path, hints.0), size)
   }
+}
+
+// Only the name that an operation gives is limited, since an older volume may have longer ones.
+pub fn check_new_name(operation: Operation) {
+  claim if operation.gives_long_name() {
+    fails Refusal { reason: :long_name, .. }
+  } else {
+    succeeds
+  }
+
+  :create(path, _) | :move(_, path) | :link(_, path) = operation else return
+  name_start = (path.find_last('/') else -1) + 1
+  if path.size - name_start > max_name_bytes { fail Refusal { path, reason: :long_name } }
 }
 
 // Grows a file to hold `count` bytes at `offset`.
