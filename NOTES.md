@@ -14,6 +14,7 @@ None.
 7. A temporary name is used only when the moves are stuck in a circle, and none is left behind.
 8. `--onto-empty` never changes my working tree or a snapshot that I already have.
 9. No stream can leave my volume unable to take new files.
+10. Any stream that `send` finishes writing is accepted on its starting snapshot.
 
 ## Other rules
 - Files get into a volume by `edit` and `put`. Nothing copies a real folder in or out.
@@ -27,7 +28,8 @@ None.
 - A creation, `move`, `link` or `put` that would give a name of more than 255 bytes is refused, in a
   script as in a stream. Whole paths, symbolic links' targets and snapshots' names have no limit.
 - A longer name in an older volume still works in any path, so a folder that has one takes new files.
-  But a `move` to another folder has to shorten it.
+  But a `move` to another folder has to shorten it, and `send` refuses a stream that would give it.
+  It then leaves a file as it was, though a pipe may have had part of the stream.
 - A path or a snapshot's name that isn't UTF-8 is refused, on the command line as in a script.
 - `move`, `link` and the creations never replace a name, and `remove` takes only an empty folder.
 - A file can have 2^56 bytes, and its zeros take no space. A folder's size is its number of entries.

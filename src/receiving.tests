@@ -1,4 +1,4 @@
-// Journeys between volumes that have met hostile streams.
+// Journeys between volumes that have met hostile streams, or have names from before the limit.
 import io
 import random { Rng }
 import system { FakeDisk }
@@ -6,7 +6,8 @@ import tasks
 import ./editing
 import ./layout { Id }
 import ./listing { Entry }
-import ./model { entries_in }
+import ./model { Model, entries_in, seen_in }
+import ./old_trees { with_long_names }
 import ./operation { Operation }
 import ./sending
 import ./stream { Writer }
@@ -38,11 +39,15 @@ fn working_entries(file: Path) -> List<Entry> {
   entries_in(edit volume.forest, volume.head.working)
 }
 
+fn send_stick(file: Path, start: Str?, end: Str) {
+  var volume = volumes.open(file)
+  _ = sending.send(edit volume, start, end, "stick")
+}
+
 // Calls the sender's working tree `end`, and expects the receiver's to follow it there.
 fn expect_carried(sender: Path, receiver: Path, start: Str?, end: Str) {
   take_snapshot(sender, end)
-  var volume = volumes.open(sender)
-  _ = sending.send(edit volume, start, end, "stick")
+  send_stick(sender, start, end)
   receive_stick(receiver)
   expect working_entries(receiver) == working_entries(sender)
 }
@@ -152,4 +157,98 @@ test "a small stream of many long names is refused in little memory" {
   })
 
   expect message.contains("255 bytes") and io.read("home") == before
+}
+
+const long = "n".repeat(256)
+
+fn apply(file: Path, operations: [Operation]) {
+  volumes.change(file, (edit volume) => {
+    var draft = volume.draft(volume.head.working)
+    draft.apply(edit volume.forest, operations)
+    root = volume.keep(draft)
+    volume.set_working(root)
+  })
+}
+
+// Makes each of home's names that's "a" too long, in the snapshot `old`, and copies it to `away`.
+fn make_volumes_old() {
+  volumes.change("home", (edit volume) => {
+    root = with_long_names(edit volume.forest, volume.head.working, "a", long)
+    volume.set_working(root)
+    volume.add_snapshot("old", root)
+  })
+
+  io.save("away", io.read("home"))
+}
+
+test "an older volume's long names can be used, shortened and removed, also by a stream" {
+  volumes.create("home")
+  run_script("home", "mkdir a\ncreate a/a old\nmkdir d\ncreate d/a")
+  make_volumes_old()
+  put("home", "{long}/{long}")
+  run_script("home", "create {long}/new\nlink {long}/{long} linked\nmove d e\nwrite e/{long} 9 x")
+  expect_carried("home", "away", "old", "used")
+
+  before = io.read("stick")
+  expect send_stick("home", none, "used") fails Refusal { reason: :long_name, .. }
+  expect io.read("stick") == before
+  expect apply("home", [
+    :create("f", Id { number: 99 }),
+    :move("e/{long}", "f/{long}"),
+  ]) fails Refusal { reason: :long_name, .. }
+
+  run_script("home", "remove e/{long}\nmove {long}/{long} {long}/file\nmove {long} folder")
+  expect_carried("home", "away", "used", "short")
+  expect working_entries("away").map(entry => entry.path).join(" ")
+    == "e folder folder/file folder/new linked"
+  volumes.create("new")
+  expect_carried("home", "new", none, "short")
+}
+
+// Returns what has each long name, and the folder that it's in.
+fn long_names(entries: [Entry]) -> Set<(Id, Id?)> {
+  Set.of(entries.filter(entry => entry.path.ends_with(long)).map(entry => {
+    (entry.id, entries.first_where(folder => "{folder.path}/{long}" == entry.path)?.id)
+  }))
+}
+
+test "send refuses a stream that has to give a long name, and any other is accepted" (seed: u64) {
+  set_time_limit(120s)
+  var rng = random.new(seed), model = Model {}
+  volumes.create("home")
+  apply("home", random_edits(edit model, edit rng, 1, 60))
+  make_volumes_old()
+  model.names = Map.of_pairs(model.names.map((path, object) => {
+    (path.split('/').map(name => if name == "a" { long[..] } else { name }).join("/"), object)
+  }))
+
+  old_entries = working_entries("home")
+  apply("home", random_edits(edit model, edit rng, 100, 30))
+  expect_carried("home", "away", "old", "new")
+  var away = volumes.open("away")
+  expect seen_in(edit away.forest, away.head.working) == model.seen()
+
+  if long_names(working_entries("home")) == long_names(old_entries) {
+    send_stick("home", "new", "old")
+    receive_stick("away")
+    expect working_entries("away") == old_entries
+  } else {
+    expect send_stick("home", "new", "old") fails Refusal { reason: :long_name, .. }
+  }
+}
+
+// Tries this many operations on the model, and returns those that were possible.
+fn random_edits(
+  edit model: Model,
+  edit rng: Rng,
+  first_serial: Size,
+  count: Size,
+) -> List<Operation> {
+  var edits = List<Operation>()
+  for serial in first_serial..first_serial + count {
+    operation = model.random_operation(edit rng, serial)
+    if model.apply(operation) { edits.push(operation) }
+  }
+
+  edits
 }

@@ -1,6 +1,7 @@
 // Writes the stream that leads from one snapshot to another.
 import io
 import ./delta
+import ./draft
 import ./listing
 import ./reading { Reader }
 import ./stream { Header, Writer }
@@ -32,6 +33,10 @@ pub fn send(edit volume: Volume, start_name: Str?, end_name: Str, out: Path?) ->
   // that's first in the next node.
   claim never uses Reader.scan except [listing.top_names, Reader.first_keys]
 
+  // It writes no name that the other side would refuse, and finishes no stream that needed one.
+  claim before Writer.put(_, operation, _) { not operation.gives_long_name() }
+  claim before Writer.finish(_, _) { draft.check_new_name never failed }
+
   start = if start_name is none { tree.empty } else { volume.root(start_name) }
   end = volume.root(end_name)
   var writer = Writer.new(Header {
@@ -44,6 +49,7 @@ pub fn send(edit volume: Volume, start_name: Str?, end_name: Str, out: Path?) ->
   var report = Report {}
   io.save_or_print(out, add => {
     summary = delta.each_operation(edit volume.forest, start, end, operation => {
+      draft.check_new_name(operation)
       report.operations += 1
       if operation is :write(_, _, bytes) { report.content_bytes += bytes.size }
       writer.put(operation, add)
