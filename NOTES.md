@@ -1,7 +1,10 @@
 # Notes
 
 ## Open questions about the spec
-None.
+- **May the format change, to close the last gap in rule 9?** Keys alone decide where a tree's blocks
+  end, and a block holds at most 4 GB. So a stream of some 15 million files, with ids and names chosen
+  for it, could fill one. A new file that falls in that block would then be refused, until you removed
+  some or restored a snapshot. Splitting such blocks needs a new format, so that's left as it is.
 
 ## Rules that must always hold
 1. Replaying a stream on its starting snapshot gives me the later one's names, links and bytes exactly.

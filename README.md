@@ -69,13 +69,14 @@ leaves the working tree alone. Then `restore` the new snapshot, and later stream
 A script has one operation on each line: `mkdir PATH`, `create PATH [TEXT]`, `symlink PATH [TARGET]`,
 `move FROM TO`, `link EXISTING NEW`, `remove PATH`, `write PATH OFFSET TEXT`,
 `zero PATH OFFSET COUNT` or `resize PATH SIZE`. A word in double quotes may hold spaces, `\n`, `\t`,
-`\"`, `\\` and `\xNN`, and `#` starts a comment.
+`\"`, `\\` and `\xNN`, and `#` starts a comment. Each name in a path has at most 255 bytes.
 
 ## How it works
 
 - A snapshot is a copy-on-write tree (src/tree.stet), keyed by files' ids and not their paths
   (src/layout.stet). Its shape depends only on its keys, so the same snapshot has the same SHA-256
   digest on every machine. A stream names the digests of its start and its end.
+- src/numbering.stet gives new files their ids, even after a stream has used the highest.
 - src/compare.stet goes down two trees a level at a time, and opens only blocks that one of them lacks.
 - src/plan.stet orders the moves. When those that are left wait for each other in a circle, it parks
   one under a temporary name.
@@ -120,6 +121,9 @@ where they stop. No rule is proved from one end of a journey to the other.
 | 5. Snapshots and work are kept | A change never writes over a committed block, or cuts one off. A name that has another tree is refused. `restore` replaces the working tree only if it's empty, a listed snapshot has it, or you passed `--discard`. `receive` replaces it only if it's what the stream starts from. Only those two, `edit` and `put` replace it. `send` writes to a file only if its check found no volume there. | Looking up and listing snapshots. Recognizing a volume's file. |
 | 6. Work follows the change | The comparison reads nothing of equal trees, and doesn't report a subtree that two compared runs share. No job reads a node that it has. Neither side goes through a range of keys, except for temporary names, a file's first name, and blocks that are dropped. No single operation goes through one. | That it opens only what was reported. Any limit on the total. The nodes and the bytes that are read are counted, for small changes to volumes of up to 200,000 files. Sending and listing are run in little memory on long paths. |
 | 7. Temporary names | One is used only for a step in a circle, in which each is held up by the next. It's none of the names that were reserved, and it has been given up when the plan ends. | That no other step could have run first. Finding the names to reserve. |
+| 8. `--onto-empty` keeps what I have | A command with that option offers the stream to an empty tree, and never sets the working tree. Snapshots are kept as in rule 5. | Reading the option from the command line. |
+| 9. New files can be created | Choosing an id returns an error only if the volume can't be read. It counts on from the volume's last number while it can, and then gives only a number that its lookup found unused. It gives no number twice in one change. | That lookup, and that the search finds a number. That the volume's last number is its highest. Creating files and carrying them both ways, after streams with ids from all over the range. NOTES.md has one gap. |
+| 10. What's sent is accepted, and names have 255 bytes | No batch of operations succeeds if one gives a longer name, and the check of names passes every other. `send` writes no such operation, and finishes no stream once that check has failed. | That the rest of a stream is accepted, and that `send` refuses only what has to give a long name, on random histories of older volumes. |
 
 Checked on every call, with a proof that the check isn't skipped:
 - `receive` keeps a result only if it has the digest that the sender promised (rule 1).
@@ -141,8 +145,9 @@ lists. It's only tested that no stream reaches one. They say that:
 - a node's numbers were checked when it was read, and a tree's levels are sound;
 - no snapshot is lost, and no file has 2^56 bytes or changes.
 
-Nothing limits the memory or the time that a stream can ask for. The code that sends, lists and
-reads scripts is only tested not to crash.
+No limit is proved on the memory or the time that a stream can ask for. It's tested that one with
+many long names is refused in little memory. The code that sends, lists and reads scripts is only
+tested not to crash.
 
 Also only tested:
 - The fast code agrees with plain versions of the tree's format and the reading of quoted words.
