@@ -122,7 +122,7 @@ where they stop. No rule is proved from one end of a journey to the other.
 | 6. Work follows the change | The comparison reads nothing of equal trees, and doesn't report a subtree that two compared runs share. No job reads a node that it has. Neither side goes through a range of keys, except for temporary names, a file's first name, and blocks that are dropped. No single operation goes through one. | That it opens only what was reported. Any limit on the total. The nodes and the bytes that are read are counted, for small changes to volumes of up to 200,000 files. Sending and listing are run in little memory on long paths. |
 | 7. Temporary names | One is used only for a step in a circle, in which each is held up by the next. It's none of the names that were reserved, and it has been given up when the plan ends. | That no other step could have run first. Finding the names to reserve. |
 | 8. `--onto-empty` keeps what I have | A command with that option offers the stream to an empty tree, and never sets the working tree. Snapshots are kept as in rule 5. | Reading the option from the command line. |
-| 9. New files can be created | Choosing an id returns an error only if the volume can't be read. It counts on from the volume's last number while it can, and then gives only a number that its lookup found unused. It gives no number twice in one change. | That lookup, and that the search finds a number. That the volume's last number is its highest. Creating files and carrying them both ways, after streams with ids from all over the range. NOTES.md has one gap. |
+| 9. New files can be created | Choosing an id returns an error only if the volume can't be read. It counts on from the volume's last number while it can, and then gives only a number that its lookup found unused. One numbering gives no number twice. | That lookup, that the search finds a number, and that a change keeps to one numbering. That the volume's last number is its highest. Creating files and carrying them both ways, after streams with ids from all over the range. NOTES.md has one gap. |
 | 10. What's sent is accepted, and names have 255 bytes | No batch of operations succeeds if one gives a longer name, and the check of names passes every other. `send` writes no such operation, and finishes no stream once that check has failed. | That the rest of a stream is accepted, and that `send` refuses only what has to give a long name, on random histories of older volumes. |
 
 Checked on every call, with a proof that the check isn't skipped:
