@@ -1,10 +1,11 @@
 # Notes
 
 ## Open questions about the spec
-- **May the format change, to close the last gap in rule 9?** Keys alone decide where a tree's blocks
-  end, and a block holds at most 4 GB. So a stream of some 15 million files, with ids and names chosen
-  for it, could fill one. A new file that falls in that block would then be refused, until you removed
-  some or restored a snapshot. Splitting such blocks needs a new format, so that's left as it is.
+- **Should a renamed folder come before `list`'s order?** If you rename `p` to `q`, and also make a
+  folder `a` that's just like `p/sub`, then `a` is listed first and takes `p/sub`'s number. `p` still
+  travels as one move, but `sub` takes another. No more contents are sent either way.
+- **Is a file that gains a hard link one of the paths that `export` may read?** It is for now, since
+  the new name has to be linked to it. So if you've edited that file, the export is refused.
 
 ## Rules that must always hold
 1. Replaying a stream on its starting snapshot gives me the later one's names, links and bytes exactly.
@@ -16,11 +17,15 @@
 6. Sending and receiving take work that grows with my change, and not with my volume.
 7. A temporary name is used only when the moves are stuck in a circle, and none is left behind.
 8. `--onto-empty` never changes my working tree or a snapshot that I already have.
-9. No stream can leave my volume unable to take new files.
+9. No stream can leave my volume unable to take new files, short of the limit on a block below.
 10. Any stream that `send` finishes writing is accepted on its starting snapshot.
+11. After import, snapshot, send, receive and export, my two folders have the same names, links and
+    bytes, apart from what only the second ever had.
+12. A file that I only moved or renamed in my real folder sends none of its contents.
+13. `export` never loses bytes of mine that neither tree has, and never changes anything outside
+    FOLDER, or the volume.
 
 ## Other rules
-- Files get into a volume by `edit` and `put`. Nothing copies a real folder in or out.
 - Both kinds of link are carried: hard links, and symbolic links, which are never followed.
 - A stream's start includes its files' identities. So two volumes that were filled separately may
   look alike and still refuse each other's streams.
@@ -44,13 +49,38 @@
   there. Each breaks a real circle, but the stream doesn't always use the fewest possible.
 - A stream that's received twice is refused the second time, unless it changes nothing.
 - `send` replaces whatever file it's told to write, unless that's a volume or it can't be read.
-- A change is refused if the names in one block of the tree would take 4 GB.
+- A change is refused if the names in one block of the tree would take 4 GB. Keys alone decide where
+  blocks end, so a stream of some 15 million files, with ids and names chosen for it, could fill one.
+  New files that fall in that block are then refused, until you remove some or restore a snapshot.
 - Operations name whole paths, so each takes time, and room in the stream, for its path's length.
 - A stream without `--from` starts from an empty tree. A tree with files refuses it, and the message
   that says where it starts names `--onto-empty`.
 - `--onto-empty` acts as `--onto` an empty snapshot does. Giving both is a wrong command line.
 - Using a snapshot's name again is refused, unless it's for the same tree. Snapshots are listed by name.
-- `restore` needs `--discard` if the working tree isn't empty and is in no snapshot.
+- `restore` needs `--discard` if the working tree isn't empty and is in no snapshot. So does an
+  `import` that would change it.
+- To `import`, a file with several names is one item, which any of its names can match. Names are
+  tried in `list`'s order. The top folder is never moved, and a folder's contents include its items'
+  kinds but not their hard links.
+- `import` knows the volume's own file by any name, so it refuses a hard link to it too.
+- A file that changes while `import` or `export` is using it stops the command, with exit code 2.
+- To `export`, two trees differ at a path if its kind or bytes do, if its file gains a name, or if
+  it's no longer linked to another name that keeps the same bytes. Numbers don't count.
+- A real path is as a tree has it if its kind and bytes are. If only its hard links are wrong,
+  `export` mends those. A hard link of your own to a file that's rewritten keeps the old bytes.
+- `export` treats a moved folder as one that's removed and one that's new, so it's refused if the old
+  one holds something of yours. A moved file is written again, and keeps its mode.
+- `export` creates the missing folders above FOLDER, and above a path that it has to write. It's
+  refused if a file of yours is in place of such a folder, or if a symbolic link of yours is above
+  any path that differs.
+- A real disk can't hold a name of more than 255 bytes, or a symbolic link whose target is empty, has
+  a NUL or has more than 4,095 bytes. Whether it takes a file's size or its links is found by trying,
+  under temporary names.
+- `export` writes all that's new beside the old, as `.carry-DIGEST-N`, before it replaces anything.
+  So it needs room for both. After a kill, only the same command removes those names.
+- Every aligned 4,096 bytes of zeros that `export` writes is a hole. Holes in a real file are read as
+  zeros, which takes time for their length.
+- Exports to one folder wait for each other, and an import of it waits for them.
 - A script or a stream is read about 4 MB ahead, so a mistake that comes down a slow pipe is reported
   only once that much has come, or the pipe has ended. A line typed at a terminal is run at once.
 - Snapshots can't be deleted, and a volume's file never shrinks.
