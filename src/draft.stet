@@ -17,7 +17,7 @@ import ./words { quote }
 
 must only panic explicitly
 
-const max_name_bytes = 255
+pub const max_name_bytes = 255
 
 pub table Reason | message: Str {
   bad_path       | "a name in a path can't be empty, . or .., or hold a NUL"
