@@ -30,6 +30,47 @@ pub fn Outline.path(self, position: Size) -> Text {
   names.reversed().join("/")
 }
 
+// A path that either of two outlines has. `was` and `now` are its positions in those, and `above`
+// is the position of its folder's Pair.
+pub data Pair { above: Size, was: Size?, now: Size? }
+
+// Returns a Pair for each path, in `list`'s order, beginning with the top folder's.
+pub fn pair_up(before: Outline, after: Outline) -> List<Pair> {
+  var pairs: List<Pair> = [Pair { above: top, was: top, now: top }]
+  var old_pairs: List<Size> = [top], new_pairs: List<Size> = [top]
+  while old_pairs.size < before.items.size or new_pairs.size < after.items.size {
+    (was, now) = (next_in(before, old_pairs), next_in(after, new_pairs))
+    (is_old, is_new) = (now is none or comes_first(was, now), was is none or comes_first(now, was))
+    pair = Pair {
+      above: (if is_old { was } else { now })?.0 else panic("one of them has an item left"),
+      was: if is_old { old_pairs.size } else { none },
+      now: if is_new { new_pairs.size } else { none },
+    }
+
+    if is_old { old_pairs.push(pairs.size) }
+    if is_new { new_pairs.push(pairs.size) }
+    pairs.push(pair)
+  }
+
+  pairs
+}
+
+// Returns the next item's folder, as a Pair's position, and its name. `paired` has the position of
+// each earlier item's Pair.
+fn next_in(outline: Outline, paired: [Size]) -> (Size, Str)? {
+  from outline
+
+  item = try outline.items.get(paired.size)
+  (paired[item.above], item.name[..])
+}
+
+// Both folders are on the way to the latest Pair, so the later one is deeper and is finished first.
+fn comes_first(first: (Size, Str)?, second: (Size, Str)?) -> Bool {
+  first is some((folder, name))
+    and second is some((other_folder, other_name))
+    and (-folder, name) <= (-other_folder, other_name)
+}
+
 // What a tree says about one object. `inside` has what a folder's entries name.
 data Object { id: Id, fingerprint: Fingerprint, names: List<Slot>, inside: List<Id> }
 

@@ -38,3 +38,21 @@ test "part of an outline has the objects asked for, and what's above and below t
   outline = of_objects(edit forest, root, asked.map(each => each.id) + [lacking])
   expect outline.names() == expected.map(each => (each.path, each.id.number))
 }
+
+test "two outlines' paths are paired, in `list`'s order" (seed: u64) {
+  var rng = random.new(seed), forest = tall_forest(2)
+  first = Version {}.after_random_edits(edit forest, edit rng, 100)
+  second = first.after_random_edits(edit forest, edit rng, 40)
+  (before, after) = (of_tree(edit forest, first.root), of_tree(edit forest, second.root))
+
+  var paths = Set.of(first.model.names.keys() + second.model.names.keys() + [""]).keys()
+  paths.sort_by(path => path.split('/').list())
+  pairs = pair_up(before, after)
+  expect pairs.size == paths.size
+  for at in 1..pairs.size {
+    (pair, path) = (pairs[at], paths[at])
+    expect pair.was.map(was => before.path(was)) == first.model.names.get(path).map(_ => path)
+    expect pair.now.map(now => after.path(now)) == second.model.names.get(path).map(_ => path)
+    expect paths[pair.above] == path[..path.find_last('/') else 0]
+  }
+}

@@ -1,0 +1,23 @@
+import random
+import system { FakeDisk }
+import ./histories { Version }
+import ./plain_matching
+import ./tree_samples { tall_forest }
+
+with Fs, Disk, FileInfo, FileControl = FakeDisk.new()
+
+test "the matches are those of a plain version" (seed: u64) {
+  var rng = random.new(seed), forest = tall_forest(2)
+  first = Version {}.after_random_edits(edit forest, edit rng, 120)
+  second = first.after_random_edits(edit forest, edit rng, rng.below(60))
+  (before, after) =
+    (outline.of_tree(edit forest, first.root), outline.of_tree(edit forest, second.root))
+
+  origins = between(before, after).origins
+  expected = plain_matching.origins(first.model, second.model)
+  expect origins[after.items[top].object] == top
+  for now in 1..after.items.size {
+    expect origins.get(after.items[now].object).map(was => first.model.names[before.path(was)])
+      == expected.get(second.model.names[after.path(now)])
+  }
+}
