@@ -3,8 +3,10 @@ import cli
 import io
 import system
 import ./editing
+import ./importing
 import ./listing
 import ./node
+import ./real_files
 import ./receiving
 import ./script
 import ./sending
@@ -21,6 +23,7 @@ claim never uses Disk.read_at except [
   store.Store.read_unchecked,
   volumes.head_pages,
   io.Reader.fill,  // This reads a script, a stream or a file that's put.
+  real_files.read_piece,
 ]
 
 // A volume's file is changed only by appending to it, cutting that off again, or writing its head.
@@ -28,6 +31,7 @@ claim never uses files except [
   files.read,
   io.open_to_write,
   io.File.lock,
+  io.Folder.lock,
   io.File.sync,
   store.EarlySync.run,
   store.Store.write,
@@ -41,24 +45,28 @@ claim never uses io.save_or_print except [send]
 claim never uses store.Store.new except [volumes.load]
 claim never uses volumes.Volume.commit except [volumes.change]
 
-// The working tree is replaced only by editing it, or by the two functions that claim when they do.
+// The working tree is replaced only by editing it, or by the three functions that claim when they
+// do.
 claim never uses volumes.Volume.set_working except [
   editing.run_script,
   editing.put,
+  importing.import_folder,
   receiving.receive,
   volumes.Volume.restore,
 ]
 
 // Keeps simulated volumes in step by carrying only the changes between their snapshots.
 type Command =
-  | init(volume: cli.File)  // create an empty volume
-  | change(volume: cli.File, script: cli.FileOrDash?)  // run a script of file operations
+  | init(volume: cli.File)                                    // create an empty volume
+  | change(volume: cli.File, script: cli.FileOrDash?)         // run a script of file operations
   | put(volume: cli.File, path: Name, file: cli.FileOrDash?)  // copy a real file's bytes in
+  // make the working tree match a real folder
+  | import_folder(volume: cli.File, folder: cli.File, Discard)
   | list(volume: cli.File, View)  // list every name, with its id, kind and size
   | cat(volume: cli.File, path: Name, View)  // print a file, or a symbolic link's target
   | snapshot(volume: cli.File, name: Name)  // freeze the working tree
   | snapshots(volume: cli.File)  // list the snapshots and their digests
-  | restore(volume: cli.File, name: Name, Restore)  // make the working tree match a snapshot
+  | restore(volume: cli.File, name: Name, Discard)  // make the working tree match a snapshot
   | send(volume: cli.File, snapshot: Name, stream: cli.FileOrDash, Send)  // write a stream
   | show(stream: cli.FileOrDash)  // print a stream's operations
   | receive(volume: cli.File, stream: cli.FileOrDash, Receive)  // replay a stream
@@ -67,7 +75,7 @@ data View {
   snapshot: Name?,  // look at this snapshot, and not the working tree
 }
 
-data Restore {
+data Discard {
   discard: Bool,  // go ahead even if the working tree is in no snapshot
 }
 
@@ -99,7 +107,7 @@ Name is FromText {
   fn read(text: Str) -> Name? { Name { typed: try system.raw_name_bytes(text).into_text() } }
 }
 
-Command is cli.Cli { change as "edit" }
+Command is cli.Cli { change as "edit", import_folder as "import" }
 Send is cli.Cli { from as "--from NAME" }
 Receive is cli.Cli { onto as "--onto NAME", name as "--as NAME" }
 View is cli.Cli { snapshot as "-s --snapshot NAME" }
@@ -134,6 +142,11 @@ fn run(command: Command) {
     })
     :put(file, path, source) => volumes.change(file.path(), (edit volume) => {
       editing.put(edit volume, path.typed, io.reader_or_stdin(source?.path()))
+    })
+    :import_folder(file, place, options) => volumes.change(file.path(), (edit volume) => {
+      folder = io.Folder.open_to_read(place.path())
+      _lock = folder.lock(shared: true)
+      importing.import_folder(edit volume, folder, options.discard)
     })
     :list(file, view) => print_names(file.path(), view)
     :cat(file, path, view) => print_contents(file.path(), path.typed, view)

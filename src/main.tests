@@ -9,7 +9,7 @@ fn with_tool(scene: fn()) {
   scenarios.run(
     main,
     autostart: false,
-    files: [("script", "move docs papers\nwrite plan 0 ONE")],
+    files: [("script", "move docs papers\nwrite plan 0 ONE"), ("work/plan", "one\nthree\n")],
     scene,
   )
 }
@@ -355,6 +355,73 @@ test "whole paths, links' targets and snapshots' names may be longer" with scena
   })
 }
 
+// The real folders `one` and `two`, of which the second is the first after a day's work.
+fn write_real_folders() {
+  for (path, text) in [
+    ("one/doc/x", "x-ray\n"),
+    ("one/doc/y", "yoke\n"),
+    ("one/notes", "hello\n"),
+    ("one/src/a.c", "alpha\n"),
+    ("one/src/b.c", "beta\n"),
+    ("two/manual/x", "x-ray\n"),
+    ("two/manual/y", "yoke\n"),
+    ("two/new", "n\n"),
+    ("two/notes", "hello!\n"),
+    ("two/src/a.c", "beta\n"),
+    ("two/src/b.c", "alpha\n"),
+  ] {
+    write_file(path, text)
+  }
+}
+
+// Creates the volume `v`, whose snapshot `mon` has `one` and whose working tree has `two`.
+fn import_real_folders() {
+  write_real_folders()
+  for arguments in ["init v", "import v one", "snapshot v mon", "import v two"] {
+    expect run_command(arguments) == CommandResult {}
+  }
+}
+
+test "an import works out what was moved, edited and added" with scenarios {
+  with_tool(() => {
+    import_real_folders()
+    expect carry("list v") == """
+      #1 folder 2 manual
+      #2 file 6 manual/x
+      #3 file 5 manual/y
+      #8 file 2 new
+      #4 file 7 notes
+      #5 folder 2 src
+      #7 file 5 src/a.c
+      #6 file 6 src/b.c
+
+      """
+  })
+}
+
+test "an import needs --discard only to change work that's in no snapshot" with scenarios {
+  with_tool(() => {
+    write_real_folders()
+    _ = carry("init away")
+    _ = carry("import away two")
+    _ = carry("import away two")
+    expect refused_away("import away one")
+      == "carry: the working tree is in no snapshot: take one, or pass --discard\n"
+
+    _ = carry("import away one --discard")
+    expect carry("cat away notes") == "hello\n"
+  })
+}
+
+test "an import refuses the volume's own file, and reports a missing folder" with scenarios {
+  with_tool(() => {
+    _ = carry("init away")
+    expect refused_away("import away .") == "carry: away: it's the volume's own file\n"
+    expect run_command("import away one") == refusal(`"one": no such file or folder`, 2)
+    expect run_command("import away script").exit_code == 2
+  })
+}
+
 // The commands that change `away`, and one that reads it.
 table OnAway | arguments: Str {
   receive    | "receive away stick"
@@ -363,6 +430,7 @@ table OnAway | arguments: Str {
   put        | "put away plan script"
   snapshot   | "snapshot away another"
   restore    | "restore away monday"
+  folder     | "import away work --discard"
   list       | "list away"
 }
 
@@ -370,7 +438,7 @@ const away_state: List<Text> = ["list away", "snapshots away", "cat away plan"]
 
 test "a kill, a power cut or a failing disk leaves the old state or the new one" with scenarios {
   set_time_limit(120s)
-  command = each(OnAway.receive, :again, :script, :snapshot)
+  command = each(OnAway.receive, :again, :script, :snapshot, :folder)
   with_tool(() => {
     prepare_journey()
     check_all_or_nothing(command.arguments, reads: away_state)

@@ -238,8 +238,18 @@ pub fn Volume.restore(edit self, name: Str, may_discard: Bool) {
   claim if fails Refusal.unsaved_work { not (may_discard or is_listed(work)) }
 
   root = @root(name)
+  @check_discard(may_discard)
+  @set_working(root)
+}
+
+// Fails if replacing the working tree would drop work that's in no snapshot, unless that's wanted.
+pub fn Volume.check_discard(edit self, may_discard: Bool) {
+  spec work = old @head.working.digest
+  claim @head == old @head
+  claim if succeeds { may_discard or work == tree.empty.digest or is_listed(work) }
+  claim if fails Refusal.unsaved_work { not (may_discard or is_listed(work)) }
+
   working = @head.working.digest
   is_saved = working == tree.empty.digest or @snapshots().any(each => each.root.digest == working)
   if not (is_saved or may_discard) { fail Refusal.unsaved_work }
-  @set_working(root)
 }
