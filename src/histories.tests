@@ -1,6 +1,7 @@
 // Random versions of a tree that a real disk could hold, in which many files are alike.
 import random { Rng }
 import ./draft { Draft }
+import ./layout { Id }
 import ./model { Model }
 import ./operation { Operation }
 import ./store { Pointer }
@@ -35,4 +36,47 @@ pub fn Version.after_random_edits(
   var draft = Draft.new(@root)
   draft.apply(edit forest, edits)
   Version { root: draft.finish(edit forest), model, next_serial: @next_serial + count }
+}
+
+// Returns a version with the same paths and bytes, in which some files are copies of what they
+// were. So they have other ids, and are parted from their other names.
+pub fn Version.after_copying(self, edit forest: Forest, edit rng: Rng) -> Version {
+  var model = copy @model, edits = List<Operation>(), next_serial = @next_serial
+  for seen in @model.seen() {
+    if seen.kind == :folder or rng.below(4) > 0 { continue }
+    id = Id.of(next_serial, seen.kind) else panic("tests use small serial numbers")
+    edits.extend([:remove(seen.path), :create(seen.path, id), :write(seen.path, 0, seen.bytes)])
+    next_serial += 1
+  }
+
+  for operation in edits { expect model.apply(operation) }
+  var draft = Draft.new(@root)
+  draft.apply(edit forest, edits)
+  Version { root: draft.finish(edit forest), model, next_serial }
+}
+
+// Returns two versions, of which either may have been made from the other.
+pub fn random_pair(edit forest: Forest, edit rng: Rng, size: Size) -> (Version, Version) {
+  first = Version {}.after_random_edits(edit forest, edit rng, size)
+  var second = first.after_random_edits(edit forest, edit rng, rng.below(size / 2))
+  if rng.below(2) == 0 { second = second.after_copying(edit forest, edit rng) }
+  if rng.below(2) == 0 { (first, second) } else { (second, first) }
+}
+
+// Returns the paths at which two models differ, as NOTES.md words that, in `list`'s order.
+pub fn differing_paths(before: Model, after: Model) -> List<Text> {
+  (old_names, new_names) = (before.seen(), after.seen())
+  steady = new_names.filter(now => {
+    old_names.any(was => (was.path, was.kind, was.bytes) == (now.path, now.kind, now.bytes))
+  })
+
+  same = steady.filter(now => old_names.any(was => {
+    was.path == now.path
+      and now.links == was.links.filter(link => steady.any(other => other.path == link))
+  }))
+
+  Set.of(before.names.keys() + after.names.keys())
+    .keys()
+    .filter(path => not same.any(each => each.path == path))
+    .sorted_by(path => path.split('/').list())
 }
