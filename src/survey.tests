@@ -1,0 +1,107 @@
+import file_details
+import system { FakeDisk }
+import ./draft { Draft }
+import ./layout { Id }
+import ./model { Model }
+import ./real_folders { make_symlink, write_folder }
+import ./script
+import ./store { Pointer }
+import ./tree { Forest }
+import ./tree_samples { tall_forest }
+
+with Fs, Disk, FileInfo, FileControl = FakeDisk.new()
+
+const start = """
+  mkdir a
+  create a/edited old
+  create a-z old
+  mkdir gone
+  create gone/b text
+  create gone/y text
+  mkdir kept
+  create kept/removed text
+  create same text
+  """
+
+const change = """
+  write a/edited 0 new
+  write a-z 0 new
+  remove gone/b
+  remove gone/y
+  remove gone
+  remove kept/removed
+  create new text
+  """
+
+// Gives "work" the files of `start`, lets `meddle` change them, and surveys them for `change`.
+fn refusal_after(meddle: fn(Folder) fails io.Error) -> Text? {
+  var forest = tall_forest()
+  var model = Model {}
+  var roots: List<Pointer> = [tree.empty]
+  var serial: Size = 0
+  for lines in [start, change] {
+    var draft = Draft.new(roots[roots.size - 1])
+    for line in lines.lines() {
+      serial += 1
+      operations = script.parse_line(line, kind => Id.of(serial, kind) else panic("it's small"))
+      draft.apply(edit forest, operations)
+      for operation in operations { expect model.apply(operation) }
+    }
+
+    if roots.size == 1 { write_folder("work", model) }
+    roots.push(draft.finish(edit forest))
+  }
+
+  folder = Folder.open_to_edit("work")
+  meddle(folder)
+  _ = survey(folder, sites.between(edit forest, roots[1], roots[2])) catch OwnWork(work) {
+    return work.path().utf8_lossy()
+  }
+
+  none
+}
+
+test "a path may be missing, or as either tree has it, and other paths don't matter" {
+  expect refusal_after(folder => {
+    folder.save("a/edited", "new")
+    folder.remove_tree(each("gone", "gone/b", "a", "kept"))
+    folder.save("same", "mine")
+    folder.save("mine", "mine")
+    file_details.chmod("work/same", 0)
+  }) is none
+}
+
+test "anything else at a path that differs is the user's own work" {
+  (path, kind) = (each("a/edited", "gone/b", "new"), each(0..5))
+  expect refusal_after(folder => {
+    folder.remove(path)
+    match kind {
+      0 => folder.save(path, "")
+      1 => folder.save(path, if path == "a/edited" { "own" } else { "mine" })
+      2 => folder.make_folders(path)
+      3 => make_symlink(folder, path, if path == "a/edited" { "new" } else { "text" })
+      else => {
+        file_details.make_pipe("work/pipe", 0o600)
+        folder.rename("pipe", path, durable: false)
+      }
+    }
+  }) == path
+}
+
+test "the first path in `list`'s order is the one that's named" {
+  in_order = ["a/edited", "a-z", "gone/a", "gone/b", "gone/c", "gone/y", "gone/z", "new"]
+  first = each(0..8)
+  expect refusal_after(folder => for path in in_order[first..] { folder.save(path, "mine") })
+    == in_order[first]
+}
+
+test "a link in place of a folder is never gone through, and nor is a file that's in the way" {
+  (way, is_link) = (each("a", "kept"), each(true, false))
+  refusal = refusal_after(folder => {
+    folder.rename(way, "aside")
+    if is_link { make_symlink(folder, way, "aside") } else { folder.save(way, "mine") }
+  })
+
+  // With a file there, what was to be removed from the folder is just missing.
+  expect refusal == if way == "a" { "a/edited" } else if is_link { "kept/removed" } else { none }
+}
