@@ -1,0 +1,61 @@
+// Decides what an export has to make at each site, given what's there already.
+import io { Stat }
+import ./layout { Id }
+import ./sites { Held, Site }
+import ./survey { Found }
+
+// These have sites' positions. A new file gets the mode of the real one that's at `mode_from`.
+pub type Making = folder | contents(mode_from: Size?) | link(to: Size)
+
+// Returns none for a site that needs nothing new.
+pub fn makings(sites: [Site], found: [Found?]) -> List<Making?> {
+  (kept, modes) = (files_to_keep(sites, found), modes_to_keep(sites, found))
+  var first_names = Map<Id, Size>()
+  List.filled_by(sites.size, position => {
+    if not sites[position].is_wanted { return none }
+
+    (now, stat) = (try sites[position].now, found[position]?.stat)
+    if now.id.kind() == :folder {
+      return if stat?.kind == :folder { none } else { :folder }
+    }
+
+    if kept.get(now.id) is some((source, file)) {
+      return if stat is some(own) and own.is_same_file(file) { none } else { :link(source) }
+    }
+
+    first = first_names.get_or_insert(now.id, position)
+    if first == position { :contents(modes.get(now)) } else { :link(first) }
+  })
+}
+
+// Returns a real file for each of the later tree's that has one with the right bytes at one of its
+// names. No real file stands for two. One that had the same id in the earlier tree comes first.
+fn files_to_keep(sites: [Site], found: [Found?]) -> Map<Id, (Size, Stat)> {
+  var kept = Map<Id, (Size, Stat)>(), used = Set<(Int, Int)>()
+  for needs_same_id in [true, false] {
+    for position, site in sites {
+      (some(now), some(Found { stat, fingerprint })) = (site.now, found[position]) else continue
+      if fingerprint == now.fingerprint
+          and (site.was == now or not needs_same_id)
+          and not kept.has(now.id)
+          and used.add((stat.device, stat.inode)) {
+        kept[now.id] = (position, stat)
+      }
+    }
+  }
+
+  kept
+}
+
+// A file takes its mode from one that it replaces, or else from where it was before it moved.
+fn modes_to_keep(sites: [Site], found: [Found?]) -> Map<Held, Size> {
+  var modes = Map<Held, Size>()
+  for is_replaced in [true, false] {
+    for position, site in sites {
+      held = (if is_replaced { site.now } else { site.was }) else continue
+      if found[position]?.stat.kind == :file { _ = modes.get_or_insert(held, position) }
+    }
+  }
+
+  modes
+}

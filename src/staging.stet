@@ -1,0 +1,224 @@
+// Makes all that's new in an export under temporary names, before anything is replaced.
+//
+// Each goes beside the path that it's for, and a new folder is filled there, under its temporary
+// name. The names depend only on the two trees, so the same export finds those that a kill left.
+import codec
+import file_details
+import io { Folder }
+import sha256
+import system
+import unix { FileControl, Process }
+import ./draft
+import ./jobs
+import ./layout { Id, block_size }
+import ./listing
+import ./making { Making }
+import ./node { Item }
+import ./outline { top }
+import ./reading { Reader }
+import ./real_files { spelled }
+import ./sites { Held, Site, path_of }
+import ./store { Pointer }
+import ./survey { Found }
+import ./tree { Forest }
+import ./words { quote }
+
+const max_target_bytes = 4095
+const files_per_job = 256
+
+pub table Obstacle | message: Str {
+  long_name        | "a name of more than 255 bytes"
+  empty_target     | "a symbolic link with an empty target"
+  long_target      | "a symbolic link with a target of more than 4,095 bytes"
+  nul_in_target    | "a symbolic link with a NUL in its target"
+  large_file       | "a file this large"
+  name_or_link     | "this name or this link"
+}
+
+pub data CantHold { path: Text, obstacle: Obstacle }
+
+CantHold is Shown {
+  fn text(self) -> Text {
+    "{quote(@path)}: the real disk can't hold {@obstacle.message}"
+  }
+}
+
+// Refuses what no real disk holds.
+pub fn check_holdable(edit forest: Forest, root: Pointer, sites: [Site]) {
+  for position, site in sites {
+    if site.is_wanted and obstacle_at(edit forest, root, site) is some(obstacle) {
+      fail CantHold { path: path_of(sites, position), obstacle }
+    }
+  }
+}
+
+fn obstacle_at(edit forest: Forest, root: Pointer, site: Site) -> Obstacle? {
+  if site.name.size > draft.max_name_bytes { return :long_name }
+
+  Held { id, fingerprint } = try site.now
+  if id.kind() != :symlink { return none }
+  if fingerprint.size == 0 { return :empty_target }
+  if fingerprint.size > max_target_bytes { return :long_target }
+
+  var has_nul = false
+  listing.read(edit forest, root, id, bytes => has_nul = has_nul or bytes.has(0))
+  if has_nul { :nul_in_target } else { none }
+}
+
+// `root` is the later tree, and each temporary name is `prefix` and a site's position.
+pub type Stage {
+  pub readonly folder: read Folder,
+  pub readonly sites: [Site],
+  pub readonly found: [Found?],
+  pub readonly makings: List<Making?>,
+  root: Pointer,
+  prefix: Text,
+}
+
+pub fn Stage.new(
+  folder: Folder,
+  sites: [Site],
+  found: [Found?],
+  before: Pointer,
+  after: Pointer,
+) -> Stage {
+  // Neither tree can have a name that's made from its own digest.
+  digest = sha256.sha256(concat([before.digest, after.digest]))
+  prefix = ".carry-{codec.hex(digest[..16])}-"
+  Stage { folder, sites, found, makings: making.makings(sites, found), root: after, prefix }
+}
+
+pub fn Stage.positions(self, is_chosen: fn(Size) -> Bool) -> List<Size> {
+  var chosen = List<Size>()
+  for position in 0..@sites.size {
+    if is_chosen(position) { chosen.push(position) }
+  }
+
+  chosen
+}
+
+// Whether something is made for the site under a temporary name of its own.
+pub fn Stage.has_temporary(self, position: Size) -> Bool {
+  @makings[position] is not none and @makings[@sites[position].above] is none
+}
+
+// These three return paths as the Folder spells them.
+pub fn Stage.real_path(self, position: Size) -> Text { spelled(path_of(@sites, position)) }
+
+pub fn Stage.temporary_path(self, position: Size) -> Text {
+  above = @sites[position].above
+  if above == top { "{@prefix}{position}" } else { "{@real_path(above)}/{@prefix}{position}" }
+}
+
+// Returns where the later tree's item is, once it has been staged.
+pub fn Stage.staged_path(self, position: Size) -> Text {
+  if @makings[position] is none { return @real_path(position) }
+  if @has_temporary(position) { return @temporary_path(position) }
+
+  var outermost = position
+  while not @has_temporary(outermost) { outermost = @sites[outermost].above }
+  "{@temporary_path(outermost)}/{spelled(path_of(@sites, position, outermost))}"
+}
+
+// Removes every temporary name that this export could have made, in this run or an earlier one.
+pub fn Stage.clear(self) {
+  for position, site in @sites {
+    if position == top or not site.is_wanted or @makings[site.above] is not none { continue }
+    path = @temporary_path(position)
+    if @folder.exists(path) { @folder.remove_tree(path, durable: false) }
+  }
+}
+
+pub fn Stage.fill(self, edit forest: Forest) {
+  for position in @positions(at => @makings[at] is some(:folder)) {
+    // Given a whole path, `make_folders` would make sure of each folder above it in turn.
+    @attempt(position, () => @folder.with_parent(@staged_path(position), (parent, name) => {
+      parent.make_folders(name, durable: false)
+    }))
+  }
+
+  with_contents = @positions(at => @makings[at] is some(:contents(_)))
+  _ = forest.run_each(jobs.cut(with_contents, files_per_job), (edit reader, run) => {
+    for position in run { @make_contents(edit reader, position) }
+  })
+
+  for position, each in @makings {
+    some(:link(source)) = each else continue
+    @attempt(position, () => {
+      file_details.make_hard_link_in(@folder, @staged_path(source), @staged_path(position))
+    })
+  }
+}
+
+fn Stage.make_contents(self, edit reader: Reader, position: Size) {
+  (some(Held { id, fingerprint }), some(:contents(mode_from))) =
+    (@sites[position].now, @makings[position]) else panic("it has contents")
+  path = @staged_path(position)
+  if id.kind() == :symlink {
+    var target = List<u8>()
+    each_run(edit reader, @root, id, (_, bytes) => target.extend(bytes))
+    return @attempt(position, () => make_symlink(@folder, path, target))
+  }
+
+  replaced = mode_from.map(other => @real_path(other))
+  file = @attempt(position, () => @folder.create_new(path, replaced))
+
+  // What's never written is a hole.
+  @attempt(position, () => file.resize(fingerprint.size))
+  each_run(edit reader, @root, id, (offset, bytes) => {
+    @attempt(position, () => file.write_at(offset, bytes))
+  })
+
+  file.close() catch e { @fail_at(position, e) }
+}
+
+// The link may lead anywhere, as the user's own did. Nothing here ever follows one.
+fn make_symlink(folder: Folder, path: Str, target: [u8]) {
+  folder.with_parent(path, (parent, name) => {
+    answer = FileControl.any_link_in(target, parent.handle, system.raw_name_bytes(name))
+    if answer is :failed(reason) { fail reason }
+  })
+}
+
+// Calls `visit` with runs of a file's blocks, and their offsets. The rest of the file is zeros.
+fn each_run<E>(edit reader: Reader, root: Pointer, id: Id, visit: fn(Size, [u8]) fails E) {
+  var blocks = List<Item>()
+  reader.scan(edit blocks, root, layout.block_key(id, 0), layout.prefix(id, 0xff), Int.max_value())
+  for items in blocks.chunks(real_files.piece_size / block_size) {
+    stored = reader.store.read_each(items.filter_map(item => layout.as_block(item.value)))
+    var start: Size = 0, run = List<u8>()
+    for at, item in items {
+      (_, :block(index)) = layout.parse_key(item.key) else fail layout.bad_layout()
+      if index * block_size > start + run.size.round_up(block_size) {
+        if not run.is_empty() { visit(start, run) }
+        start = index * block_size
+        run.clear()
+      }
+
+      run.grow_to(index * block_size - start, 0)
+      run.extend(stored.block(at))
+    }
+
+    visit(start, run)
+  }
+}
+
+fn Stage.attempt<T: Owned>(self, position: Size, step: fn() -> T fails io.Error) -> T {
+  step() catch e { @fail_at(position, e) }
+}
+
+// Fails with the site's own path. It's a refusal if this disk could never hold the item.
+fn Stage.fail_at(self, position: Size, failure: io.Error) -> never {
+  path = path_of(@sites, position)
+  if failure.reason is :invalid | :unsupported { fail CantHold { path, obstacle: :name_or_link } }
+  if failure.reason is :too_large and not is_over_ulimit(@sites[position].now?.fingerprint.size) {
+    fail CantHold { path, obstacle: :large_file }
+  }
+
+  fail @folder.error(spelled(path), failure.reason)
+}
+
+// The system gives the same error for that limit as for the disk's own.
+fn is_over_ulimit(size: Size?) -> Bool {
+  size is some(bytes) and Process.resource_limit(:file_size) is :ok(limit, _) and bytes > limit
+}

@@ -1,0 +1,29 @@
+import random
+import system { FakeDisk }
+import ./histories { random_pair }
+import ./real_folders { seen_at, write_folder }
+import ./tree_samples { tall_forest }
+
+with Fs, Disk, FileInfo, FileControl = FakeDisk.new()
+
+test "staging adds only temporary names, which hold what's wanted, and are cleared" (seed: u64) {
+  var rng = random.new(seed), forest = tall_forest(2)
+  (before, after) = random_pair(edit forest, edit rng, 100)
+  write_folder("work", before.model)
+  folder = Folder.open_to_edit("work")
+  changed = sites.between(edit forest, before.root, after.root)
+  check_holdable(edit forest, after.root, changed)
+  found = survey.survey(folder, changed)
+  stage = Stage.new(folder, changed, found, before.root, after.root)
+  stage.fill(edit forest)
+
+  staged = seen_at("work")
+  for position in stage.positions(at => at != top and changed[at].is_wanted) {
+    object = after.model.objects[after.model.names[path_of(changed, position)]]
+    seen = try staged.first_where(each => each.path == stage.staged_path(position))
+    expect (seen.kind, seen.bytes) == (object.kind, object.bytes)
+  }
+
+  stage.clear()
+  expect seen_at("work") == before.model.seen()
+}
