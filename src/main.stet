@@ -3,6 +3,7 @@ import cli
 import io
 import system
 import ./editing
+import ./exporting
 import ./importing
 import ./listing
 import ./node
@@ -12,6 +13,7 @@ import ./script
 import ./sending
 import ./store { short_id }
 import ./stream
+import ./tree
 import ./volume as volumes
 import ./words { quote }
 
@@ -39,6 +41,7 @@ claim never uses files except [
   volumes.Volume.commit,
   volumes.create,
   io.save_or_print,
+  exporting.export_tree,
 ]
 
 claim never uses io.save_or_print except [send]
@@ -62,6 +65,7 @@ type Command =
   | put(volume: cli.File, path: Name, file: cli.FileOrDash?)  // copy a real file's bytes in
   // make the working tree match a real folder
   | import_folder(volume: cli.File, folder: cli.File, Discard)
+  | export_tree(volume: cli.File, folder: cli.File, Export)  // bring a real folder up to a tree
   | list(volume: cli.File, View)  // list every name, with its id, kind and size
   | cat(volume: cli.File, path: Name, View)  // print a file, or a symbolic link's target
   | snapshot(volume: cli.File, name: Name)  // freeze the working tree
@@ -77,6 +81,11 @@ data View {
 
 data Discard {
   discard: Bool,  // go ahead even if the working tree is in no snapshot
+}
+
+data Export {
+  snapshot: Name?,  // export this snapshot, and not the working tree
+  from: Name?,      // the snapshot that the folder has; without it, the start is an empty tree
 }
 
 data Send {
@@ -107,7 +116,11 @@ Name is FromText {
   fn read(text: Str) -> Name? { Name { typed: try system.raw_name_bytes(text).into_text() } }
 }
 
-Command is cli.Cli { change as "edit", import_folder as "import" }
+Command is cli.Cli {
+  change as "edit", import_folder as "import", export_tree as "export"
+}
+
+Export is cli.Cli { snapshot as "-s --snapshot SNAPSHOT", from as "--from NAME" }
 Send is cli.Cli { from as "--from NAME" }
 Receive is cli.Cli { onto as "--onto NAME", name as "--as NAME" }
 View is cli.Cli { snapshot as "-s --snapshot NAME" }
@@ -148,6 +161,7 @@ fn run(command: Command) {
       _lock = folder.lock(shared: true)
       importing.import_folder(edit volume, folder, options.discard)
     })
+    :export_tree(file, place, options) => export_to(file.path(), place.path(), options)
     :list(file, view) => print_names(file.path(), view)
     :cat(file, path, view) => print_contents(file.path(), path.typed, view)
     :snapshot(file, name) => volumes.change(file.path(), (edit volume) => {
@@ -166,6 +180,13 @@ fn run(command: Command) {
       })
     }
   }
+}
+
+fn export_to(file: Path, place: Path, options: Export) {
+  var volume = volumes.open(file)
+  start = if options.from is some(name) { volume.root(name.typed) } else { tree.empty }
+  end = volume.root(options.snapshot?.typed)
+  exporting.export_tree(edit volume.forest, start, end, place)
 }
 
 fn print_names(file: Path, view: View) {

@@ -1,6 +1,7 @@
 // These tests run the real main on a simulated machine.
 import server/scenarios {
-  CommandResult, check_all_or_nothing, check_concurrent, read_file_bytes, run_command, write_file,
+  CommandResult, check_all_or_nothing, check_concurrent, read_file, read_file_bytes, run_command,
+  write_file,
 }
 import ./operation { Operation }
 import ./stream { Header, Writer }
@@ -419,6 +420,26 @@ test "an import refuses the volume's own file, and reports a missing folder" wit
     expect refused_away("import away .") == "carry: away: it's the volume's own file\n"
     expect run_command("import away one") == refusal(`"one": no such file or folder`, 2)
     expect run_command("import away script").exit_code == 2
+  })
+}
+
+test "an export refuses my own work, and brings a folder up to date" with scenarios {
+  with_tool(() => {
+    import_real_folders()
+    volume = read_file_bytes("v")
+    expect run_command("export v two -s mon")
+      == refusal("notes: neither tree has it like this, so the export would touch your own work")
+    expect run_command("export v one --from tue") == refusal("there's no snapshot named tue")
+    expect run_command("export v script").exit_code == 2
+
+    expect run_command("export v one --from mon") == CommandResult {}
+    expect run_command("export v new/three") == CommandResult {}
+    expect read_file("one/src/a.c") == "beta\n" and read_file("new/three/manual/y") == "yoke\n"
+    expect read_file_bytes("v") == volume
+
+    // The working tree is in no snapshot, so these would be refused if they changed it.
+    expect run_command("import v one") == CommandResult {}
+    expect run_command("import v new/three") == CommandResult {}
   })
 }
 

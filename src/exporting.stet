@@ -1,0 +1,119 @@
+// Brings a real folder from one tree up to another.
+//
+// At every moment each path is missing or as one of the trees has it, and that's all that an export
+// asks of it. So one that was cut short is finished by running it again.
+import io { Folder, Stat }
+import unix { FileControl }
+import ./jobs
+import ./real_files { files_per_job }
+import ./sites
+import ./staging { CantHold, Stage }
+import ./store { Pointer }
+import ./survey
+import ./tree { Forest }
+
+// With more to sync than this, it's quicker to sync the whole disk.
+const most_single_syncs = 32
+
+pub fn export_tree(edit forest: Forest, before: Pointer, after: Pointer, place: Path) {
+  changed = sites.between(edit forest, before, after)
+  staging.check_holdable(edit forest, after, changed)
+
+  was_missing = not io.exists(place)
+  folder = Folder.open_or_create(place)
+  _lock = folder.lock()
+  found = survey.survey(folder, changed)
+  stage = Stage.new(folder, changed, found, before, after)
+  {
+    stage.clear()
+    stage.fill(edit forest)
+    made =
+      stage.positions(at => stage.makings[at] is not none and changed[at].new_kind() != :symlink)
+    sync(folder, made, at => stage.staged_path(at))
+    commit(stage)
+  } catch e {
+    // The first failure is the one to report. If these fail too, the next run clears up.
+    stage.clear() catch _ {}
+    if was_missing and e is CantHold(_) {
+      _ = io.remove_folder_if_empty(place) catch _ { false }
+    }
+
+    fail e
+  }
+
+  folders = stage.positions(at => changed[at].new_kind() == :folder)
+  sync(folder, folders, at => stage.real_path(at))
+}
+
+// What's new goes in before the old goes out, so a file that has moved is never in neither place.
+// But a rename can't put a folder in place of a file, or a file in place of a folder.
+fn commit(stage: Stage) {
+  removed = stage.positions(at => is_to_remove(stage, at))
+  put_in_place(
+    stage,
+    stage.positions(at => stage.has_temporary(at) and not is_to_remove(stage, at)),
+  )
+  _ = jobs.map(
+    jobs.cut(removed, files_per_job),
+    run => for position in run {
+      if stage.found[position]?.stat is some(stat) and stat.kind != :folder {
+        remove_file(stage.folder, stage.real_path(position), stat)
+      }
+    },
+  )
+
+  for position in reverse removed {
+    if stage.found[position]?.stat.kind == :folder {
+      remove_folder(stage.folder, stage.real_path(position))
+    }
+  }
+
+  put_in_place(stage, removed.filter(at => stage.has_temporary(at)))
+}
+
+fn is_to_remove(stage: Stage, position: Size) -> Bool {
+  (site, found) = (stage.sites[position], stage.found[position] else return false)
+  site.differs
+    and (site.now is none or (site.new_kind() == :folder) != (found.stat.kind == :folder))
+}
+
+fn put_in_place(stage: Stage, positions: [Size]) {
+  _ = jobs.map(
+    jobs.cut(positions, files_per_job),
+    run => for position in run {
+      (temporary, path) = (stage.temporary_path(position), stage.real_path(position))
+      if stage.found[position]?.stat is some(stat) and not is_to_remove(stage, position) {
+        replace_file(stage.folder, temporary, path, stat)
+      } else {
+        stage.folder.rename_new(temporary, path, durable: false)
+      }
+    },
+  )
+}
+
+// Staging takes a while, and the user may have saved a file since the survey. So these look again.
+fn replace_file(folder: Folder, temporary: Str, path: Str, surveyed: Stat) {
+  if folder.stat(path) != surveyed { fail folder.error(path, :changed) }
+  folder.rename(temporary, path, durable: false)
+}
+
+fn remove_file(folder: Folder, path: Str, surveyed: Stat) {
+  if folder.stat(path) != surveyed { fail folder.error(path, :changed) }
+  folder.remove(path, durable: false)
+}
+
+fn remove_folder(folder: Folder, path: Str) {
+  if not folder.remove_folder_if_empty(path, durable: false) { fail folder.error(path, :changed) }
+}
+
+// On a disk that can't be synced whole, many files are left unsynced, since that would take
+// minutes.
+fn sync(folder: Folder, positions: [Size], path_of: fn(Size) -> Text) {
+  if positions.size <= most_single_syncs { return folder.sync_all(positions.map(path_of)) }
+
+  match FileControl.sync_filesystem(folder.handle) {
+    :done | :failed(:invalid) => {}
+    :failed(reason) => fail folder.error("", reason)
+    :timed_out | :canceled | :malformed => fail folder.error("", :other)
+  }
+}
