@@ -1,8 +1,12 @@
+import file_details
 import random
 import system { FakeDisk }
-import ./histories { Version, differing_paths, random_pair }
+import unix { Process }
+import ./histories { Version, differing_paths, random_pair, tree_after }
 import ./model { Seen }
+import ./old_trees { with_long_names }
 import ./real_folders { seen_at, write_folder }
+import ./staging { Obstacle }
 import ./survey { OwnWork }
 import ./tree_samples { tall_forest }
 
@@ -70,4 +74,90 @@ test "whatever I've done in the folder, nothing of mine is lost" (seed: u64) {
     seen = result.first_where(each => each.path == path)
     expect if seen is some(now) { is_in(after, now) } else { not after.model.names.has(path) }
   }
+}
+
+// Returns the tree that the first script gives, and the one that the second then gives.
+fn trees_for(edit forest: Forest, start: Str, change: Str) -> (Pointer, Pointer) {
+  before = tree_after(edit forest, tree.empty, start)
+  (before, tree_after(edit forest, before, change))
+}
+
+fn mode_of(path: Str) -> Int? {
+  file_details.metadata_in(Folder.open_to_read("work"), path)?.mode
+}
+
+test "a file that's rewritten or moved keeps its mode, and my own link keeps the old bytes" {
+  var forest = tall_forest()
+  (before, after) = trees_for(
+    edit forest,
+    "create run old\nmkdir d\ncreate d/secret text\ncreate locked old",
+    "write run 0 new\nlink run alias\nmove d e\nwrite locked 0 new\ncreate fresh",
+  )
+  export_tree(edit forest, tree.empty, before, "work")
+  file_details.chmod("work/run", 0o775)
+  file_details.chmod("work/d/secret", 0o600)
+  file_details.chmod("work/locked", 0o444)
+  file_details.make_hard_link("work/run", "outside")
+
+  export_tree(edit forest, before, after, "work")
+  expect ["alias", "run", "e/secret", "locked", "fresh"].map(path => mode_of(path) else 0)
+    == [0o775, 0o775, 0o600, 0o444, 0o644]
+  expect io.read_text("work/run") == "new" and io.read_text("outside") == "old"
+}
+
+test "what no disk can hold is refused before the folder is even created" {
+  var forest = tall_forest()
+  (line, obstacle) = each(
+    ("symlink z", Obstacle.empty_target),
+    (`symlink z "a\x00b"`, :nul_in_target),
+    ("symlink z a\nresize z 2", :nul_in_target),
+    ("symlink z a\nwrite z 4095 b", :long_target),
+    ("mkdir long", :long_name),
+  )
+  made = tree_after(edit forest, tree.empty, "create a text\n{line}")
+  root = with_long_names(edit forest, made, "long", "z".repeat(256))
+  expect export_tree(edit forest, tree.empty, root, "work") fails CantHold(refusal)
+    and refusal.obstacle == obstacle
+    and refusal.path.starts_with("z")
+  expect not io.exists("work")
+
+  // It's no obstacle in the tree that the folder starts from.
+  export_tree(edit forest, root, tree.empty, "work")
+}
+
+test "what this disk can't hold is refused, and leaves the folder as it was" {
+  var forest = tall_forest()
+  line = each("create z\nresize z 2000000000", "symlink z a", "link a z")
+  (before, after) = trees_for(edit forest, "create a old", "write a 0 new\n{line}")
+  export_tree(edit forest, tree.empty, before, "work")
+  Fs.supports_links = false
+  if line.contains("resize") {
+    for _ in 0..2 {
+      Process.resource_limit.answer_next(:ok(unix.unlimited, unix.unlimited))
+    }
+  }
+
+  expect export_tree(edit forest, before, after, "work") fails CantHold { path: "z", .. }
+  expect io.list_names("work") == ["a"] and io.read_text("work/a") == "old"
+  expect export_tree(edit forest, tree.empty, after, "new") fails CantHold { path: "z", .. }
+  expect not io.exists("new")
+}
+
+test "a file that I save while the export is staging isn't replaced or removed" {
+  var forest = tall_forest()
+  (before, after) = trees_for(
+    edit forest,
+    "create edited old\ncreate removed old\nmkdir gone",
+    "write edited 0 new\nremove removed\nremove gone\ncreate added new",
+  )
+  export_tree(edit forest, tree.empty, before, "work")
+  (folder, changed) = (Folder.open_to_edit("work"), sites.between(edit forest, before, after))
+  found = survey.survey(folder, changed)
+  stage = Stage.new(folder, changed, found, before, after)
+  stage.fill(edit forest)
+
+  path = each("edited", "removed", "added", "gone/mine")
+  folder.save(path, "own")
+  expect commit(stage) fails io.Error { reason: :changed | :exists, .. }
+  expect folder.read_text(path) == "own"
 }

@@ -2,8 +2,9 @@
 import random { Rng }
 import ./draft { Draft }
 import ./layout { Id }
-import ./model { Model }
+import ./model { Model, entries_in }
 import ./operation { Operation }
+import ./script
 import ./store { Pointer }
 import ./tree { Forest }
 
@@ -79,4 +80,19 @@ pub fn differing_paths(before: Model, after: Model) -> List<Text> {
     .keys()
     .filter(path => not same.any(each => each.path == path))
     .sorted_by(path => path.split('/').list())
+}
+
+// Returns the tree that a script makes of `base`.
+pub fn tree_after(edit forest: Forest, base: Pointer, lines: Str) -> Pointer {
+  var serial = entries_in(edit forest, base).map(entry => entry.id.serial()).max() else 0
+  var draft = Draft.new(base)
+  for line in lines.lines() {
+    serial += 1
+    draft.apply(
+      edit forest,
+      script.parse_line(line, kind => Id.of(serial, kind) else panic("it's small")),
+    )
+  }
+
+  draft.finish(edit forest)
 }

@@ -1,9 +1,11 @@
 // These tests run the real main on a simulated machine.
 import server/scenarios {
-  CommandResult, check_all_or_nothing, check_concurrent, read_file, read_file_bytes, run_command,
-  write_file,
+  CommandResult, main_host, check_all_or_nothing, check_concurrent, read_file, read_file_bytes,
+  run_command, write_file,
 }
+import ./model { Seen }
 import ./operation { Operation }
+import ./real_folders { seen_at }
 import ./stream { Header, Writer }
 
 fn with_tool(scene: fn()) {
@@ -507,5 +509,64 @@ test "damage to a volume is reported, and never sent" (position: u16, flip: u8) 
       expect result.exit_code == 1
         and result.stderr.starts_with("carry: the volume is damaged: the block at")
     }
+  })
+}
+
+// It edits, moves, links and removes, and each kind of item takes another's place.
+const upheaval = """
+  write plan 0 ONE
+  move docs papers
+  symlink docs papers
+  remove latest
+  mkdir latest
+  link "to do" latest/list
+  create latest/new text
+  """
+
+// Leaves `home` at tuesday, which is in the folder `later`, and the folder `out` at monday.
+fn prepare_export() {
+  create_home()
+  _ = carry("edit home", upheaval)
+  _ = carry("snapshot home tuesday")
+  _ = carry("export home out -s monday")
+  _ = carry("export home later")
+  for path in ["out/mine", "later/mine"] { write_file(path, "built here") }
+}
+
+fn seen(place: Path) -> List<Seen> {
+  main_host().run_function(() => seen_at(place) catch e { panic("it can be read") })
+}
+
+test "after a kill, a power cut or a full disk, files are whole and the export finishes"
+    with scenarios {
+  set_time_limit(120s)
+  with_tool(() => {
+    prepare_export()
+    (before, after) = (seen("out"), seen("later"))
+    result = simulate(() => run_command("export home out --from monday"))
+    expect result.exit_code is 0 | 2 | 137
+    if result.exit_code == 0 { expect seen("out") == after }
+    for each in seen("out") {
+      expect each.path.starts_with(".carry-") or (before + after).any(other => {
+        (other.path, other.kind, other.bytes) == (each.path, each.kind, each.bytes)
+      })
+    }
+
+    _ = carry("export home out --from monday")
+    expect seen("out") == after
+  })
+}
+
+test "an export takes turns with another, and with an import of its folder" with scenarios {
+  set_time_limit(120s)
+  other = each("export home out -s monday --from tuesday", "import away out")
+  with_tool(() => {
+    prepare_export()
+    _ = carry("init away")
+    check_concurrent("export home out --from monday", other, reads: [
+      "list away",
+      "import away out --discard",
+      "list away",
+    ])
   })
 }
