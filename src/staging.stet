@@ -169,7 +169,23 @@ fn Stage.make_contents(self, edit reader: Reader, position: Size) {
     @attempt(position, () => file.write_at(offset, bytes))
   })
 
+  if replaced is some(other) {
+    @attempt(position, () => keep_special_bits(@folder, other, file))
+  }
+
   file.close() catch e { @fail_at(position, e) }
+}
+
+// `create_new` leaves out set-user-ID and the like, and a write would clear them. They'd give away
+// other rights if the owner or the group couldn't be kept.
+fn keep_special_bits(folder: Folder, replaced: Str, file: io.File) {
+  was = file_details.metadata_in(folder, replaced) else fail folder.error(replaced, :changed)
+  if was.mode <= 0o777 { return }
+
+  now = file_details.metadata_of(file)
+  if (now.user, now.group) == (was.user, was.group) {
+    file_details.set_metadata(file, mode: was.mode)
+  }
 }
 
 // The link may lead anywhere, as the user's own did. Nothing here ever follows one.
