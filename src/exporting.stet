@@ -16,6 +16,42 @@ import ./tree { Forest }
 const most_single_syncs = 32
 
 pub fn export_tree(edit forest: Forest, before: Pointer, after: Pointer, place: Path) {
+  // Apart from FOLDER itself, it changes only what a Folder reaches, which follows no link.
+  claim never uses files except [
+    files.read,
+    Folder.open_or_create,
+    io.remove_folder_if_empty,
+    Folder.lock,
+    Stage.clear,
+    Stage.fill,
+    Folder.rename_new,
+    replace_file,
+    remove_file,
+    Folder.remove_folder_if_empty,
+    Folder.sync_all,
+    FileControl.sync_filesystem,
+  ]
+
+  claim before Folder.open_or_create(opened) {
+    identical(opened, place) and staging.check_holdable returned _
+  }
+
+  claim before io.remove_folder_if_empty(removed, _) { identical(removed, place) }
+
+  // Nothing in FOLDER changes until the survey has passed, and nothing is replaced until all that's
+  // new has been written.
+  claim before Stage.clear(_) { survey.survey returned _ }
+  claim before Stage.fill(_, _) { survey.survey returned _ }
+  claim before commit(_) { Stage.fill returned _ }
+  claim if succeeds { commit returned _ }
+
+  // What's replaced and removed is decided from the findings that passed.
+  claim before commit(stage) {
+    any survey.survey(_, surveyed) returned found {
+      identical(surveyed, stage.sites) and identical(found, stage.found)
+    }
+  }
+
   changed = sites.between(edit forest, before, after)
   staging.check_holdable(edit forest, after, changed)
 
@@ -93,13 +129,23 @@ fn put_in_place(stage: Stage, positions: [Size]) {
 
 // Staging takes a while, and the user may have saved a file since the survey. So these look again.
 fn replace_file(folder: Folder, temporary: Str, path: Str, surveyed: Stat) {
+  claim never uses files except [files.read, Folder.rename]
+  claim before Folder.rename(_, _, to, _, _) { was_seen(to, surveyed) }
+
   if folder.stat(path) != surveyed { fail folder.error(path, :changed) }
   folder.rename(temporary, path, durable: false)
 }
 
 fn remove_file(folder: Folder, path: Str, surveyed: Stat) {
+  claim never uses files except [files.read, Folder.remove]
+  claim before Folder.remove(_, removed, _) { was_seen(removed, surveyed) }
+
   if folder.stat(path) != surveyed { fail folder.error(path, :changed) }
   folder.remove(path, durable: false)
+}
+
+spec fn was_seen(path: Str, surveyed: Stat) -> Bool {
+  any Folder.stat(_, asked) returned stat { asked == path and stat == surveyed }
 }
 
 fn remove_folder(folder: Folder, path: Str) {

@@ -16,6 +16,17 @@ import ./tree { Forest }
 import ./volume { Volume }
 
 pub fn import_folder(edit volume: Volume, folder: Folder, may_discard: Bool) {
+  // Work that's in no snapshot is replaced only if that was asked for.
+  spec work = old volume.head.working
+  claim before Volume.set_working(_, _) {
+    any Volume.check_discard(checked, asked) returned _ {
+      checked.head.working == work and asked == may_discard
+    }
+  }
+
+  // It writes to nothing but the volume.
+  claim never uses files except [files.read, store.Store.write, store.Store.cut_back]
+
   scan = scanning.scan(folder, volume.forest.store.file.stat())
   base = volume.head.working
   before = outline.of_tree(edit volume.forest, base)

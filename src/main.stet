@@ -41,10 +41,11 @@ claim never uses files except [
   volumes.Volume.commit,
   volumes.create,
   io.save_or_print,
-  exporting.export_tree,
+  exporting.export_tree,  // This has its own list.
 ]
 
 claim never uses io.save_or_print except [send]
+claim never uses exporting.export_tree except [export_to]
 claim never uses store.Store.new except [volumes.load]
 claim never uses volumes.Volume.commit except [volumes.change]
 
@@ -138,6 +139,10 @@ fn run(command: Command) {
     command is :restore(_, _, options) and may_discard == options.discard
   }
 
+  claim before importing.import_folder(_, _, may_discard) {
+    command is :import_folder(_, _, options) and may_discard == options.discard
+  }
+
   claim before receiving.receive(_, _, onto, _) {
     command is :receive(_, _, options) and (onto is :empty_tree) == options.onto_empty
   }
@@ -183,6 +188,9 @@ fn run(command: Command) {
 }
 
 fn export_to(file: Path, place: Path, options: Export) {
+  // The volume is opened only to be read.
+  claim never uses files except [files.read, exporting.export_tree]
+
   var volume = volumes.open(file)
   start = if options.from is some(name) { volume.root(name.typed) } else { tree.empty }
   end = volume.root(options.snapshot?.typed)

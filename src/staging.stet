@@ -122,6 +122,11 @@ pub fn Stage.staged_path(self, position: Size) -> Text {
 
 // Removes every temporary name that this export could have made, in this run or an earlier one.
 pub fn Stage.clear(self) {
+  claim never uses files except [files.read, Folder.remove_tree]
+  claim before Folder.remove_tree(_, removed, _) {
+    any Stage.temporary_path(_, _) returned path { path == removed }
+  }
+
   for position, site in @sites {
     if position == top or not site.is_wanted or @makings[site.above] is not none { continue }
     path = @temporary_path(position)
@@ -130,6 +135,19 @@ pub fn Stage.clear(self) {
 }
 
 pub fn Stage.fill(self, edit forest: Forest) {
+  // It only creates. None of these replaces a name, or opens a file that was there to write it.
+  claim never uses files except [
+    files.read,
+    Folder.make_folders,
+    Folder.create_new,
+    io.File.resize,
+    io.File.write_at,
+    io.File.close,
+    file_details.set_metadata,
+    file_details.make_hard_link_in,
+    FileControl.any_link_in,
+  ]
+
   for position in @positions(at => @makings[at] is some(:folder)) {
     // Given a whole path, `make_folders` would make sure of each folder above it in turn.
     @attempt(position, () => @folder.with_parent(@staged_path(position), (parent, name) => {

@@ -37,6 +37,18 @@ pub fn OwnWork.path(self) -> [u8] {
 
 // Returns what's at each site. Nothing is at one that's below a file or a symbolic link.
 pub fn survey(folder: Folder, sites: [Site]) -> List<Found?> {
+  claim never uses files except [files.read]
+
+  // It passes only if all that it found at a path that differs is something that a tree has there.
+  claim if succeeds {
+    every position, site in sites {
+      if site.differs and result.get(position) is some(some(here)) {
+        (site.was is some(was) and here.fingerprint == was.fingerprint)
+          or (site.now is some(now) and here.fingerprint == now.fingerprint)
+      }
+    }
+  }
+
   found = look_at(folder, sites)
   var first: OwnWork? = none
   for position, site in sites {
