@@ -31,9 +31,9 @@ pub fn import_folder(edit volume: Volume, folder: Folder, may_discard: Bool) {
   base = volume.head.working
   before = outline.of_tree(edit volume.forest, base)
   matches = matching.between(before, scan.outline)
-  ids = give_ids(edit volume, before, scan.outline, matches)
+  ids = give_ids(edit volume, scan.outline, matches)
   names = changed_names(before, scan.outline, ids)
-  files = changed_files(before, scan.outline, matches)
+  files = changed_files(scan.outline, matches)
   if names.is_empty() and files.is_empty() { return }
 
   volume.check_discard(may_discard)
@@ -46,13 +46,13 @@ pub fn import_folder(edit volume: Volume, folder: Folder, may_discard: Bool) {
 }
 
 // Returns the id for each of the folder's items.
-fn give_ids(edit volume: Volume, before: Outline, after: Outline, matches: Matches) -> List<Id> {
+fn give_ids(edit volume: Volume, after: Outline, matches: Matches) -> List<Id> {
   var numbering = Numbering.new(volume.head), ids = List<Id>()
   for position, item in after.items {
     id = if item.object < position {
       ids[item.object]
-    } else if matches.origins.get(position) is some(was) {
-      Id { number: before.items[was].object }
+    } else if matches.origins.get(position) is some(origin) {
+      Id { number: origin.number }
     } else {
       numbering.new_id(edit volume.forest, item.fingerprint.kind)
     }
@@ -87,12 +87,11 @@ fn changed_names(before: Outline, after: Outline, ids: [Id]) -> List<NameChange>
 }
 
 // Returns the position of the first name of each file or link that's new or edited.
-fn changed_files(before: Outline, after: Outline, matches: Matches) -> List<Size> {
+fn changed_files(after: Outline, matches: Matches) -> List<Size> {
   var positions = List<Size>()
   for position, item in after.items {
     if item.object != position or item.fingerprint.kind == :folder { continue }
-    origin = matches.origins.get(position).map(was => before.items[was].fingerprint)
-    if origin != item.fingerprint { positions.push(position) }
+    if matches.origins.get(position)?.fingerprint != item.fingerprint { positions.push(position) }
   }
 
   positions

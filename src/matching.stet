@@ -3,14 +3,23 @@ import sha256
 import ./fingerprint { Fingerprint }
 import ./outline { Item, Outline, top }
 
-// `origins` has, for each of the folder's objects, the position in the tree's outline of the item
-// whose number it takes. `taken` has those numbers.
-pub type Matches { pub readonly origins: Map<Size, Size> = Map(), taken: Set<Size> = Set() }
+// An object of the tree, and what it held.
+pub data Origin { number: Size, fingerprint: Fingerprint }
+
+// `origins` has an entry for each of the folder's objects that isn't new.
+pub type Matches { pub readonly origins: Map<Size, Origin> = Map(), taken: Set<Size> = Set() }
+  claim every _, origin in @origins { @taken.has(origin.number) }
+
+  // No number is taken twice.
+  claim every object, origin in @origins {
+    every other, its_origin in @origins { object == other or origin.number != its_origin.number }
+  }
 
 // Does nothing if either object has been matched already.
-fn Matches.add(edit self, was: Size, old_item: Item, new_item: Item) -> Bool {
-  if @origins.has(new_item.object) or not @taken.add(old_item.object) { return false }
-  @origins[new_item.object] = was
+fn Matches.add(edit self, was: Item, now: Item) -> Bool {
+  if @origins.has(now.object) or @taken.has(was.object) { return false }
+  @taken.add(was.object)
+  @origins[now.object] = Origin { number: was.object, fingerprint: was.fingerprint }
   true
 }
 
@@ -22,10 +31,10 @@ pub fn between(before: Outline, after: Outline) -> Matches {
   }
 
   var matches = Matches {}
-  _ = matches.add(top, old_items[top], new_items[top])
+  _ = matches.add(old_items[top], new_items[top])
   for (was, now) in same_paths {
     if old_items[was].fingerprint == new_items[now].fingerprint {
-      _ = matches.add(was, old_items[was], new_items[now])
+      _ = matches.add(old_items[was], new_items[now])
     }
   }
 
@@ -33,7 +42,7 @@ pub fn between(before: Outline, after: Outline) -> Matches {
   matches.add_moves(old_items, new_items, of_folders: false)
   for (was, now) in same_paths {
     if old_items[was].fingerprint.kind == new_items[now].fingerprint.kind {
-      _ = matches.add(was, old_items[was], new_items[now])
+      _ = matches.add(old_items[was], new_items[now])
     }
   }
 
@@ -54,11 +63,11 @@ fn Matches.add_moves(edit self, old_items: [Item], new_items: [Item], of_folders
     if @origins.has(item.object) { continue }
     edit alike = candidates.get(item.fingerprint) else continue
     while alike.pop() is some(was) {
-      if not @add(was, old_items[was], item) { continue }
+      if not @add(old_items[was], item) { continue }
 
       // The same names follow both folders, in the same order.
       for step in 1..=(if of_folders { item.fingerprint.size } else { 0 }) {
-        _ = @add(was + step, old_items[was + step], new_items[now + step])
+        _ = @add(old_items[was + step], new_items[now + step])
       }
 
       break

@@ -15,9 +15,18 @@ test "the matches are those of a plain version" (seed: u64) {
 
   origins = between(before, after).origins
   expected = plain_matching.origins(first.model, second.model)
-  expect origins[after.items[top].object] == top
+  objects = Map.of_pairs(List.filled_by(before.items.size, was => {
+    (before.items[was].object, first.model.names.get(before.path(was)))
+  }))
+
+  expect origins[after.items[top].object].number == before.items[top].object
   for now in 1..after.items.size {
-    expect origins.get(after.items[now].object).map(was => first.model.names[before.path(was)])
-      == expected.get(second.model.names[after.path(now)])
+    found = if origins.get(after.items[now].object) is some(origin) {
+      objects[origin.number]
+    } else {
+      none
+    }
+
+    expect found == expected.get(second.model.names[after.path(now)])
   }
 }
