@@ -69,7 +69,8 @@
 - A real path is as a tree has it if its kind and bytes are. If only its hard links are wrong,
   `export` mends those. A hard link of your own to a file that's rewritten keeps the old bytes.
 - `export` treats a moved folder as one that's removed and one that's new, so it's refused if the old
-  one holds something of yours. A moved file is written again, and keeps its mode.
+  one holds something of yours. A moved file is written again, and keeps its mode. A new folder gets
+  the default mode. Set-user-ID and the like are kept only if the owner and the group can be.
 - `export` creates the missing folders above FOLDER, and above a path that it has to write. It's
   refused if a file of yours is in place of such a folder, or if a symbolic link of yours is above
   any path that differs.
@@ -77,7 +78,8 @@
   a NUL or has more than 4,095 bytes. Whether it takes a file's size or its links is found by trying,
   under temporary names.
 - `export` writes all that's new beside the old, as `.carry-DIGEST-N`, before it replaces anything.
-  So it needs room for both. After a kill, only the same command removes those names.
+  So it needs room for both. After a kill, only the same command removes those names, and to any
+  other command they're your own files.
 - Every aligned 4,096 bytes of zeros that `export` writes is a hole. Holes in a real file are read as
   zeros, which takes time for their length.
 - Exports to one folder wait for each other, and an import of it waits for them.

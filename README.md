@@ -2,7 +2,8 @@
 
 `carry` keeps a second machine's simulated volume current by way of a memory stick. It compares two
 snapshots, skipping the tree blocks that they share, and writes a stream of creations, moves, links
-and changed ranges for the other side to replay. A volume is one ordinary file.
+and changed ranges for the other side to replay. A volume is one ordinary file, and
+`import` and `export` keep it in step with a real folder.
 
 ## Try it
 
@@ -51,6 +52,8 @@ write src/new.c 14 3
 | `init VOLUME` | Creates an empty volume |
 | `edit VOLUME [SCRIPT]` | Runs a script, or standard input, on the working tree: all of it or none |
 | `put VOLUME PATH [FILE]` | Gives a file the bytes of a real one, or of standard input |
+| `import VOLUME FOLDER [--discard]` | Makes the working tree match a real folder, and works out what moved |
+| `export VOLUME FOLDER [-s SNAPSHOT] [--from NAME]` | Brings a real folder from the snapshot NAME, or from nothing, up to a snapshot or the working tree |
 | `list VOLUME [-s SNAPSHOT]` | Lists each name's number, kind, size and path. Hard links share a number |
 | `cat VOLUME PATH [-s SNAPSHOT]` | Prints a file, or a symbolic link's target |
 | `snapshot VOLUME NAME` | Freezes the working tree |
@@ -71,6 +74,33 @@ A script has one operation on each line: `mkdir PATH`, `create PATH [TEXT]`, `sy
 `zero PATH OFFSET COUNT` or `resize PATH SIZE`. A word in double quotes may hold spaces, `\n`, `\t`,
 `\"`, `\\` and `\xNN`, and `#` starts a comment. Each name in a path has at most 255 bytes.
 
+## Real folders
+
+```sh
+carry import home ~/work && carry snapshot home friday
+carry send home friday stick --from thursday
+
+carry receive away stick            # on the other machine
+carry export away ~/work --from thursday
+```
+
+Files, folders, symbolic links and hard links are carried, but modes and times aren't. Both commands
+print nothing when they succeed.
+
+`import` gives each item the number of one of its kind in the working tree. It tries the same path
+and contents, then the same contents, with folders first, and then the same path. The rest are new.
+**A file that's both moved and edited is sent in full,** and that includes one that's edited in a
+folder that you renamed. To avoid that, import once after the move and again after the edit. It
+refuses a pipe, a socket, a device, a name that a volume can't hold, and the volume's own file.
+
+`export` reads and changes only the paths where the two trees differ. Each has to be missing, or as
+one of the trees has it. Anything else there, or in a folder that would be removed, is your own
+work, and the export is refused before anything changes. It never writes through a symbolic link
+below FOLDER. A rewritten file keeps its mode, and long runs of zeros become holes.
+
+After a kill or a full disk, run the same `export` again. It finishes the job, and removes the
+temporary names, which begin with `.carry-`. NOTES.md has the finer rules.
+
 ## How it works
 
 - A snapshot is a copy-on-write tree (src/tree.stet), keyed by files' ids and not their paths
@@ -83,6 +113,11 @@ A script has one operation on each line: `mkdir PATH`, `create PATH [TEXT]`, `sy
 - Operations are applied in batches. Following their paths (src/look_ahead.stet), patching blocks
   (src/contents.stet) and rewriting the tree (src/updating.stet) are each cut into jobs for all
   cores. A job hashes its blocks side by side, where that's quicker (src/digests.stet).
+- `import` outlines the folder (src/scanning.stet) and the working tree (src/outline.stet), with a
+  fingerprint for each file, and matches the two (src/matching.stet). It then reads again just the
+  files that are new or edited.
+- `export` finds the paths that differ (src/sites.stet), checks what's there (src/survey.stet), writes
+  all that's new under temporary names (src/staging.stet), and only then renames and removes.
 - src/format.stet and src/fips.stet define a node's bytes and SHA-256 for the claims, and share no
   code with the program. The lemmas are in src/proofs/.
 
@@ -96,6 +131,15 @@ in the system's cache. A day's changes are scattered over the whole volume.
 | The whole volume | 2.5 s, and 0.4 s to `put` 200 MB | 2.1 s | 2.4 s | 120 MB |
 | A day of 1,000 changes | 46 ms | 40 ms | 44 ms | 26 MB |
 | A day of 30,000 changes | 0.55 s | 0.28 s | 0.42 s | 103 MB |
+
+| With a real folder of that size | `import` | `export` | Peak memory |
+|-|-|-|-|
+| The first time | 4 s | 3.5 s | 145 MB |
+| A folder of 5,000 files is renamed, and a file of 200 MB is edited | 1.3 s | 1.4 s | 205 MB |
+| Every file is edited or moved | 4.5 s | 15 s | 320 MB |
+
+`import` reads the whole folder each time, holes included. `export` is far slower for a path of more
+than 4,095 bytes: 3,000 nested folders take over a minute.
 
 A tiny command takes 3 to 6 ms. `STET_CORES` limits the number of cores. To time a build:
 
@@ -111,25 +155,32 @@ where they stop. No rule is proved from one end of a journey to the other.
 
 | Rule | Proved | Only tested |
 |-|-|-|
-| Damage is noticed | A block of contents, or of a tree, is handed on only if its SHA-256 is its pointer's digest, even from the cache. No other code reads files, except for a volume's head and the input that you name. A new block's digest is the SHA-256 of its bytes. | That the vector code's definition of SHA-256 is std's (see below). That a new block's pointer has the address where it was written. |
+| Damage is noticed | A block of contents, or of a tree, is handed on only if its SHA-256 is its pointer's digest, even from the cache. No other code reads files, except for a volume's head, the input that you name, and the files in a real folder. A new block's digest is the SHA-256 of its bytes. | That the vector code's definition of SHA-256 is std's (see below). That a new block's pointer has the address where it was written. |
 | 1. A replay is exact | A node's keys and values are read from just the bytes that were hashed, and a new node's bytes say just what it was given. So two trees with one digest hold the same keys, numbers and bytes, unless SHA-256 collides. Different names, links and blocks have different keys. The writes for the part of a block that's compared cover every byte that differs there. A write, a zeroing or a resize keeps its kind, offset, count, size and bytes when it becomes an operation, and gets the path that was worked out for its file. A `receive` that succeeds has added a snapshot with the name that was asked for. | Choosing the blocks to compare and how much of each, working out paths, and passing the operations on to the stream. Following a tree from its root to its leaves, and updating one, so that equal files have equal digests. That a sound stream is accepted: a replay is compared with a plain model, on random histories. |
 | The comparison | Comparing two sorted runs of entries reports every key that differs, with its values, and no other. Cutting a level into jobs leaves out no node or entry of a job's range. | That nodes are in order. Joining the jobs and the levels, which is compared with a plain version. |
 | The order of moves | Every change to a name that the comparison noted gets a step, and the plan doesn't end until each has run. A step runs only if its new name is free, its folder exists, it puts no folder inside itself, and all that leaves a folder that it removes has left. | The plan's record of where each folder is, and the paths that come from it. That a plan ends, and wakes no step in vain. It's tried between all pairs of small trees, and on large tangles. |
 | 2. A move sends no contents | Moving or linking touches no block. A difference in names is never noted as one in contents. Bytes are sent only for a file with a block that was noted, and each write begins with a byte that changed. The plan sends none. | Those steps together, on random histories. |
 | 3. A wrong start is refused | Replaying writes nothing, and is refused, unless the tree that the stream was offered to has the digest that the stream starts from. | That the volume's file is then just as it was. |
 | 4. All or nothing | A change takes a lock before it reads the head, and succeeds only if it has committed. It commits only after a sync that follows its last block. A sync follows each write of the head, before the next and before success. | A kill, a power cut or a failing disk leaves the old state or the new one, and commands that run at once take turns. A refused or damaged stream leaves the file as it was. |
-| 5. Snapshots and work are kept | A change never writes over a committed block, or cuts one off. A name that has another tree is refused. `restore` replaces the working tree only if it's empty, a listed snapshot has it, or you passed `--discard`. `receive` replaces it only if it's what the stream starts from. Only those two, `edit` and `put` replace it. `send` writes to a file only if its check found no volume there. | Looking up and listing snapshots. Recognizing a volume's file. |
+| 5. Snapshots and work are kept | A change never writes over a committed block, or cuts one off. A name that has another tree is refused. `restore` replaces the working tree only if it's empty, a listed snapshot has it, or you passed `--discard`. So does `import`. `receive` replaces it only if it's what the stream starts from. Only those three, `edit` and `put` replace it. `send` writes to a file only if its check found no volume there. | Looking up and listing snapshots. Recognizing a volume's file. |
 | 6. Work follows the change | The comparison reads nothing of equal trees, and doesn't report a subtree that two compared runs share. No job reads a node that it has. Neither side goes through a range of keys, except for temporary names, a file's first name, and blocks that are dropped. No single operation goes through one. | That it opens only what was reported. Any limit on the total. The nodes and the bytes that are read are counted, for small changes to volumes of up to 200,000 files. Sending and listing are run in little memory on long paths. |
 | 7. Temporary names | One is used only for a step in a circle, in which each is held up by the next. It's none of the names that were reserved, and it has been given up when the plan ends. | That no other step could have run first. Finding the names to reserve. |
 | 8. `--onto-empty` keeps what I have | A command with that option offers the stream to an empty tree, and never sets the working tree. Snapshots are kept as in rule 5. | Reading the option from the command line. |
-| 9. New files can be created | Choosing an id returns an error only if the volume can't be read. It counts on from the volume's last number while it can, and then gives only a number that its lookup found unused. One numbering gives no number twice. | That lookup, that the search finds a number, and that a change keeps to one numbering. That the volume's last number is its highest. Creating files and carrying them both ways, after streams with ids from all over the range. NOTES.md has one gap. |
+| 9. New files can be created | Choosing an id returns an error only if the volume can't be read. It counts on from the volume's last number while it can, and then gives only a number that its lookup found unused. One numbering gives no number twice. | That lookup, that the search finds a number, and that a change keeps to one numbering. That the volume's last number is its highest. Creating files and carrying them both ways, after streams with ids from all over the range. NOTES.md has one limit. |
 | 10. What's sent is accepted, and names have 255 bytes | No batch of operations succeeds if one gives a longer name, and the check of names passes every other. `send` writes no such operation, and finishes no stream once that check has failed. | That the rest of a stream is accepted, and that `send` refuses only what has to give a long name, on random histories of older volumes. |
+| 11. Two folders end up the same | `import` writes to nothing but the volume. | All the rest. On random histories, an import gives the folder's names, links and bytes, and an export gives the tree's. Whole journeys are run on a real disk. |
+| 12. A real move sends no contents | Matching takes no number twice. | That it follows the four steps, which is compared with a plain version. That moves then send nothing, on random folders. That the volume grows only with what changed. |
+| 13. `export` keeps what's mine | Nothing in FOLDER changes until the survey has passed. It passes only if what it found at each path that differs has one of the trees' fingerprints for that path. Nothing is replaced until staging has succeeded. A file is replaced or removed only after another look has found the size, time and inode that were expected, and a folder only if it's empty or has a temporary name. `export` opens the volume only to read it. Apart from creating FOLDER, or removing it while it's empty, it changes files only by a short list of calls on an open folder or a new file. | Finding the paths that differ, taking fingerprints, and that just the surveyed paths are replaced or removed. That those calls follow no link and stay inside FOLDER. Refusing what a disk can't hold. That after a kill, a power cut or a full disk, files are whole and the same command finishes. |
 
 Checked on every call, with a proof that the check isn't skipped:
 - `receive` keeps a result only if it has the digest that the sender promised (rule 1).
 - Before any change is committed, the old list of snapshots is compared with the new one. If a name
   has gone or has another tree, the command crashes and commits nothing (rule 5). That the check
   notices such a name is only tested.
+
+**Limits of `export`.** A file that you save in the instant between that last look and the rename is
+lost. A power cut may leave a file incomplete if more than 32 were written to a disk that can't be
+synced whole, as in some containers, or to another disk that's mounted below FOLDER.
 
 **SHA-256.** A digest is proved to follow one of two definitions of FIPS 180-4: std's, for a block
 that's hashed by itself, or the one in src/fips.stet, for the vector code. std keeps its rounds
@@ -146,8 +197,8 @@ lists. It's only tested that no stream reaches one. They say that:
 - no snapshot is lost, and no file has 2^56 bytes or changes.
 
 No limit is proved on the memory or the time that a stream can ask for. It's tested that one with
-many long names is refused in little memory. The code that sends, lists and reads scripts is only
-tested not to crash.
+many long names is refused in little memory. The code that sends, lists, imports, exports and reads
+scripts is only tested not to crash.
 
 Also only tested:
 - The fast code agrees with plain versions of the tree's format and the reading of quoted words.
