@@ -170,7 +170,7 @@ where they stop. No rule is proved from one end of a journey to the other.
 | 10. What's sent is accepted, and names have 255 bytes | No batch of operations succeeds if one gives a longer name, and the check of names passes every other. `send` writes no such operation, and finishes no stream once that check has failed. | That the rest of a stream is accepted, and that `send` refuses only what has to give a long name, on random histories of older volumes. |
 | 11. Two folders end up the same | `import` writes to nothing but the volume. | All the rest. On random histories, an import gives the folder's names, links and bytes, and an export gives the tree's. Whole journeys are run on a real disk. |
 | 12. A real move sends no contents | Matching takes no number twice. | That it follows the four steps, which is compared with a plain version. That moves then send nothing, on random folders. That the volume grows only with what changed. |
-| 13. `export` keeps what's mine | Nothing in FOLDER changes until the survey has passed. It passes only if what it found at each path that differs has one of the trees' fingerprints for that path. Nothing is replaced until staging has succeeded. A file is replaced or removed only after another look has found the size, time and inode that were expected, and a folder only if it's empty or has a temporary name. `export` opens the volume only to read it. Apart from creating FOLDER, or removing it while it's empty, it changes files only by a short list of calls on an open folder or a new file. | Finding the paths that differ, taking fingerprints, and that just the surveyed paths are replaced or removed. That those calls follow no link and stay inside FOLDER. Refusing what a disk can't hold. That after a kill, a power cut or a full disk, files are whole and the same command finishes. |
+| 13. `export` keeps what's mine | Nothing in FOLDER changes until the survey has passed. It passes only if what it found at each path that differs has one of the trees' fingerprints for that path. Nothing is replaced until staging has succeeded. Apart from its own temporary names, it replaces or removes a file only after another look has found the size, time and inode that it expected, and a folder only if it's empty. `export` opens the volume only to read it. Apart from creating FOLDER, or removing it while it's empty, it changes files only by a short list of calls on an open folder or a new file. | Finding the paths that differ, taking fingerprints, and that just the surveyed paths are replaced or removed. That those calls follow no link and stay inside FOLDER. Refusing what a disk can't hold. That after a kill, a power cut or a full disk, files are whole and the same command finishes. |
 
 Checked on every call, with a proof that the check isn't skipped:
 - `receive` keeps a result only if it has the digest that the sender promised (rule 1).

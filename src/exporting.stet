@@ -24,10 +24,7 @@ pub fn export_tree(edit forest: Forest, before: Pointer, after: Pointer, place: 
     Folder.lock,
     Stage.clear,
     Stage.fill,
-    Folder.rename_new,
-    replace_file,
-    remove_file,
-    Folder.remove_folder_if_empty,
+    commit,
     Folder.sync_all,
     FileControl.sync_filesystem,
   ]
@@ -84,6 +81,14 @@ pub fn export_tree(edit forest: Forest, before: Pointer, after: Pointer, place: 
 // What's new goes in before the old goes out, so a file that has moved is never in neither place.
 // But a rename can't put a folder in place of a file, or a file in place of a folder.
 fn commit(stage: Stage) {
+  claim never uses files except [
+    files.read,
+    Folder.rename_new,
+    replace_file,
+    remove_file,
+    Folder.remove_folder_if_empty,
+  ]
+
   removed = stage.positions(at => is_to_remove(stage, at))
   put_in_place(
     stage,
