@@ -82,6 +82,8 @@
   other command they're your own files.
 - Every aligned 4,096 bytes of zeros that `export` writes is a hole. Holes in a real file are read as
   zeros, which takes time for their length.
+- On a disk that ignores case, names that differ only in case stop an export. If one was just
+  renamed to the other, running it again finishes the job.
 - Exports to one folder wait for each other, and an import of it waits for them.
 - A script or a stream is read about 4 MB ahead, so a mistake that comes down a slow pipe is reported
   only once that much has come, or the pipe has ended. A line typed at a terminal is run at once.

@@ -110,6 +110,15 @@ fn commit(stage: Stage) {
   }
 
   put_in_place(stage, removed.filter(at => stage.has_temporary(at)))
+  if not removed.is_empty() { check_kept(stage) }
+}
+
+// On a disk that ignores case, removing one path can take away another that needed nothing new.
+fn check_kept(stage: Stage) {
+  for position in stage.positions(at => stage.sites[at].is_wanted and stage.makings[at] is none) {
+    path = stage.real_path(position)
+    if stage.folder.stat(path) is none { fail stage.folder.error(path, :changed) }
+  }
 }
 
 fn is_to_remove(stage: Stage, position: Size) -> Bool {

@@ -161,3 +161,13 @@ test "a file that I save while the export is staging isn't replaced or removed" 
   expect commit(stage) fails io.Error { reason: :changed | :exists, .. }
   expect folder.read_text(path) == "own"
 }
+
+test "on a disk that ignores case, a file that's renamed to its capitals isn't silently dropped" {
+  var forest = tall_forest()
+  Fs.ignores_case = true
+  (before, after) = trees_for(edit forest, "create notes text", "move notes NOTES")
+  export_tree(edit forest, tree.empty, before, "work")
+  expect export_tree(edit forest, before, after, "work") fails io.Error { reason: :changed, .. }
+  export_tree(edit forest, before, after, "work")
+  expect io.list_names("work") == ["NOTES"]
+}
