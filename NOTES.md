@@ -1,11 +1,9 @@
 # Notes
 
 ## Open questions about the spec
-- **Should a renamed folder come before `list`'s order?** If you rename `p` to `q`, and also make a
-  folder `a` that's just like `p/sub`, then `a` is listed first and takes `p/sub`'s number. `p` still
-  travels as one move, but `sub` takes another. No more contents are sent either way.
-- **Is a file that gains a hard link one of the paths that `export` may read?** It is for now, since
-  the new name has to be linked to it. So if you've edited that file, the export is refused.
+- **Should skipped items follow a folder that `export` renames?** For now they're deleted with the
+  old folder, as they are when it's removed, since they aren't your own work. So give `export` no
+  pattern that matches something you can't build again, such as `.git`, `.env` or another volume.
 
 ## Rules that must always hold
 1. Replaying a stream on its starting snapshot gives me the later one's names, links and bytes exactly.
@@ -20,10 +18,14 @@
 9. No stream can leave my volume unable to take new files, short of the limit on a block below.
 10. Any stream that `send` finishes writing is accepted on its starting snapshot.
 11. After import, snapshot, send, receive and export, my two folders have the same names, links and
-    bytes, apart from what only the second ever had.
-12. A file that I only moved or renamed in my real folder sends none of its contents.
+    bytes, apart from what only the second ever had, and what I skip.
+12. A file that I only moved or renamed in my real folder sends none of its contents, unless it was
+    skipped until then.
 13. `export` never loses bytes of mine that neither tree has, and never changes anything outside
-    FOLDER, or the volume.
+    FOLDER, or the volume. Skipped items don't count as mine, but the volume is kept even among them.
+14. After `import --skip`, the working tree has no name that matches.
+15. Adding, changing or removing skipped items in my folder never changes what `import` gives.
+16. Without `--skip`, `import` and `export` skip nothing. The volume doesn't remember patterns.
 
 ## Other rules
 - Both kinds of link are carried: hard links, and symbolic links, which are never followed.
@@ -62,15 +64,26 @@
 - To `import`, a file with several names is one item, which any of its names can match. Names are
   tried in `list`'s order. The top folder is never moved, and a folder's contents include its items'
   kinds but not their hard links.
-- `import` knows the volume's own file by any name, so it refuses a hard link to it too.
+- `list`'s order comes before a renamed folder. If you rename `p` to `q`, and also make a folder `a`
+  that's just like `p/sub`, then `a` takes `p/sub`'s number. That costs a move, and no contents.
+- `import` knows the volume's own file by any name, so it refuses a hard link to it too, unless
+  that's skipped.
 - A file that changes while `import` or `export` is using it stops the command, with exit code 2.
 - To `export`, two trees differ at a path if its kind or bytes do, if its file gains a name, or if
-  it's no longer linked to another name that keeps the same bytes. Numbers don't count.
+  it's no longer linked to another name that keeps the same bytes. Numbers and skipped names don't
+  count. So if you've edited a file that gains a hard link, the export is refused.
 - A real path is as a tree has it if its kind and bytes are. If only its hard links are wrong,
   `export` mends those. A hard link of your own to a file that's rewritten keeps the old bytes.
 - `export` treats a moved folder as one that's removed and one that's new, so it's refused if the old
   one holds something of yours. A moved file is written again, and keeps its mode. A new folder gets
   the default mode. Set-user-ID and the like are kept only if the owner and the group can be.
+- A pattern is bytes, so it needn't be UTF-8, and it may begin with a dash. It's never tried on
+  FOLDER's own name.
+- `export` deletes skipped items only with the folder that holds them, when the later tree has no
+  folder at that path. A folder that neither tree has is yours, even if all that's in it is skipped.
+- `export` is refused if the skipped items that it would delete include the volume's own file, by
+  any name. To find that out it lists them, but it reads none.
+- A path that one `export` skipped isn't caught up by the next, unless it differs again.
 - `export` creates the missing folders above FOLDER, and above a path that it has to write. It's
   refused if a file of yours is in place of such a folder, or if a symbolic link of yours is above
   any path that differs.
@@ -78,8 +91,8 @@
   a NUL or has more than 4,095 bytes. Whether it takes a file's size or its links is found by trying,
   under temporary names.
 - `export` writes all that's new beside the old, as `.carry-DIGEST-N`, before it replaces anything.
-  So it needs room for both. After a kill, only the same command removes those names, and to any
-  other command they're your own files.
+  So it needs room for both. After a kill, it takes the same command, with the same patterns, to
+  remove them all. To an import, or an export between other trees, they're your own files.
 - Every aligned 4,096 bytes of zeros that `export` writes is a hole. Holes in a real file are read as
   zeros, which takes time for their length.
 - On a disk that ignores case, names that differ only in case stop an export. If one was just
