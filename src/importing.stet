@@ -11,11 +11,12 @@ import ./places { Places }
 import ./plan { NameChange, Plan, temporary_prefix }
 import ./real_files { piece_size }
 import ./scanning { Scan }
+import ./skipping { Skips }
 import ./store { Pointer }
 import ./tree { Forest }
 import ./volume { Volume }
 
-pub fn import_folder(edit volume: Volume, folder: Folder, may_discard: Bool) {
+pub fn import_folder(edit volume: Volume, folder: Folder, may_discard: Bool, skips: Skips) {
   // Work that's in no snapshot is replaced only if that was asked for.
   spec work = old volume.head.working
   claim before Volume.set_working(_, _) {
@@ -27,7 +28,7 @@ pub fn import_folder(edit volume: Volume, folder: Folder, may_discard: Bool) {
   // It writes to nothing but the volume.
   claim never uses files except [files.read, store.Store.write, store.Store.cut_back]
 
-  scan = scanning.scan(folder, volume.forest.store.file.stat())
+  scan = scanning.scan(folder, volume.forest.store.file.stat(), skips)
   base = volume.head.working
   before = outline.of_tree(edit volume.forest, base)
   matches = matching.between(before, scan.outline)

@@ -1,8 +1,8 @@
 import random
 import system { FakeDisk }
 import ./delta
-import ./histories { Version }
-import ./model { Model, entries_in, seen_in }
+import ./histories { Version, random_pair }
+import ./model { Model, entries_in, random_skips, seen_in }
 import ./plain_matching { paths_in_order }
 import ./real_folders { write_folder }
 import ./tree_samples { tall_forest }
@@ -11,17 +11,17 @@ import ./volume as volumes
 with Fs, Disk, FileInfo, FileControl = FakeDisk.new()
 
 // Imports the folder "work" into the volume "v", and returns the working tree.
-fn import_work() -> Pointer {
+fn import_work(skips: Skips = Skips {}) -> Pointer {
   volumes.change(
     "v",
-    (edit volume) => import_folder(edit volume, Folder.open_to_read("work"), true),
+    (edit volume) => import_folder(edit volume, Folder.open_to_read("work"), true, skips),
   )
   volumes.open("v").head.working
 }
 
-fn import_model(model: Model) -> Pointer {
+fn import_model(model: Model, skips: Skips = Skips {}) -> Pointer {
   write_folder("work", model)
-  import_work()
+  import_work(skips)
 }
 
 fn operations(before: Pointer, after: Pointer) -> List<Operation> {
@@ -53,6 +53,23 @@ test "an import gives the folder's files, with the numbers that the steps say" (
     expect entries_in(edit volume.forest, root).map(entry => entry.id.serial()) == expected
     expect import_model(version.model) == root and volumes.open("v").head.end == volume.head.end
   }
+}
+
+test "an import acts as if skipped items weren't in the folder" (seed: u64) {
+  var rng = random.new(seed), forest = tall_forest(2)
+  (before, after) = random_pair(edit forest, edit rng, 100)
+  skips = random_skips(edit rng)
+  volumes.create("v")
+  _ = import_model(before.model)
+  io.copy_file("v", "start")
+
+  root = import_model(after.model, skips)
+  var volume = volumes.open("v")
+  expect seen_in(edit volume.forest, root) == after.model.without(skips).seen()
+
+  // Even the numbers are the same as from a folder that never had them.
+  io.rename("start", "v")
+  expect import_model(after.model.without(skips)).digest == root.digest
 }
 
 test "files that are only moved, linked or removed send no contents" (seed: u64) {

@@ -11,6 +11,7 @@ import ./real_files
 import ./receiving
 import ./script
 import ./sending
+import ./skipping { Skips }
 import ./store { short_id }
 import ./stream
 import ./tree
@@ -65,7 +66,7 @@ type Command =
   | change(volume: cli.File, script: cli.FileOrDash?)         // run a script of file operations
   | put(volume: cli.File, path: Name, file: cli.FileOrDash?)  // copy a real file's bytes in
   // make the working tree match a real folder
-  | import_folder(volume: cli.File, folder: cli.File, Discard)
+  | import_folder(volume: cli.File, folder: cli.File, Import)
   | export_tree(volume: cli.File, folder: cli.File, Export)  // bring a real folder up to a tree
   | list(volume: cli.File, View)  // list every name, with its id, kind and size
   | cat(volume: cli.File, path: Name, View)  // print a file, or a symbolic link's target
@@ -82,6 +83,11 @@ data View {
 
 data Discard {
   discard: Bool,  // go ahead even if the working tree is in no snapshot
+}
+
+data Import {
+  discard: Bool,   // go ahead even if the working tree is in no snapshot
+  skip: Patterns,  // leave out items with this name, in which * stands for any bytes
 }
 
 data Export {
@@ -104,6 +110,14 @@ fn Receive.start(self) -> receiving.Onto {
   if @onto is some(name) { :snapshot(name.typed) } else { :working_tree }
 }
 
+type Patterns = List<cli.AnyText>
+  where it.all(each => not (each.text().is_empty() or each.text().has('/'))),
+    "can't be empty, or have a slash"
+
+fn skips_for(patterns: Patterns) -> Skips {
+  Skips { patterns: patterns.map(pattern => system.raw_name_bytes(pattern.text())) }
+}
+
 // A path in a volume, or a snapshot's name. A plain Text would have std's escapes in it.
 type Name { typed: Text }
 
@@ -121,6 +135,7 @@ Command is cli.Cli {
   change as "edit", import_folder as "import", export_tree as "export"
 }
 
+Import is cli.Cli { skip as "--skip PATTERN" }
 Export is cli.Cli { snapshot as "-s --snapshot SNAPSHOT", from as "--from NAME" }
 Send is cli.Cli { from as "--from NAME" }
 Receive is cli.Cli { onto as "--onto NAME", name as "--as NAME" }
@@ -139,7 +154,7 @@ fn run(command: Command) {
     command is :restore(_, _, options) and may_discard == options.discard
   }
 
-  claim before importing.import_folder(_, _, may_discard) {
+  claim before importing.import_folder(_, _, may_discard, _) {
     command is :import_folder(_, _, options) and may_discard == options.discard
   }
 
@@ -164,7 +179,7 @@ fn run(command: Command) {
     :import_folder(file, place, options) => volumes.change(file.path(), (edit volume) => {
       folder = io.Folder.open_to_read(place.path())
       _lock = folder.lock(shared: true)
-      importing.import_folder(edit volume, folder, options.discard)
+      importing.import_folder(edit volume, folder, options.discard, skips_for(options.skip))
     })
     :export_tree(file, place, options) => export_to(file.path(), place.path(), options)
     :list(file, view) => print_names(file.path(), view)

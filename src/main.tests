@@ -425,6 +425,81 @@ test "an import refuses the volume's own file, and reports a missing folder" wit
   })
 }
 
+// The folders `w` and `x` differ only in their build products.
+fn write_built_folders() {
+  for top in ["w", "x"] {
+    for (path, text) in [
+      ("a.c", "int a;\n"),
+      ("lib/b.c", "int b;\n"),
+      ("lib/b.out", "o\n"),
+      ("rebuild", "r\n"),
+    ] {
+      write_file("{top}/{path}", text)
+    }
+  }
+
+  for (path, text) in [
+    ("w/a.o", "obj\n"),
+    ("w/build/log", "log\n"),
+    ("w/lib/build", "script\n"),
+    ("w/out/b.o", "obj b\n"),
+    ("x/.o", "dot\n"),
+    ("x/build/deep/c.c", "int c;\n"),
+    ("x/out/c.o/d", "d\n"),
+  ] {
+    write_file(path, text)
+  }
+}
+
+const sources = """
+  #1 file 7 a.c
+  #2 folder 2 lib
+  #3 file 7 lib/b.c
+  #4 file 2 lib/b.out
+  #5 folder 0 out
+  #6 file 2 rebuild
+
+  """
+
+test "an import leaves out what's skipped, and doesn't remember to" with scenarios {
+  with_tool(() => {
+    write_built_folders()
+    _ = carry("init away")
+    for top in ["w", "x"] {
+      expect run_command("import away {top} --skip build --skip *.o") == CommandResult {}
+      expect carry("list away") == sources
+    }
+
+    expect run_command("import away w --discard") == CommandResult {}
+    expect carry("cat away build/log") == "log\n"
+
+    // What the working tree already has goes like anything else, so it has to be asked for.
+    expect refused_away("import away w --skip build --skip *.o").contains("--discard")
+    _ = carry("import away w --skip build --skip *.o --discard")
+    expect carry("list away") == sources
+  })
+}
+
+test "a pattern isn't tried on FOLDER, and may match the volume or begin with a dash"
+    with scenarios {
+  with_tool(() => {
+    write_file("work/-x", "built")
+    _ = carry("init work/work")
+    _ = carry("import work/work work --skip work --skip -x")
+    expect carry("list work/work") == "#1 file 10 plan\n"
+  })
+}
+
+test "an empty pattern, or one with a slash, is a wrong command line" with scenarios {
+  option = each("--skip lib/build", "--skip build/", "--skip=", "--skip a --skip /")
+  with_tool(() => {
+    _ = carry("init v")
+    result = run_command("import v work {option}")
+    expect result.exit_code == 2 and result.stderr.contains("can't be empty, or have a slash")
+    expect carry("list v") == ""
+  })
+}
+
 test "an export refuses my own work, and brings a folder up to date" with scenarios {
   with_tool(() => {
     import_real_folders()

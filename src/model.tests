@@ -3,6 +3,7 @@ import random { Rng }
 import ./layout { Id, Kind }
 import ./listing
 import ./operation { Operation }
+import ./skipping { Skips }
 import ./store { Pointer }
 import ./tree { Forest }
 
@@ -76,6 +77,19 @@ pub fn Model.seen(self) -> List<Seen> {
     links: paths.filter(other => @names[other] == @names[path]),
     bytes: @objects[@names[path]].bytes,
   })
+}
+
+// Returns the model without any path that has a skipped name in it.
+pub fn Model.without(self, skips: Skips) -> Model {
+  var rest = copy self
+  rest.names.retain((path, _) => not path.split('/').any(name => skips.has(name)))
+  rest
+}
+
+// Returns patterns that match some of the names in random operations.
+pub fn random_skips(edit rng: Rng) -> Skips {
+  patterns = ["a", "b", "ab", "*b", "a*", ".*", "é*", "*"]
+  Skips { patterns: List.filled_by(1 + rng.below(2), _ => copy patterns[rng.below(8)].bytes) }
 }
 
 pub fn entries_in(edit forest: Forest, root: Pointer) -> List<listing.Entry> {

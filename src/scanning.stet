@@ -1,4 +1,4 @@
-// Outlines a whole real folder, for `import`.
+// Outlines all of a real folder that isn't skipped, for `import`.
 import file_trees
 import io { Folder, Stat }
 import unix
@@ -6,6 +6,7 @@ import ./draft
 import ./fingerprint
 import ./outline { Item, Outline }
 import ./real_files
+import ./skipping { Skips }
 import ./words { quote }
 
 pub table Reason | message: Str {
@@ -25,8 +26,8 @@ Refusal is Shown {
 // An item's `object` is the position of its first name. There's a Stat for each item.
 pub data Scan { outline: Outline, stats: List<Stat> }
 
-pub fn scan(folder: Folder, volume_file: Stat) -> Scan {
-  var found = find_names(folder, volume_file), files = List<(Size, Stat)>()
+pub fn scan(folder: Folder, volume_file: Stat, skips: Skips) -> Scan {
+  var found = find_names(folder, volume_file, skips), files = List<(Size, Stat)>()
   for position, item in found.outline.items {
     stat = found.stats[position]
     if item.object == position and stat.kind != :folder { files.push((position, stat)) }
@@ -43,7 +44,7 @@ pub fn scan(folder: Folder, volume_file: Stat) -> Scan {
 }
 
 // It reads no file, so every item has a folder's fingerprint.
-fn find_names(folder: Folder, volume_file: Stat) -> Scan {
+fn find_names(folder: Folder, volume_file: Stat, skips: Skips) -> Scan {
   var found = Scan {
     outline: Outline {},
     stats: [folder.stat() else fail folder.error("", :missing)],
@@ -51,6 +52,7 @@ fn find_names(folder: Folder, volume_file: Stat) -> Scan {
 
   var above = outline.top, first_names = Map<(Int, Int), Size>()
   file_trees.walk_in(folder, entry => {
+    if skips.has(entry.name) { return :skip }
     if entry.event is :failed(reason) { fail file_trees.error_at(entry, reason) }
     if entry.event is :leaving(..) {
       above = found.outline.items[above].above

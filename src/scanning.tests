@@ -7,8 +7,8 @@ import ./tree_samples { tall_forest }
 
 with Fs, Disk, FileInfo, FileControl = FakeDisk.new()
 
-fn scan_work() -> Scan {
-  scan(Folder.open_to_read("work"), io.open_to_write("volume").stat())
+fn scan_work(skips: Skips = Skips {}) -> Scan {
+  scan(Folder.open_to_read("work"), io.open_to_write("volume").stat(), skips)
 }
 
 test "a real folder has the outline of a tree with the same files" (seed: u64) {
@@ -46,6 +46,20 @@ test "a file or a folder that can't be read is a failure, and isn't left out" {
   Folder.open_or_create("work/d").save("f", "text")
   file_details.chmod(if each(true, false) { "work/d" } else { "work/d/f" }, 0)
   expect scan_work() fails io.Error { reason: :denied, .. }
+}
+
+test "skipped items aren't opened, and refuse nothing" {
+  folder = Folder.open_or_create("work/d")
+  expected = scan_work().outline
+
+  file_details.make_pipe("work/d/x-pipe", 0o600)
+  file_details.make_hard_link("volume", "work/d/x-volume")
+  folder.save(system.decode_file_name(['x', 0xe9]), "")
+  folder.save("x-file", "text")
+  folder.make_folders("x-folder/inside")
+  file_details.chmod("work/d/x-file", 0)
+  file_details.chmod("work/d/x-folder", 0)
+  expect scan_work(Skips { patterns: [['x', '*']] }).outline == expected
 }
 
 test "a file that has changed since the scan isn't read" {
