@@ -7,6 +7,7 @@ import unix { FileControl }
 import ./jobs
 import ./real_files { files_per_job }
 import ./sites
+import ./skipping { Skips }
 import ./staging { CantHold, Stage }
 import ./store { Pointer }
 import ./survey
@@ -15,7 +16,13 @@ import ./tree { Forest }
 // With more to sync than this, it's quicker to sync the whole disk.
 const most_single_syncs = 32
 
-pub fn export_tree(edit forest: Forest, before: Pointer, after: Pointer, place: Path) {
+pub fn export_tree(
+  edit forest: Forest,
+  before: Pointer,
+  after: Pointer,
+  place: Path,
+  skips: Skips = Skips {},
+) {
   // Apart from FOLDER itself, it changes only what a Folder reaches, which follows no link.
   claim never uses files except [
     files.read,
@@ -49,7 +56,7 @@ pub fn export_tree(edit forest: Forest, before: Pointer, after: Pointer, place: 
     }
   }
 
-  changed = sites.between(edit forest, before, after)
+  changed = sites.between(edit forest, before, after, skips)
   staging.check_holdable(edit forest, after, changed)
 
   was_missing = not io.exists(place)

@@ -105,6 +105,32 @@ test "a file that's rewritten or moved keeps its mode, and my own link keeps the
   expect io.read_text("work/run") == "new" and io.read_text("outside") == "old"
 }
 
+const objects = Skips { patterns: [['*', '.', 'o']] }
+
+test "skipped paths are neither checked nor written" {
+  var forest = tall_forest()
+  (before, after) = trees_for(
+    edit forest,
+    "create a.c old\ncreate edited.o old\ncreate removed.o old\nmkdir d.o\nmkdir out",
+    """
+      write edited.o 0 new
+      remove removed.o
+      link a.c alias.o
+      create d.o/inside new
+      create out/new.o new
+      symlink empty.o
+      """,
+  )
+  export_tree(edit forest, tree.empty, before, "work")
+  folder = Folder.open_to_edit("work")
+  folder.remove("out")
+  for path in ["a.c", "edited.o", "d.o/inside", "out"] { folder.save(path, "own") }
+
+  mine = seen_at("work")
+  export_tree(edit forest, before, after, "work", objects)
+  expect seen_at("work") == mine
+}
+
 test "what no disk can hold is refused before the folder is even created" {
   var forest = tall_forest()
   (line, obstacle) = each(
@@ -151,7 +177,8 @@ test "a file that I save while the export is staging isn't replaced or removed" 
     "write edited 0 new\nremove removed\nremove gone\ncreate added new",
   )
   export_tree(edit forest, tree.empty, before, "work")
-  (folder, changed) = (Folder.open_to_edit("work"), sites.between(edit forest, before, after))
+  folder = Folder.open_to_edit("work")
+  changed = sites.between(edit forest, before, after, Skips {})
   found = survey.survey(folder, changed)
   stage = Stage.new(folder, changed, found, before, after)
   stage.fill(edit forest)

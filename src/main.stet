@@ -93,6 +93,7 @@ data Import {
 data Export {
   snapshot: Name?,  // export this snapshot, and not the working tree
   from: Name?,      // the snapshot that the folder has; without it, the start is an empty tree
+  skip: Patterns,   // pass over items with this name, in which * stands for any bytes
 }
 
 data Send {
@@ -136,7 +137,11 @@ Command is cli.Cli {
 }
 
 Import is cli.Cli { skip as "--skip PATTERN" }
-Export is cli.Cli { snapshot as "-s --snapshot SNAPSHOT", from as "--from NAME" }
+
+Export is cli.Cli {
+  snapshot as "-s --snapshot SNAPSHOT", from as "--from NAME", skip as "--skip PATTERN"
+}
+
 Send is cli.Cli { from as "--from NAME" }
 Receive is cli.Cli { onto as "--onto NAME", name as "--as NAME" }
 View is cli.Cli { snapshot as "-s --snapshot NAME" }
@@ -209,7 +214,7 @@ fn export_to(file: Path, place: Path, options: Export) {
   var volume = volumes.open(file)
   start = if options.from is some(name) { volume.root(name.typed) } else { tree.empty }
   end = volume.root(options.snapshot?.typed)
-  exporting.export_tree(edit volume.forest, start, end, place)
+  exporting.export_tree(edit volume.forest, start, end, place, skips_for(options.skip))
 }
 
 fn print_names(file: Path, view: View) {

@@ -480,6 +480,20 @@ test "an import leaves out what's skipped, and doesn't remember to" with scenari
   })
 }
 
+test "an export passes over what's skipped, in the tree and in the folder" with scenarios {
+  with_tool(() => {
+    write_built_folders()
+    write_file("far/a.o", "my obj\n")
+    _ = carry("init away")
+    _ = carry("import away w")
+    expect refused_away("export away far").contains("a.o")
+    expect run_command("export away far --skip *.o") == CommandResult {}
+    expect seen("far").filter(each => each.path != "a.o")
+      == seen("w").filter(each => not each.path.ends_with(".o"))
+    expect read_file("far/a.o") == "my obj\n"
+  })
+}
+
 test "a pattern isn't tried on FOLDER, and may match the volume or begin with a dash"
     with scenarios {
   with_tool(() => {
@@ -491,10 +505,11 @@ test "a pattern isn't tried on FOLDER, and may match the volume or begin with a 
 }
 
 test "an empty pattern, or one with a slash, is a wrong command line" with scenarios {
+  command = each("import", "export")
   option = each("--skip lib/build", "--skip build/", "--skip=", "--skip a --skip /")
   with_tool(() => {
     _ = carry("init v")
-    result = run_command("import v work {option}")
+    result = run_command("{command} v work {option}")
     expect result.exit_code == 2 and result.stderr.contains("can't be empty, or have a slash")
     expect carry("list v") == ""
   })

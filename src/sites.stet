@@ -4,6 +4,7 @@ import ./fingerprint { Fingerprint }
 import ./layout { Id, Kind }
 import ./node { Value }
 import ./outline { Outline, top }
+import ./skipping { Skips }
 import ./store { Pointer }
 import ./tree { Forest }
 
@@ -23,8 +24,9 @@ pub data Site {
 
 pub fn Site.new_kind(self) -> Kind? { @now?.fingerprint.kind }
 
-// Returns the sites in `list`'s order, beginning with the top folder.
-pub fn between(edit forest: Forest, before: Pointer, after: Pointer) -> List<Site> {
+// Returns the sites in `list`'s order, beginning with the top folder. They're as if neither tree
+// had its skipped paths.
+pub fn between(edit forest: Forest, before: Pointer, after: Pointer, skips: Skips) -> List<Site> {
   // Any other object has the same contents and paths in both trees, unless it's below one of these.
   (parts, _) = compare.differences(edit forest, before, after, List<Id>(), note_object)
   ids = parts.flatten()
@@ -40,6 +42,7 @@ pub fn between(edit forest: Forest, before: Pointer, after: Pointer) -> List<Sit
   })
 
   fill_in_ways(edit sites, Set.of(ids))
+  sites = without_skipped(sites, skips)
   mark_differences(edit sites)
   without_the_rest(sites)
 }
@@ -66,6 +69,15 @@ fn fill_in_ways(edit sites: [Site], changed: Set<Id>) {
       (sites[position].was, sites[position].now) = (held, held)
     }
   }
+}
+
+fn without_skipped(take sites: List<Site>, skips: Skips) -> List<Site> {
+  var is_kept: List<Bool> = [true]
+  for site in sites[top + 1..] {
+    is_kept.push(is_kept[site.above] and not skips.has(site.name))
+  }
+
+  only_kept(sites, is_kept)
 }
 
 // Returns the ids that a path has in both trees, if its kind and bytes are the same in both.
@@ -104,6 +116,11 @@ fn without_the_rest(take sites: List<Site>) -> List<Site> {
     if sites[position].is_wanted { sites[above].is_wanted = true }
   }
 
+  only_kept(sites, is_kept)
+}
+
+// The folder of each site that's kept has to be kept too.
+fn only_kept(take sites: List<Site>, is_kept: [Bool]) -> List<Site> {
   var kept = List<Site>(), new_positions = List<Size>()
   for position, site in take sites {
     new_positions.push(kept.size)

@@ -3,6 +3,7 @@ import random
 import system { FakeDisk }
 import ./draft { Draft }
 import ./histories { differing_paths, random_pair }
+import ./model { random_skips }
 import ./operation { Operation }
 import ./store { Store }
 import ./tree_samples { tall_forest }
@@ -19,8 +20,9 @@ fn paths_where(sites: [Site], test: fn(Site) -> Bool) -> List<Text> {
 test "the sites are the paths that differ, and the folders on the way" (seed: u64) {
   var rng = random.new(seed), forest = tall_forest(2)
   (before, after) = random_pair(edit forest, edit rng, 120)
-  sites = between(edit forest, before.root, after.root)
-  expected = differing_paths(before.model, after.model)
+  skips = if each(false, true) { random_skips(edit rng) } else { Skips {} }
+  sites = between(edit forest, before.root, after.root, skips)
+  expected = differing_paths(before.model.without(skips), after.model.without(skips))
   expect paths_where(sites, site => site.differs) == expected
 
   for way in paths_where(sites, site => not site.differs) {
@@ -49,7 +51,7 @@ test "a small change in a large folder reads few nodes" {
   after = applied(edit forest, before, [:move("d/5000", "d/moved"), :write("d/77", 0, [1])])
 
   var fresh = Forest.new(Store.new(io.open("trees"), forest.store.end))
-  expect paths_where(between(edit fresh, before, after), site => site.differs)
+  expect paths_where(between(edit fresh, before, after, Skips {}), site => site.differs)
     == ["d/5000", "d/77", "d/moved"]
   expect fresh.nodes_read() <= 40
 }

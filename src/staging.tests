@@ -2,6 +2,7 @@ import random
 import system { FakeDisk }
 import ./histories { random_pair }
 import ./real_folders { seen_at, write_folder }
+import ./skipping { Skips }
 import ./tree_samples { tall_forest }
 
 with Fs, Disk, FileInfo, FileControl = FakeDisk.new()
@@ -11,7 +12,7 @@ test "staging adds only temporary names, which hold what's wanted, and are clear
   (before, after) = random_pair(edit forest, edit rng, 100)
   write_folder("work", before.model)
   folder = Folder.open_to_edit("work")
-  changed = sites.between(edit forest, before.root, after.root)
+  changed = sites.between(edit forest, before.root, after.root, Skips {})
   check_holdable(edit forest, after.root, changed)
   found = survey.survey(folder, changed)
   stage = Stage.new(folder, changed, found, before.root, after.root)

@@ -5,6 +5,7 @@ import ./layout { Id }
 import ./model { Model }
 import ./real_folders { make_symlink, write_folder }
 import ./script
+import ./skipping { Skips }
 import ./store { Pointer }
 import ./tree { Forest }
 import ./tree_samples { tall_forest }
@@ -54,7 +55,7 @@ fn refusal_after(meddle: fn(Folder) fails io.Error) -> Text? {
 
   folder = Folder.open_to_edit("work")
   meddle(folder)
-  _ = survey(folder, sites.between(edit forest, roots[1], roots[2])) catch OwnWork(work) {
+  _ = survey(folder, sites.between(edit forest, roots[1], roots[2], Skips {})) catch OwnWork(work) {
     return work.path().utf8_lossy()
   }
 
