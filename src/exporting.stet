@@ -3,6 +3,7 @@
 // At every moment each path is missing or as one of the trees has it, and that's all that an export
 // asks of it. So one that was cut short is finished by running it again.
 import io { Folder, Stat }
+import system
 import unix { FileControl }
 import ./jobs
 import ./real_files { files_per_job }
@@ -46,12 +47,12 @@ pub fn export_tree(
   // new has been written.
   claim before Stage.clear(_) { survey.survey returned _ }
   claim before Stage.fill(_, _) { survey.survey returned _ }
-  claim before commit(_) { Stage.fill returned _ }
+  claim before commit(_, _) { Stage.fill returned _ }
   claim if succeeds { commit returned _ }
 
   // What's replaced and removed is decided from the findings that passed.
-  claim before commit(stage) {
-    any survey.survey(_, surveyed) returned found {
+  claim before commit(stage, _) {
+    any survey.survey(_, surveyed, _, _) returned found {
       identical(surveyed, stage.sites) and identical(found, stage.found)
     }
   }
@@ -62,7 +63,7 @@ pub fn export_tree(
   was_missing = not io.exists(place)
   folder = Folder.open_or_create(place)
   _lock = folder.lock()
-  found = survey.survey(folder, changed)
+  found = survey.survey(folder, changed, skips, forest.store.file.stat())
   stage = Stage.new(folder, changed, found, before, after)
   {
     stage.clear()
@@ -70,7 +71,7 @@ pub fn export_tree(
     made =
       stage.positions(at => stage.makings[at] is not none and changed[at].new_kind() != :symlink)
     sync(folder, made, at => stage.staged_path(at))
-    commit(stage)
+    commit(stage, skips)
   } catch e {
     // The first failure is the one to report. If these fail too, the next run clears up.
     stage.clear() catch _ {}
@@ -87,12 +88,13 @@ pub fn export_tree(
 
 // What's new goes in before the old goes out, so a file that has moved is never in neither place.
 // But a rename can't put a folder in place of a file, or a file in place of a folder.
-fn commit(stage: Stage) {
+fn commit(stage: Stage, skips: Skips) {
   claim never uses files except [
     files.read,
     Folder.rename_new,
     replace_file,
     remove_file,
+    remove_skipped,
     Folder.remove_folder_if_empty,
   ]
 
@@ -112,7 +114,7 @@ fn commit(stage: Stage) {
 
   for position in reverse removed {
     if stage.found[position]?.stat.kind == :folder {
-      remove_folder(stage.folder, stage.real_path(position))
+      remove_folder(stage.folder, stage.real_path(position), skips)
     }
   }
 
@@ -169,8 +171,15 @@ spec fn was_seen(path: Str, surveyed: Stat) -> Bool {
   any Folder.stat(_, asked) returned stat { asked == path and stat == surveyed }
 }
 
-fn remove_folder(folder: Folder, path: Str) {
+fn remove_folder(folder: Folder, path: Str, skips: Skips) {
+  if folder.remove_folder_if_empty(path, durable: false) { return }
+  for name in folder.list_names(path) { remove_skipped(folder, path, name, skips) }
   if not folder.remove_folder_if_empty(path, durable: false) { fail folder.error(path, :changed) }
+}
+
+// Removes one of a folder's items, with all that's below it, if it's skipped.
+fn remove_skipped(folder: Folder, path: Str, name: Str, skips: Skips) {
+  if skips.has(system.raw_name_bytes(name)) { folder.remove_tree("{path}/{name}", durable: false) }
 }
 
 // On a disk that can't be synced whole, many files are left unsynced, since that would take

@@ -3,9 +3,9 @@ import random
 import system { FakeDisk }
 import unix { Process }
 import ./histories { Version, differing_paths, random_pair, tree_after }
-import ./model { Seen }
+import ./model { Seen, random_skips }
 import ./old_trees { with_long_names }
-import ./real_folders { seen_at, write_folder }
+import ./real_folders { make_symlink, seen_at, write_folder }
 import ./staging { Obstacle }
 import ./survey { OwnWork }
 import ./tree_samples { tall_forest }
@@ -44,14 +44,41 @@ fn is_in(version: Version, seen: Seen) -> Bool {
     and version.model.objects[object].bytes == seen.bytes
 }
 
+// Whether the path is a skipped item or below one, and that item's folder passes the test.
+fn is_skipped_in(path: Str, skips: Skips, test: fn(Str) -> Bool) -> Bool {
+  names = path.split('/').list()
+  names.find_where(name => skips.has(name)) is some(at) and test(names[..at].join("/"))
+}
+
+fn has_folder(version: Version, path: Str) -> Bool {
+  path == "" or version.model.kind_at(path) == :folder
+}
+
+test "skipped items stay as they are, unless their folder goes" (seed: u64) {
+  var rng = random.new(seed), forest = tall_forest(2)
+  (before, after) = random_pair(edit forest, edit rng, 100)
+  skips = random_skips(edit rng)
+  write_folder("work", before.model)
+  io.make_folders("outside")
+  kept = before.model.seen()
+    .filter(seen => is_skipped_in(seen.path, skips, folder => has_folder(after, folder)))
+  stats = kept.map(seen => stat_of(seen.path))
+
+  export_tree(edit forest, before.root, after.root, "work", skips)
+  expect seen_at("outside").is_empty() and kept.map(seen => stat_of(seen.path)) == stats
+  for seen in reverse kept { Folder.open_to_edit("work").remove(seen.path) }
+  expect seen_at("work") == after.model.without(skips).seen()
+}
+
 test "whatever I've done in the folder, nothing of mine is lost" (seed: u64) {
   var rng = random.new(seed), forest = tall_forest(2)
   (before, after) = random_pair(edit forest, edit rng, 100)
+  skips = if each(false, true) { random_skips(edit rng) } else { Skips {} }
   mine = before.after_random_edits(edit forest, edit rng, rng.below(20)).model
   write_folder("work", mine)
   io.make_folders("outside")
   is_done = {
-    export_tree(edit forest, before.root, after.root, "work")
+    export_tree(edit forest, before.root, after.root, "work", skips)
     true
   } catch OwnWork(_) {
     false
@@ -64,8 +91,14 @@ test "whatever I've done in the folder, nothing of mine is lost" (seed: u64) {
     return
   }
 
-  differing = differing_paths(before.model, after.model)
+  differing = differing_paths(before.model.without(skips), after.model.without(skips))
   for seen in mine.seen() {
+    if is_skipped_in(seen.path, skips, folder => {
+      differing.has(folder) and not has_folder(after, folder)
+    }) {
+      continue
+    }
+
     expect (differing.has(seen.path) and (is_in(before, seen) or is_in(after, seen)))
       or result.any(now => (now.path, now.kind, now.bytes) == (seen.path, seen.kind, seen.bytes))
   }
@@ -131,6 +164,27 @@ test "skipped paths are neither checked nor written" {
   expect seen_at("work") == mine
 }
 
+test "skipped items of any kind go with their folder, and no link is followed" {
+  var forest = tall_forest()
+  (before, after) = trees_for(
+    edit forest,
+    "mkdir d\ncreate d/a.c text",
+    each("move d e", "remove d/a.c\nremove d", "move d/a.c t\nremove d\nmove t d"),
+  )
+  export_tree(edit forest, tree.empty, before, "work")
+  export_tree(edit forest, tree.empty, after, "expected")
+  Folder.open_or_create("outside").save("f", "own")
+  folder = Folder.open_to_edit("work")
+  folder.make_folders("d/cache.o/deep")
+  folder.save(system.decode_file_name(concat(["d/", [0xe9], ".o"])), "built")
+  file_details.make_pipe("work/d/pipe.o", 0o600)
+  file_details.make_hard_link("outside/f", "work/d/hard.o")
+  for path in ["d/link.o", "d/cache.o/link"] { make_symlink(folder, path, "/here/outside") }
+
+  export_tree(edit forest, before, after, "work", objects)
+  expect seen_at("work") == seen_at("expected") and io.read_text("outside/f") == "own"
+}
+
 test "what no disk can hold is refused before the folder is even created" {
   var forest = tall_forest()
   (line, obstacle) = each(
@@ -178,14 +232,14 @@ test "a file that I save while the export is staging isn't replaced or removed" 
   )
   export_tree(edit forest, tree.empty, before, "work")
   folder = Folder.open_to_edit("work")
-  changed = sites.between(edit forest, before, after, Skips {})
-  found = survey.survey(folder, changed)
+  changed = sites.between(edit forest, before, after, objects)
+  found = survey.survey(folder, changed, objects, forest.store.file.stat())
   stage = Stage.new(folder, changed, found, before, after)
   stage.fill(edit forest)
 
   path = each("edited", "removed", "added", "gone/mine")
   folder.save(path, "own")
-  expect commit(stage) fails io.Error { reason: :changed | :exists, .. }
+  expect commit(stage, objects) fails io.Error { reason: :changed | :exists, .. }
   expect folder.read_text(path) == "own"
 }
 

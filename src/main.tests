@@ -494,6 +494,30 @@ test "an export passes over what's skipped, in the tree and in the folder" with 
   })
 }
 
+test "a package is renamed over its build products, but never over the volume" with scenarios {
+  with_tool(() => {
+    write_file("far/pkg/__pycache__/a.pyc", "built")
+    v = "far/pkg/__pycache__/v"
+    for volume in ["away", v] {
+      _ = carry("init {volume}")
+      _ = carry("edit {volume}", "mkdir pkg\ncreate pkg/a.py text")
+      _ = carry("snapshot {volume} mon")
+      _ = carry("edit {volume}", "move pkg renamed")
+    }
+
+    before = seen("far")
+    expect refused_away("export away far --from mon").contains("pkg/__pycache__")
+    expect run_command("export {v} far --from mon --skip __pycache__") == refusal(
+      "pkg/__pycache__/v: it's the volume's own file, and pkg would be removed, so the export "
+        + "would touch your own work"
+    )
+    expect seen("far") == before
+
+    _ = carry("export away far --from mon --skip __pycache__")
+    expect seen("far").map(each => each.path) == ["renamed", "renamed/a.py"]
+  })
+}
+
 test "a pattern isn't tried on FOLDER, and may match the volume or begin with a dash"
     with scenarios {
   with_tool(() => {
@@ -630,10 +654,13 @@ fn seen(place: Path) -> List<Seen> {
 test "after a kill, a power cut or a full disk, files are whole and the export finishes"
     with scenarios {
   set_time_limit(120s)
+  is_built = each(false, true)
+  command = "export home out --from monday{if is_built { " --skip build" } else { "" }}"
   with_tool(() => {
     prepare_export()
+    if is_built { write_file("out/docs/build/deep/log", "built here") }
     (before, after) = (seen("out"), seen("later"))
-    result = simulate(() => run_command("export home out --from monday"))
+    result = simulate(() => run_command(command))
     expect result.exit_code is 0 | 2 | 137
     if result.exit_code == 0 { expect seen("out") == after }
     for each in seen("out") {
@@ -642,7 +669,7 @@ test "after a kill, a power cut or a full disk, files are whole and the export f
       })
     }
 
-    _ = carry("export home out --from monday")
+    _ = carry(command)
     expect seen("out") == after
   })
 }

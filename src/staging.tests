@@ -14,7 +14,7 @@ test "staging adds only temporary names, which hold what's wanted, and are clear
   folder = Folder.open_to_edit("work")
   changed = sites.between(edit forest, before.root, after.root, Skips {})
   check_holdable(edit forest, after.root, changed)
-  found = survey.survey(folder, changed)
+  found = survey.survey(folder, changed, Skips {}, forest.store.file.stat())
   stage = Stage.new(folder, changed, found, before.root, after.root)
   stage.fill(edit forest)
 

@@ -6,15 +6,17 @@ import ./fingerprint { Fingerprint }
 import ./outline { top }
 import ./real_files { spelled }
 import ./sites { Site, path_of }
+import ./skipping { Skips }
 import ./words { quote }
 
 // What's at a site. It has no fingerprint if its kind and size show that it's neither tree's.
 pub data Found { stat: Stat, fingerprint: Fingerprint? }
 
-// Each has a path below the folder, and the last two have that of the folder that's concerned.
+// Each has a path below the folder, and all but the first have that of the folder concerned.
 pub type OwnWork =
   | changed(path: List<u8>)
   | in_removed_folder(path: List<u8>, folder: Text)
+  | own_volume(path: List<u8>, folder: Text)
   | behind(path: List<u8>, folder: Text)
 
 OwnWork is Shown {
@@ -22,6 +24,7 @@ OwnWork is Shown {
     problem = match self {
       :changed(_) => "neither tree has it like this"
       :in_removed_folder(_, folder) => "it's in {quote(folder)}, which would be removed"
+      :own_volume(_, folder) => "it's the volume's own file, and {quote(folder)} would be removed"
       :behind(_, folder) => "{quote(folder)} is no longer a folder"
     }
 
@@ -31,12 +34,12 @@ OwnWork is Shown {
 
 pub fn OwnWork.path(self) -> [u8] {
   match self {
-    :changed(path) | :in_removed_folder(path, _) | :behind(path, _) => path
+    :changed(path) | :in_removed_folder(path, _) | :own_volume(path, _) | :behind(path, _) => path
   }
 }
 
 // Returns what's at each site. Nothing is at one that's below a file or a symbolic link.
-pub fn survey(folder: Folder, sites: [Site]) -> List<Found?> {
+pub fn survey(folder: Folder, sites: [Site], skips: Skips, volume_file: Stat) -> List<Found?> {
   claim never uses files except [files.read]
 
   // It passes only if all that it found at a path that differs is something that a tree has there.
@@ -58,7 +61,8 @@ pub fn survey(folder: Folder, sites: [Site]) -> List<Found?> {
     }
 
     if is_in_the_way(site, here) { fail earlier(first, first_behind(sites, position)) }
-    if is_removed_folder(site, here) and stranger_in(folder, sites, position) is some(work) {
+    if is_removed_folder(site, here)
+        and stranger_in(folder, sites, position, skips, volume_file) is some(work) {
       first = earlier(first, work)
     }
   }
@@ -93,8 +97,15 @@ fn is_removed_folder(site: Site, found: Found) -> Bool {
   found.stat.kind == :folder and site.new_kind() != :folder
 }
 
-// Returns the first name in a real folder that isn't one of the sites.
-fn stranger_in(folder: Folder, sites: [Site], position: Size) -> OwnWork? {
+// Returns the first thing in a real folder that can't go with it. Only its sites and its skipped
+// items can, and never the volume.
+fn stranger_in(
+  folder: Folder,
+  sites: [Site],
+  position: Size,
+  skips: Skips,
+  volume_file: Stat,
+) -> OwnWork? {
   var known = Set<List<u8>>()
   for site in sites[position + 1..] {
     if site.above < position { break }
@@ -103,8 +114,25 @@ fn stranger_in(folder: Folder, sites: [Site], position: Size) -> OwnWork? {
 
   path = path_of(sites, position)
   names = folder.list_names(spelled(path)).map(name => system.raw_name_bytes(name))
-  name = try names.filter(each => not known.has(each)).min()
-  :in_removed_folder(concat([path, "/", name]), path)
+  for name in names.filter(each => not known.has(each)).sorted() {
+    item = concat([path, "/", name])
+    if not skips.has(name) { return :in_removed_folder(item, path) }
+    if find_file(folder, item, volume_file) is some(found) { return :own_volume(found, path) }
+  }
+
+  none
+}
+
+// Returns a name that the file has at `path`, or below it.
+fn find_file(folder: Folder, path: [u8], file: Stat) -> List<u8>? {
+  real_path = system.decode_file_name(path)
+  stat = try folder.stat(real_path)
+  if stat.is_same_file(file) { return copy path }
+  if stat.kind != :folder { return none }
+
+  below = folder.walk(real_path, enter: _ => true)
+  entry = try below.first_where(each => each.stat.is_same_file(file))
+  concat([path, "/", system.raw_name_bytes(entry.name)])
 }
 
 fn look_at(folder: Folder, sites: [Site]) -> List<Found?> {

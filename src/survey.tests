@@ -5,7 +5,6 @@ import ./layout { Id }
 import ./model { Model }
 import ./real_folders { make_symlink, write_folder }
 import ./script
-import ./skipping { Skips }
 import ./store { Pointer }
 import ./tree { Forest }
 import ./tree_samples { tall_forest }
@@ -35,7 +34,7 @@ const change = """
   """
 
 // Gives "work" the files of `start`, lets `meddle` change them, and surveys them for `change`.
-fn refusal_after(meddle: fn(Folder) fails io.Error) -> Text? {
+fn refusal_after(skips: Skips = Skips {}, meddle: fn(Folder) fails io.Error) -> Text? {
   var forest = tall_forest()
   var model = Model {}
   var roots: List<Pointer> = [tree.empty]
@@ -55,7 +54,8 @@ fn refusal_after(meddle: fn(Folder) fails io.Error) -> Text? {
 
   folder = Folder.open_to_edit("work")
   meddle(folder)
-  _ = survey(folder, sites.between(edit forest, roots[1], roots[2], Skips {})) catch OwnWork(work) {
+  changed = sites.between(edit forest, roots[1], roots[2], skips)
+  _ = survey(folder, changed, skips, forest.store.file.stat()) catch OwnWork(work) {
     return work.path().utf8_lossy()
   }
 
@@ -94,6 +94,28 @@ test "the first path in `list`'s order is the one that's named" {
   first = each(0..8)
   expect refusal_after(folder => for path in in_order[first..] { folder.save(path, "mine") })
     == in_order[first]
+}
+
+const products = Skips { patterns: [['x', '*']] }
+
+test "a removed folder may hold skipped items, but nothing else of mine" {
+  mine: Text? = each(none, "gone/a", "gone/z")
+  expect refusal_after(products, folder => {
+    folder.make_folders("gone/x/deep")
+    for path in ["gone/x/deep/f", "gone/x-file"] { folder.save(path, "built") }
+    if mine is some(path) { folder.make_folders("{path}/x") }
+  }) == mine
+}
+
+test "the volume's own file is found among a removed folder's skipped items" {
+  path = each("gone/x-volume", "gone/x/deep/volume", "kept/x-volume")
+  refusal = refusal_after(products, folder => {
+    folder.make_folders("gone/x/deep")
+    file_details.make_hard_link("trees", "work/volume")
+    folder.rename("volume", path)
+  })
+
+  expect refusal == if path.starts_with("gone") { path } else { none }
 }
 
 test "a link in place of a folder is never gone through, and nor is a file that's in the way" {
