@@ -48,3 +48,16 @@ fi
 
 for name in moved d7; do diff -r here/$name there/$name; done
 test ! -e there/d5
+
+# With all but one of the folders skipped, it's as if they weren't there.
+carry init few
+carry import few here --skip 'd*' --skip film
+check "$(carry list few | wc -l)" -eq 1001
+
+# The other 199,000 files are build products in a folder that's removed.
+carry snapshot few 1
+mv there/d* there/moved/
+mkdir nothing
+carry import few nothing
+carry export few there --from 1 --skip 'd*'
+check "$(ls -A there)" = film

@@ -68,6 +68,38 @@ touch "$(printf 'here/caf\351')"
 fails 1 'caf\xe9' carry import home here
 cmp home before
 
+# Build products of any kind are passed over, and go with a package that's renamed.
+skipping() { carry "$@" --skip __pycache__ --skip '*.o' --skip "$(printf '*\351')"; }
+build() {
+  mkdir -p "$1/__pycache__/deep" && echo "$1" > "$1/__pycache__/deep/a.pyc"
+  python3 -c 'import socket, sys; socket.socket(socket.AF_UNIX).bind(sys.argv[1])' "$1/socket.o"
+  truncate -s 1T "$1/vast.o"
+  ln -s "$PWD/here" "$1/link.o"
+  touch "$1/$(printf 'caf\351')"
+}
+
+mkdir -p near/pkg && echo text > near/pkg/a.py
+carry init near/built.o
+skipping import near/built.o near
+carry snapshot near/built.o 1
+skipping export near/built.o far
+for place in near/pkg far/pkg far; do build $place; done
+before=$(wc -c < near/built.o; carry list near/built.o)
+skipping import near/built.o near
+test "$(wc -c < near/built.o; carry list near/built.o)" = "$before"
+
+mv near/pkg near/renamed
+skipping import near/built.o near
+fails 1 pkg/__pycache__ carry export near/built.o far --from 1
+cp near/built.o far/pkg/__pycache__/deep/v
+fails 1 "volume's own file" skipping export far/pkg/__pycache__/deep/v far --from 1
+skipping export near/built.o far --from 1
+test ! -e far/pkg
+test "$(ls -A far/renamed)" = a.py
+test "$(cat far/__pycache__/deep/a.pyc)" = far
+test -e here/sparse
+fails 2 --skip carry export near/built.o far --skip ''
+
 # A limit on files' sizes is like a full disk.
 limited() { (ulimit -f 100 && carry "$@"); }
 fails 2 photo limited export away again
