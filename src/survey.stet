@@ -1,4 +1,5 @@
 // Looks at what a real folder has at an export's sites, and refuses to touch the user's own work.
+import file_trees
 import io { Folder, Stat }
 import system
 import ./draft
@@ -130,9 +131,16 @@ fn find_file(folder: Folder, path: [u8], file: Stat) -> List<u8>? {
   if stat.is_same_file(file) { return copy path }
   if stat.kind != :folder { return none }
 
-  below = folder.walk(real_path, enter: _ => true)
-  entry = try below.first_where(each => each.stat.is_same_file(file))
-  concat([path, "/", system.raw_name_bytes(entry.name)])
+  var found: List<u8>? = none
+  file_trees.walk_in(folder.subfolder(real_path), entry => {
+    if entry.event is :failed(reason) { fail file_trees.error_at(entry, reason) }
+    details = file_trees.metadata_of(entry) else return :enter
+    if (details.device, details.inode) != (file.device, file.inode) { return :enter }
+    found = concat([path, "/", entry.relative_path])
+    :stop
+  })
+
+  found
 }
 
 fn look_at(folder: Folder, sites: [Site]) -> List<Found?> {

@@ -118,6 +118,23 @@ test "the volume's own file is found among a removed folder's skipped items" {
   expect refusal == if path.starts_with("gone") { path } else { none }
 }
 
+fn lock_away(folder: Folder, path: Str) {
+  folder.make_folders(path)
+  file_details.set_metadata(folder.subfolder(path), mode: 0)
+}
+
+test "a skipped folder that can't be searched for the volume is a failure, if it would go" {
+  below = each("x", "x/deep")
+  if each(true, false) {
+    expect refusal_after(products, folder => lock_away(folder, "kept/{below}")) is none
+  } else {
+    expect refusal_after(products, folder => lock_away(folder, "gone/{below}")) fails io.Error {
+      reason: :denied,
+      ..,
+    }
+  }
+}
+
 test "a link in place of a folder is never gone through, and nor is a file that's in the way" {
   (way, is_link) = (each("a", "kept"), each(true, false))
   refusal = refusal_after(folder => {

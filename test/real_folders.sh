@@ -128,3 +128,11 @@ mkdir nothing
 carry import deep nothing
 carry export deep nest --from full
 rmdir nest
+
+# So may one below a skipped folder that's deleted.
+printf 'mkdir gone\n' | carry edit deep
+carry snapshot deep gone
+carry import deep nothing
+carry export deep nest/gone/build -s full
+carry export deep nest --from gone --skip build
+rmdir nest
