@@ -51,9 +51,9 @@ pub fn export_tree(
   claim if succeeds { commit returned _ }
 
   // What's replaced and removed is decided from the findings that passed.
-  claim before commit(stage, _) {
-    any survey.survey(_, surveyed, _, _) returned found {
-      identical(surveyed, stage.sites) and identical(found, stage.found)
+  claim before commit(stage, deleted) {
+    deleted == skips and any survey.survey(_, surveyed, allowed, _) returned found {
+      identical(surveyed, stage.sites) and identical(found, stage.found) and allowed == skips
     }
   }
 
@@ -89,6 +89,9 @@ pub fn export_tree(
 // What's new goes in before the old goes out, so a file that has moved is never in neither place.
 // But a rename can't put a folder in place of a file, or a file in place of a folder.
 fn commit(stage: Stage, skips: Skips) {
+  // With no patterns, it removes no folder that has anything in it.
+  claim if skips.patterns.is_empty() { Folder.remove_tree never called }
+  claim before remove_skipped(_, _, _, deleted) { deleted == skips }
   claim never uses files except [
     files.read,
     Folder.rename_new,
@@ -179,6 +182,11 @@ fn remove_folder(folder: Folder, path: Str, skips: Skips) {
 
 // Removes one of a folder's items, with all that's below it, if it's skipped.
 fn remove_skipped(folder: Folder, path: Str, name: Str, skips: Skips) {
+  claim never uses files except [files.read, Folder.remove_tree]
+  claim before Folder.remove_tree(_, removed, _) {
+    removed == "{path}/{name}" and skips.covers(system.raw_name_bytes(name))
+  }
+
   if skips.has(system.raw_name_bytes(name)) { folder.remove_tree("{path}/{name}", durable: false) }
 }
 

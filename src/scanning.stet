@@ -27,6 +27,8 @@ Refusal is Shown {
 pub data Scan { outline: Outline, stats: List<Stat> }
 
 pub fn scan(folder: Folder, volume_file: Stat, skips: Skips) -> Scan {
+  claim if succeeds { has_none_skipped(result.outline.items, skips) }
+
   var found = find_names(folder, volume_file, skips), files = List<(Size, Stat)>()
   for position, item in found.outline.items {
     stat = found.stats[position]
@@ -43,8 +45,14 @@ pub fn scan(folder: Folder, volume_file: Stat, skips: Skips) -> Scan {
   found
 }
 
+spec fn has_none_skipped(items: [Item], skips: Skips) -> Bool {
+  every position in outline.top + 1..items.size { not skips.covers(items[position].name) }
+}
+
 // It reads no file, so every item has a folder's fingerprint.
 fn find_names(folder: Folder, volume_file: Stat, skips: Skips) -> Scan {
+  claim if succeeds { has_none_skipped(result.outline.items, skips) }
+
   var found = Scan {
     outline: Outline {},
     stats: [folder.stat() else fail folder.error("", :missing)],
@@ -52,6 +60,8 @@ fn find_names(folder: Folder, volume_file: Stat, skips: Skips) -> Scan {
 
   var above = outline.top, first_names = Map<(Int, Int), Size>()
   file_trees.walk_in(folder, entry => {
+    invariant has_none_skipped(found.outline.items, skips)
+
     if skips.has(entry.name) { return :skip }
     if entry.event is :failed(reason) { fail file_trees.error_at(entry, reason) }
     if entry.event is :leaving(..) {

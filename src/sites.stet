@@ -27,6 +27,8 @@ pub fn Site.new_kind(self) -> Kind? { @now?.fingerprint.kind }
 // Returns the sites in `list`'s order, beginning with the top folder. They're as if neither tree
 // had its skipped paths.
 pub fn between(edit forest: Forest, before: Pointer, after: Pointer, skips: Skips) -> List<Site> {
+  claim if succeeds { has_none_skipped(result, skips) }
+
   // Any other object has the same contents and paths in both trees, unless it's below one of these.
   (parts, _) = compare.differences(edit forest, before, after, List<Id>(), note_object)
   ids = parts.flatten()
@@ -45,6 +47,10 @@ pub fn between(edit forest: Forest, before: Pointer, after: Pointer, skips: Skip
   sites = without_skipped(sites, skips)
   mark_differences(edit sites)
   without_the_rest(sites)
+}
+
+spec fn has_none_skipped(sites: [Site], skips: Skips) -> Bool {
+  every position in top + 1..sites.size { not skips.covers(sites[position].name) }
 }
 
 // What happens to a folder's entries shows in the names of the objects that they're for.
@@ -72,8 +78,14 @@ fn fill_in_ways(edit sites: [Site], changed: Set<Id>) {
 }
 
 fn without_skipped(take sites: List<Site>, skips: Skips) -> List<Site> {
+  claim has_none_skipped(result, skips)
+
   var is_kept: List<Bool> = [true]
-  for site in sites[top + 1..] {
+  for position in top + 1..sites.size {
+    invariant is_kept.size == position
+    invariant every at in top + 1..position { not (is_kept[at] and skips.covers(sites[at].name)) }
+
+    site = sites[position]
     is_kept.push(is_kept[site.above] and not skips.has(site.name))
   }
 
@@ -89,6 +101,8 @@ fn Site.steady_ids(self) -> (Id, Id)? {
 // A path that keeps its bytes still differs if its file gains a name, or is parted from another
 // that keeps them.
 fn mark_differences(edit sites: [Site]) {
+  claim every position, site in sites { site.name == (old sites)[position].name }
+
   var new_names = Map<Id, Int>(), steady_names = Map<Id, Int>(), shared_names = Map<(Id, Id), Int>()
   for site in sites {
     if site.now is some(now) { new_names.increment(now.id) }
@@ -108,6 +122,10 @@ fn mark_differences(edit sites: [Site]) {
 
 // Keeps the sites that differ, and the folders on the way to them.
 fn without_the_rest(take sites: List<Site>) -> List<Site> {
+  claim every skips: Skips {
+    if has_none_skipped(sites, skips) { has_none_skipped(result, skips) }
+  }
+
   var is_kept = sites.map(site => site.differs)
   is_kept[top] = true
   for position in reverse top + 1..sites.size {
@@ -121,6 +139,12 @@ fn without_the_rest(take sites: List<Site>) -> List<Site> {
 
 // The folder of each site that's kept has to be kept too.
 fn only_kept(take sites: List<Site>, is_kept: [Bool]) -> List<Site> {
+  claim every at in top + 1..result.size {
+    any position in top + 1..sites.size {
+      is_kept.get(position) == true and result[at].name == sites[position].name
+    }
+  }
+
   var kept = List<Site>(), new_positions = List<Size>()
   for position, site in take sites {
     new_positions.push(kept.size)
