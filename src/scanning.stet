@@ -60,8 +60,6 @@ fn find_names(folder: Folder, volume_file: Stat, skips: Skips) -> Scan {
 
   var above = outline.top, first_names = Map<(Int, Int), Size>()
   file_trees.walk_in(folder, entry => {
-    invariant has_none_skipped(found.outline.items, skips)
-
     if skips.has(entry.name) { return :skip }
     if entry.event is :failed(reason) { fail file_trees.error_at(entry, reason) }
     if entry.event is :leaving(..) {

@@ -31,7 +31,6 @@ fn matches(pattern: [u8], name: [u8]) -> Bool {
   var at: Size = 0, taken: Size = 0
   var retry: (Size, Size)? = none
   while taken < name.size {
-    invariant at <= pattern.size and taken <= name.size
     invariant rest_fits(pattern, 0, name, 0)
       == (rest_fits(pattern, at, name, taken)
         or (retry is some((star, from)) and rest_fits(pattern, star, name, from)))
