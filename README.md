@@ -52,8 +52,8 @@ write src/new.c 14 3
 | `init VOLUME` | Creates an empty volume |
 | `edit VOLUME [SCRIPT]` | Runs a script, or standard input, on the working tree: all of it or none |
 | `put VOLUME PATH [FILE]` | Gives a file the bytes of a real one, or of standard input |
-| `import VOLUME FOLDER [--discard]` | Makes the working tree match a real folder, and works out what moved |
-| `export VOLUME FOLDER [-s SNAPSHOT] [--from NAME]` | Brings a real folder from the snapshot NAME, or from nothing, up to a snapshot or the working tree |
+| `import VOLUME FOLDER [--discard] [--skip PATTERN]...` | Makes the working tree match a real folder, and works out what moved |
+| `export VOLUME FOLDER [-s SNAPSHOT] [--from NAME] [--skip PATTERN]...` | Brings a real folder from the snapshot NAME, or from nothing, up to a snapshot or the working tree |
 | `list VOLUME [-s SNAPSHOT]` | Lists each name's number, kind, size and path. Hard links share a number |
 | `cat VOLUME PATH [-s SNAPSHOT]` | Prints a file, or a symbolic link's target |
 | `snapshot VOLUME NAME` | Freezes the working tree |
@@ -101,6 +101,25 @@ below FOLDER. A rewritten file keeps its mode, and long runs of zeros become hol
 After a kill or a full disk, run the same `export` again. It finishes the job, and removes the
 temporary names, which begin with `.carry-`. NOTES.md has the finer rules.
 
+### Leaving build products out
+
+```sh
+carry import home ~/work --skip __pycache__ --skip '*.o'
+carry export away ~/work --from thursday --skip __pycache__ --skip '*.o'
+```
+
+An item below FOLDER is skipped if its own name matches a pattern, and so is all that's below it. A
+pattern matches the whole name, and case counts. `*` stands for any run of bytes, and nothing else
+is special. A pattern can't be empty or have a slash. The volume doesn't remember patterns, so give
+them each time.
+
+`import` acts as if skipped items weren't there, and never opens them. Those that the working tree
+already has go, like anything else that's gone.
+
+`export` neither checks nor writes the trees' skipped paths, and skipped items in FOLDER aren't your
+own work. **When it removes or renames their folder, it deletes them,** so skip only what you can
+build again. It's refused if that would delete the volume's own file.
+
 ## How it works
 
 - A snapshot is a copy-on-write tree (src/tree.stet), keyed by files' ids and not their paths
@@ -116,6 +135,7 @@ temporary names, which begin with `.carry-`. NOTES.md has the finer rules.
 - `import` outlines the folder (src/scanning.stet) and the working tree (src/outline.stet), with a
   fingerprint for each file, and matches the two (src/matching.stet). It then reads again just the
   files that are new or edited.
+- src/skipping.stet matches names against `--skip`'s patterns.
 - `export` finds the paths that differ (src/sites.stet), checks what's there (src/survey.stet), writes
   all that's new under temporary names (src/staging.stet), and only then renames and removes.
 - src/format.stet and src/fips.stet define a node's bytes and SHA-256 for the claims, and share no
@@ -138,7 +158,7 @@ in the system's cache. A day's changes are scattered over the whole volume.
 | A folder of 5,000 files is renamed, and a file of 200 MB is edited | 1.3 s | 1.4 s | 205 MB |
 | Every file is edited or moved | 4.5 s | 15 s | 320 MB |
 
-`import` reads the whole folder each time, holes included. `export` is far slower for a path of more
+`import` reads all that isn't skipped each time, holes included. `export` is far slower for a path of more
 than 4,095 bytes: 3,000 nested folders take over a minute.
 
 A tiny command takes 3 to 6 ms. `STET_CORES` limits the number of cores. To time a build:
@@ -170,7 +190,8 @@ where they stop. No rule is proved from one end of a journey to the other.
 | 10. What's sent is accepted, and names have 255 bytes | No batch of operations succeeds if one gives a longer name, and the check of names passes every other. `send` writes no such operation, and finishes no stream once that check has failed. | That the rest of a stream is accepted, and that `send` refuses only what has to give a long name, on random histories of older volumes. |
 | 11. Two folders end up the same | `import` writes to nothing but the volume. | All the rest. On random histories, an import gives the folder's names, links and bytes, and an export gives the tree's. Whole journeys are run on a real disk. |
 | 12. A real move sends no contents | Matching takes no number twice. | That it follows the four steps, which is compared with a plain version. That moves then send nothing, on random folders. That the volume grows only with what changed. |
-| 13. `export` keeps what's mine | Nothing in FOLDER changes until the survey has passed. It passes only if what it found at each path that differs has one of the trees' fingerprints for that path. Nothing is replaced until staging has succeeded. Apart from its own temporary names, it replaces or removes a file only after another look has found the size, time and inode that it expected, and a folder only if it's empty. `export` opens the volume only to read it. Apart from creating FOLDER, or removing it while it's empty, it changes files only by a short list of calls on an open folder or a new file. | Finding the paths that differ, taking fingerprints, and that just the surveyed paths are replaced or removed. That those calls follow no link and stay inside FOLDER. Refusing what a disk can't hold. That after a kill, a power cut or a full disk, files are whole and the same command finishes. |
+| 13. `export` keeps what's mine | Nothing in FOLDER changes until the survey has passed. It passes only if what it found at each path that differs has one of the trees' fingerprints for that path. Nothing is replaced until staging has succeeded. Apart from its own temporary names and skipped items, it replaces or removes a file only after another look has found the size, time and inode that it expected, and a folder only if it's empty. What it deletes to empty a folder has a name that matches a pattern, or is below one that does. `export` opens the volume only to read it. Apart from creating FOLDER, or removing it while it's empty, it changes files only by a short list of calls on an open folder or a new file. | Finding the paths that differ, taking fingerprints, and that just the surveyed paths are replaced or removed. That skipped items go only with their folder, and that the volume is found among them. That those calls follow no link and stay inside FOLDER. Refusing what a disk can't hold. That after a kill, a power cut or a full disk, files are whole and the same command finishes. |
+| 14 to 16. `--skip` | A name is skipped if and only if a pattern matches it, so with no patterns none is. No name that matches is in `import`'s outline of the folder, or among the paths that `export` compares. | Reading the patterns from the command line. That all else is kept, that what's below a skipped name is left out, and that `import` opens none of it. On random histories, an import gives the same tree as from a folder without the skipped items, and an export gives the rest of the tree and leaves skipped items alone unless their folder goes. |
 
 Checked on every call, with a proof that the check isn't skipped:
 - `receive` keeps a result only if it has the digest that the sender promised (rule 1).
