@@ -82,7 +82,8 @@
 - `export` deletes skipped items only with the folder that holds them, when the later tree has no
   folder at that path. A folder that neither tree has is yours, even if all that's in it is skipped.
 - `export` is refused if the skipped items that it would delete include the volume's own file, by
-  any name. To find that out it lists them, but it reads none.
+  any name. To find that out it lists them, but it reads none. If one can't be listed or deleted,
+  the export stops with exit code 2.
 - A path that one `export` skipped isn't caught up by the next, unless it differs again.
 - `export` creates the missing folders above FOLDER, and above a path that it has to write. It's
   refused if a file of yours is in place of such a folder, or if a symbolic link of yours is above
