@@ -170,28 +170,31 @@ python3 bench/time_load.py tmp/carry tmp/load tmp/work
 
 ## How sure it is
 
-The rules are numbered as in NOTES.md. The proofs cover parts of the program, and each row says
-where they stop. No rule is proved from one end of a journey to the other.
+The rules are numbered as in NOTES.md. **No rule is proved from one end of a journey to the other.**
+The proofs cover single steps. These jobs, which many of the rules rely on, are only tested:
+- passing one step's answer on to the next;
+- looking things up in a tree and storing them there, which includes the list of snapshots;
+- reading the command line, and seeing what a real folder holds.
 
 | Rule | Proved | Only tested |
 |-|-|-|
-| Damage is noticed | A block of contents, or of a tree, is handed on only if its SHA-256 is its pointer's digest, even from the cache. No other code reads files, except for a volume's head, the input that you name, and the files in a real folder. A new block's digest is the SHA-256 of its bytes. | That the vector code's definition of SHA-256 is std's (see below). That a new block's pointer has the address where it was written. |
-| 1. A replay is exact | A node's keys and values are read from just the bytes that were hashed, and a new node's bytes say just what it was given. So two trees with one digest hold the same keys, numbers and bytes, unless SHA-256 collides. Different names, links and blocks have different keys. The writes for the part of a block that's compared cover every byte that differs there. A write, a zeroing or a resize keeps its kind, offset, count, size and bytes when it becomes an operation, and gets the path that was worked out for its file. A `receive` that succeeds has added a snapshot with the name that was asked for. | Choosing the blocks to compare and how much of each, working out paths, and passing the operations on to the stream. Following a tree from its root to its leaves, and updating one, so that equal files have equal digests. That a sound stream is accepted: a replay is compared with a plain model, on random histories. |
-| The comparison | Comparing two sorted runs of entries reports every key that differs, with its values, and no other. Cutting a level into jobs leaves out no node or entry of a job's range. | That nodes are in order. Joining the jobs and the levels, which is compared with a plain version. |
-| The order of moves | Every change to a name that the comparison noted gets a step, and the plan doesn't end until each has run. A step runs only if its new name is free, its folder exists, it puts no folder inside itself, and all that leaves a folder that it removes has left. | The plan's record of where each folder is, and the paths that come from it. That a plan ends, and wakes no step in vain. It's tried between all pairs of small trees, and on large tangles. |
-| 2. A move sends no contents | Moving or linking touches no block. A difference in names is never noted as one in contents. Bytes are sent only for a file with a block that was noted, and each write begins with a byte that changed. The plan sends none. | Those steps together, on random histories. |
-| 3. A wrong start is refused | Replaying writes nothing, and is refused, unless the tree that the stream was offered to has the digest that the stream starts from. | That the volume's file is then just as it was. |
-| 4. All or nothing | A change takes a lock before it reads the head, and succeeds only if it has committed. It commits only after a sync that follows its last block. A sync follows each write of the head, before the next and before success. | A kill, a power cut or a failing disk leaves the old state or the new one, and commands that run at once take turns. A refused or damaged stream leaves the file as it was. |
-| 5. Snapshots and work are kept | A change never writes over a committed block, or cuts one off. A name that has another tree is refused. `restore` replaces the working tree only if it's empty, a listed snapshot has it, or you passed `--discard`. So does `import`. `receive` replaces it only if it's what the stream starts from. Only those three, `edit` and `put` replace it. `send` writes to a file only if its check found no volume there. | Looking up and listing snapshots. Recognizing a volume's file. |
-| 6. Work follows the change | The comparison reads nothing of equal trees, and doesn't report a subtree that two compared runs share. No job reads a node that it has. Neither side goes through a range of keys, except for temporary names, a file's first name, and blocks that are dropped. No single operation goes through one. | That it opens only what was reported. Any limit on the total. The nodes and the bytes that are read are counted, for small changes to volumes of up to 200,000 files. Sending and listing are run in little memory on long paths. |
-| 7. Temporary names | One is used only for a step in a circle, in which each is held up by the next. It's none of the names that were reserved, and it has been given up when the plan ends. | That no other step could have run first. Finding the names to reserve. |
-| 8. `--onto-empty` keeps what I have | A command with that option offers the stream to an empty tree, and never sets the working tree. Snapshots are kept as in rule 5. | Reading the option from the command line. |
-| 9. New files can be created | Choosing an id returns an error only if the volume can't be read. It counts on from the volume's last number while it can, and then gives only a number that its lookup found unused. One numbering gives no number twice. | That lookup, that the search finds a number, and that a change keeps to one numbering. That the volume's last number is its highest. Creating files and carrying them both ways, after streams with ids from all over the range. NOTES.md has one limit. |
-| 10. What's sent is accepted, and names have 255 bytes | No batch of operations succeeds if one gives a longer name, and the check of names passes every other. `send` writes no such operation, and finishes no stream once that check has failed. | That the rest of a stream is accepted, and that `send` refuses only what has to give a long name, on random histories of older volumes. |
-| 11. Two folders end up the same | `import` writes to nothing but the volume. | All the rest. On random histories, an import gives the folder's names, links and bytes, and an export gives the tree's. Whole journeys are run on a real disk. |
-| 12. A real move sends no contents | Matching takes no number twice. | That it follows the four steps, which is compared with a plain version. That moves then send nothing, on random folders. That the volume grows only with what changed. |
-| 13. `export` keeps what's mine | Nothing in FOLDER changes until the survey has passed. It passes only if what it found at each path that differs has one of the trees' fingerprints for that path. Nothing is replaced until staging has succeeded. Apart from its own temporary names and skipped items, it replaces or removes a file only after another look has found the size, time and inode that it expected, and a folder only if it's empty. What it deletes to empty a folder has a name that matches a pattern, or is below one that does. `export` opens the volume only to read it. Apart from creating FOLDER, or removing it while it's empty, it changes files only by a short list of calls on an open folder or a new file. | Finding the paths that differ, taking fingerprints, and that just the surveyed paths are replaced or removed. That skipped items go only with their folder, and that the volume is found among them. That those calls follow no link and stay inside FOLDER. Refusing what a disk can't hold. That after a kill, a power cut or a full disk, files are whole and the same command finishes. |
-| 14 to 16. `--skip` | A name is skipped if and only if a pattern matches it, so with no patterns none is. No name that matches is in `import`'s outline of the folder, or among the paths that `export` compares. | Reading the patterns from the command line. That all else is kept, that what's below a skipped name is left out, and that `import` opens none of it. On random histories, an import gives the same tree as from a folder without the skipped items, and an export gives the rest of the tree and leaves skipped items alone unless their folder goes. |
+| Damage to a volume is noticed | A block that's read is used only if it has the SHA-256 digest that was recorded for it, even from the cache. No other code reads a volume, except for its head. A new block's digest is the SHA-256 of its bytes. | That a new block is recorded at the address where it was written. |
+| 1. A replay is exact | Two trees with one digest hold the same entries and bytes, unless SHA-256 collides. Different names, links and blocks never share an entry. In the part of a block that's compared, every byte that differs gets a write. A write, a zeroing or a resize becomes an operation unchanged, with the path that was worked out for its file. | Choosing what to compare, and working out paths. That equal trees have equal digests. That a sound stream is accepted, and its result is stored under the name that you asked for. Replays are compared with a plain model, on random histories. |
+| Rule 1: finding the changes | Comparing two sorted lists of entries reports just those that differ. Sharing a level of the tree among the cores leaves out no entry of a core's share. | That the entries are sorted. The comparison of two whole trees, against a plain version. |
+| Rule 1: ordering the moves | Each change to a name that was found gets a step, and the plan doesn't end until all have run. A step runs only if its new name is free, its folder exists, and it puts no folder inside itself. A folder is removed only after all that's to leave it has left. | Keeping track of where each folder is. That a plan ends, and retries no step in vain. It's tried between all pairs of small trees, and on large tangles. |
+| 2. A move sends no contents | Moving or linking touches no contents, and a changed name is never taken for changed contents. Bytes are sent only for a file in which a block was found to differ, and each write begins with a byte that changed. | The whole rule, on random histories. |
+| 3. A wrong start is refused | `receive` fails, and writes nothing, unless the tree that the stream was offered to has the digest that the stream starts from. | That the volume's file is then just as it was. |
+| 4. All or nothing | A change locks the volume before it reads it, and succeeds only if it has committed. Its blocks are synced before it commits. Each of the head's two copies is synced as soon as it's written. | That a kill, a power cut or a failing disk leaves the old state or the new one, and that commands take turns. That a refused or damaged stream changes nothing. |
+| 5. Snapshots and work are kept | A change never writes over a committed block, or cuts one off. A snapshot's name is refused for another tree. Only `edit`, `put`, `restore`, `import` and `receive` change the working tree. `restore` and `import` do so only if it's empty, a snapshot has it, or you passed `--discard`. `receive` does so only if the stream starts from it. `send` writes to a file only if its check found no volume there. | That the check recognizes a volume. |
+| 6. Work follows the change | Equal trees aren't read at all, and a subtree that two compared lists share isn't reported. No job reads a tree block that it already has. Sending and receiving search through a range of entries only for temporary names, a file's first name, and blocks that are dropped. | That only what was reported is opened, and any limit on the total work. Reads are counted for small changes to volumes of up to 200,000 files. Sending and listing are run in little memory on long paths. |
+| 7. Temporary names | A stream uses one only for a step in a circle, in which each is held up by the next. It's not on the list of names to avoid, and it's gone when the plan ends. | That no other step could have run first. That the list has both snapshots' own `.carry-` names. |
+| 8. `--onto-empty` keeps what I have | With that option, the stream is offered to an empty tree, and the working tree is never set. Snapshots are kept as in rule 5. | Only the shared jobs above. |
+| 9. New files can be created | Choosing a new file's number returns an error only if the volume can't be read. It counts on from the volume's last number while it can, and then gives only one that it looked up and found unused. One counter never gives a number twice. | That a free number is found, that a command keeps to one counter, and that the volume's last number is its highest. Creating files and carrying them both ways, after streams with numbers from all over the range. NOTES.md has one limit. |
+| 10. What's sent is accepted | An operation that gives a name of more than 255 bytes is refused, and no other is refused for its length. `send` writes no such operation, and doesn't finish a stream that needs one. | That the rest of a stream is accepted, and that `send` refuses only what has to give a long name, on random histories of older volumes. |
+| 11. Two folders end up the same | `import` writes to nothing but the volume. | All the rest, on random histories and with whole journeys on a real disk. See the limits of `import` and `export` below. |
+| 12. A real move sends no contents | `import` never matches two real items with the same item of the working tree. | That items are matched in the order given above, and get those numbers. That moves then send nothing. That the volume grows only with what changed. |
+| 13. `export` keeps what's mine | It changes nothing in FOLDER until it has checked it. The check fails if something that it saw, at a path that differs, doesn't have the kind, size and digest that one of the trees gives it. Nothing is replaced until writing the new files has succeeded. It looks at a file again before it replaces or removes it, and removes only empty folders. Those two don't apply to skipped items, or to the names that it takes to be its own temporary ones. It opens the volume only to read it. | **That your own work is found and kept:** finding the paths that differ, seeing what's there, changing just those paths, and that the second look notices a change since the first. That a temporary name is never one of yours. That it follows no link, stays inside FOLDER and never deletes the volume. Refusing what a disk can't hold. That after a kill, a power cut or a full disk, files are whole and the same command finishes. |
+| 14 to 16. `--skip` | A name is skipped just when a pattern matches it, so with no patterns none is. No skipped name is among those that `import` collects from the folder, or that `export` compares. To empty a folder, `export` deletes only skipped names and what's below them. | That the working tree ends up with no skipped name, and with all the rest. That what's below a skipped name is left out, and that `import` opens none of it. That `export` leaves skipped items alone unless their folder goes. These are tried on random histories. |
 
 Checked on every call, with a proof that the check isn't skipped:
 - `receive` keeps a result only if it has the digest that the sender promised (rule 1).
@@ -199,9 +202,12 @@ Checked on every call, with a proof that the check isn't skipped:
   has gone or has another tree, the command crashes and commits nothing (rule 5). That the check
   notices such a name is only tested.
 
-**Limits of `export`.** A file that you save in the instant between that last look and the rename is
-lost. A power cut may leave a file incomplete if more than 32 were written to a disk that can't be
-synced whole, as in some containers, or to another disk that's mounted below FOLDER.
+**Limits of `import`.** If you move or remove things in FOLDER while it runs, it can succeed with
+items missing or misplaced. Import again once nothing is changing. REVIEWS.md has examples.
+
+**Limits of `export`.** A file that you save in the instant between its second look and replacing that
+file is lost. A power cut may leave a file incomplete if more than 32 were written to a disk that
+can't be synced whole, as in some containers, or to another disk that's mounted below FOLDER.
 
 **SHA-256.** A digest is proved to follow one of two definitions of FIPS 180-4: std's, for a block
 that's hashed by itself, or the one in src/fips.stet, for the vector code. std keeps its rounds
