@@ -518,6 +518,49 @@ test "a package is renamed over its build products, but never over the volume" w
   })
 }
 
+test "an export leaves my skipped files in their folder, or is refused if it needs the place"
+    with scenarios {
+  with_tool(() => {
+    for top in ["one", "far", "blocked"] {
+      write_file("{top}/app/main.py", "print(1)\n")
+      write_file("{top}/lib/x", "x\n")
+    }
+
+    for (path, text) in [
+      ("two/service/main.py", "print(1)\n"),
+      ("two/lib", "library\n"),
+      ("far/app/.env", "KEY=1\n"),
+      ("far/app/obj/a.o", "obj\n"),
+      ("blocked/lib/.env", "KEY=2\n"),
+    ] {
+      write_file(path, text)
+    }
+
+    for arguments in ["init v", "import v one", "snapshot v one", "import v two"] {
+      expect run_command(arguments) == CommandResult {}
+    }
+
+    before = seen("blocked")
+    expect run_command("export v blocked --from one --skip .env")
+      == refusal("lib: it holds skipped items, so a file or a link can't take its place")
+    expect seen("blocked") == before
+
+    expect run_command("export v far --from one --skip .env --skip *.o")
+      == CommandResult { stderr: "carry: app: kept, since it holds skipped items\n" }
+    expect run_command("import v far --discard") == CommandResult {}
+    expect carry("list v") == """
+      #6 folder 2 app
+      #7 file 6 app/.env
+      #8 folder 1 app/obj
+      #9 file 4 app/obj/a.o
+      #5 file 8 lib
+      #1 folder 1 service
+      #2 file 9 service/main.py
+
+      """
+  })
+}
+
 test "a pattern isn't tried on FOLDER, and may match the volume or begin with a dash"
     with scenarios {
   with_tool(() => {
