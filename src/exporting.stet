@@ -89,15 +89,12 @@ pub fn export_tree(
 // What's new goes in before the old goes out, so a file that has moved is never in neither place.
 // But a rename can't put a folder in place of a file, or a file in place of a folder.
 fn commit(stage: Stage, skips: Skips) {
-  // With no patterns, it removes no folder that has anything in it.
-  claim if skips.patterns.is_empty() { Folder.remove_tree never called }
-  claim before remove_skipped(_, _, _, deleted) { deleted == skips }
+  // It removes no folder that has anything in it.
   claim never uses files except [
     files.read,
     Folder.rename_new,
     replace_file,
     remove_file,
-    remove_skipped,
     Folder.remove_folder_if_empty,
   ]
 

@@ -3,7 +3,8 @@ import random
 import system { FakeDisk }
 import unix { Process }
 import ./histories { Version, differing_paths, random_pair, tree_after }
-import ./model { Seen, random_skips }
+import ./layout { Kind }
+import ./model { Model, Seen, random_skips }
 import ./old_trees { with_long_names }
 import ./real_folders { make_symlink, seen_at, write_folder }
 import ./staging { Obstacle }
@@ -44,30 +45,43 @@ fn is_in(version: Version, seen: Seen) -> Bool {
     and version.model.objects[object].bytes == seen.bytes
 }
 
-// Whether the path is a skipped item or below one, and that item's folder passes the test.
-fn is_skipped_in(path: Str, skips: Skips, test: fn(Str) -> Bool) -> Bool {
-  names = path.split('/').list()
-  names.find_where(name => skips.has(name)) is some(at) and test(names[..at].join("/"))
+// Returns what's skipped or below a skipped item, and the folders that lead to that.
+fn skipped_in(model: Model, skips: Skips) -> List<Seen> {
+  paths = model.names.keys().filter(path => path.split('/').any(name => skips.has(name)))
+  model.seen().filter(seen => paths.any(path => "{path}/".starts_with("{seen.path}/")))
 }
 
-fn has_folder(version: Version, path: Str) -> Bool {
-  path == "" or version.model.kind_at(path) == :folder
+// Returns whether the export went ahead.
+fn try_export(edit forest: Forest, before: Version, after: Version, skips: Skips) -> Bool {
+  export_tree(edit forest, before.root, after.root, "work", skips) catch OwnWork(_) { return false }
+  true
 }
 
-test "skipped items stay as they are, unless their folder goes" (seed: u64) {
+test "skipped items stay as they are, with just the folders that lead to them" (seed: u64) {
   var rng = random.new(seed), forest = tall_forest(2)
   (before, after) = random_pair(edit forest, edit rng, 100)
   skips = random_skips(edit rng)
   write_folder("work", before.model)
   io.make_folders("outside")
-  kept = before.model.seen()
-    .filter(seen => is_skipped_in(seen.path, skips, folder => has_folder(after, folder)))
-  stats = kept.map(seen => stat_of(seen.path))
+  wanted = after.model.without(skips)
+  kept = skipped_in(before.model, skips).filter(seen => wanted.kind_at(seen.path) != :folder)
+  files = kept.filter(seen => seen.kind != :folder)
+  stats = files.map(seen => stat_of(seen.path))
 
-  export_tree(edit forest, before.root, after.root, "work", skips)
-  expect seen_at("outside").is_empty() and kept.map(seen => stat_of(seen.path)) == stats
-  for seen in reverse kept { Folder.open_to_edit("work").remove(seen.path) }
-  expect seen_at("work") == after.model.without(skips).seen()
+  is_done = try_export(edit forest, before, after, skips)
+  expect is_done == not kept.any(seen => wanted.names.has(seen.path))
+  if not is_done {
+    expect seen_at("work") == before.model.seen()
+    return
+  }
+
+  expect seen_at("outside").is_empty() and files.map(seen => stat_of(seen.path)) == stats
+  for seen in reverse kept {
+    expect stat_of(seen.path) is not none
+    Folder.open_to_edit("work").remove(seen.path)
+  }
+
+  expect seen_at("work") == wanted.seen()
 }
 
 test "whatever I've done in the folder, nothing of mine is lost" (seed: u64) {
@@ -77,13 +91,7 @@ test "whatever I've done in the folder, nothing of mine is lost" (seed: u64) {
   mine = before.after_random_edits(edit forest, edit rng, rng.below(20)).model
   write_folder("work", mine)
   io.make_folders("outside")
-  is_done = {
-    export_tree(edit forest, before.root, after.root, "work", skips)
-    true
-  } catch OwnWork(_) {
-    false
-  }
-
+  is_done = try_export(edit forest, before, after, skips)
   result = seen_at("work")
   expect seen_at("outside").is_empty()
   if not is_done {
@@ -93,19 +101,18 @@ test "whatever I've done in the folder, nothing of mine is lost" (seed: u64) {
 
   differing = differing_paths(before.model.without(skips), after.model.without(skips))
   for seen in mine.seen() {
-    if is_skipped_in(seen.path, skips, folder => {
-      differing.has(folder) and not has_folder(after, folder)
-    }) {
-      continue
-    }
-
     expect (differing.has(seen.path) and (is_in(before, seen) or is_in(after, seen)))
       or result.any(now => (now.path, now.kind, now.bytes) == (seen.path, seen.kind, seen.bytes))
   }
 
+  staying = skipped_in(mine, skips).map(seen => seen.path)
   for path in differing {
     seen = result.first_where(each => each.path == path)
-    expect if seen is some(now) { is_in(after, now) } else { not after.model.names.has(path) }
+    expect if after.model.names.has(path) {
+      seen is some(now) and is_in(after, now)
+    } else {
+      seen?.kind == if staying.has(path) { Kind.folder } else { none }
+    }
   }
 }
 

@@ -122,16 +122,19 @@ pub fn Stage.staged_path(self, position: Size) -> Text {
 
 // Removes every temporary name that this export could have made, in this run or an earlier one.
 pub fn Stage.clear(self) {
-  claim never uses files except [files.read, Folder.remove_tree]
-  claim before Folder.remove_tree(_, removed, _) {
-    any Stage.temporary_path(_, _) returned path { path == removed }
-  }
+  claim never uses files except [files.read, Folder.remove, Folder.remove_folder_if_empty]
+  claim before Folder.remove(_, removed, _) { is_temporary(removed) }
+  claim before Folder.remove_folder_if_empty(_, removed, _) { is_temporary(removed) }
 
   for position, site in @sites {
     if position == top or not site.is_wanted or @makings[site.above] is not none { continue }
     path = @temporary_path(position)
     if @folder.exists(path) { @folder.remove_tree(path, durable: false) }
   }
+}
+
+spec fn is_temporary(path: Str) -> Bool {
+  any Stage.temporary_path(_, _) returned start { path.starts_with(start) }
 }
 
 pub fn Stage.fill(self, edit forest: Forest) {

@@ -1,6 +1,6 @@
 import random
 import system { FakeDisk }
-import ./histories { random_pair }
+import ./histories { random_pair, tree_after }
 import ./real_folders { seen_at, write_folder }
 import ./skipping { Skips }
 import ./tree_samples { tall_forest }
@@ -27,4 +27,20 @@ test "staging adds only temporary names, which hold what's wanted, and are clear
 
   stage.clear()
   expect seen_at("work") == before.model.seen()
+}
+
+test "what I've put in a temporary folder isn't cleared with it" {
+  var forest = tall_forest()
+  after = tree_after(edit forest, tree.empty, "mkdir d\nmkdir d/e\ncreate d/e/f text\nmkdir d/g")
+  folder = Folder.open_or_create("work")
+  changed = sites.between(edit forest, tree.empty, after, Skips {})
+  found = survey.survey(folder, changed, Skips {}, forest.store.file.stat())
+  stage = Stage.new(folder, changed, found, tree.empty, after)
+  stage.fill(edit forest)
+
+  temporary = stage.temporary_path(1)
+  folder.save("{temporary}/e/.env", "own")
+  stage.clear()
+  expect seen_at("work").map(seen => seen.path)
+    == [temporary, "{temporary}/e", "{temporary}/e/.env"]
 }
