@@ -1,9 +1,7 @@
 # Notes
 
 ## Open questions about the spec
-- **Should skipped items follow a folder that `export` renames?** For now they're deleted with the
-  old folder, as they are when it's removed, since they aren't your own work. So give `export` no
-  pattern that matches something you can't build again, such as `.git`, `.env` or another volume.
+None, apart from those that REVIEWS.md puts to the owner.
 
 ## Rules that must always hold
 1. Replaying a stream on its starting snapshot gives me the later one's names, links and bytes exactly.
@@ -18,11 +16,11 @@
 9. No stream can leave my volume unable to take new files, short of the limit on a block below.
 10. Any stream that `send` finishes writing is accepted on its starting snapshot.
 11. After import, snapshot, send, receive and export, my two folders have the same names, links and
-    bytes, apart from what only the second ever had, and what I skip.
+    bytes, apart from what only the second ever had, what I skip, and the folders that stay for that.
 12. A file that I only moved or renamed in my real folder sends none of its contents, unless it was
     skipped until then.
-13. `export` never loses bytes of mine that neither tree has, and never changes anything outside
-    FOLDER, or the volume. Skipped items don't count as mine, but the volume is kept even among them.
+13. `export` never loses bytes of mine that neither tree has, skipped or not. It never deletes, moves
+    or changes my skipped items, and never changes the volume or anything outside FOLDER.
 14. After `import --skip`, the working tree has no name that matches.
 15. Adding, changing or removing skipped items in my folder never changes what `import` gives.
 16. Without `--skip`, `import` and `export` skip nothing. The volume doesn't remember patterns.
@@ -79,11 +77,9 @@
   the default mode. Set-user-ID and the like are kept only if the owner and the group can be.
 - A pattern is bytes, so it needn't be UTF-8, and it may begin with a dash. It's never tried on
   FOLDER's own name.
-- `export` deletes skipped items only with the folder that holds them, when the later tree has no
-  folder at that path. A folder that neither tree has is yours, even if all that's in it is skipped.
-- `export` is refused if the skipped items that it would delete include the volume's own file, by
-  any name. To find that out it lists them, but it reads none. If one can't be listed or deleted,
-  the export stops with exit code 2.
+- A folder with only skipped items may be at any path that the later tree doesn't use, even where the
+  earlier one had a file. One that also has an empty folder in it, or that can't be listed, is your
+  own work. A folder that stays is named again each time that the same export is run.
 - A path that one `export` skipped isn't caught up by the next, unless it differs again.
 - `export` creates the missing folders above FOLDER, and above a path that it has to write. It's
   refused if a file of yours is in place of such a folder, or if a symbolic link of yours is above
@@ -93,11 +89,12 @@
   under temporary names.
 - `export` writes all that's new beside the old, as `.carry-DIGEST-N`, before it replaces anything.
   So it needs room for both. After a kill, it takes the same command, with the same patterns, to
-  remove them all. To an import, or an export between other trees, they're your own files.
+  remove them all. To an import, or an export between other trees, they're your own files. What you
+  put in a temporary folder is kept, and goes with it to its real name.
 - Every aligned 4,096 bytes of zeros that `export` writes is a hole. Holes in a real file are read as
   zeros, which takes time for their length.
 - On a disk that ignores case, names that differ only in case stop an export. If one was just
-  renamed to the other, running it again finishes the job.
+  renamed to the other, running it again finishes the job, unless it's a folder with skipped items.
 - Exports to one folder wait for each other, and an import of it waits for them.
 - A script or a stream is read about 4 MB ahead, so a mistake that comes down a slow pipe is reported
   only once that much has come, or the pipe has ended. A line typed at a terminal is run at once.

@@ -85,7 +85,7 @@ carry export away ~/work --from thursday
 ```
 
 Files, folders, symbolic links and hard links are carried, but modes and times aren't. Both commands
-print nothing when they succeed.
+print nothing when they succeed, except that `export` names the folders that it kept for skipped items.
 
 `import` gives each item the number of one of its kind in the working tree. It tries the same path
 and contents, then the same contents, with folders first, and then the same path. The rest are new.
@@ -117,8 +117,11 @@ them each time.
 already has go, like anything else that's gone.
 
 `export` neither checks nor writes the trees' skipped paths, and skipped items in FOLDER aren't your
-own work. **When it removes or renames their folder, it deletes them,** so skip only what you can
-build again. It's refused if that would delete the volume's own file.
+own work. Nor is a folder with only skipped items in it, at whatever depth, though an empty one is.
+It never deletes, moves or changes them, so they don't follow a folder that's renamed. A folder that
+would go stays, with just its skipped items and the folders that lead to them, and each outermost
+one is named on standard error. If a file or a link has to take such a folder's place, the export is
+refused before anything changes.
 
 ## How it works
 

@@ -3,11 +3,10 @@
 // At every moment each path is missing or as one of the trees has it, and that's all that an export
 // asks of it. So one that was cut short is finished by running it again.
 import io { Folder, Stat }
-import system
 import unix { FileControl }
 import ./jobs
 import ./real_files { files_per_job }
-import ./sites
+import ./sites { is_in_later_folder, path_of }
 import ./skipping { Skips }
 import ./staging { CantHold, Stage }
 import ./store { Pointer }
@@ -17,13 +16,14 @@ import ./tree { Forest }
 // With more to sync than this, it's quicker to sync the whole disk.
 const most_single_syncs = 32
 
+// Returns the outermost folders that would have gone, but hold skipped items.
 pub fn export_tree(
   edit forest: Forest,
   before: Pointer,
   after: Pointer,
   place: Path,
   skips: Skips = Skips {},
-) {
+) -> List<Text> {
   // Apart from FOLDER itself, it changes only what a Folder reaches, which follows no link.
   claim never uses files except [
     files.read,
@@ -51,8 +51,8 @@ pub fn export_tree(
   claim if succeeds { commit returned _ }
 
   // What's replaced and removed is decided from the findings that passed.
-  claim before commit(stage, deleted) {
-    deleted == skips and any survey.survey(_, surveyed, allowed, _) returned found {
+  claim before commit(stage, spared) {
+    spared == skips and any survey.survey(_, surveyed, allowed) returned found {
       identical(surveyed, stage.sites) and identical(found, stage.found) and allowed == skips
     }
   }
@@ -63,9 +63,9 @@ pub fn export_tree(
   was_missing = not io.exists(place)
   folder = Folder.open_or_create(place)
   _lock = folder.lock()
-  found = survey.survey(folder, changed, skips, forest.store.file.stat())
+  found = survey.survey(folder, changed, skips)
   stage = Stage.new(folder, changed, found, before, after)
-  {
+  staying = {
     stage.clear()
     stage.fill(edit forest)
     made =
@@ -84,11 +84,14 @@ pub fn export_tree(
 
   folders = stage.positions(at => changed[at].new_kind() == :folder)
   sync(folder, folders, at => stage.real_path(at))
+  staying.map(at => path_of(changed, at))
 }
 
 // What's new goes in before the old goes out, so a file that has moved is never in neither place.
 // But a rename can't put a folder in place of a file, or a file in place of a folder.
-fn commit(stage: Stage, skips: Skips) {
+//
+// Returns the outermost folders that stay because of their skipped items.
+fn commit(stage: Stage, skips: Skips) -> List<Size> {
   // It removes no folder that has anything in it.
   claim never uses files except [
     files.read,
@@ -112,14 +115,11 @@ fn commit(stage: Stage, skips: Skips) {
     },
   )
 
-  for position in reverse removed {
-    if stage.found[position]?.stat.kind == :folder {
-      remove_folder(stage.folder, stage.real_path(position), skips)
-    }
-  }
-
+  staying =
+    remove_folders(stage, removed.filter(at => stage.found[at]?.stat.kind == :folder), skips)
   put_in_place(stage, removed.filter(at => stage.has_temporary(at)))
   if not removed.is_empty() { check_kept(stage) }
+  staying
 }
 
 // On a disk that ignores case, removing one path can take away another that needed nothing new.
@@ -171,26 +171,27 @@ spec fn was_seen(path: Str, surveyed: Stat) -> Bool {
   any Folder.stat(_, asked) returned stat { asked == path and stat == surveyed }
 }
 
-fn remove_folder(folder: Folder, path: Str, skips: Skips) {
-  if folder.remove_folder_if_empty(path, durable: false) { return }
-  for name in folder.list_names(path) { remove_skipped(folder, path, name, skips) }
-  if not folder.remove_folder_if_empty(path, durable: false) { fail folder.error(path, :changed) }
-}
+// Removes those that are empty, and returns the outermost of the rest.
+fn remove_folders(stage: Stage, positions: [Size], skips: Skips) -> List<Size> {
+  var staying = List<Size>()
+  for position in reverse positions {
+    path = stage.real_path(position)
+    is_gone = stage.folder.remove_folder_if_empty(path, durable: false)
+    if is_gone or not is_in_later_folder(stage.sites, position) { continue }
+    if stage.has_temporary(position) or not survey.holds_only_skipped(stage.folder, path, skips) {
+      fail stage.folder.error(path, :changed)
+    }
 
-// Removes one of a folder's items, with all that's below it, if it's skipped.
-fn remove_skipped(folder: Folder, path: Str, name: Str, skips: Skips) {
-  claim never uses files except [files.read, Folder.remove_tree]
-  claim before Folder.remove_tree(_, removed, _) {
-    removed == "{path}/{name}" and skips.covers(system.raw_name_bytes(name))
+    staying.push(position)
   }
 
-  if skips.has(system.raw_name_bytes(name)) { folder.remove_tree("{path}/{name}", durable: false) }
+  staying.reversed()
 }
 
 // On a disk that can't be synced whole, many files are left unsynced, since that would take
 // minutes.
-fn sync(folder: Folder, positions: [Size], path_of: fn(Size) -> Text) {
-  if positions.size <= most_single_syncs { return folder.sync_all(positions.map(path_of)) }
+fn sync(folder: Folder, positions: [Size], path_at: fn(Size) -> Text) {
+  if positions.size <= most_single_syncs { return folder.sync_all(positions.map(path_at)) }
 
   match FileControl.sync_filesystem(folder.handle) {
     :done | :failed(:invalid) => {}

@@ -19,14 +19,14 @@ test "an export gives the later tree's files, and touches no others" (seed: u64)
   var rng = random.new(seed), forest = tall_forest(2)
   (before, after) = random_pair(edit forest, edit rng, 100)
   io.make_folders("outside")
-  export_tree(edit forest, tree.empty, before.root, "work")
+  _ = export_tree(edit forest, tree.empty, before.root, "work")
   expect seen_at("work") == before.model.seen()
 
   differing = differing_paths(before.model, after.model)
   others = before.model.names.keys()
     .filter(path => before.model.kind_at(path) != :folder and not differing.has(path))
   stats = others.map(path => stat_of(path))
-  export_tree(edit forest, before.root, after.root, "work")
+  _ = export_tree(edit forest, before.root, after.root, "work")
   expect seen_at("work") == after.model.seen() and seen_at("outside").is_empty()
   expect others.map(path => stat_of(path)) == stats
 
@@ -34,7 +34,7 @@ test "an export gives the later tree's files, and touches no others" (seed: u64)
   files = after.model.names.keys().filter(path => after.model.kind_at(path) != :folder)
   finished = files.map(path => stat_of(path))
   for start in [before.root, tree.empty] {
-    export_tree(edit forest, start, after.root, "work")
+    _ = export_tree(edit forest, start, after.root, "work")
     expect seen_at("work") == after.model.seen() and files.map(path => stat_of(path)) == finished
   }
 }
@@ -53,7 +53,10 @@ fn skipped_in(model: Model, skips: Skips) -> List<Seen> {
 
 // Returns whether the export went ahead.
 fn try_export(edit forest: Forest, before: Version, after: Version, skips: Skips) -> Bool {
-  export_tree(edit forest, before.root, after.root, "work", skips) catch OwnWork(_) { return false }
+  _ = export_tree(edit forest, before.root, after.root, "work", skips) catch OwnWork(_) {
+    return false
+  }
+
   true
 }
 
@@ -133,13 +136,13 @@ test "a file that's rewritten or moved keeps its mode, and my own link keeps the
     "create run old\nmkdir d\ncreate d/secret text\ncreate locked old",
     "write run 0 new\nlink run alias\nmove d e\nwrite locked 0 new\ncreate fresh",
   )
-  export_tree(edit forest, tree.empty, before, "work")
+  _ = export_tree(edit forest, tree.empty, before, "work")
   file_details.chmod("work/run", 0o775)
   file_details.chmod("work/d/secret", 0o600)
   file_details.chmod("work/locked", 0o444)
   file_details.make_hard_link("work/run", "outside")
 
-  export_tree(edit forest, before, after, "work")
+  _ = export_tree(edit forest, before, after, "work")
   expect ["alias", "run", "e/secret", "locked", "fresh"].map(path => mode_of(path) else 0)
     == [0o775, 0o775, 0o600, 0o444, 0o644]
   expect io.read_text("work/run") == "new" and io.read_text("outside") == "old"
@@ -161,25 +164,22 @@ test "skipped paths are neither checked nor written" {
       symlink empty.o
       """,
   )
-  export_tree(edit forest, tree.empty, before, "work")
+  _ = export_tree(edit forest, tree.empty, before, "work")
   folder = Folder.open_to_edit("work")
   folder.remove("out")
   for path in ["a.c", "edited.o", "d.o/inside", "out"] { folder.save(path, "own") }
 
   mine = seen_at("work")
-  export_tree(edit forest, before, after, "work", objects)
+  _ = export_tree(edit forest, before, after, "work", objects)
   expect seen_at("work") == mine
 }
 
-test "skipped items of any kind go with their folder, and no link is followed" {
+test "skipped items of any kind stay in their folder, and no link is followed" {
   var forest = tall_forest()
-  (before, after) = trees_for(
-    edit forest,
-    "mkdir d\ncreate d/a.c text",
-    each("move d e", "remove d/a.c\nremove d", "move d/a.c t\nremove d\nmove t d"),
-  )
-  export_tree(edit forest, tree.empty, before, "work")
-  export_tree(edit forest, tree.empty, after, "expected")
+  (before, after) =
+    trees_for(edit forest, "mkdir d\ncreate d/a.c text", each("move d e", "remove d/a.c\nremove d"))
+  _ = export_tree(edit forest, tree.empty, before, "work")
+  _ = export_tree(edit forest, tree.empty, after, "expected")
   Folder.open_or_create("outside").save("f", "own")
   folder = Folder.open_to_edit("work")
   folder.make_folders("d/cache.o/deep")
@@ -188,8 +188,48 @@ test "skipped items of any kind go with their folder, and no link is followed" {
   file_details.make_hard_link("outside/f", "work/d/hard.o")
   for path in ["d/link.o", "d/cache.o/link"] { make_symlink(folder, path, "/here/outside") }
 
-  export_tree(edit forest, before, after, "work", objects)
+  skipped = folder.list("d").filter(entry => entry.name != "a.c")
+  expect export_tree(edit forest, before, after, "work", objects) == ["d"]
+  expect folder.list("d") == skipped and folder.list_names("d/cache.o") == ["deep", "link"]
+  folder.remove_tree("d")
   expect seen_at("work") == seen_at("expected") and io.read_text("outside/f") == "own"
+}
+
+test "each outermost folder that stays is named, on every run" {
+  var forest = tall_forest()
+  (before, after) = trees_for(
+    edit forest,
+    "mkdir a\nmkdir a/b\nmkdir a/c\nmkdir k\nmkdir k/d\nmkdir k/e\ncreate z text",
+    "move a moved\nremove k/d\nremove k/e\nremove z",
+  )
+  _ = export_tree(edit forest, tree.empty, before, "work")
+  folder = Folder.open_to_edit("work")
+  folder.remove("z")
+  for path in ["a/b/x.o", "k/d/mine/x.o", "k/mine/x.o", "z/x.o"] { folder.make_folders(path) }
+  for _ in 0..2 {
+    expect export_tree(edit forest, before, after, "work", objects) == ["a", "k/d", "z"]
+    expect folder.list_names("a") == ["b"] and folder.list_names("k") == ["d", "mine"]
+  }
+}
+
+test "a file or a link can't take the place of a folder that holds skipped items" {
+  var forest = tall_forest()
+  (before, after) = trees_for(
+    edit forest,
+    "mkdir d\nmkdir d/e\ncreate d/f text",
+    "move d moved\n{each("create", "symlink")} d text\ncreate new text",
+  )
+  _ = export_tree(edit forest, tree.empty, before, "work")
+  folder = Folder.open_to_edit("work")
+  folder.remove("d/f")
+  path = each("d/x.o", "d/e/x.o", "d/f/x.o", "d/mine/deep/x.o", "new/x.o")
+  folder.make_folders(path)
+
+  mine = seen_at("work")
+  expect export_tree(edit forest, before, after, "work", objects) fails OwnWork(
+    :holds_skipped(named)
+  ) and named == path.cut('/').0.bytes
+  expect seen_at("work") == mine
 }
 
 test "what no disk can hold is refused before the folder is even created" {
@@ -209,14 +249,14 @@ test "what no disk can hold is refused before the folder is even created" {
   expect not io.exists("work")
 
   // It's no obstacle in the tree that the folder starts from.
-  export_tree(edit forest, root, tree.empty, "work")
+  _ = export_tree(edit forest, root, tree.empty, "work")
 }
 
 test "what this disk can't hold is refused, and leaves the folder as it was" {
   var forest = tall_forest()
   line = each("create z\nresize z 2000000000", "symlink z a", "link a z")
   (before, after) = trees_for(edit forest, "create a old", "write a 0 new\n{line}")
-  export_tree(edit forest, tree.empty, before, "work")
+  _ = export_tree(edit forest, tree.empty, before, "work")
   Fs.supports_links = false
   if line.contains("resize") {
     for _ in 0..2 {
@@ -237,10 +277,10 @@ test "a file that I save while the export is staging isn't replaced or removed" 
     "create edited old\ncreate removed old\nmkdir gone",
     "write edited 0 new\nremove removed\nremove gone\ncreate added new",
   )
-  export_tree(edit forest, tree.empty, before, "work")
+  _ = export_tree(edit forest, tree.empty, before, "work")
   folder = Folder.open_to_edit("work")
   changed = sites.between(edit forest, before, after, objects)
-  found = survey.survey(folder, changed, objects, forest.store.file.stat())
+  found = survey.survey(folder, changed, objects)
   stage = Stage.new(folder, changed, found, before, after)
   stage.fill(edit forest)
 
@@ -254,8 +294,8 @@ test "on a disk that ignores case, a file that's renamed to its capitals isn't s
   var forest = tall_forest()
   Fs.ignores_case = true
   (before, after) = trees_for(edit forest, "create notes text", "move notes NOTES")
-  export_tree(edit forest, tree.empty, before, "work")
+  _ = export_tree(edit forest, tree.empty, before, "work")
   expect export_tree(edit forest, before, after, "work") fails io.Error { reason: :changed, .. }
-  export_tree(edit forest, before, after, "work")
+  _ = export_tree(edit forest, before, after, "work")
   expect io.list_names("work") == ["NOTES"]
 }

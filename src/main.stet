@@ -214,7 +214,10 @@ fn export_to(file: Path, place: Path, options: Export) {
   var volume = volumes.open(file)
   start = if options.from is some(name) { volume.root(name.typed) } else { tree.empty }
   end = volume.root(options.snapshot?.typed)
-  exporting.export_tree(edit volume.forest, start, end, place, skips_for(options.skip))
+  staying = exporting.export_tree(edit volume.forest, start, end, place, skips_for(options.skip))
+  for path in staying {
+    io.print_error("carry: {quote(path)}: kept, since it holds skipped items")
+  }
 }
 
 fn print_names(file: Path, view: View) {

@@ -494,7 +494,8 @@ test "an export passes over what's skipped, in the tree and in the folder" with 
   })
 }
 
-test "a package is renamed over its build products, but never over the volume" with scenarios {
+test "a package that's renamed leaves its build products behind, and the volume among them"
+    with scenarios {
   with_tool(() => {
     write_file("far/pkg/__pycache__/a.pyc", "built")
     v = "far/pkg/__pycache__/v"
@@ -507,14 +508,11 @@ test "a package is renamed over its build products, but never over the volume" w
 
     before = seen("far")
     expect refused_away("export away far --from mon").contains("pkg/__pycache__")
-    expect run_command("export {v} far --from mon --skip __pycache__") == refusal(
-      "pkg/__pycache__/v: it's the volume's own file, and pkg would be removed, so the export "
-        + "would touch your own work"
-    )
     expect seen("far") == before
 
-    _ = carry("export away far --from mon --skip __pycache__")
-    expect seen("far").map(each => each.path) == ["renamed", "renamed/a.py"]
+    _ = carry("export {v} far --from mon --skip __pycache__")
+    expect seen("far").filter(each => not each.path.starts_with("renamed")) == before
+    expect read_file("far/renamed/a.py") == "text"
   })
 }
 
@@ -678,11 +676,14 @@ const upheaval = """
   mkdir latest
   link "to do" latest/list
   create latest/new text
+  remove cache
   """
 
 // Leaves `home` at tuesday, which is in the folder `later`, and the folder `out` at monday.
 fn prepare_export() {
-  create_home()
+  _ = carry("init home")
+  _ = carry("edit home", "{monday}\nmkdir cache")
+  _ = carry("snapshot home monday")
   _ = carry("edit home", upheaval)
   _ = carry("snapshot home tuesday")
   _ = carry("export home out -s monday")
@@ -701,7 +702,10 @@ test "after a kill, a power cut or a full disk, files are whole and the export f
   command = "export home out --from monday{if is_built { " --skip build" } else { "" }}"
   with_tool(() => {
     prepare_export()
-    if is_built { write_file("out/docs/build/deep/log", "built here") }
+    if is_built {
+      for top in ["out", "later"] { write_file("{top}/cache/build/deep/log", "built here") }
+    }
+
     (before, after) = (seen("out"), seen("later"))
     result = simulate(() => run_command(command))
     expect result.exit_code is 0 | 2 | 137

@@ -164,3 +164,15 @@ pub fn path_of(sites: [Site], position: Size, start: Size = top) -> Text {
 
   names.reversed().join("/")
 }
+
+// Returns the position after the last site that's at or below this one.
+pub fn end_of(sites: [Site], position: Size) -> Size {
+  var end = position + 1
+  while end < sites.size and sites[end].above >= position { end += 1 }
+  end
+}
+
+// Whether the later tree has the folder that a site is in.
+pub fn is_in_later_folder(sites: [Site], position: Size) -> Bool {
+  sites[sites[position].above].new_kind() == :folder
+}

@@ -17,7 +17,7 @@ import ./node { Item }
 import ./outline { top }
 import ./reading { Reader }
 import ./real_files { spelled }
-import ./sites { Held, Site, path_of }
+import ./sites { Held, Site, end_of, path_of }
 import ./store { Pointer }
 import ./survey { Found }
 import ./tree { Forest }
@@ -113,14 +113,19 @@ pub fn Stage.temporary_path(self, position: Size) -> Text {
 // Returns where the later tree's item is, once it has been staged.
 pub fn Stage.staged_path(self, position: Size) -> Text {
   if @makings[position] is none { return @real_path(position) }
-  if @has_temporary(position) { return @temporary_path(position) }
 
   var outermost = position
   while not @has_temporary(outermost) { outermost = @sites[outermost].above }
-  "{@temporary_path(outermost)}/{spelled(path_of(@sites, position, outermost))}"
+  @temporary_path(outermost) + @way_down(outermost, position)
 }
 
-// Removes every temporary name that this export could have made, in this run or an earlier one.
+// Returns what has to be added to one site's path, to make that of a site at or below it.
+fn Stage.way_down(self, start: Size, position: Size) -> Text {
+  if position == start { "" } else { "/{spelled(path_of(@sites, position, start))}" }
+}
+
+// Removes every temporary name that this export could have made, in this run or an earlier one. If
+// the user has put something in a temporary folder, that folder stays, and is used again.
 pub fn Stage.clear(self) {
   claim never uses files except [files.read, Folder.remove, Folder.remove_folder_if_empty]
   claim before Folder.remove(_, removed, _) { is_temporary(removed) }
@@ -128,8 +133,18 @@ pub fn Stage.clear(self) {
 
   for position, site in @sites {
     if position == top or not site.is_wanted or @makings[site.above] is not none { continue }
-    path = @temporary_path(position)
-    if @folder.exists(path) { @folder.remove_tree(path, durable: false) }
+    temporary = @temporary_path(position)
+    if not @folder.exists(temporary) { continue }
+
+    for inner in reverse position..end_of(@sites, position) {
+      if not @sites[inner].is_wanted { continue }
+      path = temporary + @way_down(position, inner)
+      if @sites[inner].new_kind() == :folder {
+        _ = @folder.remove_folder_if_empty(path, durable: false)
+      } else {
+        @folder.remove(path, durable: false)
+      }
+    }
   }
 }
 

@@ -14,7 +14,7 @@ test "staging adds only temporary names, which hold what's wanted, and are clear
   folder = Folder.open_to_edit("work")
   changed = sites.between(edit forest, before.root, after.root, Skips {})
   check_holdable(edit forest, after.root, changed)
-  found = survey.survey(folder, changed, Skips {}, forest.store.file.stat())
+  found = survey.survey(folder, changed, Skips {})
   stage = Stage.new(folder, changed, found, before.root, after.root)
   stage.fill(edit forest)
 
@@ -34,7 +34,7 @@ test "what I've put in a temporary folder isn't cleared with it" {
   after = tree_after(edit forest, tree.empty, "mkdir d\nmkdir d/e\ncreate d/e/f text\nmkdir d/g")
   folder = Folder.open_or_create("work")
   changed = sites.between(edit forest, tree.empty, after, Skips {})
-  found = survey.survey(folder, changed, Skips {}, forest.store.file.stat())
+  found = survey.survey(folder, changed, Skips {})
   stage = Stage.new(folder, changed, found, tree.empty, after)
   stage.fill(edit forest)
 

@@ -6,64 +6,74 @@ import ./draft
 import ./fingerprint { Fingerprint }
 import ./outline { top }
 import ./real_files { spelled }
-import ./sites { Site, path_of }
+import ./sites { Site, end_of, is_in_later_folder, path_of }
 import ./skipping { Skips }
 import ./words { quote }
 
 // What's at a site. It has no fingerprint if its kind and size show that it's neither tree's.
 pub data Found { stat: Stat, fingerprint: Fingerprint? }
 
-// Each has a path below the folder, and all but the first have that of the folder concerned.
+// Each has a path below the folder, and the last two have that of the folder concerned.
 pub type OwnWork =
   | changed(path: List<u8>)
+  | holds_skipped(path: List<u8>)
   | in_removed_folder(path: List<u8>, folder: Text)
-  | own_volume(path: List<u8>, folder: Text)
   | behind(path: List<u8>, folder: Text)
 
 OwnWork is Shown {
   fn text(self) -> Text {
+    harm = "so the export would touch your own work"
     problem = match self {
-      :changed(_) => "neither tree has it like this"
-      :in_removed_folder(_, folder) => "it's in {quote(folder)}, which would be removed"
-      :own_volume(_, folder) => "it's the volume's own file, and {quote(folder)} would be removed"
-      :behind(_, folder) => "{quote(folder)} is no longer a folder"
+      :changed(_) => "neither tree has it like this, {harm}"
+      :holds_skipped(_) => "it holds skipped items, so a file or a link can't take its place"
+      :in_removed_folder(_, folder) => "it's in {quote(folder)}, which would be removed, {harm}"
+      :behind(_, folder) => "{quote(folder)} is no longer a folder, {harm}"
     }
 
-    "{quote(@path())}: {problem}, so the export would touch your own work"
+    "{quote(@path())}: {problem}"
   }
 }
 
 pub fn OwnWork.path(self) -> [u8] {
   match self {
-    :changed(path) | :in_removed_folder(path, _) | :own_volume(path, _) | :behind(path, _) => path
+    :changed(path) | :holds_skipped(path) | :in_removed_folder(path, _) | :behind(path, _) => path
   }
 }
 
 // Returns what's at each site. Nothing is at one that's below a file or a symbolic link.
-pub fn survey(folder: Folder, sites: [Site], skips: Skips, volume_file: Stat) -> List<Found?> {
+pub fn survey(folder: Folder, sites: [Site], skips: Skips) -> List<Found?> {
   claim never uses files except [files.read]
 
-  // It passes only if all that it found at a path that differs is something that a tree has there.
+  // It passes only if all that it found at a path that differs is something that a tree has there,
+  // or else a folder at a path that the later tree doesn't use.
   claim if succeeds {
     every position, site in sites {
       if site.differs and result.get(position) is some(some(here)) {
         (site.was is some(was) and here.fingerprint == was.fingerprint)
           or (site.now is some(now) and here.fingerprint == now.fingerprint)
+          or (site.now is none and here.stat.kind == :folder and not skips.patterns.is_empty())
       }
     }
   }
 
   found = look_at(folder, sites)
-  var first: OwnWork? = none
+  var first: OwnWork? = none, outermost = top
   for position, site in sites {
     here = found[position] else continue
     if site.differs and not is_a_trees(site, here) {
-      fail earlier(first, :changed(path_of(sites, position).into_bytes()))
+      path = path_of(sites, position)
+      if not (here.stat.kind == :folder and holds_only_skipped(folder, spelled(path), skips)) {
+        fail earlier(first, :changed(path.into_bytes()))
+      }
+
+      if site.now is not none { fail earlier(first, :holds_skipped(path.into_bytes())) }
     }
 
     if is_in_the_way(site, here) { fail earlier(first, first_behind(sites, position)) }
-    if is_removed_folder(site, here)
-        and stranger_in(folder, sites, position, skips, volume_file) is some(work) {
+    if not is_removed_folder(site, here) { continue }
+
+    if is_in_later_folder(sites, position) { outermost = position }
+    if obstacle_in(folder, sites, position, outermost, skips) is some(work) {
       first = earlier(first, work)
     }
   }
@@ -98,49 +108,57 @@ fn is_removed_folder(site: Site, found: Found) -> Bool {
   found.stat.kind == :folder and site.new_kind() != :folder
 }
 
-// Returns the first thing in a real folder that can't go with it. Only its sites and its skipped
-// items can, and never the volume.
-fn stranger_in(
+// Returns what keeps the export from emptying a real folder. Skipped items just stay, unless the
+// `outermost` folder that's removed with this one has to make way for something.
+fn obstacle_in(
   folder: Folder,
   sites: [Site],
   position: Size,
+  outermost: Size,
   skips: Skips,
-  volume_file: Stat,
 ) -> OwnWork? {
   var known = Set<List<u8>>()
-  for site in sites[position + 1..] {
-    if site.above < position { break }
+  for site in sites[position + 1..end_of(sites, position)] {
     if site.above == position { known.add(site.name.bytes) }
   }
 
   path = path_of(sites, position)
   names = folder.list_names(spelled(path)).map(name => system.raw_name_bytes(name))
-  for name in names.filter(each => not known.has(each)).sorted() {
+  others = names.filter(name => not known.has(name)).sorted()
+  for name in others {
     item = concat([path, "/", name])
-    if not skips.has(name) { return :in_removed_folder(item, path) }
-    if find_file(folder, item, volume_file) is some(found) { return :own_volume(found, path) }
+    if not (skips.has(name) or holds_only_skipped(folder, system.decode_file_name(item), skips)) {
+      return :in_removed_folder(item, path)
+    }
   }
 
-  none
+  if others.is_empty() or sites[outermost].now is none { return none }
+  :holds_skipped(path_of(sites, outermost).into_bytes())
 }
 
-// Returns a name that the file has at `path`, or below it.
-fn find_file(folder: Folder, path: [u8], file: Stat) -> List<u8>? {
-  real_path = system.decode_file_name(path)
-  stat = try folder.stat(real_path)
-  if stat.is_same_file(file) { return copy path }
-  if stat.kind != :folder { return none }
+// Whether `path` is a folder that has skipped items, and nothing else but the folders that lead to
+// them. It opens no skipped item.
+pub fn holds_only_skipped(folder: Folder, path: Str, skips: Skips) -> Bool {
+  claim if succeeds and result { not skips.patterns.is_empty() }
 
-  var found: List<u8>? = none
-  file_trees.walk_in(folder.subfolder(real_path), entry => {
+  if skips.patterns.is_empty() or folder.stat(path)?.kind != :folder { return false }
+
+  // Each folder that's entered has to be followed by an item of its own.
+  var is_so = false
+  file_trees.walk_in(folder.subfolder(path), entry => {
+    if entry.event is :leaving(..) {
+      return if is_so { :enter } else { :stop }
+    }
+
+    is_so = skips.has(entry.name)
+    if is_so { return :skip }
     if entry.event is :failed(reason) { fail file_trees.error_at(entry, reason) }
-    details = file_trees.metadata_of(entry) else return :enter
-    if (details.device, details.inode) != (file.device, file.inode) { return :enter }
-    found = concat([path, "/", entry.relative_path])
-    :stop
-  })
+    if entry.event is :found(:folder) { :enter } else { :stop }
+  }) catch io.Error { reason: :denied, .. } {
+    return false
+  }
 
-  found
+  is_so
 }
 
 fn look_at(folder: Folder, sites: [Site]) -> List<Found?> {

@@ -55,9 +55,7 @@ fn refusal_after(skips: Skips = Skips {}, meddle: fn(Folder) fails io.Error) -> 
   folder = Folder.open_to_edit("work")
   meddle(folder)
   changed = sites.between(edit forest, roots[1], roots[2], skips)
-  _ = survey(folder, changed, skips, forest.store.file.stat()) catch OwnWork(work) {
-    return work.path().utf8_lossy()
-  }
+  _ = survey(folder, changed, skips) catch OwnWork(work) { return work.path().utf8_lossy() }
 
   none
 }
@@ -98,24 +96,15 @@ test "the first path in `list`'s order is the one that's named" {
 
 const products = Skips { patterns: [['x', '*']] }
 
-test "a removed folder may hold skipped items, but nothing else of mine" {
-  mine: Text? = each(none, "gone/a", "gone/z")
+test "a removed folder may hold skipped items and folders of them, but nothing else of mine" {
+  mine: Text? = each(none, "a", "m/a", "m/deep/a", "m/deep/z", "m/z", "z")
+  is_file = each(true, false)
   expect refusal_after(products, folder => {
-    folder.make_folders("gone/x/deep")
+    for path in ["gone/x/deep", "gone/m/deep/x"] { folder.make_folders(path) }
     for path in ["gone/x/deep/f", "gone/x-file"] { folder.save(path, "built") }
-    if mine is some(path) { folder.make_folders("{path}/x") }
-  }) == mine
-}
-
-test "the volume's own file is found among a removed folder's skipped items" {
-  path = each("gone/x-volume", "gone/x/deep/volume", "kept/x-volume")
-  refusal = refusal_after(products, folder => {
-    folder.make_folders("gone/x/deep")
-    file_details.make_hard_link("trees", "work/volume")
-    folder.rename("volume", path)
-  })
-
-  expect refusal == if path.starts_with("gone") { path } else { none }
+    path = mine else return
+    if is_file { folder.save("gone/{path}", "") } else { folder.make_folders("gone/{path}") }
+  }) == mine.map(path => "gone/{path[..1]}")
 }
 
 fn lock_away(folder: Folder, path: Str) {
@@ -123,16 +112,10 @@ fn lock_away(folder: Folder, path: Str) {
   file_details.set_metadata(folder.subfolder(path), mode: 0)
 }
 
-test "a skipped folder that can't be searched for the volume is a failure, if it would go" {
-  below = each("x", "x/deep")
-  if each(true, false) {
-    expect refusal_after(products, folder => lock_away(folder, "kept/{below}")) is none
-  } else {
-    expect refusal_after(products, folder => lock_away(folder, "gone/{below}")) fails io.Error {
-      reason: :denied,
-      ..,
-    }
-  }
+test "a skipped folder isn't opened, and any other that can't be is my own work" {
+  path = each("gone/x", "gone/m/x", "gone/m", "gone/m/deep")
+  expect refusal_after(products, folder => lock_away(folder, path))
+    == if path.ends_with("x") { none } else { "gone/m" }
 }
 
 test "a link in place of a folder is never gone through, and nor is a file that's in the way" {

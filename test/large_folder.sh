@@ -59,5 +59,6 @@ carry snapshot few 1
 mv there/d* there/moved/
 mkdir nothing
 carry import few nothing
-carry export few there --from 1 --skip 'd*'
-check "$(ls -A there)" = film
+carry export few there --from 1 --skip 'd*' 2> message
+grep -q 'moved: kept' message
+check "$(find there/moved -type f | wc -l)" -eq 199000

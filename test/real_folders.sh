@@ -68,7 +68,7 @@ touch "$(printf 'here/caf\351')"
 fails 1 'caf\xe9' carry import home here
 cmp home before
 
-# Build products of any kind are passed over, and go with a package that's renamed.
+# Build products of any kind are passed over, and stay behind when a package is renamed.
 skipping() { carry "$@" --skip __pycache__ --skip '*.o' --skip "$(printf '*\351')"; }
 build() {
   mkdir -p "$1/__pycache__/deep" && echo "$1" > "$1/__pycache__/deep/a.pyc"
@@ -92,9 +92,9 @@ mv near/pkg near/renamed
 skipping import near/built.o near
 fails 1 pkg/__pycache__ carry export near/built.o far --from 1
 cp near/built.o far/pkg/__pycache__/deep/v
-fails 1 "volume's own file" skipping export far/pkg/__pycache__/deep/v far --from 1
-skipping export near/built.o far --from 1
-test ! -e far/pkg
+before=$(names far/pkg | grep -av "/a.py ")
+fails 0 'pkg: kept' skipping export far/pkg/__pycache__/deep/v far --from 1
+test "$(names far/pkg)" = "$before"
 test "$(ls -A far/renamed)" = a.py
 test "$(cat far/__pycache__/deep/a.pyc)" = far
 test -e here/sparse
@@ -129,10 +129,10 @@ carry import deep nothing
 carry export deep nest --from full
 rmdir nest
 
-# So may one below a skipped folder that's deleted.
+# So may the way to a skipped item in a folder that would go.
 printf 'mkdir gone\n' | carry edit deep
 carry snapshot deep gone
 carry import deep nothing
 carry export deep nest/gone/build -s full
-carry export deep nest --from gone --skip build
-rmdir nest
+fails 0 'gone: kept' carry export deep nest --from gone --skip file
+test "$(find nest -name file | wc -l)" = 1
