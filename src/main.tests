@@ -1,11 +1,13 @@
 // These tests run the real main on a simulated machine.
+import io { Folder }
 import server/scenarios {
-  CommandResult, main_host, check_all_or_nothing, check_concurrent, read_file, read_file_bytes,
-  run_command, write_file,
+  CommandResult, check_all_or_nothing, check_concurrent, read_file, read_file_bytes, run_command,
+  write_file,
 }
-import ./model { Seen }
+import ./meddling { at_each_moment, on_machine }
+import ./model { Model, Seen }
 import ./operation { Operation }
-import ./real_folders { seen_at }
+import ./real_folders { seen_at, write_folder }
 import ./stream { Header, Writer }
 
 fn with_tool(scene: fn()) {
@@ -691,9 +693,7 @@ fn prepare_export() {
   for path in ["out/mine", "later/mine"] { write_file(path, "built here") }
 }
 
-fn seen(place: Path) -> List<Seen> {
-  main_host().run_function(() => seen_at(place) catch e { panic("it can be read") })
-}
+fn seen(place: Path) -> List<Seen> { on_machine(() => seen_at(place)) }
 
 test "after a kill, a power cut or a full disk, files are whole and the export finishes"
     with scenarios {
@@ -733,4 +733,48 @@ test "an export takes turns with another, and with an import of its folder" with
       "list away",
     ])
   })
+}
+
+fn imported() -> List<Seen> {
+  on_machine(() => {
+    var volume = volumes.open("v") catch e { panic("it's sound") }
+    model.seen_in(edit volume.forest, volume.head.working) catch e { panic("it's sound") }
+  })
+}
+
+// Imports a folder with these files, and makes the change at each moment of that.
+fn import_while(start: Model, meddle: concurrent fn(Folder) fails io.Error) {
+  _ = carry("init v")
+  empty = read_file_bytes("v") else panic("it was just created")
+  at_each_moment(
+    "import v a",
+    () => {
+      write_file("v", empty)
+      write_folder("a", start)
+    },
+    () => meddle(Folder.open_to_edit("a")),
+    result => {
+      (before, after) = (start.seen(), seen("a"))
+      if result.exit_code == 0 {
+        expect [before, after].has(imported())
+        return
+      }
+
+      expect result.exit_code == 2 and read_file_bytes("v") == empty
+      expect result.stderr.starts_with(`carry: "a": `)
+        or (before + after).any(each => result.stderr.starts_with("carry: \"a/{each.path}\": "))
+    },
+  )
+}
+
+test "an import notices a folder that's renamed or removed, or a file that moves back"
+    with scenarios {
+  set_time_limit(120s)
+  start = model.of_script("mkdir build\nmkdir docs\nmkdir pkg\ncreate pkg/f")
+  change = each(0..3)
+  with_tool(() => import_while(start, folder => match change {
+    0 => folder.rename("pkg", "renamed")
+    1 => folder.rename("pkg/f", "docs/f")
+    else => folder.remove("build")
+  }))
 }

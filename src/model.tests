@@ -3,6 +3,7 @@ import random { Rng }
 import ./layout { Id, Kind }
 import ./listing
 import ./operation { Operation }
+import ./script
 import ./skipping { Skips }
 import ./store { Pointer }
 import ./tree { Forest }
@@ -156,4 +157,15 @@ fn Model.random_place(self, edit rng: Rng) -> Text {
   }
 
   if rng.below(4) == 0 { name } else { "{@random_path(edit rng)}/{name}" }
+}
+
+// Returns the files that a script makes.
+pub fn of_script(lines: Str) -> Model {
+  var model = Model {}
+  for line in lines.lines() {
+    operations = script.parse_line(line, kind => Id.of(1, kind) else panic("it's small"))
+    for operation in operations { expect model.apply(operation) }
+  }
+
+  model
 }
