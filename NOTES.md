@@ -1,7 +1,10 @@
 # Notes
 
 ## Open questions about the spec
-None, apart from those that REVIEWS.md puts to the owner.
+- **Should `import --skip` wait for a build to pause?** Rules 15 and 17 pull against each other, since
+  a folder's time doesn't say whether a skipped item changed or another came and went. For now it
+  goes ahead once a dozen looks over a quarter of a second agree. README.md says what that can miss.
+- REVIEWS.md has others.
 
 ## Rules that must always hold
 1. Replaying a stream on its starting snapshot gives me the later one's names, links and bytes exactly.
@@ -22,8 +25,11 @@ None, apart from those that REVIEWS.md puts to the owner.
 13. `export` never loses bytes of mine that neither tree has, skipped or not. It never deletes, moves
     or changes my skipped items, and never changes the volume or anything outside FOLDER.
 14. After `import --skip`, the working tree has no name that matches.
-15. Adding, changing or removing skipped items in my folder never changes what `import` gives.
+15. Adding, changing or removing skipped items in my folder never changes what `import` gives, and
+    never stops it.
 16. Without `--skip`, `import` and `export` skip nothing. The volume doesn't remember patterns.
+17. An `import` that succeeds has every unskipped item that was in FOLDER throughout, at a path that
+    it really had.
 
 ## Other rules
 - Both kinds of link are carried: hard links, and symbolic links, which are never followed.

@@ -93,6 +93,9 @@ and contents, then the same contents, with folders first, and then the same path
 folder that you renamed. To avoid that, import once after the move and again after the edit. It
 refuses a pipe, a socket, a device, a name that a volume can't hold, and the volume's own file.
 
+If you change FOLDER during an `import`, you get the tree from before or after your change, or else
+exit code 2 and no change to the volume. Changing skipped items never stops it.
+
 `export` reads and changes only the paths where the two trees differ. Each has to be missing, or as
 one of the trees has it. Anything else there, or in a folder that would be removed, is your own
 work, and the export is refused before anything changes. It never writes through a symbolic link
@@ -136,8 +139,8 @@ refused before anything changes.
   (src/contents.stet) and rewriting the tree (src/updating.stet) are each cut into jobs for all
   cores. A job hashes its blocks side by side, where that's quicker (src/digests.stet).
 - `import` outlines the folder (src/scanning.stet) and the working tree (src/outline.stet), with a
-  fingerprint for each file, and matches the two (src/matching.stet). It then reads again just the
-  files that are new or edited.
+  fingerprint for each file, and matches the two (src/matching.stet). It lists the folder again to
+  see that nothing moved meanwhile, and reads again just the files that are new or edited.
 - src/skipping.stet matches names against `--skip`'s patterns.
 - `export` finds the paths that differ (src/sites.stet), checks what's there (src/survey.stet), writes
   all that's new under temporary names (src/staging.stet), and only then renames and removes.
@@ -205,8 +208,12 @@ Checked on every call, with a proof that the check isn't skipped:
   has gone or has another tree, the command crashes and commits nothing (rule 5). That the check
   notices such a name is only tested.
 
-**Limits of `import`.** If you move or remove things in FOLDER while it runs, it can succeed with
-items missing or misplaced. Import again once nothing is changing. REVIEWS.md has examples.
+**Limits of `import`.** It lists every folder twice, and then again until no folder's time has changed.
+These can still go unnoticed:
+- An edit that keeps a file's size and time, such as one within a tick of the disk's clock.
+- An item that keeps moving, and is somewhere else each time that a folder is listed. With `--skip`,
+  it has to dodge at least 13 looks, over a quarter of a second. Two will do if the moves don't
+  change the folders' times, as within one tick, or on a disk that doesn't keep them.
 
 **Limits of `export`.** A file that you save in the instant between its second look and replacing that
 file is lost. A power cut may leave a file incomplete if more than 32 were written to a disk that

@@ -2,6 +2,7 @@
 import file_details
 import io { Folder, Stat }
 import system { FileKind }
+import unix { FileInfo, Metadata }
 import ./digests { Method }
 import ./fingerprint { Fingerprint, Hasher }
 import ./jobs
@@ -11,6 +12,8 @@ import ./layout { Kind, block_size, zeros }
 pub const piece_size = 64 * block_size
 
 pub const files_per_job = 64
+
+const max_path_bytes = 4095
 
 // A tree has no kind for a pipe, a socket or a device.
 pub table kind_of(real: FileKind) -> Kind? {
@@ -22,6 +25,41 @@ pub table kind_of(real: FileKind) -> Kind? {
 
 // Returns a tree's path as a Folder's calls spell it.
 pub fn spelled(path: Str) -> Text { system.decode_file_name(path) }
+
+// Returns the bytes of a folder's names, in `list`'s order. Unlike `Folder.list_names`, it needs
+// only the right to read the folder.
+pub fn names_in(folder: Folder) -> List<List<u8>> {
+  match FileInfo.read_folder(folder.handle) {
+    :ok(entries) => entries.map(entry => copy entry.name).sorted()
+    :failed(reason) => fail folder.error("", reason)
+  }
+}
+
+pub fn stat_from(details: Metadata) -> Stat {
+  Metadata { kind, size, modified, device, inode, .. } = details
+  Stat { kind, size, modified, device, inode }
+}
+
+// Opens the folders below `top`. A path that's too long for one system call is followed a name at a
+// time, so this keeps a folder open `near` the latest of those. Its path ends in a slash.
+pub type Opener { top: read Folder, near: (Text, Folder)? = none }
+
+pub fn Opener.new(top: Folder) -> Opener { Opener { top } }
+
+pub fn Opener.open(edit self, path: Str) -> Folder {
+  if path.size <= max_path_bytes { return @top.subfolder(path) }
+  if @near is some((start, folder))
+      and path.strip_prefix(start) is some(rest)
+      and rest.size <= max_path_bytes {
+    return folder.subfolder(rest)
+  }
+
+  slash = path.bytes[..path.size - max_path_bytes / 2].find_last('/') else panic("names are short")
+  folder = @top.subfolder(path[..slash])
+  inner = folder.subfolder(path[slash + 1..])
+  @near = (copy path[..=slash], folder)
+  inner
+}
 
 // Returns the fingerprints of the files or links at these positions, which it reads on all cores.
 pub fn fingerprints(
@@ -62,7 +100,10 @@ pub fn read_piece(folder: Folder, path: Str, stat: Stat, offset: Size) -> List<u
   real_path = spelled(path)
   if stat.kind == :link {
     target = file_details.link_target_in(folder, real_path)
-    if target.size != stat.size { fail folder.error(real_path, :changed) }
+    if target.size != stat.size or folder.stat(real_path) != stat {
+      fail folder.error(real_path, :changed)
+    }
+
     return copy target[offset..].first_items(piece_size)
   }
 

@@ -1,11 +1,10 @@
 // Looks at what a real folder has at an export's sites, and refuses to touch the user's own work.
-import file_trees
 import io { Folder, Stat }
 import system
 import ./draft
 import ./fingerprint { Fingerprint }
 import ./outline { top }
-import ./real_files { spelled }
+import ./real_files { Opener, spelled }
 import ./sites { Site, end_of, is_in_later_folder, path_of }
 import ./skipping { Skips }
 import ./words { quote }
@@ -143,22 +142,30 @@ pub fn holds_only_skipped(folder: Folder, path: Str, skips: Skips) -> Bool {
 
   if skips.patterns.is_empty() or folder.stat(path)?.kind != :folder { return false }
 
-  // Each folder that's entered has to be followed by an item of its own.
-  var is_so = false
-  file_trees.walk_in(folder.subfolder(path), entry => {
-    if entry.event is :leaving(..) {
-      return if is_so { :enter } else { :stop }
+  var opener = Opener.new(folder), unvisited: List<Text> = [path]
+  while unvisited.pop() is some(way) {
+    folders = folders_among_skipped(
+      opener.open(way),
+      skips,
+    ) catch io.Error { reason: :denied, .. } {
+      none
     }
 
-    is_so = skips.has(entry.name)
-    if is_so { return :skip }
-    if entry.event is :failed(reason) { fail file_trees.error_at(entry, reason) }
-    if entry.event is :found(:folder) { :enter } else { :stop }
-  }) catch io.Error { reason: :denied, .. } {
-    return false
+    for name in folders else return false { unvisited.push("{way}/{name}") }
   }
 
-  is_so
+  true
+}
+
+// Returns the names that aren't skipped, or none if the folder is empty or one isn't a folder's.
+fn folders_among_skipped(here: Folder, skips: Skips) -> List<Text>? {
+  names = here.list_names()
+  others = names.filter(name => not skips.has(system.raw_name_bytes(name)))
+  if names.is_empty() or others.any(name => here.stat(name)?.kind != :folder) {
+    none
+  } else {
+    others
+  }
 }
 
 fn look_at(folder: Folder, sites: [Site]) -> List<Found?> {

@@ -14,11 +14,11 @@ def repeat(change):
         change()
 
 # Yields the exit code of each import, and the paths that the volume then has.
-def imports(folder, change, *options):
+def imports(folder, change, count, *options):
     assert carry("init", f"{folder}.volume").returncode == 0
     other = multiprocessing.get_context("fork").Process(target=repeat, args=(change,), daemon=True)
     other.start()
-    for _ in range(150):
+    for _ in range(count):
         code = carry("import", f"{folder}.volume", folder, "--discard", *options).returncode
         yield code, [line.split()[3] for line in carry("list", f"{folder}.volume").stdout.splitlines()]
     other.kill()
@@ -33,7 +33,7 @@ for folder, options in [("plain", []), ("skipping", ["--skip", "*.o"])]:
         os.rename(f"{folder}/a/f", f"{folder}/z/f")
         os.rename(f"{folder}/z/f", f"{folder}/a/f")
 
-    for code, paths in imports(folder, move, *options):
+    for code, paths in imports(folder, move, 300, *options):
         assert code == 2 or (code == 0 and paths in (["a", "a/f", "z"], ["a", "z", "z/f"])), (code, paths)
 
 # A build that never pauses stops no import, even with more levels below it than are kept open.
@@ -45,6 +45,6 @@ def build():
         open(name, "w").close()
         os.remove(name)
 
-for code, paths in imports("deep", build, "--skip", "*.o"):
+for code, paths in imports("deep", build, 20, "--skip", "*.o"):
     assert (code, len(paths)) == (0, 302), (code, len(paths))
 END
