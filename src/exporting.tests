@@ -148,6 +148,51 @@ test "a file that's rewritten or moved keeps its mode, and my own link keeps the
   expect io.read_text("work/run") == "new" and io.read_text("outside") == "old"
 }
 
+test "a file that's both moved and edited keeps its mode" {
+  var forest = tall_forest()
+  (before, after) = trees_for(
+    edit forest,
+    "mkdir bin\ncreate bin/run one\ncreate bin/key k",
+    "move bin tools\nwrite tools/run 3 two\nwrite tools/key 1 two",
+  )
+  _ = export_tree(edit forest, tree.empty, before, "work")
+  file_details.chmod("work/bin/run", 0o755)
+  file_details.chmod("work/bin/key", 0o600)
+  _ = export_tree(edit forest, before, after, "work")
+  expect mode_of("tools/run") == 0o755 and mode_of("tools/key") == 0o600
+}
+
+// A `kill` lets no more changes through, so the export can't clear up after itself.
+type Stop = kill | failure
+
+// Stops an export after this many changes to the disk. Returns false if it needed no more.
+fn stop_export(
+  edit forest: Forest,
+  before: Pointer,
+  after: Pointer,
+  stop: Stop,
+  changes: Size,
+) -> Bool {
+  Fs.failing_changes = [changes] + List.filled(if stop == :kill { 1000 } else { 0 }, 0)
+  start = Fs.changes_tried
+  _ = export_tree(edit forest, before, after, "work") catch io.Error(_) { [] }
+  Fs.failing_changes = []
+  Fs.changes_tried - start > changes
+}
+
+test "a moved file keeps its mode when a killed export is run again" {
+  var forest = tall_forest()
+  (before, after) = trees_for(edit forest, "mkdir d\ncreate run text", "remove d\nmove run d")
+  _ = export_tree(edit forest, tree.empty, before, "work")
+  file_details.chmod("work/run", 0o755)
+  changes = each(0..30)
+  is_stopped = stop_export(edit forest, before, after, :kill, changes)
+  if changes == 29 { expect not is_stopped }
+
+  _ = export_tree(edit forest, before, after, "work")
+  expect mode_of("d") == 0o755 and io.list_names("work") == ["d"]
+}
+
 const objects = Skips { patterns: [['*', '.', 'o']] }
 
 test "skipped paths are neither checked nor written" {
