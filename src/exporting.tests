@@ -1,10 +1,10 @@
 import file_details
-import random
+import random { Rng }
 import system { FakeDisk }
 import unix { Process }
 import ./histories { Version, differing_paths, random_pair, tree_after }
 import ./layout { Kind }
-import ./model { Model, Seen, random_skips }
+import ./model { Model, Seen, entries_in, random_skips }
 import ./old_trees { with_long_names }
 import ./real_folders { make_symlink, seen_at, write_folder }
 import ./staging { Obstacle }
@@ -191,6 +191,74 @@ test "a moved file keeps its mode when a killed export is run again" {
 
   _ = export_tree(edit forest, before, after, "work")
   expect mode_of("d") == 0o755 and io.list_names("work") == ["d"]
+}
+
+// Gives each file in "work" a mode of its own. Returns those that each later file may then have:
+// that of a file at one of its names, or else that of the file with its number, or else the
+// default.
+fn vary_modes(edit forest: Forest, before: Version, after: Version) -> Map<Text, List<Int>> {
+  was = entries_in(edit forest, before.root).filter(entry => entry.id.kind() == :file)
+  now = entries_in(edit forest, after.root).filter(entry => entry.id.kind() == :file)
+  for at, entry in was {
+    file_details.set_metadata(Folder.open_to_edit("work"), entry.path, mode: 0o4700 + at % 64)
+  }
+
+  differing = differing_paths(before.model, after.model)
+  Map.of(now, entry => {
+    replaced =
+      was.filter(other => now.any(name => (name.id, name.path[..]) == (entry.id, other.path[..])))
+    moved = was.filter(other => other.id == entry.id and differing.has(other.path))
+    modes =
+      (if replaced.is_empty() { moved } else { replaced }).filter_map(other => mode_of(other.path))
+    (copy entry.path, if modes.is_empty() { [0o644] } else { modes })
+  })
+}
+
+// Stops the export at each of its changes in turn, and then once more at random.
+fn expect_modes_kept(
+  edit forest: Forest,
+  before: Version,
+  after: Version,
+  stop: Stop,
+  edit rng: Rng,
+) {
+  var changes: Size = 0
+  loop {
+    write_folder("work", before.model)
+    allowed = vary_modes(edit forest, before, after)
+    is_stopped = stop_export(edit forest, before.root, after.root, stop, changes)
+    _ = stop_export(edit forest, before.root, after.root, stop, rng.below(changes + 1))
+    _ = export_tree(edit forest, before.root, after.root, "work")
+    expect seen_at("work") == after.model.seen()
+    for path, modes in allowed { expect modes.has(try mode_of(path)) }
+    if not is_stopped { return }
+    changes += 1
+  }
+}
+
+test "every file keeps its mode, wherever its export is stopped" (seed: u64, stop: Stop) {
+  set_time_limit(120s)
+  var rng = random.new(seed), forest = tall_forest(2)
+  (before, after) = random_pair(edit forest, edit rng, 100)
+  expect_modes_kept(edit forest, before, after, stop, edit rng)
+}
+
+test "so does one whose old name has to go before it can have its new one" {
+  set_time_limit(120s)
+  var rng = random.new(1), forest = tall_forest()
+  before = Version {}.after_script(edit forest, "mkdir d\ncreate d/f 1\ncreate g 2\ncreate h 3")
+  after = before.after_script(
+    edit forest,
+    each(
+      "move d/f t\nremove d\nmove t d",
+      "move g t\nmkdir g\nmove t g/g\nwrite g/g 0 new",
+      "move d t\nmove g d\nmove t g",
+      "move g z\nsymlink g z",
+      "move g z\nlink h g",
+      "move g z\ncreate g 2\nlink g a",
+    ),
+  )
+  expect_modes_kept(edit forest, before, after, each(Stop.all), edit rng)
 }
 
 const objects = Skips { patterns: [['*', '.', 'o']] }

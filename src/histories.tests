@@ -56,6 +56,14 @@ pub fn Version.after_copying(self, edit forest: Forest, edit rng: Rng) -> Versio
   Version { root: draft.finish(edit forest), model, next_serial }
 }
 
+pub fn Version.after_script(self, edit forest: Forest, lines: Str) -> Version {
+  Version {
+    root: tree_after(edit forest, @root, lines),
+    model: @model.after_script(lines),
+    next_serial: @next_serial + lines.lines().size,
+  }
+}
+
 // Returns two versions, of which either may have been made from the other.
 pub fn random_pair(edit forest: Forest, edit rng: Rng, size: Size) -> (Version, Version) {
   first = Version {}.after_random_edits(edit forest, edit rng, size)

@@ -778,7 +778,7 @@ fn without_objects(items: [Seen]) -> List<Seen> {
 test "an import notices a folder that's renamed or removed, or a file that moves back"
     with scenarios {
   set_time_limit(120s)
-  start = model.of_script("mkdir build\nmkdir docs\nmkdir pkg\ncreate pkg/f")
+  start = Model {}.after_script("mkdir build\nmkdir docs\nmkdir pkg\ncreate pkg/f")
   change = each(0..3)
   with_tool(() => import_while(start, folder => match change {
     0 => folder.rename("pkg", "renamed")
@@ -805,7 +805,7 @@ test "whatever I do during an import, it gives the tree from before or after, or
     with scenarios {
   set_time_limit(120s)
   var rng = random.new(seed)
-  start = model.of_script(sample)
+  start = Model {}.after_script(sample)
   changes = random_changes(start, edit rng, 1 + rng.below(3))
   with_tool(() => import_while(start, folder => for change in changes { make(folder, change) }))
 }
@@ -817,12 +817,12 @@ test "an import notices a file or a link that's replaced, or that gains a name" 
     :rename("c/link", "a/link"),
     :link("a/empty", "c/d/alias"),
   )
-  with_tool(() => import_while(model.of_script(sample), folder => make(folder, change)))
+  with_tool(() => import_while(Model {}.after_script(sample), folder => make(folder, change)))
 }
 
 test "changing skipped items never stops an import" with scenarios {
   set_time_limit(120s)
-  start = model.of_script("{sample}\nmkdir b/x.o\ncreate c/x.o text\nlink c/empty c/y.o")
+  start = Model {}.after_script("{sample}\nmkdir b/x.o\ncreate c/x.o text\nlink c/empty c/y.o")
   changes: List<Change> = [
     :remove("b/x.o"),
     :rename("c/x.o", "a/x.o"),

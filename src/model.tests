@@ -159,9 +159,8 @@ fn Model.random_place(self, edit rng: Rng) -> Text {
   if rng.below(4) == 0 { name } else { "{@random_path(edit rng)}/{name}" }
 }
 
-// Returns the files that a script makes.
-pub fn of_script(lines: Str) -> Model {
-  var model = Model {}
+pub fn Model.after_script(self, lines: Str) -> Model {
+  var model = copy self
   for line in lines.lines() {
     operations = script.parse_line(line, kind => Id.of(1, kind) else panic("it's small"))
     for operation in operations { expect model.apply(operation) }
