@@ -79,8 +79,13 @@
 - A real path is as a tree has it if its kind and bytes are. If only its hard links are wrong,
   `export` mends those. A hard link of your own to a file that's rewritten keeps the old bytes.
 - `export` treats a moved folder as one that's removed and one that's new, so it's refused if the old
-  one holds something of yours. A moved file is written again, and keeps its mode. A new folder gets
-  the default mode. Set-user-ID and the like are kept only if the owner and the group can be.
+  one holds something of yours. A new folder gets the default mode.
+- A moved file is written again. It takes the mode of a file at its new name, or else of the one with
+  its number at an old name that differs. So if that name keeps the same bytes under another number,
+  it's as if the file were copied. Set-user-ID and the like are kept only if the owner and the group
+  can be.
+- If a moved file's old name has to go first, an empty temporary file keeps its mode. An export that
+  fails after that leaves this one behind, for the next run.
 - A pattern is bytes, so it needn't be UTF-8, and it may begin with a dash. It's never tried on
   FOLDER's own name.
 - A folder with only skipped items may be at any path that the later tree doesn't use, even where the

@@ -99,7 +99,8 @@ exit code 2 and no change to the volume. Changing skipped items never stops it.
 `export` reads and changes only the paths where the two trees differ. Each has to be missing, or as
 one of the trees has it. Anything else there, or in a folder that would be removed, is your own
 work, and the export is refused before anything changes. It never writes through a symbolic link
-below FOLDER. A rewritten file keeps its mode, and long runs of zeros become holes.
+below FOLDER. A file keeps its mode if it's rewritten, moved or both, unless its new name already
+holds a file, whose mode wins. Long runs of zeros become holes.
 
 After a kill or a full disk, run the same `export` again. It finishes the job, and removes the
 temporary names, which begin with `.carry-`. NOTES.md has the finer rules.

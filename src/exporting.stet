@@ -31,6 +31,7 @@ pub fn export_tree(
     io.remove_folder_if_empty,
     Folder.lock,
     Stage.clear,
+    Stage.clear_notes,
     Stage.fill,
     commit,
     Folder.sync_all,
@@ -47,6 +48,10 @@ pub fn export_tree(
   // new has been written.
   claim before Stage.clear(_) { survey.survey returned _ }
   claim before Stage.fill(_, _) { survey.survey returned _ }
+  claim before Stage.clear_notes(_, is_finished) {
+    survey.survey returned _ and (not is_finished or commit returned _)
+  }
+
   claim before commit(_, _) { Stage.fill returned _ }
   claim if succeeds { commit returned _ }
 
@@ -82,6 +87,7 @@ pub fn export_tree(
     fail e
   }
 
+  stage.clear_notes(is_finished: true)
   folders = stage.positions(at => changed[at].new_kind() == :folder)
   sync(folder, folders, at => stage.real_path(at))
   staying.map(at => path_of(changed, at))
@@ -101,11 +107,8 @@ fn commit(stage: Stage, skips: Skips) -> List<Size> {
     Folder.remove_folder_if_empty,
   ]
 
-  removed = stage.positions(at => is_to_remove(stage, at))
-  put_in_place(
-    stage,
-    stage.positions(at => stage.has_temporary(at) and not is_to_remove(stage, at)),
-  )
+  removed = stage.positions(at => stage.is_to_remove(at))
+  put_in_place(stage, stage.positions(at => stage.has_temporary(at) and not stage.is_to_remove(at)))
   _ = jobs.map(
     jobs.cut(removed, files_per_job),
     run => for position in run {
@@ -130,18 +133,12 @@ fn check_kept(stage: Stage) {
   }
 }
 
-fn is_to_remove(stage: Stage, position: Size) -> Bool {
-  (site, found) = (stage.sites[position], stage.found[position] else return false)
-  site.differs
-    and (site.now is none or (site.new_kind() == :folder) != (found.stat.kind == :folder))
-}
-
 fn put_in_place(stage: Stage, positions: [Size]) {
   _ = jobs.map(
     jobs.cut(positions, files_per_job),
     run => for position in run {
       (temporary, path) = (stage.temporary_path(position), stage.real_path(position))
-      if stage.found[position]?.stat is some(stat) and not is_to_remove(stage, position) {
+      if stage.found[position]?.stat is some(stat) and not stage.is_to_remove(position) {
         replace_file(stage.folder, temporary, path, stat)
       } else {
         stage.folder.rename_new(temporary, path, durable: false)

@@ -2,6 +2,8 @@
 //
 // Each goes beside the path that it's for, and a new folder is filled there, under its temporary
 // name. The names depend only on the two trees, so the same export finds those that a kill left.
+part mode_notes
+
 import codec
 import file_details
 import io { Folder }
@@ -17,7 +19,7 @@ import ./node { Item }
 import ./outline { top }
 import ./reading { Reader }
 import ./real_files { spelled }
-import ./sites { Held, Site, end_of, path_of }
+import ./sites { Held, Site, end_of, is_in_later_folder, path_of }
 import ./store { Pointer }
 import ./survey { Found }
 import ./tree { Forest }
@@ -73,6 +75,7 @@ pub type Stage {
   pub readonly makings: List<Making?>,
   root: Pointer,
   prefix: Text,
+  earlier_notes: Set<Size> = Set(),
 }
 
 pub fn Stage.new(
@@ -82,13 +85,18 @@ pub fn Stage.new(
   before: Pointer,
   after: Pointer,
 ) -> Stage {
+  claim never uses files except [files.read]
+
   // Neither tree can have a name that's made from its own digest.
   digest = sha256.sha256(concat([before.digest, after.digest]))
   prefix = ".carry-{codec.hex(digest[..16])}-"
-  Stage { folder, sites, found, makings: making.makings(sites, found), root: after, prefix }
+  var stage = Stage { folder, sites, found, makings: [], root: after, prefix }
+  stage.earlier_notes = stage.find_notes()
+  stage.makings = making.makings(sites, found, stage.earlier_notes)
+  stage
 }
 
-pub fn Stage.positions(self, is_chosen: fn(Size) -> Bool) -> List<Size> {
+pub fn Stage.positions<E>(self, is_chosen: fn(Size) -> Bool fails E) -> List<Size> {
   var chosen = List<Size>()
   for position in 0..@sites.size {
     if is_chosen(position) { chosen.push(position) }
@@ -100,6 +108,13 @@ pub fn Stage.positions(self, is_chosen: fn(Size) -> Bool) -> List<Size> {
 // Whether something is made for the site under a temporary name of its own.
 pub fn Stage.has_temporary(self, position: Size) -> Bool {
   @makings[position] is not none and @makings[@sites[position].above] is none
+}
+
+// Whether what's at the site is removed, and not just replaced.
+pub fn Stage.is_to_remove(self, position: Size) -> Bool {
+  (site, found) = (@sites[position], @found[position] else return false)
+  site.differs
+    and (site.now is none or (site.new_kind() == :folder) != (found.stat.kind == :folder))
 }
 
 // These three return paths as the Folder spells them.
@@ -114,9 +129,14 @@ pub fn Stage.temporary_path(self, position: Size) -> Text {
 pub fn Stage.staged_path(self, position: Size) -> Text {
   if @makings[position] is none { return @real_path(position) }
 
+  outermost = @outermost_made(position)
+  @temporary_path(outermost) + @way_down(outermost, position)
+}
+
+fn Stage.outermost_made(self, position: Size) -> Size {
   var outermost = position
   while not @has_temporary(outermost) { outermost = @sites[outermost].above }
-  @temporary_path(outermost) + @way_down(outermost, position)
+  outermost
 }
 
 // Returns what has to be added to one site's path, to make that of a site at or below it.
@@ -124,13 +144,14 @@ fn Stage.way_down(self, start: Size, position: Size) -> Text {
   if position == start { "" } else { "/{spelled(path_of(@sites, position, start))}" }
 }
 
-// Removes every temporary name that this export could have made, in this run or an earlier one. If
+// Removes the temporary names that this export could have made, in this run or an earlier one. If
 // the user has put something in a temporary folder, that folder stays, and is used again.
 pub fn Stage.clear(self) {
   claim never uses files except [files.read, Folder.remove, Folder.remove_folder_if_empty]
   claim before Folder.remove(_, removed, _) { is_temporary(removed) }
   claim before Folder.remove_folder_if_empty(_, removed, _) { is_temporary(removed) }
 
+  @clear_notes(is_finished: false)
   for position, site in @sites {
     if position == top or not site.is_wanted or @makings[site.above] is not none { continue }
     temporary = @temporary_path(position)
@@ -166,6 +187,7 @@ pub fn Stage.fill(self, edit forest: Forest) {
     FileControl.any_link_in,
   ]
 
+  for position in @notes_to_make() { @make_note(position) }
   for position in @positions(at => @makings[at] is some(:folder)) {
     // Given a whole path, `make_folders` would make sure of each folder above it in turn.
     @attempt(position, () => @folder.with_parent(@staged_path(position), (parent, name) => {
@@ -196,7 +218,7 @@ fn Stage.make_contents(self, edit reader: Reader, position: Size) {
     return @attempt(position, () => make_symlink(@folder, path, target))
   }
 
-  replaced = mode_from.map(other => @real_path(other))
+  replaced = mode_from.map(other => @mode_path(other))
   file = @attempt(position, () => @folder.create_new(path, replaced))
 
   // What's never written is a hole.
