@@ -383,6 +383,23 @@ test "what this disk can't hold is refused, and leaves the folder as it was" {
   expect not io.exists("new")
 }
 
+// Exports from `before` to `after`, and lets `meddle` change the folder once staging is over.
+fn export_around(
+  edit forest: Forest,
+  before: Pointer,
+  after: Pointer,
+  meddle: fn(Folder) fails io.Error,
+) {
+  _ = export_tree(edit forest, tree.empty, before, "work")
+  folder = Folder.open_to_edit("work")
+  changed = sites.between(edit forest, before, after, objects)
+  found = survey.survey(folder, changed, objects)
+  stage = Stage.new(folder, changed, found, before, after)
+  stage.fill(edit forest)
+  meddle(folder)
+  _ = commit(stage, objects)
+}
+
 test "a file that I save while the export is staging isn't replaced or removed" {
   var forest = tall_forest()
   (before, after) = trees_for(
@@ -390,17 +407,30 @@ test "a file that I save while the export is staging isn't replaced or removed" 
     "create edited old\ncreate removed old\nmkdir gone",
     "write edited 0 new\nremove removed\nremove gone\ncreate added new",
   )
-  _ = export_tree(edit forest, tree.empty, before, "work")
-  folder = Folder.open_to_edit("work")
-  changed = sites.between(edit forest, before, after, objects)
-  found = survey.survey(folder, changed, objects)
-  stage = Stage.new(folder, changed, found, before, after)
-  stage.fill(edit forest)
-
   path = each("edited", "removed", "added", "gone/mine")
-  folder.save(path, "own")
-  expect commit(stage, objects) fails io.Error { reason: :changed | :exists, .. }
-  expect folder.read_text(path) == "own"
+  expect export_around(
+    edit forest,
+    before,
+    after,
+    folder => folder.save(path, "own"),
+  ) fails io.Error { reason: :changed | :exists, .. }
+  expect Folder.open_to_read("work").read_text(path) == "own"
+}
+
+test "a chmod while the export is staging stops it, and the next run keeps that mode" {
+  var forest = tall_forest()
+  (change, path) = each(("write key 1 more", "key"), ("move key a", "a"))
+  (before, after) = trees_for(edit forest, "create key k", change)
+  expect export_around(
+    edit forest,
+    before,
+    after,
+    _ => file_details.chmod("work/key", 0o600),
+  ) fails io.Error { reason: :changed, .. }
+  expect mode_of("key") == 0o600 and io.read_text("work/key") == "k"
+
+  _ = export_tree(edit forest, before, after, "work")
+  expect mode_of(path) == 0o600
 }
 
 test "on a disk that ignores case, a file that's renamed to its capitals isn't silently dropped" {
