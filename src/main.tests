@@ -1,4 +1,5 @@
 // These tests run the real main on a simulated machine.
+import file_details
 import io { Folder }
 import random
 import server/scenarios {
@@ -832,4 +833,75 @@ test "changing skipped items never stops an import" with scenarios {
     :mkdir("x.o"),
   ]
   with_tool(() => import_while(start, folder => for change in changes { make(folder, change) }))
+}
+
+const far_start = """
+  mkdir bin
+  create bin/run one
+  create doc v1
+  create key k
+  create pair 1
+  link pair twin
+  """
+
+const far_change = """
+  move bin tools
+  link doc doc-v1
+  link doc tools/doc
+  write key 1 more
+  write pair 0 2
+  create video text
+  """
+
+// A rename or a removal takes this many file operations. Nothing can look at a file during them.
+const instant = 3
+
+// Makes the change at each moment of an export. `is_right` gets the folder and the exit code, and
+// has to accept them, except when the change came in one instant.
+fn export_while(
+  meddle: concurrent fn(Folder) fails io.Error,
+  is_right: fn(Folder, Int) -> Bool fails io.Error,
+) {
+  _ = carry("init v")
+  _ = carry("edit v", far_start)
+  _ = carry("snapshot v 1")
+  _ = carry("edit v", far_change)
+  start = Model {}.after_script(far_start)
+  var verdicts = List<Bool>()
+  at_each_moment(
+    "export v far --from 1",
+    () => write_folder("far", start),
+    () => meddle(Folder.open_to_edit("far")),
+    result => {
+      expect not seen("far").any(each => each.path.contains(".carry-"))
+      verdicts.push(on_machine(() => is_right(Folder.open_to_read("far"), result.exit_code)))
+    },
+  )
+
+  first = verdicts.find(false) else return
+  expect (verdicts.find_last_where(each => not each) else first) - first < instant
+}
+
+test "a mode or an owner that I give a file during an export is kept" with scenarios {
+  set_time_limit(120s)
+  (was, now) = each(("key", "key"), ("bin/run", "tools/run"), ("twin", "twin"))
+  (mode, user, group) = each((0o600, 0, 0), (0o4644, 0, 0), (0o644, 7, 0), (0o644, 0, 7))
+  with_tool(
+    () => export_while(
+      folder => {
+        file_details.set_metadata(
+          folder,
+          if folder.exists(was) { was } else { now },
+          mode,
+          user: user,
+          group: group,
+        )
+      },
+      (folder, exit_code) => {
+        expect exit_code is 0 | 2
+        details = file_details.metadata_in(folder, if exit_code == 0 { now } else { was })
+        (details?.mode, details?.user, details?.group) == (mode, user, group)
+      },
+    )
+  )
 }
