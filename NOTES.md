@@ -72,7 +72,8 @@
   that's just like `p/sub`, then `a` takes `p/sub`'s number. That costs a move, and no contents.
 - `import` knows the volume's own file by any name, so it refuses a hard link to it too, unless
   that's skipped.
-- A file that changes while `import` or `export` is using it stops the command, with exit code 2.
+- A file that changes while `import` or `export` is using it stops the command, with exit code 2. To
+  `export`, a new mode, owner or group is a change too.
 - To `export`, two trees differ at a path if its kind or bytes do, if its file gains a name, or if
   it's no longer linked to another name that keeps the same bytes. Numbers and skipped names don't
   count. So if you've edited a file that gains a hard link, the export is refused.

@@ -2,7 +2,7 @@
 //
 // At every moment each path is missing or as one of the trees has it, and that's all that an export
 // asks of it. So one that was cut short is finished by running it again.
-import io { Folder, Stat }
+import io { Folder }
 import unix { FileControl }
 import ./jobs
 import ./real_files { files_per_job }
@@ -10,7 +10,7 @@ import ./sites { is_in_later_folder, path_of }
 import ./skipping { Skips }
 import ./staging { CantHold, Stage }
 import ./store { Pointer }
-import ./survey
+import ./survey { Found }
 import ./tree { Forest }
 
 // With more to sync than this, it's quicker to sync the whole disk.
@@ -107,13 +107,14 @@ fn commit(stage: Stage, skips: Skips) -> List<Size> {
     Folder.remove_folder_if_empty,
   ]
 
+  check_moved_modes(stage)
   removed = stage.positions(at => stage.is_to_remove(at))
   put_in_place(stage, stage.positions(at => stage.has_temporary(at) and not stage.is_to_remove(at)))
   _ = jobs.map(
     jobs.cut(removed, files_per_job),
     run => for position in run {
-      if stage.found[position]?.stat is some(stat) and stat.kind != :folder {
-        remove_file(stage.folder, stage.real_path(position), stat)
+      if stage.found[position] is some(found) and found.stat.kind != :folder {
+        remove_file(stage.folder, stage.real_path(position), found)
       }
     },
   )
@@ -123,6 +124,20 @@ fn commit(stage: Stage, skips: Skips) -> List<Size> {
   put_in_place(stage, removed.filter(at => stage.has_temporary(at)))
   if not removed.is_empty() { check_kept(stage) }
   staying
+}
+
+// A moved file is in place before its old name is looked at again. By then it would be too late to
+// keep the new one from having a mode that the user has changed.
+fn check_moved_modes(stage: Stage) {
+  _ = jobs.map(
+    jobs.cut(stage.positions(at => stage.makings[at] is not none), files_per_job),
+    run => for position in run {
+      some(:contents(some(source))) = stage.makings[position] else continue
+      if source != position and stage.found[source] is some(found) {
+        survey.look_again(stage.folder, stage.real_path(source), found)
+      }
+    },
+  )
 }
 
 // On a disk that ignores case, removing one path can take away another that needed nothing new.
@@ -138,8 +153,8 @@ fn put_in_place(stage: Stage, positions: [Size]) {
     jobs.cut(positions, files_per_job),
     run => for position in run {
       (temporary, path) = (stage.temporary_path(position), stage.real_path(position))
-      if stage.found[position]?.stat is some(stat) and not stage.is_to_remove(position) {
-        replace_file(stage.folder, temporary, path, stat)
+      if stage.found[position] is some(found) and not stage.is_to_remove(position) {
+        replace_file(stage.folder, temporary, path, found)
       } else {
         stage.folder.rename_new(temporary, path, durable: false)
       }
@@ -148,24 +163,24 @@ fn put_in_place(stage: Stage, positions: [Size]) {
 }
 
 // Staging takes a while, and the user may have saved a file since the survey. So these look again.
-fn replace_file(folder: Folder, temporary: Str, path: Str, surveyed: Stat) {
+fn replace_file(folder: Folder, temporary: Str, path: Str, surveyed: Found) {
   claim never uses files except [files.read, Folder.rename]
   claim before Folder.rename(_, _, to, _, _) { was_seen(to, surveyed) }
 
-  if folder.stat(path) != surveyed { fail folder.error(path, :changed) }
+  survey.look_again(folder, path, surveyed)
   folder.rename(temporary, path, durable: false)
 }
 
-fn remove_file(folder: Folder, path: Str, surveyed: Stat) {
+fn remove_file(folder: Folder, path: Str, surveyed: Found) {
   claim never uses files except [files.read, Folder.remove]
   claim before Folder.remove(_, removed, _) { was_seen(removed, surveyed) }
 
-  if folder.stat(path) != surveyed { fail folder.error(path, :changed) }
+  survey.look_again(folder, path, surveyed)
   folder.remove(path, durable: false)
 }
 
-spec fn was_seen(path: Str, surveyed: Stat) -> Bool {
-  any Folder.stat(_, asked) returned stat { asked == path and stat == surveyed }
+spec fn was_seen(path: Str, surveyed: Found) -> Bool {
+  any survey.look_again(_, asked, compared) returned _ { asked == path and compared == surveyed }
 }
 
 // Removes those that are empty, and returns the outermost of the rest.

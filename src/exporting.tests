@@ -1,6 +1,8 @@
 import file_details
+import io { Stat }
 import random { Rng }
 import system { FakeDisk }
+import tasks
 import unix { Process }
 import ./histories { Version, differing_paths, random_pair, tree_after }
 import ./layout { Kind }
@@ -415,6 +417,20 @@ test "a file that I save while the export is staging isn't replaced or removed" 
     folder => folder.save(path, "own"),
   ) fails io.Error { reason: :changed | :exists, .. }
   expect Folder.open_to_read("work").read_text(path) == "own"
+}
+
+test "nor is one that I edit, and give its old size and time" {
+  var forest = tall_forest()
+  (before, after) = trees_for(edit forest, "create f old", each("write f 0 new", "remove f"))
+  expect export_around(edit forest, before, after, folder => {
+    _ = tasks.sleep(1s)  // A change within one tick of the disk's clock leaves no trace.
+    file = folder.open_to_write("f")
+    modified = file.stat().modified
+    file.write_at(0, "own")
+    file_details.set_metadata(file, modified: modified)
+  }) fails io.Error { reason: :changed, .. }
+
+  expect io.read_text("work/f") == "own"
 }
 
 test "a chmod while the export is staging stops it, and the next run keeps that mode" {

@@ -854,7 +854,7 @@ const far_change = """
   """
 
 // A rename or a removal takes this many file operations. Nothing can look at a file during them.
-const instant = 3
+const instant = 2
 
 // Makes the change at each moment of an export. `is_right` gets the folder and the exit code, and
 // has to accept them, except when the change came in one instant.

@@ -34,7 +34,7 @@ fn files_to_keep(sites: [Site], found: [Found?]) -> Map<Id, (Size, Stat)> {
   var kept = Map<Id, (Size, Stat)>(), used = Set<(Int, Int)>()
   for needs_same_id in [true, false] {
     for position, site in sites {
-      (some(now), some(Found { stat, fingerprint })) = (site.now, found[position]) else continue
+      (some(now), some(Found { stat, fingerprint, .. })) = (site.now, found[position]) else continue
       if fingerprint == now.fingerprint
           and (site.was == now or not needs_same_id)
           and not kept.has(now.id)

@@ -1,6 +1,8 @@
 // Looks at what a real folder has at an export's sites, and refuses to touch the user's own work.
+import file_details
 import io { Folder, Stat }
-import system
+import system { FileTime }
+import unix { Metadata }
 import ./draft
 import ./fingerprint { Fingerprint }
 import ./outline { top }
@@ -10,7 +12,44 @@ import ./skipping { Skips }
 import ./words { quote }
 
 // What's at a site. It has no fingerprint if its kind and size show that it's neither tree's.
-pub data Found { stat: Stat, fingerprint: Fingerprint? }
+pub data Found { stat: Stat, marks: Marks, fingerprint: Fingerprint? = none }
+
+// What a Stat leaves out. `changed` moves with any change at all, so it's none for a file with
+// other names, which the export itself may add or remove.
+pub data Marks { mode: Int, user: Int, group: Int, changed: FileTime? }
+
+fn marks_of(details: Metadata) -> Marks {
+  Metadata { mode, user, group, changed, links, .. } = details
+  Marks { mode, user, group, changed: if links == 1 { changed } else { none } }
+}
+
+// Fails unless the file is still as the survey found it.
+pub fn look_again(folder: Folder, path: Str, surveyed: Found) {
+  claim never uses files except [files.read]
+  claim if succeeds {
+    any file_details.metadata_in(_, asked) returned some(now) {
+      asked == path
+        and (now.kind, now.size, now.modified, now.device, now.inode)
+          == (
+            surveyed.stat.kind,
+            surveyed.stat.size,
+            surveyed.stat.modified,
+            surveyed.stat.device,
+            surveyed.stat.inode,
+          )
+        and (now.mode, now.user, now.group)
+          == (surveyed.marks.mode, surveyed.marks.user, surveyed.marks.group)
+    }
+  }
+
+  details = file_details.metadata_in(folder, path) else fail folder.error(path, :changed)
+  (was, now) = (surveyed.marks, marks_of(details))
+  if real_files.stat_from(details) != surveyed.stat
+      or (now.mode, now.user, now.group) != (was.mode, was.user, was.group)
+      or (now.changed is not none and was.changed is not none and now.changed != was.changed) {
+    fail folder.error(path, :changed)
+  }
+}
 
 // Each has a path below the folder, and the last two have that of the folder concerned.
 pub type OwnWork =
@@ -169,36 +208,49 @@ fn folders_among_skipped(here: Folder, skips: Skips) -> List<Text>? {
 }
 
 fn look_at(folder: Folder, sites: [Site]) -> List<Found?> {
-  stats = stat_each(folder, sites)
+  var found = stat_each(folder, sites)
 
   // A file is read once, however many of its names are sites.
   var to_read = Map<(Int, Int), (Size, Stat)>()
   for position, site in sites {
-    if stats[position] is some(stat) and is_worth_reading(site, stat) {
+    if found[position]?.stat is some(stat) and is_worth_reading(site, stat) {
       _ = to_read.get_or_insert((stat.device, stat.inode), (position, stat))
     }
   }
 
   fingerprints = real_files.fingerprints(folder, to_read.values(), at => path_of(sites, at))
-  stats.map(each => {
-    stat = try each
-    if stat.kind == :folder { return Found { stat, fingerprint: fingerprint.of_folder } }
-    Found {
-      stat,
-      fingerprint: to_read.position((stat.device, stat.inode)).map(at => fingerprints[at]),
+  for edit each in found {
+    edit here = each else continue
+    here.fingerprint = if here.stat.kind == :folder {
+      fingerprint.of_folder
+    } else {
+      to_read.position((here.stat.device, here.stat.inode)).map(at => fingerprints[at])
     }
-  })
-}
-
-fn stat_each(folder: Folder, sites: [Site]) -> List<Stat?> {
-  var stats: List<Stat?> = [folder.stat()]
-  for position in top + 1..sites.size {
-    site = sites[position]
-    can_exist = stats[site.above]?.kind == :folder and site.name.size <= draft.max_name_bytes
-    stats.push(if can_exist { folder.stat(spelled(path_of(sites, position))) } else { none })
   }
 
-  stats
+  found
+}
+
+// It reads no file, so nothing has a fingerprint.
+fn stat_each(folder: Folder, sites: [Site]) -> List<Found?> {
+  var found: List<Found?> = [found_from(file_details.metadata_of(folder))]
+  for position in top + 1..sites.size {
+    site = sites[position]
+    can_exist = found[site.above]?.stat.kind == :folder and site.name.size <= draft.max_name_bytes
+    details = if can_exist {
+      file_details.metadata_in(folder, spelled(path_of(sites, position)))
+    } else {
+      none
+    }
+
+    found.push(details.map(found_from))
+  }
+
+  found
+}
+
+fn found_from(details: Metadata) -> Found {
+  Found { stat: real_files.stat_from(details), marks: marks_of(details) }
 }
 
 fn is_worth_reading(site: Site, stat: Stat) -> Bool {
