@@ -905,3 +905,16 @@ test "a mode or an owner that I give a file during an export is kept" with scena
     )
   )
 }
+
+test "a new hard link doesn't get a draft that I save during the export" with scenarios {
+  set_time_limit(120s)
+  with_tool(
+    () => export_while(
+      folder => folder.save("doc", "draft"),
+      (folder, exit_code) => {
+        folder.read_text("doc") == "draft"
+          and (exit_code != 0 or folder.read_text("doc-v1") == "v1")
+      },
+    )
+  )
+}
