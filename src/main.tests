@@ -857,10 +857,11 @@ const far_change = """
 const instant = 2
 
 // Makes the change at each moment of an export. `is_right` gets the folder and the exit code, and
-// has to accept them, except when the change came in one instant.
+// has to accept them, except when the change came in one of so many `instants`.
 fn export_while(
   meddle: concurrent fn(Folder) fails io.Error,
   is_right: fn(Folder, Int) -> Bool fails io.Error,
+  instants: Size = 1,
 ) {
   _ = carry("init v")
   _ = carry("edit v", far_start)
@@ -878,8 +879,8 @@ fn export_while(
     },
   )
 
-  first = verdicts.find(false) else return
-  expect (verdicts.find_last_where(each => not each) else first) - first < instant
+  gaps = verdicts.split_where(each => each).filter(gap => not gap.is_empty())
+  expect gaps.size <= instants and gaps.all(gap => gap.size <= instant)
 }
 
 test "a mode or an owner that I give a file during an export is kept" with scenarios {
@@ -915,6 +916,41 @@ test "a new hard link doesn't get a draft that I save during the export" with sc
         folder.read_text("doc") == "draft"
           and (exit_code != 0 or folder.read_text("doc-v1") == "v1")
       },
+    )
+  )
+}
+
+// Writes over a file or replaces it. The draft lists the paths that it's then at.
+fn save_draft(folder: Folder, path: Str, is_in_place: Bool) {
+  if not is_in_place { return folder.save(path, "draft {path}") }
+
+  links = seen_at("far").first_where(each => each.path == path)?.links else panic("it's there")
+  folder.open_to_write(path).write_at(0, "draft {links.join(" ")}")
+}
+
+test "whatever I save during an export is kept, and what it writes has the tree's bytes"
+    with scenarios {
+  set_time_limit(120s)
+  (path, is_in_place) = (each("doc", "key", "pair", "twin", "bin/run"), each(false, true))
+  before = Model {}.after_script(far_start)
+  trees = before.seen() + before.after_script(far_change).seen()
+  with_tool(
+    () => export_while(
+      folder => save_draft(
+        folder,
+        if folder.exists(path) { path } else { "tools/run" },
+        is_in_place,
+      ),
+      (_, exit_code) => {
+        expect exit_code is 0 | 1 | 2
+        items = seen_at("far")
+        items.any(item => item.bytes.starts_with("draft")) and items.all(item => {
+          item.bytes.split(' ').has(item.path)
+            or trees.any(other => (other.path, other.bytes) == (item.path, item.bytes))
+        })
+      },
+      // Each of the two new names of `doc`, and each name of `pair`, is renamed by itself.
+      instants: 2,
     )
   )
 }
