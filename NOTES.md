@@ -30,6 +30,7 @@
 16. Without `--skip`, `import` and `export` skip nothing. The volume doesn't remember patterns.
 17. An `import` that succeeds has every unskipped item that was in FOLDER throughout, at a path that
     it really had.
+18. Every path that `export` writes gets the later tree's bytes.
 
 ## Other rules
 - Both kinds of link are carried: hard links, and symbolic links, which are never followed.

@@ -69,7 +69,7 @@ pub fn export_tree(
   folder = Folder.open_or_create(place)
   _lock = folder.lock()
   found = survey.survey(folder, changed, skips)
-  stage = Stage.new(folder, changed, found, before, after)
+  var stage = Stage.new(folder, changed, found, before, after)
   staying = {
     stage.clear()
     stage.fill(edit forest)
@@ -99,13 +99,7 @@ pub fn export_tree(
 // Returns the outermost folders that stay because of their skipped items.
 fn commit(stage: Stage, skips: Skips) -> List<Size> {
   // It removes no folder that has anything in it.
-  claim never uses files except [
-    files.read,
-    Folder.rename_new,
-    replace_file,
-    remove_file,
-    Folder.remove_folder_if_empty,
-  ]
+  claim never uses files except [files.read, put, remove_file, Folder.remove_folder_if_empty]
 
   check_moved_modes(stage)
   removed = stage.positions(at => stage.is_to_remove(at))
@@ -151,15 +145,22 @@ fn check_kept(stage: Stage) {
 fn put_in_place(stage: Stage, positions: [Size]) {
   _ = jobs.map(
     jobs.cut(positions, files_per_job),
-    run => for position in run {
-      (temporary, path) = (stage.temporary_path(position), stage.real_path(position))
-      if stage.found[position] is some(found) and not stage.is_to_remove(position) {
-        replace_file(stage.folder, temporary, path, found)
-      } else {
-        stage.folder.rename_new(temporary, path, durable: false)
-      }
-    },
+    run => for position in run { put(stage, position) },
   )
+}
+
+fn put(stage: Stage, position: Size) {
+  claim never uses files except [files.read, Folder.rename_new, replace_file]
+  claim before Folder.rename(_, _, _, _, _) { Stage.check_links(_, position) returned _ }
+  claim before Folder.rename_new(_, _, _, _, _) { Stage.check_links(_, position) returned _ }
+
+  (temporary, path) = (stage.temporary_path(position), stage.real_path(position))
+  stage.check_links(position)
+  if stage.found[position] is some(found) and not stage.is_to_remove(position) {
+    replace_file(stage.folder, temporary, path, found)
+  } else {
+    stage.folder.rename_new(temporary, path, durable: false)
+  }
 }
 
 // Staging takes a while, and the user may have saved a file since the survey. So these look again.

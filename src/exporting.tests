@@ -396,7 +396,7 @@ fn export_around(
   folder = Folder.open_to_edit("work")
   changed = sites.between(edit forest, before, after, objects)
   found = survey.survey(folder, changed, objects)
-  stage = Stage.new(folder, changed, found, before, after)
+  var stage = Stage.new(folder, changed, found, before, after)
   stage.fill(edit forest)
   meddle(folder)
   _ = commit(stage, objects)

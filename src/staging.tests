@@ -15,7 +15,7 @@ test "staging adds only temporary names, which hold what's wanted, and are clear
   changed = sites.between(edit forest, before.root, after.root, Skips {})
   check_holdable(edit forest, after.root, changed)
   found = survey.survey(folder, changed, Skips {})
-  stage = Stage.new(folder, changed, found, before.root, after.root)
+  var stage = Stage.new(folder, changed, found, before.root, after.root)
   stage.fill(edit forest)
 
   staged = seen_at("work")
@@ -35,7 +35,7 @@ test "what I've put in a temporary folder isn't cleared with it" {
   folder = Folder.open_or_create("work")
   changed = sites.between(edit forest, tree.empty, after, Skips {})
   found = survey.survey(folder, changed, Skips {})
-  stage = Stage.new(folder, changed, found, tree.empty, after)
+  var stage = Stage.new(folder, changed, found, tree.empty, after)
   stage.fill(edit forest)
 
   temporary = stage.temporary_path(1)
