@@ -165,8 +165,9 @@ in the system's cache. A day's changes are scattered over the whole volume.
 | A folder of 5,000 files is renamed, and a file of 200 MB is edited | 1.3 s | 1.4 s | 205 MB |
 | Every file is edited or moved | 4.5 s | 15 s | 320 MB |
 
-`import` reads all that isn't skipped each time, holes included. `export` is far slower for a path of more
-than 4,095 bytes: 3,000 nested folders take over a minute.
+`import` reads all that isn't skipped each time, holes included. During a build that never pauses, it
+takes up to 2 s longer. `export` is far slower for a path of more than 4,095 bytes: 3,000 nested
+folders take over a minute.
 
 A tiny command takes 3 to 6 ms. `STET_CORES` limits the number of cores. To time a build:
 
@@ -200,8 +201,10 @@ The proofs cover single steps. These jobs, which many of the rules rely on, are 
 | 10. What's sent is accepted | An operation that gives a name of more than 255 bytes is refused, and no other is refused for its length. `send` writes no such operation, and doesn't finish a stream that needs one. | That the rest of a stream is accepted, and that `send` refuses only what has to give a long name, on random histories of older volumes. |
 | 11. Two folders end up the same | `import` writes to nothing but the volume. | All the rest, on random histories and with whole journeys on a real disk. See the limits of `import` and `export` below. |
 | 12. A real move sends no contents | `import` never matches two real items with the same item of the working tree. | That items are matched in the order given above, and get those numbers. That moves then send nothing. That the volume grows only with what changed. |
-| 13. `export` keeps what's mine | It changes nothing in FOLDER until it has checked it. The check fails if something that it saw, at a path that differs, doesn't have the kind, size and digest that one of the trees gives it. Nothing is replaced until writing the new files has succeeded. It looks at a file again before it replaces or removes it, and removes only empty folders. Those two don't apply to skipped items, or to the names that it takes to be its own temporary ones. It opens the volume only to read it. | **That your own work is found and kept:** finding the paths that differ, seeing what's there, changing just those paths, and that the second look notices a change since the first. That a temporary name is never one of yours. That it follows no link, stays inside FOLDER and never deletes the volume. Refusing what a disk can't hold. That after a kill, a power cut or a full disk, files are whole and the same command finishes. |
-| 14 to 16. `--skip` | A name is skipped just when a pattern matches it, so with no patterns none is. No skipped name is among those that `import` collects from the folder, or that `export` compares. To empty a folder, `export` deletes only skipped names and what's below them. | That the working tree ends up with no skipped name, and with all the rest. That what's below a skipped name is left out, and that `import` opens none of it. That `export` leaves skipped items alone unless their folder goes. These are tried on random histories. |
+| 13. `export` keeps what's mine | It changes nothing in FOLDER until it has checked it. The check fails if something that it saw, at a path that differs, doesn't have the kind, size and digest that one of the trees gives it. With `--skip`, it may also let a folder be at a path that the later tree doesn't use. Nothing is replaced until writing the new files has succeeded. It replaces or removes a file only after seeing that it's still the same one, with the same size, time, mode, owner and group. That doesn't apply to the names that it takes to be its own temporary ones. It never removes a folder that has anything in it, skipped or not. It opens the volume only to read it. | **That your own work is found and kept:** finding the paths that differ, seeing what's there, and changing just those paths. That a folder which stays has only skipped items, and is named. That a temporary name is never one of yours. That it follows no link, stays inside FOLDER and never deletes the volume. Refusing what a disk can't hold. That after a kill, a power cut or a full disk, files are whole and the same command finishes. That files keep their modes, even across a kill. |
+| 14 to 16. `--skip` | A name is skipped just when a pattern matches it, so with no patterns none is. No skipped name is among those that `import` collects from the folder, or that `export` compares. | That the working tree ends up with no skipped name, and with all the rest. That what's below a skipped name is left out, and that `import` opens none of it. That `export` leaves skipped items alone. These are tried on random histories. That changing skipped items never stops an `import`. |
+| 17. `import` misses nothing | Nothing. | Random changes are made before each of an import's file operations. On a real disk, a file is kept moving. |
+| 18. `export` writes the tree's bytes | Nothing is renamed into place until the check of its new hard links has passed. | That the check notices a change, and all the rest. Files are saved before each of an export's file operations. |
 
 Checked on every call, with a proof that the check isn't skipped:
 - `receive` keeps a result only if it has the digest that the sender promised (rule 1).
@@ -216,9 +219,19 @@ These can still go unnoticed:
   it has to dodge at least 13 looks, over a quarter of a second. Two will do if the moves don't
   change the folders' times, as within one tick, or on a disk that doesn't keep them.
 
-**Limits of `export`.** A file that you save in the instant between its second look and replacing that
-file is lost. A power cut may leave a file incomplete if more than 32 were written to a disk that
-can't be synced whole, as in some containers, or to another disk that's mounted below FOLDER.
+**Limits of `export`.** It looks at a file again just before it acts, and stops with exit code 2 if
+that has changed. These can still go unnoticed:
+- A save or a `chmod` in the instant between that look and replacing or removing the file. It's lost.
+- A write to a file in the instant between that look and putting its new hard link in place. The new
+  name has your bytes too. For a new folder, that instant includes looking at all the links in it.
+- An edit that keeps a file's size and time, or a new ACL or attribute, if it comes within a tick of
+  the disk's clock after the file's last change, or if the file has or gains other names.
+
+A `chmod` of a moved file's old name, once the renames have begun, stops the export. But the new name
+may be in place by then, with the earlier mode, which it keeps.
+
+A power cut may leave a file incomplete if more than 32 were written to a disk that can't be synced
+whole, as in some containers, or to another disk that's mounted below FOLDER.
 
 **SHA-256.** A digest is proved to follow one of two definitions of FIPS 180-4: std's, for a block
 that's hashed by itself, or the one in src/fips.stet, for the vector code. std keeps its rounds

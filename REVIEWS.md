@@ -1,5 +1,8 @@
 # Reviews
 
+All six bugs below have been fixed. The owner has answered two of the questions: skipped items stay
+in their old folder, and a folder of nothing but skipped items doesn't stop a rename. The rest are open.
+
 ## 2027-01-09: the built program at 36d6c67
 
 ### What I tried
