@@ -821,6 +821,14 @@ test "an import notices a file or a link that's replaced, or that gains a name" 
   with_tool(() => import_while(Model {}.after_script(sample), folder => make(folder, change)))
 }
 
+test "an import never blames a path that was made in a folder after that had moved" with scenarios {
+  set_time_limit(120s)
+  with_tool(() => import_while(Model {}.after_script(sample), folder => {
+    folder.rename("c/d", "moved")
+    folder.make_folders("moved/new")
+  }))
+}
+
 test "changing skipped items never stops an import" with scenarios {
   set_time_limit(120s)
   start = Model {}.after_script("{sample}\nmkdir b/x.o\ncreate c/x.o text\nlink c/empty c/y.o")

@@ -40,8 +40,20 @@ pub data Scan { outline: Outline, stats: List<Stat> }
 pub fn scan(folder: Folder, volume_file: Stat, skips: Skips) -> Scan {
   claim if succeeds { has_none_skipped(result.outline.items, skips) }
 
-  var found = find_names(folder, volume_file, skips), files = List<(Size, Stat)>()
-  confirm(folder, found, skips)
+  var found = Scan {
+    outline: Outline {},
+    stats: [folder.stat() else fail folder.error("", :missing)],
+  }
+
+  {
+    find_names(edit found, folder, volume_file, skips)
+    confirm(folder, found, skips)
+  } catch e {
+    check_ways(folder, found)
+    fail e
+  }
+
+  var files = List<(Size, Stat)>()
   for position, item in found.outline.items {
     stat = found.stats[position]
     if item.object == position and stat.kind != :folder { files.push((position, stat)) }
@@ -85,13 +97,9 @@ fn entries_in(here: Folder, position: Size, skips: Skips) -> List<Entry> {
 }
 
 // It reads no file, so every item has a folder's fingerprint.
-fn find_names(folder: Folder, volume_file: Stat, skips: Skips) -> Scan {
-  claim if succeeds { has_none_skipped(result.outline.items, skips) }
-
-  var found = Scan {
-    outline: Outline {},
-    stats: [folder.stat() else fail folder.error("", :missing)],
-  }
+fn find_names(edit found: Scan, folder: Folder, volume_file: Stat, skips: Skips) {
+  require found.outline.items.size == 1
+  claim if succeeds { has_none_skipped(found.outline.items, skips) }
 
   var opener = Opener.new(folder), linked = Set<(Int, Int)>()
   var unvisited = entries_in(folder, top, skips).reversed()
@@ -131,8 +139,17 @@ fn find_names(folder: Folder, volume_file: Stat, skips: Skips) -> Scan {
         first_names.get_or_insert((stat.device, stat.inode), position)
     }
   }
+}
 
-  found
+// Fails at the first folder that's no longer where it was found. If one moved while it was being
+// listed, the paths below it may never have existed, so a message mustn't name those.
+fn check_ways(folder: Folder, found: Scan) {
+  var opener = Opener.new(folder)
+  for position, stat in found.stats {
+    if position == top or stat.kind != :folder { continue }
+    here = opener.open(spelled(found.outline.path(position)))
+    if not (here.stat() is some(now) and is_unchanged(stat, now)) { fail here.error("", :changed) }
+  }
 }
 
 // A folder's position and those of its items, and its time of change when it was last listed.
