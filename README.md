@@ -63,6 +63,9 @@ write src/new.c 14 3
 | `show STREAM` | Prints a stream as a script |
 | `receive VOLUME STREAM [--onto NAME \| --onto-empty] [--as NAME]` | Replays a stream on the working tree, a snapshot or an empty tree, and keeps the result as a snapshot |
 
+`restore` needs `--discard` if the working tree isn't empty and is in no snapshot, and so does an
+`import` that would change it.
+
 A STREAM may be `-`. The exit code is 1 for a refusal or for damage, and 2 for a wrong command line
 or a real file that can't be read or written.
 
@@ -89,9 +92,7 @@ print nothing when they succeed, except that `export` names the folders that it 
 
 `import` gives each item the number of one of its kind in the working tree. It tries the same path
 and contents, then the same contents, with folders first, and then the same path. The rest are new.
-**A file that's both moved and edited is sent in full,** and that includes one that's edited in a
-folder that you renamed. To avoid that, import once after the move and again after the edit. It
-refuses a pipe, a socket, a device, a name that a volume can't hold, and the volume's own file.
+It refuses a pipe, a socket, a device, a name that a volume can't hold, and the volume's own file.
 
 If you change FOLDER during an `import`, you get the tree from before or after your change, or else
 exit code 2 and no change to the volume. Changing skipped items never stops it.
@@ -126,6 +127,19 @@ It never deletes, moves or changes them, so they don't follow a folder that's re
 would go stays, with just its skipped items and the folders that lead to them, and each outermost
 one is named on standard error. If a file or a link has to take such a folder's place, the export is
 refused before anything changes.
+
+## Limits
+
+- **`export` doesn't notice a wrong `--from` or a mistyped FOLDER.** It looks only at the paths where
+  the two trees differ, so it can succeed and leave other files stale or missing.
+- A file that's both moved and edited is sent in full, and that includes one that's edited in a
+  folder that you renamed. To avoid that, import once after the move and again after the edit. The
+  second import needs a snapshot in between, or `--discard`.
+- One edit in a renamed folder makes `import` move each of its other files by itself. Their contents
+  aren't sent, but the stream has an operation for each.
+- Importing good bytes doesn't mend a damaged block, and nor does `put`. A volume that's cut short is
+  refused whole, with all of its snapshots.
+- Very many top-level names like `.carry-N` make `send` read more than the change calls for.
 
 ## How it works
 
@@ -196,15 +210,15 @@ The proofs cover single steps. These jobs, which many of the rules rely on, are 
 | 5. Snapshots and work are kept | A change never writes over a committed block, or cuts one off. A snapshot's name is refused for another tree. Only `edit`, `put`, `restore`, `import` and `receive` change the working tree. `restore` and `import` do so only if it's empty, a snapshot has it, or you passed `--discard`. `receive` does so only if the stream starts from it. `send` writes to a file only if its check found no volume there. | That the check recognizes a volume. |
 | 6. Work follows the change | Equal trees aren't read at all, and a subtree that two compared lists share isn't reported. No job reads a tree block that it already has. Sending and receiving search through a range of entries only for temporary names, a file's first name, and blocks that are dropped. | That only what was reported is opened, and any limit on the total work. Reads are counted for small changes to volumes of up to 200,000 files. Sending and listing are run in little memory on long paths. |
 | 7. Temporary names | A stream uses one only for a step in a circle, in which each is held up by the next. It's not on the list of names to avoid, and it's gone when the plan ends. | That no other step could have run first. That the list has both snapshots' own `.carry-` names. |
-| 8. `--onto-empty` keeps what I have | With that option, the stream is offered to an empty tree, and the working tree is never set. Snapshots are kept as in rule 5. | Only the shared jobs above. |
-| 9. New files can be created | Choosing a new file's number returns an error only if the volume can't be read. It counts on from the volume's last number while it can, and then gives only one that it looked up and found unused. One counter never gives a number twice. | That a free number is found, that a command keeps to one counter, and that the volume's last number is its highest. Creating files and carrying them both ways, after streams with numbers from all over the range. NOTES.md has one limit. |
-| 10. What's sent is accepted | An operation that gives a name of more than 255 bytes is refused, and no other is refused for its length. `send` writes no such operation, and doesn't finish a stream that needs one. | That the rest of a stream is accepted, and that `send` refuses only what has to give a long name, on random histories of older volumes. |
-| 11. Two folders end up the same | `import` writes to nothing but the volume. | All the rest, on random histories and with whole journeys on a real disk. See the limits of `import` and `export` below. |
-| 12. A real move sends no contents | `import` never matches two real items with the same item of the working tree. | That items are matched in the order given above, and get those numbers. That moves then send nothing. That the volume grows only with what changed. |
-| 13. `export` keeps what's mine | It changes nothing in FOLDER until it has checked it. The check fails if something that it saw, at a path that differs, doesn't have the kind, size and digest that one of the trees gives it. With `--skip`, it may also let a folder be at a path that the later tree doesn't use. Nothing is replaced until writing the new files has succeeded. It replaces or removes a file only after seeing that it's still the same one, with the same size, time, mode, owner and group. That doesn't apply to the names that it takes to be its own temporary ones. It never removes a folder that has anything in it, skipped or not. It opens the volume only to read it. | **That your own work is found and kept:** finding the paths that differ, seeing what's there, and changing just those paths. That a folder which stays has only skipped items, and is named. That a temporary name is never one of yours. That it follows no link, stays inside FOLDER and never deletes the volume. Refusing what a disk can't hold. That after a kill, a power cut or a full disk, files are whole and the same command finishes. That files keep their modes, even across a kill. |
-| 14 to 16. `--skip` | A name is skipped just when a pattern matches it, so with no patterns none is. No skipped name is among those that `import` collects from the folder, or that `export` compares. | That the working tree ends up with no skipped name, and with all the rest. That what's below a skipped name is left out, and that `import` opens none of it. That `export` leaves skipped items alone. These are tried on random histories. That changing skipped items never stops an `import`. |
-| 17. `import` misses nothing | Nothing. | Random changes are made before each of an import's file operations. On a real disk, a file is kept moving. |
-| 18. `export` writes the tree's bytes | Nothing is renamed into place until the check of its new hard links has passed. | That the check notices a change, and all the rest. Files are saved before each of an export's file operations. |
+| Rule 5: `--onto-empty` | With that option, the stream is offered to an empty tree, and the working tree is never set. Snapshots are kept as in rule 5. | Only the shared jobs above. |
+| 8. New files can be created | Choosing a new file's number returns an error only if the volume can't be read. It counts on from the volume's last number while it can, and then gives only one that it looked up and found unused. One counter never gives a number twice. | That a free number is found, that a command keeps to one counter, and that the volume's last number is its highest. Creating files and carrying them both ways, after streams with numbers from all over the range. NOTES.md has one limit. |
+| Rule 1: what's sent is accepted | An operation that gives a name of more than 255 bytes is refused, and no other is refused for its length. `send` writes no such operation, and doesn't finish a stream that needs one. | That the rest of a stream is accepted, and that `send` refuses only what has to give a long name, on random histories of older volumes. |
+| 9. Two folders end up the same | `import` writes to nothing but the volume. | All the rest, on random histories and with whole journeys on a real disk. See the limits of `import` and `export` below. |
+| Rule 2: a real move sends no contents | `import` never matches two real items with the same item of the working tree. | That items are matched in the order given above, and get those numbers. That moves then send nothing. That the volume grows only with what changed. |
+| 10. `export` keeps what's mine | It changes nothing in FOLDER until it has checked it. The check fails if something that it saw, at a path that differs, doesn't have the kind, size and digest that one of the trees gives it. With `--skip`, it may also let a folder be at a path that the later tree doesn't use. Nothing is replaced until writing the new files has succeeded. It replaces or removes a file only after seeing that it's still the same one, with the same size, time, mode, owner and group. That doesn't apply to the names that it takes to be its own temporary ones. It never removes a folder that has anything in it, skipped or not. It opens the volume only to read it. | **That your own work is found and kept:** finding the paths that differ, seeing what's there, and changing just those paths. That a folder which stays has only skipped items, and is named. That a temporary name is never one of yours. That it follows no link, stays inside FOLDER and never deletes the volume. Refusing what a disk can't hold. That after a kill, a power cut or a full disk, files are whole and the same command finishes. That files keep their modes, even across a kill. |
+| 12. `--skip` | A name is skipped just when a pattern matches it, so with no patterns none is. No skipped name is among those that `import` collects from the folder, or that `export` compares. | That the working tree ends up with no skipped name, and with all the rest. That what's below a skipped name is left out, and that `import` opens none of it. That `export` leaves skipped items alone. These are tried on random histories. That changing skipped items never stops an `import`. |
+| 11. `import` misses nothing | Nothing. | Random changes are made before each of an import's file operations. On a real disk, a file is kept moving. |
+| Rule 9: `export` writes the tree's bytes | Nothing is renamed into place until the check of its new hard links has passed. | That the check notices a change, and all the rest. Files are saved before each of an export's file operations. |
 
 Checked on every call, with a proof that the check isn't skipped:
 - `receive` keeps a result only if it has the digest that the sender promised (rule 1).
@@ -220,7 +234,7 @@ These can still go unnoticed:
   change the folders' times, as within one tick, or on a disk that doesn't keep them.
 
 **Limits of `export`.** It looks at a file again just before it acts, and stops with exit code 2 if
-that has changed. These can still go unnoticed:
+that has changed, even just in its mode, owner or group. These can still go unnoticed:
 - A save or a `chmod` in the instant between that look and replacing or removing the file. It's lost.
 - A write to a file in the instant between that look and putting its new hard link in place. The new
   name has your bytes too. For a new folder, that instant includes looking at all the links in it.
