@@ -4,11 +4,12 @@
 // asks of it. So one that was cut short is finished by running it again.
 import io { Folder }
 import unix { FileControl }
+import ./disk_limits { CantHold }
 import ./jobs
 import ./real_files { files_per_job }
 import ./sites { is_in_later_folder, path_of }
 import ./skipping { Skips }
-import ./staging { CantHold, Stage }
+import ./staging { Stage }
 import ./store { Pointer }
 import ./survey { Found }
 import ./tree { Forest }
@@ -39,7 +40,7 @@ pub fn export_tree(
   ]
 
   claim before Folder.open_or_create(opened) {
-    identical(opened, place) and staging.check_holdable returned _
+    identical(opened, place) and disk_limits.check_holdable returned _
   }
 
   claim before io.remove_folder_if_empty(removed, _) { identical(removed, place) }
@@ -63,7 +64,7 @@ pub fn export_tree(
   }
 
   changed = sites.between(edit forest, before, after, skips)
-  staging.check_holdable(edit forest, after, changed)
+  disk_limits.check_holdable(edit forest, after, changed)
 
   was_missing = not io.exists(place)
   folder = Folder.open_or_create(place)

@@ -4,12 +4,12 @@ import random { Rng }
 import system { FakeDisk }
 import tasks
 import unix { Process }
+import ./disk_limits { Obstacle }
 import ./histories { Version, differing_paths, random_pair, tree_after }
 import ./layout { Kind }
 import ./model { Model, Seen, entries_in, random_skips }
 import ./old_trees { with_long_names }
 import ./real_folders { make_symlink, seen_at, write_folder }
-import ./staging { Obstacle }
 import ./survey { OwnWork }
 import ./tree_samples { tall_forest }
 

@@ -10,6 +10,7 @@ import io { Folder, Stat }
 import sha256
 import system
 import unix { FileControl, Process }
+import ./disk_limits
 import ./draft
 import ./jobs
 import ./layout { Id, block_size }
@@ -23,49 +24,8 @@ import ./sites { Held, Site, end_of, is_in_later_folder, path_of }
 import ./store { Pointer }
 import ./survey { Found }
 import ./tree { Forest }
-import ./words { quote }
 
-const max_target_bytes = 4095
 const files_per_job = 256
-
-pub table Obstacle | message: Str {
-  long_name        | "a name of more than 255 bytes"
-  empty_target     | "a symbolic link with an empty target"
-  long_target      | "a symbolic link with a target of more than 4,095 bytes"
-  nul_in_target    | "a symbolic link with a NUL in its target"
-  large_file       | "a file this large"
-  name_or_link     | "this name or this link"
-}
-
-pub data CantHold { path: Text, obstacle: Obstacle }
-
-CantHold is Shown {
-  fn text(self) -> Text {
-    "{quote(@path)}: the real disk can't hold {@obstacle.message}"
-  }
-}
-
-// Refuses what no real disk holds.
-pub fn check_holdable(edit forest: Forest, root: Pointer, sites: [Site]) {
-  for position, site in sites {
-    if site.is_wanted and obstacle_at(edit forest, root, site) is some(obstacle) {
-      fail CantHold { path: path_of(sites, position), obstacle }
-    }
-  }
-}
-
-fn obstacle_at(edit forest: Forest, root: Pointer, site: Site) -> Obstacle? {
-  if site.name.size > draft.max_name_bytes { return :long_name }
-
-  Held { id, fingerprint } = try site.now
-  if id.kind() != :symlink { return none }
-  if fingerprint.size == 0 { return :empty_target }
-  if fingerprint.size > max_target_bytes { return :long_target }
-
-  var has_nul = false
-  listing.read(edit forest, root, id, bytes => has_nul = has_nul or bytes.has(0))
-  if has_nul { :nul_in_target } else { none }
-}
 
 // `root` is the later tree, and each temporary name is `prefix` and a site's position. `links` has
 // each new hard link's file, as it was when it was known to have the right bytes.
@@ -305,18 +265,6 @@ fn Stage.attempt<T: Owned>(self, position: Size, step: fn() -> T fails io.Error)
   step() catch e { @fail_at(position, e) }
 }
 
-// Fails with the site's own path. It's a refusal if this disk could never hold the item.
 fn Stage.fail_at(self, position: Size, failure: io.Error) -> never {
-  path = path_of(@sites, position)
-  if failure.reason is :invalid | :unsupported { fail CantHold { path, obstacle: :name_or_link } }
-  if failure.reason is :too_large and not is_over_ulimit(@sites[position].now?.fingerprint.size) {
-    fail CantHold { path, obstacle: :large_file }
-  }
-
-  fail @folder.error(spelled(path), failure.reason)
-}
-
-// The system gives the same error for that limit as for the disk's own.
-fn is_over_ulimit(size: Size?) -> Bool {
-  size is some(bytes) and Process.resource_limit(:file_size) is :ok(limit, _) and bytes > limit
+  disk_limits.fail_at(@folder, @sites, position, failure)
 }

@@ -13,7 +13,7 @@ test "staging adds only temporary names, which hold what's wanted, and are clear
   write_folder("work", before.model)
   folder = Folder.open_to_edit("work")
   changed = sites.between(edit forest, before.root, after.root, Skips {})
-  check_holdable(edit forest, after.root, changed)
+  disk_limits.check_holdable(edit forest, after.root, changed)
   found = survey.survey(folder, changed, Skips {})
   var stage = Stage.new(folder, changed, found, before.root, after.root)
   stage.fill(edit forest)
