@@ -6,6 +6,7 @@ import io { Folder }
 import unix { FileControl }
 import ./disk_limits { CantHold }
 import ./jobs
+import ./new_links { NewLinks }
 import ./real_files { files_per_job }
 import ./sites { is_in_later_folder, path_of }
 import ./skipping { Skips }
@@ -53,11 +54,11 @@ pub fn export_tree(
     survey.survey returned _ and (not is_finished or commit returned _)
   }
 
-  claim before commit(_, _) { Stage.fill returned _ }
+  claim before commit(_, _, _) { Stage.fill returned _ }
   claim if succeeds { commit returned _ }
 
   // What's replaced and removed is decided from the findings that passed.
-  claim before commit(stage, spared) {
+  claim before commit(stage, _, spared) {
     spared == skips and any survey.survey(_, surveyed, allowed) returned found {
       identical(surveyed, stage.sites) and identical(found, stage.found) and allowed == skips
     }
@@ -70,14 +71,14 @@ pub fn export_tree(
   folder = Folder.open_or_create(place)
   _lock = folder.lock()
   found = survey.survey(folder, changed, skips)
-  var stage = Stage.new(folder, changed, found, before, after)
+  stage = Stage.new(folder, changed, found, before, after)
   staying = {
     stage.clear()
-    stage.fill(edit forest)
+    links = stage.fill(edit forest)
     made =
       stage.positions(at => stage.makings[at] is not none and changed[at].new_kind() != :symlink)
     sync(folder, made, at => stage.staged_path(at))
-    commit(stage, skips)
+    commit(stage, links, skips)
   } catch e {
     // The first failure is the one to report. If these fail too, the next run clears up.
     stage.clear() catch _ {}
@@ -98,13 +99,14 @@ pub fn export_tree(
 // But a rename can't put a folder in place of a file, or a file in place of a folder.
 //
 // Returns the outermost folders that stay because of their skipped items.
-fn commit(stage: Stage, skips: Skips) -> List<Size> {
+fn commit(stage: Stage, links: NewLinks, skips: Skips) -> List<Size> {
   // It removes no folder that has anything in it.
   claim never uses files except [files.read, put, remove_file, Folder.remove_folder_if_empty]
 
   check_moved_modes(stage)
   removed = stage.positions(at => stage.is_to_remove(at))
-  put_in_place(stage, stage.positions(at => stage.has_temporary(at) and not stage.is_to_remove(at)))
+  unblocked = stage.positions(at => stage.has_temporary(at) and not stage.is_to_remove(at))
+  put_in_place(stage, links, unblocked)
   _ = jobs.map(
     jobs.cut(removed, files_per_job),
     run => for position in run {
@@ -116,7 +118,7 @@ fn commit(stage: Stage, skips: Skips) -> List<Size> {
 
   staying =
     remove_folders(stage, removed.filter(at => stage.found[at]?.stat.kind == :folder), skips)
-  put_in_place(stage, removed.filter(at => stage.has_temporary(at)))
+  put_in_place(stage, links, removed.filter(at => stage.has_temporary(at)))
   if not removed.is_empty() { check_kept(stage) }
   staying
 }
@@ -143,20 +145,20 @@ fn check_kept(stage: Stage) {
   }
 }
 
-fn put_in_place(stage: Stage, positions: [Size]) {
+fn put_in_place(stage: Stage, links: NewLinks, positions: [Size]) {
   _ = jobs.map(
     jobs.cut(positions, files_per_job),
-    run => for position in run { put(stage, position) },
+    run => for position in run { put(stage, links, position) },
   )
 }
 
-fn put(stage: Stage, position: Size) {
+fn put(stage: Stage, links: NewLinks, position: Size) {
   claim never uses files except [files.read, Folder.rename_new, replace_file]
-  claim before Folder.rename(_, _, _, _, _) { Stage.check_links(_, position) returned _ }
-  claim before Folder.rename_new(_, _, _, _, _) { Stage.check_links(_, position) returned _ }
+  claim before Folder.rename(_, _, _, _, _) { NewLinks.check(_, _, position) returned _ }
+  claim before Folder.rename_new(_, _, _, _, _) { NewLinks.check(_, _, position) returned _ }
 
   (temporary, path) = (stage.temporary_path(position), stage.real_path(position))
-  stage.check_links(position)
+  links.check(stage, position)
   if stage.found[position] is some(found) and not stage.is_to_remove(position) {
     replace_file(stage.folder, temporary, path, found)
   } else {

@@ -396,10 +396,10 @@ fn export_around(
   folder = Folder.open_to_edit("work")
   changed = sites.between(edit forest, before, after, objects)
   found = survey.survey(folder, changed, objects)
-  var stage = Stage.new(folder, changed, found, before, after)
-  stage.fill(edit forest)
+  stage = Stage.new(folder, changed, found, before, after)
+  links = stage.fill(edit forest)
   meddle(folder)
-  _ = commit(stage, objects)
+  _ = commit(stage, links, objects)
 }
 
 test "a file that I save while the export is staging isn't replaced or removed" {

@@ -6,16 +6,16 @@ part mode_notes
 
 import codec
 import file_details
-import io { Folder, Stat }
+import io { Folder }
 import sha256
 import system
-import unix { FileControl, Process }
+import unix { FileControl }
 import ./disk_limits
-import ./draft
 import ./jobs
 import ./layout { Id, block_size }
 import ./listing
 import ./making { Making }
+import ./new_links { NewLinks }
 import ./node { Item }
 import ./outline { top }
 import ./reading { Reader }
@@ -27,8 +27,7 @@ import ./tree { Forest }
 
 const files_per_job = 256
 
-// `root` is the later tree, and each temporary name is `prefix` and a site's position. `links` has
-// each new hard link's file, as it was when it was known to have the right bytes.
+// `root` is the later tree, and each temporary name is `prefix` and a site's position.
 pub type Stage {
   pub readonly folder: read Folder,
   pub readonly sites: [Site],
@@ -37,7 +36,6 @@ pub type Stage {
   root: Pointer,
   prefix: Text,
   earlier_notes: Set<Size> = Set(),
-  links: Map<Size, Stat> = Map(),
 }
 
 pub fn Stage.new(
@@ -135,7 +133,7 @@ spec fn is_temporary(path: Str) -> Bool {
   any Stage.temporary_path(_, _) returned start { path.starts_with(start) }
 }
 
-pub fn Stage.fill(edit self, edit forest: Forest) {
+pub fn Stage.fill(self, edit forest: Forest) -> NewLinks {
   // It only creates. None of these replaces a name, or opens a file that was there to write it.
   claim never uses files except [
     files.read,
@@ -162,34 +160,7 @@ pub fn Stage.fill(edit self, edit forest: Forest) {
     for position in run { @make_contents(edit reader, position) }
   })
 
-  for position in 0..@sites.size {
-    if @makings[position] is some(:link(source)) { @links[position] = @make_link(position, source) }
-  }
-}
-
-fn Stage.make_link(self, position: Size, source: Size) -> Stat {
-  (from, path) = (@staged_path(source), @staged_path(position))
-  @attempt(position, () => file_details.make_hard_link_in(@folder, from, path))
-  stat = @folder.stat(path) else fail @folder.error(@real_path(position), :changed)
-
-  // If it's a file that was there already, the user may have saved it since it was read. The link's
-  // own inode isn't compared, since some network disks give each name another.
-  if @makings[source] is none and @found[source] is some(surveyed) {
-    is_alike = (stat.size, stat.modified) == (surveyed.stat.size, surveyed.stat.modified)
-    if not is_alike or @folder.stat(from) != surveyed.stat { fail @folder.error(from, :changed) }
-  }
-
-  stat
-}
-
-// Fails if a new hard link at or below the site has been written to, by another of its names.
-pub fn Stage.check_links(self, outermost: Size) {
-  for position in outermost..end_of(@sites, outermost) {
-    some(:link(source)) = @makings[position] else continue
-    if @folder.stat(@staged_path(position)) != @links[position] {
-      fail @folder.error(@real_path(source), :changed)
-    }
-  }
+  NewLinks.make(self)
 }
 
 fn Stage.make_contents(self, edit reader: Reader, position: Size) {
@@ -261,7 +232,7 @@ fn each_run<E>(edit reader: Reader, root: Pointer, id: Id, visit: fn(Size, [u8])
   }
 }
 
-fn Stage.attempt<T: Owned>(self, position: Size, step: fn() -> T fails io.Error) -> T {
+pub fn Stage.attempt<T: Owned>(self, position: Size, step: fn() -> T fails io.Error) -> T {
   step() catch e { @fail_at(position, e) }
 }
 

@@ -15,8 +15,8 @@ test "staging adds only temporary names, which hold what's wanted, and are clear
   changed = sites.between(edit forest, before.root, after.root, Skips {})
   disk_limits.check_holdable(edit forest, after.root, changed)
   found = survey.survey(folder, changed, Skips {})
-  var stage = Stage.new(folder, changed, found, before.root, after.root)
-  stage.fill(edit forest)
+  stage = Stage.new(folder, changed, found, before.root, after.root)
+  _ = stage.fill(edit forest)
 
   staged = seen_at("work")
   for position in stage.positions(at => at != top and changed[at].is_wanted) {
@@ -35,8 +35,8 @@ test "what I've put in a temporary folder isn't cleared with it" {
   folder = Folder.open_or_create("work")
   changed = sites.between(edit forest, tree.empty, after, Skips {})
   found = survey.survey(folder, changed, Skips {})
-  var stage = Stage.new(folder, changed, found, tree.empty, after)
-  stage.fill(edit forest)
+  stage = Stage.new(folder, changed, found, tree.empty, after)
+  _ = stage.fill(edit forest)
 
   temporary = stage.temporary_path(1)
   folder.save("{temporary}/e/.env", "own")
