@@ -6,6 +6,7 @@ import io { Folder }
 import unix { FileControl }
 import ./disk_limits { CantHold }
 import ./jobs
+import ./modes { Modes }
 import ./new_links { NewLinks }
 import ./real_files { files_per_job }
 import ./sites { is_in_later_folder, path_of }
@@ -33,7 +34,8 @@ pub fn export_tree(
     io.remove_folder_if_empty,
     Folder.lock,
     Stage.clear,
-    Stage.clear_notes,
+    Modes.clear_spare_notes,
+    Modes.clear_all_notes,
     Stage.fill,
     commit,
     Folder.sync_all,
@@ -49,16 +51,14 @@ pub fn export_tree(
   // Nothing in FOLDER changes until the survey has passed, and nothing is replaced until all that's
   // new has been written.
   claim before Stage.clear(_) { survey.survey returned _ }
-  claim before Stage.fill(_, _) { survey.survey returned _ }
-  claim before Stage.clear_notes(_, is_finished) {
-    survey.survey returned _ and (not is_finished or commit returned _)
-  }
-
-  claim before commit(_, _, _) { Stage.fill returned _ }
+  claim before Modes.clear_spare_notes(_) { survey.survey returned _ }
+  claim before Stage.fill(_, _, _) { survey.survey returned _ }
+  claim before Modes.clear_all_notes(_) { survey.survey returned _ and commit returned _ }
+  claim before commit(_, _, _, _) { Stage.fill returned _ }
   claim if succeeds { commit returned _ }
 
   // What's replaced and removed is decided from the findings that passed.
-  claim before commit(stage, _, spared) {
+  claim before commit(stage, _, _, spared) {
     spared == skips and any survey.survey(_, surveyed, allowed) returned found {
       identical(surveyed, stage.sites) and identical(found, stage.found) and allowed == skips
     }
@@ -72,16 +72,17 @@ pub fn export_tree(
   _lock = folder.lock()
   found = survey.survey(folder, changed, skips)
   stage = Stage.new(folder, changed, found, before, after)
+  modes = Modes.new(stage)
   staying = {
-    stage.clear()
-    links = stage.fill(edit forest)
+    clear_temporaries(stage, modes)
+    links = stage.fill(edit forest, modes)
     made =
       stage.positions(at => stage.makings[at] is not none and changed[at].new_kind() != :symlink)
     sync(folder, made, at => stage.staged_path(at))
-    commit(stage, links, skips)
+    commit(stage, modes, links, skips)
   } catch e {
     // The first failure is the one to report. If these fail too, the next run clears up.
-    stage.clear() catch _ {}
+    clear_temporaries(stage, modes) catch _ {}
     if was_missing and e is CantHold(_) {
       _ = io.remove_folder_if_empty(place) catch _ { false }
     }
@@ -89,21 +90,26 @@ pub fn export_tree(
     fail e
   }
 
-  stage.clear_notes(is_finished: true)
+  modes.clear_all_notes()
   folders = stage.positions(at => changed[at].new_kind() == :folder)
   sync(folder, folders, at => stage.real_path(at))
   staying.map(at => path_of(changed, at))
+}
+
+fn clear_temporaries(stage: Stage, modes: Modes) {
+  modes.clear_spare_notes()
+  stage.clear()
 }
 
 // What's new goes in before the old goes out, so a file that has moved is never in neither place.
 // But a rename can't put a folder in place of a file, or a file in place of a folder.
 //
 // Returns the outermost folders that stay because of their skipped items.
-fn commit(stage: Stage, links: NewLinks, skips: Skips) -> List<Size> {
+fn commit(stage: Stage, modes: Modes, links: NewLinks, skips: Skips) -> List<Size> {
   // It removes no folder that has anything in it.
   claim never uses files except [files.read, put, remove_file, Folder.remove_folder_if_empty]
 
-  check_moved_modes(stage)
+  modes.check_old_names()
   removed = stage.positions(at => stage.is_to_remove(at))
   unblocked = stage.positions(at => stage.has_temporary(at) and not stage.is_to_remove(at))
   put_in_place(stage, links, unblocked)
@@ -121,20 +127,6 @@ fn commit(stage: Stage, links: NewLinks, skips: Skips) -> List<Size> {
   put_in_place(stage, links, removed.filter(at => stage.has_temporary(at)))
   if not removed.is_empty() { check_kept(stage) }
   staying
-}
-
-// A moved file is in place before its old name is looked at again. By then it would be too late to
-// keep the new one from having a mode that the user has changed.
-fn check_moved_modes(stage: Stage) {
-  _ = jobs.map(
-    jobs.cut(stage.positions(at => stage.makings[at] is not none), files_per_job),
-    run => for position in run {
-      some(:contents(some(source))) = stage.makings[position] else continue
-      if source != position and stage.found[source] is some(found) {
-        survey.look_again(stage.folder, stage.real_path(source), found)
-      }
-    },
-  )
 }
 
 // On a disk that ignores case, removing one path can take away another that needed nothing new.

@@ -397,9 +397,10 @@ fn export_around(
   changed = sites.between(edit forest, before, after, objects)
   found = survey.survey(folder, changed, objects)
   stage = Stage.new(folder, changed, found, before, after)
-  links = stage.fill(edit forest)
+  modes = Modes.new(stage)
+  links = stage.fill(edit forest, modes)
   meddle(folder)
-  _ = commit(stage, links, objects)
+  _ = commit(stage, modes, links, objects)
 }
 
 test "a file that I save while the export is staging isn't replaced or removed" {

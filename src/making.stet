@@ -4,12 +4,12 @@ import ./layout { Id }
 import ./sites { Site }
 import ./survey { Found }
 
-// These have sites' positions. A new file gets the mode of the real one that's at `mode_from`.
-pub type Making = folder | contents(mode_from: Size?) | link(to: Size)
+// A hard link is made `to` the file of the site at that position.
+pub type Making = folder | contents | link(to: Size)
 
-// Returns none for a site that needs nothing new. An earlier run has `noted` some files' modes.
-pub fn makings(sites: [Site], found: [Found?], noted: Set<Size>) -> List<Making?> {
-  (kept, modes) = (files_to_keep(sites, found), modes_to_keep(sites, found, noted))
+// Returns none for a site that needs nothing new.
+pub fn makings(sites: [Site], found: [Found?]) -> List<Making?> {
+  kept = files_to_keep(sites, found)
   var first_names = Map<Id, Size>()
   List.filled_by(sites.size, position => {
     if not sites[position].is_wanted { return none }
@@ -24,7 +24,7 @@ pub fn makings(sites: [Site], found: [Found?], noted: Set<Size>) -> List<Making?
     }
 
     first = first_names.get_or_insert(now.id, position)
-    if first == position { :contents(modes.get(now.id)) } else { :link(first) }
+    if first == position { :contents } else { :link(first) }
   })
 }
 
@@ -45,20 +45,4 @@ fn files_to_keep(sites: [Site], found: [Found?]) -> Map<Id, (Size, Stat)> {
   }
 
   kept
-}
-
-// A file takes its mode from one that it replaces, or else from where it was before it moved. A
-// note comes before what's there now, which may be another file that the earlier run put there.
-fn modes_to_keep(sites: [Site], found: [Found?], noted: Set<Size>) -> Map<Id, Size> {
-  files = List.filled_by(sites.size, at => Size(at)).filter(at => found[at]?.stat.kind == :file)
-  var modes = Map<Id, Size>()
-  for position in files {
-    if sites[position].now is some(now) { _ = modes.get_or_insert(now.id, position) }
-  }
-
-  for position in noted.keys() + files {
-    if sites[position].was is some(was) { _ = modes.get_or_insert(was.id, position) }
-  }
-
-  modes
 }

@@ -2,8 +2,6 @@
 //
 // Each goes beside the path that it's for, and a new folder is filled there, under its temporary
 // name. The names depend only on the two trees, so the same export finds those that a kill left.
-part mode_notes
-
 import codec
 import file_details
 import io { Folder }
@@ -15,12 +13,13 @@ import ./jobs
 import ./layout { Id, block_size }
 import ./listing
 import ./making { Making }
+import ./modes { Modes, keep_special_bits }
 import ./new_links { NewLinks }
 import ./node { Item }
 import ./outline { top }
 import ./reading { Reader }
 import ./real_files { spelled }
-import ./sites { Held, Site, end_of, is_in_later_folder, path_of }
+import ./sites { Held, Site, end_of, path_of }
 import ./store { Pointer }
 import ./survey { Found }
 import ./tree { Forest }
@@ -35,7 +34,6 @@ pub type Stage {
   pub readonly makings: List<Making?>,
   root: Pointer,
   prefix: Text,
-  earlier_notes: Set<Size> = Set(),
 }
 
 pub fn Stage.new(
@@ -50,10 +48,7 @@ pub fn Stage.new(
   // Neither tree can have a name that's made from its own digest.
   digest = sha256.sha256(concat([before.digest, after.digest]))
   prefix = ".carry-{codec.hex(digest[..16])}-"
-  var stage = Stage { folder, sites, found, makings: [], root: after, prefix }
-  stage.earlier_notes = stage.find_notes()
-  stage.makings = making.makings(sites, found, stage.earlier_notes)
-  stage
+  Stage { folder, sites, found, makings: making.makings(sites, found), root: after, prefix }
 }
 
 pub fn Stage.positions<E>(self, is_chosen: fn(Size) -> Bool fails E) -> List<Size> {
@@ -93,7 +88,7 @@ pub fn Stage.staged_path(self, position: Size) -> Text {
   @temporary_path(outermost) + @way_down(outermost, position)
 }
 
-fn Stage.outermost_made(self, position: Size) -> Size {
+pub fn Stage.outermost_made(self, position: Size) -> Size {
   var outermost = position
   while not @has_temporary(outermost) { outermost = @sites[outermost].above }
   outermost
@@ -111,7 +106,6 @@ pub fn Stage.clear(self) {
   claim before Folder.remove(_, removed, _) { is_temporary(removed) }
   claim before Folder.remove_folder_if_empty(_, removed, _) { is_temporary(removed) }
 
-  @clear_notes(is_finished: false)
   for position, site in @sites {
     if position == top or not site.is_wanted or @makings[site.above] is not none { continue }
     temporary = @temporary_path(position)
@@ -129,11 +123,11 @@ pub fn Stage.clear(self) {
   }
 }
 
-spec fn is_temporary(path: Str) -> Bool {
+pub spec fn is_temporary(path: Str) -> Bool {
   any Stage.temporary_path(_, _) returned start { path.starts_with(start) }
 }
 
-pub fn Stage.fill(self, edit forest: Forest) -> NewLinks {
+pub fn Stage.fill(self, edit forest: Forest, modes: Modes) -> NewLinks {
   // It only creates. None of these replaces a name, or opens a file that was there to write it.
   claim never uses files except [
     files.read,
@@ -147,7 +141,7 @@ pub fn Stage.fill(self, edit forest: Forest) -> NewLinks {
     FileControl.any_link_in,
   ]
 
-  for position in @notes_to_make() { @make_note(position) }
+  modes.make_notes()
   for position in @positions(at => @makings[at] is some(:folder)) {
     // Given a whole path, `make_folders` would make sure of each folder above it in turn.
     @attempt(position, () => @folder.with_parent(@staged_path(position), (parent, name) => {
@@ -155,17 +149,16 @@ pub fn Stage.fill(self, edit forest: Forest) -> NewLinks {
     }))
   }
 
-  with_contents = @positions(at => @makings[at] is some(:contents(_)))
+  with_contents = @positions(at => @makings[at] is some(:contents))
   _ = forest.run_each(jobs.cut(with_contents, files_per_job), (edit reader, run) => {
-    for position in run { @make_contents(edit reader, position) }
+    for position in run { @make_contents(edit reader, modes, position) }
   })
 
   NewLinks.make(self)
 }
 
-fn Stage.make_contents(self, edit reader: Reader, position: Size) {
-  (some(Held { id, fingerprint }), some(:contents(mode_from))) =
-    (@sites[position].now, @makings[position]) else panic("it has contents")
+fn Stage.make_contents(self, edit reader: Reader, modes: Modes, position: Size) {
+  Held { id, fingerprint } = @sites[position].now else panic("it has contents")
   path = @staged_path(position)
   if id.kind() == :symlink {
     var target = List<u8>()
@@ -173,8 +166,8 @@ fn Stage.make_contents(self, edit reader: Reader, position: Size) {
     return @attempt(position, () => make_symlink(@folder, path, target))
   }
 
-  replaced = mode_from.map(other => @mode_path(other))
-  file = @attempt(position, () => @folder.create_new(path, replaced))
+  mode_source = modes.source_path(position)
+  file = @attempt(position, () => @folder.create_new(path, mode_source))
 
   // What's never written is a hole.
   @attempt(position, () => file.resize(fingerprint.size))
@@ -182,23 +175,11 @@ fn Stage.make_contents(self, edit reader: Reader, position: Size) {
     @attempt(position, () => file.write_at(offset, bytes))
   })
 
-  if replaced is some(other) {
-    @attempt(position, () => keep_special_bits(@folder, other, file))
+  if mode_source is some(source) {
+    @attempt(position, () => keep_special_bits(@folder, source, file))
   }
 
   file.close() catch e { @fail_at(position, e) }
-}
-
-// `create_new` leaves out set-user-ID and the like, and a write would clear them. They'd give away
-// other rights if the owner or the group couldn't be kept.
-fn keep_special_bits(folder: Folder, replaced: Str, file: io.File) {
-  was = file_details.metadata_in(folder, replaced) else fail folder.error(replaced, :changed)
-  if was.mode <= 0o777 { return }
-
-  now = file_details.metadata_of(file)
-  if (now.user, now.group) == (was.user, was.group) {
-    file_details.set_metadata(file, mode: was.mode)
-  }
 }
 
 // The link may lead anywhere, as the user's own did. Nothing here ever follows one.

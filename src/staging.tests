@@ -16,7 +16,8 @@ test "staging adds only temporary names, which hold what's wanted, and are clear
   disk_limits.check_holdable(edit forest, after.root, changed)
   found = survey.survey(folder, changed, Skips {})
   stage = Stage.new(folder, changed, found, before.root, after.root)
-  _ = stage.fill(edit forest)
+  modes = Modes.new(stage)
+  _ = stage.fill(edit forest, modes)
 
   staged = seen_at("work")
   for position in stage.positions(at => at != top and changed[at].is_wanted) {
@@ -25,6 +26,7 @@ test "staging adds only temporary names, which hold what's wanted, and are clear
     expect (seen.kind, seen.bytes) == (object.kind, object.bytes)
   }
 
+  modes.clear_spare_notes()
   stage.clear()
   expect seen_at("work") == before.model.seen()
 }
@@ -36,7 +38,7 @@ test "what I've put in a temporary folder isn't cleared with it" {
   changed = sites.between(edit forest, tree.empty, after, Skips {})
   found = survey.survey(folder, changed, Skips {})
   stage = Stage.new(folder, changed, found, tree.empty, after)
-  _ = stage.fill(edit forest)
+  _ = stage.fill(edit forest, Modes.new(stage))
 
   temporary = stage.temporary_path(1)
   folder.save("{temporary}/e/.env", "own")
