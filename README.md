@@ -158,7 +158,8 @@ refused before anything changes.
   see that nothing moved meanwhile, and reads again just the files that are new or edited.
 - src/skipping.stet matches names against `--skip`'s patterns.
 - `export` finds the paths that differ (src/sites.stet), checks what's there (src/survey.stet), writes
-  all that's new under temporary names (src/staging.stet), and only then renames and removes.
+  all that's new (src/filling.stet) under temporary names (src/staging.stet), and only then renames and
+  removes. src/modes.stet says where each new file's mode comes from.
 - src/format.stet and src/fips.stet define a node's bytes and SHA-256 for the claims, and share no
   code with the program. The lemmas are in src/proofs/.
 

@@ -5,6 +5,7 @@
 import io { Folder }
 import unix { FileControl }
 import ./disk_limits { CantHold }
+import ./filling
 import ./jobs
 import ./modes { Modes }
 import ./new_links { NewLinks }
@@ -36,7 +37,7 @@ pub fn export_tree(
     Stage.clear,
     Modes.clear_spare_notes,
     Modes.clear_all_notes,
-    Stage.fill,
+    filling.fill,
     commit,
     Folder.sync_all,
     FileControl.sync_filesystem,
@@ -52,9 +53,9 @@ pub fn export_tree(
   // new has been written.
   claim before Stage.clear(_) { survey.survey returned _ }
   claim before Modes.clear_spare_notes(_) { survey.survey returned _ }
-  claim before Stage.fill(_, _, _) { survey.survey returned _ }
+  claim before filling.fill(_, _, _, _) { survey.survey returned _ }
   claim before Modes.clear_all_notes(_) { survey.survey returned _ and commit returned _ }
-  claim before commit(_, _, _, _) { Stage.fill returned _ }
+  claim before commit(_, _, _, _) { filling.fill returned _ }
   claim if succeeds { commit returned _ }
 
   // What's replaced and removed is decided from the findings that passed.
@@ -75,7 +76,7 @@ pub fn export_tree(
   modes = Modes.new(stage)
   staying = {
     clear_temporaries(stage, modes)
-    links = stage.fill(edit forest, modes)
+    links = filling.fill(stage, modes, edit forest, after)
     made =
       stage.positions(at => stage.makings[at] is not none and changed[at].new_kind() != :symlink)
     sync(folder, made, at => stage.staged_path(at))

@@ -398,7 +398,7 @@ fn export_around(
   found = survey.survey(folder, changed, objects)
   stage = Stage.new(folder, changed, found, before, after)
   modes = Modes.new(stage)
-  links = stage.fill(edit forest, modes)
+  links = filling.fill(stage, modes, edit forest, after)
   meddle(folder)
   _ = commit(stage, modes, links, objects)
 }

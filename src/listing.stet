@@ -1,7 +1,11 @@
 // Reads what a finished tree of files holds.
 import ./layout { Id, Record, block_size, zeros }
+import ./node { Item }
+import ./reading { Reader }
 import ./store { Pointer }
 import ./tree { Forest }
+
+const blocks_per_run = 64
 
 pub data Entry { path: Text, id: Id, record: Record }
 
@@ -68,4 +72,27 @@ pub fn read<E>(edit forest: Forest, root: Pointer, id: Id, add: fn([u8]) fails E
 
 fn add_zeros<E>(count: Int, add: fn([u8]) fails E) {
   for done in 0..count by block_size { add(zeros[..min(count - done, block_size)]) }
+}
+
+// Calls `visit` with runs of a file's blocks, and their offsets. The rest of the file is zeros.
+pub fn each_run<E>(edit reader: Reader, root: Pointer, id: Id, visit: fn(Size, [u8]) fails E) {
+  var blocks = List<Item>()
+  reader.scan(edit blocks, root, layout.block_key(id, 0), layout.prefix(id, 0xff), Int.max_value())
+  for items in blocks.chunks(blocks_per_run) {
+    stored = reader.store.read_each(items.filter_map(item => layout.as_block(item.value)))
+    var start: Size = 0, run = List<u8>()
+    for at, item in items {
+      (_, :block(index)) = layout.parse_key(item.key) else fail layout.bad_layout()
+      if index * block_size > start + run.size.round_up(block_size) {
+        if not run.is_empty() { visit(start, run) }
+        start = index * block_size
+        run.clear()
+      }
+
+      run.grow_to(index * block_size - start, 0)
+      run.extend(stored.block(at))
+    }
+
+    visit(start, run)
+  }
 }

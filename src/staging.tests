@@ -1,9 +1,12 @@
 import random
 import system { FakeDisk }
+import ./filling { fill }
 import ./histories { random_pair, tree_after }
+import ./modes { Modes }
 import ./real_folders { seen_at, write_folder }
 import ./skipping { Skips }
 import ./tree_samples { tall_forest }
+import ./tree
 
 with Fs, Disk, FileInfo, FileControl = FakeDisk.new()
 
@@ -17,7 +20,7 @@ test "staging adds only temporary names, which hold what's wanted, and are clear
   found = survey.survey(folder, changed, Skips {})
   stage = Stage.new(folder, changed, found, before.root, after.root)
   modes = Modes.new(stage)
-  _ = stage.fill(edit forest, modes)
+  _ = fill(stage, modes, edit forest, after.root)
 
   staged = seen_at("work")
   for position in stage.positions(at => at != top and changed[at].is_wanted) {
@@ -38,7 +41,7 @@ test "what I've put in a temporary folder isn't cleared with it" {
   changed = sites.between(edit forest, tree.empty, after, Skips {})
   found = survey.survey(folder, changed, Skips {})
   stage = Stage.new(folder, changed, found, tree.empty, after)
-  _ = stage.fill(edit forest, Modes.new(stage))
+  _ = fill(stage, Modes.new(stage), edit forest, after)
 
   temporary = stage.temporary_path(1)
   folder.save("{temporary}/e/.env", "own")
