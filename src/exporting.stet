@@ -10,6 +10,7 @@ import ./jobs
 import ./modes { Modes }
 import ./new_links { NewLinks }
 import ./real_files { files_per_job }
+import ./rechecks { check_untouched }
 import ./sites { is_in_later_folder, path_of }
 import ./skipping { Skips }
 import ./staging { Stage }
@@ -164,7 +165,7 @@ fn replace_file(folder: Folder, temporary: Str, path: Str, surveyed: Found) {
   claim never uses files except [files.read, Folder.rename]
   claim before Folder.rename(_, _, to, _, _) { was_seen(to, surveyed) }
 
-  survey.look_again(folder, path, surveyed)
+  check_untouched(folder, path, surveyed.stat, surveyed.marks)
   folder.rename(temporary, path, durable: false)
 }
 
@@ -172,12 +173,14 @@ fn remove_file(folder: Folder, path: Str, surveyed: Found) {
   claim never uses files except [files.read, Folder.remove]
   claim before Folder.remove(_, removed, _) { was_seen(removed, surveyed) }
 
-  survey.look_again(folder, path, surveyed)
+  check_untouched(folder, path, surveyed.stat, surveyed.marks)
   folder.remove(path, durable: false)
 }
 
 spec fn was_seen(path: Str, surveyed: Found) -> Bool {
-  any survey.look_again(_, asked, compared) returned _ { asked == path and compared == surveyed }
+  any check_untouched(_, asked, stat, marks) returned _ {
+    asked == path and stat == surveyed.stat and marks == surveyed.marks
+  }
 }
 
 // Removes those that are empty, and returns the outermost of the rest.

@@ -9,9 +9,9 @@ import io { Folder }
 import ./jobs
 import ./layout { Id }
 import ./real_files { files_per_job }
+import ./rechecks
 import ./sites { is_in_later_folder }
 import ./staging { Stage, is_temporary }
-import ./survey
 
 // What has a new file's mode: the real file at a site, or an earlier run's note of that file.
 type Source = file(Size) | note(Size)
@@ -115,7 +115,7 @@ pub fn Modes.check_old_names(self) {
     jobs.cut(old_names, files_per_job),
     run => for site in run {
       if @stage.found[site] is some(found) {
-        survey.look_again(@stage.folder, @stage.real_path(site), found)
+        rechecks.check_untouched(@stage.folder, @stage.real_path(site), found.stat, found.marks)
       }
     },
   )
@@ -179,6 +179,5 @@ fn remove_note(stage: Stage, position: Size) {
 fn still_has_file(stage: Stage, position: Size) -> Bool {
   is_file_leaving(stage, position)
     and stage.found[position] is some(surveyed)
-    and stage.folder.stat(stage.real_path(position)) is some(stat)
-    and stat.is_same_file(surveyed.stat)
+    and rechecks.is_same_file(surveyed.stat, stage.folder.stat(stage.real_path(position)))
 }

@@ -2,6 +2,7 @@
 // may write to it before the link is in place.
 import file_details
 import io { Stat }
+import ./rechecks { is_link_alike, is_same_version }
 import ./sites { end_of }
 import ./staging { Stage }
 
@@ -24,11 +25,11 @@ fn make_link(stage: Stage, position: Size, source: Size) -> Stat {
   stage.attempt(position, () => file_details.make_hard_link_in(folder, from, path))
   stat = folder.stat(path) else fail folder.error(stage.real_path(position), :changed)
 
-  // If it's a file that was there already, the user may have saved it since it was read. The link's
-  // own inode isn't compared, since some network disks give each name another.
-  if stage.makings[source] is none and stage.found[source] is some(surveyed) {
-    is_alike = (stat.size, stat.modified) == (surveyed.stat.size, surveyed.stat.modified)
-    if not is_alike or folder.stat(from) != surveyed.stat { fail folder.error(from, :changed) }
+  // If it's a file that was there already, the user may have saved it since it was read.
+  if stage.makings[source] is none and stage.found[source]?.stat is some(surveyed) {
+    if not (is_link_alike(surveyed, stat) and is_same_version(surveyed, folder.stat(from))) {
+      fail folder.error(from, :changed)
+    }
   }
 
   stat
@@ -38,7 +39,7 @@ fn make_link(stage: Stage, position: Size, source: Size) -> Stat {
 pub fn NewLinks.check(self, stage: Stage, outermost: Size) {
   for position in outermost..end_of(stage.sites, outermost) {
     some(:link(source)) = stage.makings[position] else continue
-    if stage.folder.stat(stage.staged_path(position)) != @stats[position] {
+    if not is_same_version(@stats[position], stage.folder.stat(stage.staged_path(position))) {
       fail stage.folder.error(stage.real_path(source), :changed)
     }
   }

@@ -2,11 +2,12 @@
 import file_details
 import io { Folder, Stat }
 import system { FileKind }
-import unix { FileInfo, Metadata }
+import unix { FileInfo }
 import ./digests { Method }
 import ./fingerprint { Fingerprint, Hasher }
 import ./jobs
 import ./layout { Kind, block_size, zeros }
+import ./rechecks { is_same_version }
 
 // A file is read this much at a time. It's a whole number of blocks.
 pub const piece_size = 64 * block_size
@@ -33,11 +34,6 @@ pub fn names_in(folder: Folder) -> List<List<u8>> {
     :ok(entries) => entries.map(entry => copy entry.name).sorted()
     :failed(reason) => fail folder.error("", reason)
   }
-}
-
-pub fn stat_from(details: Metadata) -> Stat {
-  Metadata { kind, size, modified, device, inode, .. } = details
-  Stat { kind, size, modified, device, inode }
 }
 
 // Opens the folders below `top`. A path that's too long for one system call is followed a name at a
@@ -100,7 +96,7 @@ pub fn read_piece(folder: Folder, path: Str, stat: Stat, offset: Size) -> List<u
   real_path = spelled(path)
   if stat.kind == :link {
     target = file_details.link_target_in(folder, real_path)
-    if target.size != stat.size or folder.stat(real_path) != stat {
+    if target.size != stat.size or not is_same_version(stat, folder.stat(real_path)) {
       fail folder.error(real_path, :changed)
     }
 
@@ -110,6 +106,6 @@ pub fn read_piece(folder: Folder, path: Str, stat: Stat, offset: Size) -> List<u
   file = folder.open(real_path)
   bytes =
     file.read_exact(offset, min(stat.size - offset, piece_size)) else fail file.error(:changed)
-  if file.stat() != stat { fail file.error(:changed) }
+  if not is_same_version(stat, file.stat()) { fail file.error(:changed) }
   bytes
 }

@@ -7,6 +7,7 @@ import ./fingerprint
 import ./jobs
 import ./outline { Item, Outline, top }
 import ./real_files { Opener, spelled }
+import ./rechecks { is_same_entry, stat_from }
 import ./skipping { Skips }
 import ./words { quote }
 
@@ -87,7 +88,7 @@ fn entries_in(here: Folder, position: Size, skips: Skips) -> List<Entry> {
     .map(jobs.cut(names, names_per_job), run => run.map(name => {
       real_name = system.decode_file_name(name)
       details = file_details.metadata_in(here, real_name) else fail here.error(real_name, :changed)
-      (real_files.stat_from(details), details.kind != :folder and details.links > 1)
+      (stat_from(details), details.kind != :folder and details.links > 1)
     }))
     .flatten()
 
@@ -148,7 +149,7 @@ fn check_ways(folder: Folder, found: Scan) {
   for position, stat in found.stats {
     if position == top or stat.kind != :folder { continue }
     here = opener.open(spelled(found.outline.path(position)))
-    if not (here.stat() is some(now) and is_unchanged(stat, now)) { fail here.error("", :changed) }
+    if not is_same_entry(stat, here.stat()) { fail here.error("", :changed) }
   }
 }
 
@@ -164,7 +165,7 @@ fn confirm(folder: Folder, found: Scan, skips: Skips) {
   start = Clock.monotonic()
   loop {
     times =
-      jobs.map(jobs.cut(listings, folders_per_job), run => look_again(folder, found, run, skips))
+      jobs.map(jobs.cut(listings, folders_per_job), run => check_folders(folder, found, run, skips))
     var restless: Size? = none
     for at, changed in times.flatten() {
       if listings[at].changed != changed { restless = listings[at].position }
@@ -189,7 +190,7 @@ fn listings_for(found: Scan) -> List<Listing> {
   listings.values()
 }
 
-fn look_again(folder: Folder, found: Scan, listings: [Listing], skips: Skips) -> List<FileTime> {
+fn check_folders(folder: Folder, found: Scan, listings: [Listing], skips: Skips) -> List<FileTime> {
   var opener = Opener.new(folder)
   listings.map(listing => {
     if listing.position == top { return check_folder(folder, found, listing, skips) }
@@ -200,7 +201,7 @@ fn look_again(folder: Folder, found: Scan, listings: [Listing], skips: Skips) ->
 // Fails unless the folder holds just what the scan found. Returns its time from before that look.
 fn check_folder(here: Folder, found: Scan, listing: Listing, skips: Skips) -> FileTime {
   details = file_details.metadata_of(here)
-  if not is_unchanged(found.stats[listing.position], real_files.stat_from(details)) {
+  if not is_same_entry(found.stats[listing.position], stat_from(details)) {
     fail here.error("", :changed)
   }
 
@@ -211,17 +212,12 @@ fn check_folder(here: Folder, found: Scan, listing: Listing, skips: Skips) -> Fi
   for at, position in listing.inside {
     name = found.outline.items[position].name
     if entries[at].name != name.bytes { fail here.error("", :changed) }
-    if not is_unchanged(found.stats[position], entries[at].stat) {
+    if not is_same_entry(found.stats[position], entries[at].stat) {
       fail here.error(spelled(name), :changed)
     }
   }
 
   details.changed
-}
-
-// A folder's own size and time change with its skipped items.
-fn is_unchanged(was: Stat, now: Stat) -> Bool {
-  if was.kind == :folder { now.kind == :folder and now.is_same_file(was) } else { now == was }
 }
 
 fn refusal_of(name: [u8], stat: Stat, volume_file: Stat) -> Reason? {

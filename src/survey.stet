@@ -1,55 +1,19 @@
 // Looks at what a real folder has at an export's sites, and refuses to touch the user's own work.
 import file_details
 import io { Folder, Stat }
-import system { FileTime }
+import system
 import unix { Metadata }
 import ./draft
 import ./fingerprint { Fingerprint }
 import ./outline { top }
 import ./real_files { Opener, spelled }
+import ./rechecks { Marks, marks_of, stat_from }
 import ./sites { Site, end_of, is_in_later_folder, path_of }
 import ./skipping { Skips }
 import ./words { quote }
 
 // What's at a site. It has no fingerprint if its kind and size show that it's neither tree's.
 pub data Found { stat: Stat, marks: Marks, fingerprint: Fingerprint? = none }
-
-// What a Stat leaves out. `changed` moves with any change at all, so it's none for a file with
-// other names, which the export itself may add or remove.
-pub data Marks { mode: Int, user: Int, group: Int, changed: FileTime? }
-
-fn marks_of(details: Metadata) -> Marks {
-  Metadata { mode, user, group, changed, links, .. } = details
-  Marks { mode, user, group, changed: if links == 1 { changed } else { none } }
-}
-
-// Fails unless the file is still as the survey found it.
-pub fn look_again(folder: Folder, path: Str, surveyed: Found) {
-  claim never uses files except [files.read]
-  claim if succeeds {
-    any file_details.metadata_in(_, asked) returned some(now) {
-      asked == path
-        and (now.kind, now.size, now.modified, now.device, now.inode)
-          == (
-            surveyed.stat.kind,
-            surveyed.stat.size,
-            surveyed.stat.modified,
-            surveyed.stat.device,
-            surveyed.stat.inode,
-          )
-        and (now.mode, now.user, now.group)
-          == (surveyed.marks.mode, surveyed.marks.user, surveyed.marks.group)
-    }
-  }
-
-  details = file_details.metadata_in(folder, path) else fail folder.error(path, :changed)
-  (was, now) = (surveyed.marks, marks_of(details))
-  if real_files.stat_from(details) != surveyed.stat
-      or (now.mode, now.user, now.group) != (was.mode, was.user, was.group)
-      or (now.changed is not none and was.changed is not none and now.changed != was.changed) {
-    fail folder.error(path, :changed)
-  }
-}
 
 // Each has a path below the folder, and the last two have that of the folder concerned.
 pub type OwnWork =
@@ -250,7 +214,7 @@ fn stat_each(folder: Folder, sites: [Site]) -> List<Found?> {
 }
 
 fn found_from(details: Metadata) -> Found {
-  Found { stat: real_files.stat_from(details), marks: marks_of(details) }
+  Found { stat: stat_from(details), marks: marks_of(details) }
 }
 
 fn is_worth_reading(site: Site, stat: Stat) -> Bool {
