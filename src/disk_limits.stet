@@ -4,8 +4,9 @@ import io { Folder }
 import unix { Process }
 import ./draft
 import ./listing
+import ./outline { path_of }
 import ./real_files { spelled }
-import ./sites { Held, Site, path_of }
+import ./sites { Held, Site }
 import ./store { Pointer }
 import ./tree { Forest }
 import ./words { quote }

@@ -9,9 +9,10 @@ import ./filling
 import ./jobs
 import ./modes { Modes }
 import ./new_links { NewLinks }
+import ./outline { path_of }
 import ./real_files { files_per_job }
 import ./rechecks { check_untouched }
-import ./sites { is_in_later_folder, path_of }
+import ./sites { is_in_later_folder }
 import ./skipping { Skips }
 import ./staging { Stage }
 import ./store { Pointer }

@@ -20,11 +20,25 @@ pub data Outline {
   ],
 }
 
-pub fn Outline.path(self, position: Size) -> Text {
+pub fn Outline.path(self, position: Size) -> Text { path_of(@items, position) }
+
+// A name in a list that also has its folder, and so on up to the top.
+pub trait Nested {
+  folder_position(self) -> Size
+  own_name(self) -> Str
+}
+
+pub Item is Nested {
+  fn folder_position(self) -> Size { @above }
+  fn own_name(self) -> Str { @name }
+}
+
+// Returns a name's path from one of the folders above it.
+pub fn path_of<T: Nested>(items: [T], position: Size, start: Size = top) -> Text {
   var names = List<Str>(), at = position
-  while at != top {
-    names.push(@items[at].name)
-    at = @items[at].above
+  while at != start {
+    names.push(items[at].own_name())
+    at = items[at].folder_position()
   }
 
   names.reversed().join("/")

@@ -3,7 +3,7 @@ import ./compare
 import ./fingerprint { Fingerprint }
 import ./layout { Id, Kind }
 import ./node { Value }
-import ./outline { Outline, top }
+import ./outline { Nested, Outline, top }
 import ./skipping { Skips }
 import ./store { Pointer }
 import ./tree { Forest }
@@ -20,6 +20,11 @@ pub data Site {
   now: Held?,
   differs: Bool = false,
   is_wanted: Bool = false,
+}
+
+pub Site is Nested {
+  fn folder_position(self) -> Size { @above }
+  fn own_name(self) -> Str { @name }
 }
 
 pub fn Site.new_kind(self) -> Kind? { @now?.fingerprint.kind }
@@ -152,17 +157,6 @@ fn only_kept(take sites: List<Site>, is_kept: [Bool]) -> List<Site> {
   }
 
   kept
-}
-
-// Returns a site's path from one of the folders above it.
-pub fn path_of(sites: [Site], position: Size, start: Size = top) -> Text {
-  var names = List<Str>(), at = position
-  while at != start {
-    names.push(sites[at].name)
-    at = sites[at].above
-  }
-
-  names.reversed().join("/")
 }
 
 // Returns the position after the last site that's at or below this one.

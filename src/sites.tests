@@ -14,7 +14,7 @@ fn paths_where(sites: [Site], test: fn(Site) -> Bool) -> List<Text> {
   List
     .filled_by(sites.size, at => at)
     .filter(at => at != top and test(sites[at]))
-    .map(at => path_of(sites, at))
+    .map(at => outline.path_of(sites, at))
 }
 
 test "the sites are the paths that differ, and the folders on the way" (seed: u64) {

@@ -8,9 +8,9 @@ import io { Folder }
 import sha256
 import ./disk_limits
 import ./making { Making }
-import ./outline { top }
+import ./outline { path_of, top }
 import ./real_files { spelled }
-import ./sites { Site, end_of, path_of }
+import ./sites { Site, end_of }
 import ./store { Pointer }
 import ./survey { Found }
 

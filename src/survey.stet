@@ -5,10 +5,10 @@ import system
 import unix { Metadata }
 import ./draft
 import ./fingerprint { Fingerprint }
-import ./outline { top }
+import ./outline { path_of, top }
 import ./real_files { Opener, spelled }
 import ./rechecks { Marks, marks_of, stat_from }
-import ./sites { Site, end_of, is_in_later_folder, path_of }
+import ./sites { Site, end_of, is_in_later_folder }
 import ./skipping { Skips }
 import ./words { quote }
 
