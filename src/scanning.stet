@@ -3,9 +3,9 @@ import file_details
 import io { Folder, Stat }
 import system { FileTime }
 import ./draft
-import ./fingerprint
+import ./fingerprint { Fingerprint }
 import ./jobs
-import ./outline { Item, Outline, top }
+import ./outline { Item, Nested, Outline, path_of, top }
 import ./real_files { Opener, spelled }
 import ./rechecks { is_same_entry, stat_from }
 import ./skipping { Skips }
@@ -41,37 +41,41 @@ pub data Scan { outline: Outline, stats: List<Stat> }
 pub fn scan(folder: Folder, volume_file: Stat, skips: Skips) -> Scan {
   claim if succeeds { has_none_skipped(result.outline.items, skips) }
 
-  var found = Scan {
-    outline: Outline {},
-    stats: [folder.stat() else fail folder.error("", :missing)],
-  }
-
+  top_stat = folder.stat() else fail folder.error("", :missing)
+  var walk = Walk { names: [Name { above: top, text: "" }], stats: [top_stat] }
   {
-    find_names(edit found, folder, volume_file, skips)
-    confirm(folder, found, skips)
+    find_names(edit walk, folder, volume_file, skips)
+    confirm(folder, walk, skips)
   } catch e {
-    check_ways(folder, found)
+    check_ways(folder, walk)
     fail e
   }
 
-  var files = List<(Size, Stat)>()
-  for position, item in found.outline.items {
-    stat = found.stats[position]
-    if item.object == position and stat.kind != :folder { files.push((position, stat)) }
-  }
-
-  fingerprints = real_files.fingerprints(folder, files, position => found.outline.path(position))
-  edit items = found.outline.items
-  for at, (position, _) in files { items[position].fingerprint = fingerprints[at] }
-  for position in 0..items.size {
-    items[position].fingerprint = items[items[position].object].fingerprint
-  }
-
-  found
+  objects = first_names(walk)
+  fingerprints = real_files.fingerprints(folder, files_in(walk, objects), at => walk.path(at))
+  into_scan(walk, objects, fingerprints)
 }
 
 spec fn has_none_skipped(items: [Item], skips: Skips) -> Bool {
   every position in top + 1..items.size { not skips.covers(items[position].name) }
+}
+
+// The names that have been seen so far, in `list`'s order, and a Stat for each. `linked` has the
+// device and inode of each file that was seen to have several names.
+data Walk { names: List<Name>, stats: List<Stat>, linked: Set<(Int, Int)> = Set() }
+
+// `above` is its folder's position.
+data Name { above: Size, text: Text }
+
+Name is Nested {
+  fn folder_position(self) -> Size { @above }
+  fn own_name(self) -> Str { @text }
+}
+
+fn Walk.path(self, position: Size) -> Text { path_of(@names, position) }
+
+spec fn Walk.has_none_skipped(self, skips: Skips) -> Bool {
+  every position in top + 1..@names.size { not skips.covers(@names[position].text) }
 }
 
 // One of a real folder's items. `above` is that folder's position.
@@ -97,58 +101,51 @@ fn entries_in(here: Folder, position: Size, skips: Skips) -> List<Entry> {
   })
 }
 
-// It reads no file, so every item has a folder's fingerprint.
-fn find_names(edit found: Scan, folder: Folder, volume_file: Stat, skips: Skips) {
-  require found.outline.items.size == 1
-  claim if succeeds { has_none_skipped(found.outline.items, skips) }
+// If it fails, `walk` has all that it saw until then.
+fn find_names(edit walk: Walk, folder: Folder, volume_file: Stat, skips: Skips) {
+  require walk.names.size == 1
+  claim if succeeds { walk.has_none_skipped(skips) }
 
-  var opener = Opener.new(folder), linked = Set<(Int, Int)>()
-  var unvisited = entries_in(folder, top, skips).reversed()
+  var opener = Opener.new(folder), unvisited = entries_in(folder, top, skips).reversed()
   while unvisited.pop() is some(entry) {
-    invariant has_none_skipped(found.outline.items, skips)
+    invariant walk.has_none_skipped(skips)
     invariant every each in unvisited { not skips.covers(each.name) }
 
+    check_holdable(walk, entry, volume_file)
     Entry { above, name, stat, is_linked } = take entry
-    if refusal_of(name, stat, volume_file) is some(reason) {
-      path = if above == top { name } else { concat([found.outline.path(above), "/", name]) }
-      fail Refusal { path, reason }
-    }
-
-    position: Size = found.stats.size
-    found.stats.push(stat)
-    found.outline.items.push(Item {
-      above,
-      name: name.into_text() else panic("it would have been refused"),
-      object: position,
-      fingerprint: fingerprint.of_folder,
-    })
-
-    if is_linked { linked.add((stat.device, stat.inode)) }
+    position: Size = walk.names.size
+    walk.names.push(Name { above, text: name.into_text() else panic("it would have been refused") })
+    walk.stats.push(stat)
+    if is_linked { walk.linked.add((stat.device, stat.inode)) }
     if stat.kind == :folder {
-      here = opener.open(spelled(found.outline.path(position)))
+      here = opener.open(spelled(walk.path(position)))
       unvisited.append(entries_in(here, position, skips).reversed())
-    }
-  }
-
-  // A file may have gained its second name after its first was seen.
-  var first_names = Map<(Int, Int), Size>()
-  for position, stat in found.stats {
-    invariant has_none_skipped(found.outline.items, skips)
-
-    if linked.has((stat.device, stat.inode)) {
-      found.outline.items[position].object =
-        first_names.get_or_insert((stat.device, stat.inode), position)
     }
   }
 }
 
+// Refuses what a volume can't hold.
+fn check_holdable(walk: Walk, entry: Entry, volume_file: Stat) {
+  Entry { above, name, stat, .. } = entry
+  reason = refusal_of(name, stat, volume_file) else return
+  path = if above == top { copy name } else { concat([walk.path(above), "/", name]) }
+  fail Refusal { path, reason }
+}
+
+fn refusal_of(name: [u8], stat: Stat, volume_file: Stat) -> Reason? {
+  if name.utf8() is none { return :not_utf8 }
+  if name.size > draft.max_name_bytes { return :long_name }
+  if real_files.kind_of(stat.kind) is none { return :special }
+  if stat.is_same_file(volume_file) { :own_volume } else { none }
+}
+
 // Fails at the first folder that's no longer where it was found. If one moved while it was being
 // listed, the paths below it may never have existed, so a message mustn't name those.
-fn check_ways(folder: Folder, found: Scan) {
+fn check_ways(folder: Folder, walk: Walk) {
   var opener = Opener.new(folder)
-  for position, stat in found.stats {
+  for position, stat in walk.stats {
     if position == top or stat.kind != :folder { continue }
-    here = opener.open(spelled(found.outline.path(position)))
+    here = opener.open(spelled(walk.path(position)))
     if not is_same_entry(stat, here.stat()) { fail here.error("", :changed) }
   }
 }
@@ -158,14 +155,14 @@ data Listing { position: Size, inside: List<Size> = [], changed: FileTime? = non
 
 // A walk takes time, so it may have seen parts of two states. This lists every folder again, and
 // then those whose times have changed, until none has. There was then a moment at which all were as
-// the scan has them. Skipped items change those times too, so with patterns it has to settle for
+// the walk has them. Skipped items change those times too, so with patterns it has to settle for
 // having seen the same at every look.
-fn confirm(folder: Folder, found: Scan, skips: Skips) {
-  var listings = listings_for(found), looks = 0
+fn confirm(folder: Folder, walk: Walk, skips: Skips) {
+  var listings = listings_for(walk), looks = 0
   start = Clock.monotonic()
   loop {
     times =
-      jobs.map(jobs.cut(listings, folders_per_job), run => check_folders(folder, found, run, skips))
+      jobs.map(jobs.cut(listings, folders_per_job), run => check_folders(folder, walk, run, skips))
     var restless: Size? = none
     for at, changed in times.flatten() {
       if listings[at].changed != changed { restless = listings[at].position }
@@ -176,32 +173,32 @@ fn confirm(folder: Folder, found: Scan, skips: Skips) {
     looks += 1
     if looks < enough_looks or Clock.monotonic() - start < enough_time { continue }
     if not skips.patterns.is_empty() { return }
-    fail folder.error(spelled(found.outline.path(position)), :changed)
+    fail folder.error(spelled(walk.path(position)), :changed)
   }
 }
 
-fn listings_for(found: Scan) -> List<Listing> {
+fn listings_for(walk: Walk) -> List<Listing> {
   var listings = Map<Size, Listing>()
-  for position, item in found.outline.items {
-    if found.stats[position].kind == :folder { listings[position] = Listing { position } }
-    if position != top { listings[item.above].inside.push(position) }
+  for position, name in walk.names {
+    if walk.stats[position].kind == :folder { listings[position] = Listing { position } }
+    if position != top { listings[name.above].inside.push(position) }
   }
 
   listings.values()
 }
 
-fn check_folders(folder: Folder, found: Scan, listings: [Listing], skips: Skips) -> List<FileTime> {
+fn check_folders(folder: Folder, walk: Walk, listings: [Listing], skips: Skips) -> List<FileTime> {
   var opener = Opener.new(folder)
   listings.map(listing => {
-    if listing.position == top { return check_folder(folder, found, listing, skips) }
-    check_folder(opener.open(spelled(found.outline.path(listing.position))), found, listing, skips)
+    if listing.position == top { return check_folder(folder, walk, listing, skips) }
+    check_folder(opener.open(spelled(walk.path(listing.position))), walk, listing, skips)
   })
 }
 
-// Fails unless the folder holds just what the scan found. Returns its time from before that look.
-fn check_folder(here: Folder, found: Scan, listing: Listing, skips: Skips) -> FileTime {
+// Fails unless the folder holds just what the walk found. Returns its time from before that look.
+fn check_folder(here: Folder, walk: Walk, listing: Listing, skips: Skips) -> FileTime {
   details = file_details.metadata_of(here)
-  if not is_same_entry(found.stats[listing.position], stat_from(details)) {
+  if not is_same_entry(walk.stats[listing.position], stat_from(details)) {
     fail here.error("", :changed)
   }
 
@@ -210,9 +207,9 @@ fn check_folder(here: Folder, found: Scan, listing: Listing, skips: Skips) -> Fi
   entries = entries_in(here, listing.position, skips)
   if entries.size != listing.inside.size { fail here.error("", :changed) }
   for at, position in listing.inside {
-    name = found.outline.items[position].name
+    name = walk.names[position].text
     if entries[at].name != name.bytes { fail here.error("", :changed) }
-    if not is_same_entry(found.stats[position], entries[at].stat) {
+    if not is_same_entry(walk.stats[position], entries[at].stat) {
       fail here.error(spelled(name), :changed)
     }
   }
@@ -220,9 +217,48 @@ fn check_folder(here: Folder, found: Scan, listing: Listing, skips: Skips) -> Fi
   details.changed
 }
 
-fn refusal_of(name: [u8], stat: Stat, volume_file: Stat) -> Reason? {
-  if name.utf8() is none { return :not_utf8 }
-  if name.size > draft.max_name_bytes { return :long_name }
-  if real_files.kind_of(stat.kind) is none { return :special }
-  if stat.is_same_file(volume_file) { :own_volume } else { none }
+// Returns the position of each item's first name. This waits for the whole walk, since a file may
+// have gained its second name after its first was seen.
+fn first_names(walk: Walk) -> List<Size> {
+  var firsts = Map<(Int, Int), Size>()
+  List.filled_by(walk.stats.size, position => {
+    file = (walk.stats[position].device, walk.stats[position].inode)
+    if walk.linked.has(file) { firsts.get_or_insert(file, position) } else { position }
+  })
+}
+
+// Returns the files and links to read, each by its first name.
+fn files_in(walk: Walk, objects: [Size]) -> List<(Size, Stat)> {
+  var files = List<(Size, Stat)>()
+  for position, stat in walk.stats {
+    if objects[position] == position and stat.kind != :folder { files.push((position, stat)) }
+  }
+
+  files
+}
+
+// `fingerprints` has one for each of those files, in order.
+fn into_scan(take walk: Walk, objects: [Size], fingerprints: [Fingerprint]) -> Scan {
+  claim every skips: Skips {
+    if walk.has_none_skipped(skips) { has_none_skipped(result.outline.items, skips) }
+  }
+
+  Walk { names, stats, .. } = take walk
+  var items = List<Item>(), files_done = 0
+  items.reserve_exact(names.size)
+  for position, name in take names {
+    object = objects[position]
+    found = if object < position {
+      items[object].fingerprint
+    } else if stats[position].kind == :folder {
+      fingerprint.of_folder
+    } else {
+      files_done += 1
+      fingerprints[files_done - 1]
+    }
+
+    items.push(Item { above: name.above, name: take name.text, object, fingerprint: found })
+  }
+
+  Scan { outline: Outline { items }, stats }
 }
