@@ -8,7 +8,7 @@ import ./listing
 import ./node { Value }
 import ./operation { Operation }
 import ./places { Places }
-import ./plan { NameChange, Plan, temporary_prefix }
+import ./plan { NameChange, Plan, places_for, temporary_prefix }
 import ./reading { Reader }
 import ./store { Pointer }
 import ./tree { Forest }
@@ -44,7 +44,9 @@ pub fn each_operation<E>(
   (parts, subtrees_skipped) =
     compare.differences(edit forest, before, after, Changes {}, Changes.note)
   (names, pieces) = sort_out(parts)
-  var plan = plan_names(edit forest, before, after, names)
+  old_places = places_for(edit forest, before, names)
+  reserved = if names.is_empty() { Set<Text>() } else { reserved_names(edit forest, before, after) }
+  var plan = Plan.new(names, old_places, reserved)
   while plan.next() is some(operation) { emit(operation) }
 
   temporary_names = plan.parked_count
@@ -227,29 +229,14 @@ fn Pieces.end_file(edit self) {
   (@size, @has_grown, @needs_resize) = (none, false, false)
 }
 
-fn plan_names(
-  edit forest: Forest,
-  before: Pointer,
-  after: Pointer,
-  take changes: List<List<NameChange>>,
-) -> Plan {
-  var places = Places.new(), ids = List<Id>()
-  if before.size > 0 {
-    for part in changes {
-      for change in part { ids.extend([change.id, change.slot.folder]) }
-    }
-
-    places.load(edit forest, before, ids)
+// Returns the names at the top of either tree that a plan might otherwise take for its own.
+fn reserved_names(edit forest: Forest, before: Pointer, after: Pointer) -> Set<Text> {
+  var names = Set<Text>()
+  for root in [before, after] {
+    names.extend(listing.top_names(edit forest, root, temporary_prefix))
   }
 
-  var reserved_names = Set<Text>()
-  if not changes.is_empty() {
-    for root in [before, after] {
-      reserved_names.extend(listing.top_names(edit forest, root, temporary_prefix))
-    }
-  }
-
-  Plan.new(changes, places, reserved_names)
+  names
 }
 
 fn emit_edits<E>(take edits: List<(Id, Edit)>, places: Places, emit: fn(Operation) fails E) {

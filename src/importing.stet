@@ -7,8 +7,7 @@ import ./matching { Matches }
 import ./numbering { Numbering }
 import ./operation { Operation, batch_bytes, batch_operations }
 import ./outline { Outline, top }
-import ./places { Places }
-import ./plan { NameChange, Plan, temporary_prefix }
+import ./plan { NameChange, Plan, places_for, temporary_prefix }
 import ./real_files { piece_size }
 import ./scanning { Scan }
 import ./skipping { Skips }
@@ -39,7 +38,9 @@ pub fn import_folder(edit volume: Volume, folder: Folder, may_discard: Bool, ski
 
   volume.check_discard(may_discard)
   var draft = volume.draft(base)
-  plan = plan_names(edit volume.forest, base, names, temporary_names(before, scan.outline))
+  changes: List<List<NameChange>> = [names]
+  places = places_for(edit volume.forest, base, changes)
+  plan = Plan.new(changes, places, reserved_names(before, scan.outline))
   apply_plan(edit draft, edit volume.forest, plan)
   copy_files(edit draft, edit volume.forest, folder, scan, files)
   root = volume.keep(draft)
@@ -99,7 +100,7 @@ fn changed_files(after: Outline, matches: Matches) -> List<Size> {
 }
 
 // Returns the names at the top of either outline that a plan might otherwise take for its own.
-fn temporary_names(before: Outline, after: Outline) -> Set<Text> {
+fn reserved_names(before: Outline, after: Outline) -> Set<Text> {
   var names = Set<Text>()
   for items in [before.items[..], after.items[..]] {
     for item in items {
@@ -108,18 +109,6 @@ fn temporary_names(before: Outline, after: Outline) -> Set<Text> {
   }
 
   names
-}
-
-fn plan_names(
-  edit forest: Forest,
-  base: Pointer,
-  take changes: List<NameChange>,
-  take reserved_names: Set<Text>,
-) -> Plan {
-  var places = Places.new(), ids = List<Id>()
-  for change in changes { ids.extend([change.id, change.slot.folder]) }
-  places.load(edit forest, base, ids)
-  Plan.new([changes], places, reserved_names)
 }
 
 fn apply_plan(edit draft: Draft, edit forest: Forest, take plan: Plan) {

@@ -13,6 +13,8 @@ part pairing
 import ./layout { Id, Slot }
 import ./operation { Operation }
 import ./places { Forks, Places }
+import ./store { Pointer }
+import ./tree { Forest }
 
 pub const temporary_prefix = ".carry-"
 
@@ -111,9 +113,21 @@ spec fn Plan.is_circle(self, ids: [StepId]) -> Bool {
     and @is_held_up(ids[ids.size - 1], ids[0])
 }
 
-// The changes come in parts, with each object's one after another. `places` has to locate, in the
-// starting snapshot, each object and folder that they mention and that exists there. No temporary
-// name will be one of the `reserved_names`.
+// Finds each object and folder that the changes mention, if the tree that they start from has it.
+pub fn places_for(edit forest: Forest, start: Pointer, changes: [List<NameChange>]) -> Places {
+  var places = Places.new(), ids = List<Id>()
+  if start.size == 0 { return places }
+
+  for part in changes {
+    for change in part { ids.extend([change.id, change.slot.folder]) }
+  }
+
+  places.load(edit forest, start, ids)
+  places
+}
+
+// The changes come in parts, with each object's one after another. `places` has to have all that
+// `places_for` finds for them. No temporary name will be one of the `reserved_names`.
 pub fn Plan.new(
   take changes: List<List<NameChange>>,
   take places: Places,
