@@ -2,9 +2,10 @@
 import ./layout { Id, Record, block_size, zeros }
 import ./node { Item }
 import ./reading { Reader }
-import ./store { Pointer }
+import ./store { Pointer, Store }
 import ./tree { Forest }
 
+// `each_run` holds at most this many blocks at a time.
 const blocks_per_run = 64
 
 pub data Entry { path: Text, id: Id, record: Record }
@@ -57,15 +58,13 @@ pub fn read<E>(edit forest: Forest, root: Pointer, id: Id, add: fn([u8]) fails E
     forest.scan(root, layout.block_key(id, 0), layout.block_key(id, size.ceil_div(block_size)))
   forest.store.prepare_for(blocks.size.ceil_div(forest.scale.blocks_per_job))
   var done = 0
-  for items in blocks.chunks(forest.scale.blocks_per_job) {
-    stored = forest.store.read_each(items.filter_map(item => layout.as_block(item.value)))
-    for at, item in items {
-      (_, :block(index)) = layout.parse_key(item.key) else fail layout.bad_layout()
-      add_zeros(index * block_size - done, add)
-      add(stored.block(at))
-      done = index * block_size + stored.block(at).size
+  read_blocks(forest.store, blocks, forest.scale.blocks_per_job, group => {
+    for (offset, bytes) in group {
+      add_zeros(offset - done, add)
+      add(bytes)
+      done = offset + bytes.size
     }
-  }
+  })
 
   add_zeros(size - done, add)
 }
@@ -78,21 +77,33 @@ fn add_zeros<E>(count: Int, add: fn([u8]) fails E) {
 pub fn each_run<E>(edit reader: Reader, root: Pointer, id: Id, visit: fn(Size, [u8]) fails E) {
   var blocks = List<Item>()
   reader.scan(edit blocks, root, layout.block_key(id, 0), layout.prefix(id, 0xff), Int.max_value())
-  for items in blocks.chunks(blocks_per_run) {
-    stored = reader.store.read_each(items.filter_map(item => layout.as_block(item.value)))
+  read_blocks(reader.store, blocks, blocks_per_run, group => {
     var start: Size = 0, run = List<u8>()
-    for at, item in items {
-      (_, :block(index)) = layout.parse_key(item.key) else fail layout.bad_layout()
-      if index * block_size > start + run.size.round_up(block_size) {
+    for (offset, bytes) in group {
+      if offset > start + run.size.round_up(block_size) {
         if not run.is_empty() { visit(start, run) }
-        start = index * block_size
+        start = offset
         run.clear()
       }
 
-      run.grow_to(index * block_size - start, 0)
-      run.extend(stored.block(at))
+      run.grow_to(offset - start, 0)
+      run.extend(bytes)
     }
 
     visit(start, run)
+  })
+}
+
+// Reads the blocks that a file's items point to, in groups of `count`. `visit` gets each block's
+// offset in the file, and its bytes, which lack the zeros at its end.
+fn read_blocks<E>(store: Store, blocks: [Item], count: Int, visit: fn([(Size, [u8])]) fails E) {
+  for items in blocks.chunks(count) {
+    stored = store.read_each(items.filter_map(item => layout.as_block(item.value)))
+    visit(List.filled_by(items.size, at => (offset_of(items[at]), stored.block(at))))
   }
+}
+
+fn offset_of(block: Item) -> Size {
+  (_, :block(index)) = layout.parse_key(block.key) else fail layout.bad_layout()
+  index * block_size
 }
