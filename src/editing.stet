@@ -1,10 +1,11 @@
 // The commands that change a volume's working tree.
 import io
+import ./batch { batch_bytes, batch_operations }
 import ./draft { Draft, Refusal }
 import ./jobs
 import ./layout { Id }
 import ./numbering { Numbering }
-import ./operation { Operation, batch_bytes, batch_operations }
+import ./operation { Operation }
 import ./script { Mistake }
 import ./tree { Forest }
 import ./volume { Volume }

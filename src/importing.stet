@@ -1,11 +1,12 @@
 // Makes the working tree match a real folder.
 import io { Folder }
+import ./batch { Batch }
 import ./draft { Draft }
 import ./jobs
 import ./layout { Id, Slot }
 import ./matching { Matches }
 import ./numbering { Numbering }
-import ./operation { Operation, batch_bytes, batch_operations }
+import ./operation { Operation }
 import ./outline { Outline, top }
 import ./plan { NameChange, Plan, places_for, temporary_prefix }
 import ./real_files { piece_size }
@@ -112,17 +113,12 @@ fn reserved_names(before: Outline, after: Outline) -> Set<Text> {
 }
 
 fn apply_plan(edit draft: Draft, edit forest: Forest, take plan: Plan) {
-  var batch = List<Operation>(), size = 0
+  var batch = Batch<Operation>()
   while plan.next() is some(operation) {
-    size += operation.size()
-    batch.push(operation)
-    if batch.size >= batch_operations or size >= batch_bytes {
-      draft.apply(edit forest, batch.take())
-      size = 0
-    }
+    if batch.add(operation.size(), operation) is some(full) { draft.apply(edit forest, full) }
   }
 
-  draft.apply(edit forest, batch)
+  draft.apply(edit forest, batch.take_all())
 }
 
 // Part of a real file. Even an empty file has one.
@@ -130,20 +126,18 @@ data Piece { path: Text, stat: io.Stat, offset: Size }
 
 // Writes the files whole, since a draft stores only the blocks that differ from what it has.
 fn copy_files(edit draft: Draft, edit forest: Forest, folder: Folder, scan: Scan, files: [Size]) {
-  var batch = List<Piece>(), size = 0
+  var batch = Batch<Piece>()
   for position in files {
     (path, stat) = (scan.outline.path(position), scan.stats[position])
     for offset in 0..max(stat.size, 1) by piece_size {
-      batch.push(Piece { path, stat, offset })
-      size += path.size + min(stat.size - offset, piece_size)
-      if batch.size >= batch_operations or size >= batch_bytes {
-        draft.apply(edit forest, read_pieces(folder, batch.take()))
-        size = 0
+      size = path.size + min(stat.size - offset, piece_size)
+      if batch.add(size, Piece { path, stat, offset }) is some(full) {
+        draft.apply(edit forest, read_pieces(folder, full))
       }
     }
   }
 
-  draft.apply(edit forest, read_pieces(folder, batch))
+  draft.apply(edit forest, read_pieces(folder, batch.take_all()))
 }
 
 // Returns the operations that put the pieces in their files. It reads them on all cores.

@@ -13,10 +13,6 @@ pub type Operation =
   | zero(path: Text, offset: Size, count: Size)  // the same as writing that many zeros
   | resize(path: Text, size: Size)
 
-// Operations are applied in batches, which end at about this many operations or bytes.
-pub const batch_operations = 4096
-pub const batch_bytes = 4 << 20
-
 pub spec fn Operation.is_about_contents(self) -> Bool {
   self is :write(_, _, _) | :zero(_, _, _) | :resize(_, _)
 }

@@ -11,10 +11,11 @@ import crc
 import cursor
 import io
 import leb128
+import ./batch { Batch }
 import ./front_coding
 import ./layout { Id }
 import ./node
-import ./operation { Operation, batch_bytes, batch_operations }
+import ./operation { Operation }
 import ./store { Digest, plus, short_id }
 import ./words { quote }
 
@@ -158,20 +159,15 @@ pub fn Reader.each_operation<E>(edit self, visit: fn(take Operation) fails E) {
 
 // Passes the operations on in batches. Those that come before any damage are passed on first.
 pub fn Reader.each_batch<E>(edit self, visit: fn([Operation]) fails E) {
-  var batch = List<Operation>(), bytes = 0
+  var batch = Batch<Operation>()
   @each_operation((take operation) => {
-    bytes += operation.size()
-    batch.push(operation)
-    if batch.size >= batch_operations or bytes >= batch_bytes {
-      bytes = 0
-      visit(batch.take())
-    }
+    if batch.add(operation.size(), operation) is some(full) { visit(full) }
   }) catch e {
-    visit(batch)
+    visit(batch.take_all())
     fail e
   }
 
-  visit(batch)
+  visit(batch.take_all())
 }
 
 type Frames { input: io.Reader, checksum: u32 = 0 }
