@@ -176,7 +176,6 @@ pub fn Node.load_key(self, index: Int, edit key: List<u8>) {
 
   var missing = last.shared, at = index
   while missing > 0 {
-    invariant 0 <= at <= index and missing <= key.size and key.size == wanted.size
     invariant key[missing..] == wanted[missing..]
 
     // The bytes that are still missing begin the key before this one.

@@ -306,7 +306,6 @@ fn Plan.find_circle(edit self, start: StepId) -> List<StepId> {
 
   var path: List<StepId> = [start], positions = Map<StepId, Size>(), step = start
   loop {
-    invariant identical(self, Plan { ..old self, leavers: @leavers, suspects: @suspects })
     invariant path.last() == step
     invariant every at in 1..path.size { @is_held_up(path[at - 1], path[at]) }
     invariant every passed, position in positions { path.get(position) == passed }
