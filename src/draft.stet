@@ -4,7 +4,7 @@ part look_ahead
 
 import io
 import ./contents { Contents, Patches }
-import ./entries { Entries }
+import ./entries { Entries, Entry }
 import ./jobs
 import ./layout { Id, Kind, Record, block_size }
 import ./node { Value }
@@ -46,7 +46,7 @@ data Object { stored: Record, now: Record }
 type LatestPath { path: List<u8> = [], folders: List<(Id, Size)> = [] }
 
 // An entry's position in `Draft.entries`.
-type Slot = Size
+type EntryIndex = Size
 
 // - `next_serial`: no object in the volume or the draft has this serial number, or a higher one.
 // - `applied`: how many operations have been applied.
@@ -62,7 +62,7 @@ pub type Draft {
 }
   claim every method except [object] { @entries.items.size >= old @entries.items.size }
 
-spec fn Draft.has(self, slot: Slot?) -> Bool { is_below(slot, @entries.items.size) }
+spec fn Draft.has(self, entry: EntryIndex?) -> Bool { is_below(entry, @entries.items.size) }
 
 fn is_below(position: Size?, count: Int) -> Bool {
   if position is some(number) { number < count } else { true }
@@ -89,16 +89,16 @@ pub fn Draft.finish(take self, edit forest: Forest) -> Pointer {
       updater.add(edit forest, key, object.now.value())
     }
 
-    while names.get(next_name) is some((owner, slot)) and owner == id {
-      entry = @entries.items[slot]
-      layout.set_name_key(edit key, id, entry.folder, @entries.name(slot))
-      updater.add(edit forest, key, if entry.now == id { :numbers(0, 0) } else { none })
+    while names.get(next_name) is some((owner, entry)) and owner == id {
+      Entry { folder, now, .. } = @entries.items[entry]
+      layout.set_name_key(edit key, id, folder, @entries.name(entry))
+      updater.add(edit forest, key, if now == id { :numbers(0, 0) } else { none })
       next_name += 1
     }
 
-    while entries.get(next_entry) is some(slot) and @entries.items[slot].folder == id {
-      layout.set_entry_key(edit key, id, @entries.name(slot))
-      updater.add(edit forest, key, @entries.items[slot].now.map(now => :numbers(now.number, 0)))
+    while entries.get(next_entry) is some(entry) and @entries.items[entry].folder == id {
+      layout.set_entry_key(edit key, id, @entries.name(entry))
+      updater.add(edit forest, key, @entries.items[entry].now.map(now => :numbers(now.number, 0)))
       next_entry += 1
     }
 
@@ -114,15 +114,15 @@ pub fn Draft.finish(take self, edit forest: Forest) -> Pointer {
 
 // Returns each name that an object has gained or lost, and each entry that has changed. Both are
 // in the order of their keys.
-fn Draft.changed_names(self) -> (List<(Id, Slot)>, List<Slot>) {
-  claim every (_, slot) in result.0 { @has(slot) }
-  claim every slot in result.1 { @has(slot) }
+fn Draft.changed_names(self) -> (List<(Id, EntryIndex)>, List<EntryIndex>) {
+  claim every (_, entry) in result.0 { @has(entry) }
+  claim every entry in result.1 { @has(entry) }
 
   entries = @entries.changed()
-  var names = List<(Id, Slot)>()
-  for slot in entries {
-    if @entries.items[slot].stored is some(id) { names.push((id, slot)) }
-    if @entries.items[slot].now is some(id) { names.push((id, slot)) }
+  var names = List<(Id, EntryIndex)>()
+  for entry in entries {
+    if @entries.items[entry].stored is some(id) { names.push((id, entry)) }
+    if @entries.items[entry].now is some(id) { names.push((id, entry)) }
   }
 
   names.sort_by_int(((id, _)) => id.number)
@@ -143,7 +143,7 @@ pub fn Draft.apply(edit self, edit forest: Forest, operations: [Operation]) {
   var patches = Patches.new()
   for at, operation in operations {
     (first, second) = trails.ends.get(at) else (none, none)
-    hints = (trails.slot_at(@entries, first), trails.slot_at(@entries, second))
+    hints = (trails.entry_at(@entries, first), trails.entry_at(@entries, second))
     @apply_one(edit forest, edit patches, operation, hints)
     @applied += 1
   }
@@ -157,7 +157,7 @@ fn Draft.apply_one(
   edit forest: Forest,
   edit patches: Patches,
   operation: Operation,
-  hints: (Slot?, Slot?),
+  hints: (EntryIndex?, EntryIndex?),
 ) {
   from operation
   proved require @has(hints.0) and @has(hints.1)
@@ -170,17 +170,17 @@ fn Draft.apply_one(
   check_new_name(operation)
   match operation {
     :create(path, id) => {
-      slot = @free_slot(edit forest, path, hints.0)
+      entry = @free_entry(edit forest, path, hints.0)
       if id == layout.root or @record(edit forest, id).name_count > 0 {
         fail Refusal { path, reason: :id_in_use }
       }
 
       @next_serial = max(@next_serial, id.serial() + 1)
-      @attach(edit forest, id, slot)
+      @attach(edit forest, id, entry)
     }
     :move(from, to) => {
       (id, source) = @find(edit forest, from, hints.0)
-      target = @free_slot(edit forest, to, hints.1)
+      target = @free_entry(edit forest, to, hints.1)
       if to.strip_prefix(from) is some(rest) and rest.starts_with("/") {
         fail Refusal { path: from, reason: :into_itself }
       }
@@ -190,14 +190,14 @@ fn Draft.apply_one(
     }
     :link(existing, added) => {
       id = @find_file(edit forest, existing, hints.0)
-      @attach(edit forest, id, @free_slot(edit forest, added, hints.1))
+      @attach(edit forest, id, @free_entry(edit forest, added, hints.1))
     }
     :remove(path) => {
-      (id, slot) = @find(edit forest, path, hints.0)
+      (id, entry) = @find(edit forest, path, hints.0)
       record = @record(edit forest, id)
       if id.kind() == :folder and record.size > 0 { fail Refusal { path, reason: :not_empty } }
       if record.name_count == 1 { @resize(edit forest, edit patches, id, 0) }
-      @detach(edit forest, id, slot)
+      @detach(edit forest, id, entry)
     }
     :write(path, offset, bytes) => {
       id = @find_file(edit forest, path, hints.0)
@@ -255,30 +255,30 @@ pub fn Draft.find_file(edit self, edit forest: Forest, path: Str, hint: Size? = 
   id
 }
 
-fn Draft.find(edit self, edit forest: Forest, path: Str, hint: Slot?) -> (Id, Slot) {
+fn Draft.find(edit self, edit forest: Forest, path: Str, hint: EntryIndex?) -> (Id, EntryIndex) {
   proved require @has(hint)
   claim if succeeds { @has(result.1) }
 
-  if hint is some(slot) and @entries.items[slot].now is some(id) { return (id, slot) }
+  if hint is some(entry) and @entries.items[entry].now is some(id) { return (id, entry) }
 
-  slot = @follow(edit forest, path)
-  (@entries.items[slot].now else fail Refusal { path, reason: :missing }, slot)
+  entry = @follow(edit forest, path)
+  (@entries.items[entry].now else fail Refusal { path, reason: :missing }, entry)
 }
 
-fn Draft.free_slot(edit self, edit forest: Forest, path: Str, hint: Slot?) -> Slot {
+fn Draft.free_entry(edit self, edit forest: Forest, path: Str, hint: EntryIndex?) -> EntryIndex {
   proved require @has(hint)
   claim if succeeds { @has(result) }
 
-  slot = hint else @follow(edit forest, path)
+  entry = hint else @follow(edit forest, path)
 
   // A hint's folders exist, so their names are sound, but its own name hasn't been checked.
-  if not is_sound(@entries.name(slot)) { fail Refusal { path, reason: :bad_path } }
-  if @entries.items[slot].now is not none { fail Refusal { path, reason: :exists } }
-  slot
+  if not is_sound(@entries.name(entry)) { fail Refusal { path, reason: :bad_path } }
+  if @entries.items[entry].now is not none { fail Refusal { path, reason: :exists } }
+  entry
 }
 
 // Returns the entry for a path's last name.
-fn Draft.follow(edit self, edit forest: Forest, path: Str) -> Slot {
+fn Draft.follow(edit self, edit forest: Forest, path: Str) -> EntryIndex {
   claim if succeeds { @has(result) }
 
   base = @base
@@ -286,13 +286,13 @@ fn Draft.follow(edit self, edit forest: Forest, path: Str) -> Slot {
   loop {
     (name, rest) = path.bytes[done..].cut('/')
     if not is_sound(name) { fail Refusal { path, reason: :bad_path } }
-    slot = @entries.find_or_add(folder, name, () => {
+    entry = @entries.find_or_add(folder, name, () => {
       if base.size == 0 { return none }
       layout.as_id(try forest.get(base, layout.entry_key(folder, name)))
     })
 
-    below = rest else return slot
-    found = @entries.items[slot].now
+    below = rest else return entry
+    found = @entries.items[entry].now
     if found is some(id) and id.kind() == :folder {
       folder = id
     } else if not below.split('/').all(is_sound) {
@@ -322,30 +322,30 @@ fn LatestPath.back_up_to(edit self, path: [u8]) -> (Id, Size) {
   (folder, end)
 }
 
-fn Draft.attach(edit self, edit forest: Forest, id: Id, slot: Slot) {
-  proved require @has(slot)
+fn Draft.attach(edit self, edit forest: Forest, id: Id, entry: EntryIndex) {
+  proved require @has(entry)
 
-  @entries.set(slot, id)
+  @entries.set(entry, id)
   @edit_record(
     edit forest,
     id,
     (edit record) => record.name_count = recounted(record.name_count, 1),
   )
-  folder = @entries.items[slot].folder
+  folder = @entries.items[entry].folder
   @edit_record(edit forest, folder, (edit record) => record.size = recounted(record.size, 1))
 }
 
-fn Draft.detach(edit self, edit forest: Forest, id: Id, slot: Slot) {
-  proved require @has(slot)
+fn Draft.detach(edit self, edit forest: Forest, id: Id, entry: EntryIndex) {
+  proved require @has(entry)
 
   if id.kind() == :folder { _ = @latest.back_up_to([]) }
-  @entries.set(slot, none)
+  @entries.set(entry, none)
   @edit_record(
     edit forest,
     id,
     (edit record) => record.name_count = recounted(record.name_count, -1),
   )
-  folder = @entries.items[slot].folder
+  folder = @entries.items[entry].folder
   @edit_record(edit forest, folder, (edit record) => record.size = recounted(record.size, -1))
 }
 

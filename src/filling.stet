@@ -14,7 +14,9 @@ import ./staging { Stage }
 import ./store { Pointer }
 import ./tree { Forest }
 
-const files_per_job = 256
+// Creating a file locks its folder, and longer runs keep the cores in different folders more of the
+// time. With runs of `real_files.files_per_job`, a first export takes about a fifth longer.
+const creations_per_job = 256
 
 // `root` is the later tree.
 pub fn fill(stage: Stage, modes: Modes, edit forest: Forest, root: Pointer) -> NewLinks {
@@ -37,7 +39,7 @@ pub fn fill(stage: Stage, modes: Modes, edit forest: Forest, root: Pointer) -> N
   }
 
   with_contents = stage.positions(at => stage.makings[at] is some(:contents))
-  _ = forest.run_each(jobs.cut(with_contents, files_per_job), (edit reader, run) => {
+  _ = forest.run_each(jobs.cut(with_contents, creations_per_job), (edit reader, run) => {
     for position in run { make_contents(stage, modes, edit reader, root, position) }
   })
 

@@ -2,7 +2,6 @@
 // over, so there are two copies, a page apart, and at most one is being written at any time.
 import crc
 import cursor
-import ./node
 import ./store { Pointer }
 import ./tree
 
@@ -58,7 +57,7 @@ fn read_pointer(edit input: cursor.Cursor) -> Pointer? {
   Pointer {
     address: try Size.of(input.le64()),
     size: try Size.of(input.le64()),
-    digest: node.read_digest(edit input),
+    digest: store.read_digest(edit input),
   }
 }
 

@@ -8,7 +8,7 @@ part of draft
 type Trails { steps: List<Step> = [], ends: List<(Size?, Size?)> = [] }
 
 // One name of a path, and the step before it. Paths that begin alike share their steps.
-data Step { slot: Slot, above: Size? }
+data Step { entry: EntryIndex, above: Size? }
 
 // One path of an operation. If it `changes_folder`, the operation needs that folder's Record.
 // `created` is the object that it creates.
@@ -21,7 +21,7 @@ data Route {
 }
 
 // One name, which is the bytes from `start` up to `end` of the routes from `first` up to `after`.
-// `slot` is its entry, if the draft knew that already, and `found` is what has the name.
+// It has an `entry` if the draft knew that already, and `found` is what has the name.
 data Probe {
   folder: Id,
   above: Size?,
@@ -29,29 +29,31 @@ data Probe {
   after: Size,
   start: Size,
   end: Size,
-  slot: Slot? = none,
+  entry: EntryIndex? = none,
   found: Id? = none,
 }
 
 // What one job found. `ends` has each route's last probe.
 data Scouted { probes: List<Probe>, ends: List<Size?>, objects: List<(Id, Object)> }
 
-// These say that every position is in range, in a draft that has `slot_count` entries.
-spec fn Trails.fits(self, slot_count: Int) -> Bool {
-  (every step in @steps { step.slot < slot_count and is_below(step.above, @steps.size) })
+// These say that every position is in range, in a draft that has `entry_count` entries.
+spec fn Trails.fits(self, entry_count: Int) -> Bool {
+  (every step in @steps {
+    step.entry < entry_count and is_below(step.above, @steps.size)
+  })
     and every ends in @ends {
       is_below(ends.0, @steps.size) and is_below(ends.1, @steps.size)
     }
 }
 
-fn Probe.fits(self, routes: [Route], slot_count: Int) -> Bool {
+fn Probe.fits(self, routes: [Route], entry_count: Int) -> Bool {
   @first < @after <= routes.size
     and @start <= @end <= routes[@first].path.size
-    and is_below(@slot, slot_count)
+    and is_below(@entry, entry_count)
 }
 
-fn Scouted.fits(self, routes: [Route], slot_count: Int) -> Bool {
-  @probes.all(probe => probe.fits(routes, slot_count) and is_below(probe.above, @probes.size))
+fn Scouted.fits(self, routes: [Route], entry_count: Int) -> Bool {
+  @probes.all(probe => probe.fits(routes, entry_count) and is_below(probe.above, @probes.size))
     and @ends.size == routes.size
     and @ends.all(end => is_below(end, @probes.size))
 }
@@ -103,11 +105,11 @@ fn Trails.add(edit self, edit entries: Entries, scouted: Scouted, routes: [Route
   first_step = @steps.size
   for probe in scouted.probes {
     invariant every step in @steps {
-      step.slot < entries.items.size and is_below(step.above, first_step + scouted.probes.size)
+      step.entry < entries.items.size and is_below(step.above, first_step + scouted.probes.size)
     }
 
-    slot = probe.slot else entries.learn(probe.folder, probe.name(routes), probe.found)
-    @steps.push(Step { slot, above: probe.above.map(above => first_step + above) })
+    entry = probe.entry else entries.learn(probe.folder, probe.name(routes), probe.found)
+    @steps.push(Step { entry, above: probe.above.map(above => first_step + above) })
   }
 
   for at, route in routes {
@@ -244,9 +246,9 @@ fn Draft.resolve(self, edit reader: Reader, routes: [Route], edit probes: [Probe
   for position in 0..probes.size {
     edit probe = probes[position]
     name = probe.name(routes)
-    probe.slot = @entries.find(probe.folder, name)
-    if probe.slot is some(slot) {
-      probe.found = @entries.items[slot].now
+    probe.entry = @entries.find(probe.folder, name)
+    if probe.entry is some(entry) {
+      probe.found = @entries.items[entry].now
     } else {
       unknown.push((layout.entry_key(probe.folder, name), position))
     }
@@ -262,16 +264,16 @@ fn Draft.resolve(self, edit reader: Reader, routes: [Route], edit probes: [Probe
 }
 
 // Returns the entry that a path's last step led to, if each folder on the way still has its name.
-fn Trails.slot_at(self, entries: Entries, end: Size?) -> Slot? {
+fn Trails.entry_at(self, entries: Entries, end: Size?) -> EntryIndex? {
   proved require @fits(entries.items.size) and is_below(end, @steps.size)
   claim is_below(result, entries.items.size)
 
   var step = @steps[try end]
-  slot = step.slot
+  entry = step.entry
   while step.above is some(above) {
-    if entries.items[@steps[above].slot].now != entries.items[step.slot].folder { return none }
+    if entries.items[@steps[above].entry].now != entries.items[step.entry].folder { return none }
     step = @steps[above]
   }
 
-  slot
+  entry
 }

@@ -9,7 +9,6 @@
 // blocks lie, and is the same in every volume. A damaged address is caught when it's followed.
 part proofs/node
 
-import cursor
 import leb128
 import masks
 import ./digests
@@ -30,7 +29,8 @@ pub spec fn Value.hashed(self) -> format.Value {
 
 pub data Item { key: List<u8>, value: Value }
 
-// A node's body has to fit in 4 GB, which only names of many megabytes could exceed.
+// A node's body has to fit in 4 GB. Keys alone decide where nodes end, so even short names can
+// exceed that, if millions of them are chosen to fall in one node.
 pub data TooLarge {}
 
 TooLarge is Shown {
@@ -677,10 +677,4 @@ inline fn check_entry(bytes: [u8], key_size: Size, level: u8) -> Checked? {
   }
 
   Checked { size: Size(at), key_size: shared + suffix_size, lead }
-}
-
-pub fn read_digest(edit input: cursor.Cursor) -> Digest {
-  var digest = [u8(0); 32]
-  digest.copy_from(input.bytes(32))
-  digest
 }

@@ -12,6 +12,8 @@ import ./rechecks { is_same_version }
 // A file is read this much at a time. It's a whole number of blocks.
 pub const piece_size = 64 * block_size
 
+// How many real files one job reads, looks at, renames or removes. It's small, so that a few large
+// files don't leave one core with all the reading.
 pub const files_per_job = 64
 
 const max_path_bytes = 4095

@@ -1,6 +1,7 @@
 // The blocks of a volume. They're only ever appended to its file, so a block that a snapshot uses
 // is never written again.
 import codec
+import cursor
 import io
 import system { FileId }
 import tasks
@@ -16,6 +17,12 @@ pub type Digest = digests.Digest
 
 // Returns enough of a digest for a person to tell snapshots apart.
 pub fn short_id(digest: Digest) -> Text { codec.hex(digest[..8]) }
+
+pub fn read_digest(edit input: cursor.Cursor) -> Digest {
+  var digest = [u8(0); 32]
+  digest.copy_from(input.bytes(32))
+  digest
+}
 
 // Adds two counts of what's really in a file or in memory.
 pub inline fn plus(first: Size, second: Size) -> Size {

@@ -14,7 +14,6 @@ import leb128
 import ./batch { Batch }
 import ./front_coding
 import ./layout { Id }
-import ./node
 import ./operation { Operation }
 import ./store { Digest, plus, short_id }
 import ./words { quote }
@@ -194,9 +193,9 @@ fn parse_header(payload: [u8]) -> Header {
   var input = cursor.new(payload)
   header = Header {
     start_name: text(input.length_prefixed()),
-    start: node.read_digest(edit input),
+    start: store.read_digest(edit input),
     end_name: text(input.length_prefixed()),
-    end: node.read_digest(edit input),
+    end: store.read_digest(edit input),
   }
 
   if not input.is_at_end() { fail BadStream.damaged }

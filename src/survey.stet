@@ -75,7 +75,7 @@ pub fn survey(folder: Folder, sites: [Site], skips: Skips) -> List<Found?> {
     if not is_removed_folder(site, here) { continue }
 
     if is_in_later_folder(sites, position) { outermost = position }
-    if obstacle_in(folder, sites, position, outermost, skips) is some(work) {
+    if own_work_in(folder, sites, position, outermost, skips) is some(work) {
       first = earlier(first, work)
     }
   }
@@ -112,7 +112,7 @@ fn is_removed_folder(site: Site, found: Found) -> Bool {
 
 // Returns what keeps the export from emptying a real folder. Skipped items just stay, unless the
 // `outermost` folder that's removed with this one has to make way for something.
-fn obstacle_in(
+fn own_work_in(
   folder: Folder,
   sites: [Site],
   position: Size,
