@@ -1,10 +1,11 @@
 import io
-import random { Rng }
+import random
 import system { FakeDisk }
 import tasks
 import ./draft { Draft }
 import ./head { Head }
-import ./model { Model, seen_in }
+import ./histories { Version }
+import ./model { seen_in }
 import ./numbering { Numbering }
 import ./old_trees { with_long_names }
 import ./plain_delta
@@ -14,21 +15,6 @@ import ./tree
 import ./tree_samples { tall_forest }
 
 with Fs, Disk, FileInfo, FileControl = FakeDisk.new()
-
-data Version { root: Pointer = tree.empty, model: Model = Model {}, next_serial: Size = 1 }
-
-fn Version.after_random_edits(self, edit forest: Forest, edit rng: Rng, count: Int) -> Version {
-  var model = copy @model, draft = Draft.new(@root, @next_serial)
-  var edits = List<Operation>()
-  for step in 0..count {
-    operation = model.random_operation(edit rng, @next_serial + step)
-    if model.apply(operation) { edits.push(operation) }
-  }
-
-  for batch in edits.chunks(1 + rng.below(count)) { draft.apply(edit forest, batch) }
-  next_serial = draft.next_serial
-  Version { root: draft.finish(edit forest), model, next_serial }
-}
 
 fn operations(edit forest: Forest, before: Pointer, after: Pointer) -> List<Operation> {
   var found = List<Operation>()
@@ -52,11 +38,11 @@ fn expect_replays(edit forest: Forest, before: Version, after: Version) {
 
 test "the operations reproduce any version from any other" (seed: u64) {
   var rng = random.new(seed), forest = tall_forest(2)
-  first = Version {}.after_random_edits(edit forest, edit rng, 80)
-  second = first.after_random_edits(edit forest, edit rng, 60)
+  first = Version {}.after_any_edits(edit forest, edit rng, 80)
+  second = first.after_any_edits(edit forest, edit rng, 60)
 
   // This one gives the same serial numbers to different objects.
-  sibling = first.after_random_edits(edit forest, edit rng, 60)
+  sibling = first.after_any_edits(edit forest, edit rng, 60)
   for (before, after) in [
     (Version {}, first),
     (first, second),
@@ -69,10 +55,10 @@ test "the operations reproduce any version from any other" (seed: u64) {
 
 test "any edit that a user could see changes the digest" (seed: u64) {
   var rng = random.new(seed), forest = tall_forest(2)
-  var version = Version {}.after_random_edits(edit forest, edit rng, 40)
+  var version = Version {}.after_any_edits(edit forest, edit rng, 40)
   var seen = Map.of_pairs([(version.root.digest, version.model.seen())])
   for _ in 0..30 {
-    version = version.after_random_edits(edit forest, edit rng, 1)
+    version = version.after_any_edits(edit forest, edit rng, 1)
     files = version.model.seen()
     expect seen.get_or_insert(version.root.digest, files) == files
   }
@@ -80,7 +66,7 @@ test "any edit that a user could see changes the digest" (seed: u64) {
 
 test "moving, linking and removing send no contents" (seed: u64) {
   var rng = random.new(seed), forest = tall_forest(2)
-  first = Version {}.after_random_edits(edit forest, edit rng, 80)
+  first = Version {}.after_any_edits(edit forest, edit rng, 80)
   var model = copy first.model, draft = Draft.new(first.root)
   for _ in 0..60 {
     operation = model.random_operation(edit rng, 0)
@@ -94,8 +80,8 @@ test "moving, linking and removing send no contents" (seed: u64) {
 
 test "among other edits, a file whose bytes are the same sends none, wherever it went" (seed: u64) {
   var rng = random.new(seed), forest = tall_forest(2)
-  first = Version {}.after_random_edits(edit forest, edit rng, 80)
-  second = first.after_random_edits(edit forest, edit rng, 40)
+  first = Version {}.after_any_edits(edit forest, edit rng, 80)
+  second = first.after_any_edits(edit forest, edit rng, 40)
   for operation in operations(edit forest, first.root, second.root) {
     :write(path, _, _) | :zero(path, _, _) | :resize(path, _) = operation else continue
     object = second.model.names[path]

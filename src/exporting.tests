@@ -93,7 +93,7 @@ test "whatever I've done in the folder, nothing of mine is lost" (seed: u64) {
   var rng = random.new(seed), forest = tall_forest(2)
   (before, after) = random_pair(edit forest, edit rng, 100)
   skips = if each(false, true) { random_skips(edit rng) } else { Skips {} }
-  mine = before.after_random_edits(edit forest, edit rng, rng.below(20)).model
+  mine = before.after_holdable_edits(edit forest, edit rng, rng.below(20)).model
   write_folder("work", mine)
   io.make_folders("outside")
   is_done = try_export(edit forest, before, after, skips)

@@ -1,4 +1,4 @@
-// Random versions of a tree that a real disk could hold, in which many files are alike.
+// Versions of a tree, each with a model of what it should hold.
 import random { Rng }
 import ./draft { Draft }
 import ./layout { Id }
@@ -10,10 +10,21 @@ import ./tree { Forest }
 
 pub data Version { root: Pointer = tree.empty, model: Model = Model {}, next_serial: Size = 1 }
 
+// These may be any that a volume takes, so a symbolic link may get a target that no disk holds.
+// They're applied in batches of a random size.
+pub fn Version.after_any_edits(self, edit forest: Forest, edit rng: Rng, count: Size) -> Version {
+  var model = copy @model, draft = Draft.new(@root, @next_serial)
+  edits = model.make_random_edits(edit rng, @next_serial, count)
+  for batch in edits.chunks(1 + rng.below(count)) { draft.apply(edit forest, batch) }
+  next_serial = draft.next_serial
+  Version { root: draft.finish(edit forest), model, next_serial }
+}
+
 // Some of the targets lead out of a folder, to where a test can watch for changes.
 const texts: List<Text> = ["a", "b", "../outside", "/here/outside"]
 
-pub fn Version.after_random_edits(
+// These leave a tree that a real disk could hold, in which many files are alike.
+pub fn Version.after_holdable_edits(
   self,
   edit forest: Forest,
   edit rng: Rng,
@@ -66,8 +77,8 @@ pub fn Version.after_script(self, edit forest: Forest, lines: Str) -> Version {
 
 // Returns two versions, of which either may have been made from the other.
 pub fn random_pair(edit forest: Forest, edit rng: Rng, size: Size) -> (Version, Version) {
-  first = Version {}.after_random_edits(edit forest, edit rng, size)
-  var second = first.after_random_edits(edit forest, edit rng, rng.below(size / 2))
+  first = Version {}.after_holdable_edits(edit forest, edit rng, size)
+  var second = first.after_holdable_edits(edit forest, edit rng, rng.below(size / 2))
   if rng.below(2) == 0 { second = second.after_copying(edit forest, edit rng) }
   if rng.below(2) == 0 { (first, second) } else { (second, first) }
 }

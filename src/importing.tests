@@ -36,7 +36,7 @@ test "an import gives the folder's files, with the numbers that the steps say" (
   volumes.create("v")
   for count in [100, 10, 50] {
     earlier = copy version.model
-    version = version.after_random_edits(edit forest, edit rng, count)
+    version = version.after_holdable_edits(edit forest, edit rng, count)
     root = import_model(version.model)
     var volume = volumes.open("v")
     expect seen_in(edit volume.forest, root) == version.model.seen()
@@ -74,7 +74,7 @@ test "an import acts as if skipped items weren't in the folder" (seed: u64) {
 
 test "files that are only moved, linked or removed send no contents" (seed: u64) {
   var rng = random.new(seed), forest = tall_forest(2)
-  var model = Version {}.after_random_edits(edit forest, edit rng, 120).model
+  var model = Version {}.after_holdable_edits(edit forest, edit rng, 120).model
   volumes.create("v")
   before = import_model(model)
   for serial in 1..=60 {

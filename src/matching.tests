@@ -8,8 +8,8 @@ with Fs, Disk, FileInfo, FileControl = FakeDisk.new()
 
 test "the matches are those of a plain version" (seed: u64) {
   var rng = random.new(seed), forest = tall_forest(2)
-  first = Version {}.after_random_edits(edit forest, edit rng, 120)
-  second = first.after_random_edits(edit forest, edit rng, rng.below(60))
+  first = Version {}.after_holdable_edits(edit forest, edit rng, 120)
+  second = first.after_holdable_edits(edit forest, edit rng, rng.below(60))
   (before, after) =
     (outline.of_tree(edit forest, first.root), outline.of_tree(edit forest, second.root))
 

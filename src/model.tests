@@ -139,6 +139,22 @@ pub fn Model.random_operation(self, edit rng: Rng, serial: Size) -> Operation {
   }
 }
 
+// Tries this many random operations, and returns those that were possible.
+pub fn Model.make_random_edits(
+  edit self,
+  edit rng: Rng,
+  first_serial: Size,
+  count: Size,
+) -> List<Operation> {
+  var edits = List<Operation>()
+  for serial in first_serial..first_serial + count {
+    operation = @random_operation(edit rng, serial)
+    if @apply(operation) { edits.push(operation) }
+  }
+
+  edits
+}
+
 // Most are at or near the edge of a block.
 fn random_size(edit rng: Rng) -> Size {
   rng.below(3) * 4096 + [0, 0, 1, 4095, rng.below(40), rng.below(4096)][rng.below(6)]

@@ -12,7 +12,7 @@ fn Outline.names(self) -> List<(Text, Size)> {
 
 test "a tree's outline has what `list` shows, and equal fingerprints for equal files" (seed: u64) {
   var rng = random.new(seed), forest = tall_forest(2)
-  Version { root, model, .. } = Version {}.after_random_edits(edit forest, edit rng, 150)
+  Version { root, model, .. } = Version {}.after_holdable_edits(edit forest, edit rng, 150)
   outline = of_tree(edit forest, root)
   expect outline.names() == entries_in(edit forest, root).map(each => (each.path, each.id.number))
 
@@ -27,7 +27,7 @@ test "a tree's outline has what `list` shows, and equal fingerprints for equal f
 
 test "part of an outline has the objects asked for, and what's above and below them" (seed: u64) {
   var rng = random.new(seed), forest = tall_forest(2)
-  root = Version {}.after_random_edits(edit forest, edit rng, 150).root
+  root = Version {}.after_holdable_edits(edit forest, edit rng, 150).root
   entries = entries_in(edit forest, root)
   asked = entries.filter(_ => rng.below(6) == 0)
   below = entries.filter(each => asked.any(other => "{each.path}/".starts_with("{other.path}/")))
@@ -41,8 +41,8 @@ test "part of an outline has the objects asked for, and what's above and below t
 
 test "two outlines' paths are paired, in `list`'s order" (seed: u64) {
   var rng = random.new(seed), forest = tall_forest(2)
-  first = Version {}.after_random_edits(edit forest, edit rng, 100)
-  second = first.after_random_edits(edit forest, edit rng, 40)
+  first = Version {}.after_holdable_edits(edit forest, edit rng, 100)
+  second = first.after_holdable_edits(edit forest, edit rng, 40)
   (before, after) = (of_tree(edit forest, first.root), of_tree(edit forest, second.root))
 
   var paths = Set.of(first.model.names.keys() + second.model.names.keys() + [""]).keys()

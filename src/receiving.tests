@@ -216,14 +216,14 @@ test "send refuses a stream that has to give a long name, and any other is accep
   set_time_limit(120s)
   var rng = random.new(seed), model = Model {}
   volumes.create("home")
-  apply("home", random_edits(edit model, edit rng, 1, 60))
+  apply("home", model.make_random_edits(edit rng, 1, 60))
   make_volumes_old()
   model.names = Map.of_pairs(model.names.map((path, object) => {
     (path.split('/').map(name => if name == "a" { long[..] } else { name }).join("/"), object)
   }))
 
   old_entries = working_entries("home")
-  apply("home", random_edits(edit model, edit rng, 100, 30))
+  apply("home", model.make_random_edits(edit rng, 100, 30))
   expect_carried("home", "away", "old", "new")
   var away = volumes.open("away")
   expect seen_in(edit away.forest, away.head.working) == model.seen()
@@ -235,20 +235,4 @@ test "send refuses a stream that has to give a long name, and any other is accep
   } else {
     expect send_stick("home", "new", "old") fails Refusal { reason: :long_name, .. }
   }
-}
-
-// Tries this many operations on the model, and returns those that were possible.
-fn random_edits(
-  edit model: Model,
-  edit rng: Rng,
-  first_serial: Size,
-  count: Size,
-) -> List<Operation> {
-  var edits = List<Operation>()
-  for serial in first_serial..first_serial + count {
-    operation = model.random_operation(edit rng, serial)
-    if model.apply(operation) { edits.push(operation) }
-  }
-
-  edits
 }

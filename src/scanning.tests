@@ -13,7 +13,7 @@ fn scan_work(skips: Skips = Skips {}) -> Scan {
 
 test "a real folder has the outline of a tree with the same files" (seed: u64) {
   var rng = random.new(seed), forest = tall_forest(2)
-  Version { root, model, .. } = Version {}.after_random_edits(edit forest, edit rng, 150)
+  Version { root, model, .. } = Version {}.after_holdable_edits(edit forest, edit rng, 150)
   write_folder("work", model)
   expect seen_at("work") == model.seen()
 
