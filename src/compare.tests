@@ -1,10 +1,9 @@
-import io
 import system { FakeDisk }
 import ./plain_compare
 import ./store { Digest, Store }
 import ./updating { Update }
 import ./tree_samples {
-  Edit, Sample, items_of, key_count, key_of, large_tree, tall_forest, value_of,
+  Edit, Sample, items_of, key_count, key_of, large_tree, reopened, tall_forest, value_of,
 }
 
 with Fs, Disk, FileInfo, FileControl = FakeDisk.new()
@@ -28,12 +27,6 @@ fn listed(edit forest: Forest, before: Pointer, after: Pointer) -> List<Found> {
 
   expect parts.flatten() == plain
   plain
-}
-
-// Returns the same trees, with no node read yet.
-fn reopened(edit forest: Forest) -> Forest {
-  forest.store.sync()
-  Forest.new(Store.new(io.open("trees"), forest.store.end), forest.scale)
 }
 
 fn blocks_of(edit forest: Forest, root: Pointer) -> Set<Digest> {

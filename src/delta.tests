@@ -3,16 +3,15 @@ import random
 import system { FakeDisk }
 import tasks
 import ./draft { Draft }
-import ./head { Head }
 import ./histories { Version }
 import ./model { seen_in }
-import ./numbering { Numbering }
 import ./old_trees { with_long_names }
 import ./plain_delta
 import ./script
 import ./store { Damaged, Store }
 import ./tree
-import ./tree_samples { tall_forest }
+import ./tree_edits { applied, tree_after, trees_for }
+import ./tree_samples { plain_forest, reopened, tall_forest }
 
 with Fs, Disk, FileInfo, FileControl = FakeDisk.new()
 
@@ -26,12 +25,11 @@ fn operations(edit forest: Forest, before: Pointer, after: Pointer) -> List<Oper
 
 // Replays the operations on the plain model, and on the real tree.
 fn expect_replays(edit forest: Forest, before: Version, after: Version) {
-  var model = copy before.model, draft = Draft.new(before.root)
+  var model = copy before.model
   sent_operations = operations(edit forest, before.root, after.root)
   for operation in sent_operations { expect model.apply(operation) }
-  draft.apply(edit forest, sent_operations)
 
-  root = draft.finish(edit forest)
+  root = applied(edit forest, before.root, sent_operations)
   expect model.seen() == after.model.seen() and seen_in(edit forest, root) == model.seen()
   expect root.digest == after.root.digest
 }
@@ -93,22 +91,10 @@ fn is_about_names(operation: Operation) -> Bool {
   operation is :move(_, _) | :link(_, _) | :remove(_)
 }
 
-fn run_lines(edit forest: Forest, base: Pointer, first_serial: Size, lines: Str) -> Pointer {
-  var draft = Draft.new(base)
-  var numbering = Numbering.new(Head { working: base, next_serial: first_serial })
-  for line in lines.split(';') {
-    parsed = script.parse_line(line, kind => numbering.new_id(edit forest, kind))
-    draft.apply(edit forest, parsed)
-  }
-
-  draft.finish(edit forest)
-}
-
 // Returns what's sent for some edits. All three have their lines joined by semicolons.
 fn sent(setup: Str, edits: Str) -> Text {
   var forest = tall_forest()
-  before = run_lines(edit forest, tree.empty, 1, setup)
-  after = run_lines(edit forest, before, 100, edits)
+  (before, after) = trees_for(edit forest, setup.replace("; ", "\n"), edits.replace("; ", "\n"))
   operations(edit forest, before, after).map(script.line_for).join("; ")
 }
 
@@ -144,13 +130,12 @@ test "links and changed ranges" {
 data Work { sender_nodes: Int, receiver_nodes: Int, bytes_stored: Int }
 
 fn work_for(edit forest: Forest, before: Pointer, edits: Str) -> Work {
-  after = run_lines(edit forest, before, 100_000, edits)
-  var found = List<Operation>(), sender = reopened(forest), draft = Draft.new(before)
+  after = tree_after(edit forest, before, edits, first_serial: 100_000)
+  var found = List<Operation>(), sender = reopened(edit forest)
   _ = each_operation(edit sender, before, after, operation => found.push(operation))
 
-  forest = reopened(forest)
-  draft.apply(edit forest, found)
-  expect draft.finish(edit forest).digest == after.digest
+  forest = reopened(edit forest, may_write: true)
+  expect applied(edit forest, before, found).digest == after.digest
   Work {
     sender_nodes: sender.nodes_read(),
     receiver_nodes: forest.nodes_read(),
@@ -158,18 +143,14 @@ fn work_for(edit forest: Forest, before: Pointer, edits: Str) -> Work {
   }
 }
 
-fn reopened(forest: Forest) -> Forest {
-  Forest.new(Store.new(io.open_to_write("trees", durable: false), forest.store.end))
-}
-
 // The folder `big` has this many files, the file `long` as many blocks, and `linked` as many names.
 fn volume_of(edit forest: Forest, count: Int) -> Pointer {
-  var lines = "mkdir big; mkdir other; create long; create linked text"
+  var lines = "mkdir big\nmkdir other\ncreate long\ncreate linked text"
   for at in 0..count {
-    lines.add("; create big/{at} text; write long {at * block_size} x; link linked other/{at}")
+    lines.add("\ncreate big/{at} text\nwrite long {at * block_size} x\nlink linked other/{at}")
   }
 
-  run_lines(edit forest, tree.empty, 1, lines)
+  tree_after(edit forest, tree.empty, lines)
 }
 
 test "a small change takes little work to send and to receive, whatever is around it" {
@@ -179,8 +160,8 @@ test "a small change takes little work to send and to receive, whatever is aroun
   expect forest.store.end > 1_500_000
   for edits in [
     "move big other/big",
-    "move big t; move other big; move t other",
-    "move big/5 t; move big/6 big/5; move t big/6",
+    "move big t\nmove other big\nmove t other",
+    "move big/5 t\nmove big/6 big/5\nmove t big/6",
     "create big/new text",
     "remove big/77",
     "move long big/long",
@@ -194,10 +175,6 @@ test "a small change takes little work to send and to receive, whatever is aroun
     work = work_for(edit forest, root, edits)
     expect work.sender_nodes <= 30 and work.receiver_nodes <= 16 and work.bytes_stored <= 20_000
   }
-}
-
-fn plain_forest() -> Forest {
-  Forest.new(Store.new(io.open_to_write("trees", durable: false), 0))
 }
 
 // The work is stopped, and the test fails, if it takes more than a few megabytes.
@@ -229,7 +206,7 @@ fn scattered(count: Int) -> Text { (`\x00`.repeat(15) + "x").repeat(count) }
 
 test "a long path isn't held once for each change to its file" {
   var forest = plain_forest()
-  short = run_lines(edit forest, tree.empty, 1, "create n \"{scattered(10_000)}\"")
+  short = tree_after(edit forest, tree.empty, "create n \"{scattered(10_000)}\"")
   root = with_long_names(edit forest, short, "n", "n".repeat(4000))
   expect in_little_memory(forest, (edit opened) => count_operations(edit opened, tree.empty, root))
     == 10_001
@@ -240,12 +217,12 @@ test "memory doesn't grow with the length of a path times what's under it" {
   (depth, file_count) = (each(1, 8, 64), each(1, 32, 2048))
   var lines = "mkdir d", forest = plain_forest()
   for at in 0..file_count {
-    lines.add("; create d/{at} \"{scattered(2048 / file_count)}\"")
+    lines.add("\ncreate d/{at} \"{scattered(2048 / file_count)}\"")
   }
 
-  for _ in 0..depth { lines.add("; mkdir t; move d t/n; move t d") }
+  for _ in 0..depth { lines.add("\nmkdir t\nmove d t/n\nmove t d") }
 
-  short = run_lines(edit forest, tree.empty, 1, lines)
+  short = tree_after(edit forest, tree.empty, lines)
   root = with_long_names(edit forest, short, "n", "n".repeat(8192 / depth))
   names = 1 + depth + file_count
   expect in_little_memory(forest, (edit opened) => count_names(edit opened, root)) == names

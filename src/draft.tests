@@ -4,6 +4,7 @@ import ./listing
 import ./model { Model, entries_in, seen_in }
 import ./store { Digest, Store }
 import ./tree { Scale }
+import ./tree_edits { applied }
 import ./tree_samples { tall_forest }
 
 with Fs, Disk, FileInfo, FileControl = FakeDisk.new()
@@ -83,12 +84,6 @@ test "each refusal says why" {
   expect refusal_of(:create("g", each(id(2, :file), layout.root))) == :id_in_use
   expect refusal_of(:move("d/f", each("", "/g", "d/", "d//g", ".", "d/../g", "g\0"))) == :bad_path
   expect refusal_of(:remove(each("e/../g", "d/f/", "e/g\0"))) == :bad_path
-}
-
-fn applied(edit forest: Forest, base: Pointer, operations: [Operation]) -> Pointer {
-  var draft = Draft.new(base)
-  draft.apply(edit forest, operations)
-  draft.finish(edit forest)
 }
 
 test "the largest file can be written, zeroed and removed" {

@@ -5,12 +5,13 @@ import system { FakeDisk }
 import tasks
 import unix { Process }
 import ./disk_limits { Obstacle }
-import ./histories { Version, differing_paths, random_pair, tree_after }
+import ./histories { Version, differing_paths, random_pair }
 import ./layout { Kind }
 import ./model { Model, Seen, entries_in, random_skips }
 import ./old_trees { with_long_names }
 import ./real_folders { make_symlink, seen_at, write_folder }
 import ./survey { OwnWork }
+import ./tree_edits { tree_after, trees_for }
 import ./tree_samples { tall_forest }
 
 with Fs, Disk, FileInfo, FileControl = FakeDisk.new()
@@ -119,12 +120,6 @@ test "whatever I've done in the folder, nothing of mine is lost" (seed: u64) {
       seen?.kind == if staying.has(path) { Kind.folder } else { none }
     }
   }
-}
-
-// Returns the tree that the first script gives, and the one that the second then gives.
-fn trees_for(edit forest: Forest, start: Str, change: Str) -> (Pointer, Pointer) {
-  before = tree_after(edit forest, tree.empty, start)
-  (before, tree_after(edit forest, before, change))
 }
 
 fn mode_of(path: Str) -> Int? {

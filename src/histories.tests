@@ -2,11 +2,11 @@
 import random { Rng }
 import ./draft { Draft }
 import ./layout { Id }
-import ./model { Model, entries_in }
+import ./model { Model }
 import ./operation { Operation }
-import ./script
 import ./store { Pointer }
 import ./tree { Forest }
+import ./tree_edits { applied, tree_after }
 
 pub data Version { root: Pointer = tree.empty, model: Model = Model {}, next_serial: Size = 1 }
 
@@ -45,9 +45,7 @@ pub fn Version.after_holdable_edits(
     }
   }
 
-  var draft = Draft.new(@root)
-  draft.apply(edit forest, edits)
-  Version { root: draft.finish(edit forest), model, next_serial: @next_serial + count }
+  Version { root: applied(edit forest, @root, edits), model, next_serial: @next_serial + count }
 }
 
 // Returns a version with the same paths and bytes, in which some files are copies of what they
@@ -62,9 +60,7 @@ pub fn Version.after_copying(self, edit forest: Forest, edit rng: Rng) -> Versio
   }
 
   for operation in edits { expect model.apply(operation) }
-  var draft = Draft.new(@root)
-  draft.apply(edit forest, edits)
-  Version { root: draft.finish(edit forest), model, next_serial }
+  Version { root: applied(edit forest, @root, edits), model, next_serial }
 }
 
 pub fn Version.after_script(self, edit forest: Forest, lines: Str) -> Version {
@@ -99,19 +95,4 @@ pub fn differing_paths(before: Model, after: Model) -> List<Text> {
     .keys()
     .filter(path => not same.any(each => each.path == path))
     .sorted_by(path => path.split('/').list())
-}
-
-// Returns the tree that a script makes of `base`.
-pub fn tree_after(edit forest: Forest, base: Pointer, lines: Str) -> Pointer {
-  var serial = entries_in(edit forest, base).map(entry => entry.id.serial()).max() else 0
-  var draft = Draft.new(base)
-  for line in lines.lines() {
-    serial += 1
-    draft.apply(
-      edit forest,
-      script.parse_line(line, kind => Id.of(serial, kind) else panic("it's small")),
-    )
-  }
-
-  draft.finish(edit forest)
 }

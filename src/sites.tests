@@ -1,12 +1,10 @@
-import io
 import random
 import system { FakeDisk }
-import ./draft { Draft }
 import ./histories { differing_paths, random_pair }
 import ./model { random_skips }
 import ./operation { Operation }
-import ./store { Store }
-import ./tree_samples { tall_forest }
+import ./tree_edits { applied }
+import ./tree_samples { plain_forest, reopened, tall_forest }
 
 with Fs, Disk, FileInfo, FileControl = FakeDisk.new()
 
@@ -34,14 +32,8 @@ test "the sites are the paths that differ, and the folders on the way" (seed: u6
     .filter(way => wanted.any(path => "{path}/".starts_with("{way}/")))
 }
 
-fn applied(edit forest: Forest, base: Pointer, operations: [Operation]) -> Pointer {
-  var draft = Draft.new(base)
-  draft.apply(edit forest, operations)
-  draft.finish(edit forest)
-}
-
 test "a small change in a large folder reads few nodes" {
-  var forest = Forest.new(Store.new(io.open_to_write("trees"), 0))
+  var forest = plain_forest()
   var creations: List<Operation> = [:create("d", try Id.of(1, :folder))]
   for serial in 2..10_000 {
     creations.push(:create("d/{serial}", try Id.of(serial, :file)))
@@ -50,7 +42,7 @@ test "a small change in a large folder reads few nodes" {
   before = applied(edit forest, tree.empty, creations)
   after = applied(edit forest, before, [:move("d/5000", "d/moved"), :write("d/77", 0, [1])])
 
-  var fresh = Forest.new(Store.new(io.open("trees"), forest.store.end))
+  var fresh = reopened(edit forest)
   expect paths_where(between(edit fresh, before, after, Skips {}), site => site.differs)
     == ["d/5000", "d/77", "d/moved"]
   expect fresh.nodes_read() <= 40

@@ -1,10 +1,11 @@
 import random
 import system { FakeDisk }
 import ./filling { fill }
-import ./histories { random_pair, tree_after }
+import ./histories { random_pair }
 import ./modes { Modes }
 import ./real_folders { seen_at, write_folder }
 import ./skipping { Skips }
+import ./tree_edits { tree_after }
 import ./tree_samples { tall_forest }
 import ./tree
 

@@ -1,12 +1,7 @@
 import file_details
 import system { FakeDisk }
-import ./draft { Draft }
-import ./layout { Id }
-import ./model { Model }
+import ./histories { Version }
 import ./real_folders { make_symlink, write_folder }
-import ./script
-import ./store { Pointer }
-import ./tree { Forest }
 import ./tree_samples { tall_forest }
 
 with Fs, Disk, FileInfo, FileControl = FakeDisk.new()
@@ -36,25 +31,12 @@ const change = """
 // Gives "work" the files of `start`, lets `meddle` change them, and surveys them for `change`.
 fn refusal_after(skips: Skips = Skips {}, meddle: fn(Folder) fails io.Error) -> Text? {
   var forest = tall_forest()
-  var model = Model {}
-  var roots: List<Pointer> = [tree.empty]
-  var serial: Size = 0
-  for lines in [start, change] {
-    var draft = Draft.new(roots[roots.size - 1])
-    for line in lines.lines() {
-      serial += 1
-      operations = script.parse_line(line, kind => Id.of(serial, kind) else panic("it's small"))
-      draft.apply(edit forest, operations)
-      for operation in operations { expect model.apply(operation) }
-    }
-
-    if roots.size == 1 { write_folder("work", model) }
-    roots.push(draft.finish(edit forest))
-  }
-
+  before = Version {}.after_script(edit forest, start)
+  after = before.after_script(edit forest, change)
+  write_folder("work", before.model)
   folder = Folder.open_to_edit("work")
   meddle(folder)
-  changed = sites.between(edit forest, roots[1], roots[2], skips)
+  changed = sites.between(edit forest, before.root, after.root, skips)
   _ = survey(folder, changed, skips) catch OwnWork(work) { return work.path().utf8_lossy() }
 
   none

@@ -24,6 +24,18 @@ pub fn tall_forest(bits: FanoutBits = 1) -> Forest {
   })
 }
 
+// Its nodes and jobs are the size that a real volume's are.
+pub fn plain_forest() -> Forest {
+  Forest.new(Store.new(io.open_to_write("trees", durable: false), 0))
+}
+
+// Returns the same trees, with no node read yet.
+pub fn reopened(edit forest: Forest, may_write: Bool = false) -> Forest {
+  forest.store.sync()
+  file = if may_write { io.open_to_write("trees", durable: false) } else { io.open("trees") }
+  Forest.new(Store.new(file, forest.store.end), forest.scale)
+}
+
 pub fn key_of(number: Int) -> List<u8> { copy u32(number).be_bytes()[..] }
 
 pub fn value_of(number: u8?) -> Value? { Value.numbers(try number, 0) }
