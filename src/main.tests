@@ -10,7 +10,8 @@ import ./meddling { Change, at_each_moment, make, on_machine, random_changes }
 import ./model { Model, Seen }
 import ./operation { Operation }
 import ./real_folders { seen_at, write_folder }
-import ./stream { Header, Writer }
+import ./stream { Header }
+import ./stream_samples { encoded }
 
 fn with_tool(scene: fn()) {
   scenarios.run(
@@ -301,11 +302,7 @@ fn forged(operations: [Operation]) -> List<u8> {
   var header = Header { start_name: "monday", start: [0; 32], end_name: "tuesday", end: [0; 32] }
   header.start.copy_from(stick()[23..55])
   header.end.copy_from(stick()[63..95])
-
-  var writer = Writer.new(header), out = List<u8>()
-  for operation in operations { writer.put(operation, bytes => out.extend(bytes)) }
-  writer.finish(bytes => out.extend(bytes))
-  out
+  encoded(header, operations)
 }
 
 test "a stream that's damaged, impossible or wrong changes nothing" with scenarios {

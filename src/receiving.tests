@@ -10,7 +10,7 @@ import ./model { Model, entries_in, seen_in }
 import ./old_trees { with_long_names }
 import ./operation { Operation }
 import ./sending
-import ./stream { Writer }
+import ./stream_samples { encoded, encoded_by }
 import ./volume as volumes
 
 with Fs, Disk, FileInfo, FileControl = FakeDisk.new()
@@ -52,13 +52,6 @@ fn expect_carried(sender: Path, receiver: Path, start: Str?, end: Str) {
   expect working_entries(receiver) == working_entries(sender)
 }
 
-fn write_stick(header: Header, count: Int, operation_at: fn(Int) -> Operation) {
-  var writer = Writer.new(header), out = List<u8>()
-  for at in 0..count { writer.put(operation_at(at), bytes => out.extend(bytes)) }
-  writer.finish(bytes => out.extend(bytes))
-  Fs.files["stick"] = out
-}
-
 // Writes a stream of these operations that the volume's working tree will accept.
 fn forge_stick(file: Path, end_name: Str, operations: [Operation]) {
   io.save("scratch", io.read(file))
@@ -68,7 +61,7 @@ fn forge_stick(file: Path, end_name: Str, operations: [Operation]) {
     end = volume.keep(draft).digest
     start = volume.head.working.digest
     header = Header { start_name: "start", start, end_name, end }
-    write_stick(header, operations.size, at => operations[at])
+    Fs.files["stick"] = encoded(header, operations)
   })
 }
 
@@ -147,7 +140,8 @@ test "a small stream of many long names is refused in little memory" {
   start = volume.head.working.digest
   prefix = "n".repeat(150_000)
   header = Header { start_name: "start", start, end_name: "bad", end: [0; 32] }
-  write_stick(header, 1000, at => :create("{prefix}{at}", Id { number: 3 * at + 7 }))
+  Fs.files["stick"] =
+    encoded_by(header, 1000, at => :create("{prefix}{at}", Id { number: 3 * at + 7 }))
   expect Fs.files["stick"].size < 170_000
 
   before = io.read("home")

@@ -1,16 +1,9 @@
 import system { FakeDisk }
+import ./stream_samples { encoded }
 
 with Fs, Disk, FileInfo, FileControl = FakeDisk.new()
 
 const header = Header { start_name: "a", start: [1; 32], end_name: "b", end: [2; 32] }
-
-fn encoded(first: Header, operations: [Operation]) -> List<u8> {
-  var writer = Writer.new(first), out = List<u8>()
-  for operation in operations { writer.put(operation, bytes => out.extend(bytes)) }
-  writer.finish(bytes => out.extend(bytes))
-  expect writer.size == out.size
-  out
-}
 
 fn decoded(bytes: [u8]) -> (Header, List<Operation>) {
   Fs.files["stream"] = bytes
