@@ -13,14 +13,7 @@ import ./real_folders { seen_at, write_folder }
 import ./stream { Header }
 import ./stream_samples { encoded }
 
-fn with_tool(scene: fn()) {
-  scenarios.run(
-    main,
-    autostart: false,
-    files: [("script", "move docs papers\nwrite plan 0 ONE"), ("work/plan", "one\nthree\n")],
-    scene,
-  )
-}
+fn with_tool(scene: fn()) { scenarios.run(main, autostart: false, scene) }
 
 // Runs a command that has to succeed, and returns what it prints.
 fn carry(arguments: Str, input: [u8] = []) -> Text {
@@ -31,6 +24,14 @@ fn carry(arguments: Str, input: [u8] = []) -> Text {
 
 fn refusal(message: Str, exit_code: u8 = 1) -> CommandResult {
   CommandResult { exit_code, stderr: "carry: {message}\n" }
+}
+
+// Expects a refusal that leaves every byte of the volume alone, and returns its message.
+fn refused(volume: Str, arguments: Str) -> Text {
+  before = read_file_bytes(volume)
+  result = run_command(arguments)
+  expect before is not none and result.exit_code == 1 and read_file_bytes(volume) == before
+  result.stderr
 }
 
 test "volumes and snapshots" with scenarios {
@@ -174,7 +175,8 @@ fn stick() -> List<u8> {
 test "a stream is never written over another volume" with scenarios {
   with_tool(() => {
     prepare_journey()
-    expect refused_away("send home tuesday away") == "carry: the stream would overwrite a volume\n"
+    expect refused("away", "send home tuesday away")
+      == "carry: the stream would overwrite a volume\n"
   })
 }
 
@@ -196,18 +198,10 @@ test "changes are carried there and back" with scenarios {
   })
 }
 
-// Expects a refusal that leaves every byte of `away` alone, and returns its message.
-fn refused_away(arguments: Str) -> Text {
-  before = read_file_bytes("away")
-  result = run_command(arguments)
-  expect result.exit_code == 1 and read_file_bytes("away") == before
-  result.stderr
-}
-
 test "a stream offered to the wrong start is refused before anything changes" with scenarios {
   with_tool(() => {
     prepare_journey()
-    expect refused_away("receive away everything --as again")
+    expect refused("away", "receive away everything --as again")
       == "carry: the stream was offered to monday (6fd4c560085ad932), which is where it ends\n"
 
     // The stream doesn't touch what any of these changes.
@@ -217,11 +211,11 @@ test "a stream offered to the wrong start is refused before anything changes" wi
     )
     _ = carry("snapshot away edited")
     for arguments in ["receive away stick", "receive away stick --onto edited"] {
-      expect refused_away(arguments)
+      expect refused("away", arguments)
         .starts_with("carry: the stream starts from monday (6fd4c560085ad932), but")
     }
 
-    expect refused_away("receive away everything").contains("starts from an empty tree")
+    expect refused("away", "receive away everything").contains("starts from an empty tree")
   })
 }
 
@@ -230,7 +224,7 @@ test "--onto and --as keep local work and local names" with scenarios {
     prepare_journey()
     _ = carry("edit away", "create mine local")
     _ = carry("snapshot away tuesday")
-    expect refused_away("receive away stick --onto monday")
+    expect refused("away", "receive away stick --onto monday")
       == "carry: a different snapshot is already named tuesday\n"
 
     _ = carry("receive away stick --onto monday --as theirs")
@@ -249,9 +243,9 @@ test "--onto-empty starts again, and keeps local work and snapshots" with scenar
     _ = carry("send home wednesday stick --from tuesday")
     _ = carry("edit away", "create mine local")
     local = carry("list away")
-    expect refused_away("receive away stick").contains("starts from tuesday")
-    expect refused_away("receive away everything").contains("--onto-empty")
-    expect refused_away("receive away everything --onto monday")
+    expect refused("away", "receive away stick").contains("starts from tuesday")
+    expect refused("away", "receive away everything").contains("--onto-empty")
+    expect refused("away", "receive away everything --onto monday")
       == "carry: the stream starts from an empty tree, but was offered to 6fd4c560085ad932: "
         + "pass --onto-empty to keep it as a snapshot\n"
 
@@ -271,12 +265,12 @@ test "--onto-empty starts again, and keeps local work and snapshots" with scenar
 test "--onto-empty refuses another start, a name that's taken, and --onto" with scenarios {
   with_tool(() => {
     prepare_journey()
-    expect refused_away("receive away stick --onto-empty")
+    expect refused("away", "receive away stick --onto-empty")
       == "carry: the stream starts from "
         + "monday (6fd4c560085ad932), but was offered to e3b0c44298fc1c14\n"
 
     _ = carry("send home tuesday everything")
-    expect refused_away("receive away everything --onto-empty --as monday")
+    expect refused("away", "receive away everything --onto-empty --as monday")
       == "carry: a different snapshot is already named monday\n"
 
     both = run_command("receive away stick --onto-empty --onto monday")
@@ -310,38 +304,39 @@ test "a stream that's damaged, impossible or wrong changes nothing" with scenari
     prepare_journey()
     large = Operation.write("plan", 0, List.filled(300_000, u8(1)))
     write_file("bad", forged([large]))
-    expect refused_away("receive away bad")
+    expect refused("away", "receive away bad")
       == "carry: replaying the stream didn't give tuesday (4026d7e756a6ec4b)\n"
 
     write_file("bad", forged([large, :remove("docs")]))
-    expect refused_away("receive away bad")
+    expect refused("away", "receive away bad")
       == "carry: the stream asks for something impossible: docs: the folder isn't empty\n"
 
     write_file("bad", stick()[..stick().size - 1])
-    expect refused_away("receive away bad") == "carry: the stream is cut short or damaged\n"
+    expect refused("away", "receive away bad") == "carry: the stream is cut short or damaged\n"
   })
 }
 
 test "a name has at most 255 bytes, and one that long is carried" with scenarios {
   with_tool(() => {
     (longest, too_long) = ("a".repeat(255), "é".repeat(128))
-    _ = carry("init away")
-    _ = carry("edit away", "create {longest} x\ncreate f\nwrite f 5000 y\n")
+    _ = carry("init v")
+    _ = carry("edit v", "create {longest} x\ncreate f\nwrite f 5000 y\n")
     write_file("long", "remove f\ncreate {too_long}\n")
-    expect refused_away("edit away long")
+    expect refused("v", "edit v long")
       == "carry: line 2: {too_long}: a name can't be longer than 255 bytes\n"
 
     for start in ["create", "mkdir", "symlink", "move f", "link f"] {
       write_file("long", "mkdir d\n{start} d/{longest}a")
-      expect refused_away("edit away long").contains("255")
+      expect refused("v", "edit v long").contains("255")
     }
 
-    expect refused_away("put away {longest}a script").contains("255")
-    _ = carry("snapshot away one")
-    _ = carry("send away one stick")
-    _ = carry("edit away", "move {longest} mine\n")
-    _ = carry("receive away stick --onto-empty --as two")
-    expect carry("list away") == "#2 file 5001 f\n#1 file 1 mine\n"
+    write_file("real", "text")
+    expect refused("v", "put v {longest}a real").contains("255")
+    _ = carry("snapshot v one")
+    _ = carry("send v one stick")
+    _ = carry("edit v", "move {longest} mine\n")
+    _ = carry("receive v stick --onto-empty --as two")
+    expect carry("list v") == "#2 file 5001 f\n#1 file 1 mine\n"
   })
 }
 
@@ -406,23 +401,24 @@ test "an import works out what was moved, edited and added" with scenarios {
 test "an import needs --discard only to change work that's in no snapshot" with scenarios {
   with_tool(() => {
     write_real_folders()
-    _ = carry("init away")
-    _ = carry("import away two")
-    _ = carry("import away two")
-    expect refused_away("import away one")
+    _ = carry("init v")
+    _ = carry("import v two")
+    _ = carry("import v two")
+    expect refused("v", "import v one")
       == "carry: the working tree is in no snapshot: take one, or pass --discard\n"
 
-    _ = carry("import away one --discard")
-    expect carry("cat away notes") == "hello\n"
+    _ = carry("import v one --discard")
+    expect carry("cat v notes") == "hello\n"
   })
 }
 
 test "an import refuses the volume's own file, and reports a missing folder" with scenarios {
   with_tool(() => {
-    _ = carry("init away")
-    expect refused_away("import away .") == "carry: away: it's the volume's own file\n"
-    expect run_command("import away one") == refusal(`"one": no such file or folder`, 2)
-    expect run_command("import away script").exit_code == 2
+    _ = carry("init v")
+    expect refused("v", "import v .") == "carry: v: it's the volume's own file\n"
+    expect run_command("import v one") == refusal(`"one": no such file or folder`, 2)
+    write_file("file", "text")
+    expect run_command("import v file").exit_code == 2
   })
 }
 
@@ -465,19 +461,19 @@ const sources = """
 test "an import leaves out what's skipped, and doesn't remember to" with scenarios {
   with_tool(() => {
     write_built_folders()
-    _ = carry("init away")
+    _ = carry("init v")
     for top in ["w", "x"] {
-      expect run_command("import away {top} --skip build --skip *.o") == CommandResult {}
-      expect carry("list away") == sources
+      expect run_command("import v {top} --skip build --skip *.o") == CommandResult {}
+      expect carry("list v") == sources
     }
 
-    expect run_command("import away w --discard") == CommandResult {}
-    expect carry("cat away build/log") == "log\n"
+    expect run_command("import v w --discard") == CommandResult {}
+    expect carry("cat v build/log") == "log\n"
 
     // What the working tree already has goes like anything else, so it has to be asked for.
-    expect refused_away("import away w --skip build --skip *.o").contains("--discard")
-    _ = carry("import away w --skip build --skip *.o --discard")
-    expect carry("list away") == sources
+    expect refused("v", "import v w --skip build --skip *.o").contains("--discard")
+    _ = carry("import v w --skip build --skip *.o --discard")
+    expect carry("list v") == sources
   })
 }
 
@@ -485,10 +481,10 @@ test "an export passes over what's skipped, in the tree and in the folder" with 
   with_tool(() => {
     write_built_folders()
     write_file("far/a.o", "my obj\n")
-    _ = carry("init away")
-    _ = carry("import away w")
-    expect refused_away("export away far").contains("a.o")
-    expect run_command("export away far --skip *.o") == CommandResult {}
+    _ = carry("init v")
+    _ = carry("import v w")
+    expect refused("v", "export v far").contains("a.o")
+    expect run_command("export v far --skip *.o") == CommandResult {}
     expect seen("far").filter(each => each.path != "a.o")
       == seen("w").filter(each => not each.path.ends_with(".o"))
     expect read_file("far/a.o") == "my obj\n"
@@ -499,8 +495,8 @@ test "a package that's renamed leaves its build products behind, and the volume 
     with scenarios {
   with_tool(() => {
     write_file("far/pkg/__pycache__/a.pyc", "built")
-    v = "far/pkg/__pycache__/v"
-    for volume in ["away", v] {
+    inside = "far/pkg/__pycache__/v"
+    for volume in ["v", inside] {
       _ = carry("init {volume}")
       _ = carry("edit {volume}", "mkdir pkg\ncreate pkg/a.py text")
       _ = carry("snapshot {volume} mon")
@@ -508,10 +504,10 @@ test "a package that's renamed leaves its build products behind, and the volume 
     }
 
     before = seen("far")
-    expect refused_away("export away far --from mon").contains("pkg/__pycache__")
+    expect refused("v", "export v far --from mon").contains("pkg/__pycache__")
     expect seen("far") == before
 
-    _ = carry("export {v} far --from mon --skip __pycache__")
+    _ = carry("export {inside} far --from mon --skip __pycache__")
     expect seen("far").filter(each => not each.path.starts_with("renamed")) == before
     expect read_file("far/renamed/a.py") == "text"
   })
@@ -563,6 +559,7 @@ test "an export leaves my skipped files in their folder, or is refused if it nee
 test "a pattern isn't tried on FOLDER, and may match the volume or begin with a dash"
     with scenarios {
   with_tool(() => {
+    write_file("work/plan", "one\nthree\n")
     write_file("work/-x", "built")
     _ = carry("init work/work")
     _ = carry("import work/work work --skip work --skip -x")
@@ -574,6 +571,7 @@ test "an empty pattern, or one with a slash, is a wrong command line" with scena
   command = each("import", "export")
   option = each("--skip lib/build", "--skip build/", "--skip=", "--skip a --skip /")
   with_tool(() => {
+    write_file("work/plan", "text")
     _ = carry("init v")
     result = run_command("{command} v work {option}")
     expect result.exit_code == 2 and result.stderr.contains("can't be empty, or have a slash")
@@ -588,7 +586,7 @@ test "an export refuses my own work, and brings a folder up to date" with scenar
     expect run_command("export v two -s mon")
       == refusal("notes: neither tree has it like this, so the export would touch your own work")
     expect run_command("export v one --from tue") == refusal("there's no snapshot named tue")
-    expect run_command("export v script").exit_code == 2
+    expect run_command("export v one/notes").exit_code == 2
 
     expect run_command("export v one --from mon") == CommandResult {}
     expect run_command("export v new/three") == CommandResult {}
@@ -613,13 +611,20 @@ table OnAway | arguments: Str {
   list       | "list away"
 }
 
+// Prepares the journey, and the real files that those commands read.
+fn prepare_away() {
+  write_file("script", "move docs papers\nwrite plan 0 ONE")
+  write_file("work/plan", "one\nthree\n")
+  prepare_journey()
+}
+
 const away_state: List<Text> = ["list away", "snapshots away", "cat away plan"]
 
 test "a kill, a power cut or a failing disk leaves the old state or the new one" with scenarios {
   set_time_limit(120s)
   command = each(OnAway.receive, :again, :script, :snapshot, :folder)
   with_tool(() => {
-    prepare_journey()
+    prepare_away()
     check_all_or_nothing(command.arguments, reads: away_state)
   })
 }
@@ -646,7 +651,7 @@ test "two commands at once act as if one ran after the other" (first: OnAway, se
     with scenarios {
   set_time_limit(120s)
   with_tool(() => {
-    prepare_journey()
+    prepare_away()
     check_concurrent(first.arguments, second.arguments, reads: away_state)
   })
 }
@@ -722,14 +727,14 @@ test "after a kill, a power cut or a full disk, files are whole and the export f
 
 test "an export takes turns with another, and with an import of its folder" with scenarios {
   set_time_limit(120s)
-  other = each("export home out -s monday --from tuesday", "import away out")
+  other = each("export home out -s monday --from tuesday", "import v out")
   with_tool(() => {
     prepare_export()
-    _ = carry("init away")
+    _ = carry("init v")
     check_concurrent("export home out --from monday", other, reads: [
-      "list away",
-      "import away out --discard",
-      "list away",
+      "list v",
+      "import v out --discard",
+      "list v",
     ])
   })
 }
