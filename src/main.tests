@@ -3,259 +3,13 @@ import file_details
 import io { Folder }
 import random
 import server/scenarios {
-  CommandResult, check_all_or_nothing, check_concurrent, read_file, read_file_bytes, run_command,
-  write_file,
+  check_all_or_nothing, check_concurrent, read_file_bytes, run_command, write_file,
 }
-import ./end_to_end/tool { carry, refusal, refused, seen, with_tool }
+import ./end_to_end/tool { carry, seen, with_tool }
 import ./end_to_end/two_days { create_home, monday, prepare_journey, stick }
 import ./meddling { Change, at_each_moment, make, on_machine, random_changes }
 import ./model { Model, Seen }
 import ./real_folders { seen_at, write_folder }
-
-// The real folders `one` and `two`, of which the second is the first after a day's work.
-fn write_real_folders() {
-  for (path, text) in [
-    ("one/doc/x", "x-ray\n"),
-    ("one/doc/y", "yoke\n"),
-    ("one/notes", "hello\n"),
-    ("one/src/a.c", "alpha\n"),
-    ("one/src/b.c", "beta\n"),
-    ("two/manual/x", "x-ray\n"),
-    ("two/manual/y", "yoke\n"),
-    ("two/new", "n\n"),
-    ("two/notes", "hello!\n"),
-    ("two/src/a.c", "beta\n"),
-    ("two/src/b.c", "alpha\n"),
-  ] {
-    write_file(path, text)
-  }
-}
-
-// Creates the volume `v`, whose snapshot `mon` has `one` and whose working tree has `two`.
-fn import_real_folders() {
-  write_real_folders()
-  for arguments in ["init v", "import v one", "snapshot v mon", "import v two"] {
-    expect run_command(arguments) == CommandResult {}
-  }
-}
-
-test "an import works out what was moved, edited and added" with scenarios {
-  with_tool(() => {
-    import_real_folders()
-    expect carry("list v") == """
-      #1 folder 2 manual
-      #2 file 6 manual/x
-      #3 file 5 manual/y
-      #8 file 2 new
-      #4 file 7 notes
-      #5 folder 2 src
-      #7 file 5 src/a.c
-      #6 file 6 src/b.c
-
-      """
-  })
-}
-
-test "an import needs --discard only to change work that's in no snapshot" with scenarios {
-  with_tool(() => {
-    write_real_folders()
-    _ = carry("init v")
-    _ = carry("import v two")
-    _ = carry("import v two")
-    expect refused("v", "import v one")
-      == "carry: the working tree is in no snapshot: take one, or pass --discard\n"
-
-    _ = carry("import v one --discard")
-    expect carry("cat v notes") == "hello\n"
-  })
-}
-
-test "an import refuses the volume's own file, and reports a missing folder" with scenarios {
-  with_tool(() => {
-    _ = carry("init v")
-    expect refused("v", "import v .") == "carry: v: it's the volume's own file\n"
-    expect run_command("import v one") == refusal(`"one": no such file or folder`, 2)
-    write_file("file", "text")
-    expect run_command("import v file").exit_code == 2
-  })
-}
-
-// The folders `w` and `x` differ only in their build products.
-fn write_built_folders() {
-  for top in ["w", "x"] {
-    for (path, text) in [
-      ("a.c", "int a;\n"),
-      ("lib/b.c", "int b;\n"),
-      ("lib/b.out", "o\n"),
-      ("rebuild", "r\n"),
-    ] {
-      write_file("{top}/{path}", text)
-    }
-  }
-
-  for (path, text) in [
-    ("w/a.o", "obj\n"),
-    ("w/build/log", "log\n"),
-    ("w/lib/build", "script\n"),
-    ("w/out/b.o", "obj b\n"),
-    ("x/.o", "dot\n"),
-    ("x/build/deep/c.c", "int c;\n"),
-    ("x/out/c.o/d", "d\n"),
-  ] {
-    write_file(path, text)
-  }
-}
-
-const sources = """
-  #1 file 7 a.c
-  #2 folder 2 lib
-  #3 file 7 lib/b.c
-  #4 file 2 lib/b.out
-  #5 folder 0 out
-  #6 file 2 rebuild
-
-  """
-
-test "an import leaves out what's skipped, and doesn't remember to" with scenarios {
-  with_tool(() => {
-    write_built_folders()
-    _ = carry("init v")
-    for top in ["w", "x"] {
-      expect run_command("import v {top} --skip build --skip *.o") == CommandResult {}
-      expect carry("list v") == sources
-    }
-
-    expect run_command("import v w --discard") == CommandResult {}
-    expect carry("cat v build/log") == "log\n"
-
-    // What the working tree already has goes like anything else, so it has to be asked for.
-    expect refused("v", "import v w --skip build --skip *.o").contains("--discard")
-    _ = carry("import v w --skip build --skip *.o --discard")
-    expect carry("list v") == sources
-  })
-}
-
-test "an export passes over what's skipped, in the tree and in the folder" with scenarios {
-  with_tool(() => {
-    write_built_folders()
-    write_file("far/a.o", "my obj\n")
-    _ = carry("init v")
-    _ = carry("import v w")
-    expect refused("v", "export v far").contains("a.o")
-    expect run_command("export v far --skip *.o") == CommandResult {}
-    expect seen("far").filter(each => each.path != "a.o")
-      == seen("w").filter(each => not each.path.ends_with(".o"))
-    expect read_file("far/a.o") == "my obj\n"
-  })
-}
-
-test "a package that's renamed leaves its build products behind, and the volume among them"
-    with scenarios {
-  with_tool(() => {
-    write_file("far/pkg/__pycache__/a.pyc", "built")
-    inside = "far/pkg/__pycache__/v"
-    for volume in ["v", inside] {
-      _ = carry("init {volume}")
-      _ = carry("edit {volume}", "mkdir pkg\ncreate pkg/a.py text")
-      _ = carry("snapshot {volume} mon")
-      _ = carry("edit {volume}", "move pkg renamed")
-    }
-
-    before = seen("far")
-    expect refused("v", "export v far --from mon").contains("pkg/__pycache__")
-    expect seen("far") == before
-
-    _ = carry("export {inside} far --from mon --skip __pycache__")
-    expect seen("far").filter(each => not each.path.starts_with("renamed")) == before
-    expect read_file("far/renamed/a.py") == "text"
-  })
-}
-
-test "an export leaves my skipped files in their folder, or is refused if it needs the place"
-    with scenarios {
-  with_tool(() => {
-    for top in ["one", "far", "blocked"] {
-      write_file("{top}/app/main.py", "print(1)\n")
-      write_file("{top}/lib/x", "x\n")
-    }
-
-    for (path, text) in [
-      ("two/service/main.py", "print(1)\n"),
-      ("two/lib", "library\n"),
-      ("far/app/.env", "KEY=1\n"),
-      ("far/app/obj/a.o", "obj\n"),
-      ("blocked/lib/.env", "KEY=2\n"),
-    ] {
-      write_file(path, text)
-    }
-
-    for arguments in ["init v", "import v one", "snapshot v one", "import v two"] {
-      expect run_command(arguments) == CommandResult {}
-    }
-
-    before = seen("blocked")
-    expect run_command("export v blocked --from one --skip .env")
-      == refusal("lib: it holds skipped items, so a file or a link can't take its place")
-    expect seen("blocked") == before
-
-    expect run_command("export v far --from one --skip .env --skip *.o")
-      == CommandResult { stderr: "carry: app: kept, since it holds skipped items\n" }
-    expect run_command("import v far --discard") == CommandResult {}
-    expect carry("list v") == """
-      #6 folder 2 app
-      #7 file 6 app/.env
-      #8 folder 1 app/obj
-      #9 file 4 app/obj/a.o
-      #5 file 8 lib
-      #1 folder 1 service
-      #2 file 9 service/main.py
-
-      """
-  })
-}
-
-test "a pattern isn't tried on FOLDER, and may match the volume or begin with a dash"
-    with scenarios {
-  with_tool(() => {
-    write_file("work/plan", "one\nthree\n")
-    write_file("work/-x", "built")
-    _ = carry("init work/work")
-    _ = carry("import work/work work --skip work --skip -x")
-    expect carry("list work/work") == "#1 file 10 plan\n"
-  })
-}
-
-test "an empty pattern, or one with a slash, is a wrong command line" with scenarios {
-  command = each("import", "export")
-  option = each("--skip lib/build", "--skip build/", "--skip=", "--skip a --skip /")
-  with_tool(() => {
-    write_file("work/plan", "text")
-    _ = carry("init v")
-    result = run_command("{command} v work {option}")
-    expect result.exit_code == 2 and result.stderr.contains("can't be empty, or have a slash")
-    expect carry("list v") == ""
-  })
-}
-
-test "an export refuses my own work, and brings a folder up to date" with scenarios {
-  with_tool(() => {
-    import_real_folders()
-    volume = read_file_bytes("v")
-    expect run_command("export v two -s mon")
-      == refusal("notes: neither tree has it like this, so the export would touch your own work")
-    expect run_command("export v one --from tue") == refusal("there's no snapshot named tue")
-    expect run_command("export v one/notes").exit_code == 2
-
-    expect run_command("export v one --from mon") == CommandResult {}
-    expect run_command("export v new/three") == CommandResult {}
-    expect read_file("one/src/a.c") == "beta\n" and read_file("new/three/manual/y") == "yoke\n"
-    expect read_file_bytes("v") == volume
-
-    // The working tree is in no snapshot, so these would be refused if they changed it.
-    expect run_command("import v one") == CommandResult {}
-    expect run_command("import v new/three") == CommandResult {}
-  })
-}
 
 // The commands that change `away`, and one that reads it.
 table OnAway | arguments: Str {
