@@ -46,7 +46,9 @@ fn end_of_change(before: [u8], after: [u8], start: Size) -> Size {
   }
 }
 
-test "it agrees with a version that takes a byte at a time" (runs: List<(u8, Bool)>) {
+test "the changed ranges are those of a version that takes a byte at a time" (
+  runs: List<(u8, Bool)>,
+) {
   var before = List<u8>(), after = List<u8>(), expected = List<Range>()
   for (size, is_changed) in runs {
     before.grow_by(size % 12, 1)

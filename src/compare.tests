@@ -62,7 +62,7 @@ fn expect_exact(edit forest: Forest, before: Sample, after: Sample) {
   expect fresh.nodes_read() == needed.size
 }
 
-test "it finds every difference, and reads no shared block" (
+test "comparing two trees finds every difference, and reads no shared block" (
   first: List<Edit>,
   second: List<Edit>,
 ) {
@@ -73,7 +73,7 @@ test "it finds every difference, and reads no shared block" (
   expect_exact(edit forest, after, before)
 }
 
-test "the same holds when any short run of a full tree is changed or removed" {
+test "comparing finds any short run that's changed or removed in a full tree, and reads no more" {
   var forest = tall_forest()
   full = Sample {}.after(edit forest, [Edit { first: 0, last: key_count - 1, number: 1 }])
   for first in 0..key_count - 3 {

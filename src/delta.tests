@@ -98,7 +98,7 @@ fn sent(setup: Str, edits: Str) -> Text {
   operations(edit forest, before, after).map(script.line_for).join("; ")
 }
 
-test "swapped and nested renames" {
+test "swapped and nested renames are sent as moves that can be made in order" {
   expect sent("create a 1; create b 2", "move a t; move b a; move t b")
     == "move a .carry-1; move b a; move .carry-1 b"
   expect sent("create a 1; create b 2; mkdir .carry-1", "move a t; move b a; move t b")
@@ -114,7 +114,7 @@ test "swapped and nested renames" {
   expect sent("create a 1; create b 2", "remove a; move b a") == "remove a; move b a"
 }
 
-test "links and changed ranges" {
+test "a new link sends no contents, and an edit sends just its changed ranges" {
   expect sent("create a text", "link a b; link a c; remove a") == "move a b; link b c"
   expect sent("create a text", "create t 1; remove t; write a 0 text") == ""
   expect sent("create a 0123456789abcdef", "write a 0 0x23456789abcdey; move a b")

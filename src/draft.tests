@@ -71,7 +71,7 @@ test "a batch is refused at the same operation as a plain model's" (seed: u64) {
   }
 }
 
-test "each refusal says why" {
+test "each refusal of an operation says why" {
   expect refusal_of(:remove("d/g")) == :missing
   expect refusal_of(:remove("d")) == :not_empty
   expect refusal_of(:move("d/f", "d")) == :exists

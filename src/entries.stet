@@ -135,7 +135,7 @@ fn Entries.grow(edit self) {
   }
 }
 
-test "it gives the positions that a Map does" (slots: List<(u8, List<u8>)>) {
+test "the table of entries gives the positions that a Map does" (slots: List<(u8, List<u8>)>) {
   var entries = Entries.new(), plain = Map<(u8, List<u8>), ()>()
   for round in 0..40 {
     for (number, name) in slots {

@@ -240,7 +240,7 @@ test "every file keeps its mode, wherever its export is stopped" (seed: u64, sto
   expect_modes_kept(edit forest, before, after, stop, edit rng)
 }
 
-test "so does one whose old name has to go before it can have its new one" {
+test "a file whose old name has to go first keeps its mode, wherever its export is stopped" {
   set_time_limit(120s)
   var rng = random.new(1), forest = tall_forest()
   before = Version {}.after_script(edit forest, "mkdir d\ncreate d/f 1\ncreate g 2\ncreate h 3")
@@ -415,7 +415,7 @@ test "a file that I save while the export is staging isn't replaced or removed" 
   expect Folder.open_to_read("work").read_text(path) == "own"
 }
 
-test "nor is one that I edit, and give its old size and time" {
+test "a file that I edit during staging, and give its old size and time, isn't replaced or removed" {
   var forest = tall_forest()
   (before, after) = trees_for(edit forest, "create f old", each("write f 0 new", "remove f"))
   expect export_around(edit forest, before, after, folder => {

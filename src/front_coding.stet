@@ -24,7 +24,7 @@ pub fn read(edit input: cursor.Cursor, edit item: List<u8>) {
   item.extend(input.length_prefixed())
 }
 
-test "a series reads back" (items: List<List<u8>>) {
+test "a front-coded series reads back" (items: List<List<u8>>) {
   var out = List<u8>()
   for index, item in items {
     put(edit out, item, if index > 0 { items[index - 1][..] } else { [] })
@@ -39,7 +39,7 @@ test "a series reads back" (items: List<List<u8>>) {
   expect input.is_at_end()
 }
 
-test "a string can't share more than the one before has" {
+test "a front-coded string can't share more than the one before has" {
   var input = cursor.new([3, 0]), latest: List<u8> = [1, 2]
   expect read(edit input, edit latest) fails cursor.Error { kind: :too_large, .. }
 }

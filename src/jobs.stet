@@ -64,7 +64,10 @@ pub fn fold<T: Any, S: Owned, R: Copy + Owned, E: Copy>(
   total
 }
 
-test "the runs have every item, and none is too long" (items: List<u8>, limit: u8) {
+test "work is cut into runs that have every item, and none is too long" (
+  items: List<u8>,
+  limit: u8,
+) {
   expect cut_for_each_core(items, Int(limit) + 1).flat_map(run => copy run) == items
 
   runs = cut(items, Int(limit) + 1)

@@ -6,7 +6,7 @@ import ./tree_samples { tall_forest }
 
 with Fs, Disk, FileInfo, FileControl = FakeDisk.new()
 
-test "the matches are those of a plain version" (seed: u64) {
+test "an import's matches are those of a plain version" (seed: u64) {
   var rng = random.new(seed), forest = tall_forest(2)
   first = Version {}.after_holdable_edits(edit forest, edit rng, 120)
   second = first.after_holdable_edits(edit forest, edit rng, rng.below(60))

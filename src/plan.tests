@@ -156,14 +156,16 @@ fn random_world(edit rng: Rng, spread: Int) -> World {
   world
 }
 
-test "so can larger trees, with hard links and names that look temporary" (seed: u64) {
+test "larger trees, with hard links and names that look temporary, can be turned into each other" (
+  seed: u64,
+) {
   var rng = random.new(seed)
   for _ in 0..10 {
     _ = replayed(random_world(edit rng, 10), random_world(edit rng, 10))
   }
 }
 
-test "so can deep trees" (seed: u64) {
+test "deep trees can be turned into each other" (seed: u64) {
   var rng = random.new(seed)
   for spread in [1, 2, 3] {
     _ = replayed(random_world(edit rng, 1), random_world(edit rng, spread))

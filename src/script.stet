@@ -77,7 +77,7 @@ test "every operation's line reads back" (operation: Operation) {
   expect parse_line(line_for(operation), first_id) == [expected]
 }
 
-test "blank lines and mistakes" {
+test "a script's blank lines do nothing, and each mistake is named" {
   expect parse_line(each("", "  ", "# mkdir a"), first_id) == []
   expect parse_line("copy a b", first_id) fails Mistake.unknown_verb
   expect parse_line("move a", first_id) fails Mistake.wrong_words

@@ -52,7 +52,7 @@ test "a path may be missing, or as either tree has it, and other paths don't mat
   }) is none
 }
 
-test "anything else at a path that differs is the user's own work" {
+test "what neither tree has at a path that differs is the user's own work" {
   (path, kind) = (each("a/edited", "gone/b", "new"), each(0..5))
   expect refusal_after(folder => {
     folder.remove(path)

@@ -119,7 +119,7 @@ test "either copy of the head is enough" {
   expect number_in(none) == 2
 }
 
-test "other files, and damaged volumes, are reported" {
+test "a file that isn't a volume is reported, and so is a damaged volume" {
   io.save("text", "hello")
   expect open("text") fails Refusal.not_a_volume
 

@@ -13,7 +13,7 @@ test "quoted words read back" (words: List<List<u8>>) {
   expect split(words.map(word => quote(word)).join(" ")) == words
 }
 
-test "comments and mistakes" {
+test "a line's comment is dropped, and each mistake in quoting is named" {
   expect split(" a\tb#c  # d") == [copy "a".bytes, copy "b#c".bytes]
   expect split(each(`"a`, `"a\`)) fails BadWord.unclosed
   expect split(each(`"\q"`, `"\x1"`, `"\xzz"`)) fails BadWord.bad_escape

@@ -3,7 +3,7 @@ import server/scenarios { run_command, write_file }
 import ./tool { carry, refusal, with_tool }
 import ./two_days { create_home }
 
-test "volumes and snapshots" with scenarios {
+test "a volume is created and a snapshot is taken, and wrong names are refused" with scenarios {
   with_tool(() => {
     _ = carry("init v")
     _ = carry("snapshot v start")

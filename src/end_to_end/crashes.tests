@@ -35,7 +35,8 @@ test "a kill, a power cut or a failing disk leaves the old state or the new one"
   })
 }
 
-test "so does one during a change that's large enough to be synced early" with scenarios {
+test "a change that's large enough to be synced early is all or nothing, whatever fails"
+    with scenarios {
   set_time_limit(120s)
   with_tool(() => {
     create_home()
@@ -44,7 +45,7 @@ test "so does one during a change that's large enough to be synced early" with s
   })
 }
 
-test "so does one while a volume is created or a stream is sent" with scenarios {
+test "creating a volume or sending a stream is all or nothing, whatever fails" with scenarios {
   set_time_limit(120s)
   (command, read) = each(("init new", "snapshots new"), ("send home monday stick", "show stick"))
   with_tool(() => {
