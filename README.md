@@ -1,48 +1,90 @@
 # Carry Only the Changes
 
-`carry` keeps a second machine's simulated volume current by way of a memory stick. It compares two
-snapshots, skipping the tree blocks that they share, and writes a stream of creations, moves, links
-and changed ranges for the other side to replay. A volume is one ordinary file, and
-`import` and `export` keep it in step with a real folder.
+`carry` keeps a folder on a second machine up to date when there's no connection between the two. You
+carry a memory stick, and the stick holds only what has changed. A file that you only moved or
+renamed takes a line of instructions, and none of its contents.
 
-## Try it
+It uses four words:
+- A **volume** is one ordinary file in which `carry` keeps its own copy of your files. Each machine
+  has one.
+- The **working tree** is the volume's current set of files and folders. `import` makes it match a
+  real folder, and `export` brings a real folder up to it.
+- A **snapshot** is a frozen state of the working tree, with a name that you choose.
+- A **stream** is the file that goes on the stick. It lists the creations, moves, links and changed
+  bytes that lead from one snapshot to another.
 
-Build it with `stet build -o tmp/carry`, and put it on your PATH. Then, in an empty folder:
+## Carry a real folder
+
+Build the program in this project's folder, and put it on your PATH:
 
 ```sh
-carry init home
-carry edit home <<'END'
-mkdir src
-create src/old.c "int version = 1;\n"
-create src/new.c "int version = 2;\n"
-END
-carry snapshot home monday
-carry send home monday stick        # the first stream carries everything
+stet build -o tmp/carry
+export PATH="$PWD/tmp:$PATH"
+```
 
+### The first trip
+
+Run the rest in an empty folder, which stands in for both machines. The first machine has the folder
+`work` and the volume `home`. The second has the folder `copy` and the volume `away`.
+
+On the first machine, import the folder, take a snapshot and write a stream. This one has no
+`--from`, so it carries everything.
+
+```sh
+mkdir -p work/src
+echo 'int version = 1;' > work/src/old.c
+echo 'int version = 2;' > work/src/new.c
+echo 'Buy milk.' > work/notes
+
+carry init home
+carry import home work
+carry snapshot home monday
+carry send home monday stick
+```
+
+On the second machine, receive the stream and export the files. Both volumes then have `monday`.
+
+```sh
 carry init away
 carry receive away stick
+carry export away copy
+```
 
-carry edit home <<'END'
-move src/old.c t                    # swap the two files
-move src/new.c src/old.c
-move t src/new.c
-write src/new.c 14 3
-END
+### A later trip
+
+Back on the first machine, swap two files and add a line to a third. This time, `--from` names the
+snapshot that the second machine already has.
+
+```sh
+mv work/src/old.c work/t
+mv work/src/new.c work/src/old.c
+mv work/t work/src/new.c
+echo 'Buy tea.' >> work/notes
+
+carry import home work
 carry snapshot home tuesday
 carry send home tuesday stick --from monday
 carry show stick
-carry receive away stick
-carry cat away src/new.c
 ```
 
-`show` prints what travelled, which includes just one byte of contents:
+`send` reports the stream's size, and `show` prints what's in it. The swap goes by way of a temporary
+name, and the new line is the only contents:
 
 ```text
-# from monday (cb4cf937f606428d) to tuesday (e3daed8489205e6c)
-move src/old.c .carry-1
-move src/new.c src/old.c
-move .carry-1 src/new.c
-write src/new.c 14 3
+# from monday (2ef84de6b785b6eb) to tuesday (9769802afe104c31)
+move src/new.c .carry-1
+move src/old.c src/new.c
+move .carry-1 src/old.c
+write notes 10 "Buy tea.\n"
+```
+
+On the second machine, give `export` the same `--from`. The two folders are then the same, so `diff`
+prints nothing.
+
+```sh
+carry receive away stick
+carry export away copy --from monday
+diff -r work copy
 ```
 
 ## Commands
@@ -72,27 +114,21 @@ or a real file that can't be read or written.
 To start again after a mix-up, bring a stream of everything, and receive it with `--onto-empty`. That
 leaves the working tree alone. Then `restore` the new snapshot, and later streams follow as usual.
 
-A script has one operation on each line: `mkdir PATH`, `create PATH [TEXT]`, `symlink PATH [TARGET]`,
+`edit` changes the working tree without a real folder. Its script has one operation on each line:
+`mkdir PATH`, `create PATH [TEXT]`, `symlink PATH [TARGET]`,
 `move FROM TO`, `link EXISTING NEW`, `remove PATH`, `write PATH OFFSET TEXT`,
 `zero PATH OFFSET COUNT` or `resize PATH SIZE`. A word in double quotes may hold spaces, `\n`, `\t`,
 `\"`, `\\` and `\xNN`, and `#` starts a comment. Each name in a path has at most 255 bytes.
 
-## Real folders
-
-```sh
-carry import home ~/work && carry snapshot home friday
-carry send home friday stick --from thursday
-
-carry receive away stick            # on the other machine
-carry export away ~/work --from thursday
-```
+## More about real folders
 
 Files, folders, symbolic links and hard links are carried, but modes and times aren't. Both commands
 print nothing when they succeed, except that `export` names the folders that it kept for skipped items.
 
 `import` gives each item the number of one of its kind in the working tree. It tries the same path
 and contents, then the same contents, with folders first, and then the same path. The rest are new.
-It refuses a pipe, a socket, a device, a name that a volume can't hold, and the volume's own file.
+A file that keeps its number is the same file to `send`, wherever it has gone. `import` refuses a
+pipe, a socket, a device, a name that a volume can't hold, and the volume's own file.
 
 If you change FOLDER during an `import`, you get the tree from before or after your change, or else
 exit code 2 and no change to the volume. Changing skipped items never stops it.
@@ -108,9 +144,11 @@ temporary names, which begin with `.carry-`. NOTES.md has the finer rules.
 
 ### Leaving build products out
 
+Give the same patterns on both machines:
+
 ```sh
-carry import home ~/work --skip __pycache__ --skip '*.o'
-carry export away ~/work --from thursday --skip __pycache__ --skip '*.o'
+carry import home work --skip __pycache__ --skip '*.o'
+carry export away copy --from monday --skip __pycache__ --skip '*.o'
 ```
 
 An item below FOLDER is skipped if its own name matches a pattern, and so is all that's below it. A
@@ -141,6 +179,31 @@ refused before anything changes.
   refused whole, with all of its snapshots.
 - Very many top-level names like `.carry-N` make `send` read more than the change calls for.
 
+### What `import` can miss
+
+It lists every folder twice, and then again until no folder's time has changed.
+These can still go unnoticed:
+- An edit that keeps a file's size and time, such as one within a tick of the disk's clock.
+- An item that keeps moving, and is somewhere else each time that a folder is listed. With `--skip`,
+  it has to dodge at least 13 looks, over a quarter of a second. Two will do if the moves don't
+  change the folders' times, as within one tick, or on a disk that doesn't keep them.
+
+### What `export` can miss
+
+It looks at a file again just before it acts, and stops with exit code 2 if
+that has changed, even just in its mode, owner or group. These can still go unnoticed:
+- A save or a `chmod` in the instant between that look and replacing or removing the file. It's lost.
+- A write to a file in the instant between that look and putting its new hard link in place. The new
+  name has your bytes too. For a new folder, that instant includes looking at all the links in it.
+- An edit that keeps a file's size and time, or a new ACL or attribute, if it comes within a tick of
+  the disk's clock after the file's last change, or if the file has or gains other names.
+
+A `chmod` of a moved file's old name, once the renames have begun, stops the export. But the new name
+may be in place by then, with the earlier mode, which it keeps.
+
+A power cut may leave a file incomplete if more than 32 were written to a disk that can't be synced
+whole, as in some containers, or to another disk that's mounted below FOLDER.
+
 ## How it works
 
 - A snapshot is a copy-on-write tree (src/tree.stet), keyed by files' ids and not their paths
@@ -156,12 +219,15 @@ refused before anything changes.
 - `import` outlines the folder (src/scanning.stet) and the working tree (src/outline.stet), with a
   fingerprint for each file, and matches the two (src/matching.stet). It lists the folder again to
   see that nothing moved meanwhile, and reads again just the files that are new or edited.
+- src/rechecks.stet says what each check for a changed real item compares, and why.
 - src/skipping.stet matches names against `--skip`'s patterns.
 - `export` finds the paths that differ (src/sites.stet), checks what's there (src/survey.stet), writes
   all that's new (src/filling.stet) under temporary names (src/staging.stet), and only then renames and
   removes. src/modes.stet says where each new file's mode comes from.
 - src/format.stet and src/fips.stet define a node's bytes and SHA-256 for the claims, and share no
   code with the program. The lemmas are in src/proofs/.
+- A module's tests are beside it. Those in src/end_to_end/ run whole commands on a simulated machine,
+  and the scripts in test/ run the built program.
 
 ## How fast it is
 
@@ -191,82 +257,213 @@ python3 bench/make_load.py tmp/load
 python3 bench/time_load.py tmp/carry tmp/load tmp/work
 ```
 
-## How sure it is
+## What's proved and what's only tested
 
-The rules are numbered as in NOTES.md. **No rule is proved from one end of a journey to the other.**
-The proofs cover single steps. These jobs, which many of the rules rely on, are only tested:
+**No rule is proved from one end of a journey to the other.** The proofs cover single steps. These
+jobs, which many of the rules rely on, are only tested:
 - passing one step's answer on to the next;
 - looking things up in a tree and storing them there, which includes the list of snapshots;
 - reading the command line, and seeing what a real folder holds.
 
-| Rule | Proved | Only tested |
-|-|-|-|
-| Damage to a volume is noticed | A block that's read is used only if it has the SHA-256 digest that was recorded for it, even from the cache. No other code reads a volume, except for its head. A new block's digest is the SHA-256 of its bytes. | That a new block is recorded at the address where it was written. |
-| 1. A replay is exact | Two trees with one digest hold the same entries and bytes, unless SHA-256 collides. Different names, links and blocks never share an entry. In the part of a block that's compared, every byte that differs gets a write. A write, a zeroing or a resize becomes an operation unchanged, with the path that was worked out for its file. | Choosing what to compare, and working out paths. That equal trees have equal digests. That a sound stream is accepted, and its result is stored under the name that you asked for. Replays are compared with a plain model, on random histories. |
-| Rule 1: finding the changes | Comparing two sorted lists of entries reports just those that differ. Sharing a level of the tree among the cores leaves out no entry of a core's share. | That the entries are sorted. The comparison of two whole trees, against a plain version. |
-| Rule 1: ordering the moves | Each change to a name that was found gets a step, and the plan doesn't end until all have run. A step runs only if its new name is free, its folder exists, and it puts no folder inside itself. A folder is removed only after all that's to leave it has left. | Keeping track of where each folder is. That a plan ends, and retries no step in vain. It's tried between all pairs of small trees, and on large tangles. |
-| 2. A move sends no contents | Moving or linking touches no contents, and a changed name is never taken for changed contents. Bytes are sent only for a file in which a block was found to differ, and each write begins with a byte that changed. | The whole rule, on random histories. |
-| 3. A wrong start is refused | `receive` fails, and writes nothing, unless the tree that the stream was offered to has the digest that the stream starts from. | That the volume's file is then just as it was. |
-| 4. All or nothing | A change locks the volume before it reads it, and succeeds only if it has committed. Its blocks are synced before it commits. Each of the head's two copies is synced as soon as it's written. | That a kill, a power cut or a failing disk leaves the old state or the new one, and that commands take turns. That a refused or damaged stream changes nothing. |
-| 5. Snapshots and work are kept | A change never writes over a committed block, or cuts one off. A snapshot's name is refused for another tree. Only `edit`, `put`, `restore`, `import` and `receive` change the working tree. `restore` and `import` do so only if it's empty, a snapshot has it, or you passed `--discard`. `receive` does so only if the stream starts from it. `send` writes to a file only if its check found no volume there. | That the check recognizes a volume. |
-| 6. Work follows the change | Equal trees aren't read at all, and a subtree that two compared lists share isn't reported. No job reads a tree block that it already has. Sending and receiving search through a range of entries only for temporary names, a file's first name, and blocks that are dropped. | That only what was reported is opened, and any limit on the total work. Reads are counted for small changes to volumes of up to 200,000 files. Sending and listing are run in little memory on long paths. |
-| 7. Temporary names | A stream uses one only for a step in a circle, in which each is held up by the next. It's not on the list of names to avoid, and it's gone when the plan ends. | That no other step could have run first. That the list has both snapshots' own `.carry-` names. |
-| Rule 5: `--onto-empty` | With that option, the stream is offered to an empty tree, and the working tree is never set. Snapshots are kept as in rule 5. | Only the shared jobs above. |
-| 8. New files can be created | Choosing a new file's number returns an error only if the volume can't be read. It counts on from the volume's last number while it can, and then gives only one that it looked up and found unused. One counter never gives a number twice. | That a free number is found, that a command keeps to one counter, and that the volume's last number is its highest. Creating files and carrying them both ways, after streams with numbers from all over the range. NOTES.md has one limit. |
-| Rule 1: what's sent is accepted | An operation that gives a name of more than 255 bytes is refused, and no other is refused for its length. `send` writes no such operation, and doesn't finish a stream that needs one. | That the rest of a stream is accepted, and that `send` refuses only what has to give a long name, on random histories of older volumes. |
-| 9. Two folders end up the same | `import` writes to nothing but the volume. | All the rest, on random histories and with whole journeys on a real disk. See the limits of `import` and `export` below. |
-| Rule 2: a real move sends no contents | `import` never matches two real items with the same item of the working tree. | That items are matched in the order given above, and get those numbers. That moves then send nothing. That the volume grows only with what changed. |
-| 10. `export` keeps what's mine | It changes nothing in FOLDER until it has checked it. The check fails if something that it saw, at a path that differs, doesn't have the kind, size and digest that one of the trees gives it. With `--skip`, it may also let a folder be at a path that the later tree doesn't use. Nothing is replaced until writing the new files has succeeded. It replaces or removes a file only after seeing that it's still the same one, with the same size, time, mode, owner and group. That doesn't apply to the names that it takes to be its own temporary ones. It never removes a folder that has anything in it, skipped or not. It opens the volume only to read it. | **That your own work is found and kept:** finding the paths that differ, seeing what's there, and changing just those paths. That a folder which stays has only skipped items, and is named. That a temporary name is never one of yours. That it follows no link, stays inside FOLDER and never deletes the volume. Refusing what a disk can't hold. That after a kill, a power cut or a full disk, files are whole and the same command finishes. That files keep their modes, even across a kill. |
-| 12. `--skip` | A name is skipped just when a pattern matches it, so with no patterns none is. No skipped name is among those that `import` collects from the folder, or that `export` compares. | That the working tree ends up with no skipped name, and with all the rest. That what's below a skipped name is left out, and that `import` opens none of it. That `export` leaves skipped items alone. These are tried on random histories. That changing skipped items never stops an `import`. |
-| 11. `import` misses nothing | Nothing. | Random changes are made before each of an import's file operations. On a real disk, a file is kept moving. |
-| Rule 9: `export` writes the tree's bytes | Nothing is renamed into place until the check of its new hard links has passed. | That the check notices a change, and all the rest. Files are saved before each of an export's file operations. |
+The rules below are numbered as in NOTES.md.
 
-Checked on every call, with a proof that the check isn't skipped:
-- `receive` keeps a result only if it has the digest that the sender promised (rule 1).
-- Before any change is committed, the old list of snapshots is compared with the new one. If a name
-  has gone or has another tree, the command crashes and commits nothing (rule 5). That the check
-  notices such a name is only tested.
+### Rule 1: a stream is accepted, and its replay is exact
 
-**Limits of `import`.** It lists every folder twice, and then again until no folder's time has changed.
-These can still go unnoticed:
-- An edit that keeps a file's size and time, such as one within a tick of the disk's clock.
-- An item that keeps moving, and is somewhere else each time that a folder is listed. With `--skip`,
-  it has to dodge at least 13 looks, over a quarter of a second. Two will do if the moves don't
-  change the folders' times, as within one tick, or on a disk that doesn't keep them.
+`receive` keeps a result only if it has the digest that the sender promised. That's checked on every
+call, and it's proved that the check isn't skipped.
 
-**Limits of `export`.** It looks at a file again just before it acts, and stops with exit code 2 if
-that has changed, even just in its mode, owner or group. These can still go unnoticed:
-- A save or a `chmod` in the instant between that look and replacing or removing the file. It's lost.
-- A write to a file in the instant between that look and putting its new hard link in place. The new
-  name has your bytes too. For a new folder, that instant includes looking at all the links in it.
-- An edit that keeps a file's size and time, or a new ACL or attribute, if it comes within a tick of
-  the disk's clock after the file's last change, or if the file has or gains other names.
+These are proved of finding the changes:
+- Two trees with one digest hold the same entries and bytes, unless SHA-256 collides. Different
+  names, links and blocks never share an entry.
+- Comparing two sorted lists of entries reports just those that differ. Sharing a level of the tree
+  among the cores leaves out no entry of a core's share.
+- In the part of a block that's compared, every byte that differs gets a write.
+- A write, a zeroing or a resize becomes an operation unchanged, with the path that was worked out
+  for its file.
 
-A `chmod` of a moved file's old name, once the renames have begun, stops the export. But the new name
-may be in place by then, with the earlier mode, which it keeps.
+These are proved of ordering the moves:
+- Each change to a name that was found gets a step, and the plan doesn't end until all have run.
+- A step runs only if its new name is free, its folder exists, and it puts no folder inside itself.
+- A folder is removed only after all that's to leave it has left.
 
-A power cut may leave a file incomplete if more than 32 were written to a disk that can't be synced
-whole, as in some containers, or to another disk that's mounted below FOLDER.
+These are proved of long names:
+- An operation that gives a name of more than 255 bytes is refused, and no other is refused for its
+  length.
+- `send` writes no such operation, and doesn't finish a stream that needs one.
 
-**SHA-256.** A digest is proved to follow one of two definitions of FIPS 180-4: std's, for a block
-that's hashed by itself, or the one in src/fips.stet, for the vector code. std keeps its rounds
-private, so the two can't be proved equal. They're compared on blocks of many sizes.
+The rest is only tested:
+- The entries are sorted, and equal trees have equal digests.
+- The right things are compared. The comparison of two whole trees is tested against a plain version.
+- Paths are worked out correctly, and the plan keeps track of where each folder is.
+- A plan ends, and retries no step in vain. That's tried between all pairs of small trees, and on
+  large tangles.
+- A sound stream is accepted, and its result is stored under the name that you asked for. Replays
+  are compared with a plain model, on random histories.
+- `send` refuses only what has to give a long name, on random histories of older volumes.
 
-**A hostile stream.** No bytes can crash the code that reads a stream's frames, header and
-operations. In the code that applies them, from following paths to committing, no index, sum or
-conversion can fail, apart from a counter that passes 2^63. That leaves out std's code, and running
-out of stack. It can also crash at the calls of `panic` that it spells out, which `stet prove -v`
-lists. It's only tested that no stream reaches one. They say that:
+### Rule 2: a move sends no contents
+
+These are proved:
+- Moving or linking touches no contents, and a changed name is never taken for changed contents.
+- Bytes are sent only for a file in which a block was found to differ, and each write begins with a
+  byte that changed.
+- `import` never matches two real items with the same item of the working tree.
+
+The rule as a whole is only tested, on random histories. So is the rest of `import`'s matching: that
+items are matched in the order given above and get those numbers, that moves then send nothing, and
+that the volume grows only with what changed.
+
+### Rule 3: a wrong start is refused
+
+It's proved that `receive` fails, and writes nothing, unless the tree that the stream was offered to
+has the digest that the stream starts from. It's only tested that the volume's file is then just as
+it was.
+
+### Rule 4: a change is all or nothing
+
+These are proved:
+- A change locks the volume before it reads it, and succeeds only if it has committed.
+- Its blocks are synced before it commits. Each of the two copies of the volume's head, which says
+  what the volume holds now, is synced as soon as it's written.
+
+It's only tested that a kill, a power cut or a failing disk leaves the old state or the new one, that
+commands take turns, and that a refused or damaged stream changes nothing.
+
+### Rule 5: snapshots and work are kept
+
+These are proved:
+- A change never writes over a committed block, or cuts one off.
+- A snapshot's name is refused for another tree.
+- Only `edit`, `put`, `restore`, `import` and `receive` change the working tree.
+- `restore` and `import` do so only if it's empty, a snapshot has it, or you passed `--discard`.
+- `receive` does so only if the stream starts from it. With `--onto-empty`, the stream is offered to
+  an empty tree, and the working tree is never set.
+- `send` writes to a file only if its check found no volume there.
+
+Before any change is committed, the old list of snapshots is compared with the new one. If a name has
+gone or has another tree, the command crashes and commits nothing. That's checked on every call, and
+it's proved that the check isn't skipped.
+
+It's only tested that this check notices such a name, and that `send`'s check recognizes a volume.
+
+### Rule 6: the work follows the change
+
+These are proved:
+- Equal trees aren't read at all, and a subtree that two compared lists share isn't reported.
+- No job reads a tree block that it already has.
+- Sending and receiving search through a range of entries only for temporary names, a file's first
+  name, and blocks that are dropped.
+
+It's only tested that just what was reported is opened, and no limit on the total work is proved.
+Tests count the reads for small changes to volumes of up to 200,000 files, and they send and list
+long paths in little memory.
+
+### Rule 7: temporary names are only for circles
+
+These are proved:
+- A stream uses one only for a step in a circle, in which each is held up by the next.
+- The name isn't on the list of names to avoid, and it's gone when the plan ends.
+
+It's only tested that no other step could have run first, and that the list has both snapshots' own
+`.carry-` names.
+
+### Rule 8: new files can be created
+
+These are proved:
+- Choosing a new file's number returns an error only if the volume can't be read.
+- It counts on from the volume's last number while it can, and then gives only one that it looked up
+  and found unused.
+- One counter never gives a number twice.
+
+It's only tested that a free number is found, that a command keeps to one counter, and that the
+volume's last number is its highest. Tests create files and carry them both ways, after streams with
+numbers from all over the range. NOTES.md has one limit.
+
+### Rule 9: the two folders end up the same
+
+Just two things are proved:
+- `import` writes to nothing but the volume.
+- `export` renames nothing into place until the check of its new hard links has passed.
+
+All the rest is only tested, including that this check notices a change. The tests use random
+histories and whole journeys on a real disk, and they save files before each of an export's file
+operations. "Limits", above, says what can be missed.
+
+### Rule 10: `export` keeps what's yours
+
+These are proved:
+- It changes nothing in FOLDER until it has checked it.
+- The check fails if something that it saw, at a path that differs, doesn't have the kind, size and
+  digest that one of the trees gives it. With `--skip`, it may also let a folder be at a path that the
+  later tree doesn't use.
+- Nothing is replaced until writing the new files has succeeded.
+- It replaces or removes a file only after seeing that it's still the same one, with the same size,
+  time, mode, owner and group. That doesn't apply to the names that it takes to be its own temporary
+  ones.
+- It never removes a folder that has anything in it, skipped or not.
+- It opens the volume only to read it.
+
+**It's only tested that your own work is found and kept.** That takes finding the paths that differ,
+seeing what's there, and changing just those paths. These are only tested too:
+- A folder that stays has only skipped items, and is named.
+- A temporary name is never one of yours.
+- It follows no link, stays inside FOLDER and never deletes the volume.
+- It refuses what a disk can't hold.
+- After a kill, a power cut or a full disk, files are whole and the same command finishes.
+- Files keep their modes, even across a kill.
+
+### Rule 11: `import` misses nothing
+
+None of this is proved. Tests make random changes before each of an import's file operations, and
+keep a file moving on a real disk.
+
+### Rule 12: skipped items are left out
+
+These are proved:
+- A name is skipped just when a pattern matches it, so with no patterns none is.
+- No skipped name is among those that `import` collects from the folder, or that `export` compares.
+
+These are only tested, partly on random histories:
+- The working tree ends up with no skipped name, and with all the rest.
+- What's below a skipped name is left out, and `import` opens none of it.
+- `export` leaves skipped items alone.
+- Changing skipped items never stops an `import`.
+
+### Damage to a volume is noticed
+
+These are proved:
+- A block that's read is used only if it has the SHA-256 digest that was recorded for it, even from
+  the cache. No other code reads a volume, except for its head.
+- A new block's digest is the SHA-256 of its bytes.
+
+It's only tested that a new block is recorded at the address where it was written.
+
+A digest is proved to follow one of two definitions of SHA-256 (FIPS 180-4). A block that's hashed by
+itself follows the one in Stet's standard library, and the vector code follows the one in
+src/fips.stet. The library keeps its rounds private, so the two can't be proved equal. Tests compare
+them on blocks of many sizes.
+
+### A hostile stream
+
+These are proved:
+- No bytes can crash the code that reads a stream's frames, header and operations.
+- In the code that applies them, from following paths to committing, no index, sum or conversion can
+  fail, apart from a counter that passes 2^63. That leaves out the standard library's code, and
+  running out of stack.
+
+That code can also crash at the calls of `panic` that it spells out, which `stet prove -v` lists.
+It's only tested that no stream reaches one. They say that:
 - keys are looked up in order, jobs' results come back in order, and a node's id is used where it
   was given out;
 - a node's numbers were checked when it was read, and a tree's levels are sound;
 - no snapshot is lost, and no file has 2^56 bytes or changes.
 
 No limit is proved on the memory or the time that a stream can ask for. It's tested that one with
-many long names is refused in little memory. The code that sends, lists, imports, exports and reads
-scripts is only tested not to crash.
+many long names is refused in little memory.
 
-Also only tested:
+### Other things that are only tested
+
+- The code that sends, lists, imports, exports and reads scripts doesn't crash.
 - The fast code agrees with plain versions of the tree's format and the reading of quoted words.
 - On 20 days of a small load, every stream, report and digest is the one that the program gave
   before it was tuned.
