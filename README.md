@@ -115,15 +115,16 @@ To start again after a mix-up, bring a stream of everything, and receive it with
 leaves the working tree alone. Then `restore` the new snapshot, and later streams follow as usual.
 
 `edit` changes the working tree without a real folder. Its script has one operation on each line:
-`mkdir PATH`, `create PATH [TEXT]`, `symlink PATH [TARGET]`,
-`move FROM TO`, `link EXISTING NEW`, `remove PATH`, `write PATH OFFSET TEXT`,
-`zero PATH OFFSET COUNT` or `resize PATH SIZE`. A word in double quotes may hold spaces, `\n`, `\t`,
-`\"`, `\\` and `\xNN`, and `#` starts a comment. Each name in a path has at most 255 bytes.
+`mkdir PATH`, `create PATH [TEXT]`, `symlink PATH [TARGET]`, `move FROM TO`, `link EXISTING NEW`,
+`remove PATH`, `write PATH OFFSET TEXT`, `zero PATH OFFSET COUNT` or `resize PATH SIZE`. A word in
+double quotes may hold spaces, `\n`, `\t`, `\"`, `\\` and `\xNN`, and `#` starts a comment. Each name
+in a path has at most 255 bytes.
 
 ## More about real folders
 
-Files, folders, symbolic links and hard links are carried, but modes and times aren't. Both commands
-print nothing when they succeed, except that `export` names the folders that it kept for skipped items.
+Files, folders, symbolic links and hard links are carried, but modes and times aren't. `import` and
+`export` print nothing when they succeed, except that `export` names the folders that it kept for
+skipped items.
 
 `import` gives each item the number of one of its kind in the working tree. It tries the same path
 and contents, then the same contents, with folders first, and then the same path. The rest are new.
@@ -181,8 +182,8 @@ refused before anything changes.
 
 ### What `import` can miss
 
-It lists every folder twice, and then again until no folder's time has changed.
-These can still go unnoticed:
+`import` lists every folder twice, and then again until no folder's time has changed. These can still
+go unnoticed:
 - An edit that keeps a file's size and time, such as one within a tick of the disk's clock.
 - An item that keeps moving, and is somewhere else each time that a folder is listed. With `--skip`,
   it has to dodge at least 13 looks, over a quarter of a second. Two will do if the moves don't
@@ -190,8 +191,9 @@ These can still go unnoticed:
 
 ### What `export` can miss
 
-It looks at a file again just before it acts, and stops with exit code 2 if
-that has changed, even just in its mode, owner or group. These can still go unnoticed:
+`export` looks at a file again just before it acts, and stops with exit code 2 if that has changed.
+Where it replaces or removes the file, a new mode, owner or group counts too. These can still go
+unnoticed:
 - A save or a `chmod` in the instant between that look and replacing or removing the file. It's lost.
 - A write to a file in the instant between that look and putting its new hard link in place. The new
   name has your bytes too. For a new folder, that instant includes looking at all the links in it.

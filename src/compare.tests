@@ -1,6 +1,6 @@
 import system { FakeDisk }
 import ./plain_compare
-import ./store { Digest, Store }
+import ./store { Digest }
 import ./updating { Update }
 import ./tree_samples {
   Edit, Sample, items_of, key_count, key_of, large_tree, reopened, tall_forest, value_of,

@@ -12,9 +12,9 @@ import ./plan { NameChange, Plan, places_for, temporary_prefix }
 import ./real_files { piece_size }
 import ./scanning { Scan }
 import ./skipping { Skips }
-import ./store { Pointer }
 import ./tree { Forest }
 import ./volume { Volume }
+import ./store
 
 pub fn import_folder(edit volume: Volume, folder: Folder, may_discard: Bool, skips: Skips) {
   // Work that's in no snapshot is replaced only if that was asked for.

@@ -5,6 +5,7 @@ import ./histories { Version, random_pair }
 import ./model { Model, entries_in, random_skips, seen_in }
 import ./plain_matching { paths_in_order }
 import ./real_folders { write_folder }
+import ./store { Pointer }
 import ./tree_samples { tall_forest }
 import ./volume as volumes
 
