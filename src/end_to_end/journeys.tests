@@ -32,6 +32,38 @@ test "a stream is sent and shown" with scenarios {
   })
 }
 
+test "folders that trade places are untangled, and their stream is refused where it ends"
+    with scenarios {
+  with_tool(() => {
+    _ = carry("init v")
+    _ = carry(
+      "edit v",
+      """
+        mkdir a
+        mkdir a/b
+        create a/b/f "one\\n"
+        link a/b/f g
+        create "to do" milk
+        symlink s a/b/f
+        """,
+    )
+    _ = carry("snapshot v one")
+    _ = carry("edit v", "move a/b t\nmove a t/b\nmove t a\nwrite a/f 0 O\nresize \"to do\" 2\n")
+    _ = carry("snapshot v two")
+    _ = carry("send v two stick --from one")
+    expect carry("show stick") == """
+      # from one (515b1718a1cb43af) to two (e33be6212470b581)
+      move a .carry-1
+      move .carry-1/b a
+      move .carry-1 a/b
+      write g 0 O
+      resize "to do" 2
+
+      """
+    expect refused("v", "receive v stick --as three").contains("where it ends")
+  })
+}
+
 test "a stream is never written over another volume" with scenarios {
   with_tool(() => {
     prepare_journey()
